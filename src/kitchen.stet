@@ -1,0 +1,100 @@
+// What the cook has recorded about the kitchen's food. Every change goes through a method here.
+import unicode
+
+// Stands for one food for good, whatever it's renamed to.
+pub type Id = distinct Int
+
+// What a product's label says about an allergen. There's no case for a blank, which is the absence
+// of a mark.
+pub type Mark = contains | may_contain | free
+
+pub data Product { marks: Map<Text, Mark> = Map() }
+pub type Kind = product(Product)
+pub data Food { name: Text, kind: Kind }
+
+pub type Refusal = blank_name | unprintable_name | name_taken(Text)
+
+pub fn Refusal.message(self) -> Text {
+  match self {
+    :blank_name => "Type a name first."
+    :unprintable_name => "That name has a character that can't be printed."
+    :name_taken(name) => "There's already a \"{name}\"."
+  }
+}
+
+const usual_allergens: List<Text> = [
+  "Celery", "Crustaceans", "Eggs", "Fish", "Gluten", "Lupin", "Milk", "Molluscs", "Mustard",
+  "Peanuts", "Sesame", "Soya", "Sulphites", "Tree nuts",
+]
+
+pub type Kitchen {
+  pub readonly allergens: List<Text>,
+  pub readonly foods: Map<Id, Food> = Map(),
+  next_id: Size = 1,
+}
+  // A new food never takes the place of another.
+  claim every id, _ in @foods { Int(id) < @next_id }
+
+pub fn Kitchen.new() -> Kitchen { Kitchen { allergens: usual_allergens } }
+
+pub fn Food.mark(self, allergen: Str) -> Mark? {
+  :product(product) = @kind
+  product.marks.get(allergen)
+}
+
+pub fn Kitchen.name(self, id: Id) -> Str { @foods[id].name }
+
+pub fn Kitchen.find(self, name: Str) -> Id? {
+  key = unicode.name_key(name)
+  for id, food in @foods {
+    if unicode.name_key(food.name) == key { return id }
+  }
+
+  none
+}
+
+// Returns the foods that `is_wanted` accepts, in the order of their names.
+pub fn Kitchen.listed(self, is_wanted: fn(Food) -> Bool) -> List<Id> {
+  var named = List<(Text, Id)>()
+  for id, food in @foods {
+    if is_wanted(food) { named.push((unicode.name_key(food.name), id)) }
+  }
+
+  named.sort_by(entry => entry.0[..])
+  named.map(entry => entry.1)
+}
+
+fn clean_name(typed: Str) -> Text {
+  name = unicode.trim(typed)
+  if name.is_empty() { fail Refusal.blank_name }
+  if name.chars.any(char => char.is_unsafe_to_print()) { fail Refusal.unprintable_name }
+  name
+}
+
+pub fn Kitchen.add_product(edit self, typed_name: Str) -> Id {
+  // A new product starts with every allergen blank.
+  claim if succeeds {
+    @foods.has(result) and @foods[result].kind is :product(product) and product.marks.is_empty()
+  }
+
+  name = clean_name(typed_name)
+  if @find(name) is some(other) { fail Refusal.name_taken(@name(other)) }
+
+  id = Id(@next_id)
+  @next_id += 1
+  @foods[id] = Food { name, kind: :product(Product {}) }
+  id
+}
+
+// Records what a product's label says, or with none, makes that cell blank.
+pub fn Kitchen.set_mark(edit self, id: Id, allergen: Str, mark: Mark?) {
+  require @foods.has(id)
+  claim @foods.has(id) and @foods[id].mark(allergen) == mark
+
+  :product(product) = edit @foods[id].kind
+  if mark is some(recorded) {
+    product.marks[allergen] = recorded
+  } else {
+    _ = product.marks.swap_remove(allergen)
+  }
+}
