@@ -1,5 +1,6 @@
 // What the cook has recorded about the kitchen's food. Every change goes through a method here.
 import unicode
+import ./nesting
 
 // Stands for one food for good, whatever it's renamed to.
 pub type Id = distinct Int
@@ -9,16 +10,30 @@ pub type Id = distinct Int
 pub type Mark = contains | may_contain | free
 
 pub data Product { marks: Map<Text, Mark> = Map() }
-pub type Kind = product(Product)
+
+// A recipe's ingredients are products and other recipes. One that's on the menu is a dish.
+pub data Recipe { ingredients: List<Id> = [], is_on_menu: Bool = false }
+pub type Kind = product(Product) | recipe(Recipe)
 pub data Food { name: Text, kind: Kind }
 
-pub type Refusal = blank_name | unprintable_name | name_taken(Text)
+pub type Refusal =
+  | blank_name
+  | unprintable_name
+  | name_taken(Text)
+  | not_a_product
+  | not_a_recipe
+  | already_listed
+  | includes_itself
 
 pub fn Refusal.message(self) -> Text {
   match self {
     :blank_name => "Type a name first."
     :unprintable_name => "That name has a character that can't be printed."
     :name_taken(name) => "There's already a \"{name}\"."
+    :not_a_product => "That's a recipe. It follows from its ingredients, so change those."
+    :not_a_recipe => "That's a product, and this only works on a recipe."
+    :already_listed => "That's already listed."
+    :includes_itself => "A recipe can't include itself, even through another recipe."
   }
 }
 
@@ -34,13 +49,24 @@ pub type Kitchen {
 }
   // A new food never takes the place of another.
   claim every id, _ in @foods { Int(id) < @next_id }
+  // No recipe lists an ingredient that the kitchen has forgotten.
+  claim every _, food in @foods {
+    every id in food.ingredients() { @foods.has(id) }
+  }
 
 pub fn Kitchen.new() -> Kitchen { Kitchen { allergens: usual_allergens } }
 
 pub fn Food.mark(self, allergen: Str) -> Mark? {
-  :product(product) = @kind
+  :product(product) = @kind else return none
   product.marks.get(allergen)
 }
+
+pub fn Food.ingredients(self) -> [Id] {
+  :recipe(recipe) = @kind else return []
+  recipe.ingredients
+}
+
+pub fn Food.is_dish(self) -> Bool { @kind is :recipe(recipe) and recipe.is_on_menu }
 
 pub fn Kitchen.name(self, id: Id) -> Str { @foods[id].name }
 
@@ -71,30 +97,59 @@ fn clean_name(typed: Str) -> Text {
   name
 }
 
-pub fn Kitchen.add_product(edit self, typed_name: Str) -> Id {
-  // A new product starts with every allergen blank.
-  claim if succeeds {
-    @foods.has(result) and @foods[result].kind is :product(product) and product.marks.is_empty()
-  }
+fn Kitchen.add(edit self, typed_name: Str, take kind: Kind) -> Id {
+  require not (kind is :recipe(recipe) and recipe.ingredients.size > 0)
 
   name = clean_name(typed_name)
   if @find(name) is some(other) { fail Refusal.name_taken(@name(other)) }
 
   id = Id(@next_id)
   @next_id += 1
-  @foods[id] = Food { name, kind: :product(Product {}) }
+  @foods[id] = Food { name, kind }
   id
+}
+
+pub fn Kitchen.add_product(edit self, typed_name: Str) -> Id {
+  // A new product starts with every allergen blank.
+  claim if succeeds {
+    @foods.has(result) and @foods[result].kind is :product(product) and product.marks.is_empty()
+  }
+
+  @add(typed_name, :product(Product {}))
+}
+
+pub fn Kitchen.add_recipe(edit self, typed_name: Str, is_on_menu: Bool) -> Id {
+  @add(typed_name, :recipe(Recipe { is_on_menu }))
 }
 
 // Records what a product's label says, or with none, makes that cell blank.
 pub fn Kitchen.set_mark(edit self, id: Id, allergen: Str, mark: Mark?) {
   require @foods.has(id)
-  claim @foods.has(id) and @foods[id].mark(allergen) == mark
+  claim if succeeds { @foods.has(id) and @foods[id].mark(allergen) == mark }
 
-  :product(product) = edit @foods[id].kind
+  :product(product) = edit @foods[id].kind else fail Refusal.not_a_product
   if mark is some(recorded) {
     product.marks[allergen] = recorded
   } else {
     _ = product.marks.swap_remove(allergen)
   }
+}
+
+pub fn Kitchen.set_on_menu(edit self, id: Id, is_on_menu: Bool) {
+  :recipe(recipe) = edit @foods[id].kind else fail Refusal.not_a_recipe
+  recipe.is_on_menu = is_on_menu
+}
+
+pub fn Kitchen.add_ingredient(edit self, id: Id, ingredient: Id) {
+  require @foods.has(id), @foods.has(ingredient)
+
+  if nesting.contents(self, ingredient).has(id) { fail Refusal.includes_itself }
+  :recipe(recipe) = edit @foods[id].kind else fail Refusal.not_a_recipe
+  if recipe.ingredients.has(ingredient) { fail Refusal.already_listed }
+  recipe.ingredients.push(ingredient)
+}
+
+pub fn Kitchen.remove_ingredient(edit self, id: Id, ingredient: Id) {
+  :recipe(recipe) = edit @foods[id].kind else fail Refusal.not_a_recipe
+  recipe.ingredients.retain(listed => listed != ingredient)
 }

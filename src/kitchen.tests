@@ -24,3 +24,28 @@ test "foods are listed by name, whatever their case" {
   for name in ["rice", "Salt", "Butter"] { _ = kitchen.add_product(name) }
   expect kitchen.listed(_ => true).map(id => kitchen.name(id)) == ["Butter", "rice", "Salt"]
 }
+
+test "a recipe can't include itself at any depth, or list an ingredient twice" {
+  var kitchen = Kitchen.new()
+  pie = kitchen.add_recipe("Pie", true)
+  sauce = kitchen.add_recipe("Sauce", false)
+  roux = kitchen.add_recipe("Roux", false)
+  kitchen.add_ingredient(pie, sauce)
+  kitchen.add_ingredient(sauce, roux)
+  expect kitchen.add_ingredient(pie, pie) fails :includes_itself
+  expect kitchen.add_ingredient(roux, pie) fails :includes_itself
+  expect kitchen.add_ingredient(pie, sauce) fails :already_listed
+
+  kitchen.add_ingredient(pie, roux)
+  expect nesting.contents(kitchen, pie) == [pie, sauce, roux]
+  kitchen.remove_ingredient(pie, sauce)
+  expect nesting.contents(kitchen, pie) == [pie, roux]
+}
+
+test "only a product has marks, and only a recipe has ingredients" {
+  var kitchen = Kitchen.new()
+  pie = kitchen.add_recipe("Pie", true)
+  salt = kitchen.add_product("Salt")
+  expect kitchen.set_mark(pie, "Milk", :free) fails :not_a_product
+  expect kitchen.add_ingredient(salt, pie) fails :not_a_recipe
+}
