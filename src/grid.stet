@@ -1,8 +1,9 @@
 // The table of foods against allergens.
 import extra/term_ui as ui
 import extra/tui { Run, Style }
+import ./answers { Answer }
 import ./app { App }
-import ./kitchen { Id, Mark }
+import ./kitchen { Id }
 
 const cell_width = 4
 const min_name_width = 18
@@ -26,13 +27,12 @@ fn fit(text: Str, width: Size) -> Text {
   shown + " ".repeat(width - tui.display_width(shown))
 }
 
-pub fn show(edit state: App) {
+pub fn show(edit state: App, rows: [Id]) {
   ui.with_size((width, _) => {
     columns = layout(width, state.kitchen.allergens.size, state.column)
-    rows = state.rows()
     heading(state, columns)
-    state.row = ui.list("foods", rows.size, state.row, row => {
-      food_row(state, rows[row], columns, row == state.row)
+    state.place.row = ui.list("foods", rows.size, state.place.row, row => {
+      food_row(state, rows[row], row, columns)
     })
 
     if ui.is_pressed(:left) { state.move_left() }
@@ -52,23 +52,37 @@ fn heading(state: App, columns: Layout) {
   ui.styled_text(runs, wraps: false)
 }
 
-fn food_row(state: App, id: Id, columns: Layout, is_selected: Bool) {
-  food = state.kitchen.foods[id]
-  var runs: List<Run> = [Run { text: fit(food.name, columns.name_width) }]
+fn food_row(state: App, id: Id, row: Size, columns: Layout) {
+  shown = answers.row(state.kitchen, id)
+  var runs: List<Run> = [Run { text: fit(title(state, id, row), columns.name_width) }]
   for column in columns.first..columns.end {
-    (symbol, style) = cell(food.mark(state.kitchen.allergens[column]))
-    is_cursor = is_selected and column == state.column
-    text = if is_cursor { fit(" [{symbol}]", cell_width) } else { fit("  {symbol}", cell_width) }
-    runs.push(Run { text, style })
+    symbol = shown[column].symbol
+    is_cursor = row == state.place.row and column == state.column
+    text = if is_cursor {
+      "[{symbol}]".pad_start(cell_width)
+    } else {
+      "{symbol} ".pad_start(cell_width)
+    }
+
+    runs.push(Run { text, style: style_of(shown[column]) })
   }
 
   ui.styled_text(runs, wraps: false)
 }
 
-// No cell is ever drawn empty, since a reader could take that for "free".
-table cell(mark: Mark?) -> (Str, Style) {
-  some(:contains)    => ("C", Style { color: :red, bold: true })
-  some(:may_contain) => ("M", Style { color: :yellow, bold: true })
-  some(:free)        => ("F", Style { color: :green })
-  none               => ("?", Style { color: :magenta, bold: true })
+// On a recipe's page, the ingredients are indented, and those that are recipes have an arrow.
+fn title(state: App, id: Id, row: Size) -> Text {
+  food = state.kitchen.foods[id]
+  match state.place.page {
+    :recipe(_) if row > 0 => if food.kind is :recipe(_) { "▸ {food.name}" } else { "  {food.name}" }
+    :recipes if food.is_dish() => "{food.name} (menu)"
+    else => food.name
+  }
+}
+
+pub table style_of(answer: Answer) -> Style {
+  :contains                   => Style { color: :red, bold: true }
+  :may_contain                => Style { color: :yellow, bold: true }
+  :may_or_unknown or :unknown => Style { color: :magenta, bold: true }
+  :free                       => Style { color: :green }
 }

@@ -1,6 +1,8 @@
 // A Session runs the view with no terminal.
+import ./fixtures { id_of, pie_kitchen, product }
 import ./kitchen { Kitchen }
 
+const down = "\x1b[B"
 const right = "\x1b[C"
 const escape = "\x1b"
 
@@ -42,4 +44,43 @@ test "a narrow screen scrolls sideways to the selected allergen" {
   var desk = Desk.new(Kitchen.new(), (40, 12))
   expect not desk.press("aRice\r").contains("Tre")
   expect desk.press(right.repeat(20)).contains("Tre")
+}
+
+test "the menu shows what's carried up, and follows a change at once" {
+  var desk = Desk.new(pie_kitchen())
+  expect cells(desk.press(""), "Pie") == "? F F F C F C F F F F M? F F"
+  expect cells(desk.press("/stock\rfc1"), "Pie") == "F C F F C F C F F F F M? F F"
+}
+
+test "a dish is built from a recipe and a new product" {
+  var desk = Desk.new(pie_kitchen())
+  expect cells(desk.press("aGratin\r"), "Gratin") == "? ? ? ? ? ? ? ? ? ? ? ? ? ?"
+  expect cells(desk.press("aroux\r"), "Gratin") == "F F F F C F C F F F F M F F"
+  screen = desk.press("aLeek\r")
+  expect screen.contains("Menu › Gratin")
+  expect cells(screen, "Gratin") == "? ? ? ? C ? C ? ? ? ? M? ? ?"
+  expect cells(desk.press("d{escape}"), "Gratin") == "F F F F C F C F F F F M F F"
+}
+
+test "a whole name picks that food, and not another that has it" {
+  var made = pie_kitchen()
+  product(edit made, "Almond butter")
+  product(edit made, "Butter beans")
+  var desk = Desk.new(made)
+  expect desk.press("aToast\rabutter\r").contains("Added Butter to Toast.")
+  expect desk.press("abutter{down}\r").contains("Added Butter beans to Toast.")
+}
+
+test "a loop is refused, and a recipe can't be marked by hand" {
+  var desk = Desk.new(pie_kitchen())
+  expect desk.press("f").contains("That's a recipe.")
+  screen = desk.press("/roux\rapie\r")
+  expect screen.contains("can't include itself")
+  expect desk.state.kitchen.foods == pie_kitchen().foods
+}
+
+test "a sauce can be put on the menu" {
+  var desk = Desk.new(pie_kitchen())
+  expect not desk.press("").contains("Sauce")
+  expect cells(desk.press("/sauce\ro1"), "Sauce") == "? F F F C F C F F F F M? F F"
 }

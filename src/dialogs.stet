@@ -1,0 +1,61 @@
+// The boxes that ask the cook for something.
+import extra/term_ui as ui
+import ./app { App, Naming, Picking }
+
+pub fn show(edit state: App) {
+  match state.dialog {
+    some(:name(naming)) => name_dialog(edit state, naming)
+    some(:pick(picking)) => pick_dialog(edit state, picking)
+    none => {}
+  }
+}
+
+// Ends each dialog with the reason for a refusal, if there was one, and its keys.
+fn footer(edit state: App) {
+  ui.text(state.notice, style: ui.theme().error)
+  if ui.is_pressed(:escape, help: "cancel") { state.dialog = none }
+  ui.key_help()
+}
+
+fn name_dialog(edit state: App, naming: Naming) {
+  title = match naming {
+    :new_product => "New product"
+    :new_dish => "New dish"
+    :new_recipe => "New recipe"
+  }
+
+  ui.dialog("name", title, () => {
+    if ui.text_input("name", edit state.typed) { state.submit_name(naming) }
+    footer(edit state)
+  })
+}
+
+fn pick_dialog(edit state: App, picking: Picking) {
+  title: Text = match picking {
+    :ingredient(recipe) => "Add to {state.kitchen.name(recipe)}"
+    :search => "Find"
+  }
+
+  ui.dialog("pick", title, () => {
+    is_entered = ui.text_input("filter", edit state.typed, placeholder: "Type part of a name")
+    if ui.has_changed("typed", state.typed) { state.picked = 0 }
+
+    choices = state.choices(picking)
+    state.picked = ui.list(
+      "choices",
+      choices.size,
+      state.picked,
+      takes_focus: false,
+      height: :fixed(8),
+      at => {
+        ui.label(match choices[at] {
+          :existing(id) => state.kitchen.name(id)
+          :new_product => "+ New product: {state.typed}"
+        })
+      },
+    )
+
+    if is_entered { state.submit_choice(picking) }
+    footer(edit state)
+  })
+}
