@@ -2,10 +2,10 @@
 import unicode
 import ./kitchen { Id, Kitchen, Mark, Refusal }
 
-pub type Page = menu | recipes | pantry | recipe(Id)
+pub type Page = menu | recipes | pantry | recipe(Id) | trace(Id)
 
-// A page and its selected row.
-pub data Place { page: Page, row: Size = 0 }
+// A page, its selected row and its selected allergen.
+pub data Place { page: Page, row: Size = 0, column: Size = 0 }
 
 // What a name that's being typed is for.
 pub type Naming = new_product | new_dish | new_recipe
@@ -22,7 +22,6 @@ pub data App {
   place: Place,
   // The places that Esc goes back through, with the latest last.
   trail: List<Place> = [],
-  column: Size = 0,
   dialog: Dialog? = none,
   typed: Text = "",
   picked: Size = 0,
@@ -35,7 +34,7 @@ pub fn App.new(take kitchen: Kitchen) -> App {
   App { kitchen: Frozen.of(kitchen), place: Place { page } }
 }
 
-// The foods in the page's table. A recipe's page has the recipe itself above its ingredients.
+// The foods in the page's table, if it has one. A recipe is listed above its own ingredients.
 pub fn App.rows(self) -> List<Id> {
   match @place.page {
     :menu => @kitchen.listed(food => food.is_dish())
@@ -46,31 +45,33 @@ pub fn App.rows(self) -> List<Id> {
       ids.extend(@kitchen.foods[id].ingredients())
       ids
     }
+    :trace(_) => []
   }
 }
 
-pub fn App.selected(self) -> Id? { @rows().get(@place.row) }
-
-pub fn App.allergen(self) -> Str { @kitchen.allergens[@column] }
+pub fn App.allergen(self) -> Str { @kitchen.allergens[@place.column] }
 
 fn App.select(edit self, id: Id) {
   if @rows().find(id) is some(row) { @place.row = row }
 }
 
 pub fn App.move_left(edit self) {
-  if @column > 0 { @column -= 1 }
+  if @place.column > 0 { @place.column -= 1 }
 }
 
 pub fn App.move_right(edit self) {
-  if @column + 1 < @kitchen.allergens.size { @column += 1 }
+  if @place.column + 1 < @kitchen.allergens.size { @place.column += 1 }
 }
 
 pub fn App.switch_to(edit self, page: Page) {
   @trail.clear()
-  @place = Place { page }
+  @place = Place { page, column: @place.column }
 }
 
-pub fn App.visit(edit self, page: Page) { @trail.push(replace(edit @place, Place { page })) }
+pub fn App.visit(edit self, page: Page) {
+  @trail.push(@place)
+  @place = Place { page, column: @place.column }
+}
 
 pub fn App.go_back(edit self) {
   if @trail.pop() is some(earlier) { @place = earlier }
@@ -87,6 +88,17 @@ pub fn App.open_dialog(edit self, take dialog: Dialog) {
   @dialog = dialog
   @typed.clear()
   @picked = 0
+}
+
+// Asks for one more of whatever the page lists.
+pub fn App.start_adding(edit self) {
+  match @place.page {
+    :menu => @open_dialog(:name(:new_dish))
+    :recipes => @open_dialog(:name(:new_recipe))
+    :pantry => @open_dialog(:name(:new_product))
+    :recipe(id) => @open_dialog(:pick(:ingredient(id)))
+    else => {}
+  }
 }
 
 // Every change to the kitchen goes through here. Returns false, with the reason as the notice, if
@@ -143,7 +155,7 @@ pub fn App.submit_name(edit self, naming: Naming) {
 
   id = @kitchen.find(name) else panic("it was just named")
   @dialog = none
-  @column = 0
+  @place.column = 0
   @select(id)
   @open(id)
 }

@@ -29,7 +29,7 @@ fn fit(text: Str, width: Size) -> Text {
 
 pub fn show(edit state: App, rows: [Id]) {
   ui.with_size((width, _) => {
-    columns = layout(width, state.kitchen.allergens.size, state.column)
+    columns = layout(width, state.kitchen.allergens.size, state.place.column)
     heading(state, columns)
     state.place.row = ui.list("foods", rows.size, state.place.row, row => {
       food_row(state, rows[row], row, columns)
@@ -44,7 +44,7 @@ fn heading(state: App, columns: Layout) {
   var runs: List<Run> = [Run { text: fit("", columns.name_width) }]
   for column in columns.first..columns.end {
     short = Text.from_chars(state.kitchen.allergens[column].char_list().first_items(3))
-    style = Style { bold: true, underline: column == state.column }
+    style = Style { bold: true, underline: column == state.place.column }
     runs.push(Run { text: " " })
     runs.push(Run { text: fit(short, cell_width - 1), style })
   }
@@ -57,7 +57,7 @@ fn food_row(state: App, id: Id, row: Size, columns: Layout) {
   var runs: List<Run> = [Run { text: fit(title(state, id, row), columns.name_width) }]
   for column in columns.first..columns.end {
     symbol = shown[column].symbol
-    is_cursor = row == state.place.row and column == state.column
+    is_cursor = row == state.place.row and column == state.place.column
     text = if is_cursor {
       "[{symbol}]".pad_start(cell_width)
     } else {

@@ -1,11 +1,11 @@
 // What the screen shows, and what each key does.
 import extra/term_ui as ui
 import extra/tui { Run, Style }
-import ./answers
 import ./app { App, Page }
 import ./dialogs
 import ./grid
 import ./kitchen { Id }
+import ./trace_view
 
 const tabs: List<(Char, Page)> = [('1', :menu), ('2', :recipes), ('3', :pantry)]
 
@@ -18,7 +18,11 @@ pub fn show(edit state: App) {
   })
 
   tab_bar(edit state)
-  table_page(edit state)
+  match state.place.page {
+    :menu | :recipes | :pantry | :recipe(_) => table_page(edit state)
+    :trace(id) => trace_view.page(edit state, id)
+  }
+
   if not state.trail.is_empty() and ui.is_pressed(:escape, help: "back") { state.go_back() }
   if ui.is_pressed(:char('/'), help: "find") { state.open_dialog(:pick(:search)) }
   if ui.is_pressed(:char('q'), help: "quit") { ui.quit() }
@@ -34,6 +38,7 @@ fn title(state: App, page: Page) -> Text {
     :recipes => "Recipes"
     :pantry => "Pantry"
     :recipe(id) => state.kitchen.name(id)
+    :trace(id) => "{state.allergen()} in {state.kitchen.name(id)}"
   }
 }
 
@@ -63,31 +68,13 @@ fn table_page(edit state: App) {
   grid.show(edit state, rows)
   ui.separator()
   if rows.get(state.place.row) is some(id) {
-    cell_details(state, id)
+    trace_view.summary(state, id)
     food_keys(edit state, id)
   } else {
     ui.text("There's nothing here yet. Press a to add something.")
   }
 
-  if ui.is_pressed(:char('a'), help: "add") {
-    state.open_dialog(match state.place.page {
-      :menu => :name(:new_dish)
-      :recipes => :name(:new_recipe)
-      :pantry => :name(:new_product)
-      :recipe(id) => :pick(:ingredient(id))
-    })
-  }
-}
-
-fn cell_details(state: App, id: Id) {
-  answer = answers.answer(state.kitchen, id, state.allergen())
-  ui.styled_text(
-    [
-      Run { text: "{state.allergen()}: {answer.words}", style: grid.style_of(answer) },
-      Run { text: " · {state.kitchen.name(id)}" },
-    ],
-    wraps: false,
-  )
+  if pressed('a', "add") { state.start_adding() }
 }
 
 // A key that doesn't suit the selected food isn't offered, but still says why it does nothing.
@@ -97,6 +84,7 @@ fn food_keys(edit state: App, id: Id) {
   if pressed('m', "may", is_product) { state.mark(id, :may_contain) }
   if pressed('f', "free", is_product) { state.mark(id, :free) }
   if pressed('b', "blank", is_product) { state.mark(id, none) }
+  if pressed('t', "trace", not is_product) { state.visit(:trace(id)) }
   if pressed('o', "on/off menu", not is_product) { state.toggle_menu(id) }
 
   is_open = state.place.page == :recipe(id) or state.place.page is :pantry

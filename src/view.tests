@@ -84,3 +84,18 @@ test "a sauce can be put on the menu" {
   expect not desk.press("").contains("Sauce")
   expect cells(desk.press("/sauce\ro1"), "Sauce") == "? F F F C F C F F F F M? F F"
 }
+
+test "the selected cell names its sources" {
+  var desk = Desk.new(pie_kitchen())
+  screen = desk.press(right.repeat(11))
+  expect screen.contains("Soya: may contain, and partly unknown · Pie")
+  expect screen.contains("may contain: Flour") and screen.contains("unknown: Stock")
+}
+
+test "a trace leads to the blank, and shows the answer once that's filled in" {
+  var desk = Desk.new(pie_kitchen())
+  screen = desk.press("t")
+  expect screen.contains("Pie  unknown\n└ Sauce  unknown\n  └ Stock  unknown (left blank)")
+  expect desk.press("{down}{down}\rf").contains("Stock is free of Celery.")
+  expect desk.press(escape).contains("Everything in Pie is recorded as free of Celery.")
+}

@@ -1,0 +1,73 @@
+// Shows where a mark comes from: in brief below a table, and in full on a page of its own.
+import extra/term_ui as ui
+import extra/tui { Run, Style }
+import ./answers { Risk }
+import ./app { App }
+import ./grid
+import ./kitchen { Id }
+import ./tracing { Step }
+
+// Deeper levels show their depth as a number, so that their names stay on the screen.
+const max_indent = 12
+
+pub fn summary(state: App, id: Id) {
+  allergen = state.allergen()
+  answer = answers.answer(state.kitchen, id, allergen)
+  ui.column(height: :fixed(4), () => {
+    ui.styled_text(
+      [
+        Run { text: "{allergen}: {answer.words}", style: grid.style_of(answer) },
+        Run { text: " · {state.kitchen.name(id)}" },
+      ],
+      wraps: false,
+    )
+
+    for risk in Risk.all {
+      found = tracing.sources(state.kitchen, id, allergen, risk)
+      if found.is_empty() or found == [id] { continue }
+      ui.label("  {risk.words}: {found.map(source => state.kitchen.name(source)).join(", ")}")
+    }
+  })
+}
+
+pub fn page(edit state: App, id: Id) {
+  steps = tracing.routes(state.kitchen, id, state.allergen())
+  if steps.is_empty() {
+    ui.text("Everything in {state.kitchen.name(id)} is recorded as free of {state.allergen()}.")
+  }
+
+  state.place.row = ui.list("trace", steps.size, state.place.row, row => line(state, steps[row]))
+  ui.separator()
+  if steps.get(state.place.row) is some(step) and ui.is_pressed(:enter, help: "go there") {
+    state.open(step.id)
+  }
+
+  if ui.is_pressed(:left, help: "previous allergen") { state.move_left() }
+  if ui.is_pressed(:right, help: "next") { state.move_right() }
+}
+
+fn line(state: App, step: Step) {
+  food = state.kitchen.foods[step.id]
+  answer = answers.answer(state.kitchen, step.id, state.allergen())
+  branch: Text = match step.depth {
+    0 => ""
+    depth if depth <= max_indent => "  ".repeat(depth - 1) + "└ "
+    depth => "  ".repeat(max_indent) + "{depth}└ "
+  }
+
+  remark = match food.kind {
+    :product(_) if answer is :unknown => " (left blank)"
+    :product(_) => " (on its label)"
+    :recipe(_) if step.is_repeat => " (traced above)"
+    :recipe(recipe) => if recipe.ingredients.is_empty() { " (no ingredients yet)" } else { "" }
+  }
+
+  ui.styled_text(
+    [
+      Run { text: "{branch}{food.name}  " },
+      Run { text: answer.words, style: grid.style_of(answer) },
+      Run { text: remark, style: Style { dim: true } },
+    ],
+    wraps: false,
+  )
+}
