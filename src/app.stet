@@ -8,14 +8,17 @@ pub type Page = menu | recipes | pantry | recipe(Id) | trace(Id)
 pub data Place { page: Page, row: Size = 0, column: Size = 0 }
 
 // What a name that's being typed is for.
-pub type Naming = new_product | new_dish | new_recipe
+pub type Naming = new_product | new_dish | new_recipe | rename(Id)
 
 // What a food that's being picked is for.
 pub type Picking = ingredient(Id) | search
 
 pub type Choice = existing(Id) | new_product
 
-pub type Dialog = name(Naming) | pick(Picking)
+// A change that waits for a yes.
+pub type Question = call_free(Id) | delete(Id)
+
+pub type Dialog = name(Naming) | pick(Picking) | confirm(Question)
 
 pub data App {
   kitchen: Frozen<Kitchen>,
@@ -112,11 +115,34 @@ fn App.change(edit self, take description: Text, apply: fn(edit Kitchen) fails R
 
   @kitchen = Frozen.of(changed)
   @notice = description
+  @leave_lost_pages()
   true
 }
 
-// Marks the selected cell and moves on to the next, so that a label can be typed in one run.
+fn Page.food(self) -> Id? {
+  match self {
+    :menu | :recipes | :pantry => none
+    :recipe(id) | :trace(id) => id
+  }
+}
+
+// A change may remove the food that a page is about. The first place is a tab, so it always stays.
+fn App.leave_lost_pages(edit self) {
+  var places = @trail + [@place]
+  places.retain(place => not (place.page.food() is some(id) and not @kitchen.foods.has(id)))
+  @place = places.pop() else panic("the first place is a tab")
+  @trail = places
+}
+
+// One f too many in a run of them would wipe out a warning, so that takes a second key.
 pub fn App.mark(edit self, id: Id, mark: Mark?) {
+  is_warning = @kitchen.foods[id].mark(@allergen()) is some(:contains | :may_contain)
+  if is_warning and mark == :free { return @open_dialog(:confirm(:call_free(id))) }
+  @record_mark(id, mark)
+}
+
+// Marks the selected cell and moves on to the next, so that a label can be typed in one run.
+fn App.record_mark(edit self, id: Id, mark: Mark?) {
   allergen: Text = @allergen()
   words = match mark {
     some(:contains) => "contains"
@@ -135,6 +161,30 @@ pub fn App.toggle_menu(edit self, id: Id) {
   _ = @change(description, (edit changed) => changed.set_on_menu(id, is_on))
 }
 
+pub fn App.toggle_stock(edit self, id: Id) {
+  is_back = @kitchen.foods[id].is_out_of_stock()
+  news = if is_back { "back in stock. If its label has changed, press n" } else { "out of stock" }
+  _ = @change("{@kitchen.name(id)} is {news}.", (edit changed) => changed.set_in_stock(id, is_back))
+}
+
+pub fn App.receive_delivery(edit self, id: Id) {
+  description = "New delivery of {@kitchen.name(id)}. It's unknown until you type in its label."
+  if @change(description, (edit changed) => changed.receive_delivery(id)) { @place.column = 0 }
+}
+
+pub fn App.confirm(edit self, question: Question) {
+  @dialog = none
+  match question {
+    :call_free(id) => @record_mark(id, :free)
+    :delete(id) => _ = @change("Deleted {@kitchen.name(id)}.", (edit changed) => changed.delete(id))
+  }
+}
+
+pub fn App.start_renaming(edit self, id: Id) {
+  @open_dialog(:name(:rename(id)))
+  @typed = @kitchen.name(id)
+}
+
 pub fn App.remove_ingredient(edit self, recipe: Id, id: Id) {
   description = "Took {@kitchen.name(id)} out of {@kitchen.name(recipe)}."
   _ = @change(description, (edit changed) => changed.remove_ingredient(recipe, id))
@@ -143,21 +193,25 @@ pub fn App.remove_ingredient(edit self, recipe: Id, id: Id) {
 // A name that's refused stays in its dialog, to be corrected.
 pub fn App.submit_name(edit self, naming: Naming) {
   name: Text = unicode.trim(@typed)
-  is_added = @change("Added {name}.", (edit changed) => {
-    _ = match naming {
-      :new_product => changed.add_product(name)
-      :new_dish => changed.add_recipe(name, is_on_menu: true)
-      :new_recipe => changed.add_recipe(name, is_on_menu: false)
-    }
-  })
+  added = "Added {name}."
+  is_done = match naming {
+    :new_product => @change(added, (edit changed) => _ = changed.add_product(name))
+    :new_dish => @change(added, (edit changed) => _ = changed.add_recipe(name, is_on_menu: true))
+    :new_recipe => @change(added, (edit changed) => _ = changed.add_recipe(name, is_on_menu: false))
+    :rename(id) => @change("Renamed {@kitchen.name(id)} to {name}.", (edit changed) => {
+      changed.rename(id, name)
+    })
+  }
 
-  if not is_added { return }
+  if not is_done { return }
 
-  id = @kitchen.find(name) else panic("it was just named")
+  named = @kitchen.find(name) else panic("it was just named")
   @dialog = none
-  @place.column = 0
-  @select(id)
-  @open(id)
+  @select(named)
+  if naming is not :rename(_) {
+    @place.column = 0
+    @open(named)
+  }
 }
 
 // The foods whose names have the typed text. Those that start with it come first, so that a whole

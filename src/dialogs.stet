@@ -1,11 +1,12 @@
 // The boxes that ask the cook for something.
 import extra/term_ui as ui
-import ./app { App, Naming, Picking }
+import ./app { App, Naming, Picking, Question }
 
 pub fn show(edit state: App) {
   match state.dialog {
     some(:name(naming)) => name_dialog(edit state, naming)
     some(:pick(picking)) => pick_dialog(edit state, picking)
+    some(:confirm(question)) => confirm_dialog(edit state, question)
     none => {}
   }
 }
@@ -22,6 +23,7 @@ fn name_dialog(edit state: App, naming: Naming) {
     :new_product => "New product"
     :new_dish => "New dish"
     :new_recipe => "New recipe"
+    :rename(_) => "Rename"
   }
 
   ui.dialog("name", title, () => {
@@ -56,6 +58,20 @@ fn pick_dialog(edit state: App, picking: Picking) {
     )
 
     if is_entered { state.submit_choice(picking) }
+    footer(edit state)
+  })
+}
+
+fn confirm_dialog(edit state: App, question: Question) {
+  text = match question {
+    :call_free(id) => "{state.kitchen.name(id)} has a warning for {state.allergen()}. Does its label now say that it's free?"
+    :delete(id) => "Delete {state.kitchen.name(id)}?"
+  }
+
+  ui.dialog("confirm", "Are you sure?", () => {
+    ui.text(text)
+    if ui.is_pressed(:char('y'), help: "yes") { state.confirm(question) }
+    if ui.is_pressed(:char('n')) { state.dialog = none }
     footer(edit state)
   })
 }

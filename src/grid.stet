@@ -4,6 +4,7 @@ import extra/tui { Run, Style }
 import ./answers { Answer }
 import ./app { App }
 import ./kitchen { Id }
+import ./nesting
 
 const cell_width = 4
 const min_name_width = 18
@@ -54,7 +55,7 @@ fn heading(state: App, columns: Layout) {
 
 fn food_row(state: App, id: Id, row: Size, columns: Layout) {
   shown = answers.row(state.kitchen, id)
-  var runs: List<Run> = [Run { text: fit(title(state, id, row), columns.name_width) }]
+  var runs: List<Run> = [Run { text: title(state, id, row, columns.name_width) }]
   for column in columns.first..columns.end {
     symbol = shown[column].symbol
     is_cursor = row == state.place.row and column == state.place.column
@@ -70,14 +71,21 @@ fn food_row(state: App, id: Id, row: Size, columns: Layout) {
   ui.styled_text(runs, wraps: false)
 }
 
-// On a recipe's page, the ingredients are indented, and those that are recipes have an arrow.
-fn title(state: App, id: Id, row: Size) -> Text {
+// On a recipe's page, the ingredients are indented, and those that are recipes have an arrow. A
+// long name is cut before its tag is.
+fn title(state: App, id: Id, row: Size, width: Size) -> Text {
   food = state.kitchen.foods[id]
-  match state.place.page {
-    :recipe(_) if row > 0 => if food.kind is :recipe(_) { "▸ {food.name}" } else { "  {food.name}" }
-    :recipes if food.is_dish() => "{food.name} (menu)"
-    else => food.name
+  is_ingredient = state.place.page is :recipe(_) and row > 0
+  indent = if not is_ingredient { "" } else if food.kind is :recipe(_) { "▸ " } else { "  " }
+  tag = if not nesting.is_in_pantry(state.kitchen, id) {
+    if food.kind is :product(_) { " (out)" } else { " (short)" }
+  } else if state.place.page is :recipes and food.is_dish() {
+    " (menu)"
+  } else {
+    ""
   }
+
+  fit(tui.truncate("{indent}{food.name}", max(width - tag.size, 1)) + tag, width)
 }
 
 pub table style_of(answer: Answer) -> Style {

@@ -9,7 +9,7 @@ pub type Id = distinct Int
 // of a mark.
 pub type Mark = contains | may_contain | free
 
-pub data Product { marks: Map<Text, Mark> = Map() }
+pub data Product { marks: Map<Text, Mark> = Map(), is_in_stock: Bool = true }
 
 // A recipe's ingredients are products and other recipes. One that's on the menu is a dish.
 pub data Recipe { ingredients: List<Id> = [], is_on_menu: Bool = false }
@@ -24,6 +24,7 @@ pub type Refusal =
   | not_a_recipe
   | already_listed
   | includes_itself
+  | used_in(Text)
 
 pub fn Refusal.message(self) -> Text {
   match self {
@@ -34,6 +35,7 @@ pub fn Refusal.message(self) -> Text {
     :not_a_recipe => "That's a product, and this only works on a recipe."
     :already_listed => "That's already listed."
     :includes_itself => "A recipe can't include itself, even through another recipe."
+    :used_in(name) => "{name} still uses it. Take it out of there first."
   }
 }
 
@@ -67,6 +69,8 @@ pub fn Food.ingredients(self) -> [Id] {
 }
 
 pub fn Food.is_dish(self) -> Bool { @kind is :recipe(recipe) and recipe.is_on_menu }
+
+pub fn Food.is_out_of_stock(self) -> Bool { @kind is :product(product) and not product.is_in_stock }
 
 pub fn Kitchen.name(self, id: Id) -> Str { @foods[id].name }
 
@@ -120,6 +124,36 @@ pub fn Kitchen.add_product(edit self, typed_name: Str) -> Id {
 
 pub fn Kitchen.add_recipe(edit self, typed_name: Str, is_on_menu: Bool) -> Id {
   @add(typed_name, :recipe(Recipe { is_on_menu }))
+}
+
+pub fn Kitchen.rename(edit self, id: Id, typed_name: Str) {
+  name = clean_name(typed_name)
+  if @find(name) is some(other) and other != id { fail Refusal.name_taken(@name(other)) }
+  @foods[id].name = name
+}
+
+// Deleting an ingredient from under a recipe would take its allergens off the dish, so it's
+// refused.
+pub fn Kitchen.delete(edit self, id: Id) {
+  claim fails == any _, food in old @foods { food.ingredients().has(id) }
+  claim every other, food in old @foods { other == id or identical(@foods.get(other), food) }
+
+  for _, food in @foods {
+    if food.ingredients().has(id) { fail Refusal.used_in(food.name) }
+  }
+
+  _ = @foods.swap_remove(id)
+}
+
+pub fn Kitchen.set_in_stock(edit self, id: Id, is_in_stock: Bool) {
+  :product(product) = edit @foods[id].kind else fail Refusal.not_a_product
+  product.is_in_stock = is_in_stock
+}
+
+// This week's donation may be another brand, so last week's marks say nothing about it.
+pub fn Kitchen.receive_delivery(edit self, id: Id) {
+  :product(product) = edit @foods[id].kind else fail Refusal.not_a_product
+  product = Product {}
 }
 
 // Records what a product's label says, or with none, makes that cell blank.

@@ -103,3 +103,13 @@ pub fn contents(kitchen: Kitchen, outer: Id) -> List<Id> {
 
   found
 }
+
+// A recipe is in the pantry if all that it takes is.
+pub fn is_in_pantry(kitchen: Kitchen, id: Id) -> Bool {
+  require kitchen.foods.has(id)
+  claim result == every inner, food in kitchen.foods {
+    if goes_into(kitchen, id, inner) and food.kind is :product(product) { product.is_in_stock }
+  }
+
+  not contents(kitchen, id).any(inner => kitchen.foods[inner].is_out_of_stock())
+}

@@ -85,12 +85,17 @@ fn food_keys(edit state: App, id: Id) {
   if pressed('f', "free", is_product) { state.mark(id, :free) }
   if pressed('b', "blank", is_product) { state.mark(id, none) }
   if pressed('t', "trace", not is_product) { state.visit(:trace(id)) }
-  if pressed('o', "on/off menu", not is_product) { state.toggle_menu(id) }
+  if pressed('n', "new delivery", is_product) { state.receive_delivery(id) }
+  if is_product and pressed('o', "out of/in stock") { state.toggle_stock(id) }
+  if not is_product and pressed('o', "on/off menu") { state.toggle_menu(id) }
+  if pressed('r', "rename") { state.start_renaming(id) }
 
   is_open = state.place.page == :recipe(id) or state.place.page is :pantry
   if not is_open and ui.is_pressed(:enter, help: "open") { state.open(id) }
-  if state.place.page is :recipe(recipe) and id != recipe and pressed('d', "take out") {
-    state.remove_ingredient(recipe, id)
+  if state.place.page is :recipe(recipe) {
+    if id != recipe and pressed('d', "take out") { state.remove_ingredient(recipe, id) }
+  } else if pressed('d', "delete") {
+    state.open_dialog(:confirm(:delete(id)))
   }
 }
 

@@ -99,3 +99,36 @@ test "a trace leads to the blank, and shows the answer once that's filled in" {
   expect desk.press("{down}{down}\rf").contains("Stock is free of Celery.")
   expect desk.press(escape).contains("Everything in Pie is recorded as free of Celery.")
 }
+
+test "a new delivery makes the dish unknown until its label is typed in" {
+  var desk = Desk.new(pie_kitchen())
+  expect cells(desk.press("/potato\rn1"), "Pie") == "? ? ? ? C ? C ? ? ? ? M? ? ?"
+  screen = desk.press("/potato\rn{"f".repeat(14)}1")
+  expect cells(screen, "Pie") == "? F F F C F C F F F F M? F F"
+}
+
+test "a run of f stops at a warning, which takes a yes to overrule" {
+  var desk = Desk.new(pie_kitchen())
+  expect desk.press("/butter\r{"f".repeat(14)}").contains("Butter has a warning for Milk.")
+  expect cells(desk.press("n"), "Butter") == "F F F F F F C F F F F F F F"
+  expect cells(desk.press("fy"), "Butter") == "F F F F F F F F F F F F F F"
+}
+
+test "a product that has run out keeps its marks, and its dishes are short" {
+  var desk = Desk.new(pie_kitchen())
+  expect desk.press("/flour\ro").contains("Flour (out)")
+  expect cells(desk.press("1"), "Pie (short)") == "? F F F C F C F F F F M? F F"
+}
+
+test "a renamed product stays in its recipes, and can't take another's name" {
+  var desk = Desk.new(pie_kitchen())
+  expect desk.press("/flour\rr\x15pie\r").contains("There's already")
+  expect desk.press("\x15Plain flour\r/roux\r").contains("  Plain flour")
+}
+
+test "only a food that no recipe uses can be deleted" {
+  var desk = Desk.new(pie_kitchen())
+  expect desk.press("/flour\rdy").contains("Roux still uses it.")
+  expect desk.press("1dy").contains("Deleted Pie.")
+  expect desk.state.kitchen.find("Pie") is none and desk.state.kitchen.foods.size == 6
+}
