@@ -8,7 +8,7 @@ pub type Page = menu | recipes | pantry | recipe(Id) | trace(Id)
 pub data Place { page: Page, row: Size = 0, column: Size = 0 }
 
 // What a name that's being typed is for.
-pub type Naming = new_product | new_dish | new_recipe | rename(Id)
+pub type Naming = new_product | new_dish | new_recipe | rename(Id) | new_allergen
 
 // What a food that's being picked is for.
 pub type Picking = ingredient(Id) | search
@@ -16,12 +16,18 @@ pub type Picking = ingredient(Id) | search
 pub type Choice = existing(Id) | new_product
 
 // A change that waits for a yes.
-pub type Question = call_free(Id) | delete(Id)
+pub type Question = call_free(Id) | delete(Id) | remove_allergen
 
 pub type Dialog = name(Naming) | pick(Picking) | confirm(Question)
 
+// Each step keeps a whole kitchen, so the oldest are dropped.
+const undo_steps = 100
+
+pub data UndoStep { before: Frozen<Kitchen>, description: Text }
+
 pub data App {
   kitchen: Frozen<Kitchen>,
+  history: List<UndoStep> = [],
   place: Place,
   // The places that Esc goes back through, with the latest last.
   trail: List<Place> = [],
@@ -113,10 +119,27 @@ fn App.change(edit self, take description: Text, apply: fn(edit Kitchen) fails R
     return false
   }
 
-  @kitchen = Frozen.of(changed)
   @notice = description
-  @leave_lost_pages()
+  after = Frozen.of(changed)
+  if after != @kitchen {
+    @history.push(UndoStep { before: @kitchen, description })
+    if @history.size > undo_steps { _ = @history.remove(0) }
+    @adopt(after)
+  }
+
   true
+}
+
+pub fn App.undo(edit self) {
+  step = @history.pop() else {
+    @notice = "There's nothing to undo."
+    return
+  }
+
+  var restored: Kitchen = copy @kitchen
+  restored.restore(step.before)
+  @adopt(Frozen.of(restored))
+  @notice = "Undone: {step.description}"
 }
 
 fn Page.food(self) -> Id? {
@@ -126,10 +149,15 @@ fn Page.food(self) -> Id? {
   }
 }
 
-// A change may remove the food that a page is about. The first place is a tab, so it always stays.
-fn App.leave_lost_pages(edit self) {
+// A change may remove the food that a page is about, or the allergen that's selected there.
+fn App.adopt(edit self, take changed: Frozen<Kitchen>) {
+  @kitchen = changed
   var places = @trail + [@place]
   places.retain(place => not (place.page.food() is some(id) and not @kitchen.foods.has(id)))
+  for edit place in places {
+    place.column = min(place.column, @kitchen.allergens.size - 1)
+  }
+
   @place = places.pop() else panic("the first place is a tab")
   @trail = places
 }
@@ -177,6 +205,10 @@ pub fn App.confirm(edit self, question: Question) {
   match question {
     :call_free(id) => @record_mark(id, :free)
     :delete(id) => _ = @change("Deleted {@kitchen.name(id)}.", (edit changed) => changed.delete(id))
+    :remove_allergen => {
+      column = @place.column
+      _ = @change("Removed {@allergen()}.", (edit changed) => changed.remove_allergen(column))
+    }
   }
 }
 
@@ -198,6 +230,7 @@ pub fn App.submit_name(edit self, naming: Naming) {
     :new_product => @change(added, (edit changed) => _ = changed.add_product(name))
     :new_dish => @change(added, (edit changed) => _ = changed.add_recipe(name, is_on_menu: true))
     :new_recipe => @change(added, (edit changed) => _ = changed.add_recipe(name, is_on_menu: false))
+    :new_allergen => @change(added, (edit changed) => changed.add_allergen(name))
     :rename(id) => @change("Renamed {@kitchen.name(id)} to {name}.", (edit changed) => {
       changed.rename(id, name)
     })
@@ -205,8 +238,13 @@ pub fn App.submit_name(edit self, naming: Naming) {
 
   if not is_done { return }
 
-  named = @kitchen.find(name) else panic("it was just named")
   @dialog = none
+  if naming is :new_allergen {
+    @place.column = @kitchen.allergens.size - 1
+    return
+  }
+
+  named = @kitchen.find(name) else panic("it was just named")
   @select(named)
   if naming is not :rename(_) {
     @place.column = 0

@@ -24,6 +24,7 @@ fn name_dialog(edit state: App, naming: Naming) {
     :new_dish => "New dish"
     :new_recipe => "New recipe"
     :rename(_) => "Rename"
+    :new_allergen => "New allergen"
   }
 
   ui.dialog("name", title, () => {
@@ -66,6 +67,7 @@ fn confirm_dialog(edit state: App, question: Question) {
   text = match question {
     :call_free(id) => "{state.kitchen.name(id)} has a warning for {state.allergen()}. Does its label now say that it's free?"
     :delete(id) => "Delete {state.kitchen.name(id)}?"
+    :remove_allergen => "Stop tracking {state.allergen()}, and erase its marks on every product?"
   }
 
   ui.dialog("confirm", "Are you sure?", () => {

@@ -41,13 +41,27 @@ pub fn show(edit state: App, rows: [Id]) {
   })
 }
 
+// Returns three letters for each allergen. If its first three are taken, it gets a later letter, or
+// failing that, its column's number.
+fn abbreviations(allergens: [Text]) -> List<Text> {
+  var shorts = List<Text>()
+  for column, allergen in allergens {
+    letters = allergen.char_list().filter(char => not char.is_space())
+    start = Text.from_chars(letters.first_items(2))
+    options = if letters.size <= 2 { [start] } else { letters[2..].map(char => "{start}{char}") }
+    shorts.push(options.first_where(short => not shorts.has(short)) else "#{column + 1}")
+  }
+
+  shorts
+}
+
 fn heading(state: App, columns: Layout) {
+  shorts = abbreviations(state.kitchen.allergens)
   var runs: List<Run> = [Run { text: fit("", columns.name_width) }]
   for column in columns.first..columns.end {
-    short = Text.from_chars(state.kitchen.allergens[column].char_list().first_items(3))
     style = Style { bold: true, underline: column == state.place.column }
     runs.push(Run { text: " " })
-    runs.push(Run { text: fit(short, cell_width - 1), style })
+    runs.push(Run { text: fit(shorts[column], cell_width - 1), style })
   }
 
   ui.styled_text(runs, wraps: false)
@@ -94,3 +108,5 @@ pub table style_of(answer: Answer) -> Style {
   :may_or_unknown or :unknown => Style { color: :magenta, bold: true }
   :free                       => Style { color: :green }
 }
+
+expect abbreviations(["Peanuts", "Peas", "Pea", "Ox"]) == ["Pea", "Pes", "#3", "Ox"]

@@ -25,6 +25,7 @@ pub type Refusal =
   | already_listed
   | includes_itself
   | used_in(Text)
+  | last_allergen
 
 pub fn Refusal.message(self) -> Text {
   match self {
@@ -36,6 +37,7 @@ pub fn Refusal.message(self) -> Text {
     :already_listed => "That's already listed."
     :includes_itself => "A recipe can't include itself, even through another recipe."
     :used_in(name) => "{name} still uses it. Take it out of there first."
+    :last_allergen => "The table needs at least one allergen."
   }
 }
 
@@ -49,6 +51,7 @@ pub type Kitchen {
   pub readonly foods: Map<Id, Food> = Map(),
   next_id: Size = 1,
 }
+  claim @allergens.size > 0
   // A new food never takes the place of another.
   claim every id, _ in @foods { Int(id) < @next_id }
   // No recipe lists an ingredient that the kitchen has forgotten.
@@ -186,4 +189,31 @@ pub fn Kitchen.add_ingredient(edit self, id: Id, ingredient: Id) {
 pub fn Kitchen.remove_ingredient(edit self, id: Id, ingredient: Id) {
   :recipe(recipe) = edit @foods[id].kind else fail Refusal.not_a_recipe
   recipe.ingredients.retain(listed => listed != ingredient)
+}
+
+// Adds a column to the table, which is blank for every product.
+pub fn Kitchen.add_allergen(edit self, typed_name: Str) {
+  name = clean_name(typed_name)
+  key = unicode.name_key(name)
+  if @allergens.first_where(other => unicode.name_key(other) == key) is some(taken) {
+    fail Refusal.name_taken(taken)
+  }
+
+  @allergens.push(name)
+}
+
+// The column's marks go with it. Nobody would keep them up to date, so they mustn't come back.
+pub fn Kitchen.remove_allergen(edit self, column: Size) {
+  require column < @allergens.size
+
+  if @allergens.size == 1 { fail Refusal.last_allergen }
+  allergen = @allergens.remove(column)
+  for id in @foods.keys() {
+    if edit @foods[id].kind is :product(product) { _ = product.marks.swap_remove(allergen) }
+  }
+}
+
+// Goes back to an earlier kitchen. Ids that were given out since then are never given out again.
+pub fn Kitchen.restore(edit self, earlier: Kitchen) {
+  self = Kitchen { ..earlier, next_id: max(@next_id, earlier.next_id) }
 }

@@ -24,6 +24,7 @@ pub fn show(edit state: App) {
   }
 
   if not state.trail.is_empty() and ui.is_pressed(:escape, help: "back") { state.go_back() }
+  if pressed('u', "undo", not state.history.is_empty()) { state.undo() }
   if ui.is_pressed(:char('/'), help: "find") { state.open_dialog(:pick(:search)) }
   if ui.is_pressed(:char('q'), help: "quit") { ui.quit() }
 
@@ -75,6 +76,9 @@ fn table_page(edit state: App) {
   }
 
   if pressed('a', "add") { state.start_adding() }
+  is_pantry = state.place.page is :pantry
+  if pressed('A', "add allergen", is_pantry) { state.open_dialog(:name(:new_allergen)) }
+  if pressed('D', "drop allergen", is_pantry) { state.open_dialog(:confirm(:remove_allergen)) }
 }
 
 // A key that doesn't suit the selected food isn't offered, but still says why it does nothing.

@@ -132,3 +132,31 @@ test "only a food that no recipe uses can be deleted" {
   expect desk.press("1dy").contains("Deleted Pie.")
   expect desk.state.kitchen.find("Pie") is none and desk.state.kitchen.foods.size == 6
 }
+
+test "a new allergen is unknown everywhere, even if it was tracked before" {
+  var desk = Desk.new(pie_kitchen())
+  expect cells(desk.press("AKiwi\r"), "Pie") == "? F F F C F C F F F F M? F F ?"
+  expect desk.press("Akiwi \r").contains("There's already")
+  _ = desk.press(escape)
+
+  desk = Desk.new(pie_kitchen())
+  expect cells(desk.press("{right}{right}Dy"), "Pie") == "? F F C F C F F F F M? F F"
+  expect cells(desk.press("AEggs\r"), "Pie") == "? F F C F C F F F F M? F F ?"
+}
+
+test "the last allergen can't be dropped" {
+  var desk = Desk.new(pie_kitchen())
+  expect desk.press("Dy".repeat(14)).contains("at least one allergen")
+}
+
+test "undo takes back one change at a time, and leaves a page that's gone" {
+  var desk = Desk.new(pie_kitchen())
+  _ = desk.press("aSoup\raLeek\r")
+  soup = id_of(desk.state.kitchen, "Soup")
+  expect desk.press("u").contains("Undone: Added Leek to Soup.")
+  expect desk.press("uu").contains("There's nothing to undo.")
+  expect desk.state.place.page is :menu and desk.state.kitchen.foods == pie_kitchen().foods
+
+  _ = desk.press("aStew\r")
+  expect id_of(desk.state.kitchen, "Stew") != soup
+}
