@@ -16,6 +16,9 @@ pub data Recipe { ingredients: List<Id> = [], is_on_menu: Bool = false }
 pub type Kind = product(Product) | recipe(Recipe)
 pub data Food { name: Text, kind: Kind }
 
+// An approval goes one way: oat drink for milk says nothing about milk for oat drink.
+pub data Approval { original: Id, substitute: Id }
+
 pub type Refusal =
   | blank_name
   | unprintable_name
@@ -26,6 +29,7 @@ pub type Refusal =
   | includes_itself
   | used_in(Text)
   | last_allergen
+  | own_substitute
 
 pub fn Refusal.message(self) -> Text {
   match self {
@@ -38,6 +42,7 @@ pub fn Refusal.message(self) -> Text {
     :includes_itself => "A recipe can't include itself, even through another recipe."
     :used_in(name) => "{name} still uses it. Take it out of there first."
     :last_allergen => "The table needs at least one allergen."
+    :own_substitute => "A food can't be its own substitute."
   }
 }
 
@@ -49,6 +54,7 @@ const usual_allergens: List<Text> = [
 pub type Kitchen {
   pub readonly allergens: List<Text>,
   pub readonly foods: Map<Id, Food> = Map(),
+  pub readonly approvals: List<Approval> = [],
   next_id: Size = 1,
 }
   claim @allergens.size > 0
@@ -58,6 +64,7 @@ pub type Kitchen {
   claim every _, food in @foods {
     every id in food.ingredients() { @foods.has(id) }
   }
+  claim every pair in @approvals { @foods.has(pair.original) and @foods.has(pair.substitute) }
 
 pub fn Kitchen.new() -> Kitchen { Kitchen { allergens: usual_allergens } }
 
@@ -145,6 +152,7 @@ pub fn Kitchen.delete(edit self, id: Id) {
     if food.ingredients().has(id) { fail Refusal.used_in(food.name) }
   }
 
+  @approvals.retain(pair => pair.original != id and pair.substitute != id)
   _ = @foods.swap_remove(id)
 }
 
@@ -189,6 +197,52 @@ pub fn Kitchen.add_ingredient(edit self, id: Id, ingredient: Id) {
 pub fn Kitchen.remove_ingredient(edit self, id: Id, ingredient: Id) {
   :recipe(recipe) = edit @foods[id].kind else fail Refusal.not_a_recipe
   recipe.ingredients.retain(listed => listed != ingredient)
+}
+
+// Whether `after` is `before` with one ingredient of one recipe exchanged for another.
+pub spec fn is_exchange(
+  before: Kitchen,
+  after: Kitchen,
+  id: Id,
+  original: Id,
+  substitute: Id,
+) -> Bool {
+  before.foods.has(id)
+    and after.foods.has(id)
+    and (every other: Id {
+      other == id or identical(after.foods.get(other), before.foods.get(other))
+    })
+    and before.foods[id].kind is :recipe(was)
+    and after.foods[id].kind is :recipe(now)
+    and was.ingredients.has(original)
+    and every inner: Id {
+      now.ingredients.has(inner)
+        == (inner == substitute or (inner != original and was.ingredients.has(inner)))
+    }
+}
+
+// If the recipe has the substitute already, this just takes the original out.
+pub fn Kitchen.exchange(edit self, id: Id, original: Id, substitute: Id) {
+  require @foods.has(id), @foods.has(substitute), @foods[id].ingredients().has(original)
+  claim if succeeds { is_exchange(old self, self, id, original, substitute) }
+
+  if original == substitute { fail Refusal.own_substitute }
+  if nesting.contents(self, substitute).has(id) { fail Refusal.includes_itself }
+  :recipe(recipe) = edit @foods[id].kind else fail Refusal.not_a_recipe
+  recipe.ingredients.retain(listed => listed != original)
+  recipe.ingredients.push_unique(substitute)
+}
+
+pub fn Kitchen.approve(edit self, original: Id, substitute: Id) {
+  require @foods.has(original), @foods.has(substitute)
+
+  if original == substitute { fail Refusal.own_substitute }
+  if @approvals.has(Approval { original, substitute }) { fail Refusal.already_listed }
+  @approvals.push(Approval { original, substitute })
+}
+
+pub fn Kitchen.withdraw_approval(edit self, original: Id, substitute: Id) {
+  @approvals.retain(pair => pair != Approval { original, substitute })
 }
 
 // Adds a column to the table, which is blank for every product.

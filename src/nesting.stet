@@ -12,7 +12,7 @@ pub spec fn is_within(kitchen: Kitchen, outer: Id, inner: Id, depth: Int) -> Boo
 }
 
 // A number of levels with no limit, which a bare Int in an `any` would have.
-spec data Depth { levels: Int }
+pub spec data Depth { levels: Int }
 
 // Whether `inner` is `outer` itself, or an ingredient of it at any depth.
 pub spec fn goes_into(kitchen: Kitchen, outer: Id, inner: Id) -> Bool {
@@ -37,11 +37,11 @@ proof fn closed_has_every_depth(kitchen: Kitchen, ids: [Id], outer: Id, depth: I
   if depth > 0 { closed_has_every_depth(kitchen, ids, outer, depth - 1) }
 }
 
-proof fn found_at(kitchen: Kitchen, outer: Id, inner: Id, depth: Depth) {
+pub proof fn found_at(kitchen: Kitchen, outer: Id, inner: Id, depth: Depth) {
   claim if is_within(kitchen, outer, inner, depth.levels) { goes_into(kitchen, outer, inner) }
 }
 
-proof fn one_deeper(kitchen: Kitchen, outer: Id, id: Id, inner: Id) {
+pub proof fn one_deeper(kitchen: Kitchen, outer: Id, id: Id, inner: Id) {
   require goes_into(kitchen, outer, id)
   require kitchen.foods.has(id), kitchen.foods[id].ingredients().has(inner)
   claim goes_into(kitchen, outer, inner)
@@ -50,6 +50,24 @@ proof fn one_deeper(kitchen: Kitchen, outer: Id, id: Id, inner: Id) {
     if is_within(kitchen, outer, id, depth.levels) { goes_into(kitchen, outer, inner) }
   } by {
     found_at(kitchen, outer, inner, Depth { levels: max(depth.levels, 0) + 1 })
+  }
+}
+
+// An ingredient's ingredients go into the dish too.
+pub proof fn chains(kitchen: Kitchen, outer: Id, middle: Id, inner: Id, depth: Int) {
+  require goes_into(kitchen, outer, middle)
+  claim if is_within(kitchen, middle, inner, depth) { goes_into(kitchen, outer, inner) }
+  decreases max(depth, 0)
+
+  if depth > 0 {
+    prove every id, food in kitchen.foods {
+      if food.ingredients().has(inner) and is_within(kitchen, middle, id, depth - 1) {
+        goes_into(kitchen, outer, inner)
+      }
+    } by {
+      chains(kitchen, outer, middle, id, depth - 1)
+      one_deeper(kitchen, outer, id, inner)
+    }
   }
 }
 

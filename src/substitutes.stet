@@ -1,0 +1,210 @@
+// Suggests approved substitutes from the pantry, and says what each would bring with it.
+import ./answers { Risk, carries }
+import ./kitchen { Approval, Id, Kitchen }
+import ./nesting { contents, goes_into, is_in_pantry }
+
+// Putting `substitute` in place of `original`, in one recipe.
+pub data Swap { recipe: Id, original: Id, substitute: Id }
+
+// A risk that a substitute carries. It's new unless the original carries the very same one. It's
+// compared with the original and not the dish, where another ingredient could hide it.
+pub data Warning { allergen: Text, risk: Risk, is_new: Bool }
+
+pub fn warnings(kitchen: Kitchen, original: Id, substitute: Id) -> List<Warning> {
+  require kitchen.foods.has(original), kitchen.foods.has(substitute)
+  claim every allergen in kitchen.allergens {
+    every risk: Risk {
+      if carries(kitchen, substitute, allergen, risk) {
+        any shown in result { shown.allergen == allergen and shown.risk == risk }
+      }
+    }
+  }
+
+  claim every shown in result {
+    carries(kitchen, substitute, shown.allergen, shown.risk)
+      and shown.is_new == not carries(kitchen, original, shown.allergen, shown.risk)
+  }
+
+  var found = List<Warning>()
+  for at, allergen in kitchen.allergens {
+    invariant every earlier in kitchen.allergens[..at] {
+      every risk: Risk {
+        if carries(kitchen, substitute, earlier, risk) {
+          any shown in found { shown.allergen == earlier and shown.risk == risk }
+        }
+      }
+    }
+
+    invariant every shown in found {
+      carries(kitchen, substitute, shown.allergen, shown.risk)
+        and shown.is_new == not carries(kitchen, original, shown.allergen, shown.risk)
+    }
+
+    before = answers.risks(kitchen, original, allergen)
+    after = answers.risks(kitchen, substitute, allergen)
+    for risk in Risk.all {
+      if after.has(risk) {
+        found.push(Warning { allergen, risk, is_new: not before.has(risk) })
+      }
+    }
+  }
+
+  found
+}
+
+// Returns the allergens that the substitute is free of and the original isn't.
+pub fn cleared(kitchen: Kitchen, original: Id, substitute: Id) -> List<Text> {
+  kitchen.allergens.filter(allergen => {
+    answers.answer(kitchen, substitute, allergen) is :free
+      and answers.answer(kitchen, original, allergen) is not :free
+  })
+}
+
+// Returns what could be used for this ingredient of this recipe.
+pub fn available(kitchen: Kitchen, recipe: Id, original: Id) -> List<Id> {
+  claim every substitute in result {
+    kitchen.approvals.has(Approval { original, substitute })
+      and is_in_pantry(kitchen, substitute)
+      and not goes_into(kitchen, substitute, recipe)
+  }
+
+  claim every pair in kitchen.approvals {
+    if pair.original == original
+        and is_in_pantry(kitchen, pair.substitute)
+        and not goes_into(kitchen, pair.substitute, recipe) {
+      result.has(pair.substitute)
+    }
+  }
+
+  var found = List<Id>()
+  for pair in kitchen.approvals {
+    if pair.original == original
+        and is_in_pantry(kitchen, pair.substitute)
+        and not contents(kitchen, pair.substitute).has(recipe) {
+      found.push(pair.substitute)
+    }
+  }
+
+  found
+}
+
+// Returns the swaps for this food wherever it's used, or only `within` one recipe, and the swaps
+// for anything inside it. First come those for what has run out, then those that get rid of the
+// allergen, and then those with the fewest new warnings.
+pub fn suggest(kitchen: Kitchen, id: Id, within: Id?, allergen: Str) -> List<Swap> {
+  inside = Set.of(contents(kitchen, id))
+  var swaps = List<Swap>()
+  for recipe, food in kitchen.foods {
+    for original in food.ingredients() {
+      is_this_use = original == id and (within is none or within == recipe)
+      if not is_this_use and not inside.has(recipe) { continue }
+      for substitute in available(kitchen, recipe, original) {
+        swaps.push(Swap { recipe, original, substitute })
+      }
+    }
+  }
+
+  // Each rank is worked out once, and not at each comparison.
+  var ranked = swaps.map(swap => (rank(kitchen, swap, allergen), swap))
+  ranked.sort_by(entry => entry.0)
+  ranked.map(entry => entry.1)
+}
+
+fn rank(kitchen: Kitchen, swap: Swap, allergen: Str) -> (Bool, Bool, Int) {
+  (
+    is_in_pantry(kitchen, swap.original),
+    not cleared(kitchen, swap.original, swap.substitute).has(allergen),
+    warnings(kitchen, swap.original, swap.substitute).count(warning => warning.is_new),
+  )
+}
+
+// The harm that the warnings are there to prevent: a swap gives some dish, however far above it, a
+// risk that wasn't shown as new.
+pub proof fn no_swap_surprises(
+  before: Kitchen,
+  after: Kitchen,
+  swap: Swap,
+  dish: Id,
+  allergen: Str,
+  risk: Risk,
+) {
+  require kitchen.is_exchange(before, after, swap.recipe, swap.original, swap.substitute)
+  require carries(after, dish, allergen, risk), not carries(before, dish, allergen, risk)
+  claim carries(before, swap.substitute, allergen, risk)
+  claim not carries(before, swap.original, allergen, risk)
+
+  prove every inner: Id {
+    if goes_into(after, dish, inner) { was_there_or_came(before, swap, dish, inner) }
+  } by {
+    prove every depth: nesting.Depth {
+      if nesting.is_within(after, dish, inner, depth.levels) {
+        was_there_or_came(before, swap, dish, inner)
+      }
+    } by {
+      only_the_substitute_comes(before, after, swap, dish, inner, depth.levels)
+    }
+  }
+
+  prove every inner, food in after.foods {
+    if answers.is_source(food, allergen, risk) {
+      before.foods.has(inner) and answers.is_source(before.foods[inner], allergen, risk)
+    }
+  } by {
+    prove after.foods[swap.recipe].ingredients().has(swap.substitute)
+  }
+
+  prove goes_into(before, dish, swap.recipe)
+
+  nesting.one_deeper(before, dish, swap.recipe, swap.original)
+  prove every inner: Id {
+    if goes_into(before, swap.original, inner) { goes_into(before, dish, inner) }
+  } by {
+    prove every depth: nesting.Depth {
+      if nesting.is_within(before, swap.original, inner, depth.levels) {
+        goes_into(before, dish, inner)
+      }
+    } by {
+      nesting.chains(before, dish, swap.original, inner, depth.levels)
+    }
+  }
+}
+
+spec fn was_there_or_came(before: Kitchen, swap: Swap, dish: Id, inner: Id) -> Bool {
+  goes_into(before, dish, inner)
+    or (goes_into(before, dish, swap.recipe) and goes_into(before, swap.substitute, inner))
+}
+
+proof fn only_the_substitute_comes(
+  before: Kitchen,
+  after: Kitchen,
+  swap: Swap,
+  dish: Id,
+  inner: Id,
+  depth: Int,
+) {
+  require kitchen.is_exchange(before, after, swap.recipe, swap.original, swap.substitute)
+  claim if nesting.is_within(after, dish, inner, depth) {
+    was_there_or_came(before, swap, dish, inner)
+  }
+
+  decreases max(depth, 0)
+
+  nesting.found_at(before, dish, dish, nesting.Depth { levels: 0 })
+  nesting.found_at(before, swap.substitute, swap.substitute, nesting.Depth { levels: 0 })
+  if depth > 0 {
+    prove every id, food in after.foods {
+      if food.ingredients().has(inner) and nesting.is_within(after, dish, id, depth - 1) {
+        was_there_or_came(before, swap, dish, inner)
+      }
+    } by {
+      only_the_substitute_comes(before, after, swap, dish, id, depth - 1)
+      if before.foods[id].ingredients().has(inner) {
+        if goes_into(before, dish, id) {
+          nesting.one_deeper(before, dish, id, inner)
+        } else {
+          nesting.one_deeper(before, swap.substitute, id, inner)
+        }
+      }
+    }
+  }
+}
