@@ -1,8 +1,16 @@
 // The state of the interface, and what the cook can do to it. There are no ports here.
 import unicode
 import ./kitchen { Id, Kitchen, Mark, Refusal }
+import ./substitutes { Swap }
 
-pub type Page = menu | recipes | pantry | recipe(Id) | trace(Id)
+pub type Page =
+  | menu
+  | recipes
+  | pantry
+  | recipe(Id)
+  | trace(Id)
+  | approved(Id)
+  | suggestions(id: Id, within: Id?)
 
 // A page, its selected row and its selected allergen.
 pub data Place { page: Page, row: Size = 0, column: Size = 0 }
@@ -11,14 +19,14 @@ pub data Place { page: Page, row: Size = 0, column: Size = 0 }
 pub type Naming = new_product | new_dish | new_recipe | rename(Id) | new_allergen
 
 // What a food that's being picked is for.
-pub type Picking = ingredient(Id) | search
+pub type Picking = ingredient(Id) | substitute(Id) | search
 
 pub type Choice = existing(Id) | new_product
 
 // A change that waits for a yes.
 pub type Question = call_free(Id) | delete(Id) | remove_allergen
 
-pub type Dialog = name(Naming) | pick(Picking) | confirm(Question)
+pub type Dialog = name(Naming) | pick(Picking) | confirm(Question) | swap(Swap)
 
 // Each step keeps a whole kitchen, so the oldest are dropped.
 const undo_steps = 100
@@ -43,7 +51,8 @@ pub fn App.new(take kitchen: Kitchen) -> App {
   App { kitchen: Frozen.of(kitchen), place: Place { page } }
 }
 
-// The foods in the page's table, if it has one. A recipe is listed above its own ingredients.
+// The foods in the page's table, if it has one. A food is listed above its own ingredients or
+// substitutes.
 pub fn App.rows(self) -> List<Id> {
   match @place.page {
     :menu => @kitchen.listed(food => food.is_dish())
@@ -54,7 +63,15 @@ pub fn App.rows(self) -> List<Id> {
       ids.extend(@kitchen.foods[id].ingredients())
       ids
     }
-    :trace(_) => []
+    :approved(id) => {
+      var ids: List<Id> = [id]
+      for pair in @kitchen.approvals {
+        if pair.original == id { ids.push(pair.substitute) }
+      }
+
+      ids
+    }
+    :trace(_) | :suggestions(_, _) => []
   }
 }
 
@@ -106,6 +123,7 @@ pub fn App.start_adding(edit self) {
     :recipes => @open_dialog(:name(:new_recipe))
     :pantry => @open_dialog(:name(:new_product))
     :recipe(id) => @open_dialog(:pick(:ingredient(id)))
+    :approved(id) => @open_dialog(:pick(:substitute(id)))
     else => {}
   }
 }
@@ -142,10 +160,10 @@ pub fn App.undo(edit self) {
   @notice = "Undone: {step.description}"
 }
 
-fn Page.food(self) -> Id? {
+fn Page.is_lost(self, foods: Map<Id, kitchen.Food>) -> Bool {
   match self {
-    :menu | :recipes | :pantry => none
-    :recipe(id) | :trace(id) => id
+    :menu | :recipes | :pantry => false
+    :recipe(id) | :trace(id) | :approved(id) | :suggestions(id, _) => not foods.has(id)
   }
 }
 
@@ -153,7 +171,7 @@ fn Page.food(self) -> Id? {
 fn App.adopt(edit self, take changed: Frozen<Kitchen>) {
   @kitchen = changed
   var places = @trail + [@place]
-  places.retain(place => not (place.page.food() is some(id) and not @kitchen.foods.has(id)))
+  places.retain(place => not place.page.is_lost(@kitchen.foods))
   for edit place in places {
     place.column = min(place.column, @kitchen.allergens.size - 1)
   }
@@ -222,6 +240,24 @@ pub fn App.remove_ingredient(edit self, recipe: Id, id: Id) {
   _ = @change(description, (edit changed) => changed.remove_ingredient(recipe, id))
 }
 
+pub fn App.withdraw_approval(edit self, original: Id, id: Id) {
+  description = "{@kitchen.name(id)} is no longer approved for {@kitchen.name(original)}."
+  _ = @change(description, (edit changed) => changed.withdraw_approval(original, id))
+}
+
+// On a recipe's page, an ingredient is only swapped in that recipe.
+pub fn App.suggest(edit self, id: Id) {
+  within: Id? = if @place.page is :recipe(recipe) { recipe } else { none }
+  @visit(:suggestions(id, within))
+}
+
+pub fn App.swap(edit self, swap: Swap) {
+  @dialog = none
+  _ = @change("Put {swap.words(@kitchen)}.", (edit changed) => {
+    changed.exchange(swap.recipe, swap.original, swap.substitute)
+  })
+}
+
 // A name that's refused stays in its dialog, to be corrected.
 pub fn App.submit_name(edit self, naming: Naming) {
   name: Text = unicode.trim(@typed)
@@ -276,6 +312,13 @@ pub fn App.submit_choice(edit self, picking: Picking) {
 
   is_done = match picking {
     :search => true
+    :substitute(original) => @change(
+      "Approved {name} for {@kitchen.name(original)}.",
+      (edit changed) => {
+        id = changed.find(name) else changed.add_product(name)
+        changed.approve(original, id)
+      },
+    )
     :ingredient(recipe) => @change("Added {name} to {@kitchen.name(recipe)}.", (edit changed) => {
       id = changed.find(name) else changed.add_product(name)
       changed.add_ingredient(recipe, id)

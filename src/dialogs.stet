@@ -1,12 +1,15 @@
 // The boxes that ask the cook for something.
 import extra/term_ui as ui
 import ./app { App, Naming, Picking, Question }
+import ./substitutes { Swap }
+import ./substitutes_view
 
 pub fn show(edit state: App) {
   match state.dialog {
     some(:name(naming)) => name_dialog(edit state, naming)
     some(:pick(picking)) => pick_dialog(edit state, picking)
     some(:confirm(question)) => confirm_dialog(edit state, question)
+    some(:swap(swap)) => swap_dialog(edit state, swap)
     none => {}
   }
 }
@@ -36,6 +39,7 @@ fn name_dialog(edit state: App, naming: Naming) {
 fn pick_dialog(edit state: App, picking: Picking) {
   title: Text = match picking {
     :ingredient(recipe) => "Add to {state.kitchen.name(recipe)}"
+    :substitute(original) => "Approve in place of {state.kitchen.name(original)}"
     :search => "Find"
   }
 
@@ -73,6 +77,16 @@ fn confirm_dialog(edit state: App, question: Question) {
   ui.dialog("confirm", "Are you sure?", () => {
     ui.text(text)
     if ui.is_pressed(:char('y'), help: "yes") { state.confirm(question) }
+    if ui.is_pressed(:char('n')) { state.dialog = none }
+    footer(edit state)
+  })
+}
+
+fn swap_dialog(edit state: App, swap: Swap) {
+  ui.dialog("swap", "Make this swap?", width: :percent(90), () => {
+    substitutes_view.suggestion(state.kitchen, swap)
+    substitutes_view.effects(state.kitchen, swap)
+    if ui.is_pressed(:char('y'), help: "yes") { state.swap(swap) }
     if ui.is_pressed(:char('n')) { state.dialog = none }
     footer(edit state)
   })

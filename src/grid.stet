@@ -85,12 +85,12 @@ fn food_row(state: App, id: Id, row: Size, columns: Layout) {
   ui.styled_text(runs, wraps: false)
 }
 
-// On a recipe's page, the ingredients are indented, and those that are recipes have an arrow. A
-// long name is cut before its tag is.
+// Ingredients and substitutes are indented below their food, and those that are recipes have an
+// arrow. A long name is cut before its tag is.
 fn title(state: App, id: Id, row: Size, width: Size) -> Text {
   food = state.kitchen.foods[id]
-  is_ingredient = state.place.page is :recipe(_) and row > 0
-  indent = if not is_ingredient { "" } else if food.kind is :recipe(_) { "▸ " } else { "  " }
+  is_below = state.place.page is :recipe(_) | :approved(_) and row > 0
+  indent = if not is_below { "" } else if food.kind is :recipe(_) { "▸ " } else { "  " }
   tag = if not nesting.is_in_pantry(state.kitchen, id) {
     if food.kind is :product(_) { " (out)" } else { " (short)" }
   } else if state.place.page is :recipes and food.is_dish() {

@@ -6,6 +6,10 @@ import ./nesting { contents, goes_into, is_in_pantry }
 // Putting `substitute` in place of `original`, in one recipe.
 pub data Swap { recipe: Id, original: Id, substitute: Id }
 
+pub fn Swap.words(self, kitchen: Kitchen) -> Text {
+  "{kitchen.name(@substitute)} in place of {kitchen.name(@original)}, in {kitchen.name(@recipe)}"
+}
+
 // A risk that a substitute carries. It's new unless the original carries the very same one. It's
 // compared with the original and not the dish, where another ingredient could hide it.
 pub data Warning { allergen: Text, risk: Risk, is_new: Bool }

@@ -5,6 +5,7 @@ import ./app { App, Page }
 import ./dialogs
 import ./grid
 import ./kitchen { Id }
+import ./substitutes_view
 import ./trace_view
 
 const tabs: List<(Char, Page)> = [('1', :menu), ('2', :recipes), ('3', :pantry)]
@@ -19,7 +20,8 @@ pub fn show(edit state: App) {
 
   tab_bar(edit state)
   match state.place.page {
-    :menu | :recipes | :pantry | :recipe(_) => table_page(edit state)
+    :menu | :recipes | :pantry | :recipe(_) | :approved(_) => table_page(edit state)
+    :suggestions(id, within) => substitutes_view.page(edit state, id, within)
     :trace(id) => trace_view.page(edit state, id)
   }
 
@@ -39,6 +41,8 @@ fn title(state: App, page: Page) -> Text {
     :recipes => "Recipes"
     :pantry => "Pantry"
     :recipe(id) => state.kitchen.name(id)
+    :approved(id) => "Approved in place of {state.kitchen.name(id)}"
+    :suggestions(id, _) => "Suggestions for {state.kitchen.name(id)}"
     :trace(id) => "{state.allergen()} in {state.kitchen.name(id)}"
   }
 }
@@ -89,6 +93,11 @@ fn food_keys(edit state: App, id: Id) {
   if pressed('f', "free", is_product) { state.mark(id, :free) }
   if pressed('b', "blank", is_product) { state.mark(id, none) }
   if pressed('t', "trace", not is_product) { state.visit(:trace(id)) }
+  if state.place.page is not :approved(_) {
+    if pressed('s', "suggest") { state.suggest(id) }
+    if pressed('v', "approved") { state.visit(:approved(id)) }
+  }
+
   if pressed('n', "new delivery", is_product) { state.receive_delivery(id) }
   if is_product and pressed('o', "out of/in stock") { state.toggle_stock(id) }
   if not is_product and pressed('o', "on/off menu") { state.toggle_menu(id) }
@@ -96,10 +105,14 @@ fn food_keys(edit state: App, id: Id) {
 
   is_open = state.place.page == :recipe(id) or state.place.page is :pantry
   if not is_open and ui.is_pressed(:enter, help: "open") { state.open(id) }
-  if state.place.page is :recipe(recipe) {
-    if id != recipe and pressed('d', "take out") { state.remove_ingredient(recipe, id) }
-  } else if pressed('d', "delete") {
-    state.open_dialog(:confirm(:delete(id)))
+  match state.place.page {
+    :recipe(recipe) => if id != recipe and pressed('d', "take out") {
+      state.remove_ingredient(recipe, id)
+    }
+    :approved(original) => if id != original and pressed('d', "withdraw") {
+      state.withdraw_approval(original, id)
+    }
+    else => if pressed('d', "delete") { state.open_dialog(:confirm(:delete(id))) }
   }
 }
 

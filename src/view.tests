@@ -160,3 +160,34 @@ test "undo takes back one change at a time, and leaves a page that's gone" {
   _ = desk.press("aStew\r")
   expect id_of(desk.state.kitchen, "Stew") != soup
 }
+
+test "a substitute is approved, suggested with all that's new, and swapped in" {
+  var made = pie_kitchen()
+  product(edit made, "Spread", [("Soya", :contains), ("Tree nuts", :may_contain), ("Lupin", none)])
+  var desk = Desk.new(made)
+  expect desk.press("s").contains("No approved substitute")
+  expect desk.press("/butter\rvaspread\r").contains("Approved Spread for Butter.")
+
+  for keys in ["1s", "\r"] {
+    screen = desk.press(keys)
+    expect screen.contains("Spread in place of Butter, in Roux")
+    expect screen.contains("NEW contains: Soya") and screen.contains("NEW unknown: Lupin")
+    expect screen.contains("NEW may contain: Tree nuts") and screen.contains("removes: Milk")
+  }
+
+  // The pie has butter of its own, so one swap doesn't free it of milk.
+  expect desk.press("").contains("Pie: Lupin F → ?, Soya M? → C, Tree nuts F → M")
+  expect cells(desk.press("y1"), "Pie") == "? F F F C ? C F F F F C F M"
+  expect cells(desk.press("s\ry1"), "Pie") == "? F F F C ? F F F F F C F M"
+}
+
+test "a substitute with a blank label shows every allergen, even on a narrow screen" {
+  var desk = Desk.new(pie_kitchen(), (40, 24))
+  screen = desk.press("/potato\rvaMystery tin\r1s").words().list().join(" ")
+  expect screen.contains("NEW unknown: {Kitchen.new().allergens.join(", ")}")
+}
+
+test "a withdrawn substitute isn't suggested" {
+  var desk = Desk.new(pie_kitchen())
+  expect desk.press("/potato\rvaflour\rd1s").contains("No approved substitute")
+}

@@ -1,0 +1,96 @@
+// Shows suggested substitutes. Their warnings wrap, and are never cut short to fit a line.
+import extra/term_ui as ui
+import extra/tui { Style }
+import ./answers { Answer, Risk }
+import ./app { App }
+import ./grid
+import ./kitchen { Id, Kitchen }
+import ./nesting
+import ./substitutes { Swap }
+
+pub fn page(edit state: App, id: Id, within: Id?) {
+  swaps = substitutes.suggest(state.kitchen, id, within, state.allergen())
+  if swaps.is_empty() {
+    ui.text(
+      "No approved substitute in the pantry fits here. To approve one, go back, select the ingredient and press v."
+    )
+  }
+
+  state.place.row = ui.list("suggestions", swaps.size, state.place.row, row => {
+    suggestion(state.kitchen, swaps[row])
+  })
+
+  ui.separator()
+  if swaps.get(state.place.row) is some(swap) and ui.is_pressed(:enter, help: "review this swap") {
+    state.open_dialog(:swap(swap))
+  }
+}
+
+table shown_as(risk: Risk) -> Answer {
+  :contains    => :contains
+  :may_contain => :may_contain
+  :unknown     => :unknown
+}
+
+pub fn suggestion(kitchen: Kitchen, swap: Swap) {
+  shortage = if nesting.is_in_pantry(kitchen, swap.original) {
+    ""
+  } else {
+    " ({kitchen.name(swap.original)} has run out)"
+  }
+
+  ui.text(swap.words(kitchen) + shortage, style: Style { bold: true })
+
+  warnings = substitutes.warnings(kitchen, swap.original, swap.substitute)
+  ui.column(padding: (2, 0), () => {
+    if not warnings.any(warning => warning.is_new) { ui.text("nothing new") }
+    for is_new in [true, false] {
+      for risk in Risk.all {
+        names = warnings
+          .filter(each => each.is_new == is_new and each.risk == risk)
+          .map(each => each.allergen)
+        if names.is_empty() { continue }
+        style = if is_new { grid.style_of(shown_as(risk)) } else { Style {} }
+        ui.text(
+          "{if is_new { "NEW" } else { "still" }} {risk.words}: {names.join(", ")}",
+          style: style,
+        )
+      }
+    }
+
+    cleared = substitutes.cleared(kitchen, swap.original, swap.substitute)
+    if not cleared.is_empty() {
+      ui.text("removes: {cleared.join(", ")}", style: grid.style_of(:free))
+    }
+  })
+}
+
+// Says how the swap would change each dish that it reaches, since a sauce may be in several.
+pub fn effects(kitchen: Kitchen, swap: Swap) {
+  var after = copy kitchen
+  after.exchange(swap.recipe, swap.original, swap.substitute) catch _ {
+    panic("a swap that was suggested can be made")
+  }
+
+  ui.separator()
+  dishes = kitchen
+    .listed(food => food.is_dish())
+    .filter(dish => nesting.contents(kitchen, dish).has(swap.recipe))
+  if dishes.is_empty() {
+    ui.text("No dish on the menu uses {kitchen.name(swap.recipe)}.")
+  }
+
+  for dish in dishes {
+    (was, now) = (answers.row(kitchen, dish), answers.row(after, dish))
+    var changes = List<Text>()
+    for at, allergen in kitchen.allergens {
+      if was[at] != now[at] {
+        changes.push("{allergen} {was[at].symbol} → {now[at].symbol}")
+      }
+    }
+
+    ui.text(
+      "{kitchen.name(dish)}: {if changes.is_empty() { "no answer changes" } else { changes.join(", ") }}"
+    )
+  }
+}
