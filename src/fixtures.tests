@@ -1,4 +1,5 @@
 // Kitchens for the tests of other modules, and a slow model to compare them with.
+import time
 import ./kitchen { Id, Kitchen, Mark }
 
 pub fn id_of(made: Kitchen, name: Str) -> Id { made.find(name) else panic("there's no {name}") }
@@ -62,3 +63,5 @@ pub fn leaves(made: Kitchen, id: Id, allergen: Str) -> List<(Id, Mark?)> {
     :recipe(found) => found.ingredients.flat_map(inner => leaves(made, inner, allergen))
   }
 }
+
+pub fn today() -> time.Date { time.Date.of(2027, 1, 8) else panic("that's a date") }

@@ -1,0 +1,74 @@
+import ./fixtures { Plan, id_of, leaves, pie_kitchen, product, today }
+
+// Prints the pie's label, changes the kitchen, and says what has become of the label.
+fn after(change: fn(edit Kitchen) fails kitchen.Refusal) -> (Standing, Text) {
+  var made = pie_kitchen()
+  label = print(made, id_of(made, "Pie"), 1, today())
+  change(edit made)
+  (label.standing(made), label.differences(made).join("; "))
+}
+
+fn after_marking(name: Str, allergen: Str, mark: kitchen.Mark?) -> (Standing, Text) {
+  after((edit made) => made.set_mark(id_of(made, name), allergen, mark))
+}
+
+test "a label names every allergen, and keeps the unknown ones apart from the free" {
+  made = pie_kitchen()
+  expect print(made, id_of(made, "Pie"), 7, today()).wording() == """
+    Pie
+    Ingredients: Butter, Flour, Potato, Stock
+    CONTAINS: Gluten, Milk
+    MAY CONTAIN: Soya
+    UNKNOWN, COULD CONTAIN: Celery, Soya
+    Free of: Crustaceans, Eggs, Fish, Lupin, Molluscs, Mustard, Peanuts, Sesame, Sulphites, Tree nuts
+    Label 7, printed 2027-01-08
+
+    """
+}
+
+test "a label that understates a risk is unsafe, and one that overstates it is just out of date" {
+  expect after_marking("Flour", "Eggs", none) == (:unsafe, "Eggs: was free, now unknown")
+  expect after_marking("Stock", "Celery", :contains)
+    == (:unsafe, "Celery: was unknown, now contains")
+  expect after_marking("Stock", "Celery", :free) == (:out_of_date, "Celery: was unknown, now free")
+}
+
+test "a change that doesn't alter the label leaves it current" {
+  expect after_marking("Potato", "Milk", :contains) == (:current, "")
+  expect after((edit made) => made.rename(id_of(made, "Roux"), "Paste")) == (:current, "")
+  expect after((edit made) => made.set_in_stock(id_of(made, "Flour"), false)) == (:current, "")
+}
+
+test "a new name, new ingredients or other allergens put a label out of date" {
+  expect after((edit made) => made.rename(id_of(made, "Pie"), "Bake"))
+    == (:out_of_date, "Renamed to Bake")
+  expect after((edit made) => made.add_allergen("Kiwi"))
+    == (:out_of_date, "Kiwi: was not listed, now unknown")
+  expect after((edit made) => made.remove_allergen(2)) == (:out_of_date, "Eggs: no longer tracked")
+  expect after((edit made) => {
+    product(edit made, "Swede")
+    made.exchange(id_of(made, "Pie"), id_of(made, "Potato"), id_of(made, "Swede"))
+  }) == (:out_of_date, "Now has: Swede; No longer has: Potato")
+}
+
+test "a new dish with a deleted one's name doesn't inherit its labels" {
+  expect after((edit made) => {
+    made.delete(id_of(made, "Pie"))
+    fixtures.recipe(edit made, "Pie", ["Sauce", "Potato", "Butter"])
+  }) == (:out_of_date, "The dish was deleted, so this can't be checked.")
+}
+
+test "a label is current just when a reprint would read the same" (earlier: Plan, later: Plan) {
+  (before, now) = (earlier.build(), later.build())
+  dish = id_of(before, "R0")
+  label = print(before, dish, 1, today())
+  expect label.standing(before) == :current
+
+  is_same = print(now, dish, 1, today()).wording() == label.wording()
+  expect (label.standing(now) == :current) == is_same
+  expect label.differences(now).is_empty() == is_same
+
+  was_free = leaves(before, dish, "Milk").all(leaf => leaf.1 == :free)
+  is_free = leaves(now, dish, "Milk").all(leaf => leaf.1 == :free)
+  if was_free and not is_free { expect label.standing(now) == :unsafe }
+}
