@@ -1,12 +1,15 @@
 // The state of the interface, and what the cook can do to it. There are no ports here.
+import time { Date }
 import unicode
 import ./kitchen { Id, Kitchen, Mark, Refusal }
+import ./labels { Label, Review }
 import ./substitutes { Swap }
 
 pub type Page =
   | menu
   | recipes
   | pantry
+  | labels
   | recipe(Id)
   | trace(Id)
   | approved(Id)
@@ -26,7 +29,7 @@ pub type Choice = existing(Id) | new_product
 // A change that waits for a yes.
 pub type Question = call_free(Id) | delete(Id) | remove_allergen
 
-pub type Dialog = name(Naming) | pick(Picking) | confirm(Question) | swap(Swap)
+pub type Dialog = name(Naming) | pick(Picking) | confirm(Question) | swap(Swap) | print(Id)
 
 // Each step keeps a whole kitchen, so the oldest are dropped.
 const undo_steps = 100
@@ -36,6 +39,10 @@ pub data UndoStep { before: Frozen<Kitchen>, description: Text }
 pub data App {
   kitchen: Frozen<Kitchen>,
   history: List<UndoStep> = [],
+  // Every label that was ever printed. Undo leaves these alone, since it can't take paper back.
+  labels: Frozen<List<Label>>,
+  // The tab bar counts these in every frame, so they're worked out once for each change.
+  reviews: Frozen<List<Review>>,
   place: Place,
   // The places that Esc goes back through, with the latest last.
   trail: List<Place> = [],
@@ -46,9 +53,10 @@ pub data App {
   notice: Text = "",
 }
 
-pub fn App.new(take kitchen: Kitchen) -> App {
+pub fn App.new(take kitchen: Kitchen, take printed: List<Label> = []) -> App {
   page: Page = if kitchen.foods.is_empty() { :pantry } else { :menu }
-  App { kitchen: Frozen.of(kitchen), place: Place { page } }
+  reviews = Frozen.of(labels.review(printed, kitchen))
+  App { kitchen: Frozen.of(kitchen), labels: Frozen.of(printed), reviews, place: Place { page } }
 }
 
 // The foods in the page's table, if it has one. A food is listed above its own ingredients or
@@ -71,7 +79,7 @@ pub fn App.rows(self) -> List<Id> {
 
       ids
     }
-    :trace(_) | :suggestions(_, _) => []
+    :labels | :trace(_) | :suggestions(_, _) => []
   }
 }
 
@@ -162,14 +170,18 @@ pub fn App.undo(edit self) {
 
 fn Page.is_lost(self, foods: Map<Id, kitchen.Food>) -> Bool {
   match self {
-    :menu | :recipes | :pantry => false
+    :menu | :recipes | :pantry | :labels => false
     :recipe(id) | :trace(id) | :approved(id) | :suggestions(id, _) => not foods.has(id)
   }
 }
 
+// Follows every change to the kitchen or the labels.
+fn App.note_change(edit self) { @reviews = Frozen.of(labels.review(@labels, @kitchen)) }
+
 // A change may remove the food that a page is about, or the allergen that's selected there.
 fn App.adopt(edit self, take changed: Frozen<Kitchen>) {
   @kitchen = changed
+  @note_change()
   var places = @trail + [@place]
   places.retain(place => not place.page.is_lost(@kitchen.foods))
   for edit place in places {
@@ -256,6 +268,29 @@ pub fn App.swap(edit self, swap: Swap) {
   _ = @change("Put {swap.words(@kitchen)}.", (edit changed) => {
     changed.exchange(swap.recipe, swap.original, swap.substitute)
   })
+}
+
+pub fn App.next_label(self, dish: Id, today: Date) -> Label {
+  labels.print(@kitchen, dish, @labels.size + 1, today)
+}
+
+pub fn App.print_label(edit self, dish: Id, today: Date) {
+  label = @next_label(dish, today)
+  @dialog = none
+  @notice = "Printed label {label.number}."
+  @labels.edit_value(printed => printed.push(label))
+  @note_change()
+}
+
+pub fn App.toggle_withdrawn(edit self, index: Size) {
+  is_withdrawn = not @labels[index].is_withdrawn
+  @labels.edit_value(printed => printed[index].is_withdrawn = is_withdrawn)
+  @note_change()
+  @notice = if is_withdrawn {
+    "Withdrew label {@labels[index].number}. If that's a slip, find it below and press w again."
+  } else {
+    "Label {@labels[index].number} is back in use."
+  }
 }
 
 // A name that's refused stays in its dialog, to be corrected.

@@ -1,15 +1,18 @@
 // The boxes that ask the cook for something.
+import time { Date }
 import extra/term_ui as ui
 import ./app { App, Naming, Picking, Question }
+import ./kitchen { Id }
 import ./substitutes { Swap }
 import ./substitutes_view
 
-pub fn show(edit state: App) {
+pub fn show(edit state: App, today: Date) {
   match state.dialog {
     some(:name(naming)) => name_dialog(edit state, naming)
     some(:pick(picking)) => pick_dialog(edit state, picking)
     some(:confirm(question)) => confirm_dialog(edit state, question)
     some(:swap(swap)) => swap_dialog(edit state, swap)
+    some(:print(dish)) => print_dialog(edit state, dish, today)
     none => {}
   }
 }
@@ -19,6 +22,14 @@ fn footer(edit state: App) {
   ui.text(state.notice, style: ui.theme().error)
   if ui.is_pressed(:escape, help: "cancel") { state.dialog = none }
   ui.key_help()
+}
+
+// Like `footer`, for a question. Returns true at a yes.
+fn is_confirmed(edit state: App) -> Bool {
+  is_yes = ui.is_pressed(:char('y'), help: "yes")
+  if ui.is_pressed(:char('n')) { state.dialog = none }
+  footer(edit state)
+  is_yes
 }
 
 fn name_dialog(edit state: App, naming: Naming) {
@@ -76,9 +87,7 @@ fn confirm_dialog(edit state: App, question: Question) {
 
   ui.dialog("confirm", "Are you sure?", () => {
     ui.text(text)
-    if ui.is_pressed(:char('y'), help: "yes") { state.confirm(question) }
-    if ui.is_pressed(:char('n')) { state.dialog = none }
-    footer(edit state)
+    if is_confirmed(edit state) { state.confirm(question) }
   })
 }
 
@@ -86,8 +95,13 @@ fn swap_dialog(edit state: App, swap: Swap) {
   ui.dialog("swap", "Make this swap?", width: :percent(90), () => {
     substitutes_view.suggestion(state.kitchen, swap)
     substitutes_view.effects(state.kitchen, swap)
-    if ui.is_pressed(:char('y'), help: "yes") { state.swap(swap) }
-    if ui.is_pressed(:char('n')) { state.dialog = none }
-    footer(edit state)
+    if is_confirmed(edit state) { state.swap(swap) }
+  })
+}
+
+fn print_dialog(edit state: App, dish: Id, today: Date) {
+  ui.dialog("print", "Print this label?", width: :percent(90), () => {
+    ui.text(state.next_label(dish, today).wording().trim_end())
+    if is_confirmed(edit state) { state.print_label(dish, today) }
   })
 }

@@ -99,6 +99,28 @@ pub fn Label.standing(self, kitchen: Kitchen) -> Standing {
   if is_current { :current } else { :out_of_date }
 }
 
+// A label's position in the list of all that were printed, and how it stands unless it's withdrawn.
+pub data Review { index: Size, standing: Standing? }
+
+// Reviews every label. The most urgent come first and the withdrawn last, and otherwise the newest.
+pub fn review(printed: [Label], kitchen: Kitchen) -> List<Review> {
+  var reviews = List<Review>()
+  for index, label in reverse printed {
+    reviews.push(Review {
+      index,
+      standing: if label.is_withdrawn { none } else { label.standing(kitchen) },
+    })
+  }
+
+  reviews.sort_by(each => if each.standing is some(standing) {
+    Int(standing)
+  } else {
+    Standing.all.size
+  })
+
+  reviews
+}
+
 // Says each way in which the label differs from its dish, with the dangerous ones first.
 pub fn Label.differences(self, kitchen: Kitchen) -> List<Text> {
   if not kitchen.foods.has(@dish) { return ["The dish was deleted, so this can't be checked."] }

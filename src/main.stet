@@ -4,7 +4,9 @@
 import cli
 import io
 import screen_io { ScreenIo }
+import system
 import terminal
+import zone
 import extra/term_ui as ui
 import ./app { App }
 import ./kitchen { Kitchen }
@@ -17,10 +19,10 @@ data Options is cli.Cli {}
 const time_to_stop = 5s
 
 // Takes over the terminal, runs the view until it ends, and then puts the terminal back.
-fn run_on_screen(edit app: App) -> ui.Ending {
+fn run_on_screen(edit app: App, local: zone.Zone) -> ui.Ending {
   (ending, received) = terminal.full_screen(time_to_stop, screen => with ScreenIo = screen.io() {
     ui.run(edit app, (edit draft, edit provider) => with ui.View = edit provider {
-      view.show(edit draft)
+      view.show(edit draft, local.to_local(Clock.now()).date)
     })
   })
 
@@ -31,8 +33,9 @@ fn run_on_screen(edit app: App) -> ui.Ending {
 
 fn main() -> u8 {
   _ = cli.read<Options>("dish") catch e { return cli.report(e) }
+  local = zone.local(system.time_zone()) catch e { return io.report(1, "dish: {e}") }
   var app = App.new(Kitchen.new())
-  ending = run_on_screen(edit app) catch e {
+  ending = run_on_screen(edit app, local) catch e {
     return io.report(1, "dish: can't use the terminal: {e}")
   }
 

@@ -1,17 +1,19 @@
 // What the screen shows, and what each key does.
+import time { Date }
 import extra/term_ui as ui
 import extra/tui { Run, Style }
 import ./app { App, Page }
 import ./dialogs
 import ./grid
 import ./kitchen { Id }
+import ./labels_view
 import ./substitutes_view
 import ./trace_view
 
-const tabs: List<(Char, Page)> = [('1', :menu), ('2', :recipes), ('3', :pantry)]
+const tabs: List<(Char, Page)> = [('1', :menu), ('2', :recipes), ('3', :pantry), ('4', :labels)]
 
 // This runs again after every key or timer, so change the state only inside a handler.
-pub fn show(edit state: App) {
+pub fn show(edit state: App, today: Date) {
   // A notice lasts until the next key.
   ui.intercept_keys(_ => {
     state.notice.clear()
@@ -21,6 +23,7 @@ pub fn show(edit state: App) {
   tab_bar(edit state)
   match state.place.page {
     :menu | :recipes | :pantry | :recipe(_) | :approved(_) => table_page(edit state)
+    :labels => labels_view.page(edit state)
     :suggestions(id, within) => substitutes_view.page(edit state, id, within)
     :trace(id) => trace_view.page(edit state, id)
   }
@@ -32,7 +35,7 @@ pub fn show(edit state: App) {
 
   ui.label(if state.dialog is none { state.notice[..] } else { "" }, style: Style { bold: true })
   ui.key_help()
-  dialogs.show(edit state)
+  dialogs.show(edit state, today)
 }
 
 fn title(state: App, page: Page) -> Text {
@@ -40,6 +43,7 @@ fn title(state: App, page: Page) -> Text {
     :menu => "Menu"
     :recipes => "Recipes"
     :pantry => "Pantry"
+    :labels => "Labels"
     :recipe(id) => state.kitchen.name(id)
     :approved(id) => "Approved in place of {state.kitchen.name(id)}"
     :suggestions(id, _) => "Suggestions for {state.kitchen.name(id)}"
@@ -61,7 +65,7 @@ fn tab_bar(edit state: App) {
     if ui.is_pressed(:char(key)) { state.switch_to(page) }
   }
 
-  ui.styled_text(runs, wraps: false)
+  ui.styled_text(runs + labels_view.alert(state), wraps: false)
   if pages.size == 1 { return ui.separator() }
   ui.label(pages.last_items(3).map(page => title(state, page)).join(" › "), style: Style {
     color: :cyan,
@@ -98,6 +102,7 @@ fn food_keys(edit state: App, id: Id) {
     if pressed('v', "approved") { state.visit(:approved(id)) }
   }
 
+  if not is_product and pressed('p', "print label") { state.open_dialog(:print(id)) }
   if pressed('n', "new delivery", is_product) { state.receive_delivery(id) }
   if is_product and pressed('o', "out of/in stock") { state.toggle_stock(id) }
   if not is_product and pressed('o', "on/off menu") { state.toggle_menu(id) }

@@ -1,5 +1,5 @@
 // A Session runs the view with no terminal.
-import ./fixtures { id_of, pie_kitchen, product }
+import ./fixtures { id_of, pie_kitchen, product, today }
 import ./kitchen { Kitchen }
 
 const down = "\x1b[B"
@@ -15,7 +15,8 @@ fn Desk.new(take kitchen: Kitchen, size: (Int, Int) = (80, 24)) -> Desk {
 // Types the keys, and returns what's on the screen then.
 fn Desk.press(edit self, keys: Str) -> Text {
   @session.send_keys(keys, uses_alt: false)
-  frame = @session.render((edit provider) => with ui.View = edit provider { show(edit @state) })
+  frame =
+    @session.render((edit provider) => with ui.View = edit provider { show(edit @state, today()) })
   frame.text()
 }
 
@@ -190,4 +191,26 @@ test "a substitute with a blank label shows every allergen, even on a narrow scr
 test "a withdrawn substitute isn't suggested" {
   var desk = Desk.new(pie_kitchen())
   expect desk.press("/potato\rvaflour\rd1s").contains("No approved substitute")
+}
+
+test "a change deep in a sauce lists the printed label, until it's withdrawn" {
+  var desk = Desk.new(pie_kitchen())
+  expect desk.press("p").contains("UNKNOWN, COULD CONTAIN: Celery, Soya")
+  expect not desk.press("y").contains("out of date")
+  expect desk.press("/flour\r{right}{right}m").contains("1 out of date, 1 unsafe")
+
+  screen = desk.press("4")
+  expect screen.contains("UNSAFE") and screen.contains("Eggs: was free, now may contain")
+
+  // A new label doesn't take the old one off any meal.
+  expect desk.press("py").contains("1 out of date, 1 unsafe")
+  expect not desk.press("w").contains("out of date")
+  expect desk.press("{down}w").contains("1 out of date, 1 unsafe")
+}
+
+test "undo doesn't take back a label, but can put it out of date" {
+  var desk = Desk.new(pie_kitchen())
+  expect desk.press("/stock\rf1pyu").contains("1 out of date, 1 unsafe")
+  expect desk.press("1dy4").contains("The dish was deleted")
+  expect desk.press("p\r").contains("The dish was deleted") and desk.state.labels.size == 1
 }

@@ -1,0 +1,68 @@
+// Lists the printed labels, with those that are out of date at the top.
+import extra/term_ui as ui
+import extra/tui { Run, Style }
+import ./app { App }
+import ./labels { Review, Standing }
+
+table style_of(standing: Standing?) -> Style {
+  some(:unsafe)      => Style { color: :red, bold: true }
+  some(:out_of_date) => Style { color: :yellow, bold: true }
+  some(:current)     => Style { color: :green }
+  none               => Style { dim: true }
+}
+
+// The count that follows the tabs on every page, so that a change shows what it does to the labels.
+pub fn alert(state: App) -> List<Run> {
+  unsafe = state.reviews.count(review => review.standing == :unsafe)
+  stale = unsafe + state.reviews.count(review => review.standing == :out_of_date)
+  if stale == 0 { return [] }
+  if unsafe == 0 {
+    return [Run { text: " {stale} out of date", style: style_of(:out_of_date) }]
+  }
+
+  [Run { text: " {stale} out of date, {unsafe} unsafe", style: style_of(:unsafe) }]
+}
+
+pub fn page(edit state: App) {
+  if state.labels.is_empty() {
+    ui.text("No labels yet. To print one, select a dish and press p.")
+  }
+
+  state.place.row = ui.list("labels", state.reviews.size, state.place.row, row => {
+    entry(state, state.reviews[row])
+  })
+
+  ui.separator()
+
+  review = state.reviews.get(state.place.row) else return
+  dish = state.labels[review.index].dish
+  ui.column(height: :at_most(8), () => ui.text(state.labels[review.index].wording().trim_end()))
+  if ui.is_pressed(
+    :char('w'),
+    help: if review.standing is none { "put back in use" } else { "withdraw" },
+  ) {
+    state.toggle_withdrawn(review.index)
+  }
+
+  if not state.kitchen.foods.has(dish) { return }
+  if ui.is_pressed(:char('p'), help: "print a new one") { state.open_dialog(:print(dish)) }
+  if ui.is_pressed(:enter, help: "open the dish") { state.open(dish) }
+}
+
+fn entry(state: App, review: Review) {
+  label = state.labels[review.index]
+  ui.styled_text(
+    [
+      Run {
+        text: (review.standing?.words else "withdrawn").pad_end(12),
+        style: style_of(review.standing),
+      },
+      Run { text: "{"{label.number}".pad_start(4)}  {label.printed_on}  {label.name}" },
+    ],
+    wraps: false,
+  )
+
+  if review.standing is some(:unsafe | :out_of_date) {
+    ui.column(padding: (4, 0), () => ui.text(label.differences(state.kitchen).join("; ")))
+  }
+}
