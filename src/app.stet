@@ -43,6 +43,10 @@ pub data App {
   labels: Frozen<List<Label>>,
   // The tab bar counts these in every frame, so they're worked out once for each change.
   reviews: Frozen<List<Review>>,
+  // Counts the changes, so that the caller can tell when there's something to save.
+  revision: Size = 0,
+  // Why the latest changes aren't on the disk, for as long as they aren't.
+  save_problem: Text? = none,
   place: Place,
   // The places that Esc goes back through, with the latest last.
   trail: List<Place> = [],
@@ -176,7 +180,10 @@ fn Page.is_lost(self, foods: Map<Id, kitchen.Food>) -> Bool {
 }
 
 // Follows every change to the kitchen or the labels.
-fn App.note_change(edit self) { @reviews = Frozen.of(labels.review(@labels, @kitchen)) }
+fn App.note_change(edit self) {
+  @revision += 1
+  @reviews = Frozen.of(labels.review(@labels, @kitchen))
+}
 
 // A change may remove the food that a page is about, or the allergen that's selected there.
 fn App.adopt(edit self, take changed: Frozen<Kitchen>) {
@@ -277,7 +284,7 @@ pub fn App.next_label(self, dish: Id, today: Date) -> Label {
 pub fn App.print_label(edit self, dish: Id, today: Date) {
   label = @next_label(dish, today)
   @dialog = none
-  @notice = "Printed label {label.number}."
+  @notice = "Label {label.number} goes to labels/{label.number}.txt in the kitchen's folder."
   @labels.edit_value(printed => printed.push(label))
   @note_change()
 }

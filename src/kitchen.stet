@@ -1,4 +1,5 @@
 // What the cook has recorded about the kitchen's food. Every change goes through a method here.
+import json { Json }
 import unicode
 import ./nesting
 
@@ -65,6 +66,8 @@ pub type Kitchen {
     every id in food.ingredients() { @foods.has(id) }
   }
   claim every pair in @approvals { @foods.has(pair.original) and @foods.has(pair.substitute) }
+
+pub Kitchen is Json
 
 pub fn Kitchen.new() -> Kitchen { Kitchen { allergens: usual_allergens } }
 
@@ -270,4 +273,36 @@ pub fn Kitchen.remove_allergen(edit self, column: Size) {
 // Goes back to an earlier kitchen. Ids that were given out since then are never given out again.
 pub fn Kitchen.restore(edit self, earlier: Kitchen) {
   self = Kitchen { ..earlier, next_id: max(@next_id, earlier.next_id) }
+}
+
+// Whether this id was ever given to a food, even one that has been deleted since.
+pub fn Kitchen.has_issued(self, id: Id) -> Bool { Int(id) < @next_id }
+
+// The methods above can't make these mistakes, but someone who edits the saved file can. Reading a
+// Kitchen tests its claims too.
+pub fn Kitchen.flaw(self) -> Text? {
+  if Set.of(@allergens.map(name => unicode.name_key(name))).size < @allergens.size {
+    return "an allergen is listed twice"
+  }
+
+  var names = Set<Text>()
+  for id, food in @foods {
+    if not names.add(unicode.name_key(food.name)) { return "two foods are named {food.name}" }
+    if food.ingredients().any(inner => nesting.contents(self, inner).has(id)) {
+      return "{food.name} includes itself"
+    }
+
+    :product(product) = food.kind else continue
+    for allergen, _ in product.marks {
+      if not @allergens.has(allergen) {
+        return "{food.name} is marked for {allergen}, which isn't tracked"
+      }
+    }
+  }
+
+  if @approvals.any(pair => pair.original == pair.substitute) {
+    return "a food is its own substitute"
+  }
+
+  none
 }

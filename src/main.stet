@@ -1,6 +1,6 @@
-// dish
+// dish FOLDER
 //
-// Shows a screen on the terminal until the user quits.
+// Shows the kitchen that's kept in FOLDER, and saves each change there as it's made.
 import cli
 import io
 import screen_io { ScreenIo }
@@ -10,36 +10,105 @@ import zone
 import extra/term_ui as ui
 import ./app { App }
 import ./kitchen { Kitchen }
+import ./storage { Records }
 import ./view
 
-// Keeps a table of ingredients against allergens.
-data Options is cli.Cli {}
+// Keeps a table of ingredients against allergens in FOLDER, which is made if it's missing.
+data Options { folder: cli.File }
+
+Options is cli.Cli { folder as "FOLDER" }
 
 // How long the program has to finish after a signal such as SIGTERM.
 const time_to_stop = 5s
+const save_delay = 1ms  // A timer of 0s would fire within the key's own event.
+const retry_interval = 2s
 
-// Takes over the terminal, runs the view until it ends, and then puts the terminal back.
-fn run_on_screen(edit app: App, local: zone.Zone) -> ui.Ending {
+type Failure { message: LogLine }
+
+// `saved_revision` and `saved_labels` say how much of the app's work is on the disk.
+type State { app: App, saved_revision: Size = 0, saved_labels: Size }
+
+fn State.records(self) -> Records { Records { kitchen: @app.kitchen, labels: @app.labels } }
+
+fn State.save_changes(edit self, folder: Path) {
+  if @saved_revision == @app.revision { return }
+  storage.save(folder, @records(), @saved_labels)
+  @saved_revision = @app.revision
+  @saved_labels = @app.labels.size
+  @app.save_problem = none
+}
+
+// A save is an event of its own, straight after the key's. A panic undoes the event that it's in,
+// and mustn't make the app forget a label that's already on the disk.
+fn autosave(edit state: State, folder: Path) {
+  if state.saved_revision == state.app.revision { return }
+  if ui.after("save {state.app.revision}", save_delay) or ui.every("retry", retry_interval) {
+    state.save_changes(folder) catch e { state.app.save_problem = "{e}" }
+  }
+}
+
+fn load(folder: Path) -> Records {
+  saved = storage.load(folder) catch e {
+    fail Failure {
+      message: match e {
+        io.Error(problem) => "can't read the kitchen: {problem}"
+        storage.Damaged(damaged) => "kitchen.json is damaged, so it's left alone: {damaged.reason}"
+      },
+    }
+  }
+
+  saved else Records { kitchen: Kitchen.new(), labels: [] }
+}
+
+// Two copies on one folder would save over each other's changes.
+fn lock(folder: Path) -> io.Lock {
+  io.make_folders(folder) catch e { fail Failure { message: "can't make the folder: {e}" } }
+  io.lock("{folder}/", 0s) catch e {
+    if e.reason is :busy {
+      fail Failure { message: "that kitchen is already open in another window" }
+    }
+
+    fail Failure { message: "can't lock the folder: {e}" }
+  }
+}
+
+fn run(folder: Path) -> ui.Ending {
+  local = zone.local(system.time_zone()) catch e { fail Failure { message: "{e}" } }
+  _lock = lock(folder)
+  records = load(folder)
+  var state = State {
+    app: App.new(records.kitchen, records.labels),
+    saved_labels: records.labels.size,
+  }
+
   (ending, received) = terminal.full_screen(time_to_stop, screen => with ScreenIo = screen.io() {
-    ui.run(edit app, (edit draft, edit provider) => with ui.View = edit provider {
-      view.show(edit draft, local.to_local(Clock.now()).date)
-    })
-  })
+    // Esc and then a quick letter are two keys, and not Alt.
+    ui.run(
+      edit state,
+      ui.Options { uses_alt: false },
+      (edit draft, edit provider) => with ui.View = edit provider {
+        autosave(edit draft, folder)
+        view.show(edit draft.app, local.to_local(Clock.now()).date)
+      },
+    )
+  }) catch e {
+    fail Failure { message: "can't use the terminal: {e}" }
+  }
 
   // If a signal stopped the program, it exits by that signal once main has returned.
   if received is some(signal) { Signals.exit_with_signal(signal) }
+
+  state.save_changes(folder) catch e {
+    Console.print(state.records().to_json())
+    fail Failure { message: "can't save, so what belongs in kitchen.json is printed above: {e}" }
+  }
+
   ending
 }
 
-fn main() -> u8 {
-  _ = cli.read<Options>("dish") catch e { return cli.report(e) }
-  local = zone.local(system.time_zone()) catch e { return io.report(1, "dish: {e}") }
-  var app = App.new(Kitchen.new())
-  ending = run_on_screen(edit app, local) catch e {
-    return io.report(1, "dish: can't use the terminal: {e}")
-  }
-
-  // Save the user's work however it ended, but act on what they chose only after a quit.
+pub fn main() -> u8 {
+  options = cli.read<Options>("dish") catch e { return cli.report(e) }
+  ending = run(options.folder.path()) catch e { return io.report(1, "dish: {e.message}") }
   match ending {
     :quit => 0
     :interrupted => 130  // as a shell reports Ctrl-C

@@ -3,7 +3,7 @@ import sockets { FakeSignals }
 import system { FakeDisk, FakeEnv, FakeLog, FakeStdin, FakeStdout }
 import unix { FakeTerminal }
 
-with Env = FakeEnv.new(),
+with Env = FakeEnv { vars: Map(), arguments: ["kitchen"] },
   Fs, Disk, FileInfo, FileControl = FakeDisk.new(),
   Log = FakeLog.new(),
   Signals = FakeSignals.new(),
@@ -36,4 +36,35 @@ test "the terminal is put back after SIGTERM" {
 test "it says so if there's no terminal" {
   Terminal.attached = false
   expect main() == 1 and Log.lines.any(line => line.contains("can't use the terminal"))
+}
+
+fn saved_names() -> List<Text> {
+  load("kitchen").kitchen.foods.values().map(food => food.name)
+}
+
+test "a change is saved, and a label is written out" {
+  run_as_written()
+  Stdin.after(1s, "1aSoup\raLeek\rcq")
+  expect main() == 0 and saved_names() == ["Soup", "Leek"]
+
+  Stdin.after(1s, "pyq")
+  expect main() == 0
+  expect Fs.files["kitchen/labels/1.txt"].starts_with("Soup\nIngredients: Leek\nCONTAINS: Celery\n")
+}
+
+test "a failed save is shown, no label is written, and the records are printed at the end" {
+  run_as_written()
+  Fs.free_bytes = 0
+  Stdin.after(1s, "1aSoup\rpy")
+  Stdin.after(9s, "q")
+  expect main() == 1 and not Fs.files.has("kitchen/labels/1.txt")
+  expect Stdout.out.contains("NOT SAVED") and Stdout.out.contains(`"name": "Soup"`)
+}
+
+test "a damaged file is left alone" {
+  run_as_written()
+  Fs.files["kitchen/kitchen.json"] = copy "shopping list".bytes
+  Stdin.after(1s, "aRice\rq")
+  expect main() == 1 and Fs.files["kitchen/kitchen.json"] == "shopping list"
+  expect Log.lines.any(line => line.contains("kitchen.json is damaged"))
 }

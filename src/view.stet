@@ -20,6 +20,14 @@ pub fn show(edit state: App, today: Date) {
     false
   })
 
+  if state.save_problem is some(problem) {
+    ui.text("NOT SAVED, still trying: {problem}", style: Style {
+      color: :red,
+      bold: true,
+      reverse: true,
+    })
+  }
+
   tab_bar(edit state)
   match state.place.page {
     :menu | :recipes | :pantry | :recipe(_) | :approved(_) => table_page(edit state)

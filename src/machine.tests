@@ -1,0 +1,66 @@
+// These tests run the real main on a simulated machine, where copies can run at once and be killed.
+import extra/tui
+import server/scenarios { HostProcess, becomes_true, main_host, read_file, start_command, wait }
+import ./main
+
+fn screen(copy_of_dish: HostProcess) -> Text {
+  var pane = tui.Pane.new(80, 24, 0)
+  _ = pane.push(copy_of_dish.terminal_output().bytes)
+  pane.frame(0).text()
+}
+
+fn press(copy_of_dish: HostProcess, keys: Str, expected: Str) {
+  copy_of_dish.type_text(keys)
+  expect becomes_true(5s, () => screen(copy_of_dish).contains(expected))
+}
+
+test "a second copy is kept out, and a kill doesn't lose the last change" with scenarios {
+  scenarios.run(main.main, autostart: false, () => {
+    first = start_command("kitchen", has_terminal: true)
+    press(first, "aRice\r", "Added Rice.")
+    second = start_command("kitchen", has_terminal: true)
+    second.type_text("aBeans\r")
+    expect second.wait_for_exit(1s) == 1 and screen(second).contains("already open")
+
+    first.signal(:kill)
+    third = start_command("kitchen", has_terminal: true)
+    press(third, "3", "Rice")
+    expect not screen(third).contains("Beans")
+  })
+}
+
+test "a save that failed is made up for once there's room" with scenarios {
+  scenarios.run(main.main, autostart: false, () => {
+    cook = start_command("kitchen", has_terminal: true)
+    press(cook, "1aSoup\r", "Added Soup.")
+    main_host().edit_disk(disk => disk.free_bytes = 0)
+    press(cook, "py", "NOT SAVED")
+    expect read_file("kitchen/labels/1.txt") is none
+
+    main_host().edit_disk(disk => disk.free_bytes = 1_000_000)
+    expect becomes_true(5s, () => not screen(cook).contains("NOT SAVED"))
+    expect read_file("kitchen/labels/1.txt") is not none
+  })
+}
+
+test "whatever fails, the kitchen opens again and knows of every label file" with scenarios {
+  scenarios.run(main.main, autostart: false, () => {
+    exit_code = simulate(() => {
+      cook = start_command("kitchen", has_terminal: true)
+      for keys in ["1aSoup\r", "py", "aLeek\r", "q"] {
+        cook.type_text(keys)
+        wait(1s)
+      }
+
+      cook.wait_for_exit(1m)
+    })
+
+    has_label = read_file("kitchen/labels/1.txt") is not none
+    expect has_label or exit_code != 0
+    press(
+      start_command("kitchen", has_terminal: true),
+      "4",
+      if has_label { "Label 1, printed" } else { "Labels" },
+    )
+  })
+}

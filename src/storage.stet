@@ -1,0 +1,53 @@
+// Keeps a kitchen in a folder: its records in kitchen.json, and each label's text in labels/.
+import io
+import json { Json }
+import ./kitchen { Kitchen }
+import ./labels { Label }
+
+pub data Records { kitchen: Kitchen, labels: List<Label> }
+pub Records is Json { is_saved = true }
+
+pub data Damaged { reason: Text }
+
+fn decode(contents: [u8]) -> Records {
+  records = json.decode_saved<Records>(contents) catch e { fail Damaged { reason: "{e}" } }
+  if records.kitchen.flaw() is some(reason) { fail Damaged { reason } }
+  for index, label in records.labels {
+    if label.number != index + 1 or not records.kitchen.has_issued(label.dish) {
+      fail Damaged { reason: "label {label.number} is out of place" }
+    }
+  }
+
+  records
+}
+
+// Returns none if nothing has been saved in this folder yet.
+pub fn load(folder: Path) -> Records? {
+  contents = io.read("{folder}/kitchen.json") catch io.Error { reason: :missing, .. } {
+    return none
+  }
+
+  decode(contents)
+}
+
+pub fn Records.to_json(self) -> Text { json.pretty(json.encode(self)) + "\n" }
+
+// Saves the records, and then writes out the labels from `first_new_label` on.
+pub fn save(folder: Path, records: Records, first_new_label: Size) {
+  // A label that was on paper but not on record could never be listed as out of date.
+  claim before write_label(_, _) { write_records(_, _) returned _ }
+
+  write_records(folder, records)
+  for label in records.labels[first_new_label..] { write_label(folder, label) }
+}
+
+fn write_records(folder: Path, records: Records) {
+  claim if succeeds { io.save returned _ }
+
+  io.save("{folder}/kitchen.json", records.to_json())
+}
+
+fn write_label(folder: Path, label: Label) {
+  io.make_folders("{folder}/labels")
+  io.save("{folder}/labels/{label.number}.txt", label.wording())
+}

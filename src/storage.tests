@@ -1,0 +1,36 @@
+import ./fixtures { Plan, id_of, pie_kitchen, today }
+
+fn with_label(take made: Kitchen, dish: Str) -> Records {
+  label = labels.print(made, id_of(made, dish), 1, today())
+  Records { kitchen: made, labels: [label] }
+}
+
+test "what's saved reads back the same" (plan: Plan) {
+  records = with_label(plan.build(), "R0")
+  expect decode(records.to_json()) == records
+}
+
+// Edits a good file, and returns why it's refused.
+fn refusal(from: Str, to: Str) -> Text {
+  saved = json.encode(with_label(pie_kitchen(), "Pie"))
+  expect saved.contains(from)
+  _ = decode(saved.replace(from, to)) catch damaged { return damaged.reason }
+  "accepted"
+}
+
+test "a file that could give wrong answers is refused" {
+  expect refusal(`"ingredients":[1,2]`, `"ingredients":[7]`) == "Roux includes itself"
+  expect refusal(`"Potato"`, `"FLOUR"`) == "two foods are named FLOUR"
+  expect refusal(`["Celery",`, `["Celery","celery",`) == "an allergen is listed twice"
+  expect refusal(`["Celery",`, `[`) == "Butter is marked for Celery, which isn't tracked"
+  expect refusal(`"approvals":[]`, `"approvals":[{"original":1,"substitute":1}]`)
+    == "a food is its own substitute"
+  expect refusal(`"dish":7`, `"dish":8`) == "label 1 is out of place"
+  expect refusal(`"number":1`, `"number":2`) == "label 2 is out of place"
+
+  expect refusal(`"ingredients":[1,2]`, `"ingredients":[1,99]`) != "accepted"
+  expect refusal(`"next_id":8`, `"next_id":7`) != "accepted"
+  expect refusal(`"Milk":"contains"`, `"Milk":""`) != "accepted"
+  expect refusal(`"Milk":"contains"`, `"Milk":"contains","Milk":"free"`) != "accepted"
+  expect refusal(`"marks"`, `"mark"`) != "accepted"
+}
