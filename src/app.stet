@@ -29,7 +29,7 @@ pub type Choice = existing(Id) | new_product
 // A change that waits for a yes.
 pub type Question = call_free(Id) | delete(Id) | remove_allergen
 
-pub type Dialog = name(Naming) | pick(Picking) | confirm(Question) | swap(Swap) | print(Id)
+pub type Dialog = name(Naming) | pick(Picking) | confirm(Question) | swap(Swap) | print(Id) | help
 
 // Each step keeps a whole kitchen, so the oldest are dropped.
 const undo_steps = 100

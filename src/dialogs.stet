@@ -13,6 +13,7 @@ pub fn show(edit state: App, today: Date) {
     some(:confirm(question)) => confirm_dialog(edit state, question)
     some(:swap(swap)) => swap_dialog(edit state, swap)
     some(:print(dish)) => print_dialog(edit state, dish, today)
+    some(:help) => help_dialog(edit state)
     none => {}
   }
 }
@@ -103,5 +104,33 @@ fn print_dialog(edit state: App, dish: Id, today: Date) {
   ui.dialog("print", "Print this label?", width: :percent(90), () => {
     ui.text(state.next_label(dish, today).wording().trim_end())
     if is_confirmed(edit state) { state.print_label(dish, today) }
+  })
+}
+
+const help = """
+  1 2 3 4  the menu, all recipes, the pantry, the printed labels
+  arrows   move.  Enter opens, Esc goes back, / finds, u undoes
+  a r d    add, rename, delete or take out
+  A D      add or drop an allergen
+
+  On a product, going by its label:
+  c m f b  contains, may contain, free of, blank (unknown)
+  n        new delivery: blank the row, to type in the new label
+  o        out of stock, or back in
+
+  On a dish or a recipe, which is (short) if something is out:
+  t        trace the selected mark back to its sources
+  p        print a meal label
+  o        put it on the menu, or take it off
+
+  On either:
+  v        view and approve its substitutes
+  s        suggest approved substitutes from the pantry
+  """
+
+fn help_dialog(edit state: App) {
+  ui.dialog("help", "Keys", width: :fixed(70), () => {
+    ui.text(help)
+    footer(edit state)
   })
 }

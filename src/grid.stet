@@ -102,6 +102,18 @@ fn title(state: App, id: Id, row: Size, width: Size) -> Text {
   fit(tui.truncate("{indent}{food.name}", max(width - tag.size, 1)) + tag, width)
 }
 
+pub fn legend() {
+  var runs = List<Run>()
+  for answer in Answer.all {
+    runs.push(Run { text: answer.symbol, style: style_of(answer) })
+    words = if answer is :may_or_unknown { "may contain + unknown" } else { answer.words }
+    runs.push(Run { text: " {words}  ", style: Style { dim: true } })
+  }
+
+  ui.styled_text(runs, wraps: false)
+  ui.separator()
+}
+
 pub table style_of(answer: Answer) -> Style {
   :contains                   => Style { color: :red, bold: true }
   :may_contain                => Style { color: :yellow, bold: true }

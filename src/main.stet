@@ -1,4 +1,4 @@
-// dish FOLDER
+// dish [--sample] FOLDER
 //
 // Shows the kitchen that's kept in FOLDER, and saves each change there as it's made.
 import cli
@@ -6,15 +6,20 @@ import io
 import screen_io { ScreenIo }
 import system
 import terminal
+import time
 import zone
 import extra/term_ui as ui
 import ./app { App }
 import ./kitchen { Kitchen }
+import ./sample
 import ./storage { Records }
 import ./view
 
 // Keeps a table of ingredients against allergens in FOLDER, which is made if it's missing.
-data Options { folder: cli.File }
+data Options {
+  folder: cli.File,
+  sample: Bool,  // start a new FOLDER with a made-up kitchen, to try things on
+}
 
 Options is cli.Cli { folder as "FOLDER" }
 
@@ -47,8 +52,8 @@ fn autosave(edit state: State, folder: Path) {
   }
 }
 
-fn load(folder: Path) -> Records {
-  saved = storage.load(folder) catch e {
+fn load(folder: Path) -> Records? {
+  storage.load(folder) catch e {
     fail Failure {
       message: match e {
         io.Error(problem) => "can't read the kitchen: {problem}"
@@ -56,8 +61,17 @@ fn load(folder: Path) -> Records {
       },
     }
   }
+}
 
-  saved else Records { kitchen: Kitchen.new(), labels: [] }
+// Made-up marks must never be mixed with real ones, so this needs a folder with no kitchen yet.
+fn save_sample(folder: Path, today: time.Date) {
+  if load(folder) is not none {
+    fail Failure { message: "that folder has a kitchen, so leave out --sample" }
+  }
+
+  storage.save(folder, sample.records(today), 0) catch e {
+    fail Failure { message: "can't save the sample: {e}" }
+  }
 }
 
 // Two copies on one folder would save over each other's changes.
@@ -72,10 +86,11 @@ fn lock(folder: Path) -> io.Lock {
   }
 }
 
-fn run(folder: Path) -> ui.Ending {
+fn run(folder: Path, wants_sample: Bool) -> ui.Ending {
   local = zone.local(system.time_zone()) catch e { fail Failure { message: "{e}" } }
   _lock = lock(folder)
-  records = load(folder)
+  if wants_sample { save_sample(folder, local.to_local(Clock.now()).date) }
+  records = load(folder) else Records { kitchen: Kitchen.new(), labels: [] }
   var state = State {
     app: App.new(records.kitchen, records.labels),
     saved_labels: records.labels.size,
@@ -108,7 +123,10 @@ fn run(folder: Path) -> ui.Ending {
 
 pub fn main() -> u8 {
   options = cli.read<Options>("dish") catch e { return cli.report(e) }
-  ending = run(options.folder.path()) catch e { return io.report(1, "dish: {e.message}") }
+  ending = run(options.folder.path(), options.sample) catch e {
+    return io.report(1, "dish: {e.message}")
+  }
+
   match ending {
     :quit => 0
     :interrupted => 130  // as a shell reports Ctrl-C

@@ -39,7 +39,8 @@ test "it says so if there's no terminal" {
 }
 
 fn saved_names() -> List<Text> {
-  load("kitchen").kitchen.foods.values().map(food => food.name)
+  saved = load("kitchen") else return []
+  saved.kitchen.foods.values().map(food => food.name)
 }
 
 test "a change is saved, and a label is written out" {
@@ -67,4 +68,12 @@ test "a damaged file is left alone" {
   Stdin.after(1s, "aRice\rq")
   expect main() == 1 and Fs.files["kitchen/kitchen.json"] == "shopping list"
   expect Log.lines.any(line => line.contains("kitchen.json is damaged"))
+}
+
+test "the sample fills a new folder, but never replaces a kitchen" {
+  run_as_written()
+  Env.arguments = ["--sample", "kitchen"]
+  Stdin.after(1s, "3aRice\rq")
+  expect main() == 0 and saved_names().has("Fish pie")
+  expect main() == 1 and saved_names().has("Rice")
 }

@@ -39,6 +39,7 @@ pub fn show(edit state: App, today: Date) {
   if not state.trail.is_empty() and ui.is_pressed(:escape, help: "back") { state.go_back() }
   if pressed('u', "undo", not state.history.is_empty()) { state.undo() }
   if ui.is_pressed(:char('/'), help: "find") { state.open_dialog(:pick(:search)) }
+  if pressed('?', "help") { state.open_dialog(:help) }
   if ui.is_pressed(:char('q'), help: "quit") { ui.quit() }
 
   ui.label(if state.dialog is none { state.notice[..] } else { "" }, style: Style { bold: true })
@@ -83,7 +84,7 @@ fn tab_bar(edit state: App) {
 fn table_page(edit state: App) {
   rows = state.rows()
   grid.show(edit state, rows)
-  ui.separator()
+  grid.legend()
   if rows.get(state.place.row) is some(id) {
     trace_view.summary(state, id)
     food_keys(edit state, id)

@@ -214,3 +214,9 @@ test "undo doesn't take back a label, but can put it out of date" {
   expect desk.press("1dy4").contains("The dish was deleted")
   expect desk.press("p\r").contains("The dish was deleted") and desk.state.labels.size == 1
 }
+
+test "the help opens and closes" {
+  var desk = Desk.new(pie_kitchen())
+  expect desk.press("?").contains("suggest approved substitutes")
+  expect not desk.press(escape).contains("suggest approved substitutes")
+}
