@@ -2,6 +2,7 @@
 import extra/term_ui as ui
 import extra/tui { Run, Style }
 import ./app { App }
+import ./keys { Keys }
 import ./labels { Review, Standing }
 
 table style_of(standing: Standing?) -> Style {
@@ -23,7 +24,7 @@ pub fn alert(state: App) -> List<Run> {
   [Run { text: " {stale} out of date, {unsafe} unsafe", style: style_of(:unsafe) }]
 }
 
-pub fn page(edit state: App) {
+pub fn page(edit state: App, edit keys: Keys) {
   if state.labels.is_empty() {
     ui.text("No labels yet. To print one, select a dish and press p.")
   }
@@ -37,16 +38,13 @@ pub fn page(edit state: App) {
   review = state.reviews.get(state.place.row) else return
   dish = state.labels[review.index].dish
   ui.column(height: :at_most(8), () => ui.text(state.labels[review.index].wording().trim_end()))
-  if ui.is_pressed(
-    :char('w'),
-    help: if review.standing is none { "put back in use" } else { "withdraw" },
-  ) {
+  if keys.is_typed('w', if review.standing is none { "put back in use" } else { "withdraw" }) {
     state.toggle_withdrawn(review.index)
   }
 
   if not state.kitchen.foods.has(dish) { return }
-  if ui.is_pressed(:char('p'), help: "print a new one") { state.open_dialog(:print(dish)) }
-  if ui.is_pressed(:enter, help: "open the dish") { state.open(dish) }
+  if keys.is_typed('p', "print a new one") { state.open_dialog(:print(dish)) }
+  if keys.is_pressed(:enter, "open the dish") { state.open(dish) }
 }
 
 fn entry(state: App, review: Review) {

@@ -4,11 +4,12 @@ import extra/tui { Style }
 import ./answers { Answer, Risk }
 import ./app { App }
 import ./grid
+import ./keys { Keys }
 import ./kitchen { Id, Kitchen }
 import ./nesting
 import ./substitutes { Swap }
 
-pub fn page(edit state: App, id: Id, within: Id?) {
+pub fn page(edit state: App, edit keys: Keys, id: Id, within: Id?) {
   swaps = substitutes.suggest(state.kitchen, id, within, state.allergen())
   if swaps.is_empty() {
     ui.text(
@@ -21,7 +22,7 @@ pub fn page(edit state: App, id: Id, within: Id?) {
   })
 
   ui.separator()
-  if swaps.get(state.place.row) is some(swap) and ui.is_pressed(:enter, help: "review this swap") {
+  if swaps.get(state.place.row) is some(swap) and keys.is_pressed(:enter, "review this swap") {
     state.open_dialog(:swap(swap))
   }
 }

@@ -4,6 +4,7 @@ import extra/tui { Run, Style }
 import ./answers { Risk }
 import ./app { App }
 import ./grid
+import ./keys { Keys }
 import ./kitchen { Id }
 import ./tracing { Step }
 
@@ -30,7 +31,7 @@ pub fn summary(state: App, id: Id) {
   })
 }
 
-pub fn page(edit state: App, id: Id) {
+pub fn page(edit state: App, edit keys: Keys, id: Id) {
   steps = tracing.routes(state.kitchen, id, state.allergen())
   if steps.is_empty() {
     ui.text("Everything in {state.kitchen.name(id)} is recorded as free of {state.allergen()}.")
@@ -38,12 +39,12 @@ pub fn page(edit state: App, id: Id) {
 
   state.place.row = ui.list("trace", steps.size, state.place.row, row => line(state, steps[row]))
   ui.separator()
-  if steps.get(state.place.row) is some(step) and ui.is_pressed(:enter, help: "go there") {
+  if steps.get(state.place.row) is some(step) and keys.is_pressed(:enter, "go there") {
     state.open(step.id)
   }
 
-  if ui.is_pressed(:left, help: "previous allergen") { state.move_left() }
-  if ui.is_pressed(:right, help: "next") { state.move_right() }
+  if keys.is_pressed(:left, "previous allergen") { state.move_left() }
+  if keys.is_pressed(:right, "next") { state.move_right() }
 }
 
 fn line(state: App, step: Step) {

@@ -5,6 +5,7 @@ import extra/tui { Run, Style }
 import ./app { App, Page }
 import ./dialogs
 import ./grid
+import ./keys { Keys }
 import ./kitchen { Id }
 import ./labels_view
 import ./substitutes_view
@@ -28,22 +29,23 @@ pub fn show(edit state: App, today: Date) {
     })
   }
 
+  var keys = Keys.new()
   tab_bar(edit state)
   match state.place.page {
-    :menu | :recipes | :pantry | :recipe(_) | :approved(_) => table_page(edit state)
-    :labels => labels_view.page(edit state)
-    :suggestions(id, within) => substitutes_view.page(edit state, id, within)
-    :trace(id) => trace_view.page(edit state, id)
+    :menu | :recipes | :pantry | :recipe(_) | :approved(_) => table_page(edit state, edit keys)
+    :labels => labels_view.page(edit state, edit keys)
+    :suggestions(id, within) => substitutes_view.page(edit state, edit keys, id, within)
+    :trace(id) => trace_view.page(edit state, edit keys, id)
   }
 
-  if not state.trail.is_empty() and ui.is_pressed(:escape, help: "back") { state.go_back() }
-  if pressed('u', "undo", not state.history.is_empty()) { state.undo() }
-  if ui.is_pressed(:char('/'), help: "find") { state.open_dialog(:pick(:search)) }
-  if pressed('?', "help") { state.open_dialog(:help) }
-  if ui.is_pressed(:char('q'), help: "quit") { ui.quit() }
+  if not state.trail.is_empty() and keys.is_pressed(:escape, "back") { state.go_back() }
+  if keys.is_typed('u', "undo", not state.history.is_empty()) { state.undo() }
+  if keys.is_typed('/', "find") { state.open_dialog(:pick(:search)) }
+  if keys.is_typed('?', "help") { state.open_dialog(:help) }
+  if keys.is_typed('q', "quit") { ui.quit() }
 
   ui.label(if state.dialog is none { state.notice[..] } else { "" }, style: Style { bold: true })
-  ui.key_help()
+  if state.dialog is none { keys.show() } else { ui.key_help() }
   dialogs.show(edit state, today)
 }
 
@@ -81,55 +83,53 @@ fn tab_bar(edit state: App) {
   })
 }
 
-fn table_page(edit state: App) {
+fn table_page(edit state: App, edit keys: Keys) {
   rows = state.rows()
   grid.show(edit state, rows)
   grid.legend()
   if rows.get(state.place.row) is some(id) {
     trace_view.summary(state, id)
-    food_keys(edit state, id)
+    food_keys(edit state, edit keys, id)
   } else {
     ui.text("There's nothing here yet. Press a to add something.")
   }
 
-  if pressed('a', "add") { state.start_adding() }
+  if keys.is_typed('a', "add") { state.start_adding() }
   is_pantry = state.place.page is :pantry
-  if pressed('A', "add allergen", is_pantry) { state.open_dialog(:name(:new_allergen)) }
-  if pressed('D', "drop allergen", is_pantry) { state.open_dialog(:confirm(:remove_allergen)) }
+  if keys.is_typed('A', "add allergen", is_pantry) { state.open_dialog(:name(:new_allergen)) }
+  if keys.is_typed('D', "drop allergen", is_pantry) {
+    state.open_dialog(:confirm(:remove_allergen))
+  }
 }
 
 // A key that doesn't suit the selected food isn't offered, but still says why it does nothing.
-fn food_keys(edit state: App, id: Id) {
+fn food_keys(edit state: App, edit keys: Keys, id: Id) {
   is_product = state.kitchen.foods[id].kind is :product(_)
-  if pressed('c', "contains", is_product) { state.mark(id, :contains) }
-  if pressed('m', "may", is_product) { state.mark(id, :may_contain) }
-  if pressed('f', "free", is_product) { state.mark(id, :free) }
-  if pressed('b', "blank", is_product) { state.mark(id, none) }
-  if pressed('t', "trace", not is_product) { state.visit(:trace(id)) }
+  if keys.is_typed('c', "contains", is_product) { state.mark(id, :contains) }
+  if keys.is_typed('m', "may", is_product) { state.mark(id, :may_contain) }
+  if keys.is_typed('f', "free", is_product) { state.mark(id, :free) }
+  if keys.is_typed('b', "blank", is_product) { state.mark(id, none) }
+  if keys.is_typed('t', "trace", not is_product) { state.visit(:trace(id)) }
   if state.place.page is not :approved(_) {
-    if pressed('s', "suggest") { state.suggest(id) }
-    if pressed('v', "approved") { state.visit(:approved(id)) }
+    if keys.is_typed('s', "suggest") { state.suggest(id) }
+    if keys.is_typed('v', "approved") { state.visit(:approved(id)) }
   }
 
-  if not is_product and pressed('p', "print label") { state.open_dialog(:print(id)) }
-  if pressed('n', "new delivery", is_product) { state.receive_delivery(id) }
-  if is_product and pressed('o', "out of/in stock") { state.toggle_stock(id) }
-  if not is_product and pressed('o', "on/off menu") { state.toggle_menu(id) }
-  if pressed('r', "rename") { state.start_renaming(id) }
+  if not is_product and keys.is_typed('p', "print label") { state.open_dialog(:print(id)) }
+  if keys.is_typed('n', "new delivery", is_product) { state.receive_delivery(id) }
+  if is_product and keys.is_typed('o', "out of/in stock") { state.toggle_stock(id) }
+  if not is_product and keys.is_typed('o', "on/off menu") { state.toggle_menu(id) }
+  if keys.is_typed('r', "rename") { state.start_renaming(id) }
 
   is_open = state.place.page == :recipe(id) or state.place.page is :pantry
-  if not is_open and ui.is_pressed(:enter, help: "open") { state.open(id) }
+  if not is_open and keys.is_pressed(:enter, "open") { state.open(id) }
   match state.place.page {
-    :recipe(recipe) => if id != recipe and pressed('d', "take out") {
+    :recipe(recipe) => if id != recipe and keys.is_typed('d', "take out") {
       state.remove_ingredient(recipe, id)
     }
-    :approved(original) => if id != original and pressed('d', "withdraw") {
+    :approved(original) => if id != original and keys.is_typed('d', "withdraw") {
       state.withdraw_approval(original, id)
     }
-    else => if pressed('d', "delete") { state.open_dialog(:confirm(:delete(id))) }
+    else => if keys.is_typed('d', "delete") { state.open_dialog(:confirm(:delete(id))) }
   }
-}
-
-fn pressed(key: Char, help: Str, is_offered: Bool = true) -> Bool {
-  ui.is_pressed(:char(key), help: if is_offered { help } else { "" })
 }

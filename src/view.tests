@@ -220,3 +220,9 @@ test "the help opens and closes" {
   expect desk.press("?").contains("suggest approved substitutes")
   expect not desk.press(escape).contains("suggest approved substitutes")
 }
+
+test "a key stays on one line with its words" {
+  var desk = Desk.new(pie_kitchen())
+  screen = desk.press("3")
+  for hint in ["o out of/in stock", "D drop allergen", "q quit"] { expect screen.contains(hint) }
+}
