@@ -273,6 +273,7 @@ pub fn App.suggest(edit self, id: Id) {
 pub fn App.swap(edit self, swap: Swap) {
   @dialog = none
   _ = @change("Put {swap.words(@kitchen)}.", (edit changed) => {
+    // allow(slow-guard): it searches one recipe's ingredients.
     changed.exchange(swap.recipe, swap.original, swap.substitute)
   })
 }

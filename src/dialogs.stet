@@ -93,7 +93,8 @@ fn confirm_dialog(edit state: App, question: Question) {
 }
 
 fn swap_dialog(edit state: App, swap: Swap) {
-  ui.dialog("swap", "Make this swap?", width: :percent(90), () => {
+  // With many dishes the footer is scrolled out of sight, so the title has the keys too.
+  ui.dialog("swap", "Make this swap?  y yes  n no  PgDn more", width: :percent(90), () => {
     substitutes_view.suggestion(state.kitchen, swap)
     substitutes_view.effects(state.kitchen, swap)
     if is_confirmed(edit state) { state.swap(swap) }

@@ -69,6 +69,8 @@ pub fn suggestion(kitchen: Kitchen, swap: Swap) {
 // Says how the swap would change each dish that it reaches, since a sauce may be in several.
 pub fn effects(kitchen: Kitchen, swap: Swap) {
   var after = copy kitchen
+
+  // allow(slow-guard): it searches one recipe's ingredients.
   after.exchange(swap.recipe, swap.original, swap.substitute) catch _ {
     panic("a swap that was suggested can be made")
   }

@@ -1,6 +1,8 @@
 // A Session runs the view with no terminal.
 import ./fixtures { id_of, pie_kitchen, product, today }
 import ./kitchen { Kitchen }
+import ./labels
+import ./sample
 
 const down = "\x1b[B"
 const right = "\x1b[C"
@@ -225,4 +227,51 @@ test "a key stays on one line with its words" {
   var desk = Desk.new(pie_kitchen())
   screen = desk.press("3")
   for hint in ["o out of/in stock", "D drop allergen", "q quit"] { expect screen.contains(hint) }
+}
+
+fn sample_desk(size: (Int, Int)) -> Desk {
+  records = sample.records(today())
+  Desk { state: App.new(records.kitchen, records.labels), session: ui.Session.new(size) }
+}
+
+test "whatever is pressed, the kitchen stays sound and the list of labels is fresh" (
+  choices: List<u8>,
+) {
+  var desk = sample_desk((80, 24))
+  _ = desk.press("")
+  for choice in choices.first_items(60) {
+    printed = desk.state.labels.map(label => label.wording())
+    events = desk.session.active_events().filter(event => event != :key(:char('q'), :plain))
+    desk.session.send_event(events[choice % events.size])
+    _ = desk.press("")
+
+    expect desk.state.kitchen.flaw() is none
+    expect desk.state.reviews == Frozen.of(labels.review(desk.state.labels, desk.state.kitchen))
+    expect desk.state.labels.first_items(printed.size).map(label => label.wording()) == printed
+  }
+}
+
+test "every page can be drawn at any size" (columns: u8, rows: u8) {
+  var desk = sample_desk((Int(columns), Int(rows) % 50))
+  for keys in ["", "t", "1s", "\r", "n3v", "a", escape, "1\r", "p", "y4", "?"] {
+    _ = desk.press(keys)
+  }
+}
+
+test "a long review of a swap starts with its warnings, and scrolls" {
+  var made = pie_kitchen()
+  for number in 10..50 {
+    fixtures.recipe(edit made, "Pie {number}", ["Roux"], is_on_menu: true)
+  }
+
+  var desk = Desk.new(made)
+  screen = desk.press("/flour\rvaMeal\r1s\r")
+  expect screen.contains("│   NEW unknown: Celery") and screen.contains("y yes")
+  expect desk.press("\x1b[6~".repeat(20)).contains("Pie 49:")
+}
+
+test "wide letters in a name don't push its cells out of their columns" {
+  var desk = Desk.new(Kitchen.new())
+  lines = desk.press("a{"豆腐".repeat(20)}\raRice\r").lines()
+  expect tui.display_width(lines[3]) == tui.display_width(lines[4])
 }

@@ -1,0 +1,88 @@
+#!/usr/bin/env python3
+"""Runs the built program, $PROGRAM, on a kitchen far larger than a real one, and times each page."""
+import fcntl
+import json
+import os
+import pty
+import select
+import struct
+import subprocess
+import termios
+import time
+
+PRODUCTS, SAUCES, DISHES, LABELS = 2000, 300, 500, 2000
+ALLERGENS = ["Milk"] + [f"Other {number}" for number in range(13)]
+foods = []
+
+
+def add(name, kind):
+    foods.append([len(foods) + 1, {"name": name, "kind": kind}])
+    return len(foods)
+
+
+def add_recipe(name, ingredients, is_on_menu):
+    return add(name, {"recipe": {"ingredients": ingredients, "is_on_menu": is_on_menu}})
+
+
+free = {allergen: "free" for allergen in ALLERGENS}
+products = [add(f"Product {n:04}", {"product": {"marks": free}}) for n in range(PRODUCTS)]
+
+# Each sauce includes the one before it, so the first product is in every dish, up to 300 deep.
+sauces = [add_recipe("Sauce 000", products[:1], False)]
+for n in range(1, SAUCES):
+    sauces.append(add_recipe(f"Sauce {n:03}", [sauces[-1], products[n]], False))
+dishes = [
+    add_recipe(f"Dish {n:03}", [sauces[-1 - n % SAUCES]] + products[1000 + n : 1008 + n], True)
+    for n in range(DISHES)
+]
+labels = [
+    {"number": n + 1, "dish": dishes[n % DISHES], "printed_on": "2027-01-08", "name": "Old name",
+     "ingredients": [], "answers": free}
+    for n in range(LABELS)
+]
+approvals = [{"original": products[n], "substitute": products[-1 - n]} for n in range(SAUCES)]
+
+os.mkdir("kitchen")
+with open("kitchen/kitchen.json", "w") as file:
+    kitchen = {"allergens": ALLERGENS, "foods": foods, "approvals": approvals, "next_id": len(foods) + 1}
+    json.dump({"kitchen": kitchen, "labels": labels}, file)
+
+keyboard, terminal = pty.openpty()
+fcntl.ioctl(terminal, termios.TIOCSWINSZ, struct.pack("4H", 24, 80, 0, 0))
+program = subprocess.Popen([os.environ["PROGRAM"], "kitchen"], stdin=terminal, stdout=terminal)
+os.close(terminal)
+
+
+def press(keys, word):
+    """Types the keys, and waits for the word. Ctrl-L has the whole screen sent again."""
+    start, output = time.monotonic(), b""
+    os.write(keyboard, keys.encode() + (b"\x0c" if keys else b""))
+    while word.encode() not in output:
+        assert select.select([keyboard], [], [], 60)[0], f"{word} never came after {keys!r}"
+        output += os.read(keyboard, 65536)
+    print(f"{keys!r}: {time.monotonic() - start:.2f} s")
+
+
+try:
+    press("", "Dish")
+    press("3", "Product")
+    press("c", "unsafe")
+    press("1\x1b[Dt", "└")
+    press("1s", "removes:")
+    press("\r", "swap?")
+    press("y4", "Renamed")
+    press("/Dish 499\rp", "Ingredients:")
+    press("y4\x1b[F", "current")
+    os.write(keyboard, b"q")
+    try:
+        while os.read(keyboard, 65536):
+            pass
+    except OSError:
+        pass  # On Linux, this is how a read says that the program has closed the terminal.
+    assert program.wait(60) == 0
+finally:
+    program.kill()
+
+with open(f"kitchen/labels/{LABELS + 1}.txt") as file:
+    label = file.read()
+assert "Product 1999" in label and "Product 0000" not in label and "Free of: Milk" in label, label
