@@ -66,6 +66,11 @@ pub spec fn is_right(kitchen: Kitchen, id: Id, allergen: Str, shown: Answer) -> 
   }
 }
 
+// To carry none of the three risks is to be recorded as free all the way down.
+proof fn free_means_no_risk(kitchen: Kitchen, id: Id, allergen: Str) {
+  claim is_right(kitchen, id, allergen, :free) == is_recorded_free(kitchen, id, allergen)
+}
+
 pub fn own_risk(food: Food, allergen: Str) -> Risk? {
   claim every risk: Risk { (result == risk) == is_source(food, allergen, risk) }
 
@@ -129,12 +134,22 @@ pub fn risks(kitchen: Kitchen, id: Id, allergen: Str) -> Risks {
   risks_among(kitchen, contents(kitchen, id), allergen)
 }
 
+fn answer_among(kitchen: Kitchen, id: Id, inside: [Id], allergen: Str) -> Answer {
+  proved require every inner in inside { kitchen.foods.has(inner) }
+  proved require every inner: Id { inside.has(inner) == goes_into(kitchen, id, inner) }
+  claim is_right(kitchen, id, allergen, result)
+  claim (result is :free) == is_recorded_free(kitchen, id, allergen)
+
+  proof free_means_no_risk(kitchen, id, allergen)
+  risks_among(kitchen, inside, allergen).answer()
+}
+
 pub fn answer(kitchen: Kitchen, id: Id, allergen: Str) -> Answer {
   require kitchen.foods.has(id)
   claim is_right(kitchen, id, allergen, result)
   claim (result is :free) == is_recorded_free(kitchen, id, allergen)
 
-  risks(kitchen, id, allergen).answer()
+  answer_among(kitchen, id, contents(kitchen, id), allergen)
 }
 
 // Returns the food's answer for each of the kitchen's allergens, in order.
@@ -147,5 +162,5 @@ pub fn row(kitchen: Kitchen, id: Id) -> List<Answer> {
   }
 
   inside = contents(kitchen, id)
-  kitchen.allergens.map(allergen => risks_among(kitchen, inside, allergen).answer())
+  kitchen.allergens.map(allergen => answer_among(kitchen, id, inside, allergen))
 }
