@@ -20,3 +20,28 @@
 5. A printed label that no longer matches its dish is listed as out of date until I withdraw it.
 6. An ingredient never drops out of a recipe unless I take it out of that recipe.
 7. What I record is saved, or I'm told that it isn't. No label is printed without being recorded.
+
+## Other rules
+- A recipe with no ingredients is unknown for every allergen, and so adds an unknown to any dish.
+- A recipe can't be marked by hand, or include itself at any depth.
+- A food that a recipe uses can't be deleted. Deleting one withdraws its approvals.
+- Names are unique across products and recipes, whatever their case.
+- Changing "contains" or "may contain" to "free" asks for a yes.
+- A product that's out of stock keeps its marks, and they still count. A new delivery is in stock.
+- A new allergen is blank for every product. Dropping one erases its marks. The last can't be dropped.
+- An approval goes one way, and holds for every recipe. A recipe can be a substitute, and is in the
+  pantry if all of its products are in stock.
+- A swap changes one recipe, and so every dish that includes that recipe.
+- A substitute is compared with the ingredient that it replaces, not with the dish. A different kind
+  of risk is new even if it's weaker, such as "unknown" in place of "contains".
+- Suggestions for what has run out come first, then those that remove the selected allergen, and
+  then those with the fewest new warnings.
+- A label is out of date if its dish's name, products or answers differ from what it says, if the
+  tracked allergens do, or if the dish was deleted. It's current again if they change back.
+- A label is also unsafe if it says "free" where the dish no longer is, or doesn't say "contains"
+  where the dish now does.
+- Printing a new label doesn't withdraw the old one, which may still be on meals. A withdrawn label
+  stays at the end of the list, and can be put back in use. A label's file is never removed.
+- Undo goes back through the last 100 changes since the program started, and never touches labels.
+- Only one copy can have a folder open. If a save fails, a banner says so and it's tried every two
+  seconds. If it still fails on quitting, the records are printed and the exit code is 1.
