@@ -66,11 +66,6 @@ pub spec fn is_right(kitchen: Kitchen, id: Id, allergen: Str, shown: Answer) -> 
   }
 }
 
-// To carry none of the three risks is to be recorded as free all the way down.
-proof fn free_means_no_risk(kitchen: Kitchen, id: Id, allergen: Str) {
-  claim is_right(kitchen, id, allergen, :free) == is_recorded_free(kitchen, id, allergen)
-}
-
 pub fn own_risk(food: Food, allergen: Str) -> Risk? {
   claim every risk: Risk { (result == risk) == is_source(food, allergen, risk) }
 
@@ -140,7 +135,6 @@ fn answer_among(kitchen: Kitchen, id: Id, inside: [Id], allergen: Str) -> Answer
   claim is_right(kitchen, id, allergen, result)
   claim (result is :free) == is_recorded_free(kitchen, id, allergen)
 
-  proof free_means_no_risk(kitchen, id, allergen)
   risks_among(kitchen, inside, allergen).answer()
 }
 

@@ -157,6 +157,7 @@ pub proof fn no_swap_surprises(
     prove after.foods[swap.recipe].ingredients().has(swap.substitute)
   }
 
+  // The dish had the recipe, and so the original. Any risk of the original's was there already.
   prove goes_into(before, dish, swap.recipe)
 
   nesting.one_deeper(before, dish, swap.recipe, swap.original)
@@ -193,7 +194,6 @@ proof fn only_the_substitute_comes(
 
   decreases max(depth, 0)
 
-  nesting.found_at(before, dish, dish, nesting.Depth { levels: 0 })
   nesting.found_at(before, swap.substitute, swap.substitute, nesting.Depth { levels: 0 })
   if depth > 0 {
     prove every id, food in after.foods {
@@ -206,6 +206,7 @@ proof fn only_the_substitute_comes(
         if goes_into(before, dish, id) {
           nesting.one_deeper(before, dish, id, inner)
         } else {
+          // The recipe that lists it came in with the substitute.
           nesting.one_deeper(before, swap.substitute, id, inner)
         }
       }
