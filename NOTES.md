@@ -23,6 +23,8 @@
 
 ## Other rules
 - A recipe with no ingredients is unknown for every allergen, and so adds an unknown to any dish.
+- If the allergens don't all fit across the screen, a last column, such as "+8", stands for the rest.
+  It shows each of C, M and ? that's among them, and F only if they're all free.
 - A recipe can't be marked by hand, or include itself at any depth.
 - A food that a recipe uses can't be deleted. Deleting one withdraws its approvals.
 - Names are unique across products and recipes, whatever their case.

@@ -3,24 +3,9 @@ import extra/term_ui as ui
 import extra/tui { Run, Style }
 import ./answers { Answer }
 import ./app { App }
+import ./columns { Layout, cell_width, layout }
 import ./kitchen { Id }
 import ./nesting
-
-const cell_width = 4
-const min_name_width = 18
-const max_name_width = 40
-
-// The width of the names, and the allergens that fit beside them.
-type Layout { name_width: Size, first: Size, end: Size }
-
-// If the allergens don't all fit, this scrolls sideways to keep the selected one in view.
-fn layout(width: Size, allergens: Size, selected: Size) -> Layout {
-  room = width - 1  // The list's scroll bar takes a column.
-  fitting = ((room - min_name_width) / cell_width).clamp(1, allergens)
-  first = max(selected + 1 - fitting, 0)
-  name_width = (room - fitting * cell_width).clamp(1, max_name_width)
-  Layout { name_width, first, end: first + fitting }
-}
 
 // Cuts or pads the text to exactly this many columns.
 fn fit(text: Str, width: Size) -> Text {
@@ -30,10 +15,10 @@ fn fit(text: Str, width: Size) -> Text {
 
 pub fn show(edit state: App, rows: [Id]) {
   ui.with_size((width, _) => {
-    columns = layout(width, state.kitchen.allergens.size, state.place.column)
-    heading(state, columns)
+    window = layout(width, state.kitchen.allergens.size, state.place.column)
+    heading(state, window)
     state.place.row = ui.list("foods", rows.size, state.place.row, row => {
-      food_row(state, rows[row], row, columns)
+      food_row(state, rows[row], row, window)
     })
 
     if ui.is_pressed(:left) { state.move_left() }
@@ -55,22 +40,27 @@ fn abbreviations(allergens: [Text]) -> List<Text> {
   shorts
 }
 
-fn heading(state: App, columns: Layout) {
+fn heading(state: App, window: Layout) {
   shorts = abbreviations(state.kitchen.allergens)
-  var runs: List<Run> = [Run { text: fit("", columns.name_width) }]
-  for column in columns.first..columns.end {
+  var runs: List<Run> = [Run { text: fit("", window.name_width) }]
+  for column in window.first..window.end {
     style = Style { bold: true, underline: column == state.place.column }
     runs.push(Run { text: " " })
     runs.push(Run { text: fit(shorts[column], cell_width - 1), style })
   }
 
+  hidden = shorts.size - (window.end - window.first)
+  if hidden > 0 {
+    runs.push(Run { text: " +{hidden}", style: Style { bold: true } })
+  }
+
   ui.styled_text(runs, wraps: false)
 }
 
-fn food_row(state: App, id: Id, row: Size, columns: Layout) {
+fn food_row(state: App, id: Id, row: Size, window: Layout) {
   shown = answers.row(state.kitchen, id)
-  var runs: List<Run> = [Run { text: title(state, id, row, columns.name_width) }]
-  for column in columns.first..columns.end {
+  var runs: List<Run> = [Run { text: title(state, id, row, window.name_width) }]
+  for column in window.first..window.end {
     symbol = shown[column].symbol
     is_cursor = row == state.place.row and column == state.place.column
     text = if is_cursor {
@@ -80,6 +70,13 @@ fn food_row(state: App, id: Id, row: Size, columns: Layout) {
     }
 
     runs.push(Run { text, style: style_of(shown[column]) })
+  }
+
+  for at, answer in window.out_of_sight(shown) {
+    runs.push(Run {
+      text: if at == 0 { " {answer.symbol}" } else { answer.symbol },
+      style: style_of(answer),
+    })
   }
 
   ui.styled_text(runs, wraps: false)
@@ -102,15 +99,30 @@ fn title(state: App, id: Id, row: Size, width: Size) -> Text {
   fit(tui.truncate("{indent}{food.name}", max(width - tag.size, 1)) + tag, width)
 }
 
-pub fn legend() {
-  var runs = List<Run>()
-  for answer in Answer.all {
-    runs.push(Run { text: answer.symbol, style: style_of(answer) })
-    words = if answer is :may_or_unknown { "may contain + unknown" } else { answer.words }
-    runs.push(Run { text: " {words}  ", style: Style { dim: true } })
-  }
+// It stays on one line, and is briefer if that line also has to explain the last column.
+pub fn legend(allergens: Size) {
+  ui.with_size(height: :fit, (width, _) => {
+    is_brief = columns.fitting(width, allergens) < allergens
+    var runs = List<Run>()
+    for answer in Answer.all {
+      words = match answer {
+        :may_or_unknown if is_brief => continue
+        :may_or_unknown => "may contain + unknown"
+        :may_contain if is_brief => "may"
+        else => answer.words
+      }
 
-  ui.styled_text(runs, wraps: false)
+      runs.push(Run { text: answer.symbol, style: style_of(answer) })
+      runs.push(Run { text: " {words}  ", style: Style { dim: true } })
+    }
+
+    if is_brief {
+      runs.push(Run { text: "+ more ← →", style: Style { bold: true } })
+    }
+
+    ui.styled_text(runs, wraps: false)
+  })
+
   ui.separator()
 }
 

@@ -86,7 +86,7 @@ fn tab_bar(edit state: App) {
 fn table_page(edit state: App, edit keys: Keys) {
   rows = state.rows()
   grid.show(edit state, rows)
-  grid.legend()
+  grid.legend(state.kitchen.allergens.size)
   if rows.get(state.place.row) is some(id) {
     trace_view.summary(state, id)
     food_keys(edit state, edit keys, id)

@@ -275,3 +275,32 @@ test "wide letters in a name don't push its cells out of their columns" {
   lines = desk.press("a{"豆腐".repeat(20)}\raRice\r").lines()
   expect tui.display_width(lines[3]) == tui.display_width(lines[4])
 }
+
+test "at 50 columns, the menu shows that the soup has unknowns out of sight" {
+  var desk = sample_desk((50, 24))
+  screen = desk.press("")
+  expect screen.contains("Cel Cru Egg Fis Glu Lup +8\n")
+  expect cells(screen, "Lentil soup") == "C F F F M F ?"
+  expect cells(screen, "Fish pie (short)") == "F M F C C M CM"
+  expect cells(screen, "Stewed apples") == "F F F F F F F"
+  expect screen.contains("C contains  M may  ? unknown  F free  + more ← →")
+
+  // The last column now stands for those on both sides.
+  expect cells(desk.press(right.repeat(10)), "Lentil soup") == "F F F ? F F CM?"
+}
+
+test "at every width and scroll position, a lone blank is on the menu" {
+  width = each(10..=82)
+  var made = Kitchen.new()
+  product(edit made, "Tin", [(each("Celery", "Milk", "Tree nuts"), none)])
+  fixtures.recipe(edit made, "Pie", ["Tin"], is_on_menu: true)
+
+  var desk = Desk.new(made, (width, 40))
+  for _ in 0..14 {
+    lines = desk.press("").lines()
+    heading = lines.find_where(line => line.starts_with("─")) else panic("there's no table")
+    expect lines[heading + 1].contains("+") == (width < 75)
+    expect lines[heading + 2].count("?") == 1
+    _ = desk.press(right)
+  }
+}
