@@ -66,8 +66,36 @@ pub type Kitchen {
     every id in food.ingredients() { @foods.has(id) }
   }
   claim every pair in @approvals { @foods.has(pair.original) and @foods.has(pair.substitute) }
+  // A change that's refused changes nothing.
+  claim every method {
+    if fails { identical(self, old self) }
+  }
+  // Only the cook puts a mark in a cell, so nothing else can turn a blank or a warning into "free".
+  claim every method except [set_mark, restore] { has_marks_of(old self, self) }
+  // Nor does a mark go, except by the changes that are meant to take it away.
+  claim every method except [set_mark, receive_delivery, remove_allergen, delete, restore] {
+    has_marks_of(self, old self)
+  }
 
 pub Kitchen is Json
+
+// Whether each mark in `other` is in the same cell of `kitchen`.
+pub spec fn has_marks_of(kitchen: Kitchen, other: Kitchen) -> Bool {
+  every id, food in other.foods {
+    if food.kind is :product(product) {
+      every allergen, mark in product.marks {
+        kitchen.foods.has(id) and kitchen.foods[id].mark(allergen) == mark
+      }
+    }
+  }
+}
+
+// Whether the kitchens differ in nothing but what this one food is like.
+pub spec fn differs_only_in(before: Kitchen, after: Kitchen, id: Id) -> Bool {
+  after.allergens == before.allergens and after.approvals == before.approvals and every other: Id {
+    other == id or identical(after.foods.get(other), before.foods.get(other))
+  }
+}
 
 pub fn Kitchen.new() -> Kitchen { Kitchen { allergens: usual_allergens } }
 
@@ -116,6 +144,7 @@ fn clean_name(typed: Str) -> Text {
 
 fn Kitchen.add(edit self, typed_name: Str, take kind: Kind) -> Id {
   require not (kind is :recipe(recipe) and recipe.ingredients.size > 0)
+  require not (kind is :product(product) and product.marks.size > 0)
 
   name = clean_name(typed_name)
   if @find(name) is some(other) { fail Refusal.name_taken(@name(other)) }
@@ -127,6 +156,10 @@ fn Kitchen.add(edit self, typed_name: Str, take kind: Kind) -> Id {
 }
 
 pub fn Kitchen.add_product(edit self, typed_name: Str) -> Id {
+  claim if succeeds {
+    not (old @foods).has(result) and differs_only_in(old self, self, result)
+  }
+
   // A new product starts with every allergen blank.
   claim if succeeds {
     @foods.has(result) and @foods[result].kind is :product(product) and product.marks.is_empty()
@@ -136,10 +169,22 @@ pub fn Kitchen.add_product(edit self, typed_name: Str) -> Id {
 }
 
 pub fn Kitchen.add_recipe(edit self, typed_name: Str, is_on_menu: Bool) -> Id {
+  claim if succeeds {
+    not (old @foods).has(result) and differs_only_in(old self, self, result)
+  }
+
+  claim if succeeds {
+    @foods.has(result) and identical(@foods[result].kind, :recipe(Recipe { is_on_menu }))
+  }
+
   @add(typed_name, :recipe(Recipe { is_on_menu }))
 }
 
 pub fn Kitchen.rename(edit self, id: Id, typed_name: Str) {
+  require @foods.has(id)
+  claim differs_only_in(old self, self, id)
+  claim @foods.has(id) and identical(@foods[id].kind, (old @foods)[id].kind)
+
   name = clean_name(typed_name)
   if @find(name) is some(other) and other != id { fail Refusal.name_taken(@name(other)) }
   @foods[id].name = name
@@ -150,6 +195,13 @@ pub fn Kitchen.rename(edit self, id: Id, typed_name: Str) {
 pub fn Kitchen.delete(edit self, id: Id) {
   claim fails == any _, food in old @foods { food.ingredients().has(id) }
   claim every other, food in old @foods { other == id or identical(@foods.get(other), food) }
+  claim if succeeds { not @foods.has(id) }
+  claim every pair: Approval {
+    if succeeds {
+      @approvals.has(pair)
+        == ((old @approvals).has(pair) and pair.original != id and pair.substitute != id)
+    }
+  }
 
   for _, food in @foods {
     if food.ingredients().has(id) { fail Refusal.used_in(food.name) }
@@ -160,12 +212,30 @@ pub fn Kitchen.delete(edit self, id: Id) {
 }
 
 pub fn Kitchen.set_in_stock(edit self, id: Id, is_in_stock: Bool) {
+  require @foods.has(id)
+  claim fails == ((old @foods)[id].kind is :recipe(_))
+  claim differs_only_in(old self, self, id)
+  claim if succeeds {
+    @foods.has(id) and @foods[id].is_out_of_stock() == not is_in_stock
+  }
+
   :product(product) = edit @foods[id].kind else fail Refusal.not_a_product
   product.is_in_stock = is_in_stock
 }
 
 // This week's donation may be another brand, so last week's marks say nothing about it.
 pub fn Kitchen.receive_delivery(edit self, id: Id) {
+  require @foods.has(id)
+  claim fails == ((old @foods)[id].kind is :recipe(_))
+  claim differs_only_in(old self, self, id)
+  claim if succeeds {
+    @foods.has(id)
+      and @foods[id].name == (old @foods)[id].name
+      and @foods[id].kind is :product(product)
+      and product.marks.is_empty()
+      and product.is_in_stock
+  }
+
   :product(product) = edit @foods[id].kind else fail Refusal.not_a_product
   product = Product {}
 }
@@ -173,7 +243,17 @@ pub fn Kitchen.receive_delivery(edit self, id: Id) {
 // Records what a product's label says, or with none, makes that cell blank.
 pub fn Kitchen.set_mark(edit self, id: Id, allergen: Str, mark: Mark?) {
   require @foods.has(id)
+  claim fails == ((old @foods)[id].kind is :recipe(_))
   claim if succeeds { @foods.has(id) and @foods[id].mark(allergen) == mark }
+
+  // No other product changes, and nothing else about this one.
+  claim differs_only_in(old self, self, id)
+  claim every other: Text {
+    other == allergen or @foods[id].mark(other) == (old @foods)[id].mark(other)
+  }
+
+  claim @foods[id].name == (old @foods)[id].name
+  claim @foods[id].is_out_of_stock() == (old @foods)[id].is_out_of_stock()
 
   :product(product) = edit @foods[id].kind else fail Refusal.not_a_product
   if mark is some(recorded) {
@@ -184,6 +264,11 @@ pub fn Kitchen.set_mark(edit self, id: Id, allergen: Str, mark: Mark?) {
 }
 
 pub fn Kitchen.set_on_menu(edit self, id: Id, is_on_menu: Bool) {
+  require @foods.has(id)
+  claim fails == ((old @foods)[id].kind is :product(_))
+  claim differs_only_in(old self, self, id)
+  claim if succeeds { @foods.has(id) and @foods[id].is_dish() == is_on_menu }
+
   :recipe(recipe) = edit @foods[id].kind else fail Refusal.not_a_recipe
   recipe.is_on_menu = is_on_menu
 }
@@ -238,6 +323,10 @@ pub fn Kitchen.exchange(edit self, id: Id, original: Id, substitute: Id) {
 
 pub fn Kitchen.approve(edit self, original: Id, substitute: Id) {
   require @foods.has(original), @foods.has(substitute)
+  claim fails == (original == substitute or (old @approvals).has(Approval { original, substitute }))
+  claim if succeeds {
+    @approvals == old @approvals + [Approval { original, substitute }]
+  }
 
   if original == substitute { fail Refusal.own_substitute }
   if @approvals.has(Approval { original, substitute }) { fail Refusal.already_listed }
@@ -245,6 +334,11 @@ pub fn Kitchen.approve(edit self, original: Id, substitute: Id) {
 }
 
 pub fn Kitchen.withdraw_approval(edit self, original: Id, substitute: Id) {
+  claim every pair: Approval {
+    @approvals.has(pair)
+      == ((old @approvals).has(pair) and pair != Approval { original, substitute })
+  }
+
   @approvals.retain(pair => pair != Approval { original, substitute })
 }
 
@@ -262,16 +356,38 @@ pub fn Kitchen.add_allergen(edit self, typed_name: Str) {
 // The column's marks go with it. Nobody would keep them up to date, so they mustn't come back.
 pub fn Kitchen.remove_allergen(edit self, column: Size) {
   require column < @allergens.size
+  claim fails == (old @allergens.size == 1)
+  claim if succeeds { @allergens == (old @allergens).without(column) }
+  claim every id, food in old @foods {
+    @foods.has(id) and every allergen: Text {
+      is_dropped = succeeds and allergen == (old @allergens)[column]
+      @foods[id].mark(allergen) == if is_dropped { none } else { food.mark(allergen) }
+    }
+  }
 
   if @allergens.size == 1 { fail Refusal.last_allergen }
   allergen = @allergens.remove(column)
-  for id in @foods.keys() {
+  ids = @foods.keys()
+  for at, id in ids {
+    invariant every each, food in old @foods {
+      @foods.has(each) and every other: Text {
+        is_dropped = other == allergen and ids[..at].has(each)
+        @foods[each].mark(other) == if is_dropped { none } else { food.mark(other) }
+      }
+    }
+
     if edit @foods[id].kind is :product(product) { _ = product.marks.swap_remove(allergen) }
   }
 }
 
 // Goes back to an earlier kitchen. Ids that were given out since then are never given out again.
 pub fn Kitchen.restore(edit self, earlier: Kitchen) {
+  claim identical(@foods, earlier.foods)
+  claim @allergens == earlier.allergens and @approvals == earlier.approvals
+  claim every id: Id {
+    if (old self).has_issued(id) { @has_issued(id) }
+  }
+
   self = Kitchen { ..earlier, next_id: max(@next_id, earlier.next_id) }
 }
 
