@@ -76,6 +76,13 @@ pub type Kitchen {
   claim every method except [set_mark, receive_delivery, remove_allergen, delete, restore] {
     has_marks_of(self, old self)
   }
+  // An ingredient stays in its recipe until the cook takes it out, and so does a food in the
+  // kitchen.
+  claim every method except [remove_ingredient, exchange, delete, restore] {
+    every id, food in old @foods {
+      @foods.has(id) and every inner in food.ingredients() { @foods[id].ingredients().has(inner) }
+    }
+  }
 
 pub Kitchen is Json
 
@@ -275,6 +282,14 @@ pub fn Kitchen.set_on_menu(edit self, id: Id, is_on_menu: Bool) {
 
 pub fn Kitchen.add_ingredient(edit self, id: Id, ingredient: Id) {
   require @foods.has(id), @foods.has(ingredient)
+  claim fails
+    == ((old @foods)[id].kind is :product(_)
+      or (old @foods)[id].ingredients().has(ingredient)
+      or nesting.goes_into(old self, ingredient, id))
+  claim differs_only_in(old self, self, id)
+  claim if succeeds {
+    @foods[id].ingredients() == (old @foods)[id].ingredients() + [ingredient]
+  }
 
   if nesting.contents(self, ingredient).has(id) { fail Refusal.includes_itself }
   :recipe(recipe) = edit @foods[id].kind else fail Refusal.not_a_recipe
@@ -283,6 +298,14 @@ pub fn Kitchen.add_ingredient(edit self, id: Id, ingredient: Id) {
 }
 
 pub fn Kitchen.remove_ingredient(edit self, id: Id, ingredient: Id) {
+  require @foods.has(id)
+  claim fails == ((old @foods)[id].kind is :product(_))
+  claim differs_only_in(old self, self, id)
+  claim @foods.has(id) and every inner: Id {
+    @foods[id].ingredients().has(inner)
+      == (inner != ingredient and (old @foods)[id].ingredients().has(inner))
+  }
+
   :recipe(recipe) = edit @foods[id].kind else fail Refusal.not_a_recipe
   recipe.ingredients.retain(listed => listed != ingredient)
 }
@@ -312,6 +335,8 @@ pub spec fn is_exchange(
 // If the recipe has the substitute already, this just takes the original out.
 pub fn Kitchen.exchange(edit self, id: Id, original: Id, substitute: Id) {
   require @foods.has(id), @foods.has(substitute), @foods[id].ingredients().has(original)
+  claim fails == (original == substitute or nesting.goes_into(old self, substitute, id))
+  claim differs_only_in(old self, self, id)
   claim if succeeds { is_exchange(old self, self, id, original, substitute) }
 
   if original == substitute { fail Refusal.own_substitute }
