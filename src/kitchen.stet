@@ -1,6 +1,7 @@
 // What the cook has recorded about the kitchen's food. Every change goes through a method here.
 import json { Json }
 import unicode
+import ./loops { has_no_loop }
 import ./nesting
 
 // Stands for one food for good, whatever it's renamed to.
@@ -66,6 +67,13 @@ pub type Kitchen {
     every id in food.ingredients() { @foods.has(id) }
   }
   claim every pair in @approvals { @foods.has(pair.original) and @foods.has(pair.substitute) }
+  // These two hold for a new kitchen and for one that has no `flaw`, and every change keeps them.
+  claim every method except [restore] {
+    if has_no_loop(old self) { has_no_loop(self) }
+  }
+  claim every method except [restore] {
+    if has_no_stray_mark(old self) { has_no_stray_mark(self) }
+  }
   // A change that's refused changes nothing.
   claim every method {
     if fails { identical(self, old self) }
@@ -86,6 +94,20 @@ pub type Kitchen {
 
 pub Kitchen is Json
 
+// Whether every mark is for a tracked allergen. Any other would be out of sight, and would come
+// back to life with its allergen.
+pub spec fn has_no_stray_mark(kitchen: Kitchen) -> Bool {
+  every _, food in kitchen.foods {
+    if food.kind is :product(product) {
+      every allergen, _ in product.marks { kitchen.allergens.has(allergen) }
+    }
+  }
+}
+
+pub spec fn is_sound(kitchen: Kitchen) -> Bool {
+  has_no_loop(kitchen) and has_no_stray_mark(kitchen)
+}
+
 // Whether each mark in `other` is in the same cell of `kitchen`.
 pub spec fn has_marks_of(kitchen: Kitchen, other: Kitchen) -> Bool {
   every id, food in other.foods {
@@ -104,7 +126,11 @@ pub spec fn differs_only_in(before: Kitchen, after: Kitchen, id: Id) -> Bool {
   }
 }
 
-pub fn Kitchen.new() -> Kitchen { Kitchen { allergens: usual_allergens } }
+pub fn Kitchen.new() -> Kitchen {
+  claim is_sound(result)
+
+  Kitchen { allergens: usual_allergens }
+}
 
 pub fn Food.mark(self, allergen: Str) -> Mark? {
   :product(product) = @kind else return none
@@ -249,7 +275,7 @@ pub fn Kitchen.receive_delivery(edit self, id: Id) {
 
 // Records what a product's label says, or with none, makes that cell blank.
 pub fn Kitchen.set_mark(edit self, id: Id, allergen: Str, mark: Mark?) {
-  require @foods.has(id)
+  require @foods.has(id), @allergens.has(allergen)
   claim fails == ((old @foods)[id].kind is :recipe(_))
   claim if succeeds { @foods.has(id) and @foods[id].mark(allergen) == mark }
 
@@ -295,6 +321,7 @@ pub fn Kitchen.add_ingredient(edit self, id: Id, ingredient: Id) {
   :recipe(recipe) = edit @foods[id].kind else fail Refusal.not_a_recipe
   if recipe.ingredients.has(ingredient) { fail Refusal.already_listed }
   recipe.ingredients.push(ingredient)
+  proof loops.checked_gain_no_loop(old self, self, id, ingredient)
 }
 
 pub fn Kitchen.remove_ingredient(edit self, id: Id, ingredient: Id) {
@@ -344,6 +371,7 @@ pub fn Kitchen.exchange(edit self, id: Id, original: Id, substitute: Id) {
   :recipe(recipe) = edit @foods[id].kind else fail Refusal.not_a_recipe
   recipe.ingredients.retain(listed => listed != original)
   recipe.ingredients.push_unique(substitute)
+  proof loops.checked_gain_no_loop(old self, self, id, substitute)
 }
 
 pub fn Kitchen.approve(edit self, original: Id, substitute: Id) {
@@ -369,6 +397,14 @@ pub fn Kitchen.withdraw_approval(edit self, original: Id, substitute: Id) {
 
 // Adds a column to the table, which is blank for every product.
 pub fn Kitchen.add_allergen(edit self, typed_name: Str) {
+  claim if succeeds {
+    @allergens.size == old @allergens.size + 1 and (old @allergens).is_prefix_of(@allergens)
+  }
+
+  claim if succeeds and has_no_stray_mark(old self) {
+    every _, food in @foods { food.mark(@allergens[@allergens.size - 1]) is none }
+  }
+
   name = clean_name(typed_name)
   key = unicode.name_key(name)
   if @allergens.first_where(other => unicode.name_key(other) == key) is some(taken) {
@@ -413,6 +449,8 @@ pub fn Kitchen.restore(edit self, earlier: Kitchen) {
     if (old self).has_issued(id) { @has_issued(id) }
   }
 
+  claim if is_sound(earlier) { is_sound(self) }
+
   self = Kitchen { ..earlier, next_id: max(@next_id, earlier.next_id) }
 }
 
@@ -422,6 +460,8 @@ pub fn Kitchen.has_issued(self, id: Id) -> Bool { Int(id) < @next_id }
 // The methods above can't make these mistakes, but someone who edits the saved file can. Reading a
 // Kitchen tests its claims too.
 pub fn Kitchen.flaw(self) -> Text? {
+  claim if result is none { is_sound(self) }
+
   if Set.of(@allergens.map(name => unicode.name_key(name))).size < @allergens.size {
     return "an allergen is listed twice"
   }

@@ -54,7 +54,18 @@ pub proof fn one_deeper(kitchen: Kitchen, outer: Id, id: Id, inner: Id) {
 }
 
 // An ingredient's ingredients go into the dish too.
-pub proof fn chains(kitchen: Kitchen, outer: Id, middle: Id, inner: Id, depth: Int) {
+pub proof fn chains(kitchen: Kitchen, outer: Id, middle: Id, inner: Id) {
+  require goes_into(kitchen, outer, middle)
+  claim if goes_into(kitchen, middle, inner) { goes_into(kitchen, outer, inner) }
+
+  prove every depth: Depth {
+    if is_within(kitchen, middle, inner, depth.levels) { goes_into(kitchen, outer, inner) }
+  } by {
+    chains_within(kitchen, outer, middle, inner, depth.levels)
+  }
+}
+
+proof fn chains_within(kitchen: Kitchen, outer: Id, middle: Id, inner: Id, depth: Int) {
   require goes_into(kitchen, outer, middle)
   claim if is_within(kitchen, middle, inner, depth) { goes_into(kitchen, outer, inner) }
   decreases max(depth, 0)
@@ -65,7 +76,7 @@ pub proof fn chains(kitchen: Kitchen, outer: Id, middle: Id, inner: Id, depth: I
         goes_into(kitchen, outer, inner)
       }
     } by {
-      chains(kitchen, outer, middle, id, depth - 1)
+      chains_within(kitchen, outer, middle, id, depth - 1)
       one_deeper(kitchen, outer, id, inner)
     }
   }

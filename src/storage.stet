@@ -10,6 +10,8 @@ pub Records is Json { is_saved = true }
 pub data Damaged { reason: Text }
 
 fn decode(contents: [u8]) -> Records {
+  claim if succeeds { kitchen.is_sound(result.kitchen) }
+
   records = json.decode_saved<Records>(contents) catch e { fail Damaged { reason: "{e}" } }
   if records.kitchen.flaw() is some(reason) { fail Damaged { reason } }
   for index, label in records.labels {
@@ -23,6 +25,8 @@ fn decode(contents: [u8]) -> Records {
 
 // Returns none if nothing has been saved in this folder yet.
 pub fn load(folder: Path) -> Records? {
+  claim if succeeds and result is some(records) { kitchen.is_sound(records.kitchen) }
+
   contents = io.read("{folder}/kitchen.json") catch io.Error { reason: :missing, .. } {
     return none
   }

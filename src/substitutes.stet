@@ -1,6 +1,7 @@
 // Suggests approved substitutes from the pantry, and says what each would bring with it.
 import ./answers { Risk, carries }
 import ./kitchen { Approval, Id, Kitchen }
+import ./loops
 import ./nesting { contents, goes_into, is_in_pantry }
 
 // Putting `substitute` in place of `original`, in one recipe.
@@ -138,15 +139,11 @@ pub proof fn no_swap_surprises(
   claim not carries(before, swap.original, allergen, risk)
 
   prove every inner: Id {
-    if goes_into(after, dish, inner) { was_there_or_came(before, swap, dish, inner) }
-  } by {
-    prove every depth: nesting.Depth {
-      if nesting.is_within(after, dish, inner, depth.levels) {
-        was_there_or_came(before, swap, dish, inner)
-      }
-    } by {
-      only_the_substitute_comes(before, after, swap, dish, inner, depth.levels)
+    if goes_into(after, dish, inner) {
+      loops.was_there_or_came(before, swap.recipe, swap.substitute, dish, inner)
     }
+  } by {
+    loops.only_the_addition_comes(before, after, swap.recipe, swap.substitute, dish, inner)
   }
 
   prove every inner, food in after.foods {
@@ -164,52 +161,6 @@ pub proof fn no_swap_surprises(
   prove every inner: Id {
     if goes_into(before, swap.original, inner) { goes_into(before, dish, inner) }
   } by {
-    prove every depth: nesting.Depth {
-      if nesting.is_within(before, swap.original, inner, depth.levels) {
-        goes_into(before, dish, inner)
-      }
-    } by {
-      nesting.chains(before, dish, swap.original, inner, depth.levels)
-    }
-  }
-}
-
-spec fn was_there_or_came(before: Kitchen, swap: Swap, dish: Id, inner: Id) -> Bool {
-  goes_into(before, dish, inner)
-    or (goes_into(before, dish, swap.recipe) and goes_into(before, swap.substitute, inner))
-}
-
-proof fn only_the_substitute_comes(
-  before: Kitchen,
-  after: Kitchen,
-  swap: Swap,
-  dish: Id,
-  inner: Id,
-  depth: Int,
-) {
-  require kitchen.is_exchange(before, after, swap.recipe, swap.original, swap.substitute)
-  claim if nesting.is_within(after, dish, inner, depth) {
-    was_there_or_came(before, swap, dish, inner)
-  }
-
-  decreases max(depth, 0)
-
-  nesting.found_at(before, swap.substitute, swap.substitute, nesting.Depth { levels: 0 })
-  if depth > 0 {
-    prove every id, food in after.foods {
-      if food.ingredients().has(inner) and nesting.is_within(after, dish, id, depth - 1) {
-        was_there_or_came(before, swap, dish, inner)
-      }
-    } by {
-      only_the_substitute_comes(before, after, swap, dish, id, depth - 1)
-      if before.foods[id].ingredients().has(inner) {
-        if goes_into(before, dish, id) {
-          nesting.one_deeper(before, dish, id, inner)
-        } else {
-          // The recipe that lists it came in with the substitute.
-          nesting.one_deeper(before, swap.substitute, id, inner)
-        }
-      }
-    }
+    nesting.chains(before, dish, swap.original, inner)
   }
 }
