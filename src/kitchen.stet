@@ -159,8 +159,17 @@ pub fn Kitchen.find(self, name: Str) -> Id? {
 
 // Returns the foods that `is_wanted` accepts, in the order of their names.
 pub fn Kitchen.listed(self, is_wanted: fn(Food) -> Bool) -> List<Id> {
+  claim every id: Id { result.has(id) == (@foods.has(id) and is_wanted(@foods[id])) }
+
   var named = List<(Text, Id)>()
   for id, food in @foods {
+    invariant every entry in named { @foods.has(entry.1) and is_wanted(@foods[entry.1]) }
+    invariant every done, each in @foods {
+      if not _rest.has(done) and is_wanted(each) {
+        any entry in named { entry.1 == done }
+      }
+    }
+
     if is_wanted(food) { named.push((unicode.name_key(food.name), id)) }
   }
 

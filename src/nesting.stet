@@ -133,12 +133,17 @@ pub fn contents(kitchen: Kitchen, outer: Id) -> List<Id> {
   found
 }
 
+// Whether every product in the food, at every depth, is in stock.
+pub spec fn is_stocked(kitchen: Kitchen, id: Id) -> Bool {
+  every inner, food in kitchen.foods {
+    if goes_into(kitchen, id, inner) and food.kind is :product(product) { product.is_in_stock }
+  }
+}
+
 // A recipe is in the pantry if all that it takes is.
 pub fn is_in_pantry(kitchen: Kitchen, id: Id) -> Bool {
   require kitchen.foods.has(id)
-  claim result == every inner, food in kitchen.foods {
-    if goes_into(kitchen, id, inner) and food.kind is :product(product) { product.is_in_stock }
-  }
+  claim result == is_stocked(kitchen, id)
 
   not contents(kitchen, id).any(inner => kitchen.foods[inner].is_out_of_stock())
 }

@@ -1,8 +1,8 @@
 // Suggests approved substitutes from the pantry, and says what each would bring with it.
-import ./answers { Risk, carries }
+import ./answers { Risk, carries, is_recorded_free }
 import ./kitchen { Approval, Id, Kitchen }
 import ./loops
-import ./nesting { contents, goes_into, is_in_pantry }
+import ./nesting { contents, goes_into, is_in_pantry, is_stocked }
 
 // Putting `substitute` in place of `original`, in one recipe.
 pub data Swap { recipe: Id, original: Id, substitute: Id }
@@ -59,6 +59,20 @@ pub fn warnings(kitchen: Kitchen, original: Id, substitute: Id) -> List<Warning>
 
 // Returns the allergens that the substitute is free of and the original isn't.
 pub fn cleared(kitchen: Kitchen, original: Id, substitute: Id) -> List<Text> {
+  require kitchen.foods.has(original), kitchen.foods.has(substitute)
+  claim every allergen in result {
+    kitchen.allergens.has(allergen)
+      and is_recorded_free(kitchen, substitute, allergen)
+      and not is_recorded_free(kitchen, original, allergen)
+  }
+
+  claim every allergen in kitchen.allergens {
+    if is_recorded_free(kitchen, substitute, allergen)
+        and not is_recorded_free(kitchen, original, allergen) {
+      result.has(allergen)
+    }
+  }
+
   kitchen.allergens.filter(allergen => {
     answers.answer(kitchen, substitute, allergen) is :free
       and answers.answer(kitchen, original, allergen) is not :free
@@ -69,13 +83,13 @@ pub fn cleared(kitchen: Kitchen, original: Id, substitute: Id) -> List<Text> {
 pub fn available(kitchen: Kitchen, recipe: Id, original: Id) -> List<Id> {
   claim every substitute in result {
     kitchen.approvals.has(Approval { original, substitute })
-      and is_in_pantry(kitchen, substitute)
+      and is_stocked(kitchen, substitute)
       and not goes_into(kitchen, substitute, recipe)
   }
 
   claim every pair in kitchen.approvals {
     if pair.original == original
-        and is_in_pantry(kitchen, pair.substitute)
+        and is_stocked(kitchen, pair.substitute)
         and not goes_into(kitchen, pair.substitute, recipe) {
       result.has(pair.substitute)
     }
@@ -93,26 +107,67 @@ pub fn available(kitchen: Kitchen, recipe: Id, original: Id) -> List<Id> {
   found
 }
 
+// Whether the substitute is approved, is in the pantry and wouldn't put the recipe inside itself.
+pub spec fn is_available(kitchen: Kitchen, swap: Swap) -> Bool {
+  kitchen.approvals.has(Approval { original: swap.original, substitute: swap.substitute })
+    and is_stocked(kitchen, swap.substitute)
+    and not goes_into(kitchen, swap.substitute, swap.recipe)
+}
+
+// Whether the swap can be made, and replaces this food or something inside it.
+pub spec fn is_wanted(kitchen: Kitchen, swap: Swap, id: Id, within: Id?) -> Bool {
+  replaces_it = swap.original == id and (within is none or within == swap.recipe)
+  loops.lists(kitchen, swap.recipe, swap.original)
+    and is_available(kitchen, swap)
+    and (replaces_it or goes_into(kitchen, id, swap.recipe))
+}
+
 // Returns the swaps for this food wherever it's used, or only `within` one recipe, and the swaps
 // for anything inside it. First come those for what has run out, then those that get rid of the
 // allergen, and then those with the fewest new warnings.
 pub fn suggest(kitchen: Kitchen, id: Id, within: Id?, allergen: Str) -> List<Swap> {
+  require kitchen.foods.has(id)
+  claim every swap: Swap { result.has(swap) == is_wanted(kitchen, swap, id, within) }
+
+  // Each rank is worked out once, and not at each comparison.
+  var ranked = gather(kitchen, id, within).map(swap => (rank(kitchen, swap, allergen), swap))
+  ranked.sort_by(entry => entry.0)
+  ranked.map(entry => entry.1)
+}
+
+fn gather(kitchen: Kitchen, id: Id, within: Id?) -> List<Swap> {
+  require kitchen.foods.has(id)
+  claim every swap: Swap { result.has(swap) == is_wanted(kitchen, swap, id, within) }
+
   inside = Set.of(contents(kitchen, id))
   var swaps = List<Swap>()
   for recipe, food in kitchen.foods {
-    for original in food.ingredients() {
-      is_this_use = original == id and (within is none or within == recipe)
-      if not is_this_use and not inside.has(recipe) { continue }
-      for substitute in available(kitchen, recipe, original) {
-        swaps.push(Swap { recipe, original, substitute })
+    invariant every swap: Swap {
+      swaps.has(swap) == (not _rest.has(swap.recipe) and is_wanted(kitchen, swap, id, within))
+    }
+
+    spec earlier = swaps
+    for at, original in food.ingredients() {
+      invariant every swap: Swap {
+        is_done = swap.recipe == recipe and food.ingredients()[..at].has(swap.original)
+        swaps.has(swap) == (earlier.has(swap) or (is_done and is_wanted(kitchen, swap, id, within)))
       }
+
+      is_this_use = original == id and (within is none or within == recipe)
+      if is_this_use or inside.has(recipe) { swaps.append(swaps_for(kitchen, recipe, original)) }
     }
   }
 
-  // Each rank is worked out once, and not at each comparison.
-  var ranked = swaps.map(swap => (rank(kitchen, swap, allergen), swap))
-  ranked.sort_by(entry => entry.0)
-  ranked.map(entry => entry.1)
+  swaps
+}
+
+fn swaps_for(kitchen: Kitchen, recipe: Id, original: Id) -> List<Swap> {
+  claim every swap: Swap {
+    result.has(swap)
+      == (swap.recipe == recipe and swap.original == original and is_available(kitchen, swap))
+  }
+
+  available(kitchen, recipe, original).map(substitute => Swap { recipe, original, substitute })
 }
 
 fn rank(kitchen: Kitchen, swap: Swap, allergen: Str) -> (Bool, Bool, Int) {
