@@ -1,8 +1,8 @@
 // Meal labels: what each said when it was printed, and whether that's still so.
 import time { Date }
-import ./answers { Answer, is_recorded_free, is_right }
+import ./answers { Answer, carries, is_recorded_free, is_right }
 import ./kitchen { Id, Kitchen }
-import ./nesting
+import ./nesting { goes_into }
 
 // A label keeps its own copy of all that it says, since paper doesn't change with the kitchen.
 pub data Label {
@@ -22,11 +22,28 @@ pub table Standing | words: Str {
   current          | "current"
 }
 
+// Whether this is the name of a product in the dish, or of a recipe in it that's still empty.
+pub spec fn has_ingredient(kitchen: Kitchen, dish: Id, name: Str) -> Bool {
+  any id, food in kitchen.foods {
+    goes_into(kitchen, dish, id) and food.ingredients().is_empty() and food.name == name
+  }
+}
+
 // The products in a dish at every depth, in the order of their names. A recipe that has nothing in
 // it yet is listed as itself.
 fn ingredient_names(kitchen: Kitchen, dish: Id) -> List<Text> {
+  require kitchen.foods.has(dish)
+  claim every name: Text { result.has(name) == has_ingredient(kitchen, dish, name) }
+
   var names = List<Text>()
-  for id in nesting.contents(kitchen, dish) {
+  inside = nesting.contents(kitchen, dish)
+  for at, id in inside {
+    invariant every name: Text {
+      names.has(name) == any earlier in inside[..at] {
+        kitchen.foods[earlier].ingredients().is_empty() and kitchen.foods[earlier].name == name
+      }
+    }
+
     if kitchen.foods[id].ingredients().is_empty() { names.push(kitchen.name(id)) }
   }
 
@@ -34,8 +51,37 @@ fn ingredient_names(kitchen: Kitchen, dish: Id) -> List<Text> {
   names
 }
 
+// Whether the label gives the dish's name and products, and today's answer for just the allergens
+// that are tracked.
+pub spec fn matches(label: Label, kitchen: Kitchen) -> Bool {
+  kitchen.foods.has(label.dish)
+    and label.name == kitchen.foods[label.dish].name
+    and label.ingredients == ingredient_names(kitchen, label.dish)
+    and (every allergen, _ in label.answers { kitchen.allergens.has(allergen) })
+    and every allergen in kitchen.allergens {
+      label.answers.get(allergen) is some(printed)
+        and is_right(kitchen, label.dish, allergen, printed)
+    }
+}
+
+// Whether the label says "free" where the dish no longer is, or doesn't say "contains" where it
+// does.
+pub spec fn misleads(label: Label, kitchen: Kitchen) -> Bool {
+  kitchen.foods.has(label.dish) and any allergen in kitchen.allergens {
+    printed = label.answers.get(allergen)
+    (printed is some(:free) and not is_recorded_free(kitchen, label.dish, allergen))
+      or (printed is not some(:contains) and carries(kitchen, label.dish, allergen, :contains))
+  }
+}
+
 pub fn print(kitchen: Kitchen, dish: Id, number: Size, today: Date) -> Label {
   require kitchen.foods.has(dish)
+  claim result.number == number and result.dish == dish and not result.is_withdrawn
+  claim matches(result, kitchen)
+  claim every name: Text {
+    result.ingredients.has(name) == has_ingredient(kitchen, dish, name)
+  }
+
   claim every allergen in kitchen.allergens { result.answers.has(allergen) }
   claim every allergen, printed in result.answers {
     is_right(kitchen, dish, allergen, printed)
@@ -60,14 +106,14 @@ fn understates(printed: Answer?, now: Answer) -> Bool {
 }
 
 pub fn Label.standing(self, kitchen: Kitchen) -> Standing {
-  // A current label gives today's answer for just the allergens that are tracked.
+  claim (result is :current) == matches(self, kitchen)
+  claim (result is :unsafe) == misleads(self, kitchen)
+
+  // Whatever else has changed, a current label names just the products that are in the dish.
   claim if result is :current {
-    kitchen.foods.has(@dish)
-      and @name == kitchen.foods[@dish].name
-      and (every allergen, _ in @answers { kitchen.allergens.has(allergen) })
-      and every allergen in kitchen.allergens {
-        @answers.get(allergen) is some(printed) and is_right(kitchen, @dish, allergen, printed)
-      }
+    every name: Text {
+      @ingredients.has(name) == has_ingredient(kitchen, @dish, name)
+    }
   }
 
   // A "free" that's no longer on record is always among the most urgent.
@@ -102,8 +148,39 @@ pub fn Label.standing(self, kitchen: Kitchen) -> Standing {
 // A label's position in the list of all that were printed, and how it stands unless it's withdrawn.
 pub data Review { index: Size, standing: Standing? }
 
+pub spec fn is_fair(review: Review, label: Label, kitchen: Kitchen) -> Bool {
+  opaque
+
+  (review.standing is none) == label.is_withdrawn
+    and if review.standing is some(standing) {
+      (standing is :current) == matches(label, kitchen)
+        and (standing is :unsafe) == misleads(label, kitchen)
+    }
+}
+
+table urgency(standing: Standing?) -> Int {
+  some(:unsafe)      => 0
+  some(:out_of_date) => 1
+  some(:current)     => 2
+  none               => 3
+}
+
 // Reviews every label. The most urgent come first and the withdrawn last, and otherwise the newest.
 pub fn review(printed: [Label], kitchen: Kitchen) -> List<Review> {
+  // Each label is there once, and only a withdrawn one goes unjudged.
+  claim result.size == printed.size
+  claim every index in 0..printed.size {
+    any each in result { each.index == index }
+  }
+
+  claim every each in result {
+    each.index < printed.size and is_fair(each, printed[each.index], kitchen)
+  }
+
+  claim every i in 0..result.size {
+    every j in i..result.size { urgency(result[i].standing) <= urgency(result[j].standing) }
+  }
+
   var reviews = List<Review>()
   for index, label in reverse printed {
     reviews.push(Review {
@@ -112,12 +189,7 @@ pub fn review(printed: [Label], kitchen: Kitchen) -> List<Review> {
     })
   }
 
-  reviews.sort_by(each => if each.standing is some(standing) {
-    Int(standing)
-  } else {
-    Standing.all.size
-  })
-
+  reviews.sort_by(each => urgency(each.standing))
   reviews
 }
 
