@@ -220,22 +220,73 @@ pub fn Label.differences(self, kitchen: Kitchen) -> List<Text> {
   urgent + others
 }
 
-// The words that go on the meal.
-pub fn Label.wording(self) -> Text {
-  var lines: List<Text> = [@name]
-  if @ingredients != [@name] { lines.push("Ingredients: {@ingredients.join(", ")}") }
+pub table Heading | words: Str {
+  contains        | "CONTAINS"
+  may_contain     | "MAY CONTAIN"
+  unknown         | "UNKNOWN, COULD CONTAIN"
+  free            | "Free of"
+}
 
-  groups: List<(Str, List<Answer>)> = [
-    ("CONTAINS", [:contains]),
-    ("MAY CONTAIN", [:may_contain, :may_or_unknown]),
-    ("UNKNOWN, COULD CONTAIN", [:unknown, :may_or_unknown]),
-    ("Free of", [:free]),
-  ]
-  for (heading, wanted) in groups {
-    names = @answers.keys().filter(allergen => wanted.has(@answers[allergen]))
-    if not names.is_empty() { lines.push("{heading}: {names.join(", ")}") }
+table goes_under(heading: Heading, said: Answer) -> Bool {
+  :contains    | :contains                       => true
+  :may_contain | :may_contain or :may_or_unknown => true
+  :unknown     | :unknown or :may_or_unknown     => true
+  :free        | :free                           => true
+  _            | _                               => false
+}
+
+// The allergens that the label lists after this heading.
+pub fn Label.under(self, heading: Heading) -> List<Text> {
+  claim every allergen: Text {
+    result.has(allergen) == (@answers.get(allergen) is some(said) and goes_under(heading, said))
   }
 
-  lines.push("Label {@number}, printed {@printed_on}")
-  lines.join("\n") + "\n"
+  @answers.keys().filter(allergen => goes_under(heading, @answers[allergen]))
+}
+
+// A line of the label. One with nothing to list is left out.
+spec fn listing(heading: [u8], names: [Text]) -> [u8] {
+  if names.size == 0 { [] } else { heading + ": " + names.join(", ") + "\n" }
+}
+
+fn line(heading: Str, names: [Text]) -> Text {
+  claim result == listing(heading, names)
+
+  if names.is_empty() { "" } else { "{heading}: {names.join(", ")}\n" }
+}
+
+// The words that go on the meal.
+pub fn Label.wording(self) -> Text {
+  claim result
+    == @name
+      + "\n"
+      + (if @ingredients == [@name] { [] } else { listing("Ingredients", @ingredients) })
+      + listing("CONTAINS", @under(:contains))
+      + listing("MAY CONTAIN", @under(:may_contain))
+      + listing("UNKNOWN, COULD CONTAIN", @under(:unknown))
+      + listing("Free of", @under(:free))
+      + @footer()
+
+  var text = "{@name}\n"
+  if @ingredients != [@name] { text.add(line("Ingredients", @ingredients)) }
+  for heading in Heading.all { text.add(line(heading.words, @under(heading))) }
+  text + @footer()
+}
+
+fn Label.footer(self) -> Text { "Label {@number}, printed {@printed_on}\n" }
+
+// The harm that a label can do: a diner reads "Free of" an allergen that's there or unknown, or
+// finds no warning of one. This covers a new label, and any that's judged current.
+pub proof fn no_diner_is_misled(label: Label, kitchen: Kitchen, allergen: Text) {
+  require matches(label, kitchen)
+
+  spec is_tracked = kitchen.allergens.has(allergen)
+  spec is_certain = carries(kitchen, label.dish, allergen, :contains)
+  claim label.under(:free).has(allergen)
+    == (is_tracked and is_recorded_free(kitchen, label.dish, allergen))
+  claim label.under(:contains).has(allergen) == (is_tracked and is_certain)
+  claim label.under(:may_contain).has(allergen)
+    == (is_tracked and not is_certain and carries(kitchen, label.dish, allergen, :may_contain))
+  claim label.under(:unknown).has(allergen)
+    == (is_tracked and not is_certain and carries(kitchen, label.dish, allergen, :unknown))
 }
