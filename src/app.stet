@@ -1,7 +1,7 @@
 // The state of the interface, and what the cook can do to it. There are no ports here.
 import time { Date }
 import unicode
-import ./kitchen { Id, Kitchen, Mark, Refusal }
+import ./kitchen { Id, Kitchen, Mark, Refusal, is_sound }
 import ./labels { Label, Review }
 import ./substitutes { Swap }
 
@@ -36,28 +36,44 @@ const undo_steps = 100
 
 pub data UndoStep { before: Frozen<Kitchen>, description: Text }
 
-pub data App {
-  kitchen: Frozen<Kitchen>,
-  history: List<UndoStep> = [],
+pub type App {
+  pub readonly kitchen: Frozen<Kitchen>,
+  pub readonly history: List<UndoStep> = [],
   // Every label that was ever printed. Undo leaves these alone, since it can't take paper back.
-  labels: Frozen<List<Label>>,
+  pub readonly labels: Frozen<List<Label>>,
   // The tab bar counts these in every frame, so they're worked out once for each change.
-  reviews: Frozen<List<Review>>,
+  pub readonly reviews: Frozen<List<Review>>,
   // Counts the changes, so that the caller can tell when there's something to save.
-  revision: Size = 0,
+  pub readonly revision: Size = 0,
   // Why the latest changes aren't on the disk, for as long as they aren't.
-  save_problem: Text? = none,
-  place: Place,
+  pub save_problem: Text? = none,
+  pub place: Place,
   // The places that Esc goes back through, with the latest last.
-  trail: List<Place> = [],
-  dialog: Dialog? = none,
-  typed: Text = "",
-  picked: Size = 0,
+  pub trail: List<Place> = [],
+  pub dialog: Dialog? = none,
+  pub typed: Text = "",
+  pub picked: Size = 0,
   // What the last key did, or why it did nothing.
-  notice: Text = "",
+  pub notice: Text = "",
 }
+  claim is_sound(@kitchen) and every step in @history { is_sound(step.before) }
+  // The list of labels that are out of date is never itself out of date.
+  claim labels.is_review(@reviews, @labels, @kitchen)
+  // A label stays on record just as it was printed, and only the cook withdraws it.
+  claim every method except [toggle_withdrawn, print_label, record] {
+    identical(@labels, old @labels)
+  }
+  // Whatever is recorded is counted, so it gets saved.
+  claim every method {
+    @revision > old @revision
+      or (@revision == old @revision
+        and identical(@kitchen, old @kitchen)
+        and identical(@labels, old @labels))
+  }
 
 pub fn App.new(take kitchen: Kitchen, take printed: List<Label> = []) -> App {
+  proved require is_sound(kitchen)
+
   page: Page = if kitchen.foods.is_empty() { :pantry } else { :menu }
   reviews = Frozen.of(labels.review(printed, kitchen))
   App { kitchen: Frozen.of(kitchen), labels: Frozen.of(printed), reviews, place: Place { page } }
@@ -161,6 +177,13 @@ fn App.change(edit self, take description: Text, apply: fn(edit Kitchen) fails R
 }
 
 pub fn App.undo(edit self) {
+  claim if (old @history).last() is some(step) {
+    identical(@kitchen.foods, step.before.foods)
+      and @kitchen.allergens == step.before.allergens
+      and @kitchen.approvals == step.before.approvals
+      and @history.size == old @history.size - 1
+  }
+
   step = @history.pop() else {
     @notice = "There's nothing to undo."
     return
@@ -179,16 +202,21 @@ fn Page.is_lost(self, foods: Map<Id, kitchen.Food>) -> Bool {
   }
 }
 
-// Follows every change to the kitchen or the labels.
-fn App.note_change(edit self) {
+// Every change to the kitchen or the labels ends here.
+fn App.record(edit self, take changed: Frozen<Kitchen>, take printed: Frozen<List<Label>>) {
+  proved require is_sound(changed)
+
+  @kitchen = changed
+  @labels = printed
   @revision += 1
   @reviews = Frozen.of(labels.review(@labels, @kitchen))
 }
 
 // A change may remove the food that a page is about, or the allergen that's selected there.
 fn App.adopt(edit self, take changed: Frozen<Kitchen>) {
-  @kitchen = changed
-  @note_change()
+  proved require is_sound(changed)
+
+  @record(changed, @labels)
   var places = @trail + [@place]
   places.retain(place => not place.page.is_lost(@kitchen.foods))
   for edit place in places {
@@ -201,6 +229,12 @@ fn App.adopt(edit self, take changed: Frozen<Kitchen>) {
 
 // One f too many in a run of them would wipe out a warning, so that takes a second key.
 pub fn App.mark(edit self, id: Id, mark: Mark?) {
+  require @kitchen.foods.has(id), @place.column < @kitchen.allergens.size
+  claim if mark == :free
+      and (old @kitchen).foods[id].mark((old self).allergen()) is some(:contains | :may_contain) {
+    identical(@kitchen, old @kitchen)
+  }
+
   is_warning = @kitchen.foods[id].mark(@allergen()) is some(:contains | :may_contain)
   if is_warning and mark == :free { return @open_dialog(:confirm(:call_free(id))) }
   @record_mark(id, mark)
@@ -283,17 +317,33 @@ pub fn App.next_label(self, dish: Id, today: Date) -> Label {
 }
 
 pub fn App.print_label(edit self, dish: Id, today: Date) {
+  claim @labels.size == old @labels.size + 1
+  claim every at, label in old @labels { identical(@labels[at], label) }
+  claim @labels.last() is some(label)
+    and label.number == @labels.size
+    and label.dish == dish
+    and not label.is_withdrawn
+    and labels.matches(label, @kitchen)
+
   label = @next_label(dish, today)
   @dialog = none
   @notice = "Label {label.number} goes to labels/{label.number}.txt in the kitchen's folder."
-  @labels.edit_value(printed => printed.push(label))
-  @note_change()
+  var printed: List<Label> = copy @labels
+  printed.push(label)
+  @record(@kitchen, Frozen.of(printed))
 }
 
 pub fn App.toggle_withdrawn(edit self, index: Size) {
+  require index < @labels.size
+  claim @labels.size == old @labels.size
+  claim every at, label in old @labels {
+    identical(@labels[at], Label { ..label, is_withdrawn: label.is_withdrawn != (at == index) })
+  }
+
   is_withdrawn = not @labels[index].is_withdrawn
-  @labels.edit_value(printed => printed[index].is_withdrawn = is_withdrawn)
-  @note_change()
+  var printed: List<Label> = copy @labels
+  printed[index].is_withdrawn = is_withdrawn
+  @record(@kitchen, Frozen.of(printed))
   @notice = if is_withdrawn {
     "Withdrew label {@labels[index].number}. If that's a slip, find it below and press w again."
   } else {

@@ -148,6 +148,7 @@ pub fn Label.standing(self, kitchen: Kitchen) -> Standing {
 // A label's position in the list of all that were printed, and how it stands unless it's withdrawn.
 pub data Review { index: Size, standing: Standing? }
 
+// Only a withdrawn label goes unjudged.
 pub spec fn is_fair(review: Review, label: Label, kitchen: Kitchen) -> Bool {
   opaque
 
@@ -165,21 +166,25 @@ table urgency(standing: Standing?) -> Int {
   none               => 3
 }
 
+// Whether each label is there once and fairly judged, with the most urgent first.
+pub spec fn is_review(reviews: [Review], printed: [Label], kitchen: Kitchen) -> Bool {
+  opaque
+
+  reviews.size == printed.size
+    and (every index in 0..printed.size {
+      any each in reviews { each.index == index }
+    })
+    and (every each in reviews {
+      each.index < printed.size and is_fair(each, printed[each.index], kitchen)
+    })
+    and every i in 0..reviews.size {
+      every j in i..reviews.size { urgency(reviews[i].standing) <= urgency(reviews[j].standing) }
+    }
+}
+
 // Reviews every label. The most urgent come first and the withdrawn last, and otherwise the newest.
 pub fn review(printed: [Label], kitchen: Kitchen) -> List<Review> {
-  // Each label is there once, and only a withdrawn one goes unjudged.
-  claim result.size == printed.size
-  claim every index in 0..printed.size {
-    any each in result { each.index == index }
-  }
-
-  claim every each in result {
-    each.index < printed.size and is_fair(each, printed[each.index], kitchen)
-  }
-
-  claim every i in 0..result.size {
-    every j in i..result.size { urgency(result[i].standing) <= urgency(result[j].standing) }
-  }
+  claim is_review(result, printed, kitchen)
 
   var reviews = List<Review>()
   for index, label in reverse printed {
