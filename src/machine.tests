@@ -64,3 +64,21 @@ test "whatever fails, the kitchen opens again and knows of every label file" wit
     )
   })
 }
+
+test "whatever fails, a change is on the disk after a clean exit" with scenarios {
+  scenarios.run(main.main, autostart: false, () => {
+    exit_code = simulate(() => {
+      cook = start_command("kitchen", has_terminal: true)
+      for keys in ["aRice\r", "cq"] {
+        cook.type_text(keys)
+        wait(1s)
+      }
+
+      cook.wait_for_exit(1m)
+    })
+
+    if exit_code == 0 {
+      press(start_command("kitchen", has_terminal: true), "3", "Celery: contains · Rice")
+    }
+  })
+}

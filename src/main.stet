@@ -28,6 +28,9 @@ const time_to_stop = 5s
 const save_delay = 1ms  // A timer of 0s would fire within the key's own event.
 const retry_interval = 2s
 
+// Nothing writes a file but `storage.save`, so no label can get out by another way.
+claim never uses files except [files.read, storage.save, lock]
+
 type Failure { message: LogLine }
 
 // `saved_revision` and `saved_labels` say how much of the app's work is on the disk.
@@ -36,6 +39,14 @@ type State { app: App, saved_revision: Size = 0, saved_labels: Size }
 fn State.records(self) -> Records { Records { kitchen: @app.kitchen, labels: @app.labels } }
 
 fn State.save_changes(edit self, folder: Path) {
+  claim before storage.save(_, records, first_new_label) {
+    identical(records, (old self).records()) and first_new_label == old @saved_labels
+  }
+
+  // Changes only count as saved, and the banner only goes, once a save has succeeded.
+  claim if succeeds { @saved_revision == @app.revision }
+  claim identical(self, old self) or storage.save returned _
+
   if @saved_revision == @app.revision { return }
   storage.save(folder, @records(), @saved_labels)
   @saved_revision = @app.revision
@@ -46,6 +57,8 @@ fn State.save_changes(edit self, folder: Path) {
 // A save is an event of its own, straight after the key's. A panic undoes the event that it's in,
 // and mustn't make the app forget a label that's already on the disk.
 fn autosave(edit state: State, folder: Path) {
+  claim if State.save_changes failed _ { state.app.save_problem is not none }
+
   if state.saved_revision == state.app.revision { return }
   if ui.after("save {state.app.revision}", save_delay) or ui.every("retry", retry_interval) {
     state.save_changes(folder) catch e { state.app.save_problem = "{e}" }

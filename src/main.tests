@@ -77,3 +77,47 @@ test "the sample fills a new folder, but never replaces a kitchen" {
   expect main() == 0 and saved_names().has("Fish pie")
   expect main() == 1 and saved_names().has("Rice")
 }
+
+test "a change that comes just before Ctrl-C or a signal is saved" {
+  run_as_written()
+  if each(true, false) {
+    Stdin.after(1s, "aRice\r\x03")
+  } else {
+    Stdin.after(1s, "aRice\r")
+    Signals.after(1s + save_delay, each(:term, :hup))
+  }
+
+  _ = main()
+  expect saved_names() == ["Rice"]
+}
+
+test "withdrawing a label and undoing a change are saved too" {
+  run_as_written()
+  Stdin.after(1s, "1aSoup\rpyaLeek\r")
+  Stdin.after(2s, "4w")
+  Stdin.after(3s, "u")
+  Stdin.after(4s, "q")
+  expect main() == 0 and saved_names() == ["Soup"]
+  expect load("kitchen")?.labels.map(label => label.is_withdrawn) == some([true])
+}
+
+test "each label of a burst gets its own file, and an old file isn't written again" {
+  run_as_written()
+  Stdin.after(1s, "1aSoup\rpyq")
+  expect main() == 0
+  Fs.files["kitchen/labels/1.txt"] = copy "sent".bytes
+
+  Stdin.after(1s, "pyaStew\rpyq")
+  expect main() == 0 and Fs.files["kitchen/labels/1.txt"] == "sent"
+  expect Fs.files["kitchen/labels/2.txt"].starts_with("Soup\n")
+  expect Fs.files["kitchen/labels/3.txt"].starts_with("Stew\n")
+}
+
+test "the cook is told if only the label's file can't be written" {
+  run_as_written()
+  Fs.files["kitchen/labels"] = []
+  Stdin.after(1s, "1aSoup\rpy")
+  Stdin.after(9s, "q")
+  expect main() == 1 and Stdout.out.contains("NOT SAVED")
+  expect load("kitchen")?.labels.size == 1
+}

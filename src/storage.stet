@@ -39,7 +39,16 @@ pub fn Records.to_json(self) -> Text { json.pretty(json.encode(self)) + "\n" }
 // Saves the records, and then writes out the labels from `first_new_label` on.
 pub fn save(folder: Path, records: Records, first_new_label: Size) {
   // A label that was on paper but not on record could never be listed as out of date.
-  claim before write_label(_, _) { write_records(_, _) returned _ }
+  claim before write_label(_, label) {
+    records.labels.has(label) and last write_records(_, _) returned _
+  }
+
+  claim before write_records(_, written) { identical(written, records) }
+  claim if succeeds {
+    write_records returned _
+      and write_label never failed
+      and write_label.calls.size == records.labels.size - first_new_label
+  }
 
   write_records(folder, records)
   for label in records.labels[first_new_label..] { write_label(folder, label) }
@@ -47,11 +56,15 @@ pub fn save(folder: Path, records: Records, first_new_label: Size) {
 
 fn write_records(folder: Path, records: Records) {
   claim if succeeds { io.save returned _ }
+  claim before io.save(_, contents, is_durable) { is_durable and contents == records.to_json() }
 
   io.save("{folder}/kitchen.json", records.to_json())
 }
 
 fn write_label(folder: Path, label: Label) {
+  claim if succeeds { io.save returned _ }
+  claim before io.save(_, contents, _) { contents == label.wording() }
+
   io.make_folders("{folder}/labels")
   io.save("{folder}/labels/{label.number}.txt", label.wording())
 }
