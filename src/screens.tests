@@ -1,0 +1,175 @@
+// These tests read the screen as the cook does, and compare it with the slow model in fixtures.
+// They cover the last stretch, from the proved answers to what's drawn.
+import extra/term_ui as ui
+import ./app { App }
+import ./fixtures { Plan, Slot, id_of, leaves, pie_kitchen, product, today }
+import ./kitchen { Id, Kitchen, Mark }
+import ./labels
+import ./view
+
+const right = "\x1b[C"
+
+// Types the keys on a screen that's tall enough for every list, and returns its lines.
+fn screen_after(take state: App, keys: Str, width: Int = 80) -> List<Text> {
+  var shown = state, session = ui.Session.new((width, 100))
+  session.send_keys(keys, uses_alt: false)
+  frame = session.render((edit provider) => with ui.View = edit provider {
+    view.show(edit shown, today())
+  })
+
+  frame.text().lines().map(line => Text(line))
+}
+
+fn marks_in(made: Kitchen, id: Id, allergen: Str = "Milk") -> List<Mark?> {
+  leaves(made, id, allergen).map(leaf => leaf.1)
+}
+
+fn symbol_for(marks: [Mark?]) -> Text {
+  if marks.all(mark => mark == :free) { return "F" }
+  if marks.has(:contains) { return "C" }
+  (if marks.has(:may_contain) { "M" } else { "" }) + if marks.has(none) { "?" } else { "" }
+}
+
+fn cells(lines: [Text], name: Str) -> List<Text> {
+  line = lines.first_where(each => each.starts_with("{name}  ")) else panic("{name} has no row")
+  line[name.size..].replace("[", " ").replace("]", " ").words().map(word => Text(word))
+}
+
+test "the menu has every dish, with the model's answer under each heading" (plan: Plan) {
+  made = plan.build()
+  wide = screen_after(App.new(made), "")
+  narrow = screen_after(App.new(made), "", 50)
+  expect wide[2].words().list() == [
+    "Cel", "Cru", "Egg", "Fis", "Glu", "Lup", "Mil", "Mol", "Mus", "Pea", "Ses", "Soy", "Sul",
+    "Tre",
+  ]
+  for name in ["R0", "R1", "R2", "R3"] {
+    expected =
+      made.allergens.map(allergen => symbol_for(marks_in(made, id_of(made, name), allergen)))
+    expect cells(wide, name) == expected
+
+    signs =
+      ["C", "M", "?"].filter(sign => expected[6..].any(symbol => symbol.contains(sign))).join("")
+    expect cells(narrow, name) == expected[..6] + [if signs.is_empty() { "F" } else { signs }]
+  }
+}
+
+test "a trace draws each source with its own mark, and no product that's free" (plan: Plan) {
+  made = plan.build()
+  lines = screen_after(App.new(made), "{right.repeat(6)}t")
+  found = leaves(made, id_of(made, "R0"), "Milk")
+  expect lines.any(line => line.contains("is recorded as free"))
+    == found.all(leaf => leaf.1 == :free)
+  for (id, mark) in found {
+    name = made.name(id)
+    expected = match mark {
+      some(:free) => ""
+      some(:contains) => "{name}  contains (on its label)"
+      some(:may_contain) => "{name}  may contain (on its label)"
+      none if name.starts_with("R") => "{name}  unknown (no ingredients yet)"
+      none => "{name}  unknown (left blank)"
+    }
+
+    expect lines[2..].any(line => line.contains(if mark == :free { name } else { expected }))
+      == (mark != :free)
+  }
+}
+
+test "a suggestion words every pair of marks, in the list and before the swap" {
+  choices: List<Mark?> = [:contains, :may_contain, none, :free]
+  (was, now) = (choices[each(0..4)], choices[each(0..4)])
+  var made = Kitchen.new()
+  product(edit made, "Old", [("Milk", was)])
+  product(edit made, "Other", [("Milk", now)])
+  fixtures.recipe(edit made, "Pie", ["Old"], is_on_menu: true)
+  made.approve(id_of(made, "Old"), id_of(made, "Other"))
+
+  words = if now == :contains {
+    "contains"
+  } else if now == :may_contain {
+    "may contain"
+  } else {
+    "unknown"
+  }
+
+  expected: List<Text> = if now == :free {
+    if was == :free { ["nothing new"] } else { ["nothing new", "removes: Milk"] }
+  } else if now == was {
+    ["nothing new", "still {words}: Milk"]
+  } else {
+    ["NEW {words}: Milk"]
+  }
+
+  for keys in ["s", "s\r"] {
+    lines = screen_after(App.new(made), keys).map(line => Text(line.replace("│", " ").trim()))
+    top = lines.find_last_where(line => line == "Other in place of Old, in Pie")
+      else panic("it isn't suggested")
+    expect lines[top + 1..].first_items(expected.size) == expected
+    expect not lines[top + 1 + expected.size].contains("Milk")
+  }
+}
+
+test "each suggestion is listed, and the one that's swapped is the one that was chosen" {
+  var made = pie_kitchen()
+  for name in ["Oil", "Lard"] {
+    product(edit made, name)
+    made.approve(id_of(made, "Butter"), id_of(made, name))
+  }
+
+  made.set_in_stock(id_of(made, "Butter"), false)
+  listed = screen_after(App.new(made), "s").filter(line => line.contains("in place of"))
+  expect listed.size == 4 and listed.all(line => line.ends_with("(Butter has run out)"))
+
+  row = each(0..4)
+  swapped = "Put {listed[row].cut_text(" (").0}."
+  expect screen_after(App.new(made), "s{"\x1b[B".repeat(row)}\ry").has(swapped)
+}
+
+test "each label that a reprint would change is listed and counted" (
+  earlier: Plan,
+  later: Plan,
+  withdrawn: Slot,
+) {
+  (before, now) = (earlier.build(), later.build())
+  var printed =
+    List.filled_by(4, slot => labels.print(before, id_of(before, "R{slot}"), slot + 1, today()))
+  printed[withdrawn].is_withdrawn = true
+  lines = screen_after(App.new(now, printed), "4")
+
+  var stale = 0, unsafe = 0
+  for label in printed {
+    outcomes = [before, now].map(made => {
+      symbols = made.allergens.map(allergen => symbol_for(marks_in(made, label.dish, allergen)))
+      (symbols, Set.of(leaves(made, label.dish, "Milk").map(leaf => leaf.0)))
+    })
+
+    (said, answers) = (outcomes[0].0, outcomes[1].0)
+    is_unsafe = understates(said, answers)
+
+    words = if label.is_withdrawn {
+      "withdrawn"
+    } else if is_unsafe {
+      "UNSAFE"
+    } else if outcomes[0] != outcomes[1] {
+      "out of date"
+    } else {
+      "current"
+    }
+
+    expect lines.has("{words.pad_end(15)}{label.number}  2027-01-08  {label.name}")
+    if words == "UNSAFE" { unsafe += 1 }
+    if words == "UNSAFE" or words == "out of date" { stale += 1 }
+  }
+
+  alert = (if stale > 0 { "{stale} out of date" } else { "" })
+    + if unsafe > 0 { ", {unsafe} unsafe" } else { "" }
+  expect lines[0].cut_text("Labels").1?.trim() == alert
+}
+
+fn understates(said: [Text], now: [Text]) -> Bool {
+  for at, symbol in now {
+    if symbol != said[at] and (said[at] == "F" or symbol == "C") { return true }
+  }
+
+  false
+}
