@@ -1,10 +1,11 @@
 // A Session runs the view with no terminal.
-import ./fixtures { id_of, pie_kitchen, product, today }
-import ./kitchen { Kitchen }
+import ./fixtures { Slot, id_of, pie_kitchen, product, today }
+import ./kitchen { Kitchen, Mark }
 import ./labels
 import ./sample
 
 const down = "\x1b[B"
+const left = "\x1b[D"
 const right = "\x1b[C"
 const escape = "\x1b"
 
@@ -302,5 +303,95 @@ test "at every width and scroll position, a lone blank is on the menu" {
     expect lines[heading + 1].contains("+") == (width < 75)
     expect lines[heading + 2].count("?") == 1
     _ = desk.press(right)
+  }
+}
+
+test "undo goes back through the last 100 changes, and no further" {
+  var desk = Desk.new(pie_kitchen())
+  _ = desk.press("/flour\r{"o".repeat(101)}")
+  expect desk.press("u".repeat(100)).contains("Undone")
+  expect desk.press("u").contains("There's nothing to undo.")
+  expect desk.state.kitchen.foods[id_of(desk.state.kitchen, "Flour")].is_out_of_stock()
+}
+
+// The foods are P0 to P3, which are products, and R0 to R3, which are recipes.
+type Action =
+  | mark(product: Slot, column: Slot, Mark?)
+  | deliver(product: Slot)
+  | add_product(recipe: Slot, product: Slot)
+  | add_recipe(recipe: Slot, inner: Slot)
+  | take_out(recipe: Slot, position: Slot)
+  | undo
+
+type Actions = List<Action> where it.size <= 25
+
+// What the cook has recorded, as it might be kept on paper.
+data Notebook { marks: Map<(Text, Slot), Mark> = Map(), recipes: Map<Text, List<Text>> = Map() }
+
+fn Notebook.listed(self, name: Str) -> List<Text> { @recipes.get(name) else [] }
+
+fn Notebook.includes(self, outer: Str, inner: Str) -> Bool {
+  outer == inner or @listed(outer).any(name => @includes(name, inner))
+}
+
+fn Notebook.add(edit self, recipe: Str, name: Str) -> Text {
+  if not @includes(name, recipe) { @recipes.get_or_insert(recipe, []).push_unique(name) }
+  "1/{recipe}\ra{name}\r{escape}"
+}
+
+// Makes the change on paper, and returns the keys that should make it in the program.
+fn Notebook.apply(edit self, action: Action) -> Text {
+  match action {
+    :mark(slot, column, mark) => {
+      cell = ("P{slot}", column)
+      needs_yes = mark == :free and @marks.get(cell) is some(:contains | :may_contain)
+      if mark is some(recorded) { @marks[cell] = recorded } else { _ = @marks.swap_remove(cell) }
+      key = (mark?.name else "blank")[..1]
+      "3/P{slot}\r{left.repeat(4)}{right.repeat(column)}{key}{if needs_yes { "y" } else { "" }}"
+    }
+    :deliver(slot) => {
+      @marks.retain((cell, _) => cell.0 != "P{slot}")
+      "3/P{slot}\rn"
+    }
+    :add_product(outer, slot) => @add("R{outer}", "P{slot}")
+    :add_recipe(outer, inner) => @add("R{outer}", "R{inner}")
+    :take_out(outer, position) => {
+      if position >= @listed("R{outer}").size { return "" }
+      _ = @recipes["R{outer}"].remove(position)
+      "1/R{outer}\r{down.repeat(position + 1)}d"
+    }
+    :undo => "u"
+  }
+}
+
+test "the keys record just what a notebook would" (actions: Actions) {
+  var desk = Desk.new(Kitchen.new())
+  _ = desk.press("aP0\raP1\raP2\raP3\r1aR0\r1aR1\r1aR2\r1aR3\r")
+  desk = Desk.new(copy desk.state.kitchen)
+
+  var book = Notebook {}, earlier = List<Notebook>()
+  for action in actions {
+    before = copy book
+    _ = desk.press(book.apply(action))
+    if action is :undo {
+      book = earlier.pop() else before
+    } else if book != before {
+      earlier.push(before)
+    }
+
+    made = desk.state.kitchen
+    expect made.foods.size == 8
+    for _, food in made.foods {
+      expect food.ingredients().map(id => Text(made.name(id))) == book.listed(food.name)
+      for column, allergen in made.allergens {
+        expected = if Slot.of(column) is some(slot) {
+          book.marks.get((food.name, slot))
+        } else {
+          none
+        }
+
+        expect food.mark(allergen) == expected
+      }
+    }
   }
 }
