@@ -72,3 +72,10 @@ test "a label is current just when a reprint would read the same" (earlier: Plan
   is_free = leaves(now, dish, "Milk").all(leaf => leaf.1 == :free)
   if was_free and not is_free { expect label.standing(now) == :unsafe }
 }
+
+test "the dangerous differences come first" {
+  expect after((edit made) => {
+    made.set_mark(id_of(made, "Stock"), "Celery", :free)
+    made.set_mark(id_of(made, "Stock"), "Sesame", :may_contain)
+  }) == (:unsafe, "Sesame: was free, now may contain; Celery: was unknown, now free")
+}

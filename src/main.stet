@@ -45,6 +45,7 @@ fn State.save_changes(edit self, folder: Path) {
 
   // Changes only count as saved, and the banner only goes, once a save has succeeded.
   claim if succeeds { @saved_revision == @app.revision }
+  claim @saved_labels == old @saved_labels or @saved_labels == @app.labels.size
   claim identical(self, old self) or storage.save returned _
 
   if @saved_revision == @app.revision { return }

@@ -173,3 +173,34 @@ fn understates(said: [Text], now: [Text]) -> Bool {
 
   false
 }
+
+test "the labels page shows the words of the selected label" {
+  lines = screen_after(App.new(pie_kitchen()), "py/roux\rpy4\x1b[B")
+  expect lines.has("Label 1, printed 2027-01-08")
+    and lines.has("UNKNOWN, COULD CONTAIN: Celery, Soya")
+  expect screen_after(App.new(pie_kitchen()), "py/roux\rpy4").has("Label 2, printed 2027-01-08")
+}
+
+test "suggestions keep to the open recipe, and start with those that clear the selected allergen" {
+  var made = pie_kitchen()
+  product(edit made, "Ghee", [("Milk", :contains)])
+  product(edit made, "Spread", [("Soya", :contains)])
+  for name in ["Ghee", "Spread"] { made.approve(id_of(made, "Butter"), id_of(made, name)) }
+
+  lines = screen_after(App.new(made), "/roux\r\x1b[B{right.repeat(6)}s")
+  expect lines.filter(line => line.contains("in place of"))
+    == ["Spread in place of Butter, in Roux", "Ghee in place of Butter, in Roux"]
+}
+
+test "the selected cell names all of its sources, and a deep one keeps its depth in a trace" {
+  var made = Kitchen.new()
+  for name in ["Tin", "Jar"] { product(edit made, name, [("Celery", none)]) }
+  fixtures.recipe(edit made, "Level 14", ["Tin", "Jar"])
+  for level in reverse 0..14 {
+    fixtures.recipe(edit made, "Level {level}", ["Level {level + 1}"], is_on_menu: level == 0)
+  }
+
+  expect screen_after(App.new(made), "").has("  unknown: Tin, Jar")
+  expect screen_after(App.new(made), "t")
+    .any(line => line.trim() == "15└ Jar  unknown (left blank)")
+}

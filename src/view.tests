@@ -288,6 +288,7 @@ test "at 50 columns, the menu shows that the soup has unknowns out of sight" {
 
   // The last column now stands for those on both sides.
   expect cells(desk.press(right.repeat(10)), "Lentil soup") == "F F F ? F F CM?"
+  expect desk.press("").contains("Lup Mil Mol Mus Pea Ses +8\n")
 }
 
 test "at every width and scroll position, a lone blank is on the menu" {
