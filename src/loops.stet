@@ -58,7 +58,6 @@ pub proof fn no_gain_no_loop(before: Kitchen, after: Kitchen) {
       }
     } by {
       was_within(before, after, outer, id, depth.levels)
-      nesting.found_at(before, outer, id, depth)
     }
   }
 }
@@ -105,8 +104,6 @@ proof fn comes_within(
 
   decreases max(depth, 0)
 
-  nesting.found_at(before, added, added, Depth { levels: 0 })
-  nesting.found_at(before, dish, dish, Depth { levels: 0 })
   if depth > 0 {
     prove every id, food in after.foods {
       if food.ingredients().has(inner) and is_within(after, dish, id, depth - 1) {

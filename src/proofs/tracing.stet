@@ -17,18 +17,6 @@ proof fn more_lines(kitchen: Kitchen, before: [Step], after: [Step], allergen: S
   claim every id: Id {
     if is_opened(kitchen, before, id, allergen) { is_opened(kitchen, after, id, allergen) }
   }
-
-  prove every outer in 0..before.size {
-    every at in 0..before.size {
-      if is_under(before, outer, at) { is_under(after, outer, at) }
-    }
-  }
-
-  prove every at in 0..before.size {
-    every id: Id {
-      if has_branch(before, at, id) { has_branch(after, at, id) }
-    }
-  }
 }
 
 proof fn new_branch(kitchen: Kitchen, steps: [Step], outer: Int, at: Int) {
@@ -46,7 +34,6 @@ proof fn risk_comes_from_within(kitchen: Kitchen, id: Id, allergen: Str) {
     == (own_risk(food, allergen) is not none
       or any inner in food.ingredients() { has_risk(kitchen, inner, allergen) })
 
-  nesting.found_at(kitchen, id, id, Depth { levels: 0 })
   prove every inner in food.ingredients() {
     if has_risk(kitchen, inner, allergen) { has_risk(kitchen, id, allergen) }
   } by {
@@ -68,7 +55,6 @@ proof fn risk_rises(kitchen: Kitchen, id: Id, inner: Id, allergen: Str) {
   require lists(kitchen, id, inner)
   claim if has_risk(kitchen, inner, allergen) { has_risk(kitchen, id, allergen) }
 
-  nesting.found_at(kitchen, id, id, Depth { levels: 0 })
   nesting.one_deeper(kitchen, id, id, inner)
   prove every source: Id {
     if goes_into(kitchen, inner, source) { goes_into(kitchen, id, source) }
@@ -87,7 +73,6 @@ proof fn through_an_ingredient(kitchen: Kitchen, id: Id, source: Id, depth: Int)
 
   decreases max(depth, 0)
 
-  nesting.found_at(kitchen, source, source, Depth { levels: 0 })
   if depth > 0 {
     prove every recipe, food in kitchen.foods {
       if food.ingredients().has(source) and is_within(kitchen, id, recipe, depth - 1) {
@@ -129,7 +114,6 @@ proof fn opens_every_depth(
     } by {
       risk_rises(kitchen, recipe, inner, allergen)
       opens_every_depth(kitchen, steps, id, recipe, allergen, depth - 1)
-      prove any step in steps { step.id == inner }
     }
   }
 }
