@@ -251,6 +251,8 @@ fn App.record_mark(edit self, id: Id, mark: Mark?) {
   }
 
   description = "{@kitchen.name(id)} {words} {allergen}."
+
+  // allow(slow-guard): it searches the list of allergens.
   if @change(description, (edit changed) => changed.set_mark(id, allergen, mark)) { @move_right() }
 }
 

@@ -84,6 +84,13 @@ pub type Kitchen {
   claim every method except [set_mark, receive_delivery, remove_allergen, delete, restore] {
     has_marks_of(self, old self)
   }
+  // Nothing else can hide a column, or approve a substitute.
+  claim every method except [add_allergen, remove_allergen, restore] {
+    @allergens == old @allergens
+  }
+  claim every method except [approve, restore] {
+    every pair in @approvals { (old @approvals).has(pair) }
+  }
   // An ingredient stays in its recipe until the cook takes it out, and so does a food in the
   // kitchen.
   claim every method except [remove_ingredient, exchange, delete, restore] {

@@ -43,6 +43,7 @@ pub fn save(folder: Path, records: Records, first_new_label: Size) {
     records.labels.has(label) and last write_records(_, _) returned _
   }
 
+  claim never uses files except [write_records, write_label]
   claim before write_records(_, written) { identical(written, records) }
   claim if succeeds {
     write_records returned _
