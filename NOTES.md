@@ -23,8 +23,8 @@
 
 ## Other rules
 - A recipe with no ingredients is unknown for every allergen, and so adds an unknown to any dish.
-- If the allergens don't all fit across the screen, a last column, such as "+8", stands for the rest.
-  It shows each of C, M and ? that's among them, and F only if they're all free.
+- If the allergens don't all fit across the screen, a last column, such as "+8", stands for the
+  rest. It shows each of C, M and ? that's among them, and F only if they're all free.
 - A recipe can't be marked by hand, or include itself at any depth.
 - A food that a recipe uses can't be deleted. Deleting one withdraws its approvals.
 - Names are unique across products and recipes, whatever their case.
@@ -44,6 +44,8 @@
   where the dish now does.
 - Printing a new label doesn't withdraw the old one, which may still be on meals. A withdrawn label
   stays at the end of the list, and can be put back in use. A label's file is never removed.
+- If the program is killed between recording a label and writing its file, the label is listed but
+  has no file. Print a new one.
 - Undo goes back through the last 100 changes since the program started, and never touches labels.
 - Only one copy can have a folder open. If a save fails, a banner says so and it's tried every two
   seconds. If it still fails on quitting, the records are printed and the exit code is 1.
