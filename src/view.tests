@@ -396,3 +396,13 @@ test "the keys record just what a notebook would" (actions: Actions) {
     }
   }
 }
+
+test "Esc comes back to the same product, though a new one is now listed above it" {
+  var desk = sample_desk((80, 24))
+  expect desk.press("/butter\rvaAlmond spread\r{escape}").contains("Celery: free · Butter")
+}
+
+test "after a label is printed again, w withdraws the old one" {
+  var desk = sample_desk((80, 24))
+  expect desk.press("4{down}pyw").contains("Withdrew label 2.")
+}
