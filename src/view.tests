@@ -7,6 +7,7 @@ import ./sample
 const down = "\x1b[B"
 const left = "\x1b[D"
 const right = "\x1b[C"
+const home = "\x1b[H"
 const escape = "\x1b"
 
 type Desk { state: App, session: ui.Session }
@@ -405,4 +406,49 @@ test "Esc comes back to the same product, though a new one is now listed above i
 test "after a label is printed again, w withdraws the old one" {
   var desk = sample_desk((80, 24))
   expect desk.press("4{down}pyw").contains("Withdrew label 2.")
+}
+
+// Changes that reorder the lists. Each starts and ends on the page of the sample's Fish pie.
+type Errand = new_product(Slot) | rename(row: Slot, Slot) | drop_allergen(Slot) | print | undo
+type Errands = List<Errand> where it.size <= 6
+
+const initials = "AFMZ"
+
+fn Errand.keys(self, turn: Size) -> Text {
+  match self {
+    :new_product(initial) => "a{initials[initial..=initial]} new {turn}\r"
+    :rename(row, initial) => "{home}{down.repeat(row)}r\x15{initials[initial..=initial]} {turn}\r"
+    :drop_allergen(column) => "{left.repeat(14)}{right.repeat(column)}Dy"
+    :print => "{home}py"
+    :undo => "u"
+  }
+}
+
+// The number of the selected label, or else the id of the selected food, if the page lists any.
+fn Desk.selected(self) -> Int? {
+  row = @state.place.row
+  if @state.place.page is :labels { return @state.labels[@state.reviews[row].index].number }
+  @state.rows().get(row).map(id => Int(id))
+}
+
+test "whatever changes elsewhere, the cursor stays on its food or label, and its allergen" (
+  errands: Errands,
+  row: Slot,
+  column: Slot,
+) {
+  var desk = sample_desk((80, 24))
+  _ = desk.press("{right.repeat(column)}{each("1", "2", "3", "4", "1t")}{down.repeat(row)}")
+  selected = desk.selected()
+  allergen: Text = desk.state.allergen()
+
+  _ = desk.press("/fish pie\r")
+  for turn, errand in errands { _ = desk.press(errand.keys(turn)) }
+  is_tracked = desk.state.kitchen.allergens.has(allergen)
+
+  // Then each change is undone, from the page that the cook came back to.
+  for key in [escape] + List.filled(errands.size, "u") {
+    _ = desk.press(key)
+    expect desk.selected() == selected
+    expect not is_tracked or desk.state.allergen() == allergen
+  }
 }
