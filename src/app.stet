@@ -18,6 +18,10 @@ pub type Page =
 // A page, its selected row and its selected allergen.
 pub data Place { page: Page, row: Size = 0, column: Size = 0 }
 
+// A place to come back to. Rows and columns move as the kitchen changes, so this also has what was
+// selected there: the allergen, and a food or a label's position among all that were printed.
+pub data Bookmark { place: Place, allergen: Text, food: Id?, label: Size? }
+
 // What a name that's being typed is for.
 pub type Naming = new_product | new_dish | new_recipe | rename(Id) | new_allergen
 
@@ -49,7 +53,7 @@ pub type App {
   pub save_problem: Text? = none,
   pub place: Place,
   // The places that Esc goes back through, with the latest last.
-  pub trail: List<Place> = [],
+  pub trail: List<Bookmark> = [],
   pub dialog: Dialog? = none,
   pub typed: Text = "",
   pub picked: Size = 0,
@@ -109,6 +113,20 @@ fn App.select(edit self, id: Id) {
   if @rows().find(id) is some(row) { @place.row = row }
 }
 
+fn App.bookmark(self) -> Bookmark {
+  label: Size? = if @place.page is :labels { @reviews.get(@place.row)?.index } else { none }
+  Bookmark { place: @place, allergen: @allergen(), food: @rows().get(@place.row), label }
+}
+
+// Where what was selected is gone, the cursor keeps its position.
+fn App.return_to(edit self, bookmark: Bookmark) {
+  column = @kitchen.allergens.find(bookmark.allergen)
+    else min(bookmark.place.column, @kitchen.allergens.size - 1)
+  @place = Place { ..bookmark.place, column }
+  if bookmark.food is some(id) { @select(id) }
+  if @reviews.find_where(review => review.index == bookmark.label) is some(row) { @place.row = row }
+}
+
 pub fn App.move_left(edit self) {
   if @place.column > 0 { @place.column -= 1 }
 }
@@ -123,12 +141,12 @@ pub fn App.switch_to(edit self, page: Page) {
 }
 
 pub fn App.visit(edit self, page: Page) {
-  @trail.push(@place)
+  @trail.push(@bookmark())
   @place = Place { page, column: @place.column }
 }
 
 pub fn App.go_back(edit self) {
-  if @trail.pop() is some(earlier) { @place = earlier }
+  if @trail.pop() is some(earlier) { @return_to(earlier) }
 }
 
 // Goes to where this food can be changed: a recipe's own page, or a product's row in the pantry.
@@ -212,19 +230,15 @@ fn App.record(edit self, take changed: Frozen<Kitchen>, take printed: Frozen<Lis
   @reviews = Frozen.of(labels.review(@labels, @kitchen))
 }
 
-// A change may remove the food that a page is about, or the allergen that's selected there.
+// A change may reorder the rows and columns, or remove the food that a page is about.
 fn App.adopt(edit self, take changed: Frozen<Kitchen>) {
   proved require is_sound(changed)
 
+  var bookmarks = @trail + [@bookmark()]
   @record(changed, @labels)
-  var places = @trail + [@place]
-  places.retain(place => not place.page.is_lost(@kitchen.foods))
-  for edit place in places {
-    place.column = min(place.column, @kitchen.allergens.size - 1)
-  }
-
-  @place = places.pop() else panic("the first place is a tab")
-  @trail = places
+  bookmarks.retain(bookmark => not bookmark.place.page.is_lost(@kitchen.foods))
+  @return_to(bookmarks.pop() else panic("the first place is a tab"))
+  @trail = bookmarks
 }
 
 // One f too many in a run of them would wipe out a warning, so that takes a second key.
@@ -332,9 +346,12 @@ pub fn App.print_label(edit self, dish: Id, today: Date) {
   @notice = "Label {label.number} goes to labels/{label.number}.txt in the kitchen's folder."
   var printed: List<Label> = copy @labels
   printed.push(label)
+  here = @bookmark()
   @record(@kitchen, Frozen.of(printed))
+  @return_to(here)
 }
 
+// The cursor keeps its position, so that a run of labels can be withdrawn one after another.
 pub fn App.toggle_withdrawn(edit self, index: Size) {
   require index < @labels.size
   claim @labels.size == old @labels.size
@@ -375,12 +392,12 @@ pub fn App.submit_name(edit self, naming: Naming) {
     return
   }
 
-  named = @kitchen.find(name) else panic("it was just named")
-  @select(named)
-  if naming is not :rename(_) {
-    @place.column = 0
-    @open(named)
-  }
+  if naming is :rename(_) { return }
+
+  added_food = @kitchen.find(name) else panic("it was just named")
+  @select(added_food)
+  @place.column = 0
+  @open(added_food)
 }
 
 // The foods whose names have the typed text. Those that start with it come first, so that a whole

@@ -64,7 +64,7 @@ fn title(state: App, page: Page) -> Text {
 
 // The tabs, and below them the way from the open tab to this page.
 fn tab_bar(edit state: App) {
-  pages = state.trail.map(place => place.page) + [state.place.page]
+  pages = state.trail.map(bookmark => bookmark.place.page) + [state.place.page]
   var runs = List<Run>()
   for (key, page) in tabs {
     is_open = page == pages[0]
