@@ -452,3 +452,14 @@ test "whatever changes elsewhere, the cursor stays on its food or label, and its
     expect not is_tracked or desk.state.allergen() == allergen
   }
 }
+
+test "the label of a product that's added from a recipe starts at the first allergen" {
+  var desk = Desk.new(pie_kitchen())
+  screen = desk.press("{right.repeat(6)}\raPrawns\rfcffffffffffff")
+  expect cells(screen, "  Prawns") == "F C F F F F F F F F F F F F"
+}
+
+test "a slip that's undone is typed again in the same cell" {
+  var desk = Desk.new(Kitchen.new())
+  expect cells(desk.press("aBread\rffcuffcfffffffff"), "Bread") == "F F F F C F F F F F F F F F"
+}
