@@ -348,7 +348,7 @@ fn Notebook.apply(edit self, action: Action) -> Text {
       cell = ("P{slot}", column)
       needs_yes = mark == :free and @marks.get(cell) is some(:contains | :may_contain)
       if mark is some(recorded) { @marks[cell] = recorded } else { _ = @marks.swap_remove(cell) }
-      key = (mark?.name else "blank")[..1]
+      key = key_for(mark)
       "3/P{slot}\r{left.repeat(4)}{right.repeat(column)}{key}{if needs_yes { "y" } else { "" }}"
     }
     :deliver(slot) => {
@@ -462,4 +462,27 @@ test "the label of a product that's added from a recipe starts at the first alle
 test "a slip that's undone is typed again in the same cell" {
   var desk = Desk.new(Kitchen.new())
   expect cells(desk.press("aBread\rffcuffcfffffffff"), "Bread") == "F F F F C F F F F F F F F F"
+}
+
+// What a packet says about one allergen, and whether the cook first types something else for it.
+data Entry { mark: Mark?, slips: Bool, slip: Mark? }
+
+fn key_for(mark: Mark?) -> Text { (mark?.name else "blank")[..1] }
+
+test "a blank row ends up as its packet reads, however it came about and whatever was undone" (
+  packet: [Entry; 14],
+  column: Slot,
+) {
+  var made = pie_kitchen(), way = each("3aTin\r", "\raTin\r", "vaTin\r", "/tin\rn")
+  if way.ends_with("n") { product(edit made, "Tin") }
+
+  var desk = Desk.new(made)
+  _ = desk.press("{right.repeat(column)}{way}")
+  for entry in packet {
+    if entry.slips { _ = desk.press("{key_for(entry.slip)}u") }
+    _ = desk.press(key_for(entry.mark))
+  }
+
+  tin = desk.state.kitchen.foods[id_of(desk.state.kitchen, "Tin")]
+  expect made.allergens.map(allergen => tin.mark(allergen)) == packet.map(entry => entry.mark)
 }
