@@ -49,5 +49,8 @@
 - If the program is killed between recording a label and writing its file, the label is listed but
   has no file. Print a new one.
 - Undo goes back through the last 100 changes since the program started, and never touches labels.
+  A mark that was there already counts as a change. On the page where a change was made, undoing it
+  puts the cursor back too.
+- A new product or delivery puts the cursor on the first allergen, ready for its label.
 - Only one copy can have a folder open. If a save fails, a banner says so and it's tried every two
   seconds. If it still fails on quitting, the records are printed and the exit code is 1.

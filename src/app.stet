@@ -38,7 +38,7 @@ pub type Dialog = name(Naming) | pick(Picking) | confirm(Question) | swap(Swap) 
 // Each step keeps a whole kitchen, so the oldest are dropped.
 const undo_steps = 100
 
-pub data UndoStep { before: Frozen<Kitchen>, description: Text }
+pub data UndoStep { before: Frozen<Kitchen>, description: Text, made_at: Bookmark }
 
 pub type App {
   pub readonly kitchen: Frozen<Kitchen>,
@@ -175,7 +175,8 @@ pub fn App.start_adding(edit self) {
 }
 
 // Every change to the kitchen goes through here. Returns false, with the reason as the notice, if
-// the kitchen refuses it.
+// the kitchen refuses it. One that alters nothing is a step to undo too, or else undo would take
+// back the key before it.
 fn App.change(edit self, take description: Text, apply: fn(edit Kitchen) fails Refusal) -> Bool {
   var changed: Kitchen = copy @kitchen
   apply(edit changed) catch refusal {
@@ -184,13 +185,9 @@ fn App.change(edit self, take description: Text, apply: fn(edit Kitchen) fails R
   }
 
   @notice = description
-  after = Frozen.of(changed)
-  if after != @kitchen {
-    @history.push(UndoStep { before: @kitchen, description })
-    if @history.size > undo_steps { _ = @history.remove(0) }
-    @adopt(after)
-  }
-
+  @history.push(UndoStep { before: @kitchen, description, made_at: @bookmark() })
+  if @history.size > undo_steps { _ = @history.remove(0) }
+  @adopt(Frozen.of(changed))
   true
 }
 
@@ -211,6 +208,9 @@ pub fn App.undo(edit self) {
   restored.restore(step.before)
   @adopt(Frozen.of(restored))
   @notice = "Undone: {step.description}"
+
+  // A mark moves the cursor on, so the rest of a label would be typed one cell out.
+  if step.made_at.place.page == @place.page { @return_to(step.made_at) }
 }
 
 fn Page.is_lost(self, foods: Map<Id, kitchen.Food>) -> Bool {
@@ -442,4 +442,5 @@ pub fn App.submit_choice(edit self, picking: Picking) {
   id = @kitchen.find(name) else panic("it was just picked")
   @dialog = none
   if picking is :search { @open(id) } else { @select(id) }
+  if choice is :new_product { @place.column = 0 }
 }

@@ -377,7 +377,7 @@ test "the keys record just what a notebook would" (actions: Actions) {
     _ = desk.press(book.apply(action))
     if action is :undo {
       book = earlier.pop() else before
-    } else if book != before {
+    } else if book != before or action is :mark(_, _, _) | :deliver(_) {
       earlier.push(before)
     }
 
