@@ -1,6 +1,8 @@
 // These tests run the real main on a simulated machine, where copies can run at once and be killed.
 import extra/tui
-import server/scenarios { HostProcess, becomes_true, main_host, read_file, start_command, wait }
+import server/scenarios {
+  HostProcess, becomes_true, main_host, read_file, start_command, wait, write_file,
+}
 import ./main
 
 fn screen(copy_of_dish: HostProcess) -> Text {
@@ -80,5 +82,24 @@ test "whatever fails, a change is on the disk after a clean exit" with scenarios
     if exit_code == 0 {
       press(start_command("kitchen", has_terminal: true), "3", "Celery: contains · Rice")
     }
+  })
+}
+
+test "a kitchen that's put in the folder while it's open isn't saved over" with scenarios {
+  scenarios.run(main.main, autostart: false, () => {
+    cook = start_command("kitchen", has_terminal: true)
+    press(cook, "aRice\r", "Added Rice.")
+    wait(1s)
+    theirs = (read_file("kitchen/kitchen.json") else panic("it's saved")).replace("Rice", "Beans")
+    write_file("kitchen/kitchen.json", theirs)
+
+    press(cook, "aLeek\r", "Added Leek.")
+    wait(5s)
+    expect read_file("kitchen/kitchen.json") == theirs
+    expect screen(cook).contains("NOT SAVED")
+
+    cook.type_text("q")
+    expect cook.wait_for_exit(5s) == 1 and cook.terminal_output().contains(`"name": "Leek"`)
+    expect read_file("kitchen/kitchen.json") == theirs
   })
 }
