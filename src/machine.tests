@@ -103,3 +103,47 @@ test "a kitchen that's put in the folder while it's open isn't saved over" with 
     expect read_file("kitchen/kitchen.json") == theirs
   })
 }
+
+type Happening = add_product | replace_file | remove_file | fill_disk | clear_disk
+type Happenings = List<Happening> where it.size <= 8
+
+test "a save keeps the cook's work and anyone else's, or says that it can't" (
+  happenings: Happenings,
+) with scenarios {
+  scenarios.run(main.main, autostart: false, () => {
+    cook = start_command("kitchen", has_terminal: true)
+    press(cook, "", "Pantry")
+    var theirs: Text? = none, unsaved = List<Text>(), is_full = false
+    for turn, happening in happenings {
+      match happening {
+        :add_product => {
+          press(cook, "aTin {turn}\r", "Added Tin {turn}.")
+          unsaved.push("Tin {turn}")
+        }
+        :replace_file => {
+          write_file("kitchen/kitchen.json", "version {turn}")
+          theirs = "version {turn}"
+        }
+        :remove_file => {
+          main_host().edit_disk(disk => _ = disk.files.swap_remove("kitchen/kitchen.json"))
+          theirs = none
+        }
+        :fill_disk | :clear_disk => {
+          is_full = happening is :fill_disk
+          main_host().edit_disk(disk => disk.free_bytes = if is_full { 0 } else { 1_000_000 })
+        }
+      }
+
+      wait(3s)
+      on_disk = read_file("kitchen/kitchen.json")
+      if theirs is not none {
+        expect on_disk == theirs
+      } else if not is_full {
+        for name in unsaved { expect on_disk?.contains(name) == true }
+        unsaved.clear()
+      }
+
+      expect screen(cook).contains("NOT SAVED") == not unsaved.is_empty()
+    }
+  })
+}
