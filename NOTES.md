@@ -54,3 +54,5 @@
 - A new product or delivery puts the cursor on the first allergen, ready for its label.
 - Only one copy can have a folder open. If a save fails, a banner says so and it's tried every two
   seconds. If it still fails on quitting, the records are printed and the exit code is 1.
+- If something else changes kitchen.json while it's open, saves fail in that way until the file is
+  moved away. To keep that file instead, quit and open the folder again.

@@ -12,7 +12,7 @@ import extra/term_ui as ui
 import ./app { App }
 import ./kitchen { Kitchen }
 import ./sample
-import ./storage { Records }
+import ./storage { Known, Records }
 import ./view
 
 // Keeps a table of ingredients against allergens in FOLDER, which is made if it's missing.
@@ -34,22 +34,22 @@ claim never uses files except [files.read, storage.save, lock]
 type Failure { message: LogLine }
 
 // `saved_revision` and `saved_labels` say how much of the app's work is on the disk.
-type State { app: App, saved_revision: Size = 0, saved_labels: Size }
+type State { app: App, saved_revision: Size = 0, saved_labels: Size, known: Known }
 
 fn State.records(self) -> Records { Records { kitchen: @app.kitchen, labels: @app.labels } }
 
 fn State.save_changes(edit self, folder: Path) {
-  claim before storage.save(_, records, first_new_label) {
+  claim before storage.save(_, records, first_new_label, _) {
     identical(records, (old self).records()) and first_new_label == old @saved_labels
   }
 
   // Changes only count as saved, and the banner only goes, once a save has succeeded.
   claim if succeeds { @saved_revision == @app.revision }
   claim @saved_labels == old @saved_labels or @saved_labels == @app.labels.size
-  claim identical(self, old self) or storage.save returned _
+  claim identical(self, State { ..old self, known: @known }) or storage.save returned _
 
   if @saved_revision == @app.revision { return }
-  storage.save(folder, @records(), @saved_labels)
+  storage.save(folder, @records(), @saved_labels, edit @known)
   @saved_revision = @app.revision
   @saved_labels = @app.labels.size
   @app.save_problem = none
@@ -66,8 +66,8 @@ fn autosave(edit state: State, folder: Path) {
   }
 }
 
-fn load(folder: Path) -> Records? {
-  storage.load(folder) catch e {
+fn load(folder: Path, edit known: Known) -> Records? {
+  storage.load(folder, edit known) catch e {
     fail Failure {
       message: match e {
         io.Error(problem) => "can't read the kitchen: {problem}"
@@ -79,11 +79,12 @@ fn load(folder: Path) -> Records? {
 
 // Made-up marks must never be mixed with real ones, so this needs a folder with no kitchen yet.
 fn save_sample(folder: Path, today: time.Date) {
-  if load(folder) is not none {
+  var known = Known {}
+  if load(folder, edit known) is not none {
     fail Failure { message: "that folder has a kitchen, so leave out --sample" }
   }
 
-  storage.save(folder, sample.records(today), 0) catch e {
+  storage.save(folder, sample.records(today), 0, edit known) catch e {
     fail Failure { message: "can't save the sample: {e}" }
   }
 }
@@ -104,10 +105,12 @@ fn run(folder: Path, wants_sample: Bool) -> ui.Ending {
   local = zone.local(system.time_zone()) catch e { fail Failure { message: "{e}" } }
   _lock = lock(folder)
   if wants_sample { save_sample(folder, local.to_local(Clock.now()).date) }
-  records = load(folder) else Records { kitchen: Kitchen.new(), labels: [] }
+  var known = Known {}
+  records = load(folder, edit known) else Records { kitchen: Kitchen.new(), labels: [] }
   var state = State {
     app: App.new(records.kitchen, records.labels),
     saved_labels: records.labels.size,
+    known,
   }
 
   (ending, received) = terminal.full_screen(time_to_stop, screen => with ScreenIo = screen.io() {

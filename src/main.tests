@@ -38,9 +38,14 @@ test "it says so if there's no terminal" {
   expect main() == 1 and Log.lines.any(line => line.contains("can't use the terminal"))
 }
 
+fn saved() -> Records? {
+  var known = Known {}
+  load("kitchen", edit known)
+}
+
 fn saved_names() -> List<Text> {
-  saved = load("kitchen") else return []
-  saved.kitchen.foods.values().map(food => food.name)
+  records = saved() else return []
+  records.kitchen.foods.values().map(food => food.name)
 }
 
 test "a change is saved, and a label is written out" {
@@ -98,7 +103,7 @@ test "withdrawing a label and undoing a change are saved too" {
   Stdin.after(3s, "u")
   Stdin.after(4s, "q")
   expect main() == 0 and saved_names() == ["Soup"]
-  expect load("kitchen")?.labels.map(label => label.is_withdrawn) == some([true])
+  expect saved()?.labels.map(label => label.is_withdrawn) == some([true])
 }
 
 test "each label of a burst gets its own file, and an old file isn't written again" {
@@ -119,5 +124,5 @@ test "the cook is told if only the label's file can't be written" {
   Stdin.after(1s, "1aSoup\rpy")
   Stdin.after(9s, "q")
   expect main() == 1 and Stdout.out.contains("NOT SAVED")
-  expect load("kitchen")?.labels.size == 1
+  expect saved()?.labels.size == 1
 }

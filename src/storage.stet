@@ -9,6 +9,20 @@ pub Records is Json { is_saved = true }
 
 pub data Damaged { reason: Text }
 
+pub data Replaced {}
+
+pub Replaced is Shown {
+  fn text(self) -> LogLine {
+    "something else has changed kitchen.json. To save in its place, move it away"
+  }
+}
+
+// What kitchen.json holds, unless something else has written it. There can be two versions, since a
+// save that fails may still have gone through.
+pub data Known { versions: List<Frozen<List<u8>>> = [] }
+
+fn Known.has(self, contents: [u8]) -> Bool { @versions.any(version => version[..] == contents) }
+
 fn decode(contents: [u8]) -> Records {
   claim if succeeds { kitchen.is_sound(result.kitchen) }
 
@@ -23,43 +37,62 @@ fn decode(contents: [u8]) -> Records {
   records
 }
 
+fn read_records(folder: Path) -> List<u8>? {
+  io.read("{folder}/kitchen.json") catch io.Error { reason: :missing, .. } { none }
+}
+
 // Returns none if nothing has been saved in this folder yet.
-pub fn load(folder: Path) -> Records? {
+pub fn load(folder: Path, edit known: Known) -> Records? {
   claim if succeeds and result is some(records) { kitchen.is_sound(records.kitchen) }
 
-  contents = io.read("{folder}/kitchen.json") catch io.Error { reason: :missing, .. } {
-    return none
-  }
-
-  decode(contents)
+  contents = try read_records(folder)
+  records = decode(contents)
+  known = Known { versions: [Frozen.of(contents)] }
+  records
 }
 
 pub fn Records.to_json(self) -> Text { json.pretty(json.encode(self)) + "\n" }
 
 // Saves the records, and then writes out the labels from `first_new_label` on.
-pub fn save(folder: Path, records: Records, first_new_label: Size) {
+pub fn save(folder: Path, records: Records, first_new_label: Size, edit known: Known) {
   // A label that was on paper but not on record could never be listed as out of date.
   claim before write_label(_, label) {
-    records.labels.has(label) and last write_records(_, _) returned _
+    records.labels.has(label) and last write_records(_, _, _) returned _
   }
 
   claim never uses files except [write_records, write_label]
-  claim before write_records(_, written) { identical(written, records) }
+  claim before write_records(_, written, _) { identical(written, records) }
   claim if succeeds {
     write_records returned _
       and write_label never failed
       and write_label.calls.size == records.labels.size - first_new_label
   }
 
-  write_records(folder, records)
+  write_records(folder, records, edit known)
   for label in records.labels[first_new_label..] { write_label(folder, label) }
 }
 
-fn write_records(folder: Path, records: Records) {
+fn write_records(folder: Path, records: Records, edit known: Known) {
   claim if succeeds { io.save returned _ }
   claim before io.save(_, contents, is_durable) { is_durable and contents == records.to_json() }
 
-  io.save("{folder}/kitchen.json", records.to_json())
+  // A save only replaces what this copy of the program has read or written itself.
+  claim before io.save(_, _, _) {
+    last read_records(_) returned found and if found is some(contents) { (old known).has(contents) }
+  }
+
+  claim every version in known.versions {
+    (old known).has(version) or version[..] == records.to_json()
+  }
+
+  found = read_records(folder)
+  if found is some(contents) and not known.has(contents) { fail Replaced {} }
+
+  written = Frozen.of(records.to_json().into_bytes())
+  known = Known { versions: [written] }
+  if found is some(contents) { known.versions.push(Frozen.of(contents)) }
+  io.save("{folder}/kitchen.json", written)
+  known = Known { versions: [written] }
 }
 
 fn write_label(folder: Path, label: Label) {
