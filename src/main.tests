@@ -126,3 +126,18 @@ test "the cook is told if only the label's file can't be written" {
   expect main() == 1 and Stdout.out.contains("NOT SAVED")
   expect saved()?.labels.size == 1
 }
+
+test "an older kitchen.json isn't opened beside a label that it doesn't know of" {
+  run_as_written()
+  Stdin.after(1s, "1aSoup\raLeek\rq")
+  expect main() == 0
+  backup = copy Fs.files["kitchen/kitchen.json"]
+  Stdin.after(1s, "aStew\rpyq")
+  expect main() == 0
+
+  Fs.files["kitchen/kitchen.json"] = backup
+  Stdin.after(1s, "pyq")
+  exit_code = main()
+  expect Fs.files["kitchen/labels/1.txt"].starts_with("Stew\n")
+  expect exit_code == 1 and Log.lines.any(line => line.contains("labels/1.txt"))
+}
