@@ -141,3 +141,41 @@ test "an older kitchen.json isn't opened beside a label that it doesn't know of"
   expect Fs.files["kitchen/labels/1.txt"].starts_with("Stew\n")
   expect exit_code == 1 and Log.lines.any(line => line.contains("labels/1.txt"))
 }
+
+type Day = print_a_label | back_up | put_backup_back | lose_records
+
+fn label_files() -> Map<Text, List<u8>> {
+  var files = copy Fs.files
+  files.retain((path, _) => path.starts_with("kitchen/labels/"))
+  files
+}
+
+test "a kitchen opens just when it knows of every label's file, and never changes one" {
+  run_as_written()
+  days: List<Day> = [:print_a_label, each(Day.all), each(Day.all), each(Day.all), :print_a_label]
+  var backup: List<u8>? = none, backed_up = 0, on_record = 0
+  for turn, day in days {
+    match day {
+      :back_up => (backup, backed_up) = (Fs.files.get("kitchen/kitchen.json"), on_record)
+      :put_backup_back => if backup is some(contents) {
+        Fs.files["kitchen/kitchen.json"] = contents
+        on_record = backed_up
+      }
+      :lose_records => {
+        _ = Fs.files.swap_remove("kitchen/kitchen.json")
+        on_record = 0
+      }
+      :print_a_label => {
+        before = label_files()
+        Stdin.after(1s, "1aDish {turn}\rpyq")
+        exit_code = main()
+        expect before.all((path, contents) => Fs.files.get(path) == contents)
+        expect exit_code == if before.size == on_record { 0 } else { 1 }
+        if exit_code != 0 { return }
+
+        on_record += 1
+        expect Fs.files["kitchen/labels/{on_record}.txt"].starts_with("Dish {turn}\n")
+      }
+    }
+  }
+}
