@@ -46,6 +46,8 @@
   where the dish now does.
 - Printing a new label doesn't withdraw the old one, which may still be on meals. A withdrawn label
   stays at the end of the list, and can be put back in use. A label's file is never removed.
+- A folder isn't opened if labels/ has a number beyond the last on record, as after an old backup is
+  put back. The cook has to find newer records, or recall those labels and move their files away.
 - If the program is killed between recording a label and writing its file, the label is listed but
   has no file. Print a new one.
 - Undo goes back through the last 100 changes since the program started, and never touches labels.

@@ -67,7 +67,7 @@ fn autosave(edit state: State, folder: Path) {
 }
 
 fn load(folder: Path, edit known: Known) -> Records? {
-  storage.load(folder, edit known) catch e {
+  records = storage.load(folder, edit known) catch e {
     fail Failure {
       message: match e {
         io.Error(problem) => "can't read the kitchen: {problem}"
@@ -75,6 +75,19 @@ fn load(folder: Path, edit known: Known) -> Records? {
       },
     }
   }
+
+  // Such a label could never be listed as out of date, and the next would take its number.
+  unrecorded = storage.unrecorded_labels(folder, records?.labels.size else 0) catch e {
+    fail Failure { message: "can't read the labels: {e}" }
+  }
+
+  if not unrecorded.is_empty() {
+    fail Failure {
+      message: "kitchen.json has no record of {unrecorded.join(", ")}. Put back a newer one, or take those labels off any meals and move their files away",
+    }
+  }
+
+  records
 }
 
 // Made-up marks must never be mixed with real ones, so this needs a folder with no kitchen yet.

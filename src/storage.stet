@@ -51,6 +51,19 @@ pub fn load(folder: Path, edit known: Known) -> Records? {
   records
 }
 
+// Returns the labels' files that have a number beyond the last on record. A label is recorded
+// before its file is written, so there are only any if kitchen.json was lost or an older one was
+// put back.
+pub fn unrecorded_labels(folder: Path, on_record: Size) -> List<Text> {
+  names = io.list_names("{folder}/labels") catch io.Error { reason: :missing | :not_folder, .. } {
+    return []
+  }
+
+  names
+    .filter(name => name.strip_suffix(".txt")?.to_int() is some(number) and number > on_record)
+    .map(name => "labels/{name}")
+}
+
 pub fn Records.to_json(self) -> Text { json.pretty(json.encode(self)) + "\n" }
 
 // Saves the records, and then writes out the labels from `first_new_label` on.
