@@ -179,3 +179,14 @@ test "a kitchen opens just when it knows of every label's file, and never change
     }
   }
 }
+
+test "a label that was recorded but never got its file gets it at the next start" {
+  run_as_written()
+  Fs.files["kitchen/labels"] = []
+  Stdin.after(1s, "1aSoup\rpyq")
+  expect main() == 1
+
+  _ = Fs.files.swap_remove("kitchen/labels")
+  Stdin.after(1s, "q")
+  expect main() == 0 and Fs.files.get("kitchen/labels/1.txt")?.starts_with("Soup\n") == true
+}
