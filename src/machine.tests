@@ -147,3 +147,26 @@ test "a save keeps the cook's work and anyone else's, or says that it can't" (
     }
   })
 }
+
+test "whatever fails, each current label has its file once the kitchen is open again"
+    with scenarios {
+  scenarios.run(main.main, autostart: false, () => {
+    _ = simulate(() => {
+      cook = start_command("kitchen", has_terminal: true)
+      for keys in ["1aSoup\r", "py", "pyq"] {
+        cook.type_text(keys)
+        wait(1s)
+      }
+
+      cook.wait_for_exit(1m)
+    })
+
+    cook = start_command("kitchen", has_terminal: true)
+    press(cook, "4", "q quit")
+    wait(1s)
+    for number in 1..=2 {
+      is_listed = screen(cook).contains("current        {number}")
+      expect is_listed == (read_file("kitchen/labels/{number}.txt") is not none)
+    }
+  })
+}
