@@ -48,8 +48,8 @@
   stays at the end of the list, and can be put back in use. A label's file is never removed.
 - A folder isn't opened if labels/ has a number beyond the last on record, as after an old backup is
   put back. The cook has to find newer records, or recall those labels and move their files away.
-- If the program is killed between recording a label and writing its file, the label is listed but
-  has no file. Print a new one.
+- If a current label that's in use has no file, as after a kill, it's written at the next start.
+  No other label's is.
 - Undo goes back through the last 100 changes since the program started, and never touches labels.
   A mark that was there already counts as a change. On the page where a change was made, undoing it
   puts the cursor back too.

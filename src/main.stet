@@ -11,6 +11,7 @@ import zone
 import extra/term_ui as ui
 import ./app { App }
 import ./kitchen { Kitchen }
+import ./labels { Label }
 import ./sample
 import ./storage { Known, Records }
 import ./view
@@ -39,8 +40,9 @@ type State { app: App, saved_revision: Size = 0, saved_labels: Size, known: Know
 fn State.records(self) -> Records { Records { kitchen: @app.kitchen, labels: @app.labels } }
 
 fn State.save_changes(edit self, folder: Path) {
-  claim before storage.save(_, records, first_new_label, _) {
-    identical(records, (old self).records()) and first_new_label == old @saved_labels
+  claim before storage.save(_, records, to_write, _) {
+    identical(records, (old self).records())
+      and identical(to_write, records.labels[old @saved_labels..])
   }
 
   // Changes only count as saved, and the banner only goes, once a save has succeeded.
@@ -49,7 +51,8 @@ fn State.save_changes(edit self, folder: Path) {
   claim identical(self, State { ..old self, known: @known }) or storage.save returned _
 
   if @saved_revision == @app.revision { return }
-  storage.save(folder, @records(), @saved_labels, edit @known)
+  records = @records()
+  storage.save(folder, records, records.labels[@saved_labels..], edit @known)
   @saved_revision = @app.revision
   @saved_labels = @app.labels.size
   @app.save_problem = none
@@ -97,9 +100,24 @@ fn save_sample(folder: Path, today: time.Date) {
     fail Failure { message: "that folder has a kitchen, so leave out --sample" }
   }
 
-  storage.save(folder, sample.records(today), 0, edit known) catch e {
+  records = sample.records(today)
+  storage.save(folder, records, records.labels, edit known) catch e {
     fail Failure { message: "can't save the sample: {e}" }
   }
+}
+
+// The last run may have stopped between recording a label and writing its file. One that's no
+// longer fit for a meal is better left without. Returns a notice, if any file was missing.
+fn write_missing_labels(folder: Path, records: Records, edit known: Known) -> Text {
+  var missing = List<Label>()
+  for label in records.labels {
+    if label.is_withdrawn or storage.has_file(folder, label) { continue }
+    if label.standing(records.kitchen) is :current { missing.push(label) }
+  }
+
+  if missing.is_empty() { return "" }
+  storage.save(folder, records, missing, edit known)
+  "Wrote the missing {missing.map(label => "labels/{label.number}.txt").join(", ")}."
 }
 
 // Two copies on one folder would save over each other's changes.
@@ -120,11 +138,17 @@ fn run(folder: Path, wants_sample: Bool) -> ui.Ending {
   if wants_sample { save_sample(folder, local.to_local(Clock.now()).date) }
   var known = Known {}
   records = load(folder, edit known) else Records { kitchen: Kitchen.new(), labels: [] }
+  notice = write_missing_labels(folder, records, edit known) catch e {
+    "A label has no file, and it can't be written: {e}"
+  }
+
   var state = State {
     app: App.new(records.kitchen, records.labels),
     saved_labels: records.labels.size,
     known,
   }
+
+  state.app.notice = notice
 
   (ending, received) = terminal.full_screen(time_to_stop, screen => with ScreenIo = screen.io() {
     // Esc and then a quick letter are two keys, and not Alt.

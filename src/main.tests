@@ -190,3 +190,23 @@ test "a label that was recorded but never got its file gets it at the next start
   Stdin.after(1s, "q")
   expect main() == 0 and Fs.files.get("kitchen/labels/1.txt")?.starts_with("Soup\n") == true
 }
+
+test "a missing file stays missing if its label is out of date or withdrawn" {
+  run_as_written()
+  Stdin.after(1s, "1aSoup\rpy{each("aLeek\r", "4w")}q")
+  expect main() == 0
+
+  _ = Fs.files.swap_remove("kitchen/labels/1.txt")
+  Stdin.after(1s, "q")
+  expect main() == 0 and label_files().is_empty()
+}
+
+test "the kitchen still opens if a missing file can't be written, and says so" {
+  run_as_written()
+  Fs.files["kitchen/labels"] = []
+  Stdin.after(1s, "1aSoup\rpyq")
+  expect main() == 1
+
+  Stdin.after(1s, "q")
+  expect main() == 0 and Stdout.out.contains("A label has no file")
+}

@@ -64,10 +64,16 @@ pub fn unrecorded_labels(folder: Path, on_record: Size) -> List<Text> {
     .map(name => "labels/{name}")
 }
 
+pub fn has_file(folder: Path, label: Label) -> Bool {
+  io.exists("{folder}/labels/{label.number}.txt")
+}
+
 pub fn Records.to_json(self) -> Text { json.pretty(json.encode(self)) + "\n" }
 
-// Saves the records, and then writes out the labels from `first_new_label` on.
-pub fn save(folder: Path, records: Records, first_new_label: Size, edit known: Known) {
+// Saves the records, and then writes out some of their labels.
+pub fn save(folder: Path, records: Records, to_write: [Label], edit known: Known) {
+  proved require every label in to_write { records.labels.has(label) }
+
   // A label that was on paper but not on record could never be listed as out of date.
   claim before write_label(_, label) {
     records.labels.has(label) and last write_records(_, _, _) returned _
@@ -78,11 +84,11 @@ pub fn save(folder: Path, records: Records, first_new_label: Size, edit known: K
   claim if succeeds {
     write_records returned _
       and write_label never failed
-      and write_label.calls.size == records.labels.size - first_new_label
+      and write_label.calls.size == to_write.size
   }
 
   write_records(folder, records, edit known)
-  for label in records.labels[first_new_label..] { write_label(folder, label) }
+  for label in to_write { write_label(folder, label) }
 }
 
 fn write_records(folder: Path, records: Records, edit known: Known) {
