@@ -486,3 +486,27 @@ test "a blank row ends up as its packet reads, however it came about and whateve
   tin = desk.state.kitchen.foods[id_of(desk.state.kitchen, "Tin")]
   expect made.allergens.map(allergen => tin.mark(allergen)) == packet.map(entry => entry.mark)
 }
+
+test "at 50 columns, the menu still says that a label is unsafe" {
+  var desk = sample_desk((50, 24))
+  expect desk.press("").contains("1 out of date, 1 unsafe")
+}
+
+test "at 40 by 12, the table shows the row that a mark would go in" {
+  var desk = sample_desk((40, 12))
+  expect cells(desk.press("3"), "Apples") == "F F F F F"
+}
+
+test "a label's warnings are shown, however many ingredients it has" {
+  var desk = Desk.new(pie_kitchen())
+  _ = desk.press("\r")
+  for number in 10..35 { _ = desk.press("aDonated item {number}\r") }
+  expect desk.press("1py4").contains("UNKNOWN, COULD CONTAIN: Celery")
+}
+
+test "a trace names its allergen, however long the way to it is" {
+  var desk = sample_desk((80, 24))
+  _ = desk.press("r\x15Smoked haddock and leek pie with parsley mash\r\r{down}{down}")
+  _ = desk.press("r\x15White sauce with nutmeg and bay\r\r{down}")
+  expect desk.press("{right.repeat(6)}t").contains("Milk in Roux")
+}
