@@ -9,9 +9,9 @@ import ./view
 
 const right = "\x1b[C"
 
-// Types the keys on a screen that's tall enough for every list, and returns its lines.
-fn screen_after(take state: App, keys: Str, width: Int = 80) -> List<Text> {
-  var shown = state, session = ui.Session.new((width, 100))
+// Types the keys, by default on a screen that's tall enough for every list, and returns its lines.
+fn screen_after(take state: App, keys: Str, width: Int = 80, height: Int = 100) -> List<Text> {
+  var shown = state, session = ui.Session.new((width, height))
   session.send_keys(keys, uses_alt: false)
   frame = session.render((edit provider) => with ui.View = edit provider {
     view.show(edit shown, today())
@@ -203,4 +203,37 @@ test "the selected cell names all of its sources, and a deep one keeps its depth
   expect screen_after(App.new(made), "").has("  unknown: Tin, Jar")
   expect screen_after(App.new(made), "t")
     .any(line => line.trim() == "15└ Jar  unknown (left blank)")
+}
+
+type Columns = Int where 40 <= it <= 120
+type Rows = Int where 12 <= it <= 40
+type NameLength = Int where 0 <= it <= 100
+
+test "at any size from 40 by 12, with names of any length, each page has what it's there to say" (
+  columns: Columns,
+  rows: Rows,
+  length: NameLength,
+) {
+  long = " long".repeat(20)[..length].trim_end()
+  var made = Kitchen.new()
+  product(edit made, "Tin{long}")
+  for number in 0..8 { product(edit made, "Jar {number}{long}") }
+  fixtures.recipe(edit made, "Sauce{long}", made.foods.values().map(food => food.name[..]))
+  fixtures.recipe(edit made, "Pie{long}", ["Sauce{long}"], is_on_menu: true)
+  made.set_mark(id_of(made, "Tin{long}"), "Milk", :contains)
+  label = labels.print(made, id_of(made, "Pie{long}"), 1, today())
+  made.set_mark(id_of(made, "Tin{long}"), "Celery", none)
+
+  pages: List<(Text, List<Text>)> = [
+    ("", ["Cel Cru", "[?]", "Celery: unknown"]),
+    ("3\x1b[F", ["Cel Cru", "[?]", "Celery: unknown", "c contains"]),
+    ("\r\x1b[B\r\x1b[Ft", ["Celery in Tin", "  unknown"]),
+    ("4", ["UNSAFE", "Celery: was free, now unknown", "CONTAINS: Milk", "w withdraw"]),
+  ]
+  for (keys, needed) in pages {
+    screen = screen_after(App.new(made, [label]), keys, columns, rows).join("\n")
+    for words in needed + ["1 out of date, 1 unsafe", "? help", "q quit"] {
+      expect screen.contains(words)
+    }
+  }
 }
