@@ -25,6 +25,8 @@
 - A recipe with no ingredients is unknown for every allergen, and so adds an unknown to any dish.
 - If the allergens don't all fit across the screen, a last column, such as "+8", stands for the
   rest. It shows each of C, M and ? that's among them, and F only if they're all free.
+- The screen is made for 40 by 12 or more. Where room is short, hints for keys, a mark's sources and
+  a label's ingredients give way to the table, the warnings and the count of labels out of date.
 - The cursor stays on its food, label and allergen when a change reorders them, also on the pages
   that Esc goes back to. Only after `w` does it keep its position, and so go on to the next label.
 - A recipe can't be marked by hand, or include itself at any depth.

@@ -122,8 +122,6 @@ pub fn legend(allergens: Size) {
 
     ui.styled_text(runs, wraps: false)
   })
-
-  ui.separator()
 }
 
 pub table style_of(answer: Answer) -> Style {

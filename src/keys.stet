@@ -25,16 +25,26 @@ pub fn Keys.is_typed(edit self, char: Char, help: Str, is_offered: Bool = true) 
   @is_pressed(:char(char), help, is_offered)
 }
 
-pub fn Keys.show(self) {
-  ui.with_size(height: :fit, (width, _) => {
-    var line = List<Run>()
-    for (name, help) in @offered {
-      needed = tui.row_width(line) + tui.display_width("{name} {help}")
-      if needed > width and not line.is_empty() { ui.styled_text(replace(edit line, [])) }
-      line.push(Run { text: name, style: Style { bold: true, color: :cyan } })
-      line.push(Run { text: " {help}  " })
-    }
+fn wrapped(offered: [(Text, Text)], width: Size) -> List<List<Run>> {
+  var lines = List<List<Run>>(), line = List<Run>()
+  for (name, help) in offered {
+    needed = tui.row_width(line) + tui.display_width("{name} {help}")
+    if needed > width and not line.is_empty() { lines.push(replace(edit line, [])) }
+    line.push(Run { text: name, style: Style { bold: true, color: :cyan } })
+    line.push(Run { text: " {help}  " })
+  }
 
-    ui.styled_text(line)
-  })
+  lines.push(line)
+  lines
+}
+
+// If they don't all fit, the later ones are left out, but not the last two, which are help and
+// quit.
+pub fn Keys.show(self, width: Size, max_lines: Size) {
+  var shown = copy @offered
+  while shown.size > 2 and wrapped(shown, width).size > max_lines {
+    _ = shown.remove(shown.size - 3)
+  }
+
+  for line in wrapped(shown, width) { ui.styled_text(line) }
 }

@@ -3,7 +3,7 @@ import extra/term_ui as ui
 import extra/tui { Run, Style }
 import ./app { App }
 import ./keys { Keys }
-import ./labels { Review, Standing }
+import ./labels { Label, Review, Standing }
 
 table style_of(standing: Standing?) -> Style {
   some(:unsafe)      => Style { color: :red, bold: true }
@@ -24,7 +24,7 @@ pub fn alert(state: App) -> List<Run> {
   [Run { text: " {stale} out of date, {unsafe} unsafe", style: style_of(:unsafe) }]
 }
 
-pub fn page(edit state: App, edit keys: Keys) {
+pub fn page(edit state: App, edit keys: Keys, height: Size) {
   if state.labels.is_empty() {
     ui.text("No labels yet. To print one, select a dish and press p.")
   }
@@ -37,7 +37,7 @@ pub fn page(edit state: App, edit keys: Keys) {
 
   review = state.reviews.get(state.place.row) else return
   dish = state.labels[review.index].dish
-  ui.column(height: :at_most(8), () => ui.text(state.labels[review.index].wording().trim_end()))
+  preview(state.labels[review.index], (height / 2 - 3).clamp(1, 8))
   if keys.is_typed('w', if review.standing is none { "put back in use" } else { "withdraw" }) {
     state.toggle_withdrawn(review.index)
   }
@@ -45,6 +45,16 @@ pub fn page(edit state: App, edit keys: Keys) {
   if not state.kitchen.foods.has(dish) { return }
   if keys.is_typed('p', "print a new one") { state.open_dialog(:print(dish)) }
   if keys.is_pressed(:enter, "open the dish") { state.open(dish) }
+}
+
+// The ingredients go last, so that it's they and not the warnings that are cut if room runs out.
+fn preview(label: Label, max_rows: Size) {
+  wording = label.wording()
+  lines = wording.lines()[1..].sorted_by(line => line.starts_with("Ingredients: "))
+  ui.column(height: :at_most(max_rows), () => {
+    ui.label(label.name)
+    ui.text(lines.join("\n"))
+  })
 }
 
 fn entry(state: App, review: Review) {

@@ -227,11 +227,12 @@ test "at any size from 40 by 12, with names of any length, each page has what it
   pages: List<(Text, List<Text>)> = [
     ("", ["Cel Cru", "[?]", "Celery: unknown"]),
     ("3\x1b[F", ["Cel Cru", "[?]", "Celery: unknown", "c contains"]),
-    ("\r\x1b[B\r\x1b[Ft", ["Celery in Tin", "  unknown"]),
+    ("\r\x1b[B\r\x1b[Bt", ["Celery in Tin", "unknown (left blank)"]),
     ("4", ["UNSAFE", "Celery: was free, now unknown", "CONTAINS: Milk", "w withdraw"]),
   ]
   for (keys, needed) in pages {
-    screen = screen_after(App.new(made, [label]), keys, columns, rows).join("\n")
+    lines = screen_after(App.new(made, [label]), keys, columns, rows)
+    screen = lines.join(" ").words().list().join(" ")
     for words in needed + ["1 out of date, 1 unsafe", "? help", "q quit"] {
       expect screen.contains(words)
     }

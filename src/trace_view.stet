@@ -11,10 +11,10 @@ import ./tracing { Step }
 // Deeper levels show their depth as a number, so that their names stay on the screen.
 const max_indent = 12
 
-pub fn summary(state: App, id: Id) {
+pub fn summary(state: App, id: Id, has_sources: Bool) {
   allergen = state.allergen()
   answer = answers.answer(state.kitchen, id, allergen)
-  ui.column(height: :fixed(4), () => {
+  ui.column(height: :fixed(if has_sources { 4 } else { 1 }), () => {
     ui.styled_text(
       [
         Run { text: "{allergen}: {answer.words}", style: grid.style_of(answer) },
@@ -22,6 +22,8 @@ pub fn summary(state: App, id: Id) {
       ],
       wraps: false,
     )
+
+    if not has_sources { return }
 
     for risk in Risk.all {
       found = tracing.sources(state.kitchen, id, allergen, risk)
@@ -63,12 +65,16 @@ fn line(state: App, step: Step) {
     :recipe(recipe) => if recipe.ingredients.is_empty() { " (no ingredients yet)" } else { "" }
   }
 
-  ui.styled_text(
-    [
-      Run { text: "{branch}{food.name}  " },
-      Run { text: answer.words, style: grid.style_of(answer) },
-      Run { text: remark, style: Style { dim: true } },
-    ],
-    wraps: false,
-  )
+  // It wraps beside its branch, so that a long name doesn't push the answer off the screen.
+  ui.row(() => {
+    ui.label(branch, width: :fit)
+    ui.styled_text(
+      [
+        Run { text: "{food.name}  " },
+        Run { text: answer.words, style: grid.style_of(answer) },
+        Run { text: remark, style: Style { dim: true } },
+      ],
+      width: :fill,
+    )
+  })
 }

@@ -13,6 +13,10 @@ import ./trace_view
 
 const tabs: List<(Char, Page)> = [('1', :menu), ('2', :recipes), ('3', :pantry), ('4', :labels)]
 
+// On a shorter screen the table needs the room, so the selected mark's sources aren't named below
+// it.
+const min_tall_height = 20
+
 // This runs again after every key or timer, so change the state only inside a handler.
 pub fn show(edit state: App, today: Date) {
   // A notice lasts until the next key.
@@ -29,11 +33,17 @@ pub fn show(edit state: App, today: Date) {
     })
   }
 
+  ui.with_size((width, height) => screen(edit state, width, height))
+  dialogs.show(edit state, today)
+}
+
+fn screen(edit state: App, width: Size, height: Size) {
   var keys = Keys.new()
-  tab_bar(edit state)
+  tab_bar(edit state, width)
   match state.place.page {
-    :menu | :recipes | :pantry | :recipe(_) | :approved(_) => table_page(edit state, edit keys)
-    :labels => labels_view.page(edit state, edit keys)
+    :menu | :recipes | :pantry | :recipe(_) | :approved(_) =>
+      table_page(edit state, edit keys, height)
+    :labels => labels_view.page(edit state, edit keys, height)
     :suggestions(id, within) => substitutes_view.page(edit state, edit keys, id, within)
     :trace(id) => trace_view.page(edit state, edit keys, id)
   }
@@ -45,8 +55,7 @@ pub fn show(edit state: App, today: Date) {
   if keys.is_typed('q', "quit") { ui.quit() }
 
   ui.label(if state.dialog is none { state.notice[..] } else { "" }, style: Style { bold: true })
-  if state.dialog is none { keys.show() } else { ui.key_help() }
-  dialogs.show(edit state, today)
+  if state.dialog is none { keys.show(width, max(height / 3 - 2, 1)) } else { ui.key_help() }
 }
 
 fn title(state: App, page: Page) -> Text {
@@ -63,7 +72,7 @@ fn title(state: App, page: Page) -> Text {
 }
 
 // The tabs, and below them the way from the open tab to this page.
-fn tab_bar(edit state: App) {
+fn tab_bar(edit state: App, width: Size) {
   pages = state.trail.map(bookmark => bookmark.place.page) + [state.place.page]
   var runs = List<Run>()
   for (key, page) in tabs {
@@ -76,19 +85,26 @@ fn tab_bar(edit state: App) {
     if ui.is_pressed(:char(key)) { state.switch_to(page) }
   }
 
-  ui.styled_text(runs + labels_view.alert(state), wraps: false)
+  alert = labels_view.alert(state)
+  is_beside = tui.row_width(runs + alert) <= width
+  ui.styled_text(if is_beside { runs + alert } else { runs }, wraps: false)
+  if not is_beside and not alert.is_empty() { ui.styled_text(alert) }
   if pages.size == 1 { return ui.separator() }
-  ui.label(pages.last_items(3).map(page => title(state, page)).join(" › "), style: Style {
-    color: :cyan,
-  })
+
+  // Only this page's title says which allergen a trace is for, so the earlier ones give way to it.
+  var titles = pages.last_items(3).map(page => title(state, page))
+  while titles.size > 1 and tui.display_width(titles.join(" › ")) > width { _ = titles.remove(0) }
+  ui.label(titles.join(" › "), style: Style { color: :cyan })
 }
 
-fn table_page(edit state: App, edit keys: Keys) {
+fn table_page(edit state: App, edit keys: Keys, height: Size) {
   rows = state.rows()
   grid.show(edit state, rows)
   grid.legend(state.kitchen.allergens.size)
+  is_tall = height >= min_tall_height
+  if is_tall { ui.separator() }
   if rows.get(state.place.row) is some(id) {
-    trace_view.summary(state, id)
+    trace_view.summary(state, id, has_sources: is_tall)
     food_keys(edit state, edit keys, id)
   } else {
     ui.text("There's nothing here yet. Press a to add something.")

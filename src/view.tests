@@ -3,6 +3,7 @@ import ./fixtures { Slot, id_of, pie_kitchen, product, today }
 import ./kitchen { Kitchen, Mark }
 import ./labels
 import ./sample
+import ./storage
 
 const down = "\x1b[B"
 const left = "\x1b[D"
@@ -494,7 +495,10 @@ test "at 50 columns, the menu still says that a label is unsafe" {
 
 test "at 40 by 12, the table shows the row that a mark would go in" {
   var desk = sample_desk((40, 12))
-  expect cells(desk.press("3"), "Apples") == "F F F F F"
+  expect cells(desk.press("3"), "Apples") == "F F F F F ┃"
+
+  desk.state.save_problem = "{storage.Replaced {}}"
+  expect desk.press("").contains("NOT SAVED") and desk.press("").contains("[F]")
 }
 
 test "a label's warnings are shown, however many ingredients it has" {
