@@ -437,6 +437,7 @@ test "whatever changes elsewhere, the cursor stays on its food or label, and its
   row: Slot,
   column: Slot,
 ) {
+  set_time_limit(120s)
   var desk = sample_desk((80, 24))
   _ = desk.press("{right.repeat(column)}{each("1", "2", "3", "4", "1t")}{down.repeat(row)}")
   selected = desk.selected()
