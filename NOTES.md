@@ -9,6 +9,18 @@
 - **Who approves a substitute?** Whoever is at the keyboard. There are no accounts.
 - **Does "printed" need a printer?** Printing records what the label says and writes it to a text
   file. The program can't tell whether that reached paper, so it assumes that it did.
+- **Should more labels count as unsafe?** Deleting a dish, or dropping the allergen at fault, turns
+  its UNSAFE label into one that's just out of date, though the meals haven't changed. A label that
+  omits a newly tracked allergen is also just out of date if the dish only may contain it. Instead,
+  a dish could be kept until its labels are withdrawn, and an omission could count as unsafe.
+- **Is a recipe with no ingredients in the pantry?** It is, since nothing in it is out of stock. So
+  it can be suggested, with every allergen shown as unknown. It could be left out instead.
+- **Should Enter take a partial match?** Typing "Butter" adds "Butter beans" if that's the only food
+  with the word, and the dish is then free of milk. The choice is highlighted, and is named once
+  it's added. Enter could make a new product instead, unless the name is whole.
+- **How alike may names be?** At 80 columns the table shows 23 characters of a name, so two long
+  ones can look the same until one is selected. So can names that differ only in their spaces or in
+  invisible characters. Long names could wrap, and the others could be refused.
 
 ## Rules that must always hold
 1. A dish is shown as free of an allergen only when every ingredient at every depth is recorded as
