@@ -515,3 +515,10 @@ test "a trace names its allergen, however long the way to it is" {
   _ = desk.press("r\x15White sauce with nutmeg and bay\r\r{down}")
   expect desk.press("{right.repeat(6)}t").contains("Milk in Roux")
 }
+
+test "a second Plain flour is refused, however its spaces are typed" {
+  var desk = sample_desk((80, 24))
+  twin = each("plain  flour", "Plain\u{a0}flour", "Plain flour\u{200b}")
+  expect desk.press("3a{twin}\r").contains("There's already a \"Plain flour\".")
+  expect desk.press("\x15Plainflour\r").contains("Added Plainflour.")
+}
