@@ -49,3 +49,73 @@ test "only a product has marks, and only a recipe has ingredients" {
   expect kitchen.set_mark(pie, "Milk", :free) fails :not_a_product
   expect kitchen.add_ingredient(salt, pie) fails :not_a_recipe
 }
+
+const gaps: List<Text> = [" ", "  ", "\u{a0}", "\u{3000}", " \u{2009}", "\u{2800}", " \u{200b} "]
+
+const invisibles: List<Text> = [
+  "",
+  "\u{200b}",
+  "\u{200d}",
+  "\u{ad}",
+  "\u{feff}",
+  "\u{2060}",
+  "\u{fe0f}",
+  "\u{3164}",
+  "\u{fff9}",
+]
+
+// Three names that a cook can tell apart, each as its words. The é is an e and then an accent.
+const wordings: List<List<Text>> = [["pure\u{301}e", "mix"], ["pure\u{301}emix"], ["puree", "mix"]]
+
+type Wording = Int where 0 <= it < 3
+
+// One of the ways to type a name that all read the same.
+data Spelling { is_upper: Bool, is_composed: Bool, gap: u8, is_padded: Bool, hidden: [(u8, u8); 2] }
+
+fn Spelling.of(self, words: [Text]) -> Text {
+  gap = gaps[@gap % gaps.size]
+  var name = words.join(gap)
+  if @is_padded { name = "{gap}{name}{gap}" }
+  if @is_upper { name = unicode.upper(name) }
+  if @is_composed { name = unicode.nfc(name) }
+
+  var pieces = name.char_list().map(char => "{char}")
+  for (at, which) in @hidden {
+    pieces.insert(at % (pieces.size + 1), invisibles[which % invisibles.size])
+  }
+
+  pieces.join("")
+}
+
+type Naming = product | recipe | renaming | allergen
+
+fn give_name(edit kitchen: Kitchen, naming: Naming, name: Str) {
+  match naming {
+    :product => _ = kitchen.add_product(name)
+    :recipe => _ = kitchen.add_recipe(name, true)
+    :renaming => kitchen.rename(kitchen.add_product("Tin {kitchen.foods.size}"), name)
+    :allergen => kitchen.add_allergen(name)
+  }
+}
+
+test "a name is taken just when it reads like another, however either is typed" (
+  first: (Naming, Wording, Spelling),
+  second: (Naming, Wording, Spelling),
+) {
+  var kitchen = Kitchen.new()
+  give_name(edit kitchen, first.0, first.2.of(wordings[first.1]))
+
+  name = second.2.of(wordings[second.1])
+  if first.1 == second.1 and (first.0 is :allergen) == (second.0 is :allergen) {
+    expect give_name(edit kitchen, second.0, name) fails :name_taken(_)
+  } else {
+    give_name(edit kitchen, second.0, name)
+  }
+
+  expect kitchen.flaw() is none
+}
+
+test "a name with nothing visible is blank" (naming: Naming, spelling: Spelling) {
+  var kitchen = Kitchen.new()
+  expect give_name(edit kitchen, naming, spelling.of([])) fails :blank_name
+}
