@@ -19,8 +19,7 @@
   with the word, and the dish is then free of milk. The choice is highlighted, and is named once
   it's added. Enter could make a new product instead, unless the name is whole.
 - **How alike may names be?** At 80 columns the table shows 23 characters of a name, so two long
-  ones can look the same until one is selected. So can names that differ only in their spaces or in
-  invisible characters. Long names could wrap, and the others could be refused.
+  ones can look the same until one is selected. Long names could wrap.
 
 ## Rules that must always hold
 1. A dish is shown as free of an allergen only when every ingredient at every depth is recorded as
@@ -32,6 +31,7 @@
 5. A printed label that no longer matches its dish is listed as out of date until I withdraw it.
 6. An ingredient never drops out of a recipe unless I take it out of that recipe.
 7. What I record is saved, or I'm told that it isn't. No label is printed without being recorded.
+8. Every kitchen that opens today still opens.
 
 ## Other rules
 - A recipe with no ingredients is unknown for every allergen, and so adds an unknown to any dish.
@@ -43,7 +43,11 @@
   that Esc goes back to. Only after `w` does it keep its position, and so go on to the next label.
 - A recipe can't be marked by hand, or include itself at any depth.
 - A food that a recipe uses can't be deleted. Deleting one withdraws its approvals.
-- Names are unique across products and recipes, whatever their case.
+- Names that differ only in case, in the kind or number of spaces between words, or in invisible
+  characters are the same name, and one with nothing visible is blank. No two foods can be given the
+  same name, nor two allergens. A name is kept as it was typed.
+- A kitchen that was saved with twins that differ in spaces or invisible characters opens with all
+  of them. A food's twin can be renamed, and an allergen's dropped. Find tells them apart.
 - Changing "contains" or "may contain" to "free" asks for a yes.
 - A product that's out of stock keeps its marks, and they still count. A new delivery is in stock.
 - A new allergen is blank for every product. Dropping one erases its marks. The last can't be dropped.

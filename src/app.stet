@@ -3,6 +3,7 @@ import time { Date }
 import unicode
 import ./kitchen { Id, Kitchen, Mark, Refusal, is_sound }
 import ./labels { Label, Review }
+import ./names
 import ./substitutes { Swap }
 
 pub type Page =
@@ -400,19 +401,32 @@ pub fn App.submit_name(edit self, naming: Naming) {
   @open(added_food)
 }
 
+// Find goes by how a name is spelled, so it can tell twins apart.
+fn Picking.key(self, name: Str) -> Text {
+  if self is :search { unicode.name_key(name) } else { names.key(name) }
+}
+
 // The foods whose names have the typed text. Those that start with it come first, so that a whole
 // name and Enter picks that food, and not "Almond milk" for "Milk".
 pub fn App.choices(self, picking: Picking) -> List<Choice> {
-  key = unicode.name_key(@typed)
-  var ids = @kitchen.listed(food => unicode.name_key(food.name).contains(key))
-  ids.sort_by(id => not unicode.name_key(@kitchen.name(id)).starts_with(key))
+  key = picking.key(@typed)
+  var ids = @kitchen.listed(food => picking.key(food.name).contains(key))
+  ids.sort_by(id => not picking.key(@kitchen.name(id)).starts_with(key))
 
   var found = ids.map(id => Choice.existing(id))
-  if picking is not :search and not key.is_empty() and @kitchen.find(@typed) is none {
+  if picking is not :search and not key.is_empty() and @kitchen.named(@typed).is_empty() {
     found.push(:new_product)
   }
 
   found
+}
+
+// Twins share a name, so a food that exists goes by its id.
+fn Choice.food(self, edit changed: Kitchen, name: Str) -> Id {
+  match self {
+    :existing(id) => id
+    :new_product => changed.add_product(name)
+  }
 }
 
 pub fn App.submit_choice(edit self, picking: Picking) {
@@ -427,19 +441,23 @@ pub fn App.submit_choice(edit self, picking: Picking) {
     :substitute(original) => @change(
       "Approved {name} for {@kitchen.name(original)}.",
       (edit changed) => {
-        id = changed.find(name) else changed.add_product(name)
+        id = choice.food(edit changed, name)
         changed.approve(original, id)
       },
     )
     :ingredient(recipe) => @change("Added {name} to {@kitchen.name(recipe)}.", (edit changed) => {
-      id = changed.find(name) else changed.add_product(name)
+      id = choice.food(edit changed, name)
       changed.add_ingredient(recipe, id)
     })
   }
 
   if not is_done { return }
 
-  id = @kitchen.find(name) else panic("it was just picked")
+  id = match choice {
+    :existing(chosen) => chosen
+    :new_product => @kitchen.find(name) else panic("it was just added")
+  }
+
   @dialog = none
   if picking is :search { @open(id) } else { @select(id) }
   if choice is :new_product { @place.column = 0 }

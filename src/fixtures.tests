@@ -1,4 +1,5 @@
 // Kitchens for the tests of other modules, and a slow model to compare them with.
+import json
 import time
 import ./kitchen { Id, Kitchen, Mark }
 
@@ -27,6 +28,11 @@ pub fn pie_kitchen() -> Kitchen {
   recipe(edit made, "Sauce", ["Roux", "Stock"])
   recipe(edit made, "Pie", ["Sauce", "Potato", "Butter"], is_on_menu: true)
   made
+}
+
+// Renames a food or an allergen as an earlier version could have saved it, past today's checks.
+pub fn respelled(made: Kitchen, name: Str, spelling: Str) -> Kitchen {
+  json.decode<Kitchen>(json.encode(made).replace("\"{name}\"", "\"{spelling}\""))
 }
 
 pub type Slot = Int where 0 <= it < 4

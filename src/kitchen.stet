@@ -2,6 +2,7 @@
 import json { Json }
 import unicode
 import ./loops { has_no_loop }
+import ./names
 import ./nesting
 
 // Stands for one food for good, whatever it's renamed to.
@@ -155,13 +156,16 @@ pub fn Food.is_out_of_stock(self) -> Bool { @kind is :product(product) and not p
 
 pub fn Kitchen.name(self, id: Id) -> Str { @foods[id].name }
 
-pub fn Kitchen.find(self, name: Str) -> Id? {
-  key = unicode.name_key(name)
-  for id, food in @foods {
-    if unicode.name_key(food.name) == key { return id }
-  }
+// There's only more than one in a kitchen that was saved when such twins were allowed.
+pub fn Kitchen.named(self, name: Str) -> List<Id> {
+  key = names.key(name)
+  @foods.keys().filter(id => names.key(@name(id)) == key)
+}
 
-  none
+// Returns the food with this name, if there's just one.
+pub fn Kitchen.find(self, name: Str) -> Id? {
+  [id] = @named(name) else return none
+  id
 }
 
 // Returns the foods that `is_wanted` accepts, in the order of their names.
@@ -186,7 +190,7 @@ pub fn Kitchen.listed(self, is_wanted: fn(Food) -> Bool) -> List<Id> {
 
 fn clean_name(typed: Str) -> Text {
   name = unicode.trim(typed)
-  if name.is_empty() { fail Refusal.blank_name }
+  if names.key(name).is_empty() { fail Refusal.blank_name }
   if name.chars.any(char => char.is_unsafe_to_print()) { fail Refusal.unprintable_name }
   name
 }
@@ -196,7 +200,7 @@ fn Kitchen.add(edit self, typed_name: Str, take kind: Kind) -> Id {
   require not (kind is :product(product) and product.marks.size > 0)
 
   name = clean_name(typed_name)
-  if @find(name) is some(other) { fail Refusal.name_taken(@name(other)) }
+  if @named(name).first() is some(other) { fail Refusal.name_taken(@name(other)) }
 
   id = Id(@next_id)
   @next_id += 1
@@ -235,7 +239,10 @@ pub fn Kitchen.rename(edit self, id: Id, typed_name: Str) {
   claim @foods.has(id) and identical(@foods[id].kind, (old @foods)[id].kind)
 
   name = clean_name(typed_name)
-  if @find(name) is some(other) and other != id { fail Refusal.name_taken(@name(other)) }
+  for other in @named(name) {
+    if other != id { fail Refusal.name_taken(@name(other)) }
+  }
+
   @foods[id].name = name
 }
 
@@ -422,8 +429,8 @@ pub fn Kitchen.add_allergen(edit self, typed_name: Str) {
   }
 
   name = clean_name(typed_name)
-  key = unicode.name_key(name)
-  if @allergens.first_where(other => unicode.name_key(other) == key) is some(taken) {
+  key = names.key(name)
+  if @allergens.first_where(other => names.key(other) == key) is some(taken) {
     fail Refusal.name_taken(taken)
   }
 
@@ -474,7 +481,8 @@ pub fn Kitchen.restore(edit self, earlier: Kitchen) {
 pub fn Kitchen.has_issued(self, id: Id) -> Bool { Int(id) < @next_id }
 
 // The methods above can't make these mistakes, but someone who edits the saved file can. Reading a
-// Kitchen tests its claims too.
+// Kitchen tests its claims too. Names aren't compared by `names.key` here, since earlier versions
+// saved twins that differ in their spaces or invisible characters, and those have to open.
 pub fn Kitchen.flaw(self) -> Text? {
   claim if result is none { is_sound(self) }
 
@@ -482,9 +490,9 @@ pub fn Kitchen.flaw(self) -> Text? {
     return "an allergen is listed twice"
   }
 
-  var names = Set<Text>()
+  var keys = Set<Text>()
   for id, food in @foods {
-    if not names.add(unicode.name_key(food.name)) { return "two foods are named {food.name}" }
+    if not keys.add(unicode.name_key(food.name)) { return "two foods are named {food.name}" }
     if food.ingredients().any(inner => nesting.contents(self, inner).has(id)) {
       return "{food.name} includes itself"
     }

@@ -34,3 +34,15 @@ test "a file that could give wrong answers is refused" {
   expect refusal(`"Milk":"contains"`, `"Milk":"contains","Milk":"free"`) != "accepted"
   expect refusal(`"marks"`, `"mark"`) != "accepted"
 }
+
+test "a kitchen that was saved with twins, or with an invisible name, opens as it is" {
+  (name, spelling) = each(
+    ("Potato", "Flour\u{200b}"),
+    ("Potato", "\u{200b}"),
+    ("Eggs", "Tree  nuts"),
+    ("Eggs", "Tree\u{a0}nuts"),
+    ("Eggs", "\u{feff}"),
+  )
+  records = with_label(fixtures.respelled(pie_kitchen(), name, spelling), "Pie")
+  expect records.to_json().contains(spelling) and decode(records.to_json()) == records
+}

@@ -522,3 +522,20 @@ test "a second Plain flour is refused, however its spaces are typed" {
   expect desk.press("3a{twin}\r").contains("There's already a \"Plain flour\".")
   expect desk.press("\x15Plainflour\r").contains("Added Plainflour.")
 }
+
+// The potato has become a second "Flour", which is listed after the first and has no gluten.
+fn twins_kitchen() -> Kitchen { fixtures.respelled(pie_kitchen(), "Potato", "Flour\u{200b}") }
+
+test "either twin can be renamed, but not to another spelling of the other" {
+  var desk = Desk.new(twins_kitchen())
+  _ = desk.press("/{each("flour", "flour\u{200b}")}\r")
+  expect desk.press("r\x15{each("FLOUR", "FLOUR\u{200b}")}\r").contains("There's already")
+  expect desk.press("\x15Meal\r").contains("to Meal.")
+  expect desk.press("aflour\r").contains("There's already")
+}
+
+test "Find tells twins apart by their spelling" {
+  var desk = Desk.new(twins_kitchen())
+  expect desk.press("{right.repeat(4)}/flour\r").contains("Gluten: contains")
+  expect desk.press("/flour\u{200b}\r").contains("Gluten: free")
+}

@@ -1,0 +1,18 @@
+// Says when two names are the same name.
+import unicode
+
+// It's drawn as a space, though Unicode doesn't count it as one.
+const braille_blank = "\u{2800}"
+
+fn is_invisible(char: Char) -> Bool {
+  unicode.is_default_ignorable(char) or unicode.category(char) is :format
+}
+
+// Names have the same key if they differ only in case, in the kind or number of their spaces, or in
+// invisible characters. A name with nothing visible has an empty key.
+pub fn key(name: Str) -> Text {
+  // It starts from `name_key`, so names that `Kitchen.flaw` would refuse always count as the same.
+  folded = unicode.name_key(name).replace(braille_blank, " ")
+  visible = unicode.split_where(folded, char => is_invisible(char)).join("")
+  unicode.nfc(unicode.words(visible).join(" "))
+}
