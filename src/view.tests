@@ -539,3 +539,10 @@ test "Find tells twins apart by their spelling" {
   expect desk.press("{right.repeat(4)}/flour\r").contains("Gluten: contains")
   expect desk.press("/flour\u{200b}\r").contains("Gluten: free")
 }
+
+test "two brands with long names can be told apart in the pantry" {
+  var desk = sample_desk((80, 24))
+  screen = desk.press("3aVegetable stock cubes (Hillside)\raVegetable stock cubes (Riverside)\r")
+  expect screen.contains("\nVegetable s… (Hillside) ")
+  expect screen.contains("\nVegetable s…(Riverside) ")
+}
