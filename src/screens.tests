@@ -1,6 +1,8 @@
 // These tests read the screen as the cook does, and compare it with the slow model in fixtures.
 // They cover the last stretch, from the proved answers to what's drawn.
+import unicode
 import extra/term_ui as ui
+import extra/tui
 import ./app { App }
 import ./fixtures { Plan, Slot, id_of, leaves, pie_kitchen, product, today }
 import ./kitchen { Id, Kitchen, Mark }
@@ -237,4 +239,49 @@ test "at any size from 40 by 12, with names of any length, each page has what it
       expect screen.contains(words)
     }
   }
+}
+
+type Letter = narrow | wide | accented | flag
+type Letters = List<Letter> where it.size <= 50
+
+table drawn(letter: Letter) -> Text {
+  :narrow   => "x"
+  :wide     => "豆"
+  :accented => "e\u{301}"
+  :flag     => "🇫🇷"
+}
+
+test "a name in the table is whole if it fits, and otherwise keeps as much of each end" (
+  letters: Letters,
+  columns: Columns,
+  is_out: Bool,
+  is_ingredient: Bool,
+) {
+  name = "<{letters.map(letter => drawn(letter)).join("")}>"
+  var made = Kitchen.new()
+  _ = made.add_product(name)
+  made.set_in_stock(id_of(made, name), not is_out)
+  fixtures.recipe(edit made, "Pie", [name], is_on_menu: true)
+
+  lines = screen_after(App.new(made), if is_ingredient { "\r\x1b[B" } else { "3" }, columns)
+  (indent, tag) = (if is_ingredient { "  " } else { "" }, if is_out { " (out)" } else { "" })
+  row = lines.first_where(line => line.contains("[?]")) else panic("it has no row")
+  title = row.cut('[').0
+  shown = title.trim_end().strip_prefix(indent)?.strip_suffix(tag) else panic("{title}")
+
+  // The first cell has a space before its bracket.
+  room = tui.display_width(title) - 1 - indent.size - tag.size
+  if tui.display_width(name) <= room {
+    expect shown == name
+    return
+  }
+
+  (start, some(end)) = shown.cut_text("…") else panic("{shown} isn't cut")
+  whole = unicode.graphemes(name).list()
+  expect whole.first_items(unicode.grapheme_count(start)).join("") == start
+  expect whole.last_items(unicode.grapheme_count(end)).join("") == end
+
+  // A wide letter can't be split, so each end may be a column short.
+  expect (tui.display_width(start) - tui.display_width(end)).abs() <= 2
+  expect tui.display_width(shown) >= room - 2
 }
