@@ -18,8 +18,6 @@
 - **Should Enter take a partial match?** Typing "Butter" adds "Butter beans" if that's the only food
   with the word, and the dish is then free of milk. The choice is highlighted, and is named once
   it's added. Enter could make a new product instead, unless the name is whole.
-- **How alike may names be?** At 80 columns the table shows 23 characters of a name, so two long
-  ones can look the same until one is selected. Long names could wrap.
 
 ## Rules that must always hold
 1. A dish is shown as free of an allergen only when every ingredient at every depth is recorded as

@@ -1,4 +1,5 @@
 // The table of foods against allergens.
+import unicode
 import extra/term_ui as ui
 import extra/tui { Run, Style }
 import ./answers { Answer }
@@ -11,6 +12,13 @@ import ./nesting
 fn fit(text: Str, width: Size) -> Text {
   shown = tui.truncate(text, width)
   shown + " ".repeat(width - tui.display_width(shown))
+}
+
+// Names often differ only at one end, as with a brand in brackets, so both ends are kept.
+fn cut_middle(name: Str, width: Size) -> Text {
+  if tui.display_width(name) <= width { return name }
+  start = tui.truncate(name, width / 2 + 1)  // This ends in the ellipsis.
+  start + unicode.truncate_start(name, width - tui.display_width(start), ellipsis: "")
 }
 
 pub fn show(edit state: App, rows: [Id]) {
@@ -96,7 +104,8 @@ fn title(state: App, id: Id, row: Size, width: Size) -> Text {
     ""
   }
 
-  fit(tui.truncate("{indent}{food.name}", max(width - tag.size, 1)) + tag, width)
+  room = max(width - tui.display_width(indent) - tag.size, 1)
+  fit("{indent}{cut_middle(food.name, room)}{tag}", width)
 }
 
 // It stays on one line, and is briefer if that line also has to explain the last column.
