@@ -546,3 +546,27 @@ test "two brands with long names can be told apart in the pantry" {
   expect screen.contains("\nVegetable s… (Hillside) ")
   expect screen.contains("\nVegetable s…(Riverside) ")
 }
+
+fn Desk.ingredients(self, recipe: Str) -> List<Text> {
+  made = @state.kitchen
+  made.foods[id_of(made, recipe)].ingredients().map(id => Text(made.name(id)))
+}
+
+test "Enter doesn't add Cream crackers for Cream, but takes a whole name at once" {
+  var desk = sample_desk((80, 24))
+  screen = desk.press("3aCream crackers\r/stewed\raCream\r")
+  expect desk.ingredients("Stewed apples") == ["Apples", "Sugar"]
+  expect screen.contains("Add to Stewed apples") and screen.contains("choose one")
+  expect screen.contains("+ New product: Cream")
+
+  expect cells(desk.press("{down}{down}\r"), "Stewed apples") == "? ? ? ? ? ? ? ? ? ? ? ? ? ?"
+  _ = desk.press("abutter\r")
+  expect desk.ingredients("Stewed apples") == ["Apples", "Sugar", "Cream", "Butter"]
+}
+
+test "Enter doesn't approve Sunflower spread for Sun, until it's chosen" {
+  var desk = sample_desk((80, 24))
+  _ = desk.press("/whole milk\rvaSun\r")
+  expect desk.state.kitchen.approvals == sample.records(today()).kitchen.approvals
+  expect desk.press("{down}\r").contains("Approved Sunflower spread for Whole milk.")
+}
