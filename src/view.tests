@@ -1,4 +1,5 @@
 // A Session runs the view with no terminal.
+import unicode
 import ./fixtures { Slot, id_of, pie_kitchen, product, today }
 import ./kitchen { Kitchen, Mark }
 import ./labels
@@ -569,4 +570,100 @@ test "Enter doesn't approve Sunflower spread for Sun, until it's chosen" {
   _ = desk.press("/whole milk\rvaSun\r")
   expect desk.state.kitchen.approvals == sample.records(today()).kitchen.approvals
   expect desk.press("{down}\r").contains("Approved Sunflower spread for Whole milk.")
+}
+
+// In the order that the box lists them. Two are twins, and the last has no visible name.
+const larder: List<Text> = [
+  "Almond butter",
+  "Butter",
+  "Butter beans",
+  "Cream crackers",
+  "Oat  milk",
+  "Oat milk",
+  "\u{200b}",
+]
+
+const phrases: List<Text> = ["butter", "BUT", " beans", "cream", " ", "\u{200b}", "oat\u{a0}milk"]
+
+type Phrase = Int where 0 <= it < 7
+type Stroke = type_more(Phrase) | clear | down | up | enter
+type Strokes = List<Stroke> where it.size <= 8
+
+fn reading(name: Str) -> Text {
+  name.replace("\u{200b}", "").replace("\u{a0}", " ").lower_ascii().words().list().join(" ")
+}
+
+// The box as the ticket describes it. A choice is a food's name, or none for a new product.
+data Picker { typed: Text = "", chosen: Int? = none }
+
+fn Picker.choices(self) -> List<Text?> {
+  wanted = reading(@typed)
+  found = (["Aioli"] + larder)
+    .filter(name => reading(name).contains(wanted))
+    .sorted_by(name => not reading(name).starts_with(wanted))
+  var choices: List<Text?> = found.map(name => some(name))
+  if not wanted.is_empty() and not found.any(name => reading(name) == wanted) { choices.push(none) }
+  choices
+}
+
+fn Picker.selected(self) -> Int? {
+  if @chosen is not none { return @chosen }
+  if reading(@typed).is_empty() { return none }
+  if @choices() == [none] { return 0 }
+  whole = @choices().filter(choice => choice is some(name) and reading(name) == reading(@typed))
+  if whole.size == 1 { @choices().find(whole[0]) } else { none }
+}
+
+// Returns the stroke's keys.
+fn Picker.apply(edit self, stroke: Stroke) -> Text {
+  match stroke {
+    :type_more(phrase) => {
+      self = Picker { typed: @typed + phrases[phrase] }
+      phrases[phrase]
+    }
+    :clear => {
+      if not @typed.is_empty() { self = Picker {} }
+      "\x15"
+    }
+    :down => {
+      @chosen = min((@selected() else -1) + 1, @choices().size - 1)
+      down
+    }
+    :up => {
+      if @selected() is some(at) { @chosen = max(at - 1, 0) }
+      "\x1b[A"
+    }
+    :enter => "\r"
+  }
+}
+
+test "a food is added or approved just when its whole name was typed, or it was chosen" (
+  strokes: Strokes,
+  is_approving: Bool,
+) {
+  var made = Kitchen.new()
+  for at, _ in larder { product(edit made, "Tin {at}") }
+  for at, name in larder { made = fixtures.respelled(made, "Tin {at}", name) }
+  dish = made.add_recipe("Aioli", is_on_menu: true)
+
+  var desk = Desk.new(made), picker = Picker {}
+  _ = desk.press(if is_approving { "va" } else { "\ra" })
+  for stroke in strokes + [:enter] {
+    screen = desk.press(picker.apply(stroke))
+    now = desk.state.kitchen
+    if stroke is :enter and picker.selected() is some(at) {
+      taken = if is_approving {
+        now.approvals.map(pair => Text(now.name(pair.substitute)))
+      } else {
+        desk.ingredients("Aioli")
+      }
+
+      name = picker.choices()[at] else unicode.trim(picker.typed)
+      expect taken == if name == made.name(dish) { [] } else { [name] }
+      return
+    }
+
+    expect desk.state.revision == 0 and desk.state.dialog is not none
+    expect screen.contains("choose one") == (stroke is :enter)
+  }
 }
