@@ -15,9 +15,6 @@
   a dish could be kept until its labels are withdrawn, and an omission could count as unsafe.
 - **Is a recipe with no ingredients in the pantry?** It is, since nothing in it is out of stock. So
   it can be suggested, with every allergen shown as unknown. It could be left out instead.
-- **Should Enter take a partial match?** Typing "Butter" adds "Butter beans" if that's the only food
-  with the word, and the dish is then free of milk. The choice is highlighted, and is named once
-  it's added. Enter could make a new product instead, unless the name is whole.
 
 ## Rules that must always hold
 1. A dish is shown as free of an allergen only when every ingredient at every depth is recorded as
@@ -30,6 +27,8 @@
 6. An ingredient never drops out of a recipe unless I take it out of that recipe.
 7. What I record is saved, or I'm told that it isn't. No label is printed without being recorded.
 8. Every kitchen that opens today still opens.
+9. A food is only added to a recipe, or approved, if I typed its whole name, chose it, or agreed to
+   the swap.
 
 ## Other rules
 - A recipe with no ingredients is unknown for every allergen, and so adds an unknown to any dish.
@@ -46,6 +45,10 @@
   same name, nor two allergens. A name is kept as it was typed.
 - A kitchen that was saved with twins that differ in spaces or invisible characters opens with all
   of them. A food's twin can be renamed, and an allergen's dropped. Find tells them apart.
+- In the box that adds an ingredient or approves a substitute, a food starts out selected only if
+  its whole name is typed and it has no twin, and a new product only if no food matches. Otherwise
+  Enter says to choose, by Down or a click. Any change to the text clears the choice. Find starts
+  with its first match selected.
 - Changing "contains" or "may contain" to "free" asks for a yes.
 - A product that's out of stock keeps its marks, and they still count. A new delivery is in stock.
 - A new allergen is blank for every product. Dropping one erases its marks. The last can't be dropped.

@@ -3,6 +3,7 @@ import time { Date }
 import unicode
 import ./kitchen { Id, Kitchen, Mark, Refusal, is_sound }
 import ./labels { Label, Review }
+import ./loops
 import ./names
 import ./substitutes { Swap }
 
@@ -57,7 +58,8 @@ pub type App {
   pub trail: List<Bookmark> = [],
   pub dialog: Dialog? = none,
   pub typed: Text = "",
-  pub picked: Size = 0,
+  // The choice that the cook has moved to since they last typed.
+  pub picked: Size? = none,
   // What the last key did, or why it did nothing.
   pub notice: Text = "",
 }
@@ -160,7 +162,7 @@ pub fn App.open(edit self, id: Id) {
 pub fn App.open_dialog(edit self, take dialog: Dialog) {
   @dialog = dialog
   @typed.clear()
-  @picked = 0
+  @picked = none
 }
 
 // Asks for one more of whatever the page lists.
@@ -234,6 +236,7 @@ fn App.record(edit self, take changed: Frozen<Kitchen>, take printed: Frozen<Lis
 // A change may reorder the rows and columns, or remove the food that a page is about.
 fn App.adopt(edit self, take changed: Frozen<Kitchen>) {
   proved require is_sound(changed)
+  claim identical(@kitchen, changed)
 
   var bookmarks = @trail + [@bookmark()]
   @record(changed, @labels)
@@ -406,8 +409,7 @@ fn Picking.key(self, name: Str) -> Text {
   if self is :search { unicode.name_key(name) } else { names.key(name) }
 }
 
-// The foods whose names have the typed text. Those that start with it come first, so that a whole
-// name and Enter picks that food, and not "Almond milk" for "Milk".
+// The foods whose names have the typed text. Those that start with it come first.
 pub fn App.choices(self, picking: Picking) -> List<Choice> {
   key = picking.key(@typed)
   var ids = @kitchen.listed(food => picking.key(food.name).contains(key))
@@ -421,6 +423,30 @@ pub fn App.choices(self, picking: Picking) -> List<Choice> {
   found
 }
 
+// Whether the cook moved to this food among the choices, or typed its whole name and no other's.
+spec fn is_asked_for(state: App, choices: [Choice], id: Id) -> Bool {
+  if state.picked is some(at) {
+    choices.get(at) == Choice.existing(id)
+  } else {
+    state.kitchen.named(state.typed) == [id]
+  }
+}
+
+// The position of the choice that Enter would take. A food that only partly matches has other
+// allergens than the one that was meant, so only Find selects it unasked.
+pub fn App.selection(self, picking: Picking, choices: [Choice]) -> Size? {
+  claim if picking is not :search
+      and result is some(at)
+      and choices.get(at) is some(:existing(id)) {
+    is_asked_for(self, choices, id)
+  }
+
+  if @picked is not none { return @picked }
+  if picking is :search or choices is [:new_product] { return 0 }
+  if names.key(@typed).is_empty() { return none }
+  choices.find(:existing(try @kitchen.find(@typed)))
+}
+
 // Twins share a name, so a food that exists goes by its id.
 fn Choice.food(self, edit changed: Kitchen, name: Str) -> Id {
   match self {
@@ -429,8 +455,32 @@ fn Choice.food(self, edit changed: Kitchen, name: Str) -> Id {
   }
 }
 
-pub fn App.submit_choice(edit self, picking: Picking) {
-  choice = @choices(picking).get(@picked) else return
+pub fn App.submit_choice(edit self, picking: Picking, choices: [Choice]) {
+  // Only a food that was asked for goes into a recipe or is approved, unless it's a new one.
+  claim every recipe, food in @kitchen.foods {
+    every id in food.ingredients() {
+      loops.lists(old @kitchen, recipe, id)
+        or not (old @kitchen).foods.has(id)
+        or is_asked_for(old self, choices, id)
+    }
+  }
+
+  claim every pair in @kitchen.approvals {
+    (old @kitchen).approvals.has(pair)
+      or not (old @kitchen).foods.has(pair.substitute)
+      or is_asked_for(old self, choices, pair.substitute)
+  }
+
+  at = @selection(picking, choices) else {
+    @notice = "Press ↓ to choose one, then Enter."
+    return
+  }
+
+  choice = choices.get(at) else return
+  prove if picking is not :search and choice is :existing(id) {
+    is_asked_for(old self, choices, id)
+  }
+
   name: Text = match choice {
     :existing(id) => @kitchen.name(id)
     :new_product => unicode.trim(@typed)

@@ -1,7 +1,7 @@
 // The boxes that ask the cook for something.
 import time { Date }
 import extra/term_ui as ui
-import ./app { App, Naming, Picking, Question }
+import ./app { App, Choice, Naming, Picking, Question }
 import ./kitchen { Id }
 import ./substitutes { Swap }
 import ./substitutes_view
@@ -57,25 +57,44 @@ fn pick_dialog(edit state: App, picking: Picking) {
 
   ui.dialog("pick", title, () => {
     is_entered = ui.text_input("filter", edit state.typed, placeholder: "Type part of a name")
-    if ui.has_changed("typed", state.typed) { state.picked = 0 }
+    if ui.has_changed("typed", state.typed) { state.picked = none }
 
     choices = state.choices(picking)
-    state.picked = ui.list(
+    choice_list(edit state, picking, choices)
+    if is_entered { state.submit_choice(picking, choices) }
+    footer(edit state)
+  })
+}
+
+fn choice_list(edit state: App, picking: Picking, choices: [Choice]) {
+  height: ui.Length = :fixed(8)
+  if state.selection(picking, choices) is some(selected) {
+    moved_to = ui.list(
       "choices",
       choices.size,
-      state.picked,
+      selected,
       takes_focus: false,
-      height: :fixed(8),
-      at => {
-        ui.label(match choices[at] {
-          :existing(id) => state.kitchen.name(id)
-          :new_product => "+ New product: {state.typed}"
-        })
-      },
+      height: height,
+      at => { choice_label(state, choices[at]) },
     )
 
-    if is_entered { state.submit_choice(picking) }
-    footer(edit state)
+    if moved_to != selected { state.picked = moved_to }
+    return
+  }
+
+  // A `ui.list` always has a selection.
+  ui.scroll_list("unchosen", choices.size, takes_focus: false, height: height, at => {
+    choice_label(state, choices[at])
+    if ui.is_clicked() { state.picked = at }
+  })
+
+  if ui.is_pressed(:down, help: "choose") { state.picked = 0 }
+}
+
+fn choice_label(state: App, choice: Choice) {
+  ui.label(match choice {
+    :existing(id) => state.kitchen.name(id)
+    :new_product => "+ New product: {state.typed}"
   })
 }
 

@@ -18,12 +18,14 @@ fn Desk.new(take kitchen: Kitchen, size: (Int, Int) = (80, 24)) -> Desk {
   Desk { state: App.new(kitchen), session: ui.Session.new(size) }
 }
 
+fn Desk.draw(edit self) -> tui.Frame {
+  @session.render((edit provider) => with ui.View = edit provider { show(edit @state, today()) })
+}
+
 // Types the keys, and returns what's on the screen then.
 fn Desk.press(edit self, keys: Str) -> Text {
   @session.send_keys(keys, uses_alt: false)
-  frame =
-    @session.render((edit provider) => with ui.View = edit provider { show(edit @state, today()) })
-  frame.text()
+  @draw().text()
 }
 
 // Returns the cells of the table's row for this food, with a space between each two.
@@ -666,4 +668,37 @@ test "a food is added or approved just when its whole name was typed, or it was 
     expect desk.state.revision == 0 and desk.state.dialog is not none
     expect screen.contains("choose one") == (stroke is :enter)
   }
+}
+
+test "only the choice that Enter would take is highlighted" {
+  var desk = sample_desk((80, 24))
+  for (keys, expected) in [
+    ("/stewed\ra", ""),
+    ("ch", ""),
+    (down, "Cheddar"),
+    ("e", ""),
+    ("ddar", "Cheddar"),
+    ("s", "+ New product: cheddars"),
+    ("{escape}/ch", "Cheddar"),
+  ] {
+    _ = desk.press(keys)
+    highlighted = ui.highlighted_text(desk.draw()).lines().map(line => line.trim())
+    expect highlighted.filter(line => line != "1 Menu").join("") == expected
+  }
+}
+
+test "a click chooses a food" {
+  var desk = sample_desk((80, 24))
+  lines = desk.press("/stewed\rach").lines()
+  row = lines.find_where(line => line.contains("Cheese sauce")) else panic("it isn't offered")
+  expect desk.press("\x1b[<0;20;{row + 1}M\x1b[<0;20;{row + 1}m\r").contains("Added Cheese sauce")
+}
+
+test "the name of twins selects neither, and each can be chosen, even at 40 by 12" {
+  var desk = Desk.new(twins_kitchen(), (40, 12))
+  expect desk.press("aBun\raflour\r").contains("Press ↓ to choose one, then Enter.")
+
+  (downs, name) = each((1, "Flour"), (2, "Flour\u{200b}"))
+  _ = desk.press("{down.repeat(downs)}\r")
+  expect desk.ingredients("Bun") == [name]
 }
