@@ -702,3 +702,26 @@ test "the name of twins selects neither, and each can be chosen, even at 40 by 1
   _ = desk.press("{down.repeat(downs)}\r")
   expect desk.ingredients("Bun") == [name]
 }
+
+test "a dish can't be deleted while it has a label in use, and one that's put back is unsafe" {
+  var desk = sample_desk((80, 24))
+  expect desk.press("dy").contains("Can't delete it: label 1 is in use.")
+  expect desk.press("4").contains("UNSAFE         1")
+  expect desk.press("").contains("Lupin: was free, now may contain")
+  expect desk.press("1{down}dy").contains("Can't delete it: label 2 is in use.")
+  expect desk.press("{down}{down}dy").contains("Deleted Stewed apples.")
+  expect desk.press("4wy1dy").contains("Deleted Fish pie.")
+
+  screen = desk.press("4{down}w")
+  expect screen.contains("UNSAFE         1") and screen.contains("The dish was deleted")
+  expect screen.contains("1 out of date, 1 unsafe")
+}
+
+test "an allergen can't be dropped while a label in use is unsafe for it" {
+  var desk = sample_desk((80, 24))
+  expect desk.press("{right.repeat(5)}Dy").contains("Can't drop it: label 1 is unsafe for it.")
+  expect desk.press("{right.repeat(5)}Dy").contains("Removed Sesame.")
+
+  screen = desk.press("4")
+  expect screen.contains("UNSAFE         1") and screen.contains("out of date    2")
+}
