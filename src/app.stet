@@ -291,7 +291,19 @@ pub fn App.receive_delivery(edit self, id: Id) {
   if @change(description, (edit changed) => changed.receive_delivery(id)) { @place.column = 0 }
 }
 
+// Whether each label in use that was unsafe still is.
+spec fn keeps_warnings(printed: [Label], before: Kitchen, after: Kitchen) -> Bool {
+  every label in printed {
+    if not label.is_withdrawn and labels.misleads(label, before) { labels.misleads(label, after) }
+  }
+}
+
 pub fn App.confirm(edit self, question: Question) {
+  // Tidying the kitchen doesn't change the meals that have gone out.
+  claim if question is :delete(_) | :remove_allergen {
+    keeps_warnings(@labels, old @kitchen, @kitchen)
+  }
+
   @dialog = none
   match question {
     :call_free(id) => @record_mark(id, :free)

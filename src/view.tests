@@ -725,3 +725,50 @@ test "an allergen can't be dropped while a label in use is unsafe for it" {
   screen = desk.press("4")
   expect screen.contains("UNSAFE         1") and screen.contains("out of date    2")
 }
+
+// Each is done to a row of a tab in the sample kitchen, or to one of four allergens from Lupin on.
+type Chore =
+  | print(row: Slot)
+  | mark(row: Slot, column: Slot, Mark?)
+  | print_new_dish
+  | delete(row: Slot, is_dish: Bool)
+  | drop(column: Slot)
+  | toggle_label(row: Slot)
+  | undo
+
+type Chores = List<Chore> where it.size <= 10
+
+fn to_column(column: Slot) -> Text { left.repeat(14) + right.repeat(5 + column) }
+
+fn Chore.keys(self, turn: Size) -> Text {
+  match self {
+    :print(row) => "1{down.repeat(row)}py"
+    :mark(row, column, mark) => "3{down.repeat(row)}{to_column(column)}{key_for(mark)}y"
+    :print_new_dish => "1aBake {turn}\rpy"
+    :delete(row, is_dish) => "{if is_dish { 1 } else { 2 }}{down.repeat(row)}dy"
+    :drop(column) => "3{to_column(column)}Dy"
+    :toggle_label(row) => "4{down.repeat(row)}wy"
+    :undo => "u"
+  }
+}
+
+fn Desk.unsafe_labels(self) -> Set<Size> {
+  Set.of(@state.reviews.filter(review => review.standing == :unsafe).map(review => review.index))
+}
+
+test "no deleting or dropping takes UNSAFE off a label, and one with no dish has it" (
+  chores: Chores,
+) {
+  set_time_limit(120s)
+  var desk = sample_desk((80, 24))
+  for turn, chore in chores {
+    unsafe = desk.unsafe_labels()
+    _ = desk.press(chore.keys(turn))
+    if chore is :delete(_, _) | :drop(_) { expect desk.unsafe_labels() == unsafe }
+
+    for index, label in desk.state.labels {
+      if label.is_withdrawn or desk.state.kitchen.foods.has(label.dish) { continue }
+      expect desk.unsafe_labels().has(index)
+    }
+  }
+}
