@@ -1,20 +1,10 @@
 # Notes
 
 ## Open questions
-- **Which allergens?** The spec names none. A new kitchen starts with the 14 that the UK and the EU
-  require, which cover the nine of the US, and the cook can change the list.
-- **Does an unknown matter once a dish is known to contain the allergen?** The dish shows
-  "contains", which no blank could change, and its trace still lists the blanks. "May contain"
-  doesn't settle the matter, so there the dish shows both.
-- **Who approves a substitute?** Whoever is at the keyboard. There are no accounts.
-- **Does "printed" need a printer?** Printing records what the label says and writes it to a text
-  file. The program can't tell whether that reached paper, so it assumes that it did.
-- **Should more labels count as unsafe?** Deleting a dish, or dropping the allergen at fault, turns
-  its UNSAFE label into one that's just out of date, though the meals haven't changed. A label that
-  omits a newly tracked allergen is also just out of date if the dish only may contain it. Instead,
-  a dish could be kept until its labels are withdrawn, and an omission could count as unsafe.
-- **Is a recipe with no ingredients in the pantry?** It is, since nothing in it is out of stock. So
-  it can be suggested, with every allergen shown as unknown. It could be left out instead.
+- **Should a withdrawn label hold on to its allergen?** Only labels in use stop one from being
+  dropped. So a label that's withdrawn, and put back in use after the allergen that made it unsafe
+  was dropped, is just out of date, and says "no longer tracked". It could count as unsafe, as one
+  does whose dish is gone.
 
 ## Rules that must always hold
 1. A dish is shown as free of an allergen only when every ingredient at every depth is recorded as
@@ -29,17 +19,27 @@
 8. Every kitchen that opens today still opens.
 9. A food is only added to a recipe, or approved, if I typed its whole name, chose it, or agreed to
    the swap.
+10. Deleting a food or dropping an allergen never takes UNSAFE off a label that's in use.
 
 ## Other rules
+- A new kitchen starts with the 14 allergens that the UK and the EU require.
+- A dish that contains an allergen shows just that, whatever is blank, and its trace lists the blanks.
+- Whoever is at the keyboard may approve a substitute. There are no accounts.
+- A label counts as printed once it's recorded, since the program can't tell if it reached paper.
 - A recipe with no ingredients is unknown for every allergen, and so adds an unknown to any dish.
+  It counts as in the pantry, so it can be suggested.
 - If the allergens don't all fit across the screen, a last column, such as "+8", stands for the
   rest. It shows each of C, M and ? that's among them, and F only if they're all free.
 - The screen is made for 40 by 12 or more. Where room is short, hints for keys, a mark's sources and
   a label's ingredients give way to the table, the warnings and the count of labels out of date.
+  A long notice takes a second line.
 - The cursor stays on its food, label and allergen when a change reorders them, also on the pages
   that Esc goes back to. Only after `w` does it keep its position, and so go on to the next label.
 - A recipe can't be marked by hand, or include itself at any depth.
 - A food that a recipe uses can't be deleted. Deleting one withdraws its approvals.
+- A food with a label in use can't be deleted, however that label stands, though it can be taken off
+  the menu. An allergen can't be dropped while a label in use is unsafe for it. Each refusal comes
+  after the yes, and gives the lowest five of those labels' numbers and a count of any more.
 - Names that differ only in case, in the kind or number of spaces between words, or in invisible
   characters are the same name, and one with nothing visible is blank. No two foods can be given the
   same name, nor two allergens. A name is kept as it was typed.
@@ -59,10 +59,12 @@
   of risk is new even if it's weaker, such as "unknown" in place of "contains".
 - Suggestions for what has run out come first, then those that remove the selected allergen, and
   then those with the fewest new warnings.
-- A label is out of date if its dish's name, products or answers differ from what it says, if the
-  tracked allergens do, or if the dish was deleted. It's current again if they change back.
+- A label is out of date if its dish's name, products or answers differ from what it says, or if the
+  tracked allergens do. It's current again if they change back.
 - A label is also unsafe if it says "free" where the dish no longer is, or doesn't say "contains"
   where the dish now does.
+- A label in use whose dish is gone is unsafe, since nothing can check it, but it doesn't stop any
+  allergen from being dropped. Undo can take a dish away, and is never refused.
 - Printing a new label doesn't withdraw the old one, which may still be on meals. A withdrawn label
   stays at the end of the list, and can be put back in use. A label's file is never removed.
 - A folder isn't opened if labels/ has a number beyond the last on record, as after an old backup is

@@ -2,7 +2,7 @@
 import time { Date }
 import unicode
 import ./kitchen { Id, Kitchen, Mark, Refusal, is_sound }
-import ./labels { Label, Review }
+import ./labels { Label, Review, keeps_warnings }
 import ./loops
 import ./names
 import ./substitutes { Swap }
@@ -291,13 +291,6 @@ pub fn App.receive_delivery(edit self, id: Id) {
   if @change(description, (edit changed) => changed.receive_delivery(id)) { @place.column = 0 }
 }
 
-// Whether each label in use that was unsafe still is.
-spec fn keeps_warnings(printed: [Label], before: Kitchen, after: Kitchen) -> Bool {
-  every label in printed {
-    if not label.is_withdrawn and labels.misleads(label, before) { labels.misleads(label, after) }
-  }
-}
-
 pub fn App.confirm(edit self, question: Question) {
   // Tidying the kitchen doesn't change the meals that have gone out.
   claim if question is :delete(_) | :remove_allergen {
@@ -307,11 +300,57 @@ pub fn App.confirm(edit self, question: Question) {
   @dialog = none
   match question {
     :call_free(id) => @record_mark(id, :free)
-    :delete(id) => _ = @change("Deleted {@kitchen.name(id)}.", (edit changed) => changed.delete(id))
-    :remove_allergen => {
-      column = @place.column
-      _ = @change("Removed {@allergen()}.", (edit changed) => changed.remove_allergen(column))
-    }
+    :delete(id) => @delete(id)
+    :remove_allergen => @remove_allergen()
+  }
+}
+
+// The numbers of the labels in use that `is_wanted` accepts, from the lowest.
+fn App.labels_in_use(self, is_wanted: fn(Label) -> Bool) -> List<Size> {
+  claim result.is_empty() == every label in @labels { label.is_withdrawn or not is_wanted(label) }
+
+  @labels.filter(label => not label.is_withdrawn and is_wanted(label)).map(label => label.number)
+}
+
+fn App.delete(edit self, id: Id) {
+  claim keeps_warnings(@labels, old @kitchen, @kitchen)
+  spec is_needed = (any label in old @labels { not label.is_withdrawn and label.dish == id })
+    or any _, food in (old @kitchen).foods { food.ingredients().has(id) }
+  claim if is_needed { identical(@kitchen, old @kitchen) } else { not @kitchen.foods.has(id) }
+
+  numbers = @labels_in_use(label => label.dish == id)
+  is_done = @change("Deleted {@kitchen.name(id)}.", (edit changed) => {
+    if not numbers.is_empty() { fail Refusal.on_labels(numbers) }
+    changed.delete(id)
+  })
+
+  if is_done {
+    proof labels.deleting_keeps_warnings(@labels, old @kitchen, @kitchen, id)
+  }
+}
+
+fn App.remove_allergen(edit self) {
+  require @place.column < @kitchen.allergens.size
+  claim keeps_warnings(@labels, old @kitchen, @kitchen)
+  spec is_needed = (old @kitchen).allergens.size == 1 or any label in old @labels {
+    not label.is_withdrawn and label.is_unsafe_for(old @kitchen, (old self).allergen())
+  }
+
+  claim if is_needed {
+    identical(@kitchen, old @kitchen)
+  } else {
+    @kitchen.allergens == (old @kitchen).allergens.without(old @place.column)
+  }
+
+  column = @place.column
+  numbers = @labels_in_use(label => label.is_unsafe_for(@kitchen, @allergen()))
+  is_done = @change("Removed {@allergen()}.", (edit changed) => {
+    if not numbers.is_empty() { fail Refusal.unsafe_on_labels(numbers) }
+    changed.remove_allergen(column)
+  })
+
+  if is_done {
+    proof labels.dropping_keeps_warnings(@labels, old @kitchen, @kitchen, (old self).allergen())
   }
 }
 

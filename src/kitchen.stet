@@ -31,6 +31,8 @@ pub type Refusal =
   | already_listed
   | includes_itself
   | used_in(Text)
+  | on_labels(List<Size>)
+  | unsafe_on_labels(List<Size>)
   | last_allergen
   | own_substitute
 
@@ -44,9 +46,20 @@ pub fn Refusal.message(self) -> Text {
     :already_listed => "That's already listed."
     :includes_itself => "A recipe can't include itself, even through another recipe."
     :used_in(name) => "{name} still uses it. Take it out of there first."
+    :on_labels(numbers) => "Can't delete it: {labels_are(numbers)} in use."
+    :unsafe_on_labels(numbers) => "Can't drop it: {labels_are(numbers)} unsafe for it."
     :last_allergen => "The table needs at least one allergen."
     :own_substitute => "A food can't be its own substitute."
   }
+}
+
+const max_labels_named = 5
+
+fn labels_are(numbers: [Size]) -> Text {
+  if numbers is [number] { return "label {number} is" }
+  named = numbers.first_items(max_labels_named).map(number => "{number}")
+  more = if numbers.size > named.size { " and {numbers.size - named.size} more" } else { "" }
+  "labels {named.join(", ")}{more} are"
 }
 
 const usual_allergens: List<Text> = [
@@ -131,6 +144,15 @@ pub spec fn has_marks_of(kitchen: Kitchen, other: Kitchen) -> Bool {
 pub spec fn differs_only_in(before: Kitchen, after: Kitchen, id: Id) -> Bool {
   after.allergens == before.allergens and after.approvals == before.approvals and every other: Id {
     other == id or identical(after.foods.get(other), before.foods.get(other))
+  }
+}
+
+// Whether the kitchens have the same foods, of the same kinds and with the same ingredients.
+pub spec fn has_same_recipes(before: Kitchen, after: Kitchen) -> Bool {
+  (every id, _ in after.foods { before.foods.has(id) }) and every id, food in before.foods {
+    after.foods.has(id)
+      and after.foods[id].ingredients() == food.ingredients()
+      and (after.foods[id].kind is :product(_)) == (food.kind is :product(_))
   }
 }
 
@@ -252,6 +274,7 @@ pub fn Kitchen.delete(edit self, id: Id) {
   claim fails == any _, food in old @foods { food.ingredients().has(id) }
   claim every other, food in old @foods { other == id or identical(@foods.get(other), food) }
   claim if succeeds { not @foods.has(id) }
+  claim every other, _ in @foods { (old @foods).has(other) }
   claim every pair: Approval {
     if succeeds {
       @approvals.has(pair)
@@ -449,6 +472,8 @@ pub fn Kitchen.remove_allergen(edit self, column: Size) {
     }
   }
 
+  claim has_same_recipes(old self, self)
+
   if @allergens.size == 1 { fail Refusal.last_allergen }
   allergen = @allergens.remove(column)
   ids = @foods.keys()
@@ -459,6 +484,9 @@ pub fn Kitchen.remove_allergen(edit self, column: Size) {
         @foods[each].mark(other) == if is_dropped { none } else { food.mark(other) }
       }
     }
+
+    invariant has_same_recipes(old self, self)
+    invariant has_marks_of(old self, self)
 
     if edit @foods[id].kind is :product(product) { _ = product.marks.swap_remove(allergen) }
   }

@@ -2,7 +2,9 @@
 import time { Date }
 import ./answers { Answer, carries, is_recorded_free, is_right }
 import ./kitchen { Id, Kitchen }
-import ./nesting { goes_into }
+import ./nesting { Depth, goes_into, is_within }
+
+part proofs/labels
 
 // A label keeps its own copy of all that it says, since paper doesn't change with the kitchen.
 pub data Label {
@@ -66,12 +68,16 @@ pub spec fn matches(label: Label, kitchen: Kitchen) -> Bool {
 
 // Whether the label says "free" where the dish no longer is, or doesn't say "contains" where it
 // does.
+pub spec fn misleads_about(label: Label, kitchen: Kitchen, allergen: Str) -> Bool {
+  printed = label.answers.get(allergen)
+  (printed is some(:free) and not is_recorded_free(kitchen, label.dish, allergen))
+    or (printed is not some(:contains) and carries(kitchen, label.dish, allergen, :contains))
+}
+
+// Nothing can check a label whose dish is gone, so it's taken to mislead.
 pub spec fn misleads(label: Label, kitchen: Kitchen) -> Bool {
-  kitchen.foods.has(label.dish) and any allergen in kitchen.allergens {
-    printed = label.answers.get(allergen)
-    (printed is some(:free) and not is_recorded_free(kitchen, label.dish, allergen))
-      or (printed is not some(:contains) and carries(kitchen, label.dish, allergen, :contains))
-  }
+  not kitchen.foods.has(label.dish)
+    or any allergen in kitchen.allergens { misleads_about(label, kitchen, allergen) }
 }
 
 pub fn print(kitchen: Kitchen, dish: Id, number: Size, today: Date) -> Label {
@@ -105,6 +111,14 @@ fn understates(printed: Answer?, now: Answer) -> Bool {
   (printed == :free and now != :free) or (now == :contains and printed != :contains)
 }
 
+// A label whose dish is gone is unsafe, but not for any one allergen.
+pub fn Label.is_unsafe_for(self, kitchen: Kitchen, allergen: Str) -> Bool {
+  claim result == (kitchen.foods.has(@dish) and misleads_about(self, kitchen, allergen))
+
+  kitchen.foods.has(@dish)
+    and understates(@answers.get(allergen), answers.answer(kitchen, @dish, allergen))
+}
+
 pub fn Label.standing(self, kitchen: Kitchen) -> Standing {
   claim (result is :current) == matches(self, kitchen)
   claim (result is :unsafe) == misleads(self, kitchen)
@@ -125,7 +139,7 @@ pub fn Label.standing(self, kitchen: Kitchen) -> Standing {
     }
   }
 
-  if not kitchen.foods.has(@dish) { return :out_of_date }
+  if not kitchen.foods.has(@dish) { return :unsafe }
 
   now = answers.row(kitchen, @dish)
   var is_same = true

@@ -55,7 +55,7 @@ test "a new dish with a deleted one's name doesn't inherit its labels" {
   expect after((edit made) => {
     made.delete(id_of(made, "Pie"))
     fixtures.recipe(edit made, "Pie", ["Sauce", "Potato", "Butter"])
-  }) == (:out_of_date, "The dish was deleted, so this can't be checked.")
+  }) == (:unsafe, "The dish was deleted, so this can't be checked.")
 }
 
 test "a label is current just when a reprint would read the same" (earlier: Plan, later: Plan) {

@@ -174,7 +174,7 @@ test "whatever fails, each current label has its file once the kitchen is open a
 test "a label whose dish is undone is unsafe, also after a restart" with scenarios {
   scenarios.run(main.main, autostart: false, () => {
     cook = start_command("--sample kitchen", has_terminal: true)
-    press(cook, "aToast\raButter\rpyuu", "Undone: Added Toast.")
+    press(cook, "aToast\raButter\r\x1b[Apyuu", "Undone: Added Toast.")
     press(cook, "4", "UNSAFE         3")
     cook.type_text("q")
     expect cook.wait_for_exit(5s) == 0

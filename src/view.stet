@@ -54,8 +54,15 @@ fn screen(edit state: App, width: Size, height: Size) {
   if keys.is_typed('?', "help") { state.open_dialog(:help) }
   if keys.is_typed('q', "quit") { ui.quit() }
 
-  ui.label(if state.dialog is none { state.notice[..] } else { "" }, style: Style { bold: true })
-  if state.dialog is none { keys.show(width, max(height / 3 - 2, 1)) } else { ui.key_help() }
+  if state.dialog is not none {
+    ui.label("")
+    return ui.key_help()
+  }
+
+  // A refusal may list more labels than fit on a line. Its second line is taken from the hints.
+  notice_rows = if tui.display_width(state.notice) > width { 2 } else { 1 }
+  ui.column(height: :fixed(notice_rows), () => ui.text(state.notice, style: Style { bold: true }))
+  keys.show(width, max(height / 3 - 1 - notice_rows, 1))
 }
 
 fn title(state: App, page: Page) -> Text {

@@ -219,7 +219,7 @@ test "a change deep in a sauce lists the printed label, until it's withdrawn" {
 test "undo doesn't take back a label, but can put it out of date" {
   var desk = Desk.new(pie_kitchen())
   expect desk.press("/stock\rf1pyu").contains("1 out of date, 1 unsafe")
-  expect desk.press("1dy4").contains("The dish was deleted")
+  expect desk.press("4wy1dy4w").contains("The dish was deleted")
   expect desk.press("p\r").contains("The dish was deleted") and desk.state.labels.size == 1
 }
 
@@ -771,4 +771,43 @@ test "no deleting or dropping takes UNSAFE off a label, and one with no dish has
       expect desk.unsafe_labels().has(index)
     }
   }
+}
+
+test "a refusal gives the lowest five labels in use and counts the rest, even at 40 by 12" {
+  made = sample.records(today()).kitchen
+  (count, expected) = each(
+    (1, "label 1001"),
+    (2, "labels 1001, 1002 are"),
+    (5, "labels 1001, 1002, 1003, 1004, 1005 are"),
+    (6, "labels 1001, 1002, 1003, 1004, 1005 and 1 more"),
+    (1005, "labels 1001, 1002, 1003, 1004, 1005 and 1000 more"),
+  )
+  first = sample.records(today()).labels[0]
+  printed = List.filled_by(1000 + count, index => {
+    labels.Label { ..first, number: index + 1, is_withdrawn: index < 1000 }
+  })
+
+  var desk = Desk {
+    state: App.new(made, printed),
+    session: ui.Session.new(each((80, 24), (40, 12))),
+  }
+
+  screen = desk.press(each("dy", "{right.repeat(5)}Dy")).words().list().join(" ")
+  expect screen.contains("it: {expected}") and screen.contains("[") and screen.contains("q quit")
+  expect desk.state.revision == 0 and desk.state.history.is_empty()
+}
+
+test "a labeled sauce's refusal names its label, and a labeled dish can leave the menu" {
+  var desk = sample_desk((80, 24))
+  expect desk.press("o").contains("Fish pie is off the menu.")
+  expect desk.press("2{down}{down}{down}{down}pydy").contains("Can't delete it: label 3 is in use.")
+  expect desk.press("4{down}w2{down}{down}{down}{down}dy").contains("Fish pie still uses it.")
+}
+
+test "a label that's withdrawn or has no dish doesn't stop an allergen from being dropped" {
+  var desk = sample_desk((80, 24))
+  _ = desk.press(each("4wy", "4wy1dy4{down}w"))
+  unsafe = desk.unsafe_labels()
+  expect desk.press("1{right.repeat(5)}Dy").contains("Removed Lupin.")
+  expect desk.unsafe_labels() == unsafe
 }
