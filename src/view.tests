@@ -811,3 +811,17 @@ test "a label that's withdrawn or has no dish doesn't stop an allergen from bein
   expect desk.press("1{right.repeat(5)}Dy").contains("Removed Lupin.")
   expect desk.unsafe_labels() == unsafe
 }
+
+test "a label that doesn't list Kiwi is unsafe once its dish may contain it" {
+  var desk = sample_desk((80, 24))
+  expect desk.press("AKiwi\r4").contains("out of date    2")
+  expect desk.press("/carrots\rm").contains("2 out of date, 2 unsafe")
+  expect desk.press("4").contains("UNSAFE         2")
+  expect desk.press("u").contains("out of date    2")
+}
+
+test "a label's \"Free of\" is checked against an allergen that's back in another spelling" {
+  var desk = sample_desk((80, 24))
+  screen = desk.press("{right.repeat(10)}DyAsesame\r4")
+  expect screen.contains("UNSAFE         2") and screen.contains("sesame: was free, now unknown")
+}
