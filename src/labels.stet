@@ -66,12 +66,13 @@ pub spec fn matches(label: Label, kitchen: Kitchen) -> Bool {
     }
 }
 
-// Whether the label says "free" where the dish no longer is, or doesn't say "contains" where it
-// does.
+// Whether the label says "free" where the dish no longer is, doesn't say "contains" where it does,
+// or says nothing where it may.
 pub spec fn misleads_about(label: Label, kitchen: Kitchen, allergen: Str) -> Bool {
   printed = label.answers.get(allergen)
   (printed is some(:free) and not is_recorded_free(kitchen, label.dish, allergen))
     or (printed is not some(:contains) and carries(kitchen, label.dish, allergen, :contains))
+    or (printed is none and carries(kitchen, label.dish, allergen, :may_contain))
 }
 
 // Nothing can check a label whose dish is gone, so it's taken to mislead.

@@ -79,3 +79,46 @@ test "the dangerous differences come first" {
     made.set_mark(id_of(made, "Stock"), "Sesame", :may_contain)
   }) == (:unsafe, "Sesame: was free, now may contain; Celery: was unknown, now free")
 }
+
+// A dish of two products can have each answer.
+table marks_for(answer: Answer) -> [kitchen.Mark?; 2] {
+  :contains       => [:contains, :free]
+  :may_or_unknown => [:may_contain, none]
+  :may_contain    => [:may_contain, :free]
+  :unknown        => [none, :free]
+  :free           => [:free, :free]
+}
+
+fn track(edit made: Kitchen, allergen: Str, answer: Answer) {
+  made.add_allergen(allergen)
+  for at, name in ["Tin", "Jar"] {
+    made.set_mark(id_of(made, name), allergen, marks_for(answer)[at])
+  }
+}
+
+// For what a label says, or none if it doesn't list the allergen, the answers that make it unsafe.
+table unsafe_with(said: Answer?) -> List<Answer> {
+  none            => [:contains, :may_or_unknown, :may_contain]
+  some(:free)     => [:contains, :may_or_unknown, :may_contain, :unknown]
+  some(:contains) => []
+  else            => [:contains]
+}
+
+test "every pair of what a label says and what's so is judged, however the allergen is spelled" {
+  (said, now) = (Answer.all.get(each(0..=5)), each(Answer.all))
+  spelling = each("Pine nuts", "PINE NUTS", "Pine\u{a0} nuts\u{200b}")
+
+  var made = Kitchen.new()
+  for name in ["Tin", "Jar"] { product(edit made, name) }
+  fixtures.recipe(edit made, "Pie", ["Tin", "Jar"])
+  if said is some(answer) { track(edit made, "Pine nuts", answer) }
+  label = print(made, id_of(made, "Pie"), 1, today())
+  if said is not none { made.remove_allergen(14) }
+  track(edit made, spelling, now)
+
+  is_unsafe = unsafe_with(said).has(now)
+  expect (label.standing(made) == :unsafe) == is_unsafe
+  expect label.is_unsafe_for(made, spelling) == is_unsafe
+  expect (label.standing(made) == :current) == (said == now and spelling == "Pine nuts")
+  expect label.differences(made).is_empty() == (label.standing(made) == :current)
+}
