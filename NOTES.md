@@ -61,8 +61,9 @@
   then those with the fewest new warnings.
 - A label is out of date if its dish's name, products or answers differ from what it says, or if the
   tracked allergens do. It's current again if they change back.
-- A label is also unsafe if it says "free" where the dish no longer is, or doesn't say "contains"
-  where the dish now does.
+- A label is also unsafe if it says "free" where the dish no longer is, doesn't say "contains"
+  where the dish now does, or doesn't list a tracked allergen that the dish may contain. An allergen
+  that's dropped and added again in another spelling of the same name counts as listed.
 - A label in use whose dish is gone is unsafe, since nothing can check it, but it doesn't stop any
   allergen from being dropped. Undo can take a dish away, and is never refused.
 - Printing a new label doesn't withdraw the old one, which may still be on meals. A withdrawn label

@@ -190,6 +190,11 @@ pub fn Kitchen.find(self, name: Str) -> Id? {
   id
 }
 
+pub fn Kitchen.allergen_named(self, name: Str) -> Text? {
+  key = names.key(name)
+  @allergens.first_where(allergen => names.key(allergen) == key)
+}
+
 // Returns the foods that `is_wanted` accepts, in the order of their names.
 pub fn Kitchen.listed(self, is_wanted: fn(Food) -> Bool) -> List<Id> {
   claim every id: Id { result.has(id) == (@foods.has(id) and is_wanted(@foods[id])) }
@@ -452,11 +457,7 @@ pub fn Kitchen.add_allergen(edit self, typed_name: Str) {
   }
 
   name = clean_name(typed_name)
-  key = names.key(name)
-  if @allergens.first_where(other => names.key(other) == key) is some(taken) {
-    fail Refusal.name_taken(taken)
-  }
-
+  if @allergen_named(name) is some(taken) { fail Refusal.name_taken(taken) }
   @allergens.push(name)
 }
 

@@ -2,6 +2,7 @@
 import time { Date }
 import ./answers { Answer, carries, is_recorded_free, is_right }
 import ./kitchen { Id, Kitchen }
+import ./names
 import ./nesting { Depth, goes_into, is_within }
 
 part proofs/labels
@@ -37,20 +38,20 @@ fn ingredient_names(kitchen: Kitchen, dish: Id) -> List<Text> {
   require kitchen.foods.has(dish)
   claim every name: Text { result.has(name) == has_ingredient(kitchen, dish, name) }
 
-  var names = List<Text>()
+  var found = List<Text>()
   inside = nesting.contents(kitchen, dish)
   for at, id in inside {
     invariant every name: Text {
-      names.has(name) == any earlier in inside[..at] {
+      found.has(name) == any earlier in inside[..at] {
         kitchen.foods[earlier].ingredients().is_empty() and kitchen.foods[earlier].name == name
       }
     }
 
-    if kitchen.foods[id].ingredients().is_empty() { names.push(kitchen.name(id)) }
+    if kitchen.foods[id].ingredients().is_empty() { found.push(kitchen.name(id)) }
   }
 
-  names.sort()
-  names
+  found.sort()
+  found
 }
 
 // Whether the label gives the dish's name and products, and today's answer for just the allergens
@@ -66,10 +67,25 @@ pub spec fn matches(label: Label, kitchen: Kitchen) -> Bool {
     }
 }
 
+// An allergen may have been dropped since the label was printed, and added in another spelling.
+fn Label.says(self, allergen: Str) -> Answer? {
+  claim if @answers.has(allergen) { result == @answers.get(allergen) }
+
+  if @answers.get(allergen) is some(said) { return said }
+  key = names.key(allergen)
+  for listed, said in @answers {
+    if names.key(listed) == key { return said }
+  }
+
+  none
+}
+
 // Whether the label says "free" where the dish no longer is, doesn't say "contains" where it does,
 // or says nothing where it may.
 pub spec fn misleads_about(label: Label, kitchen: Kitchen, allergen: Str) -> Bool {
-  printed = label.answers.get(allergen)
+  // A spec needs a value even where a name is too long for its key to fit in memory.
+  if not (label.says(allergen) returns _) { return false }
+  printed = label.says(allergen)
   (printed is some(:free) and not is_recorded_free(kitchen, label.dish, allergen))
     or (printed is not some(:contains) and carries(kitchen, label.dish, allergen, :contains))
     or (printed is none and carries(kitchen, label.dish, allergen, :may_contain))
@@ -109,7 +125,12 @@ pub fn print(kitchen: Kitchen, dish: Id, number: Size, today: Date) -> Label {
 
 // Whether someone who avoids the allergen could be misled into eating the meal.
 fn understates(printed: Answer?, now: Answer) -> Bool {
-  (printed == :free and now != :free) or (now == :contains and printed != :contains)
+  match printed {
+    none => now is :contains | :may_contain | :may_or_unknown
+    some(:free) => now is not :free
+    some(:contains) => false
+    some(:may_or_unknown | :may_contain | :unknown) => now is :contains
+  }
 }
 
 // A label whose dish is gone is unsafe, but not for any one allergen.
@@ -117,7 +138,7 @@ pub fn Label.is_unsafe_for(self, kitchen: Kitchen, allergen: Str) -> Bool {
   claim result == (kitchen.foods.has(@dish) and misleads_about(self, kitchen, allergen))
 
   kitchen.foods.has(@dish)
-    and understates(@answers.get(allergen), answers.answer(kitchen, @dish, allergen))
+    and understates(@says(allergen), answers.answer(kitchen, @dish, allergen))
 }
 
 pub fn Label.standing(self, kitchen: Kitchen) -> Standing {
@@ -145,12 +166,11 @@ pub fn Label.standing(self, kitchen: Kitchen) -> Standing {
   now = answers.row(kitchen, @dish)
   var is_same = true
   for at, allergen in kitchen.allergens {
-    invariant every i in 0..at { not understates(@answers.get(kitchen.allergens[i]), now[i]) }
+    invariant every i in 0..at { not understates(@says(kitchen.allergens[i]), now[i]) }
     invariant is_same == every i in 0..at { @answers.get(kitchen.allergens[i]) == now[i] }
 
-    printed = @answers.get(allergen)
-    if understates(printed, now[at]) { return :unsafe }
-    if printed != now[at] { is_same = false }
+    if understates(@says(allergen), now[at]) { return :unsafe }
+    if @answers.get(allergen) != now[at] { is_same = false }
   }
 
   is_current = is_same
@@ -220,14 +240,18 @@ pub fn Label.differences(self, kitchen: Kitchen) -> List<Text> {
   now = answers.row(kitchen, @dish)
   var urgent = List<Text>(), others = List<Text>()
   for at, allergen in kitchen.allergens {
-    printed = @answers.get(allergen)
+    printed = @says(allergen)
     if printed == now[at] { continue }
     line = "{allergen}: was {printed?.words else "not listed"}, now {now[at].words}"
     if understates(printed, now[at]) { urgent.push(line) } else { others.push(line) }
   }
 
   for allergen, _ in @answers {
-    if not kitchen.allergens.has(allergen) { others.push("{allergen}: no longer tracked") }
+    if kitchen.allergens.has(allergen) { continue }
+    others.push(match kitchen.allergen_named(allergen) {
+      some(tracked) => "{allergen}: now spelled {tracked}"
+      none => "{allergen}: no longer tracked"
+    })
   }
 
   if @name != kitchen.name(@dish) { others.push("Renamed to {kitchen.name(@dish)}") }
@@ -265,14 +289,14 @@ pub fn Label.under(self, heading: Heading) -> List<Text> {
 }
 
 // A line of the label. One with nothing to list is left out.
-spec fn listing(heading: [u8], names: [Text]) -> [u8] {
-  if names.size == 0 { [] } else { heading + ": " + names.join(", ") + "\n" }
+spec fn listing(heading: [u8], items: [Text]) -> [u8] {
+  if items.size == 0 { [] } else { heading + ": " + items.join(", ") + "\n" }
 }
 
-fn line(heading: Str, names: [Text]) -> Text {
-  claim result == listing(heading, names)
+fn line(heading: Str, items: [Text]) -> Text {
+  claim result == listing(heading, items)
 
-  if names.is_empty() { "" } else { "{heading}: {names.join(", ")}\n" }
+  if items.is_empty() { "" } else { "{heading}: {items.join(", ")}\n" }
 }
 
 // The words that go on the meal.
