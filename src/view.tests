@@ -825,3 +825,16 @@ test "a label's \"Free of\" is checked against an allergen that's back in anothe
   screen = desk.press("{right.repeat(10)}DyAsesame\r4")
   expect screen.contains("UNSAFE         2") and screen.contains("sesame: was free, now unknown")
 }
+
+test "a doubled w withdraws no unsafe label, and a yes withdraws just the one that's shown" {
+  var desk = sample_desk((80, 24))
+  expect desk.press("/carrots\r{right.repeat(6)}c").contains("2 out of date, 2 unsafe")
+  screen = desk.press("4ww")
+  expect desk.state.labels.map(label => label.is_withdrawn) == [false, false]
+  for words in ["Withdraw UNSAFE label 2?", "│ Lentil soup", "│ Milk: was free, now contains"] {
+    expect screen.contains(words)
+  }
+
+  _ = desk.press("y")
+  expect desk.state.labels.map(label => label.is_withdrawn) == [false, true]
+}
