@@ -838,3 +838,51 @@ test "a doubled w withdraws no unsafe label, and a yes withdraws just the one th
   _ = desk.press("y")
   expect desk.state.labels.map(label => label.is_withdrawn) == [false, true]
 }
+
+type Tap = w | yes | no | cancel | enter | down | top
+type Taps = List<Tap> where it.size <= 12
+
+table key_of(tap: Tap) -> Text {
+  :w      => "w"
+  :yes    => "y"
+  :no     => "n"
+  :cancel => escape
+  :enter  => "\r"
+  :down   => down
+  :top    => home
+}
+
+test "an unsafe label only goes by a yes to a question that shows it, and any other by one w" (
+  taps: Taps,
+  is_small: Bool,
+) {
+  set_time_limit(120s)
+
+  // Labels 1 to 3 are unsafe, 4 is out of date and 5 is current.
+  var desk = sample_desk(if is_small { (40, 12) } else { (80, 24) })
+  _ = desk.press("/carrots\r{right.repeat(6)}c1aToast\rpyu/mash\rpyr\x15Champ\rpy4")
+  reasons = ["Lupin: was free, now may contain", "Milk: was free, now contains", "dish was deleted"]
+
+  var is_asking = false
+  for tap in taps {
+    if tap is :enter and not is_asking { continue }  // That would open the dish.
+    index = desk.state.reviews[desk.state.place.row].index
+    var expected = desk.state.labels.map(label => label.is_withdrawn)
+    if is_asking {
+      if tap is :yes { expected[index] = true }
+      is_asking = tap is not (:yes | :no | :cancel)
+    } else if tap is :w {
+      is_asking = index < 3 and not expected[index]
+      if not is_asking { expected[index] = not expected[index] }
+    }
+
+    screen = desk.press(key_of(tap))
+    expect desk.state.labels.map(label => label.is_withdrawn) == expected
+    expect screen.contains("Withdraw UNSAFE label {index + 1}?") == is_asking
+    if is_asking {
+      question = screen.lines().filter_map(line => line.split_text("│").get(1)).join("")
+      expect question.contains(desk.state.labels[index].name) and question.contains(reasons[index])
+      expect question.contains("y yes")
+    }
+  }
+}
