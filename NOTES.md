@@ -68,6 +68,8 @@
   allergen from being dropped. Undo can take a dish away, and is never refused.
 - Printing a new label doesn't withdraw the old one, which may still be on meals. A withdrawn label
   stays at the end of the list, and can be put back in use. A label's file is never removed.
+- Withdrawing an unsafe label asks for a yes, and shows its number, its dish and how it differs,
+  with the dangers first. Any other is withdrawn, and any is put back in use, by one key.
 - A folder isn't opened if labels/ has a number beyond the last on record, as after an old backup is
   put back. The cook has to find newer records, or recall those labels and move their files away.
 - If a current label that's in use has no file, as after a kill, it's written at the next start.

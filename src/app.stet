@@ -35,7 +35,14 @@ pub type Choice = existing(Id) | new_product
 // A change that waits for a yes.
 pub type Question = call_free(Id) | delete(Id) | remove_allergen
 
-pub type Dialog = name(Naming) | pick(Picking) | confirm(Question) | swap(Swap) | print(Id) | help
+pub type Dialog =
+  | name(Naming)
+  | pick(Picking)
+  | confirm(Question)
+  | swap(Swap)
+  | print(Id)
+  | withdraw(index: Size)
+  | help
 
 // Each step keeps a whole kitchen, so the oldest are dropped.
 const undo_steps = 100
@@ -406,15 +413,23 @@ pub fn App.print_label(edit self, dish: Id, today: Date) {
   @return_to(here)
 }
 
-// The cursor keeps its position, so that a run of labels can be withdrawn one after another.
-pub fn App.toggle_withdrawn(edit self, index: Size) {
+// The cursor keeps its position, so that a run of labels can be withdrawn one after another. One w
+// too many in such a run would wipe out a warning, so an unsafe label takes a yes.
+pub fn App.toggle_withdrawn(edit self, index: Size, is_confirmed: Bool = false) {
   require index < @labels.size
   claim @labels.size == old @labels.size
   claim every at, label in old @labels {
-    identical(@labels[at], Label { ..label, is_withdrawn: label.is_withdrawn != (at == index) })
+    is_held = not is_confirmed and not label.is_withdrawn and labels.misleads(label, old @kitchen)
+    is_toggled = at == index and not is_held
+    identical(@labels[at], Label { ..label, is_withdrawn: label.is_withdrawn != is_toggled })
   }
 
   is_withdrawn = not @labels[index].is_withdrawn
+  if is_withdrawn and not is_confirmed and @labels[index].standing(@kitchen) is :unsafe {
+    return @open_dialog(:withdraw(index))
+  }
+
+  @dialog = none
   var printed: List<Label> = copy @labels
   printed[index].is_withdrawn = is_withdrawn
   @record(@kitchen, Frozen.of(printed))

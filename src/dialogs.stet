@@ -1,6 +1,7 @@
 // The boxes that ask the cook for something.
 import time { Date }
 import extra/term_ui as ui
+import extra/tui { Style }
 import ./app { App, Choice, Naming, Picking, Question }
 import ./kitchen { Id }
 import ./substitutes { Swap }
@@ -13,6 +14,7 @@ pub fn show(edit state: App, today: Date) {
     some(:confirm(question)) => confirm_dialog(edit state, question)
     some(:swap(swap)) => swap_dialog(edit state, swap)
     some(:print(dish)) => print_dialog(edit state, dish, today)
+    some(:withdraw(index)) => withdraw_dialog(edit state, index)
     some(:help) => help_dialog(edit state)
     none => {}
   }
@@ -124,6 +126,16 @@ fn print_dialog(edit state: App, dish: Id, today: Date) {
   ui.dialog("print", "Print this label?", width: :percent(90), () => {
     ui.text(state.next_label(dish, today).wording().trim_end())
     if is_confirmed(edit state) { state.print_label(dish, today) }
+  })
+}
+
+fn withdraw_dialog(edit state: App, index: Size) {
+  // As with a swap, a long list scrolls the footer out of sight.
+  title = "Withdraw UNSAFE label {state.labels[index].number}?  y yes  n no  PgDn more"
+  ui.dialog("withdraw", title, width: :percent(90), () => {
+    ui.text(state.labels[index].name, style: Style { bold: true })
+    ui.text(state.labels[index].differences(state.kitchen).join("\n"))
+    if is_confirmed(edit state) { state.toggle_withdrawn(index, is_confirmed: true) }
   })
 }
 

@@ -212,7 +212,7 @@ test "a change deep in a sauce lists the printed label, until it's withdrawn" {
 
   // A new label doesn't take the old one off any meal.
   expect desk.press("py").contains("1 out of date, 1 unsafe")
-  expect not desk.press("w").contains("out of date")
+  expect not desk.press("wy").contains("out of date")
   expect desk.press("{down}w").contains("1 out of date, 1 unsafe")
 }
 
