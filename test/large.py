@@ -53,10 +53,10 @@ program = subprocess.Popen([os.environ["PROGRAM"], "kitchen"], stdin=terminal, s
 os.close(terminal)
 
 
-def press(keys, word):
-    """Types the keys, and waits for the word. Ctrl-L has the whole screen sent again."""
+def press(keys, word, is_notice=False):
+    """Types the keys, and waits for the word. Ctrl-L has the whole screen sent, but ends a notice."""
     start, output = time.monotonic(), b""
-    os.write(keyboard, keys.encode() + (b"\x0c" if keys else b""))
+    os.write(keyboard, keys.encode() + (b"\x0c" if keys and not is_notice else b""))
     while word.encode() not in output:
         assert select.select([keyboard], [], [], 60)[0], f"{word} never came after {keys!r}"
         output += os.read(keyboard, 65536)
@@ -73,6 +73,14 @@ try:
     press("y4", "Renamed")
     press("/Dish 499\rp", "Ingredients:")
     press("y4\x1b[F", "current")
+    press("/Dish 498\rapro\r", "then", is_notice=True)
+    press("duct  1900\r", "take")
+    press("3AKiwi\r", "Kiwi:")
+    press("/Product 0001\rm", "unsafe")
+    press("Dy", "Can't", is_notice=True)
+    press("1dy", "1501", is_notice=True)
+    press("4w", "PgDn")
+    press("y", "Withdrew", is_notice=True)
     os.write(keyboard, b"q")
     try:
         while os.read(keyboard, 65536):
