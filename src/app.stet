@@ -543,10 +543,6 @@ pub fn App.submit_choice(edit self, picking: Picking, choices: [Choice]) {
   }
 
   choice = choices.get(at) else return
-  prove if picking is not :search and choice is :existing(id) {
-    is_asked_for(old self, choices, id)
-  }
-
   name: Text = match choice {
     :existing(id) => @kitchen.name(id)
     :new_product => unicode.trim(@typed)

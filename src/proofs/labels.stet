@@ -45,7 +45,6 @@ proof fn stays_within(
       }
     } by {
       stays_within(before, after, dish, allergen, id, depth - 1)
-      nesting.found_at(before, dish, id, Depth { levels: depth - 1 })
     }
   }
 }
@@ -80,6 +79,7 @@ pub proof fn deleting_keeps_warnings(printed: [Label], before: Kitchen, after: K
       }
     }
   } by {
+    // No recipe lists the deleted food, so no other dish has it.
     prove not goes_into(before, label.dish, id)
     still_misleads(label, before, after, allergen)
   }
