@@ -886,3 +886,13 @@ test "an unsafe label only goes by a yes to a question that shows it, and any ot
     }
   }
 }
+
+test "a stray twin of an allergen leaves labels as they stood, and can be dropped" {
+  var records = sample.records(today())
+  records.kitchen.add_allergen("Twin")
+  made = fixtures.respelled(records.kitchen, "Twin", each("Sesame\u{200b}", "Mustard\u{200b}"))
+  var desk = Desk { state: App.new(made, records.labels), session: ui.Session.new((80, 24)) }
+  expect desk.press("").contains("2 out of date, 1 unsafe")
+  expect not records.labels[1].differences(made).is_empty()
+  expect desk.press("{right.repeat(14)}Dy").contains("1 out of date, 1 unsafe")
+}
