@@ -23,7 +23,7 @@
 
 ## Other rules
 - A new kitchen starts with the 14 allergens that the UK and the EU require.
-- A dish that contains an allergen shows just that, whatever is blank, and its trace lists the blanks.
+- A dish that contains an allergen shows just that, whatever is blank. Its trace lists the blanks.
 - Whoever is at the keyboard may approve a substitute. There are no accounts.
 - A label counts as printed once it's recorded, since the program can't tell if it reached paper.
 - A recipe with no ingredients is unknown for every allergen, and so adds an unknown to any dish.
@@ -63,7 +63,8 @@
   tracked allergens do. It's current again if they change back.
 - A label is also unsafe if it says "free" where the dish no longer is, doesn't say "contains"
   where the dish now does, or doesn't list a tracked allergen that the dish may contain. An allergen
-  that's dropped and added again in another spelling of the same name counts as listed.
+  that's dropped and added again in another spelling of the same name counts as listed. A label's
+  "free" isn't held against a twin of its allergen while both are tracked.
 - A label in use whose dish is gone is unsafe, since nothing can check it, but it doesn't stop any
   allergen from being dropped. Undo can take a dish away, and is never refused.
 - Printing a new label doesn't withdraw the old one, which may still be on meals. A withdrawn label

@@ -68,24 +68,27 @@ pub spec fn matches(label: Label, kitchen: Kitchen) -> Bool {
 }
 
 // An allergen may have been dropped since the label was printed, and added in another spelling.
-fn Label.says(self, allergen: Str) -> Answer? {
-  claim if @answers.has(allergen) { result == @answers.get(allergen) }
+fn Label.spelling_of(self, allergen: Str) -> Text? {
+  claim if @answers.has(allergen) { result == Text(allergen) }
 
-  if @answers.get(allergen) is some(said) { return said }
+  if @answers.has(allergen) { return Text(allergen) }
   key = names.key(allergen)
-  for listed, said in @answers {
-    if names.key(listed) == key { return said }
-  }
+  @answers.keys().first_where(listed => names.key(listed) == key)
+}
 
-  none
+// A "free" that's still checked against its own column says nothing about that column's twin.
+fn Label.says(self, kitchen: Kitchen, allergen: Str) -> Answer? {
+  listed = try @spelling_of(allergen)
+  said = try @answers.get(listed)
+  if said is :free and listed != allergen and kitchen.allergens.has(listed) { none } else { said }
 }
 
 // Whether the label says "free" where the dish no longer is, doesn't say "contains" where it does,
 // or says nothing where it may.
 pub spec fn misleads_about(label: Label, kitchen: Kitchen, allergen: Str) -> Bool {
   // A spec needs a value even where a name is too long for its key to fit in memory.
-  if not (label.says(allergen) returns _) { return false }
-  printed = label.says(allergen)
+  if not (label.spelling_of(allergen) returns _) { return false }
+  printed = label.says(kitchen, allergen)
   (printed is some(:free) and not is_recorded_free(kitchen, label.dish, allergen))
     or (printed is not some(:contains) and carries(kitchen, label.dish, allergen, :contains))
     or (printed is none and carries(kitchen, label.dish, allergen, :may_contain))
@@ -138,7 +141,7 @@ pub fn Label.is_unsafe_for(self, kitchen: Kitchen, allergen: Str) -> Bool {
   claim result == (kitchen.foods.has(@dish) and misleads_about(self, kitchen, allergen))
 
   kitchen.foods.has(@dish)
-    and understates(@says(allergen), answers.answer(kitchen, @dish, allergen))
+    and understates(@says(kitchen, allergen), answers.answer(kitchen, @dish, allergen))
 }
 
 pub fn Label.standing(self, kitchen: Kitchen) -> Standing {
@@ -166,10 +169,13 @@ pub fn Label.standing(self, kitchen: Kitchen) -> Standing {
   now = answers.row(kitchen, @dish)
   var is_same = true
   for at, allergen in kitchen.allergens {
-    invariant every i in 0..at { not understates(@says(kitchen.allergens[i]), now[i]) }
+    invariant every i in 0..at {
+      not understates(@says(kitchen, kitchen.allergens[i]), now[i])
+    }
+
     invariant is_same == every i in 0..at { @answers.get(kitchen.allergens[i]) == now[i] }
 
-    if understates(@says(allergen), now[at]) { return :unsafe }
+    if understates(@says(kitchen, allergen), now[at]) { return :unsafe }
     if @answers.get(allergen) != now[at] { is_same = false }
   }
 
@@ -240,18 +246,20 @@ pub fn Label.differences(self, kitchen: Kitchen) -> List<Text> {
   now = answers.row(kitchen, @dish)
   var urgent = List<Text>(), others = List<Text>()
   for at, allergen in kitchen.allergens {
-    printed = @says(allergen)
-    if printed == now[at] { continue }
+    if @answers.get(allergen) == now[at] { continue }
+    printed = @says(kitchen, allergen)
+    if printed == now[at] {
+      others.push("{allergen}: listed in another spelling")
+      continue
+    }
+
     line = "{allergen}: was {printed?.words else "not listed"}, now {now[at].words}"
     if understates(printed, now[at]) { urgent.push(line) } else { others.push(line) }
   }
 
   for allergen, _ in @answers {
-    if kitchen.allergens.has(allergen) { continue }
-    others.push(match kitchen.allergen_named(allergen) {
-      some(tracked) => "{allergen}: now spelled {tracked}"
-      none => "{allergen}: no longer tracked"
-    })
+    if kitchen.allergens.has(allergen) or kitchen.allergen_named(allergen) is not none { continue }
+    others.push("{allergen}: no longer tracked")
   }
 
   if @name != kitchen.name(@dish) { others.push("Renamed to {kitchen.name(@dish)}") }

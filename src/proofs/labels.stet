@@ -51,6 +51,7 @@ proof fn stays_within(
 
 proof fn still_misleads(label: Label, before: Kitchen, after: Kitchen, allergen: Str) {
   require keeps_dish(before, after, label.dish, allergen)
+  require every tracked in after.allergens { before.allergens.has(tracked) }
   claim if misleads_about(label, before, allergen) { misleads_about(label, after, allergen) }
 
   prove every id, _ in before.foods {
@@ -98,6 +99,7 @@ pub proof fn dropping_keeps_warnings(
   }
 
   require every id, _ in after.foods { before.foods.has(id) }
+  require every tracked in after.allergens { before.allergens.has(tracked) }
   require every allergen in before.allergens {
     allergen == dropped
       or (after.allergens.has(allergen)
