@@ -86,6 +86,8 @@ fn Label.says(self, kitchen: Kitchen, allergen: Str) -> Answer? {
 // Whether the label says "free" where the dish no longer is, doesn't say "contains" where it does,
 // or says nothing where it may.
 pub spec fn misleads_about(label: Label, kitchen: Kitchen, allergen: Str) -> Bool {
+  opaque
+
   // A spec needs a value even where a name is too long for its key to fit in memory.
   if not (label.spelling_of(allergen) returns _) { return false }
   printed = label.says(kitchen, allergen)
@@ -229,6 +231,11 @@ pub fn review(printed: [Label], kitchen: Kitchen) -> List<Review> {
 
   var reviews = List<Review>()
   for index, label in reverse printed {
+    // The sort only reorders these.
+    invariant every each in reviews {
+      each.index < printed.size and is_fair(each, printed[each.index], kitchen)
+    }
+
     reviews.push(Review {
       index,
       standing: if label.is_withdrawn { none } else { label.standing(kitchen) },
