@@ -78,6 +78,8 @@ fn Label.spelling_of(self, allergen: Str) -> Text? {
 
 // A "free" that's still checked against its own column says nothing about that column's twin.
 fn Label.says(self, kitchen: Kitchen, allergen: Str) -> Answer? {
+  claim if @answers.has(allergen) { result == @answers.get(allergen) }
+
   listed = try @spelling_of(allergen)
   said = try @answers.get(listed)
   if said is :free and listed != allergen and kitchen.allergens.has(listed) { none } else { said }
