@@ -173,6 +173,7 @@ pub fn Label.standing(self, kitchen: Kitchen) -> Standing {
   now = answers.row(kitchen, @dish)
   var is_same = true
   for at, allergen in kitchen.allergens {
+    // The first allergen that the label understates would have ended the loop.
     invariant every i in 0..at {
       not understates(@says(kitchen, kitchen.allergens[i]), now[i])
     }
