@@ -1,10 +1,10 @@
 # Notes
 
 ## Open questions
-- **Should a withdrawn label hold on to its allergen?** Only labels in use stop one from being
-  dropped. So a label that's withdrawn, and put back in use after the allergen that made it unsafe
-  was dropped, is just out of date, and says "no longer tracked". It could count as unsafe, as one
-  does whose dish is gone.
+- **Should a meal keep the phone number of a diner who's gone?** It keeps only their name. So if its
+  label is put back in use and it's to ring, the list has no number for it.
+- **Does a NO that's been rung hold its meal on the list again?** It doesn't. If a new CHECK brings
+  the meal back, it's listed with that NO too, and among the NOs, but it goes when the CHECK does.
 
 ## Rules that must always hold
 1. A dish is shown as free of an allergen only when every ingredient at every depth is recorded as
@@ -20,6 +20,9 @@
 9. A food is only added to a recipe, or approved, if I typed its whole name, chose it, or agreed to
    the swap.
 10. Deleting a food or dropping an allergen never takes UNSAFE off a label that's in use.
+11. A dish is OK for a diner only when, for every tracked allergen, it's recorded as free or they're
+    recorded as able to eat it.
+12. A meal to ring with a NO stays listed and counted until I mark it as rung.
 
 ## Other rules
 - A new kitchen starts with the 14 allergens that the UK and the EU require.
@@ -31,18 +34,20 @@
 - If the allergens don't all fit across the screen, a last column, such as "+8", stands for the
   rest. It shows each of C, M and ? that's among them, and F only if they're all free.
 - The screen is made for 40 by 12 or more. Where room is short, hints for keys, a mark's sources and
-  a label's ingredients give way to the table, the warnings and the count of labels out of date.
-  A long notice takes a second line.
-- The cursor stays on its food, label and allergen when a change reorders them, also on the pages
-  that Esc goes back to. Only after `w` does it keep its position, and so go on to the next label.
+  a label's ingredients give way to the table, the warnings and the counts of labels out of date and
+  meals to ring. A long notice takes a second line, and the tabs lose their spaces.
+- The cursor stays on its food, label, diner, meal and allergen when a change reorders them, also on
+  the pages that Esc goes back to. Only after `w`, or if its row has gone, does it keep its position.
 - A recipe can't be marked by hand, or include itself at any depth.
 - A food that a recipe uses can't be deleted. Deleting one withdraws its approvals.
 - A food with a label in use can't be deleted, however that label stands, though it can be taken off
   the menu. An allergen can't be dropped while a label in use is unsafe for it. Each refusal comes
   after the yes, and gives the lowest five of those labels' numbers and a count of any more.
+- A withdrawn label doesn't hold on to its allergen. If it's put back in use after the allergen that
+  made it unsafe was dropped, it's just out of date.
 - Names that differ only in case, in the kind or number of spaces between words, or in invisible
   characters are the same name, and one with nothing visible is blank. No two foods can be given the
-  same name, nor two allergens. A name is kept as it was typed.
+  same name, nor two allergens, nor two diners. A name is kept as it was typed.
 - A kitchen that was saved with twins that differ in spaces or invisible characters opens with all
   of them. A food's twin can be renamed, and an allergen's dropped. Find tells them apart.
 - In the box that adds an ingredient or approves a substitute, a food starts out selected only if
@@ -51,7 +56,8 @@
   with its first match selected.
 - Changing "contains" or "may contain" to "free" asks for a yes.
 - A product that's out of stock keeps its marks, and they still count. A new delivery is in stock.
-- A new allergen is blank for every product. Dropping one erases its marks. The last can't be dropped.
+- A new allergen is blank for every product and diner. Dropping one erases its marks. The last can't
+  be dropped, nor one that anyone avoids: that refusal names one such diner.
 - An approval goes one way, and holds for every recipe. A recipe can be a substitute, and is in the
   pantry if all of its products are in stock.
 - A swap changes one recipe, and so every dish that includes that recipe.
@@ -75,11 +81,37 @@
   put back. The cook has to find newer records, or recall those labels and move their files away.
 - If a current label that's in use has no file, as after a kill, it's written at the next start.
   No other label's is.
-- Undo goes back through the last 100 changes since the program started, and never touches labels.
-  A mark that was there already counts as a change. On the page where a change was made, undoing it
-  puts the cursor back too.
-- A new product or delivery puts the cursor on the first allergen, ready for its label.
+- Undo goes back through the last 100 changes since the program started, and never touches labels,
+  meals or what's been accepted. A mark that was there already counts as a change. On the page where
+  a change was made, undoing it puts the cursor back too.
+- A new product, delivery or diner puts the cursor on the first allergen, ready for its marks.
 - Only one copy can have a folder open. If a save fails, a banner says so and it's tried every two
   seconds. If it still fails on quitting, the records are printed and the exit code is 1.
 - If something else changes kitchen.json while it's open, saves fail in that way until the file is
   moved away. To keep that file instead, quit and open the folder again.
+
+### Diners and meals
+- A diner avoids an allergen, can eat it, or is blank for it, as a new diner is for all. Changing
+  "avoids" to "can eat" asks for a yes. A phone number is any one line, and undo covers it too.
+- An allergen is a reason if the dish isn't free of it and the diner isn't marked "can eat". It's NO
+  if they avoid it and the dish contains or may contain it, and otherwise CHECK. The verdict is the
+  worst reason, or OK, and shows all of its reasons.
+- Anyone with no OK dish on the menu is flagged, and so everyone is if the menu is empty.
+- A dish's list of diners has NO, CHECK and then OK, each by name. A label's list judges the dish as
+  it is now, and says so if the label isn't current. Its meals follow, the newest first.
+- Only a label that's current and in use can be given, and only once a day to each diner. NO is
+  refused, and CHECK asks for a yes, which accepts the reasons shown. The cursor goes on to the next
+  diner once the meal is recorded. Taking a meal back asks for a yes.
+- While its label is in use, a meal is judged after every change, by the diner's present marks. For
+  each tracked allergen the worse reason counts, from what the label says or from the dish as it is
+  now. A dish that's gone is all unknown. A diner who's gone is all blank, and their meals keep the
+  last name that they had. A new diner of that name is someone else.
+- A meal is to ring if it has a reason that hasn't been accepted. A CHECK goes when its cause does.
+  A NO stays until it's accepted, even if its allergen is no longer tracked.
+- What's accepted stays accepted for that meal, in any spelling of the allergen's name. Accepting a
+  NO covers a later CHECK for that allergen, but accepting a CHECK doesn't cover a later NO.
+- The meals to ring are listed NO first, and then newest first, each with all of its reasons,
+  accepted or not. Marking one as rung asks for a yes, which accepts the reasons shown.
+- A meal to ring can't be taken back, nor its label withdrawn. Both are refused without a question.
+- A diner can't be deleted while they have a meal whose label is in use. That's refused after the yes.
+- A kitchen that was saved before there were diners opens with none.
