@@ -204,6 +204,7 @@ fn App.change(edit self, take description: Text, apply: fn(edit Kitchen) fails R
 pub fn App.undo(edit self) {
   claim if (old @history).last() is some(step) {
     identical(@kitchen.foods, step.before.foods)
+      and identical(@kitchen.diners, step.before.diners)
       and @kitchen.allergens == step.before.allergens
       and @kitchen.approvals == step.before.approvals
       and @history.size == old @history.size - 1
@@ -339,9 +340,11 @@ fn App.delete(edit self, id: Id) {
 fn App.remove_allergen(edit self) {
   require @place.column < @kitchen.allergens.size
   claim keeps_warnings(@labels, old @kitchen, @kitchen)
-  spec is_needed = (old @kitchen).allergens.size == 1 or any label in old @labels {
-    not label.is_withdrawn and label.is_unsafe_for(old @kitchen, (old self).allergen())
-  }
+  spec is_needed = (old @kitchen).allergens.size == 1
+    or (old @kitchen).is_avoided((old self).allergen())
+    or any label in old @labels {
+      not label.is_withdrawn and label.is_unsafe_for(old @kitchen, (old self).allergen())
+    }
 
   claim if is_needed {
     identical(@kitchen, old @kitchen)

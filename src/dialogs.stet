@@ -104,7 +104,8 @@ fn confirm_dialog(edit state: App, question: Question) {
   text = match question {
     :call_free(id) => "{state.kitchen.name(id)} has a warning for {state.allergen()}. Does its label now say that it's free?"
     :delete(id) => "Delete {state.kitchen.name(id)}?"
-    :remove_allergen => "Stop tracking {state.allergen()}, and erase its marks on every product?"
+    :remove_allergen =>
+      "Stop tracking {state.allergen()}, and erase its marks on every product and diner?"
   }
 
   ui.dialog("confirm", "Are you sure?", () => {

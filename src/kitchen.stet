@@ -1,9 +1,12 @@
-// What the cook has recorded about the kitchen's food. Every change goes through a method here.
+// What the cook has recorded about the food and the diners. Every change goes through a method
+// here.
 import json { Json }
 import unicode
 import ./loops { has_no_loop }
 import ./names
 import ./nesting
+
+part diners
 
 // Stands for one food for good, whatever it's renamed to.
 pub type Id = distinct Int
@@ -33,6 +36,7 @@ pub type Refusal =
   | used_in(Text)
   | on_labels(List<Size>)
   | unsafe_on_labels(List<Size>)
+  | avoided_by(Text)
   | last_allergen
   | own_substitute
 
@@ -48,6 +52,7 @@ pub fn Refusal.message(self) -> Text {
     :used_in(name) => "{name} still uses it. Take it out of there first."
     :on_labels(numbers) => "Can't delete it: {labels_are(numbers)} in use."
     :unsafe_on_labels(numbers) => "Can't drop it: {labels_are(numbers)} unsafe for it."
+    :avoided_by(name) => "Can't drop it: {name} avoids it."
     :last_allergen => "The table needs at least one allergen."
     :own_substitute => "A food can't be its own substitute."
   }
@@ -72,21 +77,27 @@ pub type Kitchen {
   pub readonly foods: Map<Id, Food> = Map(),
   pub readonly approvals: List<Approval> = [],
   next_id: Size = 1,
+  pub readonly diners: Map<DinerId, Diner> = Map(),
+  next_diner: Size = 1,
 }
   claim @allergens.size > 0
-  // A new food never takes the place of another.
+  // A new food or diner never takes the place of another.
   claim every id, _ in @foods { Int(id) < @next_id }
+  claim every id, _ in @diners { Int(id) < @next_diner }
   // No recipe lists an ingredient that the kitchen has forgotten.
   claim every _, food in @foods {
     every id in food.ingredients() { @foods.has(id) }
   }
   claim every pair in @approvals { @foods.has(pair.original) and @foods.has(pair.substitute) }
-  // These two hold for a new kitchen and for one that has no `flaw`, and every change keeps them.
+  // These three hold for a new kitchen and for one that has no `flaw`, and every change keeps them.
   claim every method except [restore] {
     if has_no_loop(old self) { has_no_loop(self) }
   }
   claim every method except [restore] {
     if has_no_stray_mark(old self) { has_no_stray_mark(self) }
+  }
+  claim every method except [restore] {
+    if has_no_stray_stance(old self) { has_no_stray_stance(self) }
   }
   // A change that's refused changes nothing.
   claim every method {
@@ -97,6 +108,11 @@ pub type Kitchen {
   // Nor does a mark go, except by the changes that are meant to take it away.
   claim every method except [set_mark, receive_delivery, remove_allergen, delete, restore] {
     has_marks_of(self, old self)
+  }
+  // The same goes for a diner's marks.
+  claim every method except [set_stance, restore] { has_stances_of(old self, self) }
+  claim every method except [set_stance, remove_allergen, delete_diner, restore] {
+    has_stances_of(self, old self)
   }
   // Nothing else can hide a column, or approve a substitute.
   claim every method except [add_allergen, remove_allergen, restore] {
@@ -126,7 +142,7 @@ pub spec fn has_no_stray_mark(kitchen: Kitchen) -> Bool {
 }
 
 pub spec fn is_sound(kitchen: Kitchen) -> Bool {
-  has_no_loop(kitchen) and has_no_stray_mark(kitchen)
+  has_no_loop(kitchen) and has_no_stray_mark(kitchen) and has_no_stray_stance(kitchen)
 }
 
 // Whether each mark in `other` is in the same cell of `kitchen`.
@@ -446,7 +462,7 @@ pub fn Kitchen.withdraw_approval(edit self, original: Id, substitute: Id) {
   @approvals.retain(pair => pair != Approval { original, substitute })
 }
 
-// Adds a column to the table, which is blank for every product.
+// Adds a column to the table, which is blank for every product and diner.
 pub fn Kitchen.add_allergen(edit self, typed_name: Str) {
   claim if succeeds {
     @allergens.size == old @allergens.size + 1 and (old @allergens).is_prefix_of(@allergens)
@@ -454,6 +470,10 @@ pub fn Kitchen.add_allergen(edit self, typed_name: Str) {
 
   claim if succeeds and has_no_stray_mark(old self) {
     every _, food in @foods { food.mark(@allergens[@allergens.size - 1]) is none }
+  }
+
+  claim if succeeds and has_no_stray_stance(old self) {
+    every id, _ in @diners { @stance(id, @allergens[@allergens.size - 1]) is none }
   }
 
   name = clean_name(typed_name)
@@ -464,7 +484,7 @@ pub fn Kitchen.add_allergen(edit self, typed_name: Str) {
 // The column's marks go with it. Nobody would keep them up to date, so they mustn't come back.
 pub fn Kitchen.remove_allergen(edit self, column: Size) {
   require column < @allergens.size
-  claim fails == (old @allergens.size == 1)
+  claim fails == (old @allergens.size == 1 or (old self).is_avoided((old @allergens)[column]))
   claim if succeeds { @allergens == (old @allergens).without(column) }
   claim every id, food in old @foods {
     @foods.has(id) and every allergen: Text {
@@ -474,9 +494,20 @@ pub fn Kitchen.remove_allergen(edit self, column: Size) {
   }
 
   claim has_same_recipes(old self, self)
+  claim every id, diner in old @diners {
+    @diners.has(id) and every allergen: Text {
+      is_dropped = succeeds and allergen == (old @allergens)[column]
+      @stance(id, allergen) == if is_dropped { none } else { diner.marks.get(allergen) }
+    }
+  }
 
   if @allergens.size == 1 { fail Refusal.last_allergen }
+  for _, diner in @diners {
+    if diner.marks.get(@allergens[column]) == :avoids { fail Refusal.avoided_by(diner.name) }
+  }
+
   allergen = @allergens.remove(column)
+  @diners = without_marks(@diners, allergen)
   ids = @foods.keys()
   for at, id in ids {
     invariant every each, food in old @foods {
@@ -495,15 +526,23 @@ pub fn Kitchen.remove_allergen(edit self, column: Size) {
 
 // Goes back to an earlier kitchen. Ids that were given out since then are never given out again.
 pub fn Kitchen.restore(edit self, earlier: Kitchen) {
-  claim identical(@foods, earlier.foods)
+  claim identical(@foods, earlier.foods) and identical(@diners, earlier.diners)
   claim @allergens == earlier.allergens and @approvals == earlier.approvals
   claim every id: Id {
     if (old self).has_issued(id) { @has_issued(id) }
   }
 
+  claim every id: DinerId {
+    if (old self).has_issued_diner(id) { @has_issued_diner(id) }
+  }
+
   claim if is_sound(earlier) { is_sound(self) }
 
-  self = Kitchen { ..earlier, next_id: max(@next_id, earlier.next_id) }
+  self = Kitchen {
+    ..earlier,
+    next_id: max(@next_id, earlier.next_id),
+    next_diner: max(@next_diner, earlier.next_diner),
+  }
 }
 
 // Whether this id was ever given to a food, even one that has been deleted since.
@@ -538,5 +577,5 @@ pub fn Kitchen.flaw(self) -> Text? {
     return "a food is its own substitute"
   }
 
-  none
+  @diners_flaw()
 }

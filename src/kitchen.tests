@@ -119,3 +119,38 @@ test "a name with nothing visible is blank" (naming: Naming, spelling: Spelling)
   var kitchen = Kitchen.new()
   expect give_name(edit kitchen, naming, spelling.of([])) fails :blank_name
 }
+
+test "a diner starts blank, and the rules for names apply among diners alone" {
+  var kitchen = Kitchen.new()
+  _ = kitchen.add_product("Rosemary")
+  (rosemary, ann) = (kitchen.add_diner(" Rosemary "), kitchen.add_diner("ann Lee"))
+  expect kitchen.diners[rosemary] == Diner { name: "Rosemary" }
+  expect kitchen.add_diner("\u{200b}") fails :blank_name
+  expect kitchen.add_diner("a\x1b[2Jb") fails :unprintable_name
+  expect kitchen.add_diner("Ann  LEE") fails :name_taken("ann Lee")
+  expect kitchen.rename_diner(ann, "rosemary") fails :name_taken("Rosemary")
+  expect kitchen.diners_by_name() == [ann, rosemary]
+
+  kitchen.rename_diner(ann, "Ann Lee")
+  expect kitchen.diners[ann].name == "Ann Lee"
+}
+
+test "an allergen that someone avoids can't be dropped, and any other takes its marks with it" {
+  var kitchen = Kitchen.new()
+  (ann, bob) = (kitchen.add_diner("Ann"), kitchen.add_diner("Bob"))
+  kitchen.set_stance(ann, "Celery", :can_eat)
+  kitchen.set_stance(bob, "Celery", :avoids)
+  expect kitchen.remove_allergen(0) fails :avoided_by("Bob")
+
+  kitchen.set_stance(bob, "Celery", none)
+  kitchen.remove_allergen(0)
+  kitchen.add_allergen("Celery")
+  expect kitchen.stance(ann, "Celery") is none
+}
+
+test "a diner's id isn't given out again after going back" {
+  var kitchen = Kitchen.new()
+  ann = kitchen.add_diner("Ann")
+  kitchen.restore(Kitchen.new())
+  expect kitchen.diners.is_empty() and kitchen.add_diner("Ann") != ann
+}

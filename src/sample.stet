@@ -45,6 +45,15 @@ const approvals: List<(Str, Str)> = [
   ("Whole milk", "Soya drink"),
 ]
 
+// A diner can eat each allergen that isn't named here.
+type Served { name: Str, phone: Str = "", avoids: Str = "", blank: Str = "" }
+
+const diners: List<Served> = [
+  Served { name: "Diner A", phone: "01632 960001", avoids: "Milk" },
+  Served { name: "Diner B", phone: "01632 960002", avoids: "Mustard, Peanuts" },
+  Served { name: "Diner C", blank: "Gluten" },
+]
+
 fn id_of(made: Kitchen, name: Str) -> Id { made.find(name) else panic("the sample has no {name}") }
 
 fn stock(edit made: Kitchen, product: Stocked) {
@@ -60,6 +69,18 @@ fn stock(edit made: Kitchen, product: Stocked) {
   }
 }
 
+fn enroll(edit made: Kitchen, diner: Served) {
+  id = made.add_diner(diner.name)
+  made.set_phone(id, diner.phone)
+  for allergen in copy made.allergens {
+    if diner.avoids.contains(allergen) {
+      made.set_stance(id, allergen, :avoids)
+    } else if not diner.blank.contains(allergen) {
+      made.set_stance(id, allergen, :can_eat)
+    }
+  }
+}
+
 fn build(today: Date) -> Records fails Refusal {
   var made = Kitchen.new()
   for product in products { stock(edit made, product) }
@@ -71,6 +92,8 @@ fn build(today: Date) -> Records fails Refusal {
   for (original, substitute) in approvals {
     made.approve(id_of(made, original), id_of(made, substitute))
   }
+
+  for diner in diners { enroll(edit made, diner) }
 
   // After two labels are printed, the flour's label changes and the milk runs out.
   printed = [

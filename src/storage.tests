@@ -12,7 +12,9 @@ test "what's saved reads back the same" (plan: Plan) {
 
 // Edits a good file, and returns why it's refused.
 fn refusal(from: Str, to: Str) -> Text {
-  saved = json.encode(with_label(pie_kitchen(), "Pie"))
+  var made = pie_kitchen()
+  for name in ["Ann", "Bob"] { made.set_stance(made.add_diner(name), "Milk", :avoids) }
+  saved = json.encode(with_label(made, "Pie"))
   expect saved.contains(from)
   _ = decode(saved.replace(from, to)) catch damaged { return damaged.reason }
   "accepted"
@@ -27,7 +29,11 @@ test "a file that could give wrong answers is refused" {
     == "a food is its own substitute"
   expect refusal(`"dish":7`, `"dish":8`) == "label 1 is out of place"
   expect refusal(`"number":1`, `"number":2`) == "label 2 is out of place"
+  expect refusal(`"Bob"`, `"ANN"`) == "two diners are named ANN"
+  expect refusal(`"Milk":"avoids"`, `"Kiwi":"avoids"`)
+    == "Ann is marked for Kiwi, which isn't tracked"
 
+  expect refusal(`"next_diner":3`, `"next_diner":2`) != "accepted"
   expect refusal(`"ingredients":[1,2]`, `"ingredients":[1,99]`) != "accepted"
   expect refusal(`"next_id":8`, `"next_id":7`) != "accepted"
   expect refusal(`"Milk":"contains"`, `"Milk":""`) != "accepted"
@@ -45,4 +51,13 @@ test "a kitchen that was saved with twins, or with an invisible name, opens as i
   )
   records = with_label(fixtures.respelled(pie_kitchen(), name, spelling), "Pie")
   expect records.to_json().contains(spelling) and decode(records.to_json()) == records
+}
+
+test "a kitchen that was saved before there were diners opens with none" {
+  var records = decode(
+    `{"kitchen":{"allergens":["Milk"],"foods":[[1,{"name":"Rice","kind":{"product":{"marks":{},"is_in_stock":true}}}]],"approvals":[],"next_id":2},"labels":[]}`
+  )
+  expect records.kitchen.diners.is_empty() and records.kitchen.find("Rice") is not none
+  _ = records.kitchen.add_diner("Ann")
+  expect decode(records.to_json()) == records
 }

@@ -760,7 +760,15 @@ test "no deleting or dropping takes UNSAFE off a label, and one with no dish has
   chores: Chores,
 ) {
   set_time_limit(120s)
-  var desk = sample_desk((80, 24))
+
+  // With its diners, the sample would never let Milk or Mustard be dropped.
+  var records = sample.records(today())
+  for id in records.kitchen.diners.keys() { records.kitchen.delete_diner(id) }
+  var desk = Desk {
+    state: App.new(records.kitchen, records.labels),
+    session: ui.Session.new((80, 24)),
+  }
+
   for turn, chore in chores {
     unsafe = desk.unsafe_labels()
     _ = desk.press(chore.keys(turn))
