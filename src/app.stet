@@ -1,17 +1,20 @@
 // The state of the interface, and what the cook can do to it. There are no ports here.
 import time { Date }
 import unicode
-import ./kitchen { Id, Kitchen, Mark, Refusal, is_sound }
+import ./kitchen { DinerId, Id, Kitchen, Mark, Refusal, Stance, is_sound }
 import ./labels { Label, Review, keeps_warnings }
 import ./loops
 import ./names
 import ./substitutes { Swap }
+
+part app_diners
 
 pub type Page =
   | menu
   | recipes
   | pantry
   | labels
+  | diners
   | recipe(Id)
   | trace(Id)
   | approved(Id)
@@ -21,11 +24,20 @@ pub type Page =
 pub data Place { page: Page, row: Size = 0, column: Size = 0 }
 
 // A place to come back to. Rows and columns move as the kitchen changes, so this also has what was
-// selected there: the allergen, and a food or a label's position among all that were printed.
-pub data Bookmark { place: Place, allergen: Text, food: Id?, label: Size? }
+// selected there: the allergen, and a food, an entry or a label's position among all that were
+// printed.
+pub data Bookmark { place: Place, allergen: Text, food: Id?, entry: Entry?, label: Size? }
 
-// What a name that's being typed is for.
-pub type Naming = new_product | new_dish | new_recipe | rename(Id) | new_allergen
+// What a name or a phone number that's being typed is for.
+pub type Naming =
+  | new_product
+  | new_dish
+  | new_recipe
+  | rename(Id)
+  | new_allergen
+  | new_diner
+  | rename_diner(DinerId)
+  | phone(DinerId)
 
 // What a food that's being picked is for.
 pub type Picking = ingredient(Id) | substitute(Id) | search
@@ -33,7 +45,12 @@ pub type Picking = ingredient(Id) | substitute(Id) | search
 pub type Choice = existing(Id) | new_product
 
 // A change that waits for a yes.
-pub type Question = call_free(Id) | delete(Id) | remove_allergen
+pub type Question =
+  | call_free(Id)
+  | delete(Id)
+  | remove_allergen
+  | call_edible(DinerId)
+  | delete_diner(DinerId)
 
 pub type Dialog =
   | name(Naming)
@@ -113,7 +130,7 @@ pub fn App.rows(self) -> List<Id> {
 
       ids
     }
-    :labels | :trace(_) | :suggestions(_, _) => []
+    :labels | :trace(_) | :suggestions(_, _) | :diners => []
   }
 }
 
@@ -125,7 +142,13 @@ fn App.select(edit self, id: Id) {
 
 fn App.bookmark(self) -> Bookmark {
   label: Size? = if @place.page is :labels { @reviews.get(@place.row)?.index } else { none }
-  Bookmark { place: @place, allergen: @allergen(), food: @rows().get(@place.row), label }
+  Bookmark {
+    place: @place,
+    allergen: @allergen(),
+    food: @rows().get(@place.row),
+    entry: @entries().get(@place.row),
+    label,
+  }
 }
 
 // Where what was selected is gone, the cursor keeps its position.
@@ -134,6 +157,7 @@ fn App.return_to(edit self, bookmark: Bookmark) {
     else min(bookmark.place.column, @kitchen.allergens.size - 1)
   @place = Place { ..bookmark.place, column }
   if bookmark.food is some(id) { @select(id) }
+  if bookmark.entry is some(entry) { @select_entry(entry) }
   if @reviews.find_where(review => review.index == bookmark.label) is some(row) { @place.row = row }
 }
 
@@ -178,6 +202,7 @@ pub fn App.start_adding(edit self) {
     :menu => @open_dialog(:name(:new_dish))
     :recipes => @open_dialog(:name(:new_recipe))
     :pantry => @open_dialog(:name(:new_product))
+    :diners => @open_dialog(:name(:new_diner))
     :recipe(id) => @open_dialog(:pick(:ingredient(id)))
     :approved(id) => @open_dialog(:pick(:substitute(id)))
     else => {}
@@ -226,7 +251,7 @@ pub fn App.undo(edit self) {
 
 fn Page.is_lost(self, foods: Map<Id, kitchen.Food>) -> Bool {
   match self {
-    :menu | :recipes | :pantry | :labels => false
+    :menu | :recipes | :pantry | :labels | :diners => false
     :recipe(id) | :trace(id) | :approved(id) | :suggestions(id, _) => not foods.has(id)
   }
 }
@@ -310,6 +335,8 @@ pub fn App.confirm(edit self, question: Question) {
     :call_free(id) => @record_mark(id, :free)
     :delete(id) => @delete(id)
     :remove_allergen => @remove_allergen()
+    :call_edible(id) => @record_stance(id, :can_eat)
+    :delete_diner(id) => @delete_diner(id)
   }
 }
 
@@ -455,6 +482,13 @@ pub fn App.submit_name(edit self, naming: Naming) {
     :rename(id) => @change("Renamed {@kitchen.name(id)} to {name}.", (edit changed) => {
       changed.rename(id, name)
     })
+    :new_diner => @change(added, (edit changed) => _ = changed.add_diner(name))
+    :rename_diner(id) => @change("Renamed {@diner_name(id)} to {name}.", (edit changed) => {
+      changed.rename_diner(id, name)
+    })
+    :phone(id) => @change("Changed the phone number of {@diner_name(id)}.", (edit changed) => {
+      changed.set_phone(id, name)
+    })
   }
 
   if not is_done { return }
@@ -465,7 +499,12 @@ pub fn App.submit_name(edit self, naming: Naming) {
     return
   }
 
-  if naming is :rename(_) { return }
+  if naming is :rename(_) | :rename_diner(_) | :phone(_) { return }
+  if naming is :new_diner {
+    @select_entry(:diner(@kitchen.diner_named(name) else panic("they were just named")))
+    @place.column = 0
+    return
+  }
 
   added_food = @kitchen.find(name) else panic("it was just named")
   @select(added_food)

@@ -40,8 +40,10 @@ fn name_dialog(edit state: App, naming: Naming) {
     :new_product => "New product"
     :new_dish => "New dish"
     :new_recipe => "New recipe"
-    :rename(_) => "Rename"
+    :rename(_) | :rename_diner(_) => "Rename"
     :new_allergen => "New allergen"
+    :new_diner => "New diner"
+    :phone(_) => "Phone number"
   }
 
   ui.dialog("name", title, () => {
@@ -106,6 +108,8 @@ fn confirm_dialog(edit state: App, question: Question) {
     :delete(id) => "Delete {state.kitchen.name(id)}?"
     :remove_allergen =>
       "Stop tracking {state.allergen()}, and erase its marks on every product and diner?"
+    :call_edible(id) => "{state.diner_name(id)} avoids {state.allergen()}. Can they eat it now?"
+    :delete_diner(id) => "Delete {state.diner_name(id)}?"
   }
 
   ui.dialog("confirm", "Are you sure?", () => {
@@ -141,7 +145,7 @@ fn withdraw_dialog(edit state: App, index: Size) {
 }
 
 const help = """
-  1 2 3 4  the menu, all recipes, the pantry, the printed labels
+  1 to 5   the menu, all recipes, the pantry, the labels, the diners
   arrows   move.  Enter opens, Esc goes back, / finds, u undoes
   a r d    add, rename, delete or take out
   A D      add or drop an allergen
@@ -159,6 +163,10 @@ const help = """
   On either:
   v        view and approve its substitutes
   s        suggest approved substitutes from the pantry
+
+  On a diner:
+  x e b    avoids, can eat, blank
+  p        change their phone number
   """
 
 fn help_dialog(edit state: App) {

@@ -16,6 +16,14 @@ pub fn Kitchen.stance(self, id: DinerId, allergen: Str) -> Stance? {
   diner.marks.get(allergen)
 }
 
+pub fn Kitchen.phone_words(self, id: DinerId) -> Str {
+  if @diners.get(id) is some(diner) and not diner.phone.is_empty() {
+    diner.phone
+  } else {
+    "no phone"
+  }
+}
+
 // Whether each diner's mark in `other` is in the same cell of `kitchen`.
 pub spec fn has_stances_of(kitchen: Kitchen, other: Kitchen) -> Bool {
   every id, diner in other.diners {

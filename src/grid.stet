@@ -1,4 +1,4 @@
-// The table of foods against allergens.
+// The table of foods against allergens, and the parts that the diners' table shares with it.
 import unicode
 import extra/term_ui as ui
 import extra/tui { Run, Style }
@@ -9,25 +9,31 @@ import ./kitchen { Id }
 import ./nesting
 
 // Cuts or pads the text to exactly this many columns.
-fn fit(text: Str, width: Size) -> Text {
+pub fn fit(text: Str, width: Size) -> Text {
   shown = tui.truncate(text, width)
   shown + " ".repeat(width - tui.display_width(shown))
 }
 
 // Names often differ only at one end, as with a brand in brackets, so both ends are kept.
-fn cut_middle(name: Str, width: Size) -> Text {
+pub fn cut_middle(name: Str, width: Size) -> Text {
   if tui.display_width(name) <= width { return name }
   start = tui.truncate(name, width / 2 + 1)  // This ends in the ellipsis.
   start + unicode.truncate_start(name, width - tui.display_width(start), ellipsis: "")
 }
 
 pub fn show(edit state: App, rows: [Id]) {
+  frame(edit state, "foods", rows.size, (shown, row, window) => {
+    name = Run { text: title(shown, rows[row], row, window.name_width) }
+    cells(shown, row, window, name, answers.row(shown.kitchen, rows[row]), answer => answer.symbol)
+  })
+}
+
+// Draws the heading and `count` rows, and moves the cursor among them.
+pub fn frame(edit state: App, name: Str, count: Size, draw_row: fn(App, Size, Layout)) {
   ui.with_size((width, _) => {
     window = layout(width, state.kitchen.allergens.size, state.place.column)
     heading(state, window)
-    state.place.row = ui.list("foods", rows.size, state.place.row, row => {
-      food_row(state, rows[row], row, window)
-    })
+    state.place.row = ui.list(name, count, state.place.row, row => draw_row(state, row, window))
 
     if ui.is_pressed(:left) { state.move_left() }
     if ui.is_pressed(:right) { state.move_right() }
@@ -65,11 +71,17 @@ fn heading(state: App, window: Layout) {
   ui.styled_text(runs, wraps: false)
 }
 
-fn food_row(state: App, id: Id, row: Size, window: Layout) {
-  shown = answers.row(state.kitchen, id)
-  var runs: List<Run> = [Run { text: title(state, id, row, window.name_width) }]
+pub fn cells(
+  state: App,
+  row: Size,
+  window: Layout,
+  take name: Run,
+  shown: [Answer],
+  symbol_of: fn(Answer) -> Text,
+) {
+  var runs: List<Run> = [name]
   for column in window.first..window.end {
-    symbol = shown[column].symbol
+    symbol = symbol_of(shown[column])
     is_cursor = row == state.place.row and column == state.place.column
     text = if is_cursor {
       "[{symbol}]".pad_start(cell_width)
@@ -82,7 +94,7 @@ fn food_row(state: App, id: Id, row: Size, window: Layout) {
 
   for at, answer in window.out_of_sight(shown) {
     runs.push(Run {
-      text: if at == 0 { " {answer.symbol}" } else { answer.symbol },
+      text: if at == 0 { " {symbol_of(answer)}" } else { symbol_of(answer) },
       style: style_of(answer),
     })
   }

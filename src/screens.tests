@@ -165,7 +165,7 @@ test "each label that a reprint would change is listed and counted" (
 
   alert = (if stale > 0 { "{stale} out of date" } else { "" })
     + if unsafe > 0 { ", {unsafe} unsafe" } else { "" }
-  expect lines[0].cut_text("Labels").1?.trim() == alert
+  expect lines[0].cut_text("Diners").1?.trim() == alert
 }
 
 fn understates(said: [Text], now: [Text]) -> Bool {

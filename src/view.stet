@@ -4,6 +4,7 @@ import extra/term_ui as ui
 import extra/tui { Run, Style }
 import ./app { App, Page }
 import ./dialogs
+import ./diners_view
 import ./grid
 import ./keys { Keys }
 import ./kitchen { Id }
@@ -11,7 +12,13 @@ import ./labels_view
 import ./substitutes_view
 import ./trace_view
 
-const tabs: List<(Char, Page)> = [('1', :menu), ('2', :recipes), ('3', :pantry), ('4', :labels)]
+const tabs: List<(Char, Page)> = [
+  ('1', :menu),
+  ('2', :recipes),
+  ('3', :pantry),
+  ('4', :labels),
+  ('5', :diners),
+]
 
 // On a shorter screen the table needs the room, so the selected mark's sources aren't named below
 // it.
@@ -44,6 +51,10 @@ fn screen(edit state: App, width: Size, height: Size) {
     :menu | :recipes | :pantry | :recipe(_) | :approved(_) =>
       table_page(edit state, edit keys, height)
     :labels => labels_view.page(edit state, edit keys, height)
+    :diners => {
+      diners_view.page(edit state, edit keys)
+      table_keys(edit state, edit keys)
+    }
     :suggestions(id, within) => substitutes_view.page(edit state, edit keys, id, within)
     :trace(id) => trace_view.page(edit state, edit keys, id)
   }
@@ -71,6 +82,7 @@ fn title(state: App, page: Page) -> Text {
     :recipes => "Recipes"
     :pantry => "Pantry"
     :labels => "Labels"
+    :diners => "Diners"
     :recipe(id) => state.kitchen.name(id)
     :approved(id) => "Approved in place of {state.kitchen.name(id)}"
     :suggestions(id, _) => "Suggestions for {state.kitchen.name(id)}"
@@ -78,17 +90,26 @@ fn title(state: App, page: Page) -> Text {
   }
 }
 
+// Without their padding, all the tabs fit in 40 columns.
+fn tab_runs(state: App, open: Page, padding: Str) -> List<Run> {
+  var runs = List<Run>()
+  for (key, page) in tabs {
+    if padding.is_empty() and not runs.is_empty() { runs.push(Run { text: " " }) }
+    runs.push(Run {
+      text: "{padding}{key}{padding}{title(state, page)}{padding}",
+      style: Style { bold: page == open, reverse: page == open },
+    })
+  }
+
+  runs
+}
+
 // The tabs, and below them the way from the open tab to this page.
 fn tab_bar(edit state: App, width: Size) {
   pages = state.trail.map(bookmark => bookmark.place.page) + [state.place.page]
-  var runs = List<Run>()
+  var runs = tab_runs(state, pages[0], " ")
+  if tui.row_width(runs) > width { runs = tab_runs(state, pages[0], "") }
   for (key, page) in tabs {
-    is_open = page == pages[0]
-    runs.push(Run {
-      text: " {key} {title(state, page)} ",
-      style: Style { bold: is_open, reverse: is_open },
-    })
-
     if ui.is_pressed(:char(key)) { state.switch_to(page) }
   }
 
@@ -117,6 +138,10 @@ fn table_page(edit state: App, edit keys: Keys, height: Size) {
     ui.text("There's nothing here yet. Press a to add something.")
   }
 
+  table_keys(edit state, edit keys)
+}
+
+fn table_keys(edit state: App, edit keys: Keys) {
   if keys.is_typed('a', "add") { state.start_adding() }
   is_pantry = state.place.page is :pantry
   if keys.is_typed('A', "add allergen", is_pantry) { state.open_dialog(:name(:new_allergen)) }

@@ -1,38 +1,11 @@
-// A Session runs the view with no terminal.
+// These tests type at a Desk, which runs the view with no terminal.
 import unicode
+import ./desk { Desk, cells, down, escape, home, left, right, sample_desk }
 import ./fixtures { Slot, id_of, pie_kitchen, product, today }
 import ./kitchen { Kitchen, Mark }
 import ./labels
 import ./sample
 import ./storage
-
-const down = "\x1b[B"
-const left = "\x1b[D"
-const right = "\x1b[C"
-const home = "\x1b[H"
-const escape = "\x1b"
-
-type Desk { state: App, session: ui.Session }
-
-fn Desk.new(take kitchen: Kitchen, size: (Int, Int) = (80, 24)) -> Desk {
-  Desk { state: App.new(kitchen), session: ui.Session.new(size) }
-}
-
-fn Desk.draw(edit self) -> tui.Frame {
-  @session.render((edit provider) => with ui.View = edit provider { show(edit @state, today()) })
-}
-
-// Types the keys, and returns what's on the screen then.
-fn Desk.press(edit self, keys: Str) -> Text {
-  @session.send_keys(keys, uses_alt: false)
-  @draw().text()
-}
-
-// Returns the cells of the table's row for this food, with a space between each two.
-fn cells(screen: Str, name: Str) -> Text {
-  line = screen.lines().first_where(each => each.starts_with("{name}  ")) else panic("{screen}")
-  line[name.size..].replace("[", " ").replace("]", " ").words().list().join(" ")
-}
 
 test "a product is added with blanks, and its label is typed in one run" {
   var desk = Desk.new(Kitchen.new())
@@ -233,11 +206,6 @@ test "a key stays on one line with its words" {
   var desk = Desk.new(pie_kitchen())
   screen = desk.press("3")
   for hint in ["o out of/in stock", "D drop allergen", "q quit"] { expect screen.contains(hint) }
-}
-
-fn sample_desk(size: (Int, Int)) -> Desk {
-  records = sample.records(today())
-  Desk { state: App.new(records.kitchen, records.labels), session: ui.Session.new(size) }
 }
 
 test "whatever is pressed, the kitchen stays sound and the list of labels is fresh" (

@@ -1,0 +1,43 @@
+// Runs the view with no terminal, for the tests of other modules.
+import extra/term_ui as ui
+import extra/tui
+import ./app { App }
+import ./fixtures { today }
+import ./kitchen { Kitchen }
+import ./sample
+import ./view
+
+pub const down = "\x1b[B"
+pub const left = "\x1b[D"
+pub const right = "\x1b[C"
+pub const home = "\x1b[H"
+pub const escape = "\x1b"
+
+pub data Desk { state: App, session: ui.Session }
+
+pub fn Desk.new(take kitchen: Kitchen, size: (Int, Int) = (80, 24)) -> Desk {
+  Desk { state: App.new(kitchen), session: ui.Session.new(size) }
+}
+
+pub fn sample_desk(size: (Int, Int)) -> Desk {
+  records = sample.records(today())
+  Desk { state: App.new(records.kitchen, records.labels), session: ui.Session.new(size) }
+}
+
+pub fn Desk.draw(edit self) -> tui.Frame {
+  @session.render((edit provider) => with ui.View = edit provider {
+    view.show(edit @state, today())
+  })
+}
+
+// Types the keys, and returns what's on the screen then.
+pub fn Desk.press(edit self, keys: Str) -> Text {
+  @session.send_keys(keys, uses_alt: false)
+  @draw().text()
+}
+
+// Returns the cells of the table's row with this name, with a space between each two.
+pub fn cells(screen: Str, name: Str) -> Text {
+  line = screen.lines().first_where(each => each.starts_with("{name}  ")) else panic("{screen}")
+  line[name.size..].replace("[", " ").replace("]", " ").words().list().join(" ")
+}
