@@ -18,6 +18,9 @@ pub table Answer | symbol: Str | words: Str {
   free           | "F"         | "free"
 }
 
+// Whether some packet names the allergen, which a blank alone doesn't.
+pub fn Answer.is_declared(self) -> Bool { self is :contains | :may_or_unknown | :may_contain }
+
 // The risks that a food's ingredients bring, for one allergen.
 pub data Risks { contains: Bool = false, may_contain: Bool = false, unknown: Bool = false }
 

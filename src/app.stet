@@ -6,6 +6,7 @@ import ./labels { Label, Review, keeps_warnings }
 import ./loops
 import ./names
 import ./substitutes { Swap }
+import ./verdicts
 
 part app_diners
 
@@ -19,6 +20,8 @@ pub type Page =
   | trace(Id)
   | approved(Id)
   | suggestions(id: Id, within: Id?)
+  | diner(DinerId)
+  | eaters(Id)
 
 // A page, its selected row and its selected allergen.
 pub data Place { page: Page, row: Size = 0, column: Size = 0 }
@@ -130,7 +133,7 @@ pub fn App.rows(self) -> List<Id> {
 
       ids
     }
-    :labels | :trace(_) | :suggestions(_, _) | :diners => []
+    :labels | :trace(_) | :suggestions(_, _) | :diners | :diner(_) | :eaters(_) => []
   }
 }
 
@@ -249,10 +252,12 @@ pub fn App.undo(edit self) {
   if step.made_at.place.page == @place.page { @return_to(step.made_at) }
 }
 
-fn Page.is_lost(self, foods: Map<Id, kitchen.Food>) -> Bool {
+fn Page.is_lost(self, now: Kitchen) -> Bool {
   match self {
     :menu | :recipes | :pantry | :labels | :diners => false
-    :recipe(id) | :trace(id) | :approved(id) | :suggestions(id, _) => not foods.has(id)
+    :recipe(id) | :trace(id) | :approved(id) | :suggestions(id, _) | :eaters(id) =>
+      not now.foods.has(id)
+    :diner(id) => not now.diners.has(id)
   }
 }
 
@@ -266,14 +271,14 @@ fn App.record(edit self, take changed: Frozen<Kitchen>, take printed: Frozen<Lis
   @reviews = Frozen.of(labels.review(@labels, @kitchen))
 }
 
-// A change may reorder the rows and columns, or remove the food that a page is about.
+// A change may reorder the rows and columns, or remove the food or diner that a page is about.
 fn App.adopt(edit self, take changed: Frozen<Kitchen>) {
   proved require is_sound(changed)
   claim identical(@kitchen, changed)
 
   var bookmarks = @trail + [@bookmark()]
   @record(changed, @labels)
-  bookmarks.retain(bookmark => not bookmark.place.page.is_lost(@kitchen.foods))
+  bookmarks.retain(bookmark => not bookmark.place.page.is_lost(@kitchen))
   @return_to(bookmarks.pop() else panic("the first place is a tab"))
   @trail = bookmarks
 }

@@ -2,12 +2,14 @@
 part of app
 
 // A row of one of the pages about diners.
-pub type Entry = diner(DinerId)
+pub type Entry = diner(DinerId) | dish(Id)
 
 // The rows of the page, if it's about diners.
 pub fn App.entries(self) -> List<Entry> {
   match @place.page {
     :diners => @kitchen.diners_by_name().map(id => Entry.diner(id))
+    :diner(_) => @kitchen.listed(food => food.is_dish()).map(id => Entry.dish(id))
+    :eaters(dish) => verdicts.ranked(@kitchen, dish).map(id => Entry.diner(id))
     else => []
   }
 }

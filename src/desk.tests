@@ -41,3 +41,11 @@ pub fn cells(screen: Str, name: Str) -> Text {
   line = screen.lines().first_where(each => each.starts_with("{name}  ")) else panic("{screen}")
   line[name.size..].replace("[", " ").replace("]", " ").words().list().join(" ")
 }
+
+// Returns the page's lines between its title and its notice, at 80 by 24.
+pub fn listed(screen: Str) -> List<Text> {
+  lines = screen.lines()
+  top = lines.find_where(line => line.contains(" › ")) else panic("{screen}")
+  rest = lines[top + 1..]
+  rest[..rest.find("") else rest.size].map(line => Text(line))
+}

@@ -158,6 +158,7 @@ const help = """
   On a dish or a recipe, which is (short) if something is out:
   t        trace the selected mark back to its sources
   p        print a meal label
+  e        list who can eat it
   o        put it on the menu, or take it off
 
   On either:
@@ -166,6 +167,7 @@ const help = """
 
   On a diner:
   x e b    avoids, can eat, blank
+  Enter    their verdict for each dish on the menu
   p        change their phone number
   """
 

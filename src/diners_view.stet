@@ -6,6 +6,10 @@ import ./app { App }
 import ./grid
 import ./keys { Keys }
 import ./kitchen { DinerId, Stance }
+import ./verdicts
+
+// It goes before the name of anyone who has no OK dish on the menu.
+const flag = "!"
 
 // A diner's mark is colored, and summed up when it's out of sight, as this answer of a food's is.
 table shown_as(stance: Stance?) -> Answer {
@@ -28,11 +32,12 @@ table words_of(stance: Stance?) -> Str {
 
 pub fn page(edit state: App, edit keys: Keys) {
   ids = state.kitchen.diners_by_name()
+  unserved = verdicts.unserved(state.kitchen)
   grid.frame(edit state, "diners", ids.size, (shown, row, window) => {
     id = ids[row]
     marks = shown.kitchen.allergens.map(allergen => shown_as(shown.kitchen.stance(id, allergen)))
-    title = grid.fit(grid.cut_middle(shown.diner_name(id), window.name_width), window.name_width)
-    grid.cells(shown, row, window, Run { text: title }, marks, answer => symbol_of(answer))
+    name = title(shown.diner_name(id), unserved.has(id), window.name_width)
+    grid.cells(shown, row, window, name, marks, answer => symbol_of(answer))
   })
 
   legend()
@@ -42,9 +47,18 @@ pub fn page(edit state: App, edit keys: Keys) {
   if keys.is_typed('x', "avoids") { state.mark_diner(id, :avoids) }
   if keys.is_typed('e', "can eat") { state.mark_diner(id, :can_eat) }
   if keys.is_typed('b', "blank") { state.mark_diner(id, none) }
+  if keys.is_pressed(:enter, "open") { state.visit(:diner(id)) }
   if keys.is_typed('p', "phone") { state.start_changing_phone(id) }
   if keys.is_typed('r', "rename") { state.start_renaming_diner(id) }
   if keys.is_typed('d', "delete") { state.open_dialog(:confirm(:delete_diner(id))) }
+}
+
+fn title(name: Str, is_flagged: Bool, width: Size) -> Run {
+  start = if is_flagged { "{flag} " } else { "" }
+  Run {
+    text: grid.fit(start + grid.cut_middle(name, max(width - start.size, 1)), width),
+    style: if is_flagged { grid.style_of(:contains) } else { Style {} },
+  }
 }
 
 fn legend() {
@@ -55,6 +69,8 @@ fn legend() {
     runs.push(Run { text: " {words_of(stance)} ", style: Style { dim: true } })
   }
 
+  runs.push(Run { text: flag, style: grid.style_of(:contains) })
+  runs.push(Run { text: " no OK dish", style: Style { dim: true } })
   ui.styled_text(runs, wraps: false)
 }
 

@@ -15,9 +15,9 @@ test "the sample's diners are listed with their marks and phone numbers" {
 test "a diner is added with blanks, and marked in one run from the first allergen" {
   var desk = Desk.new(Kitchen.new())
   expect desk.press("5{right}").contains("There's nobody here yet.")
-  expect cells(desk.press("aAnn\r"), "Ann") == "? ? ? ? ? ? ? ? ? ? ? ? ? ?"
-  expect cells(desk.press("exbeux"), "Ann") == "E X ? X ? ? ? ? ? ? ? ? ? ?"
-  expect cells(desk.press("AKiwi\re"), "Ann") == "E X ? X ? ? ? ? ? ? ? ? ? ? E"
+  expect cells(desk.press("aAnn\r"), "! Ann") == "? ? ? ? ? ? ? ? ? ? ? ? ? ?"
+  expect cells(desk.press("exbeux"), "! Ann") == "E X ? X ? ? ? ? ? ? ? ? ? ?"
+  expect cells(desk.press("AKiwi\re"), "! Ann") == "E X ? X ? ? ? ? ? ? ? ? ? ? E"
 }
 
 test "a run of e stops at what a diner avoids, which takes a yes to overrule" {

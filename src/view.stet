@@ -11,6 +11,7 @@ import ./kitchen { Id }
 import ./labels_view
 import ./substitutes_view
 import ./trace_view
+import ./verdicts_view
 
 const tabs: List<(Char, Page)> = [
   ('1', :menu),
@@ -55,6 +56,8 @@ fn screen(edit state: App, width: Size, height: Size) {
       diners_view.page(edit state, edit keys)
       table_keys(edit state, edit keys)
     }
+    :diner(id) => verdicts_view.diner_page(edit state, edit keys, id)
+    :eaters(id) => verdicts_view.dish_page(edit state, edit keys, id)
     :suggestions(id, within) => substitutes_view.page(edit state, edit keys, id, within)
     :trace(id) => trace_view.page(edit state, edit keys, id)
   }
@@ -83,6 +86,8 @@ fn title(state: App, page: Page) -> Text {
     :pantry => "Pantry"
     :labels => "Labels"
     :diners => "Diners"
+    :diner(id) => state.diner_name(id)
+    :eaters(id) => "Who can eat {state.kitchen.name(id)}"
     :recipe(id) => state.kitchen.name(id)
     :approved(id) => "Approved in place of {state.kitchen.name(id)}"
     :suggestions(id, _) => "Suggestions for {state.kitchen.name(id)}"
@@ -164,6 +169,7 @@ fn food_keys(edit state: App, edit keys: Keys, id: Id) {
   }
 
   if not is_product and keys.is_typed('p', "print label") { state.open_dialog(:print(id)) }
+  if not is_product and keys.is_typed('e', "who can eat") { state.visit(:eaters(id)) }
   if keys.is_typed('n', "new delivery", is_product) { state.receive_delivery(id) }
   if is_product and keys.is_typed('o', "out of/in stock") { state.toggle_stock(id) }
   if not is_product and keys.is_typed('o', "on/off menu") { state.toggle_menu(id) }
