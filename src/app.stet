@@ -4,9 +4,10 @@ import unicode
 import ./kitchen { DinerId, Id, Kitchen, Mark, Refusal, Stance, is_sound }
 import ./labels { Label, Review, keeps_warnings }
 import ./loops
+import ./meals { Meal, Meals, Serving }
 import ./names
 import ./substitutes { Swap }
-import ./verdicts
+import ./verdicts { Reasons }
 
 part app_diners
 
@@ -22,6 +23,7 @@ pub type Page =
   | suggestions(id: Id, within: Id?)
   | diner(DinerId)
   | eaters(Id)
+  | label(number: Size)
 
 // A page, its selected row and its selected allergen.
 pub data Place { page: Page, row: Size = 0, column: Size = 0 }
@@ -62,6 +64,8 @@ pub type Dialog =
   | swap(Swap)
   | print(Id)
   | withdraw(index: Size)
+  | give(Serving)
+  | take_back(Serving)
   | help
 
 // Each step keeps a whole kitchen, so the oldest are dropped.
@@ -76,6 +80,8 @@ pub type App {
   pub readonly labels: Frozen<List<Label>>,
   // The tab bar counts these in every frame, so they're worked out once for each change.
   pub readonly reviews: Frozen<List<Review>>,
+  // Undo leaves these alone too.
+  pub readonly meals: Frozen<Meals>,
   // Counts the changes, so that the caller can tell when there's something to save.
   pub readonly revision: Size = 0,
   // Why the latest changes aren't on the disk, for as long as they aren't.
@@ -102,15 +108,22 @@ pub type App {
     @revision > old @revision
       or (@revision == old @revision
         and identical(@kitchen, old @kitchen)
-        and identical(@labels, old @labels))
+        and identical(@labels, old @labels)
+        and identical(@meals, old @meals))
   }
 
-pub fn App.new(take kitchen: Kitchen, take printed: List<Label> = []) -> App {
+pub fn App.new(take kitchen: Kitchen, take printed: List<Label> = [], given: Meals = Map()) -> App {
   proved require is_sound(kitchen)
 
   page: Page = if kitchen.foods.is_empty() { :pantry } else { :menu }
   reviews = Frozen.of(labels.review(printed, kitchen))
-  App { kitchen: Frozen.of(kitchen), labels: Frozen.of(printed), reviews, place: Place { page } }
+  App {
+    kitchen: Frozen.of(kitchen),
+    labels: Frozen.of(printed),
+    reviews,
+    meals: Frozen.of(meals.judge(given, kitchen)),
+    place: Place { page },
+  }
 }
 
 // The foods in the page's table, if it has one. A food is listed above its own ingredients or
@@ -133,7 +146,7 @@ pub fn App.rows(self) -> List<Id> {
 
       ids
     }
-    :labels | :trace(_) | :suggestions(_, _) | :diners | :diner(_) | :eaters(_) => []
+    :labels | :trace(_) | :suggestions(_, _) | :diners | :diner(_) | :eaters(_) | :label(_) => []
   }
 }
 
@@ -254,21 +267,27 @@ pub fn App.undo(edit self) {
 
 fn Page.is_lost(self, now: Kitchen) -> Bool {
   match self {
-    :menu | :recipes | :pantry | :labels | :diners => false
+    :menu | :recipes | :pantry | :labels | :diners | :label(_) => false
     :recipe(id) | :trace(id) | :approved(id) | :suggestions(id, _) | :eaters(id) =>
       not now.foods.has(id)
     :diner(id) => not now.diners.has(id)
   }
 }
 
-// Every change to the kitchen or the labels ends here.
-fn App.record(edit self, take changed: Frozen<Kitchen>, take printed: Frozen<List<Label>>) {
+// Every change to the kitchen, the labels or the meals ends here.
+fn App.record(
+  edit self,
+  take changed: Frozen<Kitchen>,
+  take printed: Frozen<List<Label>>,
+  given: Meals,
+) {
   proved require is_sound(changed)
 
   @kitchen = changed
   @labels = printed
   @revision += 1
   @reviews = Frozen.of(labels.review(@labels, @kitchen))
+  @meals = Frozen.of(meals.judge(given, @kitchen))
 }
 
 // A change may reorder the rows and columns, or remove the food or diner that a page is about.
@@ -277,7 +296,7 @@ fn App.adopt(edit self, take changed: Frozen<Kitchen>) {
   claim identical(@kitchen, changed)
 
   var bookmarks = @trail + [@bookmark()]
-  @record(changed, @labels)
+  @record(changed, @labels, @meals)
   bookmarks.retain(bookmark => not bookmark.place.page.is_lost(@kitchen))
   @return_to(bookmarks.pop() else panic("the first place is a tab"))
   @trail = bookmarks
@@ -444,7 +463,7 @@ pub fn App.print_label(edit self, dish: Id, today: Date) {
   var printed: List<Label> = copy @labels
   printed.push(label)
   here = @bookmark()
-  @record(@kitchen, Frozen.of(printed))
+  @record(@kitchen, Frozen.of(printed), @meals)
   @return_to(here)
 }
 
@@ -467,7 +486,7 @@ pub fn App.toggle_withdrawn(edit self, index: Size, is_confirmed: Bool = false) 
   @dialog = none
   var printed: List<Label> = copy @labels
   printed[index].is_withdrawn = is_withdrawn
-  @record(@kitchen, Frozen.of(printed))
+  @record(@kitchen, Frozen.of(printed), @meals)
   @notice = if is_withdrawn {
     "Withdrew label {@labels[index].number}. If that's a slip, find it below and press w again."
   } else {

@@ -1,18 +1,27 @@
-// What the cook can do to diners.
+// What the cook can do to diners and their meals.
 part of app
 
 // A row of one of the pages about diners.
-pub type Entry = diner(DinerId) | dish(Id)
+pub type Entry = diner(DinerId) | dish(Id) | meal(Serving)
 
 // The rows of the page, if it's about diners.
 pub fn App.entries(self) -> List<Entry> {
   match @place.page {
     :diners => @kitchen.diners_by_name().map(id => Entry.diner(id))
-    :diner(_) => @kitchen.listed(food => food.is_dish()).map(id => Entry.dish(id))
+    :diner(diner) => @kitchen.listed(food => food.is_dish()).map(id => Entry.dish(id))
+      + @meal_entries(serving => serving.diner == diner)
     :eaters(dish) => verdicts.ranked(@kitchen, dish).map(id => Entry.diner(id))
+    :label(number) => verdicts.ranked(@kitchen, @label(number).dish).map(id => Entry.diner(id))
+      + @meal_entries(serving => serving.label == number)
     else => []
   }
 }
+
+fn App.meal_entries(self, is_wanted: fn(Serving) -> Bool) -> List<Entry> {
+  meals.newest_first(@meals.keys().filter(is_wanted)).map(serving => Entry.meal(serving))
+}
+
+pub fn App.label(self, number: Size) -> read Label { @labels[number - 1] }
 
 fn App.select_entry(edit self, entry: Entry) {
   if @entries().find(entry) is some(row) { @place.row = row }
@@ -61,5 +70,60 @@ pub fn App.start_changing_phone(edit self, id: DinerId) {
 }
 
 fn App.delete_diner(edit self, id: DinerId) {
-  _ = @change("Deleted {@diner_name(id)}.", (edit changed) => changed.delete_diner(id))
+  var numbers = @meals.keys()
+    .filter(serving => serving.diner == id and not @label(serving.label).is_withdrawn)
+    .map(serving => serving.label)
+  numbers.sort()
+  numbers.dedup()
+  _ = @change("Deleted {@diner_name(id)}.", (edit changed) => {
+    if not numbers.is_empty() { fail Refusal.has_meals(numbers) }
+    changed.delete_diner(id)
+  })
+}
+
+// The diner's reasons against the label's dish, as it is now.
+pub fn App.reasons_against(self, serving: Serving) -> Reasons {
+  verdicts.reasons(@kitchen, serving.diner, @label(serving.label).dish)
+}
+
+fn App.why_not_give(self, serving: Serving) -> Text? {
+  (label, name) = (@label(serving.label), @diner_name(serving.diner))
+  if label.is_withdrawn { return "Can't give it: label {serving.label} is withdrawn." }
+  if label.standing(@kitchen) is not :current {
+    return "Can't give it: label {serving.label} isn't current. Print a new one."
+  }
+
+  if @meals.has(serving) { return "Already given today to {name}." }
+  reasons = @reasons_against(serving)
+  if reasons.verdict() is :no {
+    return "Can't give it: {Reasons { no: reasons.no }.words()} for {name}."
+  }
+
+  none
+}
+
+// Records the meal and moves on to the next diner. A CHECK takes a yes, which accepts its reasons.
+pub fn App.give(edit self, serving: Serving, is_confirmed: Bool = false) {
+  @dialog = none
+  if @why_not_give(serving) is some(refusal) {
+    @notice = refusal
+    return
+  }
+
+  accepted = @reasons_against(serving)
+  if accepted.verdict() is :check and not is_confirmed { return @open_dialog(:give(serving)) }
+
+  var given: Meals = copy @meals
+  given[serving] = Meal { name: @diner_name(serving.diner), accepted }
+  @record(@kitchen, @labels, given)
+  @notice = "Gave label {serving.label} to {@diner_name(serving.diner)}."
+  if @place.row + 1 < @kitchen.diners.size { @place.row += 1 }
+}
+
+pub fn App.take_back(edit self, serving: Serving, is_confirmed: Bool = false) {
+  if not is_confirmed { return @open_dialog(:take_back(serving)) }
+
+  @dialog = none
+  @notice = "Took back label {serving.label} from {@meals[serving].name}."
+  @record(@kitchen, @labels, @meals.filter((other, _) => other != serving))
 }

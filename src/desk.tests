@@ -1,10 +1,13 @@
 // Runs the view with no terminal, for the tests of other modules.
+import json
+import time
 import extra/term_ui as ui
 import extra/tui
 import ./app { App }
 import ./fixtures { today }
 import ./kitchen { Kitchen }
 import ./sample
+import ./storage { Records }
 import ./view
 
 pub const down = "\x1b[B"
@@ -13,7 +16,7 @@ pub const right = "\x1b[C"
 pub const home = "\x1b[H"
 pub const escape = "\x1b"
 
-pub data Desk { state: App, session: ui.Session }
+pub data Desk { state: App, session: ui.Session, date: time.Date = today() }
 
 pub fn Desk.new(take kitchen: Kitchen, size: (Int, Int) = (80, 24)) -> Desk {
   Desk { state: App.new(kitchen), session: ui.Session.new(size) }
@@ -25,15 +28,20 @@ pub fn sample_desk(size: (Int, Int)) -> Desk {
 }
 
 pub fn Desk.draw(edit self) -> tui.Frame {
-  @session.render((edit provider) => with ui.View = edit provider {
-    view.show(edit @state, today())
-  })
+  @session.render((edit provider) => with ui.View = edit provider { view.show(edit @state, @date) })
 }
 
 // Types the keys, and returns what's on the screen then.
 pub fn Desk.press(edit self, keys: Str) -> Text {
   @session.send_keys(keys, uses_alt: false)
   @draw().text()
+}
+
+// Starts again from what would be saved, as the program does.
+pub fn Desk.restart(edit self) {
+  saved = Records { kitchen: @state.kitchen, labels: @state.labels, meals: @state.meals }.to_json()
+  records = json.decode_saved<Records>(saved)
+  @state = App.new(records.kitchen, records.labels, records.meals)
 }
 
 // Returns the cells of the table's row with this name, with a space between each two.

@@ -4,8 +4,10 @@ import extra/term_ui as ui
 import extra/tui { Style }
 import ./app { App, Choice, Naming, Picking, Question }
 import ./kitchen { Id }
+import ./meals { Serving }
 import ./substitutes { Swap }
 import ./substitutes_view
+import ./verdicts_view
 
 pub fn show(edit state: App, today: Date) {
   match state.dialog {
@@ -15,6 +17,8 @@ pub fn show(edit state: App, today: Date) {
     some(:swap(swap)) => swap_dialog(edit state, swap)
     some(:print(dish)) => print_dialog(edit state, dish, today)
     some(:withdraw(index)) => withdraw_dialog(edit state, index)
+    some(:give(serving)) => give_dialog(edit state, serving)
+    some(:take_back(serving)) => take_back_dialog(edit state, serving)
     some(:help) => help_dialog(edit state)
     none => {}
   }
@@ -144,6 +148,22 @@ fn withdraw_dialog(edit state: App, index: Size) {
   })
 }
 
+fn give_dialog(edit state: App, serving: Serving) {
+  ui.dialog("give", "Give it?  y yes  n no  PgDn more", width: :percent(90), () => {
+    verdicts_view.verdict_row(state.diner_name(serving.diner), state.reasons_against(serving))
+    ui.text(verdicts_view.meal_words(state, serving))
+    if is_confirmed(edit state) { state.give(serving, is_confirmed: true) }
+  })
+}
+
+fn take_back_dialog(edit state: App, serving: Serving) {
+  ui.dialog("take back", "Take back this meal?", () => {
+    ui.text(state.meals[serving].name, style: Style { bold: true })
+    ui.text(verdicts_view.meal_words(state, serving))
+    if is_confirmed(edit state) { state.take_back(serving, is_confirmed: true) }
+  })
+}
+
 const help = """
   1 to 5   the menu, all recipes, the pantry, the labels, the diners
   arrows   move.  Enter opens, Esc goes back, / finds, u undoes
@@ -167,8 +187,12 @@ const help = """
 
   On a diner:
   x e b    avoids, can eat, blank
-  Enter    their verdict for each dish on the menu
+  Enter    their verdict for each dish on the menu, and meals
   p        change their phone number
+
+  Meals:
+  e g      on a label, list who can eat it, and give it to a diner
+  d        take back a meal that was recorded by mistake
   """
 
 fn help_dialog(edit state: App) {

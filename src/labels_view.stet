@@ -42,6 +42,7 @@ pub fn page(edit state: App, edit keys: Keys, height: Size) {
     state.toggle_withdrawn(review.index)
   }
 
+  if keys.is_typed('e', "who can eat") { state.visit(:label(state.labels[review.index].number)) }
   if not state.kitchen.foods.has(dish) { return }
   if keys.is_typed('p', "print a new one") { state.open_dialog(:print(dish)) }
   if keys.is_pressed(:enter, "open the dish") { state.open(dish) }

@@ -186,3 +186,17 @@ test "a label whose dish is undone is unsafe, also after a restart" with scenari
     expect screen(again).contains("The dish was deleted")
   })
 }
+
+test "a meal is saved as it's given or taken back, so a kill doesn't lose that" with scenarios {
+  scenarios.run(main.main, autostart: false, () => {
+    first = start_command("--sample kitchen", has_terminal: true)
+    press(first, "4\x1b[Begygyg", "Gave label 2 to Diner A.")
+    press(first, "\x1b[Fdy", "Took back label 2 from Diner B.")
+    wait(1s)
+    first.signal(:kill)
+
+    second = start_command("kitchen", has_terminal: true)
+    press(second, "4\x1b[Be", " to Diner A")
+    expect screen(second).contains(" to Diner C") and not screen(second).contains(" to Diner B")
+  })
+}

@@ -37,7 +37,9 @@ type Failure { message: LogLine }
 // `saved_revision` and `saved_labels` say how much of the app's work is on the disk.
 type State { app: App, saved_revision: Size = 0, saved_labels: Size, known: Known }
 
-fn State.records(self) -> Records { Records { kitchen: @app.kitchen, labels: @app.labels } }
+fn State.records(self) -> Records {
+  Records { kitchen: @app.kitchen, labels: @app.labels, meals: @app.meals }
+}
 
 fn State.save_changes(edit self, folder: Path) {
   claim before storage.save(_, records, to_write, _) {
@@ -143,7 +145,7 @@ fn run(folder: Path, wants_sample: Bool) -> ui.Ending {
   }
 
   var state = State {
-    app: App.new(records.kitchen, records.labels),
+    app: App.new(records.kitchen, records.labels, records.meals),
     saved_labels: records.labels.size,
     known,
   }

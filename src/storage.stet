@@ -3,8 +3,9 @@ import io
 import json { Json }
 import ./kitchen { Kitchen }
 import ./labels { Label }
+import ./meals { Meals }
 
-pub data Records { kitchen: Kitchen, labels: List<Label> }
+pub data Records { kitchen: Kitchen, labels: List<Label>, meals: Meals = Map() }
 pub Records is Json { is_saved = true }
 
 pub data Damaged { reason: Text }
@@ -31,6 +32,13 @@ fn decode(contents: [u8]) -> Records {
   for index, label in records.labels {
     if label.number != index + 1 or not records.kitchen.has_issued(label.dish) {
       fail Damaged { reason: "label {label.number} is out of place" }
+    }
+  }
+
+  for serving, meal in records.meals {
+    if not (1 <= serving.label <= records.labels.size
+        and records.kitchen.has_issued_diner(serving.diner)) {
+      fail Damaged { reason: "a meal for {meal.name} is out of place" }
     }
   }
 

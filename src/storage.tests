@@ -1,4 +1,5 @@
 import ./fixtures { Plan, id_of, pie_kitchen, today }
+import ./verdicts
 
 fn with_label(take made: Kitchen, dish: Str) -> Records {
   label = labels.print(made, id_of(made, dish), 1, today())
@@ -14,7 +15,14 @@ test "what's saved reads back the same" (plan: Plan) {
 fn refusal(from: Str, to: Str) -> Text {
   var made = pie_kitchen()
   for name in ["Ann", "Bob"] { made.set_stance(made.add_diner(name), "Milk", :avoids) }
-  saved = json.encode(with_label(made, "Pie"))
+  var records = with_label(made, "Pie")
+  serving = meals.Serving { label: 1, diner: made.diners_by_name()[1], given_on: today() }
+  records.meals[serving] = meals.Meal {
+    name: "Bob",
+    accepted: verdicts.Reasons { check: ["Soya"] },
+  }
+
+  saved = json.encode(records)
   expect saved.contains(from)
   _ = decode(saved.replace(from, to)) catch damaged { return damaged.reason }
   "accepted"
@@ -32,6 +40,8 @@ test "a file that could give wrong answers is refused" {
   expect refusal(`"Bob"`, `"ANN"`) == "two diners are named ANN"
   expect refusal(`"Milk":"avoids"`, `"Kiwi":"avoids"`)
     == "Ann is marked for Kiwi, which isn't tracked"
+  expect refusal(`"label":1`, each(`"label":0`, `"label":2`)) == "a meal for Bob is out of place"
+  expect refusal(`"diner":2`, `"diner":3`) == "a meal for Bob is out of place"
 
   expect refusal(`"next_diner":3`, `"next_diner":2`) != "accepted"
   expect refusal(`"ingredients":[1,2]`, `"ingredients":[1,99]`) != "accepted"
@@ -57,7 +67,9 @@ test "a kitchen that was saved before there were diners opens with none" {
   var records = decode(
     `{"kitchen":{"allergens":["Milk"],"foods":[[1,{"name":"Rice","kind":{"product":{"marks":{},"is_in_stock":true}}}]],"approvals":[],"next_id":2},"labels":[]}`
   )
-  expect records.kitchen.diners.is_empty() and records.kitchen.find("Rice") is not none
+  expect records.kitchen.diners.is_empty()
+    and records.meals.is_empty()
+    and records.kitchen.find("Rice") is not none
   _ = records.kitchen.add_diner("Ann")
   expect decode(records.to_json()) == records
 }

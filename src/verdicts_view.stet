@@ -1,10 +1,14 @@
-// Lists verdicts: one diner's for each dish, or each diner's for one dish. Their reasons wrap.
+// Lists verdicts, for one diner or for one dish, and below them any meals. Their reasons wrap.
+import time { Date }
 import extra/term_ui as ui
 import extra/tui { Run, Style }
-import ./app { App }
+import ./app { App, Entry }
 import ./keys { Keys }
 import ./kitchen { DinerId, Id }
+import ./meals { Serving }
 import ./verdicts { Reasons, Verdict }
+
+const no_diners = "No diners yet. To add one, press 5 and then a."
 
 table style_of(verdict: Verdict) -> Style {
   :no    => Style { color: :red, bold: true }
@@ -12,11 +16,16 @@ table style_of(verdict: Verdict) -> Style {
   :ok    => Style { color: :green }
 }
 
-fn verdict_row(name: Str, reasons: Reasons) {
+pub fn verdict_row(name: Str, reasons: Reasons, remark: Str = "") {
   ui.styled_text([
     Run { text: "{name}  " },
     Run { text: reasons.words(), style: style_of(reasons.verdict()) },
+    Run { text: remark },
   ])
+}
+
+pub fn meal_words(state: App, serving: Serving) -> Text {
+  "{state.label(serving.label).name}, label {serving.label}, {serving.given_on}"
 }
 
 pub fn diner_page(edit state: App, edit keys: Keys, diner: DinerId) {
@@ -26,23 +35,58 @@ pub fn diner_page(edit state: App, edit keys: Keys, diner: DinerId) {
     if entries[row] is :dish(dish) {
       verdict_row(state.kitchen.name(dish), verdicts.reasons(state.kitchen, diner, dish))
     }
+
+    if entries[row] is :meal(serving) { ui.text("Given {meal_words(state, serving)}") }
   })
 
-  if entries.get(state.place.row) is some(:dish(dish)) and keys.is_pressed(:enter, "open") {
-    state.open(dish)
-  }
+  entry_keys(edit state, edit keys, entries)
 }
 
 pub fn dish_page(edit state: App, edit keys: Keys, dish: Id) {
   entries = state.entries()
-  if state.kitchen.diners.is_empty() { ui.text("No diners yet. To add one, press 5 and then a.") }
+  if state.kitchen.diners.is_empty() { ui.text(no_diners) }
   state.place.row = ui.list("eaters", entries.size, state.place.row, row => {
     if entries[row] is :diner(diner) {
       verdict_row(state.diner_name(diner), verdicts.reasons(state.kitchen, diner, dish))
     }
   })
 
-  if entries.get(state.place.row) is some(:diner(diner)) and keys.is_pressed(:enter, "open") {
-    state.visit(:diner(diner))
+  entry_keys(edit state, edit keys, entries)
+}
+
+pub fn label_page(edit state: App, edit keys: Keys, number: Size, today: Date) {
+  entries = state.entries()
+  if state.kitchen.diners.is_empty() { ui.text(no_diners) }
+
+  // An OK for the dish says nothing about a meal that was cooked before it changed.
+  if state.label(number).standing(state.kitchen) is not :current {
+    ui.label("Not current. These are for today's dish:", style: style_of(:check))
+  }
+
+  state.place.row = ui.list("label", entries.size, state.place.row, row => {
+    if entries[row] is :diner(diner) {
+      serving = Serving { label: number, diner, given_on: today }
+      remark = if state.meals.has(serving) { " · given today" } else { "" }
+      verdict_row(state.diner_name(diner), state.reasons_against(serving), remark)
+    }
+
+    if entries[row] is :meal(serving) {
+      ui.text("Given {serving.given_on} to {state.meals[serving].name}")
+    }
+  })
+
+  if entries.get(state.place.row) is some(:diner(diner)) and keys.is_typed('g', "give") {
+    state.give(Serving { label: number, diner, given_on: today })
+  }
+
+  entry_keys(edit state, edit keys, entries)
+}
+
+fn entry_keys(edit state: App, edit keys: Keys, entries: [Entry]) {
+  match entries.get(state.place.row) {
+    some(:dish(dish)) => if keys.is_pressed(:enter, "open") { state.open(dish) }
+    some(:diner(diner)) => if keys.is_pressed(:enter, "open") { state.visit(:diner(diner)) }
+    some(:meal(serving)) => if keys.is_typed('d', "take back") { state.take_back(serving) }
+    none => {}
   }
 }

@@ -41,11 +41,11 @@ pub fn show(edit state: App, today: Date) {
     })
   }
 
-  ui.with_size((width, height) => screen(edit state, width, height))
+  ui.with_size((width, height) => screen(edit state, width, height, today))
   dialogs.show(edit state, today)
 }
 
-fn screen(edit state: App, width: Size, height: Size) {
+fn screen(edit state: App, width: Size, height: Size, today: Date) {
   var keys = Keys.new()
   tab_bar(edit state, width)
   match state.place.page {
@@ -58,6 +58,7 @@ fn screen(edit state: App, width: Size, height: Size) {
     }
     :diner(id) => verdicts_view.diner_page(edit state, edit keys, id)
     :eaters(id) => verdicts_view.dish_page(edit state, edit keys, id)
+    :label(number) => verdicts_view.label_page(edit state, edit keys, number, today)
     :suggestions(id, within) => substitutes_view.page(edit state, edit keys, id, within)
     :trace(id) => trace_view.page(edit state, edit keys, id)
   }
@@ -88,6 +89,7 @@ fn title(state: App, page: Page) -> Text {
     :diners => "Diners"
     :diner(id) => state.diner_name(id)
     :eaters(id) => "Who can eat {state.kitchen.name(id)}"
+    :label(number) => "Label {number}: {state.label(number).name}"
     :recipe(id) => state.kitchen.name(id)
     :approved(id) => "Approved in place of {state.kitchen.name(id)}"
     :suggestions(id, _) => "Suggestions for {state.kitchen.name(id)}"

@@ -1,0 +1,99 @@
+// These tests give meals from the keyboard, in the sample kitchen.
+import ./desk { Desk, down, escape, home, listed, right, sample_desk }
+
+const end = "\x1b[F"
+
+// Returns the keys that select a label on the Labels tab, wherever it's listed.
+fn Desk.to_label(self, number: Size) -> Text {
+  row = @state.reviews.find_where(review => review.index + 1 == number) else panic("no such label")
+  "4{down.repeat(row)}"
+}
+
+// Opens the label's list, moves to the line that starts with these words, and types the keys.
+fn Desk.on_label(edit self, number: Size, words: Str, keys: Str) -> Text {
+  lines = listed(@press("{@to_label(number)}e")).filter(line => not line.starts_with("Not current"))
+  row = lines.find_where(line => line.starts_with(words)) else panic("{words} isn't in {lines}")
+  @press("{down.repeat(row)}{keys}")
+}
+
+test "case 3: a current label is given once, never against a NO, and can be taken back" {
+  var desk = sample_desk((80, 24))
+  expect desk.on_label(1, "Diner B", "g").contains("Can't give it: label 1 isn't current.")
+  _ = desk.press("1py")
+  expect desk.on_label(3, "Diner A", "g").contains("Can't give it: NO (Milk) for Diner A.")
+  expect desk.state.meals.is_empty()
+  expect desk.on_label(3, "Diner B", "g").contains("Gave label 3 to Diner B.")
+  expect desk.on_label(3, "Diner B", "g").contains("Already given today to Diner B.")
+  expect desk.on_label(3, "Diner C", "g").contains("│ Diner C  CHECK (Gluten)")
+  expect desk.state.meals.size == 1
+
+  _ = desk.press("y")
+  desk.restart()
+  screen = desk.on_label(3, "Diner A", "")
+  expect not screen.contains("to ring")
+    and listed(screen) == [
+      "Diner A  NO (Milk)",
+      "Diner C  CHECK (Gluten) · given today",
+      "Diner B  OK · given today",
+      "Given 2027-01-08 to Diner C",
+      "Given 2027-01-08 to Diner B",
+    ]
+
+  expect desk.press("{end}dn").contains("to Diner B") and desk.state.meals.size == 2
+  expect desk.press("dy").contains("Took back label 3 from Diner B.")
+  expect desk.press("5{down}dy").contains("Deleted Diner B.")
+  expect desk.press("dy").contains("Can't delete them: they've had a meal, and label 3 is in use.")
+}
+
+test "g moves on once a meal is recorded, and stops at a question and at the last diner" {
+  var desk = sample_desk((80, 24))
+  expect desk.press("4{down}eggg").contains("│ Diner B  CHECK (Mustard)")
+  expect desk.press("ng").contains("│ Diner B  CHECK (Mustard)") and desk.state.meals.is_empty()
+  expect desk.press("yg").contains("│ Diner C  CHECK (Gluten)")
+  expect desk.press("yg").contains("Gave label 2 to Diner A.")
+  expect desk.press("g").contains("Already given today to Diner A.")
+}
+
+test "a withdrawn label can't be given, and doesn't keep its diners" {
+  var desk = sample_desk((80, 24))
+  _ = desk.on_label(2, "Diner A", "g{escape}w")
+  expect desk.on_label(2, "Diner B", "gy").contains("Diner B  CHECK (Mustard)\n")
+  expect desk.press("g").contains("Can't give it: label 2 is withdrawn.")
+  expect desk.press("5r\x15Ann\rdy").contains("Deleted Ann.")
+
+  // A new diner of that name is someone else.
+  expect not desk.press("aAnn\r\r").contains("Given")
+  expect listed(desk.on_label(2, "Ann", "")).last() == "Given 2027-01-08 to Ann"
+}
+
+test "a label can be given again on another day, and a diner's meals are listed newest first" {
+  var desk = sample_desk((80, 24))
+  for day in [9, 10, 8] {
+    desk.date = desk.date.with_day(day)
+    _ = desk.on_label(2, "Diner A", "g")
+  }
+
+  expect listed(desk.press("5\r"))[4..] == [
+    "Given Lentil soup, label 2, 2027-01-10",
+    "Given Lentil soup, label 2, 2027-01-09",
+    "Given Lentil soup, label 2, 2027-01-08",
+  ]
+  expect desk.press("{down.repeat(5)}dy").contains("Took back label 2 from Diner A.")
+  expect desk.state.meals.keys().map(serving => serving.given_on.day) == [10, 8]
+}
+
+test "undo neither takes a meal back nor brings one back" {
+  var desk = sample_desk((80, 24))
+  _ = desk.press("3o")
+  expect desk.on_label(2, "Diner A", "gu").contains("Given 2027-01-08 to Diner A")
+  _ = desk.press("3o")
+  expect not desk.on_label(2, "Given", "dyu").contains("Given")
+}
+
+test "a label's list says when its verdicts aren't about what was printed" {
+  var desk = sample_desk((80, 24))
+  expect not desk.on_label(2, "Diner A", "").contains("Not current")
+  _ = desk.press("1aToast\rpyu")
+  lines = listed(desk.on_label(3, "Diner A", ""))
+  expect lines[..2] == ["Not current. These are for today's dish:", "Diner A  CHECK (Milk)"]
+}
