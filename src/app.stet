@@ -4,7 +4,7 @@ import unicode
 import ./kitchen { DinerId, Id, Kitchen, Mark, Refusal, Stance, is_sound }
 import ./labels { Label, Review, keeps_warnings }
 import ./loops
-import ./meals { Meal, Meals, Serving }
+import ./meals { Calls, Meal, Meals, Serving }
 import ./names
 import ./substitutes { Swap }
 import ./verdicts { Reasons }
@@ -80,8 +80,9 @@ pub type App {
   pub readonly labels: Frozen<List<Label>>,
   // The tab bar counts these in every frame, so they're worked out once for each change.
   pub readonly reviews: Frozen<List<Review>>,
-  // Undo leaves these alone too.
+  // Undo leaves these alone too. They're judged once for each change, which gives the calls.
   pub readonly meals: Frozen<Meals>,
+  pub readonly calls: Frozen<Calls>,
   // Counts the changes, so that the caller can tell when there's something to save.
   pub readonly revision: Size = 0,
   // Why the latest changes aren't on the disk, for as long as they aren't.
@@ -117,11 +118,13 @@ pub fn App.new(take kitchen: Kitchen, take printed: List<Label> = [], given: Mea
 
   page: Page = if kitchen.foods.is_empty() { :pantry } else { :menu }
   reviews = Frozen.of(labels.review(printed, kitchen))
+  (judged, calls) = meals.judge(given, printed, kitchen)
   App {
     kitchen: Frozen.of(kitchen),
     labels: Frozen.of(printed),
     reviews,
-    meals: Frozen.of(meals.judge(given, kitchen)),
+    meals: Frozen.of(judged),
+    calls: Frozen.of(calls),
     place: Place { page },
   }
 }
@@ -279,7 +282,7 @@ fn App.record(
   edit self,
   take changed: Frozen<Kitchen>,
   take printed: Frozen<List<Label>>,
-  given: Meals,
+  take given: Frozen<Meals>,
 ) {
   proved require is_sound(changed)
 
@@ -287,7 +290,9 @@ fn App.record(
   @labels = printed
   @revision += 1
   @reviews = Frozen.of(labels.review(@labels, @kitchen))
-  @meals = Frozen.of(meals.judge(given, @kitchen))
+  (judged, calls) = meals.judge(given, @labels, @kitchen)
+  @meals = Frozen.of(judged)
+  @calls = Frozen.of(calls)
 }
 
 // A change may reorder the rows and columns, or remove the food or diner that a page is about.
@@ -468,17 +473,25 @@ pub fn App.print_label(edit self, dish: Id, today: Date) {
 }
 
 // The cursor keeps its position, so that a run of labels can be withdrawn one after another. One w
-// too many in such a run would wipe out a warning, so an unsafe label takes a yes.
+// too many in such a run would wipe out a warning, so an unsafe label takes a yes. A withdrawn
+// label's meals aren't judged, so one with a meal to ring stays in use.
 pub fn App.toggle_withdrawn(edit self, index: Size, is_confirmed: Bool = false) {
   require index < @labels.size
   claim @labels.size == old @labels.size
   claim every at, label in old @labels {
-    is_held = not is_confirmed and not label.is_withdrawn and labels.misleads(label, old @kitchen)
+    is_held = not label.is_withdrawn
+      and ((not is_confirmed and labels.misleads(label, old @kitchen))
+        or any serving, _ in old @calls { serving.label == index + 1 })
     is_toggled = at == index and not is_held
     identical(@labels[at], Label { ..label, is_withdrawn: label.is_withdrawn != is_toggled })
   }
 
   is_withdrawn = not @labels[index].is_withdrawn
+  if is_withdrawn and @calls.any((serving, _) => serving.label == index + 1) {
+    @notice = "Can't withdraw it: label {index + 1} has a meal to ring."
+    return
+  }
+
   if is_withdrawn and not is_confirmed and @labels[index].standing(@kitchen) is :unsafe {
     return @open_dialog(:withdraw(index))
   }

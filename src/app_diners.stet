@@ -115,15 +115,20 @@ pub fn App.give(edit self, serving: Serving, is_confirmed: Bool = false) {
 
   var given: Meals = copy @meals
   given[serving] = Meal { name: @diner_name(serving.diner), accepted }
-  @record(@kitchen, @labels, given)
+  @record(@kitchen, @labels, Frozen.of(given))
   @notice = "Gave label {serving.label} to {@diner_name(serving.diner)}."
   if @place.row + 1 < @kitchen.diners.size { @place.row += 1 }
 }
 
 pub fn App.take_back(edit self, serving: Serving, is_confirmed: Bool = false) {
+  if @calls.has(serving) {
+    @notice = "Can't take it back: that meal is to ring."
+    return
+  }
+
   if not is_confirmed { return @open_dialog(:take_back(serving)) }
 
   @dialog = none
   @notice = "Took back label {serving.label} from {@meals[serving].name}."
-  @record(@kitchen, @labels, @meals.filter((other, _) => other != serving))
+  @record(@kitchen, @labels, Frozen.of(@meals.filter((other, _) => other != serving)))
 }

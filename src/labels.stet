@@ -77,7 +77,7 @@ fn Label.spelling_of(self, allergen: Str) -> Text? {
 }
 
 // A "free" that's still checked against its own column says nothing about that column's twin.
-fn Label.says(self, kitchen: Kitchen, allergen: Str) -> Answer? {
+pub fn Label.says(self, kitchen: Kitchen, allergen: Str) -> Answer? {
   claim if @answers.has(allergen) { result == @answers.get(allergen) }
 
   listed = try @spelling_of(allergen)

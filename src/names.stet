@@ -16,3 +16,8 @@ pub fn key(name: Str) -> Text {
   visible = unicode.split_where(folded, char => is_invisible(char)).join("")
   unicode.nfc(unicode.words(visible).join(" "))
 }
+
+// Whether the name is listed, in any spelling.
+pub fn is_among(name: Str, listed: [Text]) -> Bool {
+  listed.has(name) or listed.any(other => key(other) == key(name))
+}

@@ -10,7 +10,7 @@ import ./verdicts { Reasons, Verdict }
 
 const no_diners = "No diners yet. To add one, press 5 and then a."
 
-table style_of(verdict: Verdict) -> Style {
+pub table style_of(verdict: Verdict) -> Style {
   :no    => Style { color: :red, bold: true }
   :check => Style { color: :yellow, bold: true }
   :ok    => Style { color: :green }
@@ -28,6 +28,11 @@ pub fn meal_words(state: App, serving: Serving) -> Text {
   "{state.label(serving.label).name}, label {serving.label}, {serving.given_on}"
 }
 
+fn meal_row(state: App, serving: Serving, words: Str) {
+  reasons = state.calls.get(serving) else return ui.text("Given {words}")
+  verdict_row("Given {words}", reasons, " · to ring")
+}
+
 pub fn diner_page(edit state: App, edit keys: Keys, diner: DinerId) {
   entries = state.entries()
   if not entries.any(entry => entry is :dish(_)) { ui.text("There's nothing on the menu.") }
@@ -36,7 +41,7 @@ pub fn diner_page(edit state: App, edit keys: Keys, diner: DinerId) {
       verdict_row(state.kitchen.name(dish), verdicts.reasons(state.kitchen, diner, dish))
     }
 
-    if entries[row] is :meal(serving) { ui.text("Given {meal_words(state, serving)}") }
+    if entries[row] is :meal(serving) { meal_row(state, serving, meal_words(state, serving)) }
   })
 
   entry_keys(edit state, edit keys, entries)
@@ -71,7 +76,7 @@ pub fn label_page(edit state: App, edit keys: Keys, number: Size, today: Date) {
     }
 
     if entries[row] is :meal(serving) {
-      ui.text("Given {serving.given_on} to {state.meals[serving].name}")
+      meal_row(state, serving, "{serving.given_on} to {state.meals[serving].name}")
     }
   })
 

@@ -3,6 +3,7 @@ import time { Date }
 import extra/term_ui as ui
 import extra/tui { Run, Style }
 import ./app { App, Page }
+import ./calls_view
 import ./dialogs
 import ./diners_view
 import ./grid
@@ -120,7 +121,7 @@ fn tab_bar(edit state: App, width: Size) {
     if ui.is_pressed(:char(key)) { state.switch_to(page) }
   }
 
-  alert = labels_view.alert(state)
+  alert = calls_view.alert(state) + labels_view.alert(state)
   is_beside = tui.row_width(runs + alert) <= width
   ui.styled_text(if is_beside { runs + alert } else { runs }, wraps: false)
   if not is_beside and not alert.is_empty() { ui.styled_text(alert) }
