@@ -24,6 +24,7 @@ pub type Page =
   | diner(DinerId)
   | eaters(Id)
   | label(number: Size)
+  | calls
 
 // A page, its selected row and its selected allergen.
 pub data Place { page: Page, row: Size = 0, column: Size = 0 }
@@ -66,6 +67,7 @@ pub type Dialog =
   | withdraw(index: Size)
   | give(Serving)
   | take_back(Serving)
+  | rung(Serving)
   | help
 
 // Each step keeps a whole kitchen, so the oldest are dropped.
@@ -149,7 +151,8 @@ pub fn App.rows(self) -> List<Id> {
 
       ids
     }
-    :labels | :trace(_) | :suggestions(_, _) | :diners | :diner(_) | :eaters(_) | :label(_) => []
+    :labels | :trace(_) | :suggestions(_, _) => []
+    :diners | :diner(_) | :eaters(_) | :label(_) | :calls => []
   }
 }
 
@@ -270,7 +273,7 @@ pub fn App.undo(edit self) {
 
 fn Page.is_lost(self, now: Kitchen) -> Bool {
   match self {
-    :menu | :recipes | :pantry | :labels | :diners | :label(_) => false
+    :menu | :recipes | :pantry | :labels | :diners | :label(_) | :calls => false
     :recipe(id) | :trace(id) | :approved(id) | :suggestions(id, _) | :eaters(id) =>
       not now.foods.has(id)
     :diner(id) => not now.diners.has(id)

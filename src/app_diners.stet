@@ -13,6 +13,7 @@ pub fn App.entries(self) -> List<Entry> {
     :eaters(dish) => verdicts.ranked(@kitchen, dish).map(id => Entry.diner(id))
     :label(number) => verdicts.ranked(@kitchen, @label(number).dish).map(id => Entry.diner(id))
       + @meal_entries(serving => serving.label == number)
+    :calls => meals.by_urgency(@calls).map(serving => Entry.meal(serving))
     else => []
   }
 }
@@ -131,4 +132,15 @@ pub fn App.take_back(edit self, serving: Serving, is_confirmed: Bool = false) {
   @dialog = none
   @notice = "Took back label {serving.label} from {@meals[serving].name}."
   @record(@kitchen, @labels, Frozen.of(@meals.filter((other, _) => other != serving)))
+}
+
+// Accepts the reasons that the list shows for this meal.
+pub fn App.mark_rung(edit self, serving: Serving) {
+  require @calls.has(serving)
+
+  @dialog = none
+  var given: Meals = copy @meals
+  given[serving].accept(@calls[serving])
+  @record(@kitchen, @labels, Frozen.of(given))
+  @notice = "Rung {@meals[serving].name} about label {serving.label}."
 }

@@ -3,6 +3,7 @@ import time { Date }
 import extra/term_ui as ui
 import extra/tui { Style }
 import ./app { App, Choice, Naming, Picking, Question }
+import ./calls_view
 import ./kitchen { Id }
 import ./meals { Serving }
 import ./substitutes { Swap }
@@ -19,6 +20,7 @@ pub fn show(edit state: App, today: Date) {
     some(:withdraw(index)) => withdraw_dialog(edit state, index)
     some(:give(serving)) => give_dialog(edit state, serving)
     some(:take_back(serving)) => take_back_dialog(edit state, serving)
+    some(:rung(serving)) => rung_dialog(edit state, serving)
     some(:help) => help_dialog(edit state)
     none => {}
   }
@@ -164,6 +166,13 @@ fn take_back_dialog(edit state: App, serving: Serving) {
   })
 }
 
+fn rung_dialog(edit state: App, serving: Serving) {
+  ui.dialog("rung", "Rung?  y yes  n no  PgDn more", width: :percent(90), () => {
+    calls_view.call(state, serving)
+    if is_confirmed(edit state) { state.mark_rung(serving) }
+  })
+}
+
 const help = """
   1 to 5   the menu, all recipes, the pantry, the labels, the diners
   arrows   move.  Enter opens, Esc goes back, / finds, u undoes
@@ -193,6 +202,7 @@ const help = """
   Meals:
   e g      on a label, list who can eat it, and give it to a diner
   d        take back a meal that was recorded by mistake
+  R        list who to ring, where Enter marks a meal as rung
   """
 
 fn help_dialog(edit state: App) {

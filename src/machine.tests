@@ -200,3 +200,22 @@ test "a meal is saved as it's given or taken back, so a kill doesn't lose that" 
     expect screen(second).contains(" to Diner C") and not screen(second).contains(" to Diner B")
   })
 }
+
+test "whatever fails, a NO that was saved is still to ring once its cause is undone"
+    with scenarios {
+  scenarios.run(main.main, autostart: false, () => {
+    first = start_command("--sample kitchen", has_terminal: true)
+    press(first, "4\x1b[Be\x1b[Fg5x", "1 to ring")
+    wait(1s)
+    _ = simulate(() => {
+      for keys in ["u", "3c", "q"] {
+        first.type_text(keys)
+        wait(1s)
+      }
+
+      first.wait_for_exit(1m)
+    })
+
+    press(start_command("kitchen", has_terminal: true), "R", "NO (Celery)")
+  })
+}

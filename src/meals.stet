@@ -56,6 +56,13 @@ fn Meal.reasons(self, present: Reasons) -> Reasons {
   }
 }
 
+// The cook has rung the diner about these reasons.
+pub fn Meal.accept(edit self, shown: Reasons) {
+  @accepted.no += shown.no.filter(allergen => not @accepted.no.has(allergen))
+  @accepted.check += shown.check.filter(allergen => not @accepted.check.has(allergen))
+  @unrung.retain(allergen => not shown.no.has(allergen))
+}
+
 // Judges every meal against the kitchen as it is now.
 pub fn judge(meals: Meals, printed: [Label], kitchen: Kitchen) -> (Meals, Calls) {
   var judged = Map<Serving, Meal>()
@@ -87,5 +94,14 @@ pub fn newest_first(take servings: List<Serving>) -> List<Serving> {
 
   servings.sort_by(serving => serving.given_on)
   servings.reverse()
+  servings
+}
+
+// Returns the meals to ring: NO first, then newest first.
+pub fn by_urgency(calls: Calls) -> List<Serving> {
+  claim every serving: Serving { result.has(serving) == calls.has(serving) }
+
+  var servings = newest_first(calls.keys())
+  servings.sort_by_int(serving => Int(calls[serving].verdict()))
   servings
 }

@@ -105,11 +105,14 @@ fn cell(product: Str, column: Size) -> Text {
 }
 
 const milk = 6
+const mustard = 8
+const peanuts = 9
 
-// The lines of label 2's list that are about its meals to ring.
+// Opens the list of who to ring, and returns each meal's diner and reasons.
 fn Desk.to_ring(edit self) -> List<Text> {
-  lines = listed(@press("{@to_label(2)}e")).filter_map(line => line.strip_suffix(" · to ring"))
-  lines.map(line => Text(line.trim_prefix("Given 2027-01-08 to ")))
+  lines = listed(@press("R"))
+  if lines == ["There's nobody to ring."] { return [] }
+  lines.chunks(3).map(call => "{call[0].cut_text("  ").0}  {call[2]}")
 }
 
 // Returns a desk at which Diners A and B have been given label 2.
@@ -127,6 +130,34 @@ test "case 4: a harmless delivery leaves nobody to ring, once it's typed in" {
   expect not desk.press("{cell("carrots", 0)}{"f".repeat(14)}").contains("to ring")
 }
 
+test "case 5: a NO stays through a change, undo and a restart, until it's rung" {
+  var desk = soup_desk()
+  for keys in ["{cell("carrots", milk)}c", "/lentil soup\r{down}{down}d", "uu", ""] {
+    if keys.is_empty() { desk.restart() }
+    expect desk.press(keys).contains("1 to ring")
+    expect listed(desk.press("R"))
+      == ["Diner A  01632 960001", "Lentil soup, label 2, 2027-01-08", "NO (Milk)"]
+  }
+
+  expect desk.press("{desk.to_label(2)}w").contains("Can't withdraw it")
+  screen = desk.on_label(2, "Given 2027-01-08 to Diner A  NO (Milk) · to ring", "d")
+  expect screen.contains("Can't take it back")
+  expect desk.press("R\r").contains("│ NO (Milk)") and desk.press("\rn").contains("1 to ring")
+  expect not desk.press("\ry").contains("1 to ring") and desk.to_ring() == []
+  expect desk.press("{desk.to_label(2)}w").contains("Withdrew label 2.")
+}
+
+test "case 6: accepting a CHECK doesn't accept a later NO, nor one NO another" {
+  var desk = sample_desk((80, 24))
+  _ = desk.on_label(2, "Diner B", "gy{cell("stock cubes", mustard)}m")
+  expect desk.press("4").contains("out of date    2")
+  expect desk.to_ring() == ["Diner B  NO (Mustard)"]
+  _ = desk.press("\ry")
+  expect desk.to_ring() == []
+  _ = desk.press("{cell("carrots", peanuts)}c")
+  expect desk.to_ring() == ["Diner B  NO (Mustard, Peanuts)"]
+}
+
 test "case 7: what a label says counts, though its dish has changed" {
   var desk = sample_desk((80, 24))
   _ = desk.on_label(2, "Diner A", "g/lentil soup\r{end}d5x")
@@ -137,6 +168,67 @@ test "case 7: what a label says counts, though its dish has changed" {
   for tab in 1..=5 {
     screen = desk.press("{tab}")
     expect screen.contains("1 to ring") and screen.contains("2 out of date, 1 unsafe")
+  }
+}
+
+test "case 8: a meal outlasts its diner, and is judged only while its label is in use" {
+  var desk = sample_desk((80, 24))
+  _ = desk.press("5aDiner D\r")
+  screen = desk.on_label(2, "Diner D", "gyu")
+  expect desk.state.kitchen.diner_named("Diner D") is none
+  expect listed(screen).has("Given 2027-01-08 to Diner D") and desk.to_ring() == []
+
+  _ = desk.on_label(2, "Diner A", "g{escape}w{cell("carrots", milk)}c")
+  expect desk.to_ring() == []
+  _ = desk.press("{desk.to_label(2)}w")
+  expect desk.to_ring()
+    == ["Diner A  NO (Milk)", "Diner D  CHECK (Celery, Gluten, Milk, Mustard, Soya)"]
+  expect desk.press("").contains("Diner D  no phone")
+}
+
+test "a NO that's been rung stays accepted through undo, and covers a CHECK" {
+  var desk = soup_desk()
+  _ = desk.press("{cell("carrots", milk)}cR\ry")
+  for keys in ["u", "{cell("carrots", milk)}b", "{cell("carrots", milk)}c"] {
+    _ = desk.press(keys)
+    expect desk.to_ring() == []
+  }
+}
+
+test "the list has NO first and then the newest, and its cursor stays on a meal" {
+  var desk = sample_desk((80, 24))
+  for (day, name) in [(8, "Diner A"), (10, "Diner C"), (9, "Diner B")] {
+    desk.date = desk.date.with_day(day)
+    _ = desk.on_label(2, name, "gy")
+  }
+
+  _ = desk.press("5{end}b/carrots\rn")
+  names = desk.to_ring().map(line => Text(line[..7]))
+  expect names == ["Diner C", "Diner B", "Diner A"]
+  _ = desk.press("{cell("carrots", milk)}m{escape}")
+  expect desk.to_ring().map(line => Text(line[..7])) == ["Diner A", "Diner C", "Diner B"]
+  expect desk.press("{down}{down}/carrots\r{left.repeat(14)}{right.repeat(peanuts)}c{escape}\r")
+    .contains("│ Diner B")
+}
+
+// The words in the dialog, or on the page if there's none.
+fn unwrapped(screen: Str) -> Text {
+  boxed = screen.lines().filter_map(line => line.split_text("│").get(1)).join(" ")
+  (if boxed.is_empty() { Text(screen) } else { boxed }).replace("┃", " ").words().list().join(" ")
+}
+
+test "at 40 by 12, the list and the questions show all 14 reasons" {
+  var desk = sample_desk((40, 12))
+  _ = desk.press("5aDiner D\rp020 7946 0000\r1aToast\rpy4{down}e{end}")
+  all = "CHECK ({desk.state.kitchen.allergens.join(", ")})"
+  for keys in ["", "g"] { expect unwrapped(desk.press(keys)).contains("Diner D {all}") }
+
+  expect desk.press("y3AKiwi\r").contains("R ring")
+  for keys in ["R", "\r"] {
+    screen = unwrapped(desk.press(keys))
+    expect screen.contains(
+      "Diner D 020 7946 0000 Toast, label 3, 2027-01-08 {all.replace(")", ", Kiwi)")}"
+    )
   }
 }
 

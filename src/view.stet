@@ -49,6 +49,12 @@ pub fn show(edit state: App, today: Date) {
 fn screen(edit state: App, width: Size, height: Size, today: Date) {
   var keys = Keys.new()
   tab_bar(edit state, width)
+
+  // It's offered before the page's own keys, so that it isn't left out where room is short.
+  if state.place.page is not :calls and keys.is_typed('R', "ring", not state.calls.is_empty()) {
+    state.visit(:calls)
+  }
+
   match state.place.page {
     :menu | :recipes | :pantry | :recipe(_) | :approved(_) =>
       table_page(edit state, edit keys, height)
@@ -60,6 +66,7 @@ fn screen(edit state: App, width: Size, height: Size, today: Date) {
     :diner(id) => verdicts_view.diner_page(edit state, edit keys, id)
     :eaters(id) => verdicts_view.dish_page(edit state, edit keys, id)
     :label(number) => verdicts_view.label_page(edit state, edit keys, number, today)
+    :calls => calls_view.page(edit state, edit keys)
     :suggestions(id, within) => substitutes_view.page(edit state, edit keys, id, within)
     :trace(id) => trace_view.page(edit state, edit keys, id)
   }
@@ -88,6 +95,7 @@ fn title(state: App, page: Page) -> Text {
     :pantry => "Pantry"
     :labels => "Labels"
     :diners => "Diners"
+    :calls => "Who to ring"
     :diner(id) => state.diner_name(id)
     :eaters(id) => "Who can eat {state.kitchen.name(id)}"
     :label(number) => "Label {number}: {state.label(number).name}"

@@ -227,7 +227,27 @@ test "whatever is pressed, the kitchen stays sound and the list of labels is fre
 
 test "every page can be drawn at any size" (columns: u8, rows: u8) {
   var desk = sample_desk((Int(columns), Int(rows) % 50))
-  for keys in ["", "t", "1s", "\r", "n3v", "a", escape, "1\r", "p", "y4", "?"] {
+  for keys in [
+    "",
+    "t",
+    "1s",
+    "\r",
+    "n3v",
+    "a",
+    escape,
+    "1\r",
+    "p",
+    "y4",
+    "e",
+    "g",
+    "y5",
+    "\r",
+    "3n/carrots\rnR",
+    "\r",
+    "y4{down}e\x1b[Fd",
+    "n",
+    "?",
+  ] {
     _ = desk.press(keys)
   }
 }
