@@ -1,0 +1,236 @@
+// Compares runs of keys with a slow model of the meals, which is written from the rules in
+// NOTES.md.
+import ./app { App, Entry }
+import ./desk { Desk, down, listed, left, right, sample_desk }
+import ./fixtures { Slot, leaves }
+import ./kitchen { DinerId, Mark, Stance }
+import ./meals { Serving }
+
+const products: List<Text> = ["Carrots", "Stock cubes", "Red lentils", "Apples"]
+const allergens: List<Text> = ["Celery", "Gluten", "Milk", "Mustard"]
+
+// A slot picks among whichever diners, labels or meals there are by then.
+type Step =
+  | mark(product: Slot, allergen: Slot, Mark?)
+  | mark_diner(diner: Slot, allergen: Slot, Stance?)
+  | deliver(product: Slot)
+  | take_out(row: Slot)
+  | drop_or_add(allergen: Slot)
+  | add_diner
+  | delete_diner(Slot)
+  | print(is_new_dish: Bool)
+  | give(label: Slot, diner: Slot, is_yes: Bool)
+  | take_back(meal: Slot)
+  | ring(call: Slot)
+  | toggle_label(Slot)
+  | undo
+  | next_day
+  | restart
+
+type Steps = List<Step> where it.size <= 20
+
+// A reason's weight is 2 for NO, 1 for CHECK and 0 for none.
+type Weights = Map<Text, Int>
+
+data Given { serving: Serving, name: Text, accepted: Weights, nos: Set<Text> = Set() }
+data Book { given: List<Given> = [] }
+
+fn weight(stance: Stance?, marks: [Mark?]) -> Int {
+  if stance == :can_eat or marks.all(mark => mark == :free) { return 0 }
+  if stance == :avoids and (marks.has(:contains) or marks.has(:may_contain)) { 2 } else { 1 }
+}
+
+fn weights(state: App, serving: Serving) -> Weights {
+  (made, label) = (state.kitchen, state.labels[serving.label - 1])
+  var found = Map<Text, Int>()
+  if label.is_withdrawn { return found }
+  for allergen in made.allergens {
+    stance = made.diners.get(serving.diner)?.marks.get(allergen)
+    now: List<Mark?> = if made.foods.has(label.dish) {
+      leaves(made, label.dish, allergen).map(leaf => leaf.1)
+    } else {
+      [none]
+    }
+
+    said: List<Mark?> = match label.answers.get(allergen) {
+      none | some(:free) => []
+      some(:unknown) => [none]
+      else => [:may_contain]
+    }
+
+    found[allergen] = max(weight(stance, now), weight(stance, said))
+  }
+
+  found
+}
+
+fn Given.reasons(self, state: App) -> Weights {
+  var found = weights(state, @serving)
+  for allergen in @nos { found[allergen] = 2 }
+  found
+}
+
+fn Given.is_to_ring(self, state: App) -> Bool {
+  @reasons(state).any((allergen, now) => now > (@accepted.get(allergen) else 0))
+}
+
+fn Book.follow(edit self, state: App) {
+  for edit meal in @given {
+    if state.kitchen.diners.get(meal.serving.diner) is some(diner) { meal.name = diner.name }
+    for allergen, now in weights(state, meal.serving) {
+      if now == 2 and meal.accepted.get(allergen) != 2 { meal.nos.add(allergen) }
+    }
+  }
+}
+
+// The positions of the meals to ring, as they should be listed. No day here is before an earlier
+// one.
+fn Book.calls(self, state: App) -> List<Size> {
+  var found = List<Size>()
+  for at, meal in reverse @given {
+    if meal.is_to_ring(state) { found.push(at) }
+  }
+
+  found.sorted_by(at => not @given[at].reasons(state).values().has(2))
+}
+
+fn to_column(state: App, allergen: Slot) -> Text {
+  left.repeat(14) + right.repeat(state.kitchen.allergens.find(allergens[allergen]) else 0)
+}
+
+fn to_label(state: App, index: Size) -> Text {
+  "4{down.repeat(state.reviews.find_where(review => review.index == index) else panic("it's listed"))}"
+}
+
+fn Desk.select(edit self, number: Size, entry: Entry) {
+  _ = @press("{to_label(@state, number - 1)}e")
+  _ = @press(down.repeat(@state.entries().find(entry) else panic("it's listed")))
+}
+
+fn Book.give(edit self, edit desk: Desk, index: Size, diner: DinerId, is_yes: Bool) {
+  serving = Serving { label: index + 1, diner, given_on: desk.date }
+  accepted = weights(desk.state, serving)
+  worst = accepted.values().max() else 0
+  is_allowed = desk.state.reviews.any(
+    review => review.index == index and review.standing == :current
+  )
+    and not @given.any(meal => meal.serving == serving)
+    and worst < 2
+
+  desk.select(serving.label, :diner(diner))
+  expect desk.press("g").contains("Give it?") == (is_allowed and worst == 1)
+  _ = desk.press(if is_yes { "y" } else { "n" })
+  if is_allowed and (worst == 0 or is_yes) { @given.push(Given { serving, name: "", accepted }) }
+}
+
+// Types the step's keys, and makes any change to the meals in the book.
+fn Book.apply(edit self, edit desk: Desk, step: Step, turn: Size) {
+  state = copy desk.state
+  diners = state.kitchen.diners_by_name()
+  keys: Text = match step {
+    :mark(product, allergen, mark) =>
+      "3/{products[product]}\r{to_column(state, allergen)}{(mark?.name else "b")[..1]}y"
+    :mark_diner(row, allergen, stance) => {
+      key = if stance is none { "b" } else if stance == :avoids { "x" } else { "ey" }
+      "5{down.repeat(row)}{to_column(state, allergen)}{key}"
+    }
+    :deliver(product) => "3/{products[product]}\rn"
+    :take_out(row) => "3/lentil soup\r{down.repeat(row)}d"
+    :drop_or_add(allergen) if state.kitchen.allergens.has(allergens[allergen]) =>
+      "5{to_column(state, allergen)}Dy"
+    :drop_or_add(allergen) => "5A{allergens[allergen]}\r"
+    :add_diner => "5aGuest {turn}\r"
+    :delete_diner(slot) => {
+      if diners.is_empty() { return }
+      id = diners[slot % diners.size]
+      _ = desk.press("5{down.repeat(slot % diners.size)}dy")
+      expect desk.state.kitchen.diners.has(id) == @given.any(meal => {
+        meal.serving.diner == id and not state.labels[meal.serving.label - 1].is_withdrawn
+      })
+
+      ""
+    }
+    :print(is_new_dish) => if is_new_dish { "1aBake {turn}\rpy" } else { "3/lentil soup\rpy" }
+    :give(label, diner, is_yes) => {
+      if diners.is_empty() { return }
+      @give(
+        edit desk,
+        state.labels.size - 1 - label % state.labels.size,
+        diners[diner % diners.size],
+        is_yes,
+      )
+      ""
+    }
+    :take_back(slot) => {
+      if @given.is_empty() { return }
+      meal = @given[slot % @given.size]
+      desk.select(meal.serving.label, :meal(meal.serving))
+      if not meal.is_to_ring(state) { _ = @given.remove(slot % @given.size) }
+      "dy"
+    }
+    :ring(slot) => {
+      calls = @calls(state)
+      if calls.is_empty() { return }
+      edit meal = @given[calls[slot % calls.size]]
+      for allergen, now in meal.reasons(state) {
+        meal.accepted[allergen] = max(now, meal.accepted.get(allergen) else 0)
+      }
+
+      meal.nos = Set()
+      "1R{down.repeat(slot % calls.size)}\ry"
+    }
+    :toggle_label(slot) => {
+      index = slot % state.labels.size
+      is_held = @given.any(meal => meal.serving.label == index + 1 and meal.is_to_ring(state))
+      _ = desk.press("{to_label(state, index)}wy")
+      expect (desk.state.labels[index].is_withdrawn == state.labels[index].is_withdrawn) == is_held
+      ""
+    }
+    :undo => "u"
+    :next_day => {
+      desk.date = desk.date.plus_days(1) else panic("there's a next day")
+      ""
+    }
+    :restart => {
+      desk.restart()
+      ""
+    }
+  }
+
+  _ = desk.press(keys)
+}
+
+// The allergens that the line lists after this word.
+fn named_after(line: Str, word: Str) -> Set<Text> {
+  rest = line.cut_text("{word} (").1 else return Set()
+  Set.of(rest.cut(')').0.split_text(", ").map(name => Text(name)))
+}
+
+test "the meals, the count and the list of who to ring are the model's" (steps: Steps) {
+  set_time_limit(120s)
+  var desk = sample_desk((160, 90)), book = Book {}
+  opening: List<Step> = [:add_diner, :give(0, 0, true), :give(0, 1, true), :give(0, 3, true)]
+  for turn, step in opening + steps {
+    book.apply(edit desk, step, turn)
+    book.follow(desk.state)
+    expect desk.state.meals.keys() == book.given.map(meal => meal.serving)
+
+    calls = book.calls(desk.state)
+    screen = desk.press("1R")
+    expect screen.lines()[0].contains(" {calls.size} to ring") == (calls.size > 0)
+    expect screen.contains("nobody to ring") == calls.is_empty()
+    if calls.is_empty() { continue }
+
+    lines = listed(screen)
+    expect lines.size == 3 * calls.size
+    for row, at in calls {
+      meal = book.given[at]
+      expect lines[3 * row].starts_with("{meal.name}  ")
+      expect lines[3 * row + 1].ends_with("label {meal.serving.label}, {meal.serving.given_on}")
+      for (word, wanted) in [("NO", 2), ("CHECK", 1)] {
+        expect named_after(lines[3 * row + 2], word)
+          == Set.of(meal.reasons(desk.state).filter((_, now) => now == wanted).keys())
+      }
+    }
+  }
+}
