@@ -142,7 +142,9 @@ pub fn unserved(kitchen: Kitchen) -> List<DinerId> {
   for dish, food in kitchen.foods {
     if left.is_empty() or not food.is_dish() { continue }
     found = hazards(kitchen, dish)
-    left.retain(id => found.reasons(kitchen, id).verdict() is not :ok)
+
+    // This stops at the first reason, since the table asks in every frame.
+    left.retain(id => found.not_free.any(allergen => kitchen.stance(id, allergen) != :can_eat))
   }
 
   left

@@ -1,5 +1,6 @@
 #!/usr/bin/env python3
 """Runs the built program, $PROGRAM, on a kitchen far larger than a real one, and times each page."""
+import contextlib
 import fcntl
 import json
 import os
@@ -11,6 +12,7 @@ import termios
 import time
 
 PRODUCTS, SAUCES, DISHES, LABELS = 2000, 300, 500, 2000
+DINERS, MEALS = 500, 20000
 ALLERGENS = ["Milk"] + [f"Other {number}" for number in range(13)]
 foods = []
 
@@ -42,15 +44,32 @@ labels = [
 ]
 approvals = [{"original": products[n], "substitute": products[-1 - n]} for n in range(SAUCES)]
 
-os.mkdir("kitchen")
-with open("kitchen/kitchen.json", "w") as file:
-    kitchen = {"allergens": ALLERGENS, "foods": foods, "approvals": approvals, "next_id": len(foods) + 1}
-    json.dump({"kitchen": kitchen, "labels": labels}, file)
+kitchen = {"allergens": ALLERGENS, "foods": foods, "approvals": approvals, "next_id": len(foods) + 1}
 
-keyboard, terminal = pty.openpty()
-fcntl.ioctl(terminal, termios.TIOCSWINSZ, struct.pack("4H", 24, 80, 0, 0))
-program = subprocess.Popen([os.environ["PROGRAM"], "kitchen"], stdin=terminal, stdout=terminal)
-os.close(terminal)
+
+@contextlib.contextmanager
+def opened(folder, records):
+    """Runs the program on these records, and quits it at the end."""
+    global keyboard
+    os.mkdir(folder)
+    with open(f"{folder}/kitchen.json", "w") as file:
+        json.dump(records, file)
+
+    keyboard, terminal = pty.openpty()
+    fcntl.ioctl(terminal, termios.TIOCSWINSZ, struct.pack("4H", 24, 80, 0, 0))
+    program = subprocess.Popen([os.environ["PROGRAM"], folder], stdin=terminal, stdout=terminal)
+    os.close(terminal)
+    try:
+        yield
+        os.write(keyboard, b"q")
+        try:
+            while os.read(keyboard, 65536):
+                pass
+        except OSError:
+            pass  # On Linux, this is how a read says that the program has closed the terminal.
+        assert program.wait(60) == 0
+    finally:
+        program.kill()
 
 
 def press(keys, word, is_notice=False):
@@ -63,7 +82,7 @@ def press(keys, word, is_notice=False):
     print(f"{keys!r}: {time.monotonic() - start:.2f} s")
 
 
-try:
+with opened("kitchen", {"kitchen": kitchen, "labels": labels}):
     press("", "Dish")
     press("3", "Product")
     press("c", "unsafe")
@@ -81,16 +100,35 @@ try:
     press("1dy", "1501", is_notice=True)
     press("4w", "PgDn")
     press("y", "Withdrew", is_notice=True)
-    os.write(keyboard, b"q")
-    try:
-        while os.read(keyboard, 65536):
-            pass
-    except OSError:
-        pass  # On Linux, this is how a read says that the program has closed the terminal.
-    assert program.wait(60) == 0
-finally:
-    program.kill()
 
 with open(f"kitchen/labels/{LABELS + 1}.txt") as file:
     label = file.read()
 assert "Product 1999" in label and "Product 0000" not in label and "Free of: Milk" in label, label
+
+# The same kitchen with diners, who all avoid Milk. Each label has gone to ten of them.
+diners = [[n + 1, {"name": f"Diner-{n:03}", "marks": {"Milk": "avoids"}}] for n in range(DINERS)]
+meals = [
+    [{"label": n % LABELS + 1, "diner": n * DINERS // MEALS + 1, "given_on": "2027-01-08"},
+     {"name": "Old name", "accepted": {}}]
+    for n in range(MEALS)
+]
+kitchen.update(diners=diners, next_diner=DINERS + 1)
+with opened("served", {"kitchen": kitchen, "labels": labels, "meals": meals}):
+    press("", "Dish")
+    press("5", "Diner-001")
+    press("\r\x1b[F", "Given")
+    press("dy", "Took", is_notice=True)
+    press("1e", "Diner-001")
+    press("1py4\x1b[Fe", "Diner-001")
+    press("g", "Gave", is_notice=True)
+    press("3n", f"{MEALS}")
+    press("c", "0:")
+    press("5", "Diner-001")
+    press("\x1b[B", "·")
+    press("dy", "Can't", is_notice=True)
+    press("uuR", "(Milk)")
+    press("\r", "Rung?")
+    press("y", f"{MEALS - 1}")
+
+with open("served/kitchen.json") as file:
+    assert sum(meal["unrung"] == ["Milk"] for _, meal in json.load(file)["meals"]) == MEALS - 1
