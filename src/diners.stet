@@ -127,7 +127,18 @@ fn without_marks(diners: Map<DinerId, Diner>, allergen: Str) -> Map<DinerId, Din
   }
 
   var erased = copy diners
-  for id, _ in diners { _ = erased[id].marks.swap_remove(allergen) }
+  for id, _ in diners {
+    invariant every each, _ in erased { diners.has(each) }
+    invariant every each, diner in diners {
+      erased.has(each) and every other: Text {
+        is_erased = other == allergen and not _rest.has(each)
+        erased[each].marks.get(other) == if is_erased { none } else { diner.marks.get(other) }
+      }
+    }
+
+    _ = erased[id].marks.swap_remove(allergen)
+  }
+
   erased
 }
 

@@ -85,7 +85,7 @@ pub fn Hazards.reasons(self, kitchen: Kitchen, diner: DinerId) -> Reasons {
   Reasons { no, check }
 }
 
-// The ticket's first rule, in its own words.
+// The rule for OK, in the cook's own words.
 pub spec fn can_eat(kitchen: Kitchen, diner: DinerId, dish: Id) -> Bool {
   every allergen in kitchen.allergens {
     is_free(kitchen, dish, allergen) or kitchen.stance(diner, allergen) == :can_eat
@@ -140,6 +140,13 @@ pub fn unserved(kitchen: Kitchen) -> List<DinerId> {
 
   var left = kitchen.diners.keys()
   for dish, food in kitchen.foods {
+    invariant every id: DinerId {
+      left.has(id)
+        == (kitchen.diners.has(id) and every done, each in kitchen.foods {
+          _rest.has(done) or not (each.is_dish() and can_eat(kitchen, id, done))
+        })
+    }
+
     if left.is_empty() or not food.is_dish() { continue }
     found = hazards(kitchen, dish)
 
