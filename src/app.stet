@@ -106,6 +106,12 @@ pub type App {
   claim every method except [toggle_withdrawn, print_label, record] {
     identical(@labels, old @labels)
   }
+  // The list of who to ring is never out of date either.
+  claim meals.is_judged(@calls, @meals, @labels, @kitchen)
+  // Nothing else, not even undo, adds or removes a meal, accepts a reason or lets a NO go.
+  claim every method except [give, take_back, mark_rung, record] {
+    every serving: Serving { meals.keeps(old @meals, @meals, serving) }
+  }
   // Whatever is recorded is counted, so it gets saved.
   claim every method {
     @revision > old @revision
@@ -117,6 +123,7 @@ pub type App {
 
 pub fn App.new(take kitchen: Kitchen, take printed: List<Label> = [], given: Meals = Map()) -> App {
   proved require is_sound(kitchen)
+  claim every serving: Serving { meals.keeps(given, result.meals, serving) }
 
   page: Page = if kitchen.foods.is_empty() { :pantry } else { :menu }
   reviews = Frozen.of(labels.review(printed, kitchen))
@@ -288,6 +295,10 @@ fn App.record(
   take given: Frozen<Meals>,
 ) {
   proved require is_sound(changed)
+  claim every serving: Serving { meals.keeps(given, @meals, serving) }
+  claim every serving, meal in @meals {
+    meals.follows(given[serving], meal, serving, @labels, @kitchen)
+  }
 
   @kitchen = changed
   @labels = printed

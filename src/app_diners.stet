@@ -70,12 +70,36 @@ pub fn App.start_changing_phone(edit self, id: DinerId) {
   @typed = @kitchen.diners[id].phone
 }
 
-fn App.delete_diner(edit self, id: DinerId) {
-  var numbers = @meals.keys()
-    .filter(serving => serving.diner == id and not @label(serving.label).is_withdrawn)
-    .map(serving => serving.label)
+// Whether they've been given a meal whose label is still in use.
+spec fn App.is_serving(self, id: DinerId) -> Bool {
+  any serving, _ in @meals {
+    serving.diner == id and @labels.get(serving.label - 1) is some(label) and not label.is_withdrawn
+  }
+}
+
+// The numbers of the labels in use that they've been given, from the lowest.
+fn App.labels_given_to(self, id: DinerId) -> List<Size> {
+  claim result.is_empty() == not @is_serving(id)
+
+  var numbers = List<Size>()
+  for serving, _ in @meals {
+    if serving.diner == id and not @label(serving.label).is_withdrawn {
+      numbers.push_unique(serving.label)
+    }
+  }
+
   numbers.sort()
-  numbers.dedup()
+  numbers
+}
+
+fn App.delete_diner(edit self, id: DinerId) {
+  claim if (old self).is_serving(id) {
+    identical(@kitchen, old @kitchen)
+  } else {
+    not @kitchen.diners.has(id)
+  }
+
+  numbers = @labels_given_to(id)
   _ = @change("Deleted {@diner_name(id)}.", (edit changed) => {
     if not numbers.is_empty() { fail Refusal.has_meals(numbers) }
     changed.delete_diner(id)
@@ -105,6 +129,22 @@ fn App.why_not_give(self, serving: Serving) -> Text? {
 
 // Records the meal and moves on to the next diner. A CHECK takes a yes, which accepts its reasons.
 pub fn App.give(edit self, serving: Serving, is_confirmed: Bool = false) {
+  require 1 <= serving.label <= @labels.size
+  spec label = (old @labels)[serving.label - 1]
+  spec is_allowed = not (old @meals).has(serving)
+    and not label.is_withdrawn
+    and labels.matches(label, old @kitchen)
+    and not verdicts.must_not_eat(old @kitchen, serving.diner, label.dish)
+    and (is_confirmed or verdicts.can_eat(old @kitchen, serving.diner, label.dish))
+  claim if is_allowed {
+    @meals.get(serving) is some(meal)
+      and verdicts.are_right(old @kitchen, serving.diner, label.dish, meal.accepted)
+  } else {
+    identical(@meals, old @meals)
+  }
+
+  claim every other: Serving { other == serving or meals.keeps(old @meals, @meals, other) }
+
   @dialog = none
   if @why_not_give(serving) is some(refusal) {
     @notice = refusal
@@ -122,6 +162,14 @@ pub fn App.give(edit self, serving: Serving, is_confirmed: Bool = false) {
 }
 
 pub fn App.take_back(edit self, serving: Serving, is_confirmed: Bool = false) {
+  claim if is_confirmed and not (old @calls).has(serving) {
+    not @meals.has(serving)
+  } else {
+    identical(@meals, old @meals)
+  }
+
+  claim every other: Serving { other == serving or meals.keeps(old @meals, @meals, other) }
+
   if @calls.has(serving) {
     @notice = "Can't take it back: that meal is to ring."
     return
@@ -137,10 +185,30 @@ pub fn App.take_back(edit self, serving: Serving, is_confirmed: Bool = false) {
 // Accepts the reasons that the list shows for this meal.
 pub fn App.mark_rung(edit self, serving: Serving) {
   require @calls.has(serving)
+  claim @meals.has(serving) and not @calls.has(serving)
+  claim every allergen: Text {
+    (was, shown, now) =
+      ((old @meals)[serving].accepted, (old @calls)[serving], @meals[serving].accepted)
+    now.no.has(allergen) == (was.no.has(allergen) or shown.no.has(allergen))
+      and now.check.has(allergen) == (was.check.has(allergen) or shown.check.has(allergen))
+  }
+
+  claim every other: Serving { other == serving or meals.keeps(old @meals, @meals, other) }
 
   @dialog = none
   var given: Meals = copy @meals
   given[serving].accept(@calls[serving])
+  spec rung = given[serving]
   @record(@kitchen, @labels, Frozen.of(given))
+  proof meals.accepting_ends_call(
+    serving,
+    @labels,
+    @kitchen,
+    (old @calls)[serving],
+    (old @meals)[serving],
+    rung,
+    @meals[serving],
+    @calls.get(serving),
+  )
   @notice = "Rung {@meals[serving].name} about label {serving.label}."
 }

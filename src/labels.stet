@@ -85,6 +85,11 @@ pub fn Label.says(self, kitchen: Kitchen, allergen: Str) -> Answer? {
   if said is :free and listed != allergen and kitchen.allergens.has(listed) { none } else { said }
 }
 
+// The same, with a value even where a name is too long for its key to fit in memory.
+pub spec fn printed_answer(label: Label, kitchen: Kitchen, allergen: Str) -> Answer? {
+  if label.spelling_of(allergen) returns _ { label.says(kitchen, allergen) } else { none }
+}
+
 // Whether the label says "free" where the dish no longer is, doesn't say "contains" where it does,
 // or says nothing where it may.
 pub spec fn misleads_about(label: Label, kitchen: Kitchen, allergen: Str) -> Bool {

@@ -2,8 +2,10 @@
 import time { Date }
 import ./kitchen { DinerId, Kitchen }
 import ./labels { Label }
-import ./names
+import ./names { lists }
 import ./verdicts { Hazards, Reasons }
+
+part proofs/meals
 
 // Stands for one meal, so the same diner, label and day can't be on record twice. A label goes by
 // its number.
@@ -21,6 +23,8 @@ pub type Calls = Map<Serving, Reasons>
 
 // What a meal with this label could hold: whatever the label says, and whatever its dish has now.
 fn hazards(label: Label, kitchen: Kitchen) -> Hazards {
+  claim are_hazards(result, label, kitchen)
+
   if label.is_withdrawn { return Hazards { not_free: [], declared: [] } }
 
   now = verdicts.hazards(kitchen, label.dish)
@@ -38,18 +42,34 @@ fn hazards(label: Label, kitchen: Kitchen) -> Hazards {
 
 // Keeps each NO among the meal's present reasons, unless it has been accepted as a NO.
 fn Meal.keep_nos(edit self, present: Reasons) {
+  claim identical(@accepted, old @accepted)
+  claim every allergen: Text {
+    @unrung.has(allergen)
+      == ((old @unrung).has(allergen)
+        or (present.no.has(allergen) and not lists(@accepted.no, allergen)))
+  }
+
   for allergen in present.no {
     if not names.is_among(allergen, @accepted.no) { @unrung.push_unique(allergen) }
   }
 }
 
 fn Meal.has_new_check(self, present: Reasons) -> Bool {
+  claim result == any allergen in present.check {
+    not lists(@accepted.check, allergen) and not lists(@accepted.no, allergen)
+  }
+
   present.check.any(allergen => {
     not names.is_among(allergen, @accepted.check) and not names.is_among(allergen, @accepted.no)
   })
 }
 
 fn Meal.reasons(self, present: Reasons) -> Reasons {
+  claim every allergen: Text {
+    result.no.has(allergen) == (present.no.has(allergen) or @unrung.has(allergen))
+      and result.check.has(allergen) == (present.check.has(allergen) and not @unrung.has(allergen))
+  }
+
   Reasons {
     no: present.no + @unrung.filter(allergen => not present.no.has(allergen)),
     check: present.check.filter(allergen => not @unrung.has(allergen)),
@@ -58,28 +78,65 @@ fn Meal.reasons(self, present: Reasons) -> Reasons {
 
 // The cook has rung the diner about these reasons.
 pub fn Meal.accept(edit self, shown: Reasons) {
+  claim has_accepted(old self, self, shown)
+
   @accepted.no += shown.no.filter(allergen => not @accepted.no.has(allergen))
   @accepted.check += shown.check.filter(allergen => not @accepted.check.has(allergen))
   @unrung.retain(allergen => not shown.no.has(allergen))
 }
 
+// Returns the meal's reasons if it's to ring. Many meals share a label, so `by_label` keeps each
+// label's hazards for the next.
+fn Meal.judge(
+  edit self,
+  serving: Serving,
+  printed: [Label],
+  kitchen: Kitchen,
+  edit by_label: Map<Size, Hazards>,
+) -> Reasons? {
+  proved require are_known(by_label, printed, kitchen)
+  claim are_known(by_label, printed, kitchen)
+  claim is_fair(result, serving, self, printed, kitchen)
+  claim follows(old self, self, serving, printed, kitchen)
+
+  if not by_label.has(serving.label) {
+    by_label[serving.label] = hazards(printed[serving.label - 1], kitchen)
+  }
+
+  present = by_label[serving.label].reasons(kitchen, serving.diner)
+  prove every allergen: Text {
+    present.no.has(allergen) == is_no(serving, printed, kitchen, allergen)
+      and present.check.has(allergen) == is_check(serving, printed, kitchen, allergen)
+  }
+
+  if kitchen.diners.get(serving.diner) is some(diner) { @name = diner.name }
+  @keep_nos(present)
+  if @unrung.is_empty() and not @has_new_check(present) { none } else { @reasons(present) }
+}
+
 // Judges every meal against the kitchen as it is now.
 pub fn judge(meals: Meals, printed: [Label], kitchen: Kitchen) -> (Meals, Calls) {
+  claim is_judged(result.1, result.0, printed, kitchen)
+  claim every serving: Serving { keeps(meals, result.0, serving) }
+
+  claim every serving, meal in result.0 { follows(meals[serving], meal, serving, printed, kitchen) }
+
   var judged = Map<Serving, Meal>()
   var calls = Map<Serving, Reasons>()
   var by_label = Map<Size, Hazards>()
   for serving, earlier in meals {
-    if not by_label.has(serving.label) {
-      by_label[serving.label] = hazards(printed[serving.label - 1], kitchen)
+    invariant are_known(by_label, printed, kitchen)
+    invariant every each: Serving {
+      judged.has(each) == (meals.has(each) and not _rest.has(each))
     }
 
-    present = by_label[serving.label].reasons(kitchen, serving.diner)
+    invariant every each, _ in calls { judged.has(each) }
+    invariant every each, meal in judged { is_fair(calls.get(each), each, meal, printed, kitchen) }
+    invariant every each, meal in judged { follows(meals[each], meal, each, printed, kitchen) }
 
     var meal = copy earlier
-    if kitchen.diners.get(serving.diner) is some(diner) { meal.name = diner.name }
-    meal.keep_nos(present)
-    if not meal.unrung.is_empty() or meal.has_new_check(present) {
-      calls[serving] = meal.reasons(present)
+    if meal.judge(serving, printed, kitchen, edit by_label) is some(shown) {
+      calls[serving] = shown
     }
 
     judged[serving] = meal

@@ -19,5 +19,13 @@ pub fn key(name: Str) -> Text {
 
 // Whether the name is listed, in any spelling.
 pub fn is_among(name: Str, listed: [Text]) -> Bool {
+  claim if listed.has(name) { result }
+  claim if listed.is_empty() { not result }
+
   listed.has(name) or listed.any(other => key(other) == key(name))
+}
+
+// The same, for claims, which need a value even where a key is too long to fit in memory.
+pub spec fn lists(listed: [Text], name: Str) -> Bool {
+  listed.has(name) or (is_among(name, listed) returns _ and is_among(name, listed))
 }
