@@ -206,7 +206,7 @@ const help = """
   """
 
 fn help_dialog(edit state: App) {
-  ui.dialog("help", "Keys", width: :fixed(70), () => {
+  ui.dialog("help", "Keys  PgDn more  Esc close", width: :fixed(70), () => {
     ui.text(help)
     footer(edit state)
   })

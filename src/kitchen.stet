@@ -54,8 +54,7 @@ pub fn Refusal.message(self) -> Text {
     :on_labels(numbers) => "Can't delete it: {labels_are(numbers)} in use."
     :unsafe_on_labels(numbers) => "Can't drop it: {labels_are(numbers)} unsafe for it."
     :avoided_by(name) => "Can't drop it: {name} avoids it."
-    :has_meals(numbers) =>
-      "Can't delete them: they've had a meal, and {labels_are(numbers)} in use."
+    :has_meals(numbers) => "Can't delete: their {labels_are(numbers)} in use."
     :last_allergen => "The table needs at least one allergen."
     :own_substitute => "A food can't be its own substitute."
   }

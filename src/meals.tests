@@ -43,7 +43,7 @@ test "case 3: a current label is given once, never against a NO, and can be take
   expect desk.press("{end}dn").contains("to Diner B") and desk.state.meals.size == 2
   expect desk.press("dy").contains("Took back label 3 from Diner B.")
   expect desk.press("5{down}dy").contains("Deleted Diner B.")
-  expect desk.press("dy").contains("Can't delete them: they've had a meal, and label 3 is in use.")
+  expect desk.press("dy").contains("Can't delete: their label 3 is in use.")
 }
 
 test "g moves on once a meal is recorded, and stops at a question and at the last diner" {

@@ -199,6 +199,7 @@ test "undo doesn't take back a label, but can put it out of date" {
 test "the help opens and closes" {
   var desk = Desk.new(pie_kitchen())
   expect desk.press("?").contains("suggest approved substitutes")
+  expect desk.press("").contains("PgDn more") and desk.press("\x1b[6~").contains("list who to ring")
   expect not desk.press(escape).contains("suggest approved substitutes")
 }
 
