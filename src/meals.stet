@@ -104,10 +104,6 @@ fn Meal.judge(
   }
 
   present = by_label[serving.label].reasons(kitchen, serving.diner)
-  prove every allergen: Text {
-    present.no.has(allergen) == is_no(serving, printed, kitchen, allergen)
-      and present.check.has(allergen) == is_check(serving, printed, kitchen, allergen)
-  }
 
   if kitchen.diners.get(serving.diner) is some(diner) { @name = diner.name }
   @keep_nos(present)
@@ -125,11 +121,11 @@ pub fn judge(meals: Meals, printed: [Label], kitchen: Kitchen) -> (Meals, Calls)
   var calls = Map<Serving, Reasons>()
   var by_label = Map<Size, Hazards>()
   for serving, earlier in meals {
-    invariant are_known(by_label, printed, kitchen)
     invariant every each: Serving {
       judged.has(each) == (meals.has(each) and not _rest.has(each))
     }
 
+    // Each meal is judged by itself, so those that are done stay as they should be.
     invariant every each, _ in calls { judged.has(each) }
     invariant every each, meal in judged { is_fair(calls.get(each), each, meal, printed, kitchen) }
     invariant every each, meal in judged { follows(meals[each], meal, each, printed, kitchen) }

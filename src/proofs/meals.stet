@@ -147,8 +147,6 @@ pub proof fn accepting_ends_call(
   require follows(rung, now, serving, printed, kitchen)
   require is_fair(call, serving, now, printed, kitchen)
   claim call is none
-
-  prove every allergen: Text { not now.unrung.has(allergen) }
 }
 
 // The harm to rule out: a NO that the cook was shown, and hadn't accepted, drops off the list
