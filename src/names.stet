@@ -20,7 +20,9 @@ pub fn key(name: Str) -> Text {
 // Whether the name is listed, in any spelling.
 pub fn is_among(name: Str, listed: [Text]) -> Bool {
   claim if listed.has(name) { result }
-  claim if listed.is_empty() { not result }
+  claim if result {
+    any other in listed { other == name or key(other) == key(name) }
+  }
 
   listed.has(name) or listed.any(other => key(other) == key(name))
 }
