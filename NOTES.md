@@ -1,10 +1,11 @@
 # Notes
 
 ## Open questions
-- **Should a meal keep the phone number of a diner who's gone?** It keeps only their name. So if its
-  label is put back in use and it's to ring, the list has no number for it.
-- **Does a NO that's been rung hold its meal on the list again?** It doesn't. If a new CHECK brings
-  the meal back, it's listed with that NO too, and among the NOs, but it goes when the CHECK does.
+- **Should F forget an old meal whose NO hasn't been rung?** It doesn't. The ticket forgets every
+  meal before the date, but that would take this one off the list unrung, against rule 12. So it's
+  kept, and F says how many are. Once it's been rung, the next F forgets it.
+- **Should F keep an old meal that's to ring only for a CHECK?** It doesn't, since rule 12 is only
+  about a NO. Such a meal can't be taken back, but it's forgotten, and so leaves the list.
 
 ## Rules that must always hold
 1. A dish is shown as free of an allergen only when every ingredient at every depth is recorded as
@@ -23,6 +24,8 @@
 11. A dish is OK for a diner only when, for every tracked allergen, it's recorded as free or they're
     recorded as able to eat it.
 12. A meal to ring with a NO stays listed and counted until I mark it as rung.
+13. A meal given on or after the date that I typed is never forgotten or changed.
+14. No meal is forgotten without my yes, and the question shows just how many will go.
 
 ## Other rules
 - A new kitchen starts with the 14 allergens that the UK and the EU require.
@@ -105,13 +108,26 @@
 - While its label is in use, a meal is judged after every change, by the diner's present marks. For
   each tracked allergen the worse reason counts, from what the label says or from the dish as it is
   now. A dish that's gone is all unknown. A diner who's gone is all blank, and their meals keep the
-  last name that they had. A new diner of that name is someone else.
+  last name that they had, but no phone number. A new diner of that name is someone else.
 - A meal is to ring if it has a reason that hasn't been accepted. A CHECK goes when its cause does.
   A NO stays until it's accepted, even if its allergen is no longer tracked.
 - What's accepted stays accepted for that meal, in any spelling of the allergen's name. Accepting a
   NO covers a later CHECK for that allergen, but accepting a CHECK doesn't cover a later NO.
+- A NO that's been rung doesn't hold its meal on the list again. If a new CHECK brings the meal
+  back, it's listed with that NO too, and among the NOs, but it goes when the CHECK does.
 - The meals to ring are listed NO first, and then newest first, each with all of its reasons,
   accepted or not. Marking one as rung asks for a yes, which accepts the reasons shown.
 - A meal to ring can't be taken back, nor its label withdrawn. Both are refused without a question.
 - A diner can't be deleted while they have a meal whose label is in use. That's refused after the yes.
 - A kitchen that was saved before there were diners opens with none.
+
+### Forgetting old meals
+- F, in the diners' table, asks for a date, and starts with the one 90 days before today. One that
+  isn't written as 2027-03-03, doesn't exist or is after today is refused, and the box stays open.
+  Spaces around it are ignored.
+- The meals given before that date are forgotten, whether their label is in use or withdrawn and
+  whether or not their diner is gone. Only one with a NO that hasn't been rung is kept.
+- The question shows the date and how many meals will go. If none would, the box closes and says
+  so. Both say how many old meals are kept to ring, if any are, and so does the notice after a yes.
+- A forgotten meal is gone from every list and from what's saved, and no longer stops its diner from
+  being deleted. Forgetting isn't a step to undo, and nothing is forgotten just because time passes.
