@@ -9,7 +9,7 @@ import ./names
 import ./substitutes { Swap }
 import ./verdicts { Reasons }
 
-part app_diners
+part app_diners, app_forgetting
 
 pub type Page =
   | menu
@@ -68,6 +68,8 @@ pub type Dialog =
   | give(Serving)
   | take_back(Serving)
   | rung(Serving)
+  | forget_date
+  | forget(before: Date)
   | help
 
 // Each step keeps a whole kitchen, so the oldest are dropped.
@@ -109,7 +111,7 @@ pub type App {
   // The list of who to ring is never out of date either.
   claim meals.is_judged(@calls, @meals, @labels, @kitchen)
   // Nothing else, not even undo, adds or removes a meal, accepts a reason or lets a NO go.
-  claim every method except [give, take_back, mark_rung, record] {
+  claim every method except [give, take_back, mark_rung, forget, record] {
     every serving: Serving { meals.keeps(old @meals, @meals, serving) }
   }
   // Whatever is recorded is counted, so it gets saved.

@@ -21,6 +21,8 @@ pub fn show(edit state: App, today: Date) {
     some(:give(serving)) => give_dialog(edit state, serving)
     some(:take_back(serving)) => take_back_dialog(edit state, serving)
     some(:rung(serving)) => rung_dialog(edit state, serving)
+    some(:forget_date) => date_dialog(edit state, today)
+    some(:forget(before)) => forget_dialog(edit state, before)
     some(:help) => help_dialog(edit state)
     none => {}
   }
@@ -173,6 +175,22 @@ fn rung_dialog(edit state: App, serving: Serving) {
   })
 }
 
+fn date_dialog(edit state: App, today: Date) {
+  ui.dialog("date", "Forget the meals given before", () => {
+    if ui.text_input("date", edit state.typed) { state.submit_date(today) }
+    footer(edit state)
+  })
+}
+
+fn forget_dialog(edit state: App, before: Date) {
+  tally = meals.tally(state.meals, before)
+  ui.dialog("forget", "Are you sure?", () => {
+    ui.text("Forget {tally.forgotten.with_noun("meal")} given before {before}?{tally.kept_words()}")
+    ui.text("This can't be undone.")
+    if is_confirmed(edit state) { state.forget(before) }
+  })
+}
+
 const help = """
   1 to 5   the menu, all recipes, the pantry, the labels, the diners
   arrows   move.  Enter opens, Esc goes back, / finds, u undoes
@@ -203,6 +221,7 @@ const help = """
   e g      on a label, list who can eat it, and give it to a diner
   d        take back a meal that was recorded by mistake
   R        list who to ring, where Enter marks a meal as rung
+  F        on the Diners tab, forget old meals
   """
 
 fn help_dialog(edit state: App) {

@@ -1,7 +1,8 @@
 // These tests run the real main on a simulated machine, where copies can run at once and be killed.
 import extra/tui
 import server/scenarios {
-  HostProcess, becomes_true, main_host, read_file, start_command, wait, write_file,
+  HostProcess, becomes_true, count_files_containing, main_host, move_clock, read_file,
+  start_command, wait, write_file,
 }
 import ./main
 
@@ -217,5 +218,44 @@ test "whatever fails, a NO that was saved is still to ring once its cause is und
     })
 
     press(start_command("kitchen", has_terminal: true), "R", "NO (Celery)")
+  })
+}
+
+// Gives the meals of the cases on forgetting, and leaves the kitchen open on 2027-06-01. The
+// machine's clock starts on 2027-03-01.
+fn open_in_june() -> HostProcess {
+  cook = start_command("--sample kitchen", has_terminal: true)
+  press(cook, "", "Fish pie")
+  for (days, rows, name) in [(1, 2, "A"), (0, 0, "B"), (1, 2, "A"), (90, 2, "A")] {
+    move_clock(24h * days)
+    press(
+      cook,
+      "4\x1b[Be{"\x1b[B".repeat(rows)}g{if name == "B" { "y" } else { "" }}",
+      "Gave label 2 to Diner {name}.",
+    )
+  }
+
+  wait(1s)
+  cook
+}
+
+test "forgetting, case 6: no file names a diner who's gone, once their meals are" with scenarios {
+  scenarios.run(main.main, autostart: false, () => {
+    cook = open_in_june()
+    label = read_file("kitchen/labels/2.txt") else panic("it was printed")
+    press(cook, "4\x1b[Bw5dydydy", "There's nobody here yet.")
+    wait(1s)
+    expect count_files_containing("Diner B") == 1
+    press(cook, "F", "2027-03-03")
+    press(cook, "\ry", "Forgot 2 meals.")
+    wait(1s)
+    cook.signal(:kill)
+    expect count_files_containing("Diner B") == 0 and read_file("kitchen/labels/2.txt") == label
+
+    again = start_command("kitchen", has_terminal: true)
+    press(again, "4", "withdrawn      2")
+    press(again, "\x1b[Be", "Given 2027-06-01 to Diner A")
+    expect screen(again).contains("Given 2027-03-03 to Diner A")
+      and screen(again).count("Given") == 2
   })
 }

@@ -141,6 +141,28 @@ pub fn judge(meals: Meals, printed: [Label], kitchen: Kitchen) -> (Meals, Calls)
   (judged, calls)
 }
 
+// Whether forgetting the meals before this date takes this one. A NO has to be rung first.
+fn Meal.is_forgettable(self, serving: Serving, before: Date) -> Bool {
+  serving.given_on < before and @unrung.is_empty()
+}
+
+// How many of the meals before a date would be forgotten, and how many would be kept to ring.
+pub data Tally { forgotten: Int, kept: Int }
+
+pub fn tally(meals: Meals, before: Date) -> Tally {
+  forgotten = meals.count((serving, meal) => meal.is_forgettable(serving, before))
+  Tally { forgotten, kept: meals.count((serving, _) => serving.given_on < before) - forgotten }
+}
+
+// A sentence to add to another, if any are kept.
+pub fn Tally.kept_words(self) -> Text {
+  if @kept == 0 { "" } else { " Keeping {@kept.with_noun("old meal")} with a NO to ring." }
+}
+
+pub fn without_old(meals: Meals, before: Date) -> Meals {
+  meals.filter((serving, meal) => not meal.is_forgettable(serving, before))
+}
+
 // The clock may have been put back, so the date counts before the order of recording does.
 pub fn newest_first(take servings: List<Serving>) -> List<Serving> {
   claim every serving: Serving { result.has(serving) == (old servings).has(serving) }

@@ -62,6 +62,7 @@ fn screen(edit state: App, width: Size, height: Size, today: Date) {
     :diners => {
       diners_view.page(edit state, edit keys)
       table_keys(edit state, edit keys)
+      if keys.is_typed('F', "forget old meals") { state.start_forgetting(today) }
     }
     :diner(id) => verdicts_view.diner_page(edit state, edit keys, id)
     :eaters(id) => verdicts_view.dish_page(edit state, edit keys, id)

@@ -247,6 +247,8 @@ test "every page can be drawn at any size" (columns: u8, rows: u8) {
     "\r",
     "y4{down}e\x1b[Fd",
     "n",
+    "5F",
+    "\r",
     "?",
   ] {
     _ = desk.press(keys)
