@@ -259,3 +259,44 @@ test "forgetting, case 6: no file names a diner who's gone, once their meals are
       and screen(again).count("Given") == 2
   })
 }
+
+test "whatever fails, old meals all go or all stay, and no file has them after a clean exit"
+    with scenarios {
+  scenarios.run(main.main, autostart: false, () => {
+    cook = open_in_june()
+    exit_code = simulate(() => {
+      for keys in ["5F\r", "y", "q"] {
+        cook.type_text(keys)
+        wait(1s)
+      }
+
+      cook.wait_for_exit(1m)
+    })
+
+    again = start_command("kitchen", has_terminal: true)
+    press(again, "4\x1b[Be", "Given 2027-06-01 to Diner A")
+    expect screen(again).contains("Given 2027-03-03 to Diner A")
+    old_meals = screen(again).count("Given 2027-03-02")
+    expect old_meals == 0 or (old_meals == 2 and exit_code != 0)
+    if exit_code == 0 { expect count_files_containing("2027-03-02") == 0 }
+  })
+}
+
+test "forgetting leaves no old meal in the file of a save that was cut short" with scenarios {
+  scenarios.run(main.main, autostart: false, () => {
+    cook = open_in_june()
+    _ = simulate(() => {
+      for keys in ["3o", "q"] {
+        cook.type_text(keys)
+        wait(1s)
+      }
+
+      cook.wait_for_exit(1m)
+    })
+
+    again = start_command("kitchen", has_terminal: true)
+    press(again, "5F\ry", "Forgot 2 meals.")
+    wait(1s)
+    expect count_files_containing("2027-03-02") == 0
+  })
+}

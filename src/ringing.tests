@@ -22,6 +22,7 @@ type Step =
   | give(label: Slot, diner: Slot, is_yes: Bool)
   | take_back(meal: Slot)
   | ring(call: Slot)
+  | forget(days_ago: Slot, is_yes: Bool)
   | toggle_label(Slot)
   | undo
   | next_day
@@ -123,6 +124,18 @@ fn Book.give(edit self, edit desk: Desk, index: Size, diner: DinerId, is_yes: Bo
   if is_allowed and (worst == 0 or is_yes) { @given.push(Given { serving, name: "", accepted }) }
 }
 
+fn Book.forget(edit self, edit desk: Desk, days_ago: Slot, is_yes: Bool) {
+  typed = "{desk.date.plus_days(-days_ago) else panic("there's such a day")}"
+  left_over = @given.filter(meal => "{meal.serving.given_on}" >= typed or not meal.nos.is_empty())
+  count = @given.size - left_over.size
+  screen = desk.press("5F\x15{typed}\r")
+  expect screen.contains("There's nothing to forget.") == (count == 0)
+  expect screen.contains("Forget {count.with_noun("meal")} given before {typed}?") == (count > 0)
+  expect desk.press(if is_yes { "y" } else { "n" }).contains("Forgot {count} meal")
+    == (is_yes and count > 0)
+  if is_yes { @given = left_over }
+}
+
 // Types the step's keys, and makes any change to the meals in the book.
 fn Book.apply(edit self, edit desk: Desk, step: Step, turn: Size) {
   state = copy desk.state
@@ -179,6 +192,10 @@ fn Book.apply(edit self, edit desk: Desk, step: Step, turn: Size) {
       meal.nos = Set()
       "1R{down.repeat(slot % calls.size)}\ry"
     }
+    :forget(days_ago, is_yes) => {
+      @forget(edit desk, days_ago, is_yes)
+      ""
+    }
     :toggle_label(slot) => {
       index = slot % state.labels.size
       is_held = @given.any(meal => meal.serving.label == index + 1 and meal.is_to_ring(state))
@@ -210,7 +227,10 @@ test "the meals, the count and the list of who to ring are the model's" (steps: 
   set_time_limit(120s)
   var desk = sample_desk((160, 90)), book = Book {}
   opening: List<Step> = [:add_diner, :give(0, 0, true), :give(0, 1, true), :give(0, 3, true)]
-  for turn, step in opening + steps {
+
+  // Few runs would forget anything by themselves, so each ends by forgetting all that it can.
+  ending: List<Step> = [:next_day, :give(0, 2, true), :forget(0, true)]
+  for turn, step in opening + steps + ending {
     book.apply(edit desk, step, turn)
     book.follow(desk.state)
     expect desk.state.meals.keys() == book.given.map(meal => meal.serving)

@@ -132,3 +132,15 @@ with opened("served", {"kitchen": kitchen, "labels": labels, "meals": meals}):
 
 with open("served/kitchen.json") as file:
     assert sum(meal["unrung"] == ["Milk"] for _, meal in json.load(file)["meals"]) == MEALS - 1
+
+# The same meals, with every other one given long ago.
+for serving, _ in meals[::2]:
+    serving["given_on"] = "2020-01-01"
+with opened("forgetting", {"kitchen": kitchen, "labels": labels, "meals": meals}):
+    press("", "Dish")
+    press("5F", "cancel")
+    press("\x152020-01-02\r", f"{MEALS // 2:,}")
+    press("y", "Forgot", is_notice=True)
+
+with open("forgetting/kitchen.json") as file:
+    assert [serving for serving, _ in json.load(file)["meals"]] == [serving for serving, _ in meals[1::2]]
