@@ -298,6 +298,7 @@ fn App.record(
 ) {
   proved require is_sound(changed)
   claim every serving: Serving { meals.keeps(given, @meals, serving) }
+  claim @meals.size == given.size
   claim every serving, meal in @meals {
     meals.follows(given[serving], meal, serving, @labels, @kitchen)
   }

@@ -36,7 +36,7 @@ fn footer(edit state: App) {
 }
 
 // Like `footer`, for a question. Returns true at a yes.
-fn is_confirmed(edit state: App) -> Bool {
+pub fn is_confirmed(edit state: App) -> Bool {
   is_yes = ui.is_pressed(:char('y'), help: "yes")
   if ui.is_pressed(:char('n')) { state.dialog = none }
   footer(edit state)

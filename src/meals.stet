@@ -114,6 +114,7 @@ fn Meal.judge(
 pub fn judge(meals: Meals, printed: [Label], kitchen: Kitchen) -> (Meals, Calls) {
   claim is_judged(result.1, result.0, printed, kitchen)
   claim every serving: Serving { keeps(meals, result.0, serving) }
+  claim result.0.size == meals.size
 
   claim every serving, meal in result.0 { follows(meals[serving], meal, serving, printed, kitchen) }
 
@@ -160,6 +161,18 @@ pub fn Tally.kept_words(self) -> Text {
 }
 
 pub fn without_old(meals: Meals, before: Date) -> Meals {
+  claim every serving: Serving {
+    is_kept =
+      meals.get(serving) is some(meal) and (serving.given_on >= before or meal.unrung.size > 0)
+    if is_kept {
+      identical(result.get(serving), meals.get(serving))
+    } else {
+      not result.has(serving)
+    }
+  }
+
+  claim meals.size - result.size == tally(meals, before).forgotten
+
   meals.filter((serving, meal) => not meal.is_forgettable(serving, before))
 }
 

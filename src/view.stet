@@ -28,6 +28,9 @@ const min_tall_height = 20
 
 // This runs again after every key or timer, so change the state only inside a handler.
 pub fn show(edit state: App, today: Date) {
+  // No key forgets a meal but the yes to a question.
+  claim before App.forget(_, _) { last dialogs.is_confirmed(_) returned true }
+
   // A notice lasts until the next key.
   ui.intercept_keys(_ => {
     state.notice.clear()

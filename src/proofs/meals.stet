@@ -56,6 +56,7 @@ pub spec fn is_check(serving: Serving, printed: [Label], kitchen: Kitchen, aller
 
 // Whether the meal holds on to each NO that it has now and that isn't accepted, and is to ring just
 // when it holds one or has a CHECK that isn't accepted. It's then listed with all of its reasons.
+// It has its diner's present name, unless they're gone.
 pub spec fn is_fair(
   call: Reasons?,
   serving: Serving,
@@ -70,6 +71,7 @@ pub spec fn is_fair(
       lists(meal.accepted.no, allergen) or meal.unrung.has(allergen)
     }
   })
+    and (if kitchen.diners.get(serving.diner) is some(diner) { meal.name == diner.name })
     and (call is none)
       == (meal.unrung.size == 0 and every allergen: Text {
         if is_check(serving, printed, kitchen, allergen) {
@@ -104,7 +106,8 @@ pub spec fn has_accepted(was: Meal, now: Meal, shown: Reasons) -> Bool {
   }
 }
 
-// Whether judging has added to the meal just the NOs that it has now and that aren't accepted.
+// Whether judging has added to the meal just the NOs that it has now and that aren't accepted. The
+// name of a diner who's gone stays as it was.
 pub spec fn follows(
   was: Meal,
   now: Meal,
@@ -114,10 +117,12 @@ pub spec fn follows(
 ) -> Bool {
   opaque
 
-  now.accepted == was.accepted and every allergen: Text {
-    is_new = is_no(serving, printed, kitchen, allergen) and not lists(was.accepted.no, allergen)
-    now.unrung.has(allergen) == (was.unrung.has(allergen) or is_new)
-  }
+  (kitchen.diners.has(serving.diner) or now.name == was.name)
+    and now.accepted == was.accepted
+    and every allergen: Text {
+      is_new = is_no(serving, printed, kitchen, allergen) and not lists(was.accepted.no, allergen)
+      now.unrung.has(allergen) == (was.unrung.has(allergen) or is_new)
+    }
 }
 
 // Whether the meal is still on record, with nothing more accepted and no NO let go.
@@ -129,6 +134,29 @@ pub spec fn keeps(before: Meals, after: Meals, serving: Serving) -> Bool {
   } else {
     not after.has(serving)
   }
+}
+
+// Whether the meal has the same name, has accepted the same reasons, and holds the same NOs.
+pub spec fn is_unchanged(was: Meal, now: Meal) -> Bool {
+  now.name == was.name
+    and now.accepted == was.accepted
+    and every allergen: Text { now.unrung.has(allergen) == was.unrung.has(allergen) }
+}
+
+// Judging a meal again, with the same labels and kitchen, leaves it as it was.
+pub proof fn judging_again_changes_nothing(
+  serving: Serving,
+  printed: [Label],
+  kitchen: Kitchen,
+  was: Meal,
+  call: Reasons?,
+  now: Meal,
+  later_call: Reasons?,
+) {
+  require is_fair(call, serving, was, printed, kitchen)
+  require follows(was, now, serving, printed, kitchen)
+  require is_fair(later_call, serving, now, printed, kitchen)
+  claim is_unchanged(was, now)
 }
 
 // Accepting all that's shown leaves nothing to ring about.
