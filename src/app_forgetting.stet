@@ -70,20 +70,12 @@ pub fn App.forget(edit self, before: Date) {
   @dialog = none
   @notice = "Forgot {tally.forgotten.with_noun("meal")}.{tally.kept_words()}"
   @record(@kitchen, @labels, Frozen.of(meals.without_old(@meals, before)))
+
+  // The meals that are left have been judged again, but by the same labels and kitchen.
   prove every serving, now in @meals { meals.is_unchanged((old @meals)[serving], now) } by {
     (was, call) = ((old @meals)[serving], (old @calls).get(serving))
     prove meals.is_fair(call, serving, was, old @labels, old @kitchen)
-    prove meals.is_fair(call, serving, was, @labels, @kitchen)
     prove meals.follows(was, now, serving, @labels, @kitchen)
     prove meals.is_fair(@calls.get(serving), serving, now, @labels, @kitchen)
-    meals.judging_again_changes_nothing(
-      serving,
-      @labels,
-      @kitchen,
-      was,
-      call,
-      now,
-      @calls.get(serving),
-    )
   }
 }

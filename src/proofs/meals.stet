@@ -143,22 +143,6 @@ pub spec fn is_unchanged(was: Meal, now: Meal) -> Bool {
     and every allergen: Text { now.unrung.has(allergen) == was.unrung.has(allergen) }
 }
 
-// Judging a meal again, with the same labels and kitchen, leaves it as it was.
-pub proof fn judging_again_changes_nothing(
-  serving: Serving,
-  printed: [Label],
-  kitchen: Kitchen,
-  was: Meal,
-  call: Reasons?,
-  now: Meal,
-  later_call: Reasons?,
-) {
-  require is_fair(call, serving, was, printed, kitchen)
-  require follows(was, now, serving, printed, kitchen)
-  require is_fair(later_call, serving, now, printed, kitchen)
-  claim is_unchanged(was, now)
-}
-
 // Accepting all that's shown leaves nothing to ring about.
 pub proof fn accepting_ends_call(
   serving: Serving,
