@@ -143,4 +143,5 @@ with opened("forgetting", {"kitchen": kitchen, "labels": labels, "meals": meals}
     press("y", "Forgot", is_notice=True)
 
 with open("forgetting/kitchen.json") as file:
-    assert [serving for serving, _ in json.load(file)["meals"]] == [serving for serving, _ in meals[1::2]]
+    left = [serving for serving, _ in json.load(file)["meals"]]
+assert left == [serving for serving, _ in meals[1::2]]
