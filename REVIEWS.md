@@ -1,0 +1,58 @@
+# Reviews
+
+## 2027-01-09, at f53a551
+I read the code and ran the built program in a terminal, at 80 by 24 and 40 by 12. I tried odd names,
+pastes and dates, a kitchen that was cut short, linked, nested, moved or replaced, two copies at
+once, a hang-up, and putting backups back. In 80 runs of 1,200 random keys, clicks and resizes,
+nothing panicked and every kitchen opened again. With 29,000 meals a change takes about 0.1 s, and
+with 145,000 about 0.5 s. I saw no wrong mark, verdict or label standing.
+
+### Bugs, worst first
+Each starts from a new sample kitchen.
+
+**1. If the folder is away for one save, saving doesn't resume when it's back.**
+- Input: open the kitchen in `k`, and run `mv k k.away`, standing in for a drive that drops out. Mark
+  Carrots as containing Milk, and the banner rightly says NOT SAVED. Run `mv k.away k`, and wait.
+- Right: the next retry saves and the banner goes. NOTES.md says that a failed save is tried every
+  two seconds, and is only held back if something else changed kitchen.json. Nothing did: it has
+  the same bytes, inode and time.
+- Seen: the banner turns into "something else has changed kitchen.json", and stays. `q` prints the
+  records and exits with 1. On reopening, the mark is gone, and Lentil soup is free of Milk again.
+  The cook is warned, but with a false reason, and can only save by moving their own good file away.
+
+**2. At 40 by 12, a suggestion leaves out new warnings.**
+- Input: on Sugar, press `v` and `a`, and enter the new product "Donated sweetener". Type `cmcmcm`,
+  which leaves eight allergens blank. Press Esc and `s`.
+- Right: the suggestion shows "NEW unknown: Milk, Molluscs, Mustard, Peanuts, Sesame, Soya,
+  Sulphites, Tree nuts", or can be scrolled to it. SPEC.md says that it displays every new
+  uncertainty, and NOTES.md that hints for keys give way to warnings at this size.
+- Seen: it ends after "NEW may contain: Crustaceans, Fish, Lupin", with no ellipsis, above two lines
+  of hints. There's a scroll bar, but Down, PgDn and End move nothing. The question after Enter does
+  have the unknowns, so the swap can't be made without opening a box that lists them.
+- The list of labels is cut in the same way. Rename Carrots to "Tinned carrots", and label 2's reason
+  is "Now has: Tinned carrots; No". For a label that's just out of date, no question shows the rest.
+
+**3. Two brands look the same in the box where the cook has to choose between them.**
+- Input: at 80 by 24, add the products "Vegetable stock cubes, reduced salt, 12 pack (Hillside)" and
+  "Vegetable stock cubes, reduced salt, 12 pack (Riverside)", and mark only the second as containing
+  Celery. In Stewed apples, press `a` and type "veg".
+- Right: the two choices can be told apart, as they can in the pantry. The owner reported this fault
+  for the table (6537c37), and README.md only warns of names that differ in the middle.
+- Seen: both read "Vegetable stock cubes, reduced salt, 12 pack…", whichever is selected. The cook
+  only learns which it was once it's in the recipe. Approving a substitute and Find are the same.
+
+### Gaps, for the owner to decide
+I saw each of these. They follow the rules as written, but could hurt someone.
+- **A NO that came from a slip silences a real one.** Give label 2 to Diner A, mark Carrots as may
+  contain Milk by mistake, and undo. The only way to clear that NO is to mark it as rung. If Carrots
+  then turn out to contain Milk, label 2 is UNSAFE but there's nobody to ring.
+- **An accepted CHECK covers worse news for a diner who's blank.** Give label 2 to Diner C, accepting
+  Gluten, which the soup may contain. Mark Carrots as containing Gluten. There's nobody to ring.
+- **F forgets a meal that's to ring for a CHECK, and doesn't say so.** With a meal of label 2 from
+  yesterday, start a new delivery of Carrots, and forget the meals before today. The question is just
+  "Forget 1 meal…?", and "1 to ring" goes. This is an open question in NOTES.md.
+- **A label's file is never compared with its record.** One that's cut short before its CONTAINS line
+  stays, with no warning. Backups can do it too. Print label 3 for Fish pie, put an older
+  kitchen.json back, and move 3.txt away as the refusal says. Mark Plain flour as free of Lupin, print
+  label 3 again, and put the newer kitchen.json back. Label 3 is then "current" and shown as may
+  contain Lupin, while labels/3.txt, which goes to the printer, says that it's free of Lupin.
