@@ -300,3 +300,43 @@ test "forgetting leaves no old meal in the file of a save that was cut short" wi
     expect count_files_containing("2027-03-02") == 0
   })
 }
+
+const right = "\x1b[C"
+
+// Presses Esc by itself, a fifth of a second before the next key.
+fn press_escape(copy_of_dish: HostProcess) {
+  copy_of_dish.type_text("\x1b")
+  wait(200ms)
+}
+
+// Types the keys, and expects that nothing new is saved and that the screen has these words.
+fn press_in_vain(copy_of_dish: HostProcess, keys: Str, expected: Str) {
+  wait(1s)
+  saved = read_file("k/kitchen.json")
+  copy_of_dish.type_text(keys)
+  wait(1s)
+  expect read_file("k/kitchen.json") == saved
+  expect screen(copy_of_dish).contains(expected)
+}
+
+test "Alt-F, Alt-D and Alt-B change no record, but Esc and then f are two keys" with scenarios {
+  scenarios.run(main.main, autostart: false, () => {
+    cook = start_command("--sample k", has_terminal: true)
+    press(cook, "/stock cubes\r{right.repeat(8)}r", "Rename")
+    press_in_vain(cook, "\x1bf", "Rename")
+    press_escape(cook)
+    press_in_vain(cook, "\x1bf", "Mustard: unknown · Stock cubes")
+
+    press(cook, "/fish pie\r\x1b[BaChedar", "+ New product: Chedar")
+    press_in_vain(cook, "\x1bd", "Add to Fish pie")
+    press_escape(cook)
+    press(cook, "5\x1b[D\x1b[D", "Milk: avoids · Diner A")
+    press_in_vain(cook, "p\x1bb", "Phone number")
+    press_escape(cook)
+
+    press(cook, "/stock cubes\r{right.repeat(2)}r", "Rename")
+    press_escape(cook)
+    press(cook, "f", "Stock cubes is free of Mustard.")
+    expect not screen(cook).contains("Rename")
+  })
+}
