@@ -340,3 +340,46 @@ test "Alt-F, Alt-D and Alt-B change no record, but Esc and then f are two keys" 
     expect not screen(cook).contains("Rename")
   })
 }
+
+// The keys that lead from the sample's menu to each page, box and question, once there's a meal to
+// ring, and words that are shown there.
+const stops: List<(Text, Text)> = [
+  ("", "Fish pie"),
+  ("2", "Roux"),
+  ("3", "Apples"),
+  ("4", "UNSAFE"),
+  ("5", "Diner A"),
+  ("\r\x1b[B", "Menu › Fish pie"),
+  ("t", "Celery in Fish pie"),
+  ("s", "Suggestions for"),
+  ("/butter\rv\x1b[B", "Approved in place of"),
+  ("e", "Who can eat"),
+  ("4e", "Label 2: "),
+  ("5\r\x1b[F", "Diners › Diner A"),
+  ("R", "Who to ring"),
+  ("?", "Esc close"),
+  ("3r", "Rename"),
+  ("5p", "Phone number"),
+  ("\r\x1b[BaChedar", "Add to Fish pie"),
+  ("3/", "Find"),
+  ("5F", "Forget the meals"),
+  ("3d", "Delete Apples?"),
+  ("p", "Print this label?"),
+  ("s\r", "Make this swap?"),
+  ("4\x1b[Bw", "Withdraw UNSAFE"),
+  ("R\r", "Rung?"),
+]
+
+test "wherever the cook is, Alt with any letter changes no record and goes nowhere" with scenarios {
+  (keys, words) = stops[each(0..stops.size)]
+  scenarios.run(main.main, autostart: false, () => {
+    cook = start_command("--sample k", has_terminal: true)
+    press(cook, "4\x1b[Be\x1b[Fg/carrots\rn1", "1 to ring")
+    press(cook, keys, words)
+    for letter in "abcdefghijklmnopqrstuvwxyzABCDEFGHIJKLMNOPQRSTUVWXYZ".chars {
+      press_in_vain(cook, "\x1b{letter}", words)
+    }
+
+    expect cook.exit_code() is none
+  })
+}
