@@ -26,6 +26,7 @@
 12. A meal to ring with a NO stays listed and counted until I mark it as rung.
 13. A meal given on or after the date that I typed is never forgotten or changed.
 14. No meal is forgotten without my yes, and the question shows just how many will go.
+15. Alt with a letter never changes a record.
 
 ## Other rules
 - A new kitchen starts with the 14 allergens that the UK and the EU require.

@@ -31,7 +31,7 @@ pub fn Desk.draw(edit self) -> tui.Frame {
   @session.render((edit provider) => with ui.View = edit provider { view.show(edit @state, @date) })
 }
 
-// Types the keys, and returns what's on the screen then.
+// Types the keys one at a time, so Esc is never Alt, and returns what's on the screen then.
 pub fn Desk.press(edit self, keys: Str) -> Text {
   @session.send_keys(keys, uses_alt: false)
   @draw().text()

@@ -153,15 +153,10 @@ fn run(folder: Path, wants_sample: Bool) -> ui.Ending {
   state.app.notice = notice
 
   (ending, received) = terminal.full_screen(time_to_stop, screen => with ScreenIo = screen.io() {
-    // Esc and then a quick letter are two keys, and not Alt.
-    ui.run(
-      edit state,
-      ui.Options { uses_alt: false },
-      (edit draft, edit provider) => with ui.View = edit provider {
-        autosave(edit draft, folder)
-        view.show(edit draft.app, local.to_local(Clock.now()).date)
-      },
-    )
+    ui.run(edit state, (edit draft, edit provider) => with ui.View = edit provider {
+      autosave(edit draft, folder)
+      view.show(edit draft.app, local.to_local(Clock.now()).date)
+    })
   }) catch e {
     fail Failure { message: "can't use the terminal: {e}" }
   }
