@@ -1,11 +1,7 @@
 # Notes
 
 ## Open questions
-- **Should F forget an old meal whose NO hasn't been rung?** It doesn't. The ticket forgets every
-  meal before the date, but that would take this one off the list unrung, against rule 12. So it's
-  kept, and F says how many are. Once it's been rung, the next F forgets it.
-- **Should F keep an old meal that's to ring only for a CHECK?** It doesn't, since rule 12 is only
-  about a NO. Such a meal can't be taken back, but it's forgotten, and so leaves the list.
+None.
 
 ## Rules that must always hold
 1. A dish is shown as free of an allergen only when every ingredient at every depth is recorded as
@@ -127,7 +123,8 @@
   isn't written as 2027-03-03, doesn't exist or is after today is refused, and the box stays open.
   Spaces around it are ignored.
 - The meals given before that date are forgotten, whether their label is in use or withdrawn and
-  whether or not their diner is gone. Only one with a NO that hasn't been rung is kept.
+  whether or not their diner is gone. Only one with a NO that hasn't been rung is kept, until an F
+  after it's been rung. One that's to ring only for a CHECK is forgotten, and so leaves the list.
 - The question shows the date and how many meals will go. If none would, the box closes and says
   so. Both say how many old meals are kept to ring, if any are, and so does the notice after a yes.
 - A forgotten meal is gone from every list and from what's saved, and no longer stops its diner from
