@@ -62,7 +62,9 @@ pub fn Plan.build(self) -> Kitchen {
 }
 
 // The model: each product or empty recipe at the end of a route down from this food, with its mark.
+// A food that's gone is blank.
 pub fn leaves(made: Kitchen, id: Id, allergen: Str) -> List<(Id, Mark?)> {
+  if not made.foods.has(id) { return [(id, none)] }
   match made.foods[id].kind {
     :product(found) => [(id, found.marks.get(allergen))]
     :recipe(found) if found.ingredients.is_empty() => [(id, none)]

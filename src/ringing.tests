@@ -3,7 +3,7 @@
 import ./app { App, Entry }
 import ./desk { Desk, down, listed, left, right, sample_desk }
 import ./fixtures { Slot, leaves }
-import ./kitchen { DinerId, Mark, Stance }
+import ./kitchen { DinerId, Id, Mark, Stance }
 import ./meals { Serving }
 
 const products: List<Text> = ["Carrots", "Stock cubes", "Red lentils", "Apples"]
@@ -15,6 +15,8 @@ type Step =
   | mark_diner(diner: Slot, allergen: Slot, Stance?)
   | deliver(product: Slot)
   | take_out(row: Slot)
+  | rename(product: Slot)
+  | delete(product: Slot)
   | drop_or_add(allergen: Slot)
   | add_diner
   | delete_diner(Slot)
@@ -33,26 +35,50 @@ type Steps = List<Step> where it.size <= 20
 // A reason's weight is 2 for NO, 1 for CHECK and 0 for none.
 type Weights = Map<Text, Int>
 
-data Given { serving: Serving, name: Text, accepted: Weights, nos: Set<Text> = Set() }
-data Book { given: List<Given> = [] }
+data Given {
+  serving: Serving,
+  products: List<Id>,
+  name: Text,
+  accepted: Weights,
+  nos: Set<Text> = Set(),
+}
+
+// `printed_with` has each label's products, as they were when it was printed.
+data Book { given: List<Given> = [], printed_with: List<List<Id>> = [] }
 
 fn weight(stance: Stance?, marks: [Mark?]) -> Int {
   if stance == :can_eat or marks.all(mark => mark == :free) { return 0 }
   if stance == :avoids and (marks.has(:contains) or marks.has(:may_contain)) { 2 } else { 1 }
 }
 
-fn weights(state: App, serving: Serving) -> Weights {
+// The present marks of all that's in the label's dish, and of the products that it was printed
+// with.
+fn marks_behind(state: App, index: Size, printed_with: [Id], allergen: Str) -> List<Mark?> {
+  foods = [state.labels[index].dish] + printed_with
+  foods.flat_map(id => leaves(state.kitchen, id, allergen)).map(leaf => leaf.1)
+}
+
+fn Book.is_unsafe(self, state: App, index: Size) -> Bool {
+  label = state.labels[index]
+  if label.is_withdrawn { return false }
+  not state.kitchen.foods.has(label.dish) or state.kitchen.allergens.any(allergen => {
+    marks = marks_behind(state, index, @printed_with[index], allergen)
+    match label.answers.get(allergen) {
+      some(:contains) => false
+      some(:free) => marks.any(mark => mark != :free)
+      none => marks.has(:contains) or marks.has(:may_contain)
+      else => marks.has(:contains)
+    }
+  })
+}
+
+fn weights(state: App, serving: Serving, printed_with: [Id]) -> Weights {
   (made, label) = (state.kitchen, state.labels[serving.label - 1])
   var found = Map<Text, Int>()
   if label.is_withdrawn { return found }
   for allergen in made.allergens {
     stance = made.diners.get(serving.diner)?.marks.get(allergen)
-    now: List<Mark?> = if made.foods.has(label.dish) {
-      leaves(made, label.dish, allergen).map(leaf => leaf.1)
-    } else {
-      [none]
-    }
-
+    now = marks_behind(state, serving.label - 1, printed_with, allergen)
     said: List<Mark?> = match label.answers.get(allergen) {
       none | some(:free) => []
       some(:unknown) => [none]
@@ -66,7 +92,7 @@ fn weights(state: App, serving: Serving) -> Weights {
 }
 
 fn Given.reasons(self, state: App) -> Weights {
-  var found = weights(state, @serving)
+  var found = weights(state, @serving, @products)
   for allergen in @nos { found[allergen] = 2 }
   found
 }
@@ -76,9 +102,14 @@ fn Given.is_to_ring(self, state: App) -> Bool {
 }
 
 fn Book.follow(edit self, state: App) {
+  for label in state.labels[@printed_with.size..] {
+    inside = leaves(state.kitchen, label.dish, "Milk").map(leaf => leaf.0)
+    @printed_with.push(inside.filter(id => state.kitchen.foods[id].kind is :product(_)))
+  }
+
   for edit meal in @given {
     if state.kitchen.diners.get(meal.serving.diner) is some(diner) { meal.name = diner.name }
-    for allergen, now in weights(state, meal.serving) {
+    for allergen, now in weights(state, meal.serving, meal.products) {
       if now == 2 and meal.accepted.get(allergen) != 2 { meal.nos.add(allergen) }
     }
   }
@@ -93,6 +124,11 @@ fn Book.calls(self, state: App) -> List<Size> {
   }
 
   found.sorted_by(at => not @given[at].reasons(state).values().has(2))
+}
+
+// A product that's renamed keeps the start of its name, so Find still leads to it.
+fn product_id(state: App, product: Slot) -> Id? {
+  state.kitchen.listed(food => food.name.starts_with(products[product])).first()
 }
 
 fn to_column(state: App, allergen: Slot) -> Text {
@@ -110,7 +146,7 @@ fn Desk.select(edit self, number: Size, entry: Entry) {
 
 fn Book.give(edit self, edit desk: Desk, index: Size, diner: DinerId, is_yes: Bool) {
   serving = Serving { label: index + 1, diner, given_on: desk.date }
-  accepted = weights(desk.state, serving)
+  accepted = weights(desk.state, serving, [])
   worst = accepted.values().max() else 0
   is_allowed = desk.state.reviews.any(
     review => review.index == index and review.standing == :current
@@ -121,7 +157,9 @@ fn Book.give(edit self, edit desk: Desk, index: Size, diner: DinerId, is_yes: Bo
   desk.select(serving.label, :diner(diner))
   expect desk.press("g").contains("Give it?") == (is_allowed and worst == 1)
   _ = desk.press(if is_yes { "y" } else { "n" })
-  if is_allowed and (worst == 0 or is_yes) { @given.push(Given { serving, name: "", accepted }) }
+  if is_allowed and (worst == 0 or is_yes) {
+    @given.push(Given { serving, products: @printed_with[index], name: "", accepted })
+  }
 }
 
 fn Book.forget(edit self, edit desk: Desk, days_ago: Slot, is_yes: Bool) {
@@ -141,6 +179,8 @@ fn Book.apply(edit self, edit desk: Desk, step: Step, turn: Size) {
   state = copy desk.state
   diners = state.kitchen.diners_by_name()
   keys: Text = match step {
+    :mark(product, _, _) | :deliver(product) | :rename(product) | :delete(product)
+      if product_id(state, product) is none => ""
     :mark(product, allergen, mark) =>
       "3/{products[product]}\r{to_column(state, allergen)}{(mark?.name else "b")[..1]}y"
     :mark_diner(row, allergen, stance) => {
@@ -149,6 +189,18 @@ fn Book.apply(edit self, edit desk: Desk, step: Step, turn: Size) {
     }
     :deliver(product) => "3/{products[product]}\rn"
     :take_out(row) => "3/lentil soup\r{down.repeat(row)}d"
+    :rename(product) => "3/{products[product]}\rr {turn}\r"
+    :delete(product) => {
+      id = product_id(state, product) else panic("it's there")
+      var is_needed = state.kitchen.foods.any((_, food) => food.ingredients().has(id))
+      for index, label in state.labels {
+        if not label.is_withdrawn and @printed_with[index].has(id) { is_needed = true }
+      }
+
+      _ = desk.press("3/{products[product]}\rdy")
+      expect desk.state.kitchen.foods.has(id) == is_needed
+      ""
+    }
     :drop_or_add(allergen) if state.kitchen.allergens.has(allergens[allergen]) =>
       "5{to_column(state, allergen)}Dy"
     :drop_or_add(allergen) => "5A{allergens[allergen]}\r"
@@ -223,17 +275,25 @@ fn named_after(line: Str, word: Str) -> Set<Text> {
   Set.of(rest.cut(')').0.split_text(", ").map(name => Text(name)))
 }
 
-test "the meals, the count and the list of who to ring are the model's" (steps: Steps) {
+test "the meals, the unsafe labels and the list of who to ring are the model's" (
+  steps: Steps,
+  taken_out: Slot,
+) {
   set_time_limit(120s)
   var desk = sample_desk((160, 90)), book = Book {}
+  book.follow(desk.state)
   opening: List<Step> = [:add_diner, :give(0, 0, true), :give(0, 1, true), :give(0, 3, true)]
 
-  // Few runs would forget anything by themselves, so each ends by forgetting all that it can.
+  // Few runs would forget anything by themselves, so each ends by forgetting all that it can. Nor
+  // would many mark a product that has left the soup, so most start by taking one out.
   ending: List<Step> = [:next_day, :give(0, 2, true), :forget(0, true)]
-  for turn, step in opening + steps + ending {
+  for turn, step in opening + [:take_out(taken_out)] + steps + ending {
     book.apply(edit desk, step, turn)
     book.follow(desk.state)
     expect desk.state.meals.keys() == book.given.map(meal => meal.serving)
+    for review in desk.state.reviews {
+      expect (review.standing == :unsafe) == book.is_unsafe(desk.state, review.index)
+    }
 
     calls = book.calls(desk.state)
     screen = desk.press("1R")

@@ -131,8 +131,14 @@ test "each label that a reprint would change is listed and counted" (
   earlier: Plan,
   later: Plan,
   withdrawn: Slot,
+  deleted: Slot?,
 ) {
-  (before, now) = (earlier.build(), later.build())
+  before = earlier.build()
+  var now = later.build()
+  if deleted is some(slot) {
+    now.delete(id_of(now, "P{slot}")) catch :used_in(_) {}
+  }
+
   var printed =
     List.filled_by(4, slot => labels.print(before, id_of(before, "R{slot}"), slot + 1, today()))
   printed[withdrawn].is_withdrawn = true
@@ -146,7 +152,10 @@ test "each label that a reprint would change is listed and counted" (
     })
 
     (said, answers) = (outcomes[0].0, outcomes[1].0)
-    is_unsafe = understates(said, answers)
+    printed_with = outcomes[0].1.filter(id => before.foods[id].kind is :product(_))
+    is_unsafe = understates(said, answers) or printed_with.any(id => {
+      understates(said, now.allergens.map(allergen => symbol_for(marks_in(now, id, allergen))))
+    })
 
     words = if label.is_withdrawn {
       "withdrawn"
