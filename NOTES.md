@@ -1,7 +1,9 @@
 # Notes
 
 ## Open questions
-None.
+- **Should `g` refuse a meal for a product that has left its dish?** It doesn't, since the ticket
+  leaves verdicts alone. It only matters if another product has taken that one's name and place, so
+  that the label is still current. A NO from the old product then makes the meal to ring at once.
 
 ## Rules that must always hold
 1. A dish is shown as free of an allergen only when every ingredient at every depth is recorded as
@@ -23,6 +25,8 @@ None.
 13. A meal given on or after the date that I typed is never forgotten or changed.
 14. No meal is forgotten without my yes, and the question shows just how many will go.
 15. Alt with a letter never changes a record.
+16. A label in use is UNSAFE whenever it understates a product that it was printed with, even one
+    that has left its dish.
 
 ## Other rules
 - A new kitchen starts with the 14 allergens that the UK and the EU require.
@@ -41,8 +45,9 @@ None.
 - A recipe can't be marked by hand, or include itself at any depth.
 - A food that a recipe uses can't be deleted. Deleting one withdraws its approvals.
 - A food with a label in use can't be deleted, however that label stands, though it can be taken off
-  the menu. An allergen can't be dropped while a label in use is unsafe for it. Each refusal comes
-  after the yes, and gives the lowest five of those labels' numbers and a count of any more.
+  the menu. Nor can a product that a label in use was printed with. An allergen can't be dropped
+  while a label in use is unsafe for it. Each refusal comes after the yes, and gives the lowest five
+  of those labels' numbers and a count of any more.
 - A withdrawn label doesn't hold on to its allergen. If it's put back in use after the allergen that
   made it unsafe was dropped, it's just out of date.
 - Names that differ only in case, in the kind or number of spaces between words, or in invisible
@@ -71,6 +76,12 @@ None.
   where the dish now does, or doesn't list a tracked allergen that the dish may contain. An allergen
   that's dropped and added again in another spelling of the same name counts as listed. A label's
   "free" isn't held against a twin of its allergen while both are tracked.
+- For whether a label in use is unsafe, and who's to ring, each product that it was printed with
+  counts as if it were still in the dish, by its present marks and under any name. One that's gone
+  is all unknown. A recipe that was empty isn't a product. The dish's own marks, traces and verdicts
+  don't count them.
+- An unsafe label is never current, even if a reprint would read the same. Its differences start with
+  each product that has left and makes it unsafe, by its present name, with those allergens.
 - A label in use whose dish is gone is unsafe, since nothing can check it, but it doesn't stop any
   allergen from being dropped. Undo can take a dish away, and is never refused.
 - Printing a new label doesn't withdraw the old one, which may still be on meals. A withdrawn label
@@ -103,9 +114,10 @@ None.
   refused, and CHECK asks for a yes, which accepts the reasons shown. The cursor goes on to the next
   diner once the meal is recorded. Taking a meal back asks for a yes.
 - While its label is in use, a meal is judged after every change, by the diner's present marks. For
-  each tracked allergen the worse reason counts, from what the label says or from the dish as it is
-  now. A dish that's gone is all unknown. A diner who's gone is all blank, and their meals keep the
-  last name that they had, but no phone number. A new diner of that name is someone else.
+  each tracked allergen the worse reason counts, from what the label says, the dish as it is now, or
+  the products that the label was printed with. A dish that's gone is all unknown. A diner who's
+  gone is all blank, and their meals keep the last name that they had, but no phone number. A new
+  diner of that name is someone else.
 - A meal is to ring if it has a reason that hasn't been accepted. A CHECK goes when its cause does.
   A NO stays until it's accepted, even if its allergen is no longer tracked.
 - What's accepted stays accepted for that meal, in any spelling of the allergen's name. Accepting a

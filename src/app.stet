@@ -395,11 +395,13 @@ fn App.labels_in_use(self, is_wanted: fn(Label) -> Bool) -> List<Size> {
 
 fn App.delete(edit self, id: Id) {
   claim keeps_warnings(@labels, old @kitchen, @kitchen)
-  spec is_needed = (any label in old @labels { not label.is_withdrawn and label.dish == id })
-    or any _, food in (old @kitchen).foods { food.ingredients().has(id) }
+  spec is_needed = (any label in old @labels {
+    not label.is_withdrawn and (label.dish == id or label.was_printed_with(id))
+  }) or any _, food in (old @kitchen).foods { food.ingredients().has(id) }
+
   claim if is_needed { identical(@kitchen, old @kitchen) } else { not @kitchen.foods.has(id) }
 
-  numbers = @labels_in_use(label => label.dish == id)
+  numbers = @labels_in_use(label => label.dish == id or label.was_printed_with(id))
   is_done = @change("Deleted {@kitchen.name(id)}.", (edit changed) => {
     if not numbers.is_empty() { fail Refusal.on_labels(numbers) }
     changed.delete(id)
@@ -478,6 +480,10 @@ pub fn App.print_label(edit self, dish: Id, today: Date) {
     and label.dish == dish
     and not label.is_withdrawn
     and labels.matches(label, @kitchen)
+    and not labels.misleads(label, @kitchen)
+    and every id: Id {
+      label.was_printed_with(id) == labels.has_product(@kitchen, dish, id)
+    }
 
   label = @next_label(dish, today)
   @dialog = none

@@ -134,6 +134,7 @@ pub fn App.give(edit self, serving: Serving, is_confirmed: Bool = false) {
   spec is_allowed = not (old @meals).has(serving)
     and not label.is_withdrawn
     and labels.matches(label, old @kitchen)
+    and not labels.misleads(label, old @kitchen)
     and not verdicts.must_not_eat(old @kitchen, serving.diner, label.dish)
     and (is_confirmed or verdicts.can_eat(old @kitchen, serving.diner, label.dish))
   claim if is_allowed {

@@ -1,6 +1,6 @@
 // Meal labels: what each said when it was printed, and whether that's still so.
 import time { Date }
-import ./answers { Answer, carries, is_recorded_free, is_right }
+import ./answers { Answer, Risk, Risks, carries, is_recorded_free, is_right, is_source }
 import ./kitchen { Id, Kitchen }
 import ./names
 import ./nesting { Depth, goes_into, is_within }
@@ -16,6 +16,13 @@ pub data Label {
   ingredients: List<Text>,
   answers: Map<Text, Answer>,
   is_withdrawn: Bool = false,
+  // The products that it was printed with, and their names then. It's only none in a file that was
+  // saved before these were kept.
+  products: Map<Id, Text>? = none,
+}
+
+pub fn Label.was_printed_with(self, id: Id) -> Bool {
+  @products is some(products) and products.has(id)
 }
 
 // The most urgent comes first.
@@ -30,6 +37,10 @@ pub spec fn has_ingredient(kitchen: Kitchen, dish: Id, name: Str) -> Bool {
   any id, food in kitchen.foods {
     goes_into(kitchen, dish, id) and food.ingredients().is_empty() and food.name == name
   }
+}
+
+pub spec fn has_product(kitchen: Kitchen, dish: Id, id: Id) -> Bool {
+  kitchen.foods.get(id) is some(food) and food.kind is :product(_) and goes_into(kitchen, dish, id)
 }
 
 // The products in a dish at every depth, in the order of their names. A recipe that has nothing in
@@ -51,6 +62,18 @@ fn ingredient_names(kitchen: Kitchen, dish: Id) -> List<Text> {
   }
 
   found.sort()
+  found
+}
+
+fn products_in(kitchen: Kitchen, dish: Id) -> Map<Id, Text> {
+  require kitchen.foods.has(dish)
+  claim every id: Id { result.has(id) == has_product(kitchen, dish, id) }
+
+  var found = Map<Id, Text>()
+  for id in nesting.contents(kitchen, dish) {
+    if kitchen.foods[id].kind is :product(_) { found[id] = kitchen.name(id) }
+  }
+
   found
 }
 
@@ -90,17 +113,38 @@ pub spec fn printed_answer(label: Label, kitchen: Kitchen, allergen: Str) -> Ans
   if label.spelling_of(allergen) returns _ { label.says(kitchen, allergen) } else { none }
 }
 
-// Whether the label says "free" where the dish no longer is, doesn't say "contains" where it does,
-// or says nothing where it may.
+// Whether the product is a source of the risk, by its present marks. One that's gone is all
+// unknown.
+pub spec fn brings(kitchen: Kitchen, id: Id, allergen: Str, risk: Risk) -> Bool {
+  if kitchen.foods.get(id) is some(food) {
+    is_source(food, allergen, risk)
+  } else {
+    risk is :unknown
+  }
+}
+
+// Whether any product that the label was printed with is, whether or not it's still in the dish.
+pub spec fn products_carry(label: Label, kitchen: Kitchen, allergen: Str, risk: Risk) -> Bool {
+  label.products is some(products) and any id, _ in products { brings(kitchen, id, allergen, risk) }
+}
+
+// Whether the label says "free" where the dish or one of those products no longer is, doesn't say
+// "contains" where one does, or says nothing where one may.
 pub spec fn misleads_about(label: Label, kitchen: Kitchen, allergen: Str) -> Bool {
   opaque
 
   // A spec needs a value even where a name is too long for its key to fit in memory.
   if not (label.spelling_of(allergen) returns _) { return false }
   printed = label.says(kitchen, allergen)
-  (printed is some(:free) and not is_recorded_free(kitchen, label.dish, allergen))
-    or (printed is not some(:contains) and carries(kitchen, label.dish, allergen, :contains))
-    or (printed is none and carries(kitchen, label.dish, allergen, :may_contain))
+  is_certain = carries(kitchen, label.dish, allergen, :contains)
+    or products_carry(label, kitchen, allergen, :contains)
+  is_possible = carries(kitchen, label.dish, allergen, :may_contain)
+    or products_carry(label, kitchen, allergen, :may_contain)
+  is_free = is_recorded_free(kitchen, label.dish, allergen)
+    and every risk: Risk { not products_carry(label, kitchen, allergen, risk) }
+  (printed is some(:free) and not is_free)
+    or (printed is not some(:contains) and is_certain)
+    or (printed is none and is_possible)
 }
 
 // Nothing can check a label whose dish is gone, so it's taken to mislead.
@@ -112,7 +156,11 @@ pub spec fn misleads(label: Label, kitchen: Kitchen) -> Bool {
 pub fn print(kitchen: Kitchen, dish: Id, number: Size, today: Date) -> Label {
   require kitchen.foods.has(dish)
   claim result.number == number and result.dish == dish and not result.is_withdrawn
-  claim matches(result, kitchen)
+  claim matches(result, kitchen) and not misleads(result, kitchen)
+  claim every id: Id {
+    result.was_printed_with(id) == has_product(kitchen, dish, id)
+  }
+
   claim every name: Text {
     result.ingredients.has(name) == has_ingredient(kitchen, dish, name)
   }
@@ -132,7 +180,40 @@ pub fn print(kitchen: Kitchen, dish: Id, number: Size, today: Date) -> Label {
     name: kitchen.name(dish),
     ingredients: ingredient_names(kitchen, dish),
     answers: said,
+    products: products_in(kitchen, dish),
   }
+}
+
+// The products that the label was printed with and that have left its dish. The others count as
+// part of the dish.
+pub fn Label.departed(self, kitchen: Kitchen) -> List<Id> {
+  claim every id: Id {
+    result.has(id)
+      == (@was_printed_with(id)
+        and not (kitchen.foods.has(@dish)
+          and kitchen.foods.has(id)
+          and goes_into(kitchen, @dish, id)))
+  }
+
+  some(products) = @products else return []
+  if not kitchen.foods.has(@dish) { return products.keys() }
+  inside = Set.of(nesting.contents(kitchen, @dish))
+  products.keys().filter(id => not inside.has(id))
+}
+
+fn risk_of(kitchen: Kitchen, id: Id, allergen: Str) -> Risk? {
+  claim every risk: Risk { (result == risk) == brings(kitchen, id, allergen, risk) }
+
+  if kitchen.foods.get(id) is some(food) { answers.own_risk(food, allergen) } else { :unknown }
+}
+
+// The answer that a dish of just these products would have. With none, it's "free".
+pub fn answer_for(kitchen: Kitchen, products: [Id], allergen: Str) -> Answer {
+  Risks {
+    contains: products.any(id => risk_of(kitchen, id, allergen) == :contains),
+    may_contain: products.any(id => risk_of(kitchen, id, allergen) == :may_contain),
+    unknown: products.any(id => risk_of(kitchen, id, allergen) == :unknown),
+  }.answer()
 }
 
 // Whether someone who avoids the allergen could be misled into eating the meal.
@@ -149,12 +230,14 @@ fn understates(printed: Answer?, now: Answer) -> Bool {
 pub fn Label.is_unsafe_for(self, kitchen: Kitchen, allergen: Str) -> Bool {
   claim result == (kitchen.foods.has(@dish) and misleads_about(self, kitchen, allergen))
 
-  kitchen.foods.has(@dish)
-    and understates(@says(kitchen, allergen), answers.answer(kitchen, @dish, allergen))
+  if not kitchen.foods.has(@dish) { return false }
+  printed = @says(kitchen, allergen)
+  understates(printed, answers.answer(kitchen, @dish, allergen))
+    or understates(printed, answer_for(kitchen, @departed(kitchen), allergen))
 }
 
 pub fn Label.standing(self, kitchen: Kitchen) -> Standing {
-  claim (result is :current) == matches(self, kitchen)
+  claim (result is :current) == (matches(self, kitchen) and not misleads(self, kitchen))
   claim (result is :unsafe) == misleads(self, kitchen)
 
   // Whatever else has changed, a current label names just the products that are in the dish.
@@ -173,19 +256,31 @@ pub fn Label.standing(self, kitchen: Kitchen) -> Standing {
     }
   }
 
+  // So is a "free" for a product that it was printed with, wherever that product is now.
+  claim every allergen in kitchen.allergens {
+    every id: Id {
+      if @was_printed_with(id)
+          and @answers.get(allergen) is some(:free)
+          and not (kitchen.foods.get(id) is some(food)
+            and (food.kind is :recipe(_) or food.mark(allergen) == :free)) {
+        result is :unsafe
+      }
+    }
+  }
+
   if not kitchen.foods.has(@dish) { return :unsafe }
 
-  now = answers.row(kitchen, @dish)
+  (now, departed) = (answers.row(kitchen, @dish), @departed(kitchen))
   var is_same = true
   for at, allergen in kitchen.allergens {
     // The first allergen that the label understates would have ended the loop.
-    invariant every i in 0..at {
-      not understates(@says(kitchen, kitchen.allergens[i]), now[i])
-    }
+    invariant every i in 0..at { not misleads_about(self, kitchen, kitchen.allergens[i]) }
 
     invariant is_same == every i in 0..at { @answers.get(kitchen.allergens[i]) == now[i] }
 
-    if understates(@says(kitchen, allergen), now[at]) { return :unsafe }
+    printed = @says(kitchen, allergen)
+    if understates(printed, now[at]) { return :unsafe }
+    if understates(printed, answer_for(kitchen, departed, allergen)) { return :unsafe }
     if @answers.get(allergen) != now[at] { is_same = false }
   }
 
@@ -205,7 +300,7 @@ pub spec fn is_fair(review: Review, label: Label, kitchen: Kitchen) -> Bool {
 
   (review.standing is none) == label.is_withdrawn
     and if review.standing is some(standing) {
-      (standing is :current) == matches(label, kitchen)
+      (standing is :current) == (matches(label, kitchen) and not misleads(label, kitchen))
         and (standing is :unsafe) == misleads(label, kitchen)
     }
 }
@@ -254,12 +349,41 @@ pub fn review(printed: [Label], kitchen: Kitchen) -> List<Review> {
   reviews
 }
 
+// Names each product that has left the dish and that the label understates, with those allergens.
+fn Label.departed_dangers(self, kitchen: Kitchen) -> List<Text> {
+  some(products) = @products else return []
+  var lines = List<Text>()
+  for id in @departed(kitchen) {
+    understated = kitchen.allergens.filter(allergen => {
+      understates(@says(kitchen, allergen), answer_for(kitchen, [id], allergen))
+    })
+
+    for risk in Risk.all {
+      allergens = understated.filter(allergen => risk_of(kitchen, id, allergen) == risk).join(", ")
+      if allergens.is_empty() { continue }
+      words = if risk is :unknown { "is unknown for" } else { risk.words }
+      lines.push(
+        if kitchen.foods.has(id) {
+          "Made with {kitchen.name(id)}, which {words} {allergens}"
+        } else {
+          "Made with {products[id]}, which was deleted, so {words} {allergens}"
+        }
+      )
+    }
+  }
+
+  lines
+}
+
 // Says each way in which the label differs from its dish, with the dangerous ones first.
 pub fn Label.differences(self, kitchen: Kitchen) -> List<Text> {
-  if not kitchen.foods.has(@dish) { return ["The dish was deleted, so this can't be checked."] }
+  var urgent = @departed_dangers(kitchen)
+  if not kitchen.foods.has(@dish) {
+    return urgent + ["The dish was deleted, so this can't be checked."]
+  }
 
   now = answers.row(kitchen, @dish)
-  var urgent = List<Text>(), others = List<Text>()
+  var others = List<Text>()
   for at, allergen in kitchen.allergens {
     if @answers.get(allergen) == now[at] { continue }
     printed = @says(kitchen, allergen)

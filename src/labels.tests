@@ -122,3 +122,35 @@ test "every pair of what a label says and what's so is judged, however the aller
   expect (label.standing(made) == :current) == (said == now and spelling == "Pine nuts")
   expect label.differences(made).is_empty() == (label.standing(made) == :current)
 }
+
+test "every pair of what a label says and a product that has left is judged, and the product named" {
+  choices: List<kitchen.Mark?> = [:contains, :may_contain, none, :free]
+  (said, mark) = (Answer.all.get(each(0..=5)), choices[each(0..4)])
+
+  var made = Kitchen.new()
+  for name in ["Tin", "Jar", "Rice"] { product(edit made, name) }
+  fixtures.recipe(edit made, "Pie", ["Tin", "Jar", "Rice"])
+  if said is some(answer) { track(edit made, "Kiwi", answer) }
+  if said is not none { made.set_mark(id_of(made, "Rice"), "Kiwi", :free) }
+  label = print(made, id_of(made, "Pie"), 1, today())
+  if said is not none { made.remove_allergen(14) }
+  track(edit made, "Kiwi", :free)
+  made.remove_ingredient(label.dish, id_of(made, "Rice"))
+  made.set_mark(id_of(made, "Rice"), "Kiwi", mark)
+
+  is_unsafe = unsafe_with(said).has(answers.answer(made, id_of(made, "Rice"), "Kiwi"))
+  expect label.standing(made) == if is_unsafe { :unsafe } else { :out_of_date }
+  expect label.is_unsafe_for(made, "Kiwi") == is_unsafe
+  first = label.differences(made)[0]
+  expect (first.starts_with("Made with Rice") and first.ends_with("Kiwi")) == is_unsafe
+}
+
+test "a label that reads as a reprint would is still unsafe for the product that it had" {
+  expect after((edit made) => {
+    old_potato = id_of(made, "Potato")
+    made.rename(old_potato, "Old potato")
+    product(edit made, "Potato")
+    made.exchange(id_of(made, "Pie"), old_potato, id_of(made, "Potato"))
+    made.set_mark(old_potato, "Eggs", :may_contain)
+  }) == (:unsafe, "Made with Old potato, which may contain Eggs")
+}

@@ -1,5 +1,6 @@
 // The meals that diners were given, and which of them the cook has to ring about.
 import time { Date }
+import ./answers { Risk }
 import ./kitchen { DinerId, Kitchen }
 import ./labels { Label }
 import ./names { lists }
@@ -21,20 +22,23 @@ pub type Meals = Map<Serving, Meal>
 // The meals to ring, each with all of its reasons, whether they're accepted or not.
 pub type Calls = Map<Serving, Reasons>
 
-// What a meal with this label could hold: whatever the label says, and whatever its dish has now.
+// What a meal with this label could hold: whatever the label says, and whatever its dish and the
+// products that it was printed with have now.
 fn hazards(label: Label, kitchen: Kitchen) -> Hazards {
   claim are_hazards(result, label, kitchen)
 
   if label.is_withdrawn { return Hazards { not_free: [], declared: [] } }
 
-  now = verdicts.hazards(kitchen, label.dish)
+  (now, departed) = (verdicts.hazards(kitchen, label.dish), label.departed(kitchen))
   Hazards {
     not_free: kitchen.allergens.filter(allergen => {
       now.not_free.has(allergen)
+        or labels.answer_for(kitchen, departed, allergen) is not :free
         or (label.says(kitchen, allergen) is some(said) and said is not :free)
     }),
     declared: kitchen.allergens.filter(allergen => {
       now.declared.has(allergen)
+        or labels.answer_for(kitchen, departed, allergen).is_declared()
         or (label.says(kitchen, allergen) is some(said) and said.is_declared())
     }),
   }

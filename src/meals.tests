@@ -473,3 +473,22 @@ test "a label in use holds on to a product that has left, and one that's gone is
   expect words.contains("UNSAFE 1")
   expect words.contains("Made with Plain flour, which was deleted, so is unknown for Celery, Eggs,")
 }
+
+test "a product that undo takes away is all unknown, and a new one of its name is another" {
+  var desk = sample_desk((80, 24))
+  _ = desk.press("/stewed\raPears\r{"f".repeat(14)}{home}py")
+  expect not desk.on_label(3, "Diner A", "g").contains("to ring")
+  _ = desk.press("{"u".repeat(15)}/stewed\raPears\r{"f".repeat(14)}")
+  expect desk.to_ring() == ["Diner A  CHECK (Milk)"]
+  expect desk.press("4")
+    .contains("UNSAFE         3  2027-01-08  Stewed apples\n    Made with Pears")
+}
+
+test "a product of a label whose dish is gone still gives a NO" {
+  var desk = sample_desk((80, 24))
+  _ = desk.press("1aToast\raCarrots\r{home}py")
+  _ = desk.on_label(3, "Diner A", "guu")
+  expect desk.to_ring() == ["Diner A  CHECK (Milk)"]
+  _ = desk.press("{cell("carrots", milk)}c")
+  expect desk.to_ring() == ["Diner A  NO (Milk)"]
+}

@@ -30,7 +30,10 @@ fn decode(contents: [u8]) -> Records {
   records = json.decode_saved<Records>(contents) catch e { fail Damaged { reason: "{e}" } }
   if records.kitchen.flaw() is some(reason) { fail Damaged { reason } }
   for index, label in records.labels {
-    if label.number != index + 1 or not records.kitchen.has_issued(label.dish) {
+    if label.number != index + 1
+        or not records.kitchen.has_issued(label.dish)
+        or (label.products is some(products)
+          and products.any((id, _) => not records.kitchen.has_issued(id))) {
       fail Damaged { reason: "label {label.number} is out of place" }
     }
   }

@@ -36,6 +36,7 @@ test "a file that could give wrong answers is refused" {
   expect refusal(`"approvals":[]`, `"approvals":[{"original":1,"substitute":1}]`)
     == "a food is its own substitute"
   expect refusal(`"dish":7`, `"dish":8`) == "label 1 is out of place"
+  expect refusal(`[3,"Potato"]`, `[8,"Potato"]`) == "label 1 is out of place"
   expect refusal(`"number":1`, `"number":2`) == "label 2 is out of place"
   expect refusal(`"Bob"`, `"ANN"`) == "two diners are named ANN"
   expect refusal(`"Milk":"avoids"`, `"Kiwi":"avoids"`)

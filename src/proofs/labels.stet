@@ -51,6 +51,16 @@ proof fn stays_within(
 
 proof fn still_misleads(label: Label, before: Kitchen, after: Kitchen, allergen: Str) {
   require keeps_dish(before, after, label.dish, allergen)
+  require every id: Id {
+    if label.was_printed_with(id) {
+      if before.foods.has(id) {
+        is_kept(before, after, id, allergen)
+      } else {
+        not after.foods.has(id)
+      }
+    }
+  }
+
   require every tracked in after.allergens { before.allergens.has(tracked) }
   claim if misleads_about(label, before, allergen) { misleads_about(label, after, allergen) }
 
@@ -64,7 +74,10 @@ proof fn still_misleads(label: Label, before: Kitchen, after: Kitchen, allergen:
 }
 
 pub proof fn deleting_keeps_warnings(printed: [Label], before: Kitchen, after: Kitchen, id: Id) {
-  require every label in printed { label.is_withdrawn or label.dish != id }
+  require every label in printed {
+    label.is_withdrawn or (label.dish != id and not label.was_printed_with(id))
+  }
+
   require every _, food in before.foods { not food.ingredients().has(id) }
   require every other: Id {
     other == id or identical(after.foods.get(other), before.foods.get(other))
@@ -75,7 +88,7 @@ pub proof fn deleting_keeps_warnings(printed: [Label], before: Kitchen, after: K
 
   prove every label in printed {
     every allergen in before.allergens {
-      if label.dish != id and misleads_about(label, before, allergen) {
+      if not label.is_withdrawn and misleads_about(label, before, allergen) {
         misleads_about(label, after, allergen)
       }
     }

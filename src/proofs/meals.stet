@@ -6,22 +6,26 @@ spec fn is_watched(label: Label, kitchen: Kitchen, allergen: Str) -> Bool {
   not label.is_withdrawn and kitchen.allergens.has(allergen)
 }
 
-// Whether the label, or its dish as it is now, leaves room for the allergen.
+// Whether the label, its dish as it is now, or a product that it was printed with leaves room for
+// the allergen.
 spec fn could_hold(label: Label, kitchen: Kitchen, allergen: Str) -> Bool {
   opaque
 
   is_watched(label, kitchen, allergen)
     and (not verdicts.is_free(kitchen, label.dish, allergen)
+      or (any risk: Risk { labels.products_carry(label, kitchen, allergen, risk) })
       or labels.printed_answer(label, kitchen, allergen)
         is some(:contains | :may_or_unknown | :may_contain | :unknown))
 }
 
-// Whether either has "contains" or "may contain" for it.
+// Whether any of them has "contains" or "may contain" for it.
 spec fn declares(label: Label, kitchen: Kitchen, allergen: Str) -> Bool {
   opaque
 
   is_watched(label, kitchen, allergen)
     and (verdicts.may_have(kitchen, label.dish, allergen)
+      or labels.products_carry(label, kitchen, allergen, :contains)
+      or labels.products_carry(label, kitchen, allergen, :may_contain)
       or labels.printed_answer(label, kitchen, allergen)
         is some(:contains | :may_or_unknown | :may_contain))
 }
