@@ -80,6 +80,8 @@
   counts as if it were still in the dish, by its present marks and under any name. One that's gone
   is all unknown. A recipe that was empty isn't a product. The dish's own marks, traces and verdicts
   don't count them.
+- A label that was saved without its products gets them by name when it's first opened, withdrawn or
+  not. That takes in both of two twins, and never a recipe.
 - An unsafe label is never current, even if a reprint would read the same. Its differences start with
   each product that has left and makes it unsafe, by its present name, with those allergens.
 - A label in use whose dish is gone is unsafe, since nothing can check it, but it doesn't stop any

@@ -184,6 +184,25 @@ pub fn print(kitchen: Kitchen, dish: Id, number: Size, today: Date) -> Label {
   }
 }
 
+// A label that was saved without its products gets those that have its ingredients' names now.
+pub fn fill_in_products(edit printed: [Label], kitchen: Kitchen) {
+  claim every at, label in old printed {
+    printed[at].products is not none and identical(printed[at], Label {
+      ..label,
+      products: label.products else printed[at].products,
+    })
+  }
+
+  // Twins share a name, and a label can't say which of them it had.
+  by_name =
+    kitchen.listed(food => food.kind is :product(_)).group_by(id => names.key(kitchen.name(id)))
+  for edit label in printed {
+    if label.products is not none { continue }
+    ids = label.ingredients.flat_map(name => by_name.get(names.key(name)) else [])
+    label.products = Map.of(ids, id => (id, Text(kitchen.name(id))))
+  }
+}
+
 // The products that the label was printed with and that have left its dish. The others count as
 // part of the dish.
 pub fn Label.departed(self, kitchen: Kitchen) -> List<Id> {

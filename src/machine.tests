@@ -4,7 +4,11 @@ import server/scenarios {
   HostProcess, becomes_true, count_files_containing, main_host, move_clock, read_file,
   start_command, wait, write_file,
 }
+import ./fixtures { id_of, today }
 import ./main
+import ./meals
+import ./sample
+import ./verdicts
 
 fn screen(copy_of_dish: HostProcess) -> Text {
   var pane = tui.Pane.new(80, 24, 0)
@@ -381,5 +385,28 @@ test "wherever the cook is, Alt with any letter changes no record and goes nowhe
     }
 
     expect cook.exit_code() is none
+  })
+}
+
+test "a kitchen from before labels kept their products opens with the bad news" with scenarios {
+  is_deleted = each(false, true)
+  scenarios.run(main.main, autostart: false, () => {
+    var records = sample.records(today())
+    (soup, carrots) = (id_of(records.kitchen, "Lentil soup"), id_of(records.kitchen, "Carrots"))
+    diner = records.kitchen.diners_by_name()[0]
+    records.meals[meals.Serving { label: 2, diner, given_on: today() }] = meals.Meal {
+      name: "Diner A",
+      accepted: verdicts.Reasons {},
+    }
+
+    records.kitchen.remove_ingredient(soup, carrots)
+    records.kitchen.set_mark(carrots, "Milk", :contains)
+    if is_deleted { records.kitchen.delete(carrots) }
+    for edit label in records.labels { label.products = none }
+    write_file("k/kitchen.json", records.to_json())
+
+    cook = start_command("k", has_terminal: true)
+    press(cook, "4", if is_deleted { "out of date    2" } else { "UNSAFE         2" })
+    press(cook, "R", if is_deleted { "nobody to ring" } else { "NO (Milk)" })
   })
 }

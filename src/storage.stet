@@ -26,8 +26,11 @@ fn Known.has(self, contents: [u8]) -> Bool { @versions.any(version => version[..
 
 fn decode(contents: [u8]) -> Records {
   claim if succeeds { kitchen.is_sound(result.kitchen) }
+  claim if succeeds {
+    every label in result.labels { label.products is not none }
+  }
 
-  records = json.decode_saved<Records>(contents) catch e { fail Damaged { reason: "{e}" } }
+  var records = json.decode_saved<Records>(contents) catch e { fail Damaged { reason: "{e}" } }
   if records.kitchen.flaw() is some(reason) { fail Damaged { reason } }
   for index, label in records.labels {
     if label.number != index + 1
@@ -45,6 +48,7 @@ fn decode(contents: [u8]) -> Records {
     }
   }
 
+  labels.fill_in_products(edit records.labels, records.kitchen)
   records
 }
 

@@ -74,3 +74,45 @@ test "a kitchen that was saved before there were diners opens with none" {
   _ = records.kitchen.add_diner("Ann")
   expect decode(records.to_json()) == records
 }
+
+// Opens a file from before labels kept their products. Its label lists a soup of Carrots and Leeks,
+// and the soup now has just the Leeks. These other foods are there too.
+fn opened_with(foods: Str) -> Records {
+  decode(
+    `{"kitchen":{"allergens":["Milk"],"foods":[[1,{"name":"Soup","kind":{"recipe":{"ingredients":[2],"is_on_menu":true}}}],[2,{"name":"Leeks","kind":{"product":{"marks":{"Milk":"free"},"is_in_stock":true}}}]`
+      + foods
+      + `],"approvals":[],"next_id":5},"labels":[{"number":1,"dish":1,"printed_on":"2027-01-08","name":"Soup","ingredients":["Carrots","Leeks"],"answers":{"Milk":"free"},"is_withdrawn":false}]}`
+  )
+}
+
+fn blank_product(id: Int, name: Str) -> Text {
+  `,[ID,{"name":"NAME","kind":{"product":{}}}]`.replace("ID", "{id}").replace("NAME", name)
+}
+
+test "an old label goes by the products that have its ingredients' names, in any spelling" {
+  (foods, expected) = each(
+    ("", "Leeks"),
+    (blank_product(3, "Carrots"), "Carrots, Leeks"),
+    (blank_product(3, "CARROTS"), "CARROTS, Leeks"),
+    (blank_product(3, "Old carrots"), "Leeks"),
+    (
+      blank_product(3, "Carrots") + blank_product(4, "Carrots\u{200b}"),
+      "Carrots, Carrots\u{200b}, Leeks",
+    ),
+    (`,[3,{"name":"Carrots","kind":{"recipe":{}}}]`, "Leeks"),
+  )
+  records = opened_with(foods)
+  expect records.labels[0].products?.values().join(", ") == expected
+  expect (records.labels[0].standing(records.kitchen) == :unsafe) == (expected != "Leeks")
+}
+
+test "an old label's products are settled when it's first opened" {
+  var records = opened_with(blank_product(3, "Carrots"))
+  records.kitchen.rename(id_of(records.kitchen, "Carrots"), "Old carrots")
+  _ = records.kitchen.add_product("Carrots")
+  expect decode(records.to_json()) == records
+
+  // That holds even if no name matched.
+  records.labels[0].products = Map()
+  expect decode(records.to_json()) == records
+}
