@@ -145,3 +145,17 @@ with opened("forgetting", {"kitchen": kitchen, "labels": labels, "meals": meals}
 with open("forgetting/kitchen.json") as file:
     left = [serving for serving, _ in json.load(file)["meals"]]
 assert left == [serving for serving, _ in meals[1::2]]
+
+# The same meals, with labels from before their products were kept, each listing up to 308 of them.
+for n, label in enumerate(labels):
+    dish = n % DISHES
+    inside = [*range(SAUCES - dish % SAUCES), *range(1000 + dish, 1008 + dish)]
+    label["ingredients"] = [f"Product {number:04}" for number in inside]
+with opened("recall", {"kitchen": kitchen, "labels": labels, "meals": meals}):
+    press("", "Dish")
+    press("/Sauce 000\raProduct 1999\r", "take")
+    press("\x1b[Ad", "Took", is_notice=True)
+    press("3c", f"{MEALS}")
+    press("dy", "1995", is_notice=True)
+    press("4", "Made")
+    press("R", "(Milk)")
