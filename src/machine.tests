@@ -1,4 +1,5 @@
 // These tests run the real main on a simulated machine, where copies can run at once and be killed.
+import io
 import extra/tui
 import server/scenarios {
   HostProcess, becomes_true, count_files_containing, main_host, move_clock, read_file,
@@ -408,5 +409,44 @@ test "a kitchen from before labels kept their products opens with the bad news" 
     cook = start_command("k", has_terminal: true)
     press(cook, "4", if is_deleted { "out of date    2" } else { "UNSAFE         2" })
     press(cook, "R", if is_deleted { "nobody to ring" } else { "NO (Milk)" })
+  })
+}
+
+// Opens a new sample kitchen in k, with the cursor on Carrots' Milk.
+fn open_at_carrots() -> HostProcess {
+  cook = start_command("--sample k", has_terminal: true)
+  press(cook, "/carrots\r{right.repeat(6)}", "Milk: free · Carrots")
+  cook
+}
+
+fn expect_soup_to_contain_milk() {
+  press(
+    start_command("k", has_terminal: true),
+    "\x1b[B{right.repeat(6)}",
+    "Milk: contains · Lentil soup",
+  )
+}
+
+test "nothing is saved in an empty folder that takes the kitchen's place" with scenarios {
+  is_put_back = each(true, false)
+  scenarios.run(main.main, autostart: false, () => {
+    cook = open_at_carrots()
+    io.rename("k", "k.away")
+    io.make_folders("k")
+    press(cook, "c", "NOT SAVED")
+    wait(5s)
+    if not is_put_back {
+      cook.type_text("q")
+      expect cook.wait_for_exit(5s) == 1 and cook.terminal_output().contains(`"name": "Carrots"`)
+    }
+
+    expect io.list_names("k").is_empty()
+    if not is_put_back { return }
+
+    io.rename("k.away", "k")
+    expect becomes_true(5s, () => not screen(cook).contains("NOT SAVED"))
+    cook.type_text("q")
+    expect cook.wait_for_exit(5s) == 0
+    expect_soup_to_contain_milk()
   })
 }
