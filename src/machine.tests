@@ -11,13 +11,13 @@ import ./meals
 import ./sample
 import ./verdicts
 
-fn screen(copy_of_dish: HostProcess) -> Text {
+pub fn screen(copy_of_dish: HostProcess) -> Text {
   var pane = tui.Pane.new(80, 24, 0)
   _ = pane.push(copy_of_dish.terminal_output().bytes)
   pane.frame(0).text()
 }
 
-fn press(copy_of_dish: HostProcess, keys: Str, expected: Str) {
+pub fn press(copy_of_dish: HostProcess, keys: Str, expected: Str) {
   copy_of_dish.type_text(keys)
   expect becomes_true(5s, () => screen(copy_of_dish).contains(expected))
 }

@@ -1,0 +1,68 @@
+// Moves the kitchen's folder and its file about while the real main has them open.
+import io
+import server/scenarios { HostProcess, read_file, start_command, wait }
+import ./machine { press, screen }
+import ./main
+
+type Mishap = add_dish | drop_out | leave_stand_in | come_back | move_file_away
+type Mishaps = List<Mishap> where it.size <= 12
+
+// What's at the path that the cook opened.
+type AtPath = own_folder | nothing | stand_in
+
+data Drive { at_path: AtPath = :own_folder, dishes: List<Text> = [] }
+
+fn Drive.own_folder(self) -> Text {
+  if @at_path is :own_folder { "k" } else { "away" }
+}
+
+fn Drive.apply(edit self, cook: HostProcess, mishap: Mishap) {
+  match mishap {
+    :add_dish => {
+      @dishes.push("Dish {@dishes.size + 1}.")
+      press(cook, "1aDish {@dishes.size}.\rpy", "Label {@dishes.size} goes to")
+    }
+    :drop_out | :leave_stand_in => {
+      if @at_path is :own_folder { io.rename("k", "away") }
+      io.remove("k")
+      if mishap is :leave_stand_in { io.make_folders("k") }
+      @at_path = if mishap is :drop_out { :nothing } else { :stand_in }
+    }
+    :come_back => {
+      if @at_path is not :own_folder { io.rename("away", "k") }
+      @at_path = :own_folder
+    }
+    :move_file_away => if io.exists("./{@own_folder()}/kitchen.json") {
+      io.rename("./{@own_folder()}/kitchen.json", "moved.json")
+    }
+  }
+}
+
+// Whether the kitchen's own folder has every dish, and every label's file.
+fn Drive.has_all(self) -> Bool {
+  saved = read_file("{@own_folder()}/kitchen.json") else return false
+  @dishes.all(dish => saved.contains(dish))
+    and read_file("{@own_folder()}/labels/{@dishes.size}.txt") is not none
+}
+
+test "a change is saved in the kitchen's own folder and no other, or the cook is told" (
+  mishaps: Mishaps,
+) with scenarios {
+  scenarios.run(main.main, autostart: false, () => {
+    cook = start_command("k", has_terminal: true)
+    press(cook, "", "Pantry")
+    var drive = Drive {}, is_unsaved = false
+    for mishap in mishaps {
+      drive.apply(cook, mishap)
+      wait(3s)
+      if drive.at_path is :nothing { expect not io.exists("k") }
+      if drive.at_path is :stand_in { expect io.list_names("k").is_empty() }
+
+      is_unsaved = (is_unsaved or mishap is :add_dish) and not drive.has_all()
+      expect screen(cook).contains("NOT SAVED") == is_unsaved
+    }
+
+    cook.type_text("q")
+    expect cook.wait_for_exit(5s) == if is_unsaved { 1 } else { 0 }
+  })
+}
