@@ -450,3 +450,25 @@ test "nothing is saved in an empty folder that takes the kitchen's place" with s
     expect_soup_to_contain_milk()
   })
 }
+
+test "saving resumes when the folder comes back, unless it has another kitchen" with scenarios {
+  is_another = each(false, true)
+  scenarios.run(main.main, autostart: false, () => {
+    cook = open_at_carrots()
+    theirs = (read_file("k/kitchen.json") else panic("it's saved")).replace("Sugar", "Honey")
+    io.rename("k", "k.away")
+    press(cook, "c", "NOT SAVED")
+    wait(5s)
+    if is_another { write_file("k.away/kitchen.json", theirs) }
+    io.rename("k.away", "k")
+
+    expect becomes_true(5s, () => not screen(cook).contains("NOT SAVED")) == not is_another
+    cook.type_text("q")
+    expect cook.wait_for_exit(5s) == if is_another { 1 } else { 0 }
+    if is_another {
+      expect read_file("k/kitchen.json") == theirs
+    } else {
+      expect_soup_to_contain_milk()
+    }
+  })
+}
