@@ -1,10 +1,11 @@
 // Moves the kitchen's folder and its file about while the real main has them open.
 import io
-import server/scenarios { HostProcess, read_file, start_command, wait }
+import server/scenarios { HostProcess, read_file, start_command, wait, write_file }
 import ./machine { press, screen }
 import ./main
 
-type Mishap = add_dish | drop_out | leave_stand_in | come_back | move_file_away
+type Mishap = add_dish | drop_out | leave_stand_in | come_back | remount | move_file_away
+
 type Mishaps = List<Mishap> where it.size <= 12
 
 // What's at the path that the cook opened.
@@ -30,6 +31,18 @@ fn Drive.apply(edit self, cook: HostProcess, mishap: Mishap) {
     }
     :come_back => {
       if @at_path is not :own_folder { io.rename("away", "k") }
+      @at_path = :own_folder
+    }
+    // A drive that's mounted again has the same files, but they're new to the system.
+    :remount => if @at_path is not :own_folder and io.exists("away/kitchen.json") {
+      io.make_folders("k/labels")
+      for entry in io.walk("away", _ => true) {
+        if entry.stat.kind is :file {
+          write_file("k/{entry.name}", read_file("away/{entry.name}") else panic("it's listed"))
+        }
+      }
+
+      io.remove_tree("away")
       @at_path = :own_folder
     }
     :move_file_away => if io.exists("./{@own_folder()}/kitchen.json") {

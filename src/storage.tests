@@ -1,3 +1,4 @@
+import system { FakeDisk }
 import ./fixtures { Plan, id_of, pie_kitchen, today }
 import ./verdicts
 
@@ -115,4 +116,56 @@ test "an old label's products are settled when it's first opened" {
   // That holds even if no name matched.
   records.labels[0].products = Map()
   expect decode(records.to_json()) == records
+}
+
+// How a save goes: it works, it fails before it replaces the file, or it fails after that.
+type Outcome = works | fails_early | fails_late
+type Turn = save(Outcome) | move_away | move_back | change_file
+type Turns = List<Turn> where it.size <= 10
+
+test "whatever has failed, a save works just when the file is missing or is as it was left" (
+  turns: Turns,
+) with Fs, Disk, FileInfo, FileControl = FakeDisk.new() {
+  run_as_written()
+  io.make_folders("k")
+  var known = Known {}, records = Records { kitchen: Kitchen.new(), labels: [] }
+  save("k", records, [], edit known)
+
+  // `ours` has the file of the last save that worked, and that of any since.
+  var ours: List<List<u8>> = [Fs.files["k/kitchen.json"]], moved: List<u8>? = none
+  for number, turn in turns + [:save(:works)] {
+    found: List<u8>? = Fs.files.get("k/kitchen.json")
+    match turn {
+      :move_away => if found is not none { moved = Fs.files.swap_remove("k/kitchen.json") }
+      :move_back => if moved is some(contents) { Fs.files["k/kitchen.json"] = contents }
+      :change_file => Fs.files["k/kitchen.json"] = copy "theirs".bytes
+      :save(outcome) => {
+        _ = records.kitchen.add_product("Tin {number}")
+        if found is some(contents) and not ours.has(contents) {
+          expect save("k", records, [], edit known) fails Replaced {}
+          expect Fs.files["k/kitchen.json"] == contents
+          continue
+        }
+
+        // A save syncs its file, renames it, and then syncs the folder.
+        Fs.syncs_before_failure = match outcome {
+          :works => none
+          :fails_early => 0
+          :fails_late => 1
+        }
+
+        if outcome is :works {
+          save("k", records, [], edit known)
+          ours.clear()
+        } else {
+          expect save("k", records, [], edit known) fails io.Error { .. }
+        }
+
+        written = records.to_json().into_bytes()
+        expect Fs.files.get("k/kitchen.json")
+          == if outcome is :fails_early { found } else { written }
+        if outcome is not :fails_early { ours.push(written) }
+      }
+    }
+  }
 }
