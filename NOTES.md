@@ -4,6 +4,10 @@
 - **Should `g` refuse a meal for a product that has left its dish?** It doesn't, since the ticket
   leaves verdicts alone. It only matters if another product has taken that one's name and place, so
   that the label is still current. A NO from the old product then makes the meal to ring at once.
+- **Should an exact copy of the folder count as the kitchen's own?** It does, if it takes the folder's
+  place while that's open. It can't be told from a drive that's mounted again, where saving has to
+  resume. If the first folder then comes back, it lacks the changes that went to the copy, and
+  nothing says so until the next save is refused.
 
 ## Rules that must always hold
 1. A dish is shown as free of an allergen only when every ingredient at every depth is recorded as
@@ -27,6 +31,7 @@
 15. Alt with a letter never changes a record.
 16. A label in use is UNSAFE whenever it understates a product that it was printed with, even one
     that has left its dish.
+17. What I record is saved in my kitchen's own folder, or I'm told that it isn't.
 
 ## Other rules
 - A new kitchen starts with the 14 allergens that the UK and the EU require.
@@ -102,6 +107,9 @@
   seconds. If it still fails on quitting, the records are printed and the exit code is 1.
 - If something else changes kitchen.json while it's open, saves fail in that way until the file is
   moved away. To keep that file instead, quit and open the folder again.
+- If the folder is gone, or another with no kitchen.json is in its place, saves fail in that way too,
+  and nothing is written or made there. A folder that has kitchen.json as the program last left it
+  is the kitchen's own from then on.
 
 ### Diners and meals
 - A diner avoids an allergen, can eat it, or is blank for it, as a new diner is for all. Changing

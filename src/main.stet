@@ -10,6 +10,7 @@ import time
 import zone
 import extra/term_ui as ui
 import ./app { App }
+import ./home
 import ./kitchen { Kitchen }
 import ./labels { Label }
 import ./sample
@@ -137,6 +138,7 @@ fn lock(folder: Path) -> io.Lock {
 fn run(folder: Path, wants_sample: Bool) -> ui.Ending {
   local = zone.local(system.time_zone()) catch e { fail Failure { message: "{e}" } }
   _lock = lock(folder)
+  home.settle_in(folder) catch e { fail Failure { message: "can't open the folder: {e}" } }
   if wants_sample { save_sample(folder, local.to_local(Clock.now()).date) }
   var known = Known {}
   records = load(folder, edit known) else Records { kitchen: Kitchen.new(), labels: [] }

@@ -1,6 +1,7 @@
 // Keeps a kitchen in a folder: its records in kitchen.json, and each label's text in labels/.
 import io
 import json { Json }
+import ./home
 import ./kitchen { Kitchen }
 import ./labels { Label }
 import ./meals { Meals }
@@ -119,10 +120,22 @@ fn write_records(folder: Path, records: Records, edit known: Known) {
     (old known).has(version) or version[..] == records.to_json()
   }
 
-  found = read_records(folder)
-  if found is some(contents) and not known.has(contents) { fail Replaced {} }
+  // It only goes in the kitchen's own folder, and only that file makes another folder its own.
+  claim before io.save(_, _, _) { last home.check(_) returned _ }
+  claim before home.settle_in(_) {
+    last read_records(_) returned found and found is some(contents) and (old known).has(contents)
+  }
 
   written = Frozen.of(records.to_json().into_bytes())
+  found = read_records(folder)
+  if found is some(contents) {
+    if not known.has(contents) { fail Replaced {} }
+
+    // A drive that's mounted again may have a new identity, so it's known by this file.
+    home.settle_in(folder)
+  }
+
+  home.check(folder)
   known = Known { versions: [written] }
   if found is some(contents) { known.versions.push(Frozen.of(contents)) }
   io.save("{folder}/kitchen.json", written)
@@ -132,7 +145,9 @@ fn write_records(folder: Path, records: Records, edit known: Known) {
 fn write_label(folder: Path, label: Label) {
   claim if succeeds { io.save returned _ }
   claim before io.save(_, contents, _) { contents == label.wording() }
+  claim before io.make_folders(_, _) { last home.check(_) returned _ }
 
+  home.check(folder)
   io.make_folders("{folder}/labels")
   io.save("{folder}/labels/{label.number}.txt", label.wording())
 }

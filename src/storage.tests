@@ -128,6 +128,7 @@ test "whatever has failed, a save works just when the file is missing or is as i
 ) with Fs, Disk, FileInfo, FileControl = FakeDisk.new() {
   run_as_written()
   io.make_folders("k")
+  home.settle_in("k")
   var known = Known {}, records = Records { kitchen: Kitchen.new(), labels: [] }
   save("k", records, [], edit known)
 
