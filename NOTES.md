@@ -107,6 +107,8 @@
   seconds. If it still fails on quitting, the records are printed and the exit code is 1.
 - If something else changes kitchen.json while it's open, saves fail in that way until the file is
   moved away. To keep that file instead, quit and open the folder again.
+- However many saves have failed, the next try works once kitchen.json is back as the last good save
+  left it, or as any failed one since may have.
 - If the folder is gone, or another with no kitchen.json is in its place, saves fail in that way too,
   and nothing is written or made there. A folder that has kitchen.json as the program last left it
   is the kitchen's own from then on.

@@ -1,6 +1,7 @@
 // Keeps a kitchen in a folder: its records in kitchen.json, and each label's text in labels/.
 import io
 import json { Json }
+import sha256 { sha256 }
 import ./home
 import ./kitchen { Kitchen }
 import ./labels { Label }
@@ -19,11 +20,14 @@ pub Replaced is Shown {
   }
 }
 
-// What kitchen.json holds, unless something else has written it. There can be two versions, since a
-// save that fails may still have gone through.
-pub data Known { versions: List<Frozen<List<u8>>> = [] }
+// What kitchen.json holds, unless something else has written it: what was last read or saved, or
+// what any save since then tried to write, since one that fails may still have gone through. There
+// can be many of those, so only their digests are kept.
+pub data Known { saved: Frozen<List<u8>>? = none, tried: List<[u8; 32]> = [] }
 
-fn Known.has(self, contents: [u8]) -> Bool { @versions.any(version => version[..] == contents) }
+fn Known.has(self, contents: [u8]) -> Bool {
+  (@saved is some(version) and version[..] == contents) or @tried.has(sha256(contents))
+}
 
 fn decode(contents: [u8]) -> Records {
   claim if succeeds { kitchen.is_sound(result.kitchen) }
@@ -63,7 +67,7 @@ pub fn load(folder: Path, edit known: Known) -> Records? {
 
   contents = try read_records(folder)
   records = decode(contents)
-  known = Known { versions: [Frozen.of(contents)] }
+  known = Known { saved: Frozen.of(contents) }
   records
 }
 
@@ -116,8 +120,23 @@ fn write_records(folder: Path, records: Records, edit known: Known) {
     last read_records(_) returned found and if found is some(contents) { (old known).has(contents) }
   }
 
-  claim every version in known.versions {
-    (old known).has(version) or version[..] == records.to_json()
+  claim if succeeds {
+    known.saved is some(version) and version[..] == records.to_json() and known.tried.is_empty()
+  }
+
+  // A save that fails forgets nothing, and learns only what it tried to write.
+  claim if fails {
+    identical(known.saved, old known.saved)
+      and (every digest in old known.tried { known.tried.has(digest) })
+      and every digest in known.tried {
+        (old known.tried).has(digest) or digest == sha256(records.to_json())
+      }
+  }
+
+  claim if fails Replaced(_) {
+    last read_records(_) returned found
+      and found is some(contents)
+      and not (old known).has(contents)
   }
 
   // It only goes in the kitchen's own folder, and only that file makes another folder its own.
@@ -136,10 +155,12 @@ fn write_records(folder: Path, records: Records, edit known: Known) {
   }
 
   home.check(folder)
-  known = Known { versions: [written] }
-  if found is some(contents) { known.versions.push(Frozen.of(contents)) }
-  io.save("{folder}/kitchen.json", written)
-  known = Known { versions: [written] }
+  io.save("{folder}/kitchen.json", written) catch e {
+    known.tried.push_unique(sha256(written))
+    fail e
+  }
+
+  known = Known { saved: written }
 }
 
 fn write_label(folder: Path, label: Label) {

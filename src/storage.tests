@@ -170,3 +170,24 @@ test "whatever has failed, a save works just when the file is missing or is as i
     }
   }
 }
+
+test "a file that's moved back after failed saves is saved over"
+    with Fs, Disk, FileInfo, FileControl = FakeDisk.new() {
+  run_as_written()
+  io.make_folders("k")
+  home.settle_in("k")
+  var known = Known {}, records = Records { kitchen: Kitchen.new(), labels: [] }
+  save("k", records, [], edit known)
+  io.rename("k/kitchen.json", "moved.json")
+
+  Fs.free_bytes = 0
+  for name in ["Rice", "Beans", "Leek"] {
+    _ = records.kitchen.add_product(name)
+    expect save("k", records, [], edit known) fails io.Error { reason: :full, .. }
+  }
+
+  Fs.free_bytes = 1_000_000
+  io.rename("moved.json", "k/kitchen.json")
+  save("k", records, [], edit known)
+  expect io.read_text("k/kitchen.json") == records.to_json()
+}
