@@ -45,6 +45,8 @@
 - The screen is made for 40 by 12 or more. Where room is short, hints for keys, a mark's sources and
   a label's ingredients give way to the table, the warnings and the counts of labels out of date and
   meals to ring. A long notice takes a second line, and the tabs lose their spaces.
+- If the selected suggestion, label, verdict, meal or line of a trace is too tall for its list, a line
+  below says so. Then `m` shows it in a box that scrolls and changes nothing.
 - The cursor stays on its food, label, diner, meal and allergen when a change reorders them, also on
   the pages that Esc goes back to. Only after `w`, or if its row has gone, does it keep its position.
 - A recipe can't be marked by hand, or include itself at any depth.

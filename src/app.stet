@@ -70,6 +70,7 @@ pub type Dialog =
   | rung(Serving)
   | forget_date
   | forget(before: Date)
+  | whole_row
   | help
 
 // Each step keeps a whole kitchen, so the oldest are dropped.

@@ -3,6 +3,7 @@ import extra/term_ui as ui
 import extra/tui { Run, Style }
 import ./app { App }
 import ./keys { Keys }
+import ./long_rows
 import ./meals { Serving }
 import ./verdicts_view
 
@@ -15,8 +16,8 @@ pub fn alert(state: App) -> List<Run> {
 pub fn page(edit state: App, edit keys: Keys) {
   entries = state.entries()
   if entries.is_empty() { ui.text("There's nobody to ring.") }
-  state.place.row = ui.list("calls", entries.size, state.place.row, row => {
-    if entries[row] is :meal(serving) { call(state, serving) }
+  long_rows.list(edit state, "calls", entries.size, (shown, row) => {
+    if entries[row] is :meal(serving) { call(shown, serving) }
   })
 
   if entries.get(state.place.row) is some(:meal(serving))

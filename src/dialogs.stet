@@ -24,7 +24,7 @@ pub fn show(edit state: App, today: Date) {
     some(:forget_date) => date_dialog(edit state, today)
     some(:forget(before)) => forget_dialog(edit state, before)
     some(:help) => help_dialog(edit state)
-    none => {}
+    some(:whole_row) | none => {}  // A row's box is drawn by its list.
   }
 }
 

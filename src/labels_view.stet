@@ -4,6 +4,7 @@ import extra/tui { Run, Style }
 import ./app { App }
 import ./keys { Keys }
 import ./labels { Label, Review, Standing }
+import ./long_rows
 
 table style_of(standing: Standing?) -> Style {
   some(:unsafe)      => Style { color: :red, bold: true }
@@ -29,11 +30,9 @@ pub fn page(edit state: App, edit keys: Keys, height: Size) {
     ui.text("No labels yet. To print one, select a dish and press p.")
   }
 
-  state.place.row = ui.list("labels", state.reviews.size, state.place.row, row => {
-    entry(state, state.reviews[row])
+  long_rows.list(edit state, "labels", state.reviews.size, has_rule: true, (shown, row) => {
+    entry(shown, shown.reviews[row])
   })
-
-  ui.separator()
 
   review = state.reviews.get(state.place.row) else return
   dish = state.labels[review.index].dish

@@ -54,6 +54,19 @@ test "at 40 by 12, a suggestion's unknowns and a label's last difference can be 
   expect desk.unread("Now has: Tinned carrots; No longer has: Carrots") == ""
 }
 
+test "the screen says that there's more just when the selected row is cut, also as it's resized" {
+  var desk = sample_desk((40, 12))
+  _ = desk.press("/sugar\rvaDonated sweetener\rcmcmcm{escape}s")
+  for rows in List.filled_by(25, turn => 12 + (turn - 12).abs()) {
+    desk.session.resize((40, rows))
+    screen = desk.press("")
+    expect screen.contains("There's more") != screen.contains("Tree nuts")
+  }
+
+  expect desk.press("4m{escape}{down}").contains("current        2")
+  expect not desk.press("m").contains("There's more") and desk.state.dialog is none
+}
+
 type Columns = Int where 40 <= it <= 90
 type Rows = Int where 12 <= it <= 26
 type Packet = List<Mark?> where it.size <= 30

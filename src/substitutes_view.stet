@@ -6,6 +6,7 @@ import ./app { App }
 import ./grid
 import ./keys { Keys }
 import ./kitchen { Id, Kitchen }
+import ./long_rows
 import ./nesting
 import ./substitutes { Swap }
 
@@ -17,11 +18,10 @@ pub fn page(edit state: App, edit keys: Keys, id: Id, within: Id?) {
     )
   }
 
-  state.place.row = ui.list("suggestions", swaps.size, state.place.row, row => {
-    suggestion(state.kitchen, swaps[row])
+  long_rows.list(edit state, "suggestions", swaps.size, has_rule: true, (shown, row) => {
+    suggestion(shown.kitchen, swaps[row])
   })
 
-  ui.separator()
   if swaps.get(state.place.row) is some(swap) and keys.is_pressed(:enter, "review this swap") {
     state.open_dialog(:swap(swap))
   }

@@ -6,6 +6,7 @@ import ./app { App }
 import ./grid
 import ./keys { Keys }
 import ./kitchen { Id }
+import ./long_rows
 import ./tracing { Step }
 
 // Deeper levels show their depth as a number, so that their names stay on the screen.
@@ -39,8 +40,13 @@ pub fn page(edit state: App, edit keys: Keys, id: Id) {
     ui.text("Everything in {state.kitchen.name(id)} is recorded as free of {state.allergen()}.")
   }
 
-  state.place.row = ui.list("trace", steps.size, state.place.row, row => line(state, steps[row]))
-  ui.separator()
+  long_rows.list(
+    edit state,
+    "trace",
+    steps.size,
+    has_rule: true,
+    (shown, row) => line(shown, steps[row]),
+  )
   if steps.get(state.place.row) is some(step) and keys.is_pressed(:enter, "go there") {
     state.open(step.id)
   }

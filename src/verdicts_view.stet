@@ -5,6 +5,7 @@ import extra/tui { Run, Style }
 import ./app { App, Entry }
 import ./keys { Keys }
 import ./kitchen { DinerId, Id }
+import ./long_rows
 import ./meals { Serving }
 import ./verdicts { Reasons, Verdict }
 
@@ -36,12 +37,12 @@ fn meal_row(state: App, serving: Serving, words: Str) {
 pub fn diner_page(edit state: App, edit keys: Keys, diner: DinerId) {
   entries = state.entries()
   if not entries.any(entry => entry is :dish(_)) { ui.text("There's nothing on the menu.") }
-  state.place.row = ui.list("dishes", entries.size, state.place.row, row => {
+  long_rows.list(edit state, "dishes", entries.size, (shown, row) => {
     if entries[row] is :dish(dish) {
-      verdict_row(state.kitchen.name(dish), verdicts.reasons(state.kitchen, diner, dish))
+      verdict_row(shown.kitchen.name(dish), verdicts.reasons(shown.kitchen, diner, dish))
     }
 
-    if entries[row] is :meal(serving) { meal_row(state, serving, meal_words(state, serving)) }
+    if entries[row] is :meal(serving) { meal_row(shown, serving, meal_words(shown, serving)) }
   })
 
   entry_keys(edit state, edit keys, entries)
@@ -50,9 +51,9 @@ pub fn diner_page(edit state: App, edit keys: Keys, diner: DinerId) {
 pub fn dish_page(edit state: App, edit keys: Keys, dish: Id) {
   entries = state.entries()
   if state.kitchen.diners.is_empty() { ui.text(no_diners) }
-  state.place.row = ui.list("eaters", entries.size, state.place.row, row => {
+  long_rows.list(edit state, "eaters", entries.size, (shown, row) => {
     if entries[row] is :diner(diner) {
-      verdict_row(state.diner_name(diner), verdicts.reasons(state.kitchen, diner, dish))
+      verdict_row(shown.diner_name(diner), verdicts.reasons(shown.kitchen, diner, dish))
     }
   })
 
@@ -68,15 +69,15 @@ pub fn label_page(edit state: App, edit keys: Keys, number: Size, today: Date) {
     ui.label("Not current. These are for today's dish:", style: style_of(:check))
   }
 
-  state.place.row = ui.list("label", entries.size, state.place.row, row => {
+  long_rows.list(edit state, "label", entries.size, (shown, row) => {
     if entries[row] is :diner(diner) {
       serving = Serving { label: number, diner, given_on: today }
-      remark = if state.meals.has(serving) { " · given today" } else { "" }
-      verdict_row(state.diner_name(diner), state.reasons_against(serving), remark)
+      remark = if shown.meals.has(serving) { " · given today" } else { "" }
+      verdict_row(shown.diner_name(diner), shown.reasons_against(serving), remark)
     }
 
     if entries[row] is :meal(serving) {
-      meal_row(state, serving, "{serving.given_on} to {state.meals[serving].name}")
+      meal_row(shown, serving, "{serving.given_on} to {shown.meals[serving].name}")
     }
   })
 
