@@ -123,7 +123,8 @@ pub spec fn brings(kitchen: Kitchen, id: Id, allergen: Str, risk: Risk) -> Bool 
   }
 }
 
-// Whether any product that the label was printed with is, whether or not it's still in the dish.
+// Whether any product that the label was printed with brings the risk, wherever that product is
+// now.
 pub spec fn products_carry(label: Label, kitchen: Kitchen, allergen: Str, risk: Risk) -> Bool {
   label.products is some(products) and any id, _ in products { brings(kitchen, id, allergen, risk) }
 }
@@ -228,6 +229,13 @@ fn risk_of(kitchen: Kitchen, id: Id, allergen: Str) -> Risk? {
 
 // The answer that a dish of just these products would have. With none, it's "free".
 pub fn answer_for(kitchen: Kitchen, products: [Id], allergen: Str) -> Answer {
+  spec is_certain = any id in products { brings(kitchen, id, allergen, :contains) }
+  spec is_possible = any id in products { brings(kitchen, id, allergen, :may_contain) }
+  spec has_blank = any id in products { brings(kitchen, id, allergen, :unknown) }
+  claim (result is :contains) == is_certain
+  claim result.is_declared() == (is_certain or is_possible)
+  claim (result is :free) == not (is_certain or is_possible or has_blank)
+
   Risks {
     contains: products.any(id => risk_of(kitchen, id, allergen) == :contains),
     may_contain: products.any(id => risk_of(kitchen, id, allergen) == :may_contain),

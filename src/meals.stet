@@ -30,6 +30,17 @@ fn hazards(label: Label, kitchen: Kitchen) -> Hazards {
   if label.is_withdrawn { return Hazards { not_free: [], declared: [] } }
 
   (now, departed) = (verdicts.hazards(kitchen, label.dish), label.departed(kitchen))
+
+  // A product that's still in the dish brings nothing that the dish doesn't.
+  prove every allergen: Text {
+    every risk: Risk {
+      ((kitchen.foods.has(label.dish) and answers.carries(kitchen, label.dish, allergen, risk))
+          or any id in departed { labels.brings(kitchen, id, allergen, risk) })
+        == ((kitchen.foods.has(label.dish) and answers.carries(kitchen, label.dish, allergen, risk))
+          or labels.products_carry(label, kitchen, allergen, risk))
+    }
+  }
+
   Hazards {
     not_free: kitchen.allergens.filter(allergen => {
       now.not_free.has(allergen)

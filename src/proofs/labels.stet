@@ -71,6 +71,10 @@ proof fn still_misleads(label: Label, before: Kitchen, after: Kitchen, allergen:
   } by {
     stays_within(before, after, label.dish, allergen, id, depth.levels)
   }
+
+  prove every risk: Risk {
+    products_carry(label, before, allergen, risk) == products_carry(label, after, allergen, risk)
+  }
 }
 
 pub proof fn deleting_keeps_warnings(printed: [Label], before: Kitchen, after: Kitchen, id: Id) {
