@@ -1,4 +1,6 @@
 # Reviews
+Bugs 1, 2 and 4 below have since been fixed, as have the gaps about a product that has left a recipe
+and an empty stand-in for the folder.
 
 ## 2027-01-09, at f53a551
 I read the code and ran the built program in a terminal, at 80 by 24 and 40 by 12. I tried odd names,

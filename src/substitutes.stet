@@ -32,6 +32,7 @@ pub fn warnings(kitchen: Kitchen, original: Id, substitute: Id) -> List<Warning>
 
   var found = List<Warning>()
   for at, allergen in kitchen.allergens {
+    // The warnings so far are all of the risks for the allergens that are done, and no others.
     invariant every earlier in kitchen.allergens[..at] {
       every risk: Risk {
         if carries(kitchen, substitute, earlier, risk) {
