@@ -4,10 +4,10 @@
 - **Should `g` refuse a meal for a product that has left its dish?** It doesn't, since the ticket
   leaves verdicts alone. It only matters if another product has taken that one's name and place, so
   that the label is still current. A NO from the old product then makes the meal to ring at once.
-- **Should an exact copy of the folder count as the kitchen's own?** It does, if it takes the folder's
-  place while that's open. It can't be told from a drive that's mounted again, where saving has to
-  resume. If the first folder then comes back, it lacks the changes that went to the copy, and
-  nothing says so until the next save is refused.
+- **Should an exact copy of the folder count as the kitchen's own?** It does, if it takes the
+  folder's place while that's open. It can't be told from a drive that's mounted again, where saving
+  has to resume. If the first folder then comes back, it lacks the changes that went to the copy,
+  and nothing says so until the next save is refused.
 
 ## Rules that must always hold
 1. A dish is shown as free of an allergen only when every ingredient at every depth is recorded as
@@ -45,10 +45,11 @@
 - The screen is made for 40 by 12 or more. Where room is short, hints for keys, a mark's sources and
   a label's ingredients give way to the table, the warnings and the counts of labels out of date and
   meals to ring. A long notice takes a second line, and the tabs lose their spaces.
-- If the selected suggestion, label, verdict, meal or line of a trace is too tall for its list, a line
-  below says so. Then `m` shows it in a box that scrolls and changes nothing.
+- If the selected suggestion, label, verdict, meal or line of a trace is too tall for its list, a
+  line below says so. Then `m` shows it in a box that scrolls and changes nothing.
 - The cursor stays on its food, label, diner, meal and allergen when a change reorders them, also on
-  the pages that Esc goes back to. Only after `w`, or if its row has gone, does it keep its position.
+  the pages that Esc goes back to. Only after `w`, or if its row has gone, does it keep its
+  position.
 - A recipe can't be marked by hand, or include itself at any depth.
 - A food that a recipe uses can't be deleted. Deleting one withdraws its approvals.
 - A food with a label in use can't be deleted, however that label stands, though it can be taken off
@@ -89,8 +90,8 @@
   don't count them.
 - A label that was saved without its products gets them by name when it's first opened, withdrawn or
   not. That takes in both of two twins, and never a recipe.
-- An unsafe label is never current, even if a reprint would read the same. Its differences start with
-  each product that has left and makes it unsafe, by its present name, with those allergens.
+- An unsafe label is never current, even if a reprint would read the same. Its differences start
+  with each product that has left and makes it unsafe, by its present name, with those allergens.
 - A label in use whose dish is gone is unsafe, since nothing can check it, but it doesn't stop any
   allergen from being dropped. Undo can take a dish away, and is never refused.
 - Printing a new label doesn't withdraw the old one, which may still be on meals. A withdrawn label
@@ -111,9 +112,9 @@
   moved away. To keep that file instead, quit and open the folder again.
 - However many saves have failed, the next try works once kitchen.json is back as the last good save
   left it, or as any failed one since may have.
-- If the folder is gone, or another with no kitchen.json is in its place, saves fail in that way too,
-  and nothing is written or made there. A folder that has kitchen.json as the program last left it
-  is the kitchen's own from then on.
+- If the folder is gone, or another with no kitchen.json is in its place, saves fail in that way
+  too, and nothing is written or made there. A folder that has kitchen.json as the program last left
+  it is the kitchen's own from then on.
 
 ### Diners and meals
 - A diner avoids an allergen, can eat it, or is blank for it, as a new diner is for all. Changing
@@ -141,7 +142,8 @@
 - The meals to ring are listed NO first, and then newest first, each with all of its reasons,
   accepted or not. Marking one as rung asks for a yes, which accepts the reasons shown.
 - A meal to ring can't be taken back, nor its label withdrawn. Both are refused without a question.
-- A diner can't be deleted while they have a meal whose label is in use. That's refused after the yes.
+- A diner can't be deleted while they have a meal whose label is in use. That's refused after the
+  yes.
 - A kitchen that was saved before there were diners opens with none.
 
 ### Forgetting old meals
