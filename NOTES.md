@@ -1,14 +1,5 @@
 # Notes
 
-## Open questions
-- **Should `g` refuse a meal for a product that has left its dish?** It doesn't, since the ticket
-  leaves verdicts alone. It only matters if another product has taken that one's name and place, so
-  that the label is still current. A NO from the old product then makes the meal to ring at once.
-- **Should an exact copy of the folder count as the kitchen's own?** It does, if it takes the
-  folder's place while that's open. It can't be told from a drive that's mounted again, where saving
-  has to resume. If the first folder then comes back, it lacks the changes that went to the copy,
-  and nothing says so until the next save is refused.
-
 ## Rules that must always hold
 1. A dish is shown as free of an allergen only when every ingredient at every depth is recorded as
    free of it.
