@@ -10,12 +10,6 @@ import ./sample
 import ./storage { Records }
 import ./view
 
-pub const down = "\x1b[B"
-pub const left = "\x1b[D"
-pub const right = "\x1b[C"
-pub const home = "\x1b[H"
-pub const escape = "\x1b"
-
 pub data Desk { state: App, session: ui.Session, date: time.Date = today() }
 
 pub fn Desk.new(take kitchen: Kitchen, size: (Int, Int) = (80, 24)) -> Desk {

@@ -1,4 +1,5 @@
-import ./desk { Desk, cells, down, escape, right, sample_desk }
+import ./desk { Desk, cells, sample_desk }
+import ./keyboard { clear_box, down, escape, paste, right }
 import ./kitchen { Kitchen }
 
 test "the sample's diners are listed with their marks and phone numbers" {
@@ -29,8 +30,8 @@ test "a run of e stops at what a diner avoids, which takes a yes to overrule" {
 
 test "a diner is renamed, deleted and brought back, and the cursor stays on them" {
   var desk = sample_desk((80, 24))
-  expect desk.press("5r\x15diner  b\r").contains("There's already a \"Diner B\".")
-  expect desk.press("\x15Zoe\r").contains("can eat · Zoe")
+  expect desk.press("5r{clear_box}diner  b\r").contains("There's already a \"Diner B\".")
+  expect desk.press("{clear_box}Zoe\r").contains("can eat · Zoe")
   expect desk.press("u").contains("can eat · Diner A")
   expect desk.press("dn").contains("Diner A  ") and not desk.press("dy").contains("Diner A  ")
   expect cells(desk.press("u"), "Diner A") == "E E E E E E X E E E E E E E"
@@ -40,9 +41,9 @@ test "a diner is renamed, deleted and brought back, and the cursor stays on them
 test "a phone number is any one line, or nothing" {
   var desk = sample_desk((80, 24))
   expect desk.press("5p (son)\r").contains("Diner A · 01632 960001 (son)")
-  expect desk.press("p\x15\x1b[200~\u{202a}+44 1\next. 2\u{202c}\x1b[201~\r")
+  expect desk.press("p{clear_box}{paste("\u{202a}+44 1\next. 2\u{202c}")}\r")
     .contains("Diner A · +44 1 ext. 2")
-  expect desk.press("p\x15 \r").contains("Diner A · no phone")
+  expect desk.press("p{clear_box} \r").contains("Diner A · no phone")
   expect desk.press("uu").contains("Diner A · 01632 960001 (son)")
 }
 

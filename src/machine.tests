@@ -6,6 +6,7 @@ import server/scenarios {
   start_command, wait, write_file,
 }
 import ./fixtures { id_of, today }
+import ./keyboard { alt, down, end, escape, left, milk, right, up }
 import ./main
 import ./meals
 import ./sample
@@ -180,7 +181,7 @@ test "whatever fails, each current label has its file once the kitchen is open a
 test "a label whose dish is undone is unsafe, also after a restart" with scenarios {
   scenarios.run(main.main, autostart: false, () => {
     cook = start_command("--sample kitchen", has_terminal: true)
-    press(cook, "aToast\raButter\r\x1b[Apyuu", "Undone: Added Toast.")
+    press(cook, "aToast\raButter\r{up}pyuu", "Undone: Added Toast.")
     press(cook, "4", "UNSAFE         3")
     cook.type_text("q")
     expect cook.wait_for_exit(5s) == 0
@@ -196,13 +197,13 @@ test "a label whose dish is undone is unsafe, also after a restart" with scenari
 test "a meal is saved as it's given or taken back, so a kill doesn't lose that" with scenarios {
   scenarios.run(main.main, autostart: false, () => {
     first = start_command("--sample kitchen", has_terminal: true)
-    press(first, "4\x1b[Begygyg", "Gave label 2 to Diner A.")
-    press(first, "\x1b[Fdy", "Took back label 2 from Diner B.")
+    press(first, "4{down}egygyg", "Gave label 2 to Diner A.")
+    press(first, "{end}dy", "Took back label 2 from Diner B.")
     wait(1s)
     first.signal(:kill)
 
     second = start_command("kitchen", has_terminal: true)
-    press(second, "4\x1b[Be", " to Diner A")
+    press(second, "4{down}e", " to Diner A")
     expect screen(second).contains(" to Diner C") and not screen(second).contains(" to Diner B")
   })
 }
@@ -211,7 +212,7 @@ test "whatever fails, a NO that was saved is still to ring once its cause is und
     with scenarios {
   scenarios.run(main.main, autostart: false, () => {
     first = start_command("--sample kitchen", has_terminal: true)
-    press(first, "4\x1b[Be\x1b[Fg5x", "1 to ring")
+    press(first, "4{down}e{end}g5x", "1 to ring")
     wait(1s)
     _ = simulate(() => {
       for keys in ["u", "3c", "q"] {
@@ -235,7 +236,7 @@ fn open_in_june() -> HostProcess {
     move_clock(24h * days)
     press(
       cook,
-      "4\x1b[Be{"\x1b[B".repeat(rows)}g{if name == "B" { "y" } else { "" }}",
+      "4{down}e{down.repeat(rows)}g{if name == "B" { "y" } else { "" }}",
       "Gave label 2 to Diner {name}.",
     )
   }
@@ -248,7 +249,7 @@ test "forgetting, case 6: no file names a diner who's gone, once their meals are
   scenarios.run(main.main, autostart: false, () => {
     cook = open_in_june()
     label = read_file("kitchen/labels/2.txt") else panic("it was printed")
-    press(cook, "4\x1b[Bw5dydydy", "There's nobody here yet.")
+    press(cook, "4{down}w5dydydy", "There's nobody here yet.")
     wait(1s)
     expect count_files_containing("Diner B") == 1
     press(cook, "F", "2027-03-03")
@@ -259,7 +260,7 @@ test "forgetting, case 6: no file names a diner who's gone, once their meals are
 
     again = start_command("kitchen", has_terminal: true)
     press(again, "4", "withdrawn      2")
-    press(again, "\x1b[Be", "Given 2027-06-01 to Diner A")
+    press(again, "{down}e", "Given 2027-06-01 to Diner A")
     expect screen(again).contains("Given 2027-03-03 to Diner A")
       and screen(again).count("Given") == 2
   })
@@ -279,7 +280,7 @@ test "whatever fails, old meals all go or all stay, and no file has them after a
     })
 
     again = start_command("kitchen", has_terminal: true)
-    press(again, "4\x1b[Be", "Given 2027-06-01 to Diner A")
+    press(again, "4{down}e", "Given 2027-06-01 to Diner A")
     expect screen(again).contains("Given 2027-03-03 to Diner A")
     old_meals = screen(again).count("Given 2027-03-02")
     expect old_meals == 0 or (old_meals == 2 and exit_code != 0)
@@ -306,11 +307,9 @@ test "forgetting leaves no old meal in the file of a save that was cut short" wi
   })
 }
 
-const right = "\x1b[C"
-
 // Presses Esc by itself, a fifth of a second before the next key.
 fn press_escape(copy_of_dish: HostProcess) {
-  copy_of_dish.type_text("\x1b")
+  copy_of_dish.type_text(escape)
   wait(200ms)
 }
 
@@ -328,15 +327,15 @@ test "Alt-F, Alt-D and Alt-B change no record, but Esc and then f are two keys" 
   scenarios.run(main.main, autostart: false, () => {
     cook = start_command("--sample k", has_terminal: true)
     press(cook, "/stock cubes\r{right.repeat(8)}r", "Rename")
-    press_in_vain(cook, "\x1bf", "Rename")
+    press_in_vain(cook, alt('f'), "Rename")
     press_escape(cook)
-    press_in_vain(cook, "\x1bf", "Mustard: unknown · Stock cubes")
+    press_in_vain(cook, alt('f'), "Mustard: unknown · Stock cubes")
 
-    press(cook, "/fish pie\r\x1b[BaChedar", "+ New product: Chedar")
-    press_in_vain(cook, "\x1bd", "Add to Fish pie")
+    press(cook, "/fish pie\r{down}aChedar", "+ New product: Chedar")
+    press_in_vain(cook, alt('d'), "Add to Fish pie")
     press_escape(cook)
-    press(cook, "5\x1b[D\x1b[D", "Milk: avoids · Diner A")
-    press_in_vain(cook, "p\x1bb", "Phone number")
+    press(cook, "5{left}{left}", "Milk: avoids · Diner A")
+    press_in_vain(cook, "p{alt('b')}", "Phone number")
     press_escape(cook)
 
     press(cook, "/stock cubes\r{right.repeat(2)}r", "Rename")
@@ -354,24 +353,24 @@ const stops: List<(Text, Text)> = [
   ("3", "Apples"),
   ("4", "UNSAFE"),
   ("5", "Diner A"),
-  ("\r\x1b[B", "Menu › Fish pie"),
+  ("\r{down}", "Menu › Fish pie"),
   ("t", "Celery in Fish pie"),
   ("s", "Suggestions for"),
-  ("/butter\rv\x1b[B", "Approved in place of"),
+  ("/butter\rv{down}", "Approved in place of"),
   ("e", "Who can eat"),
   ("4e", "Label 2: "),
-  ("5\r\x1b[F", "Diners › Diner A"),
+  ("5\r{end}", "Diners › Diner A"),
   ("R", "Who to ring"),
   ("?", "Esc close"),
   ("3r", "Rename"),
   ("5p", "Phone number"),
-  ("\r\x1b[BaChedar", "Add to Fish pie"),
+  ("\r{down}aChedar", "Add to Fish pie"),
   ("3/", "Find"),
   ("5F", "Forget the meals"),
   ("3d", "Delete Apples?"),
   ("p", "Print this label?"),
   ("s\r", "Make this swap?"),
-  ("4\x1b[Bw", "Withdraw UNSAFE"),
+  ("4{down}w", "Withdraw UNSAFE"),
   ("R\r", "Rung?"),
 ]
 
@@ -379,10 +378,10 @@ test "wherever the cook is, Alt with any letter changes no record and goes nowhe
   (keys, words) = stops[each(0..stops.size)]
   scenarios.run(main.main, autostart: false, () => {
     cook = start_command("--sample k", has_terminal: true)
-    press(cook, "4\x1b[Be\x1b[Fg/carrots\rn1", "1 to ring")
+    press(cook, "4{down}e{end}g/carrots\rn1", "1 to ring")
     press(cook, keys, words)
     for letter in "abcdefghijklmnopqrstuvwxyzABCDEFGHIJKLMNOPQRSTUVWXYZ".chars {
-      press_in_vain(cook, "\x1b{letter}", words)
+      press_in_vain(cook, alt(letter), words)
     }
 
     expect cook.exit_code() is none
@@ -415,14 +414,14 @@ test "a kitchen from before labels kept their products opens with the bad news" 
 // Opens a new sample kitchen in k, with the cursor on Carrots' Milk.
 fn open_at_carrots() -> HostProcess {
   cook = start_command("--sample k", has_terminal: true)
-  press(cook, "/carrots\r{right.repeat(6)}", "Milk: free · Carrots")
+  press(cook, "/carrots\r{right.repeat(milk)}", "Milk: free · Carrots")
   cook
 }
 
 fn expect_soup_to_contain_milk() {
   press(
     start_command("k", has_terminal: true),
-    "\x1b[B{right.repeat(6)}",
+    "{down}{right.repeat(milk)}",
     "Milk: contains · Lentil soup",
   )
 }

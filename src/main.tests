@@ -2,6 +2,7 @@
 import sockets { FakeSignals }
 import system { FakeDisk, FakeEnv, FakeLog, FakeStdin, FakeStdout }
 import unix { FakeTerminal }
+import ./keyboard { ctrl_c }
 
 with Env = FakeEnv { vars: Map(), arguments: ["kitchen"] },
   Fs, Disk, FileInfo, FileControl = FakeDisk.new(),
@@ -22,7 +23,7 @@ test "q quits, and the terminal is put back" {
 
 test "Ctrl-C isn't a success" {
   run_as_written()
-  Stdin.after(1s, "\x03")
+  Stdin.after(1s, ctrl_c)
   expect main() == 130
 }
 
@@ -86,7 +87,7 @@ test "the sample fills a new folder, but never replaces a kitchen" {
 test "a change that comes just before Ctrl-C or a signal is saved" {
   run_as_written()
   if each(true, false) {
-    Stdin.after(1s, "aRice\r\x03")
+    Stdin.after(1s, "aRice\r{ctrl_c}")
   } else {
     Stdin.after(1s, "aRice\r")
     Signals.after(1s + save_delay, each(:term, :hup))

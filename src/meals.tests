@@ -2,10 +2,11 @@
 import time
 import extra/term_ui as ui
 import ./app { App }
-import ./desk { Desk, cells, down, escape, home, left, listed, right, sample_desk }
+import ./desk { Desk, cells, listed, sample_desk }
+import ./keyboard {
+  clear_box, down, end, escape, home, milk, mustard, page_down, peanuts, right, to_cell, to_column,
+}
 import ./sample
-
-const end = "\x1b[F"
 
 // Returns the keys that select a label on the Labels tab, wherever it's listed.
 fn Desk.to_label(self, number: Size) -> Text {
@@ -63,7 +64,7 @@ test "a withdrawn label can't be given, and doesn't keep its diners" {
   _ = desk.on_label(2, "Diner A", "g{escape}w")
   expect desk.on_label(2, "Diner B", "gy").contains("Diner B  CHECK (Mustard)\n")
   expect desk.press("g").contains("Can't give it: label 2 is withdrawn.")
-  expect desk.press("5r\x15Ann\rdy").contains("Deleted Ann.")
+  expect desk.press("5r{clear_box}Ann\rdy").contains("Deleted Ann.")
 
   // A new diner of that name is someone else.
   expect not desk.press("aAnn\r\r").contains("Given")
@@ -102,15 +103,6 @@ test "a label's list says when its verdicts aren't about what was printed" {
   expect lines[..2] == ["Not current. These are for today's dish:", "Diner A  CHECK (Milk)"]
 }
 
-// Returns the keys that select a product's cell, from any page.
-fn cell(product: Str, column: Size) -> Text {
-  "3/{product}\r{left.repeat(15)}{right.repeat(column)}"
-}
-
-const milk = 6
-const mustard = 8
-const peanuts = 9
-
 // Opens the list of who to ring, and returns each meal's diner and reasons.
 fn Desk.to_ring(edit self) -> List<Text> {
   lines = listed(@press("R"))
@@ -130,12 +122,12 @@ test "case 4: a harmless delivery leaves nobody to ring, once it's typed in" {
   var desk = soup_desk()
   expect desk.press("/carrots\rn").contains("2 to ring")
   expect desk.to_ring() == ["Diner B  CHECK (Mustard, Peanuts)", "Diner A  CHECK (Milk)"]
-  expect not desk.press("{cell("carrots", 0)}{"f".repeat(14)}").contains("to ring")
+  expect not desk.press("{to_cell("carrots", 0)}{"f".repeat(14)}").contains("to ring")
 }
 
 test "case 5: a NO stays through a change, undo and a restart, until it's rung" {
   var desk = soup_desk()
-  for keys in ["{cell("carrots", milk)}c", "/lentil soup\r{down}{down}d", "uu", ""] {
+  for keys in ["{to_cell("carrots", milk)}c", "/lentil soup\r{down}{down}d", "uu", ""] {
     if keys.is_empty() { desk.restart() }
     expect desk.press(keys).contains("1 to ring")
     expect listed(desk.press("R"))
@@ -152,12 +144,12 @@ test "case 5: a NO stays through a change, undo and a restart, until it's rung" 
 
 test "case 6: accepting a CHECK doesn't accept a later NO, nor one NO another" {
   var desk = sample_desk((80, 24))
-  _ = desk.on_label(2, "Diner B", "gy{cell("stock cubes", mustard)}m")
+  _ = desk.on_label(2, "Diner B", "gy{to_cell("stock cubes", mustard)}m")
   expect desk.press("4").contains("out of date    2")
   expect desk.to_ring() == ["Diner B  NO (Mustard)"]
   _ = desk.press("\ry")
   expect desk.to_ring() == []
-  _ = desk.press("{cell("carrots", peanuts)}c")
+  _ = desk.press("{to_cell("carrots", peanuts)}c")
   expect desk.to_ring() == ["Diner B  NO (Mustard, Peanuts)"]
 }
 
@@ -181,7 +173,7 @@ test "case 8: a meal outlasts its diner, and is judged only while its label is i
   expect desk.state.kitchen.diner_named("Diner D") is none
   expect listed(screen).has("Given 2027-01-08 to Diner D") and desk.to_ring() == []
 
-  _ = desk.on_label(2, "Diner A", "g{escape}w{cell("carrots", milk)}c")
+  _ = desk.on_label(2, "Diner A", "g{escape}w{to_cell("carrots", milk)}c")
   expect desk.to_ring() == []
   _ = desk.press("{desk.to_label(2)}w")
   expect desk.to_ring()
@@ -191,8 +183,8 @@ test "case 8: a meal outlasts its diner, and is judged only while its label is i
 
 test "a NO that's been rung stays accepted through undo, and covers a CHECK" {
   var desk = soup_desk()
-  _ = desk.press("{cell("carrots", milk)}cR\ry")
-  for keys in ["u", "{cell("carrots", milk)}b", "{cell("carrots", milk)}c"] {
+  _ = desk.press("{to_cell("carrots", milk)}cR\ry")
+  for keys in ["u", "{to_cell("carrots", milk)}b", "{to_cell("carrots", milk)}c"] {
     _ = desk.press(keys)
     expect desk.to_ring() == []
   }
@@ -208,10 +200,9 @@ test "the list has NO first and then the newest, and its cursor stays on a meal"
   _ = desk.press("5{end}b/carrots\rn")
   names = desk.to_ring().map(line => Text(line[..7]))
   expect names == ["Diner C", "Diner B", "Diner A"]
-  _ = desk.press("{cell("carrots", milk)}m{escape}")
+  _ = desk.press("{to_cell("carrots", milk)}m{escape}")
   expect desk.to_ring().map(line => Text(line[..7])) == ["Diner A", "Diner C", "Diner B"]
-  expect desk.press("{down}{down}/carrots\r{left.repeat(14)}{right.repeat(peanuts)}c{escape}\r")
-    .contains("│ Diner B")
+  expect desk.press("{down}{down}/carrots\r{to_column(peanuts)}c{escape}\r").contains("│ Diner B")
 }
 
 // The words in the dialog, or on the page if there's none.
@@ -272,7 +263,7 @@ test "what's accepted holds when its allergen comes back, in any spelling" {
 
 test "a meal to ring can't be taken back, nor its label withdrawn, even for a CHECK" {
   var desk = soup_desk()
-  _ = desk.press("{cell("carrots", milk)}{each("b", "c")}")
+  _ = desk.press("{to_cell("carrots", milk)}{each("b", "c")}")
   expect desk.press("{desk.to_label(2)}w")
     .contains("Can't withdraw it: label 2 has a meal to ring.")
   expect desk.on_label(2, "Given 2027-01-08 to Diner A", "d").contains("Can't take it back")
@@ -311,7 +302,7 @@ fn Desk.soups(edit self) -> List<Text> {
 }
 
 // Enters this in place of the date that F offers, and returns the words that are shown then.
-fn Desk.ask_to_forget(edit self, typed: Str) -> Text { unwrapped(@press("5F\x15{typed}\r")) }
+fn Desk.ask_to_forget(edit self, typed: Str) -> Text { unwrapped(@press("5F{clear_box}{typed}\r")) }
 
 test "forgetting, case 1: the meals of over 90 days ago go, but only after a yes" {
   var desk = june_desk()
@@ -373,7 +364,7 @@ test "forgetting, case 4: a forgotten meal doesn't hold its diner, or come back 
 
 test "forgetting, case 5: undo passes over it, to the change before" {
   var desk = june_desk()
-  expect desk.press("5{end}r\x15Diner E\r").contains("· Diner E")
+  expect desk.press("5{end}r{clear_box}Diner E\r").contains("· Diner E")
   expect desk.press("F\ryu").contains("· Diner C") and desk.soups() == june_meals[..2]
 }
 
@@ -385,13 +376,13 @@ test "forgetting, case 7: at 40 by 12, the question, the notice and the help can
   question = desk.press("\r")
   for words in ["2027-03-03", "2 meals", "y yes"] { expect question.contains(words) }
   expect desk.press("y").contains("Forgot 2 meals.")
-  expect unwrapped(desk.press("?{"\x1b[6~".repeat(9)}"))
+  expect unwrapped(desk.press("?{page_down.repeat(9)}"))
     .contains("F on the Diners tab, forget old meals")
 }
 
 test "an old meal with a NO is kept and counted until it's rung, even once its cause is gone" {
   var desk = june_desk()
-  _ = desk.press("{cell("carrots", peanuts)}c{each("", "u")}")
+  _ = desk.press("{to_cell("carrots", peanuts)}c{each("", "u")}")
   desk.session = ui.Session.new((40, 12))
   kept = "Keeping 1 old meal with a NO to ring."
   expect unwrapped(desk.press("5F\r"))
@@ -408,7 +399,7 @@ test "an old meal with a NO is kept and counted until it's rung, even once its c
 
 test "an old meal that's to ring for a CHECK is forgotten, even if it had a NO that was rung" {
   var desk = june_desk()
-  _ = desk.press(each("", "{cell("stock cubes", mustard)}mR\ry"))
+  _ = desk.press(each("", "{to_cell("stock cubes", mustard)}mR\ry"))
   expect desk.press("3/carrots\rn").contains("4 to ring")
   screen = desk.press("5F\ry")
   expect screen.lines().has("Forgot 2 meals.") and screen.contains("2 to ring")
@@ -442,9 +433,9 @@ fn desk_without_carrots() -> Desk {
 
 test "bad news about a product that has left reaches its meals, after a rename and a restart" {
   var desk = desk_without_carrots()
-  _ = desk.press("/carrots\rr\x15Old carrots\r")
+  _ = desk.press("/carrots\rr{clear_box}Old carrots\r")
   desk.restart()
-  screen = desk.press("{cell("old carrots", milk)}c4")
+  screen = desk.press("{to_cell("old carrots", milk)}c4")
   expect screen.contains("UNSAFE         2")
   expect screen.contains("Made with Old carrots, which contains Milk;")
   expect desk.to_ring() == ["Diner A  NO (Milk)"]
@@ -455,7 +446,7 @@ test "a new delivery of a product that has left is a CHECK, until its label is t
   var desk = desk_without_carrots()
   expect desk.press("/carrots\rn4").contains("UNSAFE         2")
   expect desk.to_ring() == ["Diner A  CHECK (Milk)"]
-  expect desk.press("{cell("carrots", 0)}{"f".repeat(14)}4").contains("out of date    2")
+  expect desk.press("{to_cell("carrots", 0)}{"f".repeat(14)}4").contains("out of date    2")
   expect desk.to_ring() == []
 }
 
@@ -489,6 +480,6 @@ test "a product of a label whose dish is gone still gives a NO" {
   _ = desk.press("1aToast\raCarrots\r{home}py")
   _ = desk.on_label(3, "Diner A", "guu")
   expect desk.to_ring() == ["Diner A  CHECK (Milk)"]
-  _ = desk.press("{cell("carrots", milk)}c")
+  _ = desk.press("{to_cell("carrots", milk)}c")
   expect desk.to_ring() == ["Diner A  NO (Milk)"]
 }

@@ -1,8 +1,9 @@
 // Reads long rows on small screens, using only the keys that the screen names.
 import extra/term_ui as ui
 import ./app { App }
-import ./desk { Desk, down, escape, sample_desk }
+import ./desk { Desk, sample_desk }
 import ./fixtures { id_of, product, today }
+import ./keyboard { clear_box, down, escape, page_down }
 import ./kitchen { Kitchen, Mark }
 import ./labels
 import ./meals { Meal, Serving }
@@ -24,7 +25,7 @@ fn Desk.read_row(edit self) -> List<Text> {
     screen = next
     seen.append(words_of(screen))
     expect screen.contains("PgDn more") and screen.contains("Esc close")
-    next = @press("\x1b[6~")
+    next = @press(page_down)
   }
 
   _ = @press("y{escape}")
@@ -50,7 +51,7 @@ test "at 40 by 12, a suggestion's unknowns and a label's last difference can be 
     "NEW unknown: Milk, Molluscs, Mustard, Peanuts, Sesame, Soya, Sulphites, Tree nuts"
   ) == ""
 
-  _ = desk.press("/carrots\rr\x15Tinned carrots\r4{down}")
+  _ = desk.press("/carrots\rr{clear_box}Tinned carrots\r4{down}")
   expect desk.unread("Now has: Tinned carrots; No longer has: Carrots") == ""
 }
 

@@ -1,8 +1,9 @@
 // Compares runs of keys with a slow model of the meals, which is written from the rules in
 // NOTES.md.
 import ./app { App, Entry }
-import ./desk { Desk, down, listed, left, right, sample_desk }
+import ./desk { Desk, listed, sample_desk }
 import ./fixtures { Slot, leaves }
+import ./keyboard { clear_box, down, key_for, to_cell, to_column }
 import ./kitchen { DinerId, Id, Mark, Stance }
 import ./meals { Serving }
 
@@ -131,8 +132,9 @@ fn product_id(state: App, product: Slot) -> Id? {
   state.kitchen.listed(food => food.name.starts_with(products[product])).first()
 }
 
-fn to_column(state: App, allergen: Slot) -> Text {
-  left.repeat(14) + right.repeat(state.kitchen.allergens.find(allergens[allergen]) else 0)
+// If the allergen has been dropped, the first stands in for it.
+fn column_of(state: App, allergen: Slot) -> Size {
+  state.kitchen.allergens.find(allergens[allergen]) else 0
 }
 
 fn to_label(state: App, index: Size) -> Text {
@@ -166,7 +168,7 @@ fn Book.forget(edit self, edit desk: Desk, days_ago: Slot, is_yes: Bool) {
   typed = "{desk.date.plus_days(-days_ago) else panic("there's such a day")}"
   left_over = @given.filter(meal => "{meal.serving.given_on}" >= typed or not meal.nos.is_empty())
   count = @given.size - left_over.size
-  screen = desk.press("5F\x15{typed}\r")
+  screen = desk.press("5F{clear_box}{typed}\r")
   expect screen.contains("There's nothing to forget.") == (count == 0)
   expect screen.contains("Forget {count.with_noun("meal")} given before {typed}?") == (count > 0)
   expect desk.press(if is_yes { "y" } else { "n" }).contains("Forgot {count} meal")
@@ -182,10 +184,10 @@ fn Book.apply(edit self, edit desk: Desk, step: Step, turn: Size) {
     :mark(product, _, _) | :deliver(product) | :rename(product) | :delete(product)
       if product_id(state, product) is none => ""
     :mark(product, allergen, mark) =>
-      "3/{products[product]}\r{to_column(state, allergen)}{(mark?.name else "b")[..1]}y"
+      "{to_cell(products[product], column_of(state, allergen))}{key_for(mark)}y"
     :mark_diner(row, allergen, stance) => {
       key = if stance is none { "b" } else if stance == :avoids { "x" } else { "ey" }
-      "5{down.repeat(row)}{to_column(state, allergen)}{key}"
+      "5{down.repeat(row)}{to_column(column_of(state, allergen))}{key}"
     }
     :deliver(product) => "3/{products[product]}\rn"
     :take_out(row) => "3/lentil soup\r{down.repeat(row)}d"
@@ -202,7 +204,7 @@ fn Book.apply(edit self, edit desk: Desk, step: Step, turn: Size) {
       ""
     }
     :drop_or_add(allergen) if state.kitchen.allergens.has(allergens[allergen]) =>
-      "5{to_column(state, allergen)}Dy"
+      "5{to_column(column_of(state, allergen))}Dy"
     :drop_or_add(allergen) => "5A{allergens[allergen]}\r"
     :add_diner => "5aGuest {turn}\r"
     :delete_diner(slot) => {

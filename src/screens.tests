@@ -5,11 +5,10 @@ import extra/term_ui as ui
 import extra/tui
 import ./app { App }
 import ./fixtures { Plan, Slot, id_of, leaves, pie_kitchen, product, today }
+import ./keyboard { down, end, milk, right }
 import ./kitchen { Id, Kitchen, Mark }
 import ./labels
 import ./view
-
-const right = "\x1b[C"
 
 // Types the keys, by default on a screen that's tall enough for every list, and returns its lines.
 fn screen_after(take state: App, keys: Str, width: Int = 80, height: Int = 100) -> List<Text> {
@@ -58,7 +57,7 @@ test "the menu has every dish, with the model's answer under each heading" (plan
 
 test "a trace draws each source with its own mark, and no product that's free" (plan: Plan) {
   made = plan.build()
-  lines = screen_after(App.new(made), "{right.repeat(6)}t")
+  lines = screen_after(App.new(made), "{right.repeat(milk)}t")
   found = leaves(made, id_of(made, "R0"), "Milk")
   expect lines.any(line => line.contains("is recorded as free"))
     == found.all(leaf => leaf.1 == :free)
@@ -124,7 +123,7 @@ test "each suggestion is listed, and the one that's swapped is the one that was 
 
   row = each(0..4)
   swapped = "Put {listed[row].cut_text(" (").0}."
-  expect screen_after(App.new(made), "s{"\x1b[B".repeat(row)}\ry").has(swapped)
+  expect screen_after(App.new(made), "s{down.repeat(row)}\ry").has(swapped)
 }
 
 test "each label that a reprint would change is listed and counted" (
@@ -186,7 +185,7 @@ fn understates(said: [Text], now: [Text]) -> Bool {
 }
 
 test "the labels page shows the words of the selected label" {
-  lines = screen_after(App.new(pie_kitchen()), "py/roux\rpy4\x1b[B")
+  lines = screen_after(App.new(pie_kitchen()), "py/roux\rpy4{down}")
   expect lines.has("Label 1, printed 2027-01-08")
     and lines.has("UNKNOWN, COULD CONTAIN: Celery, Soya")
   expect screen_after(App.new(pie_kitchen()), "py/roux\rpy4").has("Label 2, printed 2027-01-08")
@@ -198,7 +197,7 @@ test "suggestions keep to the open recipe, and start with those that clear the s
   product(edit made, "Spread", [("Soya", :contains)])
   for name in ["Ghee", "Spread"] { made.approve(id_of(made, "Butter"), id_of(made, name)) }
 
-  lines = screen_after(App.new(made), "/roux\r\x1b[B{right.repeat(6)}s")
+  lines = screen_after(App.new(made), "/roux\r{down}{right.repeat(milk)}s")
   expect lines.filter(line => line.contains("in place of"))
     == ["Spread in place of Butter, in Roux", "Ghee in place of Butter, in Roux"]
 }
@@ -237,8 +236,8 @@ test "at any size from 40 by 12, with names of any length, each page has what it
 
   pages: List<(Text, List<Text>)> = [
     ("", ["Cel Cru", "[?]", "Celery: unknown"]),
-    ("3\x1b[F", ["Cel Cru", "[?]", "Celery: unknown", "c contains"]),
-    ("\r\x1b[B\r\x1b[Bt", ["Celery in Tin", "unknown (left blank)"]),
+    ("3{end}", ["Cel Cru", "[?]", "Celery: unknown", "c contains"]),
+    ("\r{down}\r{down}t", ["Celery in Tin", "unknown (left blank)"]),
     ("4", ["UNSAFE", "Celery: was free, now unknown", "CONTAINS: Milk", "w withdraw"]),
   ]
   for (keys, needed) in pages {
@@ -272,7 +271,7 @@ test "a name in the table is whole if it fits, and otherwise keeps as much of ea
   made.set_in_stock(id_of(made, name), not is_out)
   fixtures.recipe(edit made, "Pie", [name], is_on_menu: true)
 
-  lines = screen_after(App.new(made), if is_ingredient { "\r\x1b[B" } else { "3" }, columns)
+  lines = screen_after(App.new(made), if is_ingredient { "\r{down}" } else { "3" }, columns)
   (indent, tag) = (if is_ingredient { "  " } else { "" }, if is_out { " (out)" } else { "" })
   row = lines.first_where(line => line.contains("[?]")) else panic("it has no row")
   title = row.cut('[').0
@@ -285,12 +284,12 @@ test "a name in the table is whole if it fits, and otherwise keeps as much of ea
     return
   }
 
-  (start, some(end)) = shown.cut_text("…") else panic("{shown} isn't cut")
+  (head, some(tail)) = shown.cut_text("…") else panic("{shown} isn't cut")
   whole = unicode.graphemes(name).list()
-  expect whole.first_items(unicode.grapheme_count(start)).join("") == start
-  expect whole.last_items(unicode.grapheme_count(end)).join("") == end
+  expect whole.first_items(unicode.grapheme_count(head)).join("") == head
+  expect whole.last_items(unicode.grapheme_count(tail)).join("") == tail
 
   // A wide letter can't be split, so each end may be a column short.
-  expect (tui.display_width(start) - tui.display_width(end)).abs() <= 2
+  expect (tui.display_width(head) - tui.display_width(tail)).abs() <= 2
   expect tui.display_width(shown) >= room - 2
 }

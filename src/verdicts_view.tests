@@ -1,5 +1,6 @@
-import ./desk { Desk, down, escape, listed, right, sample_desk }
+import ./desk { Desk, listed, sample_desk }
 import ./fixtures { Plan, id_of, leaves }
+import ./keyboard { down, escape, left, right }
 import ./kitchen { Kitchen, Stance }
 
 const diner_a_verdicts: List<Text> = [
@@ -32,7 +33,7 @@ test "case 2: a new diner and a new allergen start blank" {
   expect desk.press("5adiner  d\r").contains("There's already a \"Diner D\".")
   expect flagged(desk.press("{escape}AKiwi\r")) == ["Diner A", "Diner B", "Diner C", "Diner D"]
   expect listed(desk.press("e\r")) == diner_a_verdicts
-  expect desk.press("5{"\x1b[D".repeat(5)}Dy").contains("Can't drop it: Diner B avoids it.")
+  expect desk.press("5{left.repeat(5)}Dy").contains("Can't drop it: Diner B avoids it.")
   expect desk.press("{right.repeat(5)}Dy").contains("Removed Kiwi.")
 }
 

@@ -1,7 +1,11 @@
 // These tests type at a Desk, which runs the view with no terminal.
 import unicode
-import ./desk { Desk, cells, down, escape, home, left, right, sample_desk }
+import ./desk { Desk, cells, sample_desk }
 import ./fixtures { Slot, id_of, pie_kitchen, product, today }
+import ./keyboard {
+  clear_box, click, down, end, escape, home, key_for, lupin, milk, page_down, right, to_cell,
+  to_column, up,
+}
 import ./kitchen { Kitchen, Mark }
 import ./labels
 import ./sample
@@ -104,8 +108,8 @@ test "a product that has run out keeps its marks, and its dishes are short" {
 
 test "a renamed product stays in its recipes, and can't take another's name" {
   var desk = Desk.new(pie_kitchen())
-  expect desk.press("/flour\rr\x15pie\r").contains("There's already")
-  expect desk.press("\x15Plain flour\r/roux\r").contains("  Plain flour")
+  expect desk.press("/flour\rr{clear_box}pie\r").contains("There's already")
+  expect desk.press("{clear_box}Plain flour\r/roux\r").contains("  Plain flour")
 }
 
 test "only a food that no recipe uses can be deleted" {
@@ -199,7 +203,7 @@ test "undo doesn't take back a label, but can put it out of date" {
 test "the help opens and closes" {
   var desk = Desk.new(pie_kitchen())
   expect desk.press("?").contains("suggest approved substitutes")
-  expect desk.press("").contains("PgDn more") and desk.press("\x1b[6~").contains("list who to ring")
+  expect desk.press("").contains("PgDn more") and desk.press(page_down).contains("list who to ring")
   expect not desk.press(escape).contains("suggest approved substitutes")
 }
 
@@ -245,7 +249,7 @@ test "every page can be drawn at any size" (columns: u8, rows: u8) {
     "\r",
     "3n/carrots\rnR",
     "\r",
-    "y4{down}e\x1b[Fd",
+    "y4{down}e{end}d",
     "n",
     "5F",
     "\r",
@@ -264,7 +268,7 @@ test "a long review of a swap starts with its warnings, and scrolls" {
   var desk = Desk.new(made)
   screen = desk.press("/flour\rvaMeal\r1s\r")
   expect screen.contains("│   NEW unknown: Celery") and screen.contains("y yes")
-  expect desk.press("\x1b[6~".repeat(20)).contains("Pie 49:")
+  expect desk.press(page_down.repeat(20)).contains("Pie 49:")
 }
 
 test "wide letters in a name don't push its cells out of their columns" {
@@ -344,7 +348,7 @@ fn Notebook.apply(edit self, action: Action) -> Text {
       needs_yes = mark == :free and @marks.get(cell) is some(:contains | :may_contain)
       if mark is some(recorded) { @marks[cell] = recorded } else { _ = @marks.swap_remove(cell) }
       key = key_for(mark)
-      "3/P{slot}\r{left.repeat(4)}{right.repeat(column)}{key}{if needs_yes { "y" } else { "" }}"
+      "{to_cell("P{slot}", column)}{key}{if needs_yes { "y" } else { "" }}"
     }
     :deliver(slot) => {
       @marks.retain((cell, _) => cell.0 != "P{slot}")
@@ -412,8 +416,9 @@ const initials = "AFMZ"
 fn Errand.keys(self, turn: Size) -> Text {
   match self {
     :new_product(initial) => "a{initials[initial..=initial]} new {turn}\r"
-    :rename(row, initial) => "{home}{down.repeat(row)}r\x15{initials[initial..=initial]} {turn}\r"
-    :drop_allergen(column) => "{left.repeat(14)}{right.repeat(column)}Dy"
+    :rename(row, initial) =>
+      "{home}{down.repeat(row)}r{clear_box}{initials[initial..=initial]} {turn}\r"
+    :drop_allergen(column) => "{to_column(column)}Dy"
     :print => "{home}py"
     :undo => "u"
   }
@@ -451,7 +456,7 @@ test "whatever changes elsewhere, the cursor stays on its food or label, and its
 
 test "the label of a product that's added from a recipe starts at the first allergen" {
   var desk = Desk.new(pie_kitchen())
-  screen = desk.press("{right.repeat(6)}\raPrawns\rfcffffffffffff")
+  screen = desk.press("{right.repeat(milk)}\raPrawns\rfcffffffffffff")
   expect cells(screen, "  Prawns") == "F C F F F F F F F F F F F F"
 }
 
@@ -462,8 +467,6 @@ test "a slip that's undone is typed again in the same cell" {
 
 // What a packet says about one allergen, and whether the cook first types something else for it.
 data Entry { mark: Mark?, slips: Bool, slip: Mark? }
-
-fn key_for(mark: Mark?) -> Text { (mark?.name else "blank")[..1] }
 
 test "a blank row ends up as its packet reads, however it came about and whatever was undone" (
   packet: [Entry; 14],
@@ -505,16 +508,16 @@ test "a label's warnings are shown, however many ingredients it has" {
 
 test "a trace names its allergen, however long the way to it is" {
   var desk = sample_desk((80, 24))
-  _ = desk.press("r\x15Smoked haddock and leek pie with parsley mash\r\r{down}{down}")
-  _ = desk.press("r\x15White sauce with nutmeg and bay\r\r{down}")
-  expect desk.press("{right.repeat(6)}t").contains("Milk in Roux")
+  _ = desk.press("r{clear_box}Smoked haddock and leek pie with parsley mash\r\r{down}{down}")
+  _ = desk.press("r{clear_box}White sauce with nutmeg and bay\r\r{down}")
+  expect desk.press("{right.repeat(milk)}t").contains("Milk in Roux")
 }
 
 test "a second Plain flour is refused, however its spaces are typed" {
   var desk = sample_desk((80, 24))
   twin = each("plain  flour", "Plain\u{a0}flour", "Plain flour\u{200b}")
   expect desk.press("3a{twin}\r").contains("There's already a \"Plain flour\".")
-  expect desk.press("\x15Plainflour\r").contains("Added Plainflour.")
+  expect desk.press("{clear_box}Plainflour\r").contains("Added Plainflour.")
 }
 
 // The potato has become a second "Flour", which is listed after the first and has no gluten.
@@ -523,8 +526,8 @@ fn twins_kitchen() -> Kitchen { fixtures.respelled(pie_kitchen(), "Potato", "Flo
 test "either twin can be renamed, but not to another spelling of the other" {
   var desk = Desk.new(twins_kitchen())
   _ = desk.press("/{each("flour", "flour\u{200b}")}\r")
-  expect desk.press("r\x15{each("FLOUR", "FLOUR\u{200b}")}\r").contains("There's already")
-  expect desk.press("\x15Meal\r").contains("to Meal.")
+  expect desk.press("r{clear_box}{each("FLOUR", "FLOUR\u{200b}")}\r").contains("There's already")
+  expect desk.press("{clear_box}Meal\r").contains("to Meal.")
   expect desk.press("aflour\r").contains("There's already")
 }
 
@@ -616,7 +619,7 @@ fn Picker.apply(edit self, stroke: Stroke) -> Text {
     }
     :clear => {
       if not @typed.is_empty() { self = Picker {} }
-      "\x15"
+      clear_box
     }
     :down => {
       @chosen = min((@selected() else -1) + 1, @choices().size - 1)
@@ -624,7 +627,7 @@ fn Picker.apply(edit self, stroke: Stroke) -> Text {
     }
     :up => {
       if @selected() is some(at) { @chosen = max(at - 1, 0) }
-      "\x1b[A"
+      up
     }
     :enter => "\r"
   }
@@ -682,7 +685,7 @@ test "a click chooses a food" {
   var desk = sample_desk((80, 24))
   lines = desk.press("/stewed\rach").lines()
   row = lines.find_where(line => line.contains("Cheese sauce")) else panic("it isn't offered")
-  expect desk.press("\x1b[<0;20;{row + 1}M\x1b[<0;20;{row + 1}m\r").contains("Added Cheese sauce")
+  expect desk.press("{click(19, row)}\r").contains("Added Cheese sauce")
 }
 
 test "the name of twins selects neither, and each can be chosen, even at 40 by 12" {
@@ -710,7 +713,7 @@ test "a dish can't be deleted while it has a label in use, and one that's put ba
 
 test "an allergen can't be dropped while a label in use is unsafe for it" {
   var desk = sample_desk((80, 24))
-  expect desk.press("{right.repeat(5)}Dy").contains("Can't drop it: label 1 is unsafe for it.")
+  expect desk.press("{right.repeat(lupin)}Dy").contains("Can't drop it: label 1 is unsafe for it.")
   expect desk.press("{right.repeat(5)}Dy").contains("Removed Sesame.")
 
   screen = desk.press("4")
@@ -729,15 +732,13 @@ type Chore =
 
 type Chores = List<Chore> where it.size <= 10
 
-fn to_column(column: Slot) -> Text { left.repeat(14) + right.repeat(5 + column) }
-
 fn Chore.keys(self, turn: Size) -> Text {
   match self {
     :print(row) => "1{down.repeat(row)}py"
-    :mark(row, column, mark) => "3{down.repeat(row)}{to_column(column)}{key_for(mark)}y"
+    :mark(row, column, mark) => "3{down.repeat(row)}{to_column(lupin + column)}{key_for(mark)}y"
     :print_new_dish => "1aBake {turn}\rpy"
     :delete(row, is_dish) => "{if is_dish { 1 } else { 2 }}{down.repeat(row)}dy"
-    :drop(column) => "3{to_column(column)}Dy"
+    :drop(column) => "3{to_column(lupin + column)}Dy"
     :toggle_label(row) => "4{down.repeat(row)}wy"
     :undo => "u"
   }
@@ -791,7 +792,7 @@ test "a refusal gives the lowest five labels in use and counts the rest, even at
     session: ui.Session.new(each((80, 24), (40, 12))),
   }
 
-  screen = desk.press(each("dy", "{right.repeat(5)}Dy")).words().list().join(" ")
+  screen = desk.press(each("dy", "{right.repeat(lupin)}Dy")).words().list().join(" ")
   expect screen.contains("it: {expected}") and screen.contains("[") and screen.contains("q quit")
   expect desk.state.revision == 0 and desk.state.history.is_empty()
 }
@@ -807,7 +808,7 @@ test "a label that's withdrawn or has no dish doesn't stop an allergen from bein
   var desk = sample_desk((80, 24))
   _ = desk.press(each("4wy", "4wy1dy4{down}w"))
   unsafe = desk.unsafe_labels()
-  expect desk.press("1{right.repeat(5)}Dy").contains("Removed Lupin.")
+  expect desk.press("1{right.repeat(lupin)}Dy").contains("Removed Lupin.")
   expect desk.unsafe_labels() == unsafe
 }
 
@@ -827,7 +828,7 @@ test "a label's \"Free of\" is checked against an allergen that's back in anothe
 
 test "a doubled w withdraws no unsafe label, and a yes withdraws just the one that's shown" {
   var desk = sample_desk((80, 24))
-  expect desk.press("/carrots\r{right.repeat(6)}c").contains("2 out of date, 2 unsafe")
+  expect desk.press("/carrots\r{right.repeat(milk)}c").contains("2 out of date, 2 unsafe")
   screen = desk.press("4ww")
   expect desk.state.labels.map(label => label.is_withdrawn) == [false, false]
   for words in ["Withdraw UNSAFE label 2?", "│ Lentil soup", "│ Milk: was free, now contains"] {
@@ -859,7 +860,7 @@ test "an unsafe label only goes by a yes to a question that shows it, and any ot
 
   // Labels 1 to 3 are unsafe, 4 is out of date and 5 is current.
   var desk = sample_desk(if is_small { (40, 12) } else { (80, 24) })
-  _ = desk.press("/carrots\r{right.repeat(6)}c1aToast\rpyu/mash\rpyr\x15Champ\rpy4")
+  _ = desk.press("/carrots\r{right.repeat(milk)}c1aToast\rpyu/mash\rpyr{clear_box}Champ\rpy4")
   reasons = ["Lupin: was free, now may contain", "Milk: was free, now contains", "dish was deleted"]
 
   var is_asking = false
