@@ -5,20 +5,31 @@ import extra/term_ui as ui
 import extra/tui
 import ./app { App }
 import ./fixtures { today }
+import ./keyboard { down }
 import ./kitchen { Kitchen }
+import ./labels { Label }
+import ./meals { Meals }
 import ./sample
 import ./storage { Records }
 import ./view
 
 pub data Desk { state: App, session: ui.Session, date: time.Date = today() }
 
-pub fn Desk.new(take kitchen: Kitchen, size: (Int, Int) = (80, 24)) -> Desk {
-  Desk { state: App.new(kitchen), session: ui.Session.new(size) }
+// A screen that's tall enough for every list.
+pub const tall: (Int, Int) = (80, 100)
+
+pub fn Desk.new(
+  take kitchen: Kitchen,
+  size: (Int, Int) = (80, 24),
+  take printed: List<Label> = [],
+  given: Meals = Map(),
+) -> Desk {
+  Desk { state: App.new(kitchen, printed, given), session: ui.Session.new(size) }
 }
 
 pub fn sample_desk(size: (Int, Int)) -> Desk {
   records = sample.records(today())
-  Desk { state: App.new(records.kitchen, records.labels), session: ui.Session.new(size) }
+  Desk.new(records.kitchen, size, records.labels)
 }
 
 pub fn Desk.draw(edit self) -> tui.Frame {
@@ -38,6 +49,12 @@ pub fn Desk.restart(edit self) {
   @state = App.new(records.kitchen, records.labels, records.meals)
 }
 
+// Returns the keys that select a label on the Labels tab, wherever it's listed.
+pub fn Desk.to_label(self, number: Size) -> Text {
+  row = @state.reviews.find_where(review => review.index + 1 == number) else panic("no such label")
+  "4{down.repeat(row)}"
+}
+
 // Returns the cells of the table's row with this name, with a space between each two.
 pub fn cells(screen: Str, name: Str) -> Text {
   line = screen.lines().first_where(each => each.starts_with("{name}  ")) else panic("{screen}")
@@ -50,4 +67,10 @@ pub fn listed(screen: Str) -> List<Text> {
   top = lines.find_where(line => line.contains(" › ")) else panic("{screen}")
   rest = lines[top + 1..]
   rest[..rest.find("") else rest.size].map(line => Text(line))
+}
+
+// The words in the dialog, or on the page if there's none.
+pub fn unwrapped(screen: Str) -> Text {
+  boxed = screen.lines().filter_map(line => line.split_text("│").get(1)).join(" ")
+  (if boxed.is_empty() { Text(screen) } else { boxed }).replace("┃", " ").words().list().join(" ")
 }

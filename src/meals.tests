@@ -1,18 +1,11 @@
 // These tests give and forget meals from the keyboard, in the sample kitchen.
 import time
 import extra/term_ui as ui
-import ./app { App }
-import ./desk { Desk, cells, listed, sample_desk }
+import ./desk { Desk, cells, listed, sample_desk, unwrapped }
 import ./keyboard {
   clear_box, down, end, escape, home, milk, mustard, page_down, peanuts, right, to_cell, to_column,
 }
 import ./sample
-
-// Returns the keys that select a label on the Labels tab, wherever it's listed.
-fn Desk.to_label(self, number: Size) -> Text {
-  row = @state.reviews.find_where(review => review.index + 1 == number) else panic("no such label")
-  "4{down.repeat(row)}"
-}
 
 // Opens the label's list, moves to the line that starts with these words, and types the keys.
 fn Desk.on_label(edit self, number: Size, words: Str, keys: Str) -> Text {
@@ -205,12 +198,6 @@ test "the list has NO first and then the newest, and its cursor stays on a meal"
   expect desk.press("{down}{down}/carrots\r{to_column(peanuts)}c{escape}\r").contains("│ Diner B")
 }
 
-// The words in the dialog, or on the page if there's none.
-fn unwrapped(screen: Str) -> Text {
-  boxed = screen.lines().filter_map(line => line.split_text("│").get(1)).join(" ")
-  (if boxed.is_empty() { Text(screen) } else { boxed }).replace("┃", " ").words().list().join(" ")
-}
-
 test "at 40 by 12, the list and the questions show all 14 reasons" {
   var desk = sample_desk((40, 12))
   _ = desk.press("5aDiner D\rp020 7946 0000\r1aToast\rpy4{down}e{end}")
@@ -276,11 +263,7 @@ fn date(text: Str) -> time.Date { time.Date.parse(text) else panic("{text} isn't
 // Returns a desk on 2027-06-01, with four meals of label 2.
 fn june_desk() -> Desk {
   records = sample.records(date("2027-03-01"))
-  var desk = Desk {
-    state: App.new(records.kitchen, records.labels),
-    session: ui.Session.new((80, 24)),
-  }
-
+  var desk = Desk.new(records.kitchen, printed: records.labels)
   for (day, name) in [("03-02", "A"), ("03-02", "B"), ("03-03", "A"), ("06-01", "A")] {
     desk.date = date("2027-{day}")
     _ = desk.on_label(2, "Diner {name}", "gy")

@@ -1,6 +1,4 @@
 // Reads long rows on small screens, using only the keys that the screen names.
-import extra/term_ui as ui
-import ./app { App }
 import ./desk { Desk, sample_desk }
 import ./fixtures { id_of, product, today }
 import ./keyboard { clear_box, down, escape, page_down }
@@ -102,7 +100,7 @@ test "from 40 by 12 up, each list's selected row can be read to its end" (
   }
 
   given = Map.of_pairs([(serving, Meal { name: "Ann", accepted: Reasons {} })])
-  var desk = Desk { state: App.new(made, printed, given), session: ui.Session.new((columns, rows)) }
+  var desk = Desk.new(made, (columns, rows), printed, given)
   if is_unsaved { desk.state.save_problem = "{storage.Replaced {}}" }
 
   var warnings = "{tin} in place of Jar, in Pie"

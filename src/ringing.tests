@@ -137,12 +137,8 @@ fn column_of(state: App, allergen: Slot) -> Size {
   state.kitchen.allergens.find(allergens[allergen]) else 0
 }
 
-fn to_label(state: App, index: Size) -> Text {
-  "4{down.repeat(state.reviews.find_where(review => review.index == index) else panic("it's listed"))}"
-}
-
 fn Desk.select(edit self, number: Size, entry: Entry) {
-  _ = @press("{to_label(@state, number - 1)}e")
+  _ = @press("{@to_label(number)}e")
   _ = @press(down.repeat(@state.entries().find(entry) else panic("it's listed")))
 }
 
@@ -253,7 +249,7 @@ fn Book.apply(edit self, edit desk: Desk, step: Step, turn: Size) {
     :toggle_label(slot) => {
       index = slot % state.labels.size
       is_held = @given.any(meal => meal.serving.label == index + 1 and meal.is_to_ring(state))
-      _ = desk.press("{to_label(state, index)}wy")
+      _ = desk.press("{desk.to_label(index + 1)}wy")
       expect (desk.state.labels[index].is_withdrawn == state.labels[index].is_withdrawn) == is_held
       ""
     }

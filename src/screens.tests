@@ -1,25 +1,12 @@
 // These tests read the screen as the cook does, and compare it with the slow model in fixtures.
 // They cover the last stretch, from the proved answers to what's drawn.
 import unicode
-import extra/term_ui as ui
 import extra/tui
-import ./app { App }
+import ./desk { Desk, cells, tall }
 import ./fixtures { Plan, Slot, id_of, leaves, pie_kitchen, product, today }
 import ./keyboard { down, end, milk, right }
 import ./kitchen { Id, Kitchen, Mark }
 import ./labels
-import ./view
-
-// Types the keys, by default on a screen that's tall enough for every list, and returns its lines.
-fn screen_after(take state: App, keys: Str, width: Int = 80, height: Int = 100) -> List<Text> {
-  var shown = state, session = ui.Session.new((width, height))
-  session.send_keys(keys, uses_alt: false)
-  frame = session.render((edit provider) => with ui.View = edit provider {
-    view.show(edit shown, today())
-  })
-
-  frame.text().lines().map(line => Text(line))
-}
 
 fn marks_in(made: Kitchen, id: Id, allergen: Str = "Milk") -> List<Mark?> {
   leaves(made, id, allergen).map(leaf => leaf.1)
@@ -31,33 +18,30 @@ fn symbol_for(marks: [Mark?]) -> Text {
   (if marks.has(:may_contain) { "M" } else { "" }) + if marks.has(none) { "?" } else { "" }
 }
 
-fn cells(lines: [Text], name: Str) -> List<Text> {
-  line = lines.first_where(each => each.starts_with("{name}  ")) else panic("{name} has no row")
-  line[name.size..].replace("[", " ").replace("]", " ").words().map(word => Text(word))
-}
-
 test "the menu has every dish, with the model's answer under each heading" (plan: Plan) {
   made = plan.build()
-  wide = screen_after(App.new(made), "")
-  narrow = screen_after(App.new(made), "", 50)
-  expect wide[2].words().list() == [
+  var wide_desk = Desk.new(made, tall), narrow_desk = Desk.new(made, (50, 100))
+  (wide, narrow) = (wide_desk.press(""), narrow_desk.press(""))
+  expect wide.lines()[2].words().list() == [
     "Cel", "Cru", "Egg", "Fis", "Glu", "Lup", "Mil", "Mol", "Mus", "Pea", "Ses", "Soy", "Sul",
     "Tre",
   ]
   for name in ["R0", "R1", "R2", "R3"] {
     expected =
       made.allergens.map(allergen => symbol_for(marks_in(made, id_of(made, name), allergen)))
-    expect cells(wide, name) == expected
+    expect cells(wide, name) == expected.join(" ")
 
     signs =
       ["C", "M", "?"].filter(sign => expected[6..].any(symbol => symbol.contains(sign))).join("")
-    expect cells(narrow, name) == expected[..6] + [if signs.is_empty() { "F" } else { signs }]
+    expect cells(narrow, name)
+      == "{expected[..6].join(" ")} {if signs.is_empty() { "F" } else { signs }}"
   }
 }
 
 test "a trace draws each source with its own mark, and no product that's free" (plan: Plan) {
   made = plan.build()
-  lines = screen_after(App.new(made), "{right.repeat(milk)}t")
+  var desk = Desk.new(made, tall)
+  lines = desk.press("{right.repeat(milk)}t").lines()
   found = leaves(made, id_of(made, "R0"), "Milk")
   expect lines.any(line => line.contains("is recorded as free"))
     == found.all(leaf => leaf.1 == :free)
@@ -101,8 +85,9 @@ test "a suggestion words every pair of marks, in the list and before the swap" {
     ["NEW {words}: Milk"]
   }
 
-  for keys in ["s", "s\r"] {
-    lines = screen_after(App.new(made), keys).map(line => Text(line.replace("│", " ").trim()))
+  var desk = Desk.new(made, tall)
+  for keys in ["s", "\r"] {
+    lines = desk.press(keys).lines().map(line => Text(line.replace("│", " ").trim()))
     top = lines.find_last_where(line => line == "Other in place of Old, in Pie")
       else panic("it isn't suggested")
     expect lines[top + 1..].first_items(expected.size) == expected
@@ -118,12 +103,13 @@ test "each suggestion is listed, and the one that's swapped is the one that was 
   }
 
   made.set_in_stock(id_of(made, "Butter"), false)
-  listed = screen_after(App.new(made), "s").filter(line => line.contains("in place of"))
+  var desk = Desk.new(made, tall)
+  listed = desk.press("s").lines().filter(line => line.contains("in place of"))
   expect listed.size == 4 and listed.all(line => line.ends_with("(Butter has run out)"))
 
   row = each(0..4)
   swapped = "Put {listed[row].cut_text(" (").0}."
-  expect screen_after(App.new(made), "s{down.repeat(row)}\ry").has(swapped)
+  expect desk.press("{down.repeat(row)}\ry").lines().has(swapped)
 }
 
 test "each label that a reprint would change is listed and counted" (
@@ -141,7 +127,8 @@ test "each label that a reprint would change is listed and counted" (
   var printed =
     List.filled_by(4, slot => labels.print(before, id_of(before, "R{slot}"), slot + 1, today()))
   printed[withdrawn].is_withdrawn = true
-  lines = screen_after(App.new(now, printed), "4")
+  var desk = Desk.new(now, tall, printed)
+  lines = desk.press("4").lines()
 
   var stale = 0, unsafe = 0
   for label in printed {
@@ -185,10 +172,11 @@ fn understates(said: [Text], now: [Text]) -> Bool {
 }
 
 test "the labels page shows the words of the selected label" {
-  lines = screen_after(App.new(pie_kitchen()), "py/roux\rpy4{down}")
+  var desk = Desk.new(pie_kitchen(), tall)
+  expect desk.press("py/roux\rpy4").lines().has("Label 2, printed 2027-01-08")
+  lines = desk.press(down).lines()
   expect lines.has("Label 1, printed 2027-01-08")
     and lines.has("UNKNOWN, COULD CONTAIN: Celery, Soya")
-  expect screen_after(App.new(pie_kitchen()), "py/roux\rpy4").has("Label 2, printed 2027-01-08")
 }
 
 test "suggestions keep to the open recipe, and start with those that clear the selected allergen" {
@@ -197,7 +185,8 @@ test "suggestions keep to the open recipe, and start with those that clear the s
   product(edit made, "Spread", [("Soya", :contains)])
   for name in ["Ghee", "Spread"] { made.approve(id_of(made, "Butter"), id_of(made, name)) }
 
-  lines = screen_after(App.new(made), "/roux\r{down}{right.repeat(milk)}s")
+  var desk = Desk.new(made, tall)
+  lines = desk.press("/roux\r{down}{right.repeat(milk)}s").lines()
   expect lines.filter(line => line.contains("in place of"))
     == ["Spread in place of Butter, in Roux", "Ghee in place of Butter, in Roux"]
 }
@@ -210,9 +199,9 @@ test "the selected cell names all of its sources, and a deep one keeps its depth
     fixtures.recipe(edit made, "Level {level}", ["Level {level + 1}"], is_on_menu: level == 0)
   }
 
-  expect screen_after(App.new(made), "").has("  unknown: Tin, Jar")
-  expect screen_after(App.new(made), "t")
-    .any(line => line.trim() == "15└ Jar  unknown (left blank)")
+  var desk = Desk.new(made, tall)
+  expect desk.press("").lines().has("  unknown: Tin, Jar")
+  expect desk.press("t").lines().any(line => line.trim() == "15└ Jar  unknown (left blank)")
 }
 
 type Columns = Int where 40 <= it <= 120
@@ -241,8 +230,8 @@ test "at any size from 40 by 12, with names of any length, each page has what it
     ("4", ["UNSAFE", "Celery: was free, now unknown", "CONTAINS: Milk", "w withdraw"]),
   ]
   for (keys, needed) in pages {
-    lines = screen_after(App.new(made, [label]), keys, columns, rows)
-    screen = lines.join(" ").words().list().join(" ")
+    var desk = Desk.new(made, (columns, rows), [label])
+    screen = desk.press(keys).words().list().join(" ")
     for words in needed + ["1 out of date, 1 unsafe", "? help", "q quit"] {
       expect screen.contains(words)
     }
@@ -271,7 +260,8 @@ test "a name in the table is whole if it fits, and otherwise keeps as much of ea
   made.set_in_stock(id_of(made, name), not is_out)
   fixtures.recipe(edit made, "Pie", [name], is_on_menu: true)
 
-  lines = screen_after(App.new(made), if is_ingredient { "\r{down}" } else { "3" }, columns)
+  var desk = Desk.new(made, (columns, 100))
+  lines = desk.press(if is_ingredient { "\r{down}" } else { "3" }).lines()
   (indent, tag) = (if is_ingredient { "  " } else { "" }, if is_out { " (out)" } else { "" })
   row = lines.first_where(line => line.contains("[?]")) else panic("it has no row")
   title = row.cut('[').0

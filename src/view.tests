@@ -756,10 +756,7 @@ test "no deleting or dropping takes UNSAFE off a label, and one with no dish has
   // With its diners, the sample would never let Milk or Mustard be dropped.
   var records = sample.records(today())
   for id in records.kitchen.diners.keys() { records.kitchen.delete_diner(id) }
-  var desk = Desk {
-    state: App.new(records.kitchen, records.labels),
-    session: ui.Session.new((80, 24)),
-  }
+  var desk = Desk.new(records.kitchen, printed: records.labels)
 
   for turn, chore in chores {
     unsafe = desk.unsafe_labels()
@@ -787,11 +784,7 @@ test "a refusal gives the lowest five labels in use and counts the rest, even at
     labels.Label { ..first, number: index + 1, is_withdrawn: index < 1000 }
   })
 
-  var desk = Desk {
-    state: App.new(made, printed),
-    session: ui.Session.new(each((80, 24), (40, 12))),
-  }
-
+  var desk = Desk.new(made, each((80, 24), (40, 12)), printed)
   screen = desk.press(each("dy", "{right.repeat(lupin)}Dy")).words().list().join(" ")
   expect screen.contains("it: {expected}") and screen.contains("[") and screen.contains("q quit")
   expect desk.state.revision == 0 and desk.state.history.is_empty()
@@ -891,7 +884,7 @@ test "a stray twin of an allergen leaves labels as they stood, and can be droppe
   var records = sample.records(today())
   records.kitchen.add_allergen("Twin")
   made = fixtures.respelled(records.kitchen, "Twin", each("Sesame\u{200b}", "Mustard\u{200b}"))
-  var desk = Desk { state: App.new(made, records.labels), session: ui.Session.new((80, 24)) }
+  var desk = Desk.new(made, printed: records.labels)
   expect desk.press("").contains("2 out of date, 1 unsafe")
   expect not records.labels[1].differences(made).is_empty()
   expect desk.press("{right.repeat(14)}Dy").contains("1 out of date, 1 unsafe")
