@@ -1,5 +1,5 @@
 // Compares runs of keys with a slow model of the meals, which is written from the rules in
-// NOTES.md.
+// README.md and NOTES.md.
 import ./app { App, Entry }
 import ./desk { Desk, listed, sample_desk }
 import ./fixtures { Slot, leaves }
