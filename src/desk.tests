@@ -74,3 +74,17 @@ pub fn unwrapped(screen: Str) -> Text {
   boxed = screen.lines().filter_map(line => line.split_text("│").get(1)).join(" ")
   (if boxed.is_empty() { Text(screen) } else { boxed }).replace("┃", " ").words().list().join(" ")
 }
+
+// Opens the label's list, moves to the line that starts with these words, and types the keys.
+pub fn Desk.on_label(edit self, number: Size, words: Str, keys: Str) -> Text {
+  lines = listed(@press("{@to_label(number)}e")).filter(line => not line.starts_with("Not current"))
+  row = lines.find_where(line => line.starts_with(words)) else panic("{words} isn't in {lines}")
+  @press("{down.repeat(row)}{keys}")
+}
+
+// Opens the list of who to ring, and returns each meal's diner and reasons.
+pub fn Desk.to_ring(edit self) -> List<Text> {
+  lines = listed(@press("R"))
+  if lines == ["There's nobody to ring."] { return [] }
+  lines.chunks(3).map(call => "{call[0].cut_text("  ").0}  {call[2]}")
+}

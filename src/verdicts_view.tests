@@ -16,7 +16,7 @@ fn flagged(screen: Str) -> List<Text> {
     .map(line => Text(line.cut_text("  ").0))
 }
 
-test "case 1: the sample's verdicts, by diner and by dish, and who's flagged" {
+test "the sample's verdicts, by diner and by dish, and who's flagged" {
   var desk = sample_desk((80, 24))
   expect listed(desk.press("5\r")) == diner_a_verdicts
   expect listed(desk.press("1{down}e"))
@@ -25,7 +25,7 @@ test "case 1: the sample's verdicts, by diner and by dish, and who's flagged" {
   expect flagged(desk.press("1{down.repeat(3)}o5")) == ["Diner C"]
 }
 
-test "case 2: a new diner and a new allergen start blank" {
+test "a new diner and a new allergen start blank" {
   var desk = sample_desk((80, 24))
   lines = listed(desk.press("5aDiner D\r\r"))
   expect lines.has("Stewed apples  OK")
