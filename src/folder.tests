@@ -1,6 +1,7 @@
 // Moves the kitchen's folder and its file about while the real main has them open.
 import io
-import server/scenarios { HostProcess, read_file, start_command, wait, write_file }
+import server/scenarios { HostProcess, becomes_true, read_file, start_command, wait, write_file }
+import ./keyboard { down, milk, right }
 import ./machine { press, screen }
 import ./main
 
@@ -77,5 +78,66 @@ test "a change is saved in the kitchen's own folder and no other, or the cook is
 
     cook.type_text("q")
     expect cook.wait_for_exit(5s) == if is_unsaved { 1 } else { 0 }
+  })
+}
+
+// Opens a new sample kitchen in k, with the cursor on Carrots' Milk.
+fn open_at_carrots() -> HostProcess {
+  cook = start_command("--sample k", has_terminal: true)
+  press(cook, "/carrots\r{right.repeat(milk)}", "Milk: free · Carrots")
+  cook
+}
+
+fn expect_soup_to_contain_milk() {
+  press(
+    start_command("k", has_terminal: true),
+    "{down}{right.repeat(milk)}",
+    "Milk: contains · Lentil soup",
+  )
+}
+
+test "nothing is saved in an empty folder that takes the kitchen's place" with scenarios {
+  is_put_back = each(true, false)
+  scenarios.run(main.main, autostart: false, () => {
+    cook = open_at_carrots()
+    io.rename("k", "k.away")
+    io.make_folders("k")
+    press(cook, "c", "NOT SAVED")
+    wait(5s)
+    if not is_put_back {
+      cook.type_text("q")
+      expect cook.wait_for_exit(5s) == 1 and cook.terminal_output().contains(`"name": "Carrots"`)
+    }
+
+    expect io.list_names("k").is_empty()
+    if not is_put_back { return }
+
+    io.rename("k.away", "k")
+    expect becomes_true(5s, () => not screen(cook).contains("NOT SAVED"))
+    cook.type_text("q")
+    expect cook.wait_for_exit(5s) == 0
+    expect_soup_to_contain_milk()
+  })
+}
+
+test "saving resumes when the folder comes back, unless it has another kitchen" with scenarios {
+  is_another = each(false, true)
+  scenarios.run(main.main, autostart: false, () => {
+    cook = open_at_carrots()
+    theirs = (read_file("k/kitchen.json") else panic("it's saved")).replace("Sugar", "Honey")
+    io.rename("k", "k.away")
+    press(cook, "c", "NOT SAVED")
+    wait(5s)
+    if is_another { write_file("k.away/kitchen.json", theirs) }
+    io.rename("k.away", "k")
+
+    expect becomes_true(5s, () => not screen(cook).contains("NOT SAVED")) == not is_another
+    cook.type_text("q")
+    expect cook.wait_for_exit(5s) == if is_another { 1 } else { 0 }
+    if is_another {
+      expect read_file("k/kitchen.json") == theirs
+    } else {
+      expect_soup_to_contain_milk()
+    }
   })
 }

@@ -1,8 +1,13 @@
 // Forgetting old meals: which go, what the cook is asked, and what's left on the disk.
 import time
 import extra/term_ui as ui
+import server/scenarios {
+  HostProcess, count_files_containing, move_clock, read_file, start_command, wait,
+}
 import ./desk { Desk, listed, unwrapped }
 import ./keyboard { clear_box, down, end, escape, mustard, page_down, peanuts, to_cell }
+import ./machine { press, screen }
+import ./main
 import ./sample
 
 fn date(text: Str) -> time.Date { time.Date.parse(text) else panic("{text} isn't a date") }
@@ -150,4 +155,84 @@ test "a meal from after today, as when the clock was put back, isn't old" {
   expect desk.ask_to_forget("2027-03-03").starts_with("Forget 2 meals")
   _ = desk.press("y")
   expect desk.soups() == june_meals[..2]
+}
+
+// Gives the same four meals as `june_desk` in the real program, and leaves it open on 2027-06-01.
+// The machine's clock starts on 2027-03-01.
+fn open_in_june() -> HostProcess {
+  cook = start_command("--sample kitchen", has_terminal: true)
+  press(cook, "", "Fish pie")
+  for (days, rows, name) in [(1, 2, "A"), (0, 0, "B"), (1, 2, "A"), (90, 2, "A")] {
+    move_clock(24h * days)
+    press(
+      cook,
+      "4{down}e{down.repeat(rows)}g{if name == "B" { "y" } else { "" }}",
+      "Gave label 2 to Diner {name}.",
+    )
+  }
+
+  wait(1s)
+  cook
+}
+
+test "no file names a diner who's gone, once their meals are forgotten" with scenarios {
+  scenarios.run(main.main, autostart: false, () => {
+    cook = open_in_june()
+    label = read_file("kitchen/labels/2.txt") else panic("it was printed")
+    press(cook, "4{down}w5dydydy", "There's nobody here yet.")
+    wait(1s)
+    expect count_files_containing("Diner B") == 1
+    press(cook, "F", "2027-03-03")
+    press(cook, "\ry", "Forgot 2 meals.")
+    wait(1s)
+    cook.signal(:kill)
+    expect count_files_containing("Diner B") == 0 and read_file("kitchen/labels/2.txt") == label
+
+    again = start_command("kitchen", has_terminal: true)
+    press(again, "4", "withdrawn      2")
+    press(again, "{down}e", "Given 2027-06-01 to Diner A")
+    expect screen(again).contains("Given 2027-03-03 to Diner A")
+      and screen(again).count("Given") == 2
+  })
+}
+
+test "whatever fails, old meals all go or all stay, and no file has them after a clean exit"
+    with scenarios {
+  scenarios.run(main.main, autostart: false, () => {
+    cook = open_in_june()
+    exit_code = simulate(() => {
+      for keys in ["5F\r", "y", "q"] {
+        cook.type_text(keys)
+        wait(1s)
+      }
+
+      cook.wait_for_exit(1m)
+    })
+
+    again = start_command("kitchen", has_terminal: true)
+    press(again, "4{down}e", "Given 2027-06-01 to Diner A")
+    expect screen(again).contains("Given 2027-03-03 to Diner A")
+    old_meals = screen(again).count("Given 2027-03-02")
+    expect old_meals == 0 or (old_meals == 2 and exit_code != 0)
+    if exit_code == 0 { expect count_files_containing("2027-03-02") == 0 }
+  })
+}
+
+test "forgetting leaves no old meal in the file of a save that was cut short" with scenarios {
+  scenarios.run(main.main, autostart: false, () => {
+    cook = open_in_june()
+    _ = simulate(() => {
+      for keys in ["3o", "q"] {
+        cook.type_text(keys)
+        wait(1s)
+      }
+
+      cook.wait_for_exit(1m)
+    })
+
+    again = start_command("kitchen", has_terminal: true)
+    press(again, "5F\ry", "Forgot 2 meals.")
+    wait(1s)
+    expect count_files_containing("2027-03-02") == 0
+  })
 }

@@ -1,6 +1,13 @@
 // Bad news about a product that a label was printed with, and that has since left its dish.
+import server/scenarios { start_command, write_file }
 import ./desk { Desk, cells, sample_desk, unwrapped }
+import ./fixtures { id_of, today }
 import ./keyboard { clear_box, down, end, home, milk, right, to_cell }
+import ./machine { press }
+import ./main
+import ./meals
+import ./sample
+import ./verdicts
 
 // Returns a desk at which Diner A has been given label 2, and Carrots have then left the soup.
 fn desk_without_carrots() -> Desk {
@@ -62,4 +69,27 @@ test "a product of a label whose dish is gone still gives a NO" {
   expect desk.to_ring() == ["Diner A  CHECK (Milk)"]
   _ = desk.press("{to_cell("carrots", milk)}c")
   expect desk.to_ring() == ["Diner A  NO (Milk)"]
+}
+
+test "a kitchen from before labels kept their products opens with the bad news" with scenarios {
+  is_deleted = each(false, true)
+  scenarios.run(main.main, autostart: false, () => {
+    var records = sample.records(today())
+    (soup, carrots) = (id_of(records.kitchen, "Lentil soup"), id_of(records.kitchen, "Carrots"))
+    diner = records.kitchen.diners_by_name()[0]
+    records.meals[meals.Serving { label: 2, diner, given_on: today() }] = meals.Meal {
+      name: "Diner A",
+      accepted: verdicts.Reasons {},
+    }
+
+    records.kitchen.remove_ingredient(soup, carrots)
+    records.kitchen.set_mark(carrots, "Milk", :contains)
+    if is_deleted { records.kitchen.delete(carrots) }
+    for edit label in records.labels { label.products = none }
+    write_file("k/kitchen.json", records.to_json())
+
+    cook = start_command("k", has_terminal: true)
+    press(cook, "4", if is_deleted { "out of date    2" } else { "UNSAFE         2" })
+    press(cook, "R", if is_deleted { "nobody to ring" } else { "NO (Milk)" })
+  })
 }
