@@ -73,3 +73,6 @@ pub fn leaves(made: Kitchen, id: Id, allergen: Str) -> List<(Id, Mark?)> {
 }
 
 pub fn today() -> time.Date { time.Date.of(2027, 1, 8) else panic("that's a date") }
+
+// The potato has become a second "Flour", which is listed after the first and has no gluten.
+pub fn twins_kitchen() -> Kitchen { respelled(pie_kitchen(), "Potato", "Flour\u{200b}") }
