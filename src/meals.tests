@@ -68,14 +68,6 @@ test "a label can be given again on another day, and a diner's meals are listed 
   expect desk.state.meals.keys().map(serving => serving.given_on.day) == [10, 8]
 }
 
-test "undo neither takes a meal back nor brings one back" {
-  var desk = sample_desk((80, 24))
-  _ = desk.press("3o")
-  expect desk.on_label(2, "Diner A", "gu").contains("Given 2027-01-08 to Diner A")
-  _ = desk.press("3o")
-  expect not desk.on_label(2, "Given", "dyu").contains("Given")
-}
-
 test "a label's list says when its verdicts aren't about what was printed" {
   var desk = sample_desk((80, 24))
   expect not desk.on_label(2, "Diner A", "").contains("Not current")

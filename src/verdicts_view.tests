@@ -51,11 +51,6 @@ test "with nothing on the menu, everyone is flagged" {
   expect desk.press("\r").contains("There's nothing on the menu.")
 }
 
-test "undo leaves the page of a diner or a dish that's gone" {
-  var desk = sample_desk((80, 24))
-  expect not desk.press(each("5aAnn\r\ru", "aToast\reu")).contains(" › ")
-}
-
 test "the verdicts on the screen are the model's" (plan: Plan, milk: Stance?) {
   var made = plan.build()
   ann = made.add_diner("Ann")

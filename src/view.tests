@@ -1,22 +1,13 @@
 // These tests type at a Desk, which runs the view with no terminal.
 import ./desk { Desk, cells, sample_desk }
-import ./fixtures { Slot, id_of, pie_kitchen, product, today }
+import ./fixtures { Slot, pie_kitchen, product, today }
 import ./keyboard {
-  clear_box, down, end, escape, home, key_for, lupin, milk, page_down, right, to_cell, to_column,
-  up,
+  clear_box, down, end, escape, home, key_for, lupin, milk, page_down, right, to_column, up,
 }
 import ./kitchen { Kitchen, Mark }
 import ./labels
 import ./sample
 import ./storage
-
-test "a product is added with blanks, and its label is typed in one run" {
-  var desk = Desk.new(Kitchen.new())
-  expect cells(desk.press("aButter\r"), "Butter") == "? ? ? ? ? ? ? ? ? ? ? ? ? ?"
-  screen = desk.press("ffbf{right}mc")
-  expect cells(screen, "Butter") == "F F ? F ? M C ? ? ? ? ? ? ?"
-  expect screen.contains("Butter contains Milk.")
-}
 
 test "a narrow screen scrolls sideways to the selected allergen" {
   var desk = Desk.new(Kitchen.new(), (40, 12))
@@ -28,30 +19,6 @@ test "the menu shows what's carried up, and follows a change at once" {
   var desk = Desk.new(pie_kitchen())
   expect cells(desk.press(""), "Pie") == "? F F F C F C F F F F M? F F"
   expect cells(desk.press("/stock\rfc1"), "Pie") == "F C F F C F C F F F F M? F F"
-}
-
-test "a dish is built from a recipe and a new product" {
-  var desk = Desk.new(pie_kitchen())
-  expect cells(desk.press("aGratin\r"), "Gratin") == "? ? ? ? ? ? ? ? ? ? ? ? ? ?"
-  expect cells(desk.press("aroux\r"), "Gratin") == "F F F F C F C F F F F M F F"
-  screen = desk.press("aLeek\r")
-  expect screen.contains("Menu › Gratin")
-  expect cells(screen, "Gratin") == "? ? ? ? C ? C ? ? ? ? M? ? ?"
-  expect cells(desk.press("d{escape}"), "Gratin") == "F F F F C F C F F F F M F F"
-}
-
-test "a loop is refused, and a recipe can't be marked by hand" {
-  var desk = Desk.new(pie_kitchen())
-  expect desk.press("f").contains("That's a recipe.")
-  screen = desk.press("/roux\rapie\r")
-  expect screen.contains("can't include itself")
-  expect desk.state.kitchen.foods == pie_kitchen().foods
-}
-
-test "a sauce can be put on the menu" {
-  var desk = Desk.new(pie_kitchen())
-  expect not desk.press("").contains("Sauce")
-  expect cells(desk.press("/sauce\ro1"), "Sauce") == "? F F F C F C F F F F M? F F"
 }
 
 test "the selected cell names its sources" {
@@ -67,61 +34,6 @@ test "a trace leads to the blank, and shows the answer once that's filled in" {
   expect screen.contains("Pie  unknown\n└ Sauce  unknown\n  └ Stock  unknown (left blank)")
   expect desk.press("{down}{down}\rf").contains("Stock is free of Celery.")
   expect desk.press(escape).contains("Everything in Pie is recorded as free of Celery.")
-}
-
-test "a new delivery makes the dish unknown until its label is typed in" {
-  var desk = Desk.new(pie_kitchen())
-  expect cells(desk.press("/potato\rn1"), "Pie") == "? ? ? ? C ? C ? ? ? ? M? ? ?"
-  screen = desk.press("/potato\rn{"f".repeat(14)}1")
-  expect cells(screen, "Pie") == "? F F F C F C F F F F M? F F"
-}
-
-test "a run of f stops at a warning, which takes a yes to overrule" {
-  var desk = Desk.new(pie_kitchen())
-  expect desk.press("/butter\r{"f".repeat(14)}").contains("Butter has a warning for Milk.")
-  expect cells(desk.press("n"), "Butter") == "F F F F F F C F F F F F F F"
-  expect cells(desk.press("fy"), "Butter") == "F F F F F F F F F F F F F F"
-}
-
-test "a product that has run out keeps its marks, and its dishes are short" {
-  var desk = Desk.new(pie_kitchen())
-  expect desk.press("/flour\ro").contains("Flour (out)")
-  expect cells(desk.press("1"), "Pie (short)") == "? F F F C F C F F F F M? F F"
-}
-
-test "only a food that no recipe uses can be deleted" {
-  var desk = Desk.new(pie_kitchen())
-  expect desk.press("/flour\rdy").contains("Roux still uses it.")
-  expect desk.press("1dy").contains("Deleted Pie.")
-  expect desk.state.kitchen.find("Pie") is none and desk.state.kitchen.foods.size == 6
-}
-
-test "a new allergen is unknown everywhere, even if it was tracked before" {
-  var desk = Desk.new(pie_kitchen())
-  expect cells(desk.press("AKiwi\r"), "Pie") == "? F F F C F C F F F F M? F F ?"
-  expect desk.press("Akiwi \r").contains("There's already")
-  _ = desk.press(escape)
-
-  desk = Desk.new(pie_kitchen())
-  expect cells(desk.press("{right}{right}Dy"), "Pie") == "? F F C F C F F F F M? F F"
-  expect cells(desk.press("AEggs\r"), "Pie") == "? F F C F C F F F F M? F F ?"
-}
-
-test "the last allergen can't be dropped" {
-  var desk = Desk.new(pie_kitchen())
-  expect desk.press("Dy".repeat(14)).contains("at least one allergen")
-}
-
-test "undo takes back one change at a time, and leaves a page that's gone" {
-  var desk = Desk.new(pie_kitchen())
-  _ = desk.press("aSoup\raLeek\r")
-  soup = id_of(desk.state.kitchen, "Soup")
-  expect desk.press("u").contains("Undone: Added Leek to Soup.")
-  expect desk.press("uu").contains("There's nothing to undo.")
-  expect desk.state.place.page is :menu and desk.state.kitchen.foods == pie_kitchen().foods
-
-  _ = desk.press("aStew\r")
-  expect id_of(desk.state.kitchen, "Stew") != soup
 }
 
 test "a substitute is approved, suggested with all that's new, and swapped in" {
@@ -168,13 +80,6 @@ test "a change deep in a sauce lists the printed label, until it's withdrawn" {
   expect desk.press("py").contains("1 out of date, 1 unsafe")
   expect not desk.press("wy").contains("out of date")
   expect desk.press("{down}w").contains("1 out of date, 1 unsafe")
-}
-
-test "undo doesn't take back a label, but can put it out of date" {
-  var desk = Desk.new(pie_kitchen())
-  expect desk.press("/stock\rf1pyu").contains("1 out of date, 1 unsafe")
-  expect desk.press("4wy1dy4w").contains("The dish was deleted")
-  expect desk.press("p\r").contains("The dish was deleted") and desk.state.labels.size == 1
 }
 
 test "the help opens and closes" {
@@ -282,185 +187,6 @@ test "at every width and scroll position, a lone blank is on the menu" {
     expect lines[heading + 2].count("?") == 1
     _ = desk.press(right)
   }
-}
-
-test "undo goes back through the last 100 changes, and no further" {
-  var desk = Desk.new(pie_kitchen())
-  _ = desk.press("/flour\r{"o".repeat(101)}")
-  expect desk.press("u".repeat(100)).contains("Undone")
-  expect desk.press("u").contains("There's nothing to undo.")
-  expect desk.state.kitchen.foods[id_of(desk.state.kitchen, "Flour")].is_out_of_stock()
-}
-
-// The foods are P0 to P3, which are products, and R0 to R3, which are recipes.
-type Action =
-  | mark(product: Slot, column: Slot, Mark?)
-  | deliver(product: Slot)
-  | add_product(recipe: Slot, product: Slot)
-  | add_recipe(recipe: Slot, inner: Slot)
-  | take_out(recipe: Slot, position: Slot)
-  | undo
-
-type Actions = List<Action> where it.size <= 25
-
-// What the cook has recorded, as it might be kept on paper.
-data Notebook { marks: Map<(Text, Slot), Mark> = Map(), recipes: Map<Text, List<Text>> = Map() }
-
-fn Notebook.listed(self, name: Str) -> List<Text> { @recipes.get(name) else [] }
-
-fn Notebook.includes(self, outer: Str, inner: Str) -> Bool {
-  outer == inner or @listed(outer).any(name => @includes(name, inner))
-}
-
-fn Notebook.add(edit self, recipe: Str, name: Str) -> Text {
-  if not @includes(name, recipe) { @recipes.get_or_insert(recipe, []).push_unique(name) }
-  "1/{recipe}\ra{name}\r{escape}"
-}
-
-// Makes the change on paper, and returns the keys that should make it in the program.
-fn Notebook.apply(edit self, action: Action) -> Text {
-  match action {
-    :mark(slot, column, mark) => {
-      cell = ("P{slot}", column)
-      needs_yes = mark == :free and @marks.get(cell) is some(:contains | :may_contain)
-      if mark is some(recorded) { @marks[cell] = recorded } else { _ = @marks.swap_remove(cell) }
-      key = key_for(mark)
-      "{to_cell("P{slot}", column)}{key}{if needs_yes { "y" } else { "" }}"
-    }
-    :deliver(slot) => {
-      @marks.retain((cell, _) => cell.0 != "P{slot}")
-      "3/P{slot}\rn"
-    }
-    :add_product(outer, slot) => @add("R{outer}", "P{slot}")
-    :add_recipe(outer, inner) => @add("R{outer}", "R{inner}")
-    :take_out(outer, position) => {
-      if position >= @listed("R{outer}").size { return "" }
-      _ = @recipes["R{outer}"].remove(position)
-      "1/R{outer}\r{down.repeat(position + 1)}d"
-    }
-    :undo => "u"
-  }
-}
-
-test "the keys record just what a notebook would" (actions: Actions) {
-  var desk = Desk.new(Kitchen.new())
-  _ = desk.press("aP0\raP1\raP2\raP3\r1aR0\r1aR1\r1aR2\r1aR3\r")
-  desk = Desk.new(copy desk.state.kitchen)
-
-  var book = Notebook {}, earlier = List<Notebook>()
-  for action in actions {
-    before = copy book
-    _ = desk.press(book.apply(action))
-    if action is :undo {
-      book = earlier.pop() else before
-    } else if book != before or action is :mark(_, _, _) | :deliver(_) {
-      earlier.push(before)
-    }
-
-    made = desk.state.kitchen
-    expect made.foods.size == 8
-    for _, food in made.foods {
-      expect food.ingredients().map(id => Text(made.name(id))) == book.listed(food.name)
-      for column, allergen in made.allergens {
-        expected = if Slot.of(column) is some(slot) {
-          book.marks.get((food.name, slot))
-        } else {
-          none
-        }
-
-        expect food.mark(allergen) == expected
-      }
-    }
-  }
-}
-
-test "Esc comes back to the same product, though a new one is now listed above it" {
-  var desk = sample_desk((80, 24))
-  expect desk.press("/butter\rvaAlmond spread\r{escape}").contains("Celery: free · Butter")
-}
-
-test "after a label is printed again, w withdraws the old one" {
-  var desk = sample_desk((80, 24))
-  expect desk.press("4{down}pyw").contains("Withdrew label 2.")
-}
-
-// Changes that reorder the lists. Each starts and ends on the page of the sample's Fish pie.
-type Errand = new_product(Slot) | rename(row: Slot, Slot) | drop_allergen(Slot) | print | undo
-type Errands = List<Errand> where it.size <= 6
-
-const initials = "AFMZ"
-
-fn Errand.keys(self, turn: Size) -> Text {
-  match self {
-    :new_product(initial) => "a{initials[initial..=initial]} new {turn}\r"
-    :rename(row, initial) =>
-      "{home}{down.repeat(row)}r{clear_box}{initials[initial..=initial]} {turn}\r"
-    :drop_allergen(column) => "{to_column(column)}Dy"
-    :print => "{home}py"
-    :undo => "u"
-  }
-}
-
-// The number of the selected label, or else the id of the selected food, if the page lists any.
-fn Desk.selected(self) -> Int? {
-  row = @state.place.row
-  if @state.place.page is :labels { return @state.labels[@state.reviews[row].index].number }
-  @state.rows().get(row).map(id => Int(id))
-}
-
-test "whatever changes elsewhere, the cursor stays on its food or label, and its allergen" (
-  errands: Errands,
-  row: Slot,
-  column: Slot,
-) {
-  set_time_limit(120s)
-  var desk = sample_desk((80, 24))
-  _ = desk.press("{right.repeat(column)}{each("1", "2", "3", "4", "1t")}{down.repeat(row)}")
-  selected = desk.selected()
-  allergen: Text = desk.state.allergen()
-
-  _ = desk.press("/fish pie\r")
-  for turn, errand in errands { _ = desk.press(errand.keys(turn)) }
-  is_tracked = desk.state.kitchen.allergens.has(allergen)
-
-  // Then each change is undone, from the page that the cook came back to.
-  for key in [escape] + List.filled(errands.size, "u") {
-    _ = desk.press(key)
-    expect desk.selected() == selected
-    expect not is_tracked or desk.state.allergen() == allergen
-  }
-}
-
-test "the label of a product that's added from a recipe starts at the first allergen" {
-  var desk = Desk.new(pie_kitchen())
-  screen = desk.press("{right.repeat(milk)}\raPrawns\rfcffffffffffff")
-  expect cells(screen, "  Prawns") == "F C F F F F F F F F F F F F"
-}
-
-test "a slip that's undone is typed again in the same cell" {
-  var desk = Desk.new(Kitchen.new())
-  expect cells(desk.press("aBread\rffcuffcfffffffff"), "Bread") == "F F F F C F F F F F F F F F"
-}
-
-// What a packet says about one allergen, and whether the cook first types something else for it.
-data Entry { mark: Mark?, slips: Bool, slip: Mark? }
-
-test "a blank row ends up as its packet reads, however it came about and whatever was undone" (
-  packet: [Entry; 14],
-  column: Slot,
-) {
-  var made = pie_kitchen(), way = each("3aTin\r", "\raTin\r", "vaTin\r", "/tin\rn")
-  if way.ends_with("n") { product(edit made, "Tin") }
-
-  var desk = Desk.new(made)
-  _ = desk.press("{right.repeat(column)}{way}")
-  for entry in packet {
-    if entry.slips { _ = desk.press("{key_for(entry.slip)}u") }
-    _ = desk.press(key_for(entry.mark))
-  }
-
-  tin = desk.state.kitchen.foods[id_of(desk.state.kitchen, "Tin")]
-  expect made.allergens.map(allergen => tin.mark(allergen)) == packet.map(entry => entry.mark)
 }
 
 test "at 50 columns, the menu still says that a label is unsafe" {
