@@ -76,3 +76,15 @@ pub fn today() -> time.Date { time.Date.of(2027, 1, 8) else panic("that's a date
 
 // The potato has become a second "Flour", which is listed after the first and has no gluten.
 pub fn twins_kitchen() -> Kitchen { respelled(pie_kitchen(), "Potato", "Flour\u{200b}") }
+
+// The model's marks for this allergen, in all that goes into the food.
+pub fn marks_in(made: Kitchen, id: Id, allergen: Str = "Milk") -> List<Mark?> {
+  leaves(made, id, allergen).map(leaf => leaf.1)
+}
+
+// What the model would show in a cell with these marks behind it.
+pub fn symbol_for(marks: [Mark?]) -> Text {
+  if marks.all(mark => mark == :free) { return "F" }
+  if marks.has(:contains) { return "C" }
+  (if marks.has(:may_contain) { "M" } else { "" }) + if marks.has(none) { "?" } else { "" }
+}

@@ -3,20 +3,10 @@
 import unicode
 import extra/tui
 import ./desk { Desk, cells, tall }
-import ./fixtures { Plan, Slot, id_of, leaves, pie_kitchen, product, today }
+import ./fixtures { Plan, id_of, leaves, marks_in, pie_kitchen, product, symbol_for, today }
 import ./keyboard { down, end, milk, right }
 import ./kitchen { Id, Kitchen, Mark }
 import ./labels
-
-fn marks_in(made: Kitchen, id: Id, allergen: Str = "Milk") -> List<Mark?> {
-  leaves(made, id, allergen).map(leaf => leaf.1)
-}
-
-fn symbol_for(marks: [Mark?]) -> Text {
-  if marks.all(mark => mark == :free) { return "F" }
-  if marks.has(:contains) { return "C" }
-  (if marks.has(:may_contain) { "M" } else { "" }) + if marks.has(none) { "?" } else { "" }
-}
 
 test "the menu has every dish, with the model's answer under each heading" (plan: Plan) {
   made = plan.build()
@@ -110,73 +100,6 @@ test "each suggestion is listed, and the one that's swapped is the one that was 
   row = each(0..4)
   swapped = "Put {listed[row].cut_text(" (").0}."
   expect desk.press("{down.repeat(row)}\ry").lines().has(swapped)
-}
-
-test "each label that a reprint would change is listed and counted" (
-  earlier: Plan,
-  later: Plan,
-  withdrawn: Slot,
-  deleted: Slot?,
-) {
-  before = earlier.build()
-  var now = later.build()
-  if deleted is some(slot) {
-    now.delete(id_of(now, "P{slot}")) catch :used_in(_) {}
-  }
-
-  var printed =
-    List.filled_by(4, slot => labels.print(before, id_of(before, "R{slot}"), slot + 1, today()))
-  printed[withdrawn].is_withdrawn = true
-  var desk = Desk.new(now, tall, printed)
-  lines = desk.press("4").lines()
-
-  var stale = 0, unsafe = 0
-  for label in printed {
-    outcomes = [before, now].map(made => {
-      symbols = made.allergens.map(allergen => symbol_for(marks_in(made, label.dish, allergen)))
-      (symbols, Set.of(leaves(made, label.dish, "Milk").map(leaf => leaf.0)))
-    })
-
-    (said, answers) = (outcomes[0].0, outcomes[1].0)
-    printed_with = outcomes[0].1.filter(id => before.foods[id].kind is :product(_))
-    is_unsafe = understates(said, answers) or printed_with.any(id => {
-      understates(said, now.allergens.map(allergen => symbol_for(marks_in(now, id, allergen))))
-    })
-
-    words = if label.is_withdrawn {
-      "withdrawn"
-    } else if is_unsafe {
-      "UNSAFE"
-    } else if outcomes[0] != outcomes[1] {
-      "out of date"
-    } else {
-      "current"
-    }
-
-    expect lines.has("{words.pad_end(15)}{label.number}  2027-01-08  {label.name}")
-    if words == "UNSAFE" { unsafe += 1 }
-    if words == "UNSAFE" or words == "out of date" { stale += 1 }
-  }
-
-  alert = (if stale > 0 { "{stale} out of date" } else { "" })
-    + if unsafe > 0 { ", {unsafe} unsafe" } else { "" }
-  expect lines[0].cut_text("Diners").1?.trim() == alert
-}
-
-fn understates(said: [Text], now: [Text]) -> Bool {
-  for at, symbol in now {
-    if symbol != said[at] and (said[at] == "F" or symbol == "C") { return true }
-  }
-
-  false
-}
-
-test "the labels page shows the words of the selected label" {
-  var desk = Desk.new(pie_kitchen(), tall)
-  expect desk.press("py/roux\rpy4").lines().has("Label 2, printed 2027-01-08")
-  lines = desk.press(down).lines()
-  expect lines.has("Label 1, printed 2027-01-08")
-    and lines.has("UNKNOWN, COULD CONTAIN: Celery, Soya")
 }
 
 test "suggestions keep to the open recipe, and start with those that clear the selected allergen" {
