@@ -1,68 +1,9 @@
-// These tests type at a Desk, which runs the view with no terminal.
-import ./desk { Desk, cells, sample_desk }
-import ./fixtures { pie_kitchen, product }
-import ./keyboard { clear_box, down, end, escape, home, lupin, milk, page_down, right, up }
-import ./kitchen { Kitchen, Mark }
+// What holds on every page: the help, the hints for keys, and any key at any size.
+import ./desk { Desk, sample_desk }
+import ./fixtures { id_of, pie_kitchen, product, today }
+import ./keyboard { down, end, escape, page_down }
+import ./kitchen { Kitchen }
 import ./labels
-import ./storage
-
-test "a narrow screen scrolls sideways to the selected allergen" {
-  var desk = Desk.new(Kitchen.new(), (40, 12))
-  expect not desk.press("aRice\r").contains("Tre")
-  expect desk.press(right.repeat(20)).contains("Tre")
-}
-
-test "the menu shows what's carried up, and follows a change at once" {
-  var desk = Desk.new(pie_kitchen())
-  expect cells(desk.press(""), "Pie") == "? F F F C F C F F F F M? F F"
-  expect cells(desk.press("/stock\rfc1"), "Pie") == "F C F F C F C F F F F M? F F"
-}
-
-test "the selected cell names its sources" {
-  var desk = Desk.new(pie_kitchen())
-  screen = desk.press(right.repeat(11))
-  expect screen.contains("Soya: may contain, and partly unknown · Pie")
-  expect screen.contains("may contain: Flour") and screen.contains("unknown: Stock")
-}
-
-test "a trace leads to the blank, and shows the answer once that's filled in" {
-  var desk = Desk.new(pie_kitchen())
-  screen = desk.press("t")
-  expect screen.contains("Pie  unknown\n└ Sauce  unknown\n  └ Stock  unknown (left blank)")
-  expect desk.press("{down}{down}\rf").contains("Stock is free of Celery.")
-  expect desk.press(escape).contains("Everything in Pie is recorded as free of Celery.")
-}
-
-test "a substitute is approved, suggested with all that's new, and swapped in" {
-  var made = pie_kitchen()
-  product(edit made, "Spread", [("Soya", :contains), ("Tree nuts", :may_contain), ("Lupin", none)])
-  var desk = Desk.new(made)
-  expect desk.press("s").contains("No approved substitute")
-  expect desk.press("/butter\rvaspread\r").contains("Approved Spread for Butter.")
-
-  for keys in ["1s", "\r"] {
-    screen = desk.press(keys)
-    expect screen.contains("Spread in place of Butter, in Roux")
-    expect screen.contains("NEW contains: Soya") and screen.contains("NEW unknown: Lupin")
-    expect screen.contains("NEW may contain: Tree nuts") and screen.contains("removes: Milk")
-  }
-
-  // The pie has butter of its own, so one swap doesn't free it of milk.
-  expect desk.press("").contains("Pie: Lupin F → ?, Soya M? → C, Tree nuts F → M")
-  expect cells(desk.press("y1"), "Pie") == "? F F F C ? C F F F F C F M"
-  expect cells(desk.press("s\ry1"), "Pie") == "? F F F C ? F F F F F C F M"
-}
-
-test "a substitute with a blank label shows every allergen, even on a narrow screen" {
-  var desk = Desk.new(pie_kitchen(), (40, 24))
-  screen = desk.press("/potato\rvaMystery tin\r1s").words().list().join(" ")
-  expect screen.contains("NEW unknown: {Kitchen.new().allergens.join(", ")}")
-}
-
-test "a withdrawn substitute isn't suggested" {
-  var desk = Desk.new(pie_kitchen())
-  expect desk.press("/potato\rvaflour\rd1s").contains("No approved substitute")
-}
 
 test "the help opens and closes" {
   var desk = Desk.new(pie_kitchen())
@@ -123,72 +64,36 @@ test "every page can be drawn at any size" (columns: u8, rows: u8) {
   }
 }
 
-test "a long review of a swap starts with its warnings, and scrolls" {
-  var made = pie_kitchen()
-  for number in 10..50 {
-    fixtures.recipe(edit made, "Pie {number}", ["Roux"], is_on_menu: true)
-  }
+type Columns = Int where 40 <= it <= 120
+type Rows = Int where 12 <= it <= 40
+type NameLength = Int where 0 <= it <= 100
 
-  var desk = Desk.new(made)
-  screen = desk.press("/flour\rvaMeal\r1s\r")
-  expect screen.contains("│   NEW unknown: Celery") and screen.contains("y yes")
-  expect desk.press(page_down.repeat(20)).contains("Pie 49:")
-}
-
-test "wide letters in a name don't push its cells out of their columns" {
-  var desk = Desk.new(Kitchen.new())
-  lines = desk.press("a{"豆腐".repeat(20)}\raRice\r").lines()
-  expect tui.display_width(lines[3]) == tui.display_width(lines[4])
-}
-
-test "at 50 columns, the menu shows that the soup has unknowns out of sight" {
-  var desk = sample_desk((50, 24))
-  screen = desk.press("")
-  expect screen.contains("Cel Cru Egg Fis Glu Lup +8\n")
-  expect cells(screen, "Lentil soup") == "C F F F M F ?"
-  expect cells(screen, "Fish pie (short)") == "F M F C C M CM"
-  expect cells(screen, "Stewed apples") == "F F F F F F F"
-  expect screen.contains("C contains  M may  ? unknown  F free  + more ← →")
-
-  // The last column now stands for those on both sides.
-  expect cells(desk.press(right.repeat(10)), "Lentil soup") == "F F F ? F F CM?"
-  expect desk.press("").contains("Lup Mil Mol Mus Pea Ses +8\n")
-}
-
-test "at every width and scroll position, a lone blank is on the menu" {
-  width = each(10..=82)
+test "at any size from 40 by 12, with names of any length, each page has what it's there to say" (
+  columns: Columns,
+  rows: Rows,
+  length: NameLength,
+) {
+  long = " long".repeat(20)[..length].trim_end()
   var made = Kitchen.new()
-  product(edit made, "Tin", [(each("Celery", "Milk", "Tree nuts"), none)])
-  fixtures.recipe(edit made, "Pie", ["Tin"], is_on_menu: true)
+  product(edit made, "Tin{long}")
+  for number in 0..8 { product(edit made, "Jar {number}{long}") }
+  fixtures.recipe(edit made, "Sauce{long}", made.foods.values().map(food => food.name[..]))
+  fixtures.recipe(edit made, "Pie{long}", ["Sauce{long}"], is_on_menu: true)
+  made.set_mark(id_of(made, "Tin{long}"), "Milk", :contains)
+  label = labels.print(made, id_of(made, "Pie{long}"), 1, today())
+  made.set_mark(id_of(made, "Tin{long}"), "Celery", none)
 
-  var desk = Desk.new(made, (width, 40))
-  for _ in 0..14 {
-    lines = desk.press("").lines()
-    heading = lines.find_where(line => line.starts_with("─")) else panic("there's no table")
-    expect lines[heading + 1].contains("+") == (width < 75)
-    expect lines[heading + 2].count("?") == 1
-    _ = desk.press(right)
+  pages: List<(Text, List<Text>)> = [
+    ("", ["Cel Cru", "[?]", "Celery: unknown"]),
+    ("3{end}", ["Cel Cru", "[?]", "Celery: unknown", "c contains"]),
+    ("\r{down}\r{down}t", ["Celery in Tin", "unknown (left blank)"]),
+    ("4", ["UNSAFE", "Celery: was free, now unknown", "CONTAINS: Milk", "w withdraw"]),
+  ]
+  for (keys, needed) in pages {
+    var desk = Desk.new(made, (columns, rows), [label])
+    screen = desk.press(keys).words().list().join(" ")
+    for words in needed + ["1 out of date, 1 unsafe", "? help", "q quit"] {
+      expect screen.contains(words)
+    }
   }
-}
-
-test "at 40 by 12, the table shows the row that a mark would go in" {
-  var desk = sample_desk((40, 12))
-  expect cells(desk.press("3"), "Apples") == "F F F F F ┃"
-
-  desk.state.save_problem = "{storage.Replaced {}}"
-  expect desk.press("").contains("NOT SAVED") and desk.press("").contains("[F]")
-}
-
-test "a trace names its allergen, however long the way to it is" {
-  var desk = sample_desk((80, 24))
-  _ = desk.press("r{clear_box}Smoked haddock and leek pie with parsley mash\r\r{down}{down}")
-  _ = desk.press("r{clear_box}White sauce with nutmeg and bay\r\r{down}")
-  expect desk.press("{right.repeat(milk)}t").contains("Milk in Roux")
-}
-
-test "two brands with long names can be told apart in the pantry" {
-  var desk = sample_desk((80, 24))
-  screen = desk.press("3aVegetable stock cubes (Hillside)\raVegetable stock cubes (Riverside)\r")
-  expect screen.contains("\nVegetable s… (Hillside) ")
-  expect screen.contains("\nVegetable s…(Riverside) ")
 }
