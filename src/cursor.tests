@@ -93,3 +93,21 @@ test "a blank row ends up as its packet reads, however it came about and whateve
   tin = desk.state.kitchen.foods[id_of(desk.state.kitchen, "Tin")]
   expect made.allergens.map(allergen => tin.mark(allergen)) == packet.map(entry => entry.mark)
 }
+
+test "a new recipe opens at the first allergen, and Esc goes back to its row" {
+  var desk = sample_desk((80, 24))
+  screen = desk.press("2{to_column(milk)}aGravy\r")
+  expect screen.contains("Recipes › Gravy") and screen.contains("Celery: unknown · Gravy")
+
+  back = desk.press(escape)
+  expect not back.contains(" › ") and back.contains("Celery: unknown · Gravy")
+  expect not desk.press("1").contains("Gravy")
+}
+
+test "a phone number leaves the cursor alone, and a new allergen or diner is selected" {
+  var desk = sample_desk((80, 24))
+  expect desk.press("5{down}{to_column(milk)}p{clear_box}123\r")
+    .contains("Milk: can eat · Diner B · 123")
+  expect desk.press("AKiwi\r").contains("Kiwi: blank · Diner B")
+  expect desk.press("aAnn\r").contains("Celery: blank · Ann") and desk.state.place.row == 0
+}

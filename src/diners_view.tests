@@ -1,5 +1,5 @@
 import ./desk { Desk, cells, sample_desk }
-import ./keyboard { clear_box, down, escape, paste, right }
+import ./keyboard { clear_box, down, escape, paste, peanuts, right, to_column, tree_nuts }
 import ./kitchen { Kitchen }
 
 test "the sample's diners are listed with their marks and phone numbers" {
@@ -58,4 +58,16 @@ test "at 40 by 12, all five tabs show, and so do marks that are out of sight" {
   screen = desk.press("5")
   expect screen.starts_with("1Menu 2Recipes 3Pantry 4Labels 5Diners\n")
   expect cells(screen, "Diner A") == "E E E E X" and cells(screen, "Diner C") == "E E E E ?"
+}
+
+test "the last column has X and ? if they're out of sight on either side, and otherwise E" {
+  var desk = sample_desk((40, 12))
+  names = ["Diner A", "Diner B", "Diner C"]
+  screen = desk.press("5{down}{to_column(tree_nuts)}b{to_column(0)}")
+  expect screen.contains("Cel Cru Egg Fis +10\n")
+  expect names.map(name => cells(screen, name)) == ["E E E E X", "E E E E X?", "E E E E ?"]
+
+  moved = desk.press(to_column(peanuts))
+  expect moved.contains("Mil Mol Mus Pea +10\n")
+  expect names.map(name => cells(moved, name)) == ["X E E E E", "E E X X ?", "E E E E ?"]
 }

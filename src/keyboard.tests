@@ -24,10 +24,14 @@ pub fn click(column: Size, row: Size) -> Text {
 pub fn key_for(mark: Mark?) -> Text { (mark?.name else "blank")[..1] }
 
 // Some of the usual allergens' columns.
+pub const eggs = 2
+pub const fish = 3
+pub const gluten = 4
 pub const lupin = 5
 pub const milk = 6
 pub const mustard = 8
 pub const peanuts = 9
+pub const tree_nuts = 13
 
 // Returns the keys that select this column from any other, in a table of up to 15.
 pub fn to_column(column: Size) -> Text { left.repeat(14) + right.repeat(column) }

@@ -2,7 +2,7 @@
 // withdrawn.
 import ./desk { Desk, sample_desk }
 import ./fixtures { Slot, today }
-import ./keyboard { clear_box, down, escape, home, key_for, lupin, milk, right, to_column }
+import ./keyboard { clear_box, down, escape, home, key_for, lupin, milk, right, to_cell, to_column }
 import ./kitchen { Mark }
 import ./labels
 import ./sample
@@ -174,4 +174,24 @@ test "an unsafe label only goes by a yes to a question that shows it, and any ot
       expect question.contains("y yes")
     }
   }
+}
+
+// The numbers of the labels on the Labels tab, from the top.
+fn numbers_listed(screen: Str) -> List<Int> {
+  screen.lines().filter_map(line => {
+    (start, some(_)) = line.cut_text("  {today()}  ") else return none
+    start.words().last()?.to_int()
+  })
+}
+
+test "w goes by the selected label's number, wherever that's listed, and keeps its position" {
+  var desk = sample_desk((80, 24))
+  _ = desk.press("/stewed\rpypy")
+  _ = desk.on_label(3, "Diner A", "g{to_cell("sugar", milk)}m")
+  expect numbers_listed(desk.press("4")) == [4, 3, 1, 2]
+  expect desk.press("{down}w").contains("Can't withdraw it: label 3 has a meal to ring.")
+  expect desk.press("{home}w").contains("Withdraw UNSAFE label 4?")
+
+  screen = desk.press("y")
+  expect numbers_listed(screen) == [3, 1, 2, 4] and screen.contains("Label 3, printed")
 }

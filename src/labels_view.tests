@@ -1,7 +1,7 @@
 // The Labels tab and its count, as they're drawn.
-import ./desk { Desk, sample_desk, tall }
+import ./desk { Desk, sample_desk, tall, unwrapped }
 import ./fixtures { Plan, Slot, id_of, leaves, marks_in, pie_kitchen, symbol_for, today }
-import ./keyboard { down, right }
+import ./keyboard { down, home, right }
 import ./labels
 import ./sample
 
@@ -121,4 +121,29 @@ fn understates(said: [Text], now: [Text]) -> Bool {
   }
 
   false
+}
+
+// The words of the selected label, between the list's rule and the notice.
+fn preview_in(screen: Str) -> List<Text> {
+  lines = screen.lines()
+  rule = lines.find_last_where(line => line.starts_with("─")) else panic("{screen}")
+  rest = lines[rule + 1..]
+  rest[..rest.find("") else rest.size].map(line => Text(line))
+}
+
+test "a label's ingredients come second on paper and last in its preview, unless it has none" {
+  var desk = sample_desk((80, 24))
+  _ = desk.press("aToast\rpy")
+  preview = preview_in(desk.press(desk.to_label(3)))
+  expect preview.last() == "Label 3, printed 2027-01-08"
+  expect not preview.any(line => line.contains("Ingredients"))
+  expect not desk.state.labels[2].wording().contains("Ingredients")
+
+  _ = desk.press("/toast\raButter\r{home}py")
+  expect desk.state.labels[3].wording().lines()[1] == "Ingredients: Butter"
+  expect preview_in(desk.press(desk.to_label(4))).last() == "Ingredients: Butter"
+
+  words = unwrapped(desk.press(desk.to_label(3)))
+  expect words.contains("UNSAFE 3 2027-01-08 Toast Milk: was unknown, now contains;")
+  expect words.contains("Now has: Butter; No longer has: Toast UNSAFE 1")
 }

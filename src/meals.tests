@@ -75,3 +75,16 @@ test "a label's list says when its verdicts aren't about what was printed" {
   lines = listed(desk.on_label(3, "Diner A", ""))
   expect lines[..2] == ["Not current. These are for today's dish:", "Diner A  CHECK (Milk)"]
 }
+
+test "the question that takes a meal back ignores other keys, and Esc closes it" {
+  var desk = sample_desk((80, 24))
+  _ = desk.on_label(2, "Diner A", "g")
+  question = desk.on_label(2, "Given", "d")
+  expect question.contains("Take back this meal?")
+  for key in ["x", "u", "q", "1", "\r"] { expect desk.press(key) == question }
+  expect not desk.session.has_quit()
+
+  screen = desk.press(escape)
+  expect not screen.contains("Take back this meal?")
+  expect listed(screen).has("Given 2027-01-08 to Diner A")
+}

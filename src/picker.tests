@@ -174,3 +174,10 @@ test "a food is added or approved just when its whole name was typed, or it was 
     expect screen.contains("choose one") == (stroke is :enter)
   }
 }
+
+test "Find stays open if nothing matches, and offers no new product" {
+  var desk = sample_desk((80, 24))
+  screen = desk.press("/zzz\r")
+  expect screen.contains("Find") and screen.contains("│ zzz") and not screen.contains("New product")
+  expect desk.state.revision == 0
+}

@@ -2,7 +2,9 @@
 import server/scenarios { start_command, write_file }
 import ./desk { Desk, cells, sample_desk, unwrapped }
 import ./fixtures { id_of, today }
-import ./keyboard { clear_box, down, end, home, milk, right, to_cell }
+import ./keyboard {
+  clear_box, down, eggs, end, fish, gluten, home, milk, right, to_cell, to_column,
+}
 import ./machine { press }
 import ./main
 import ./meals
@@ -92,4 +94,24 @@ test "a kitchen from before labels kept their products opens with the bad news" 
     press(cook, "4", if is_deleted { "out of date    2" } else { "UNSAFE         2" })
     press(cook, "R", if is_deleted { "nobody to ring" } else { "NO (Milk)" })
   })
+}
+
+test "each product that has left is named with each risk, and reaches a diner who then avoids it" {
+  var desk = sample_desk((80, 24))
+  _ = desk.on_label(2, "Diner A", "g/lentil soup\r{down}dd")
+  _ = desk.press("{to_cell("red lentils", gluten)}c{to_cell("carrots", eggs)}cb{right}m")
+  differences = [
+    "Made with Red lentils, which contains Gluten",
+    "Made with Carrots, which contains Eggs",
+    "Made with Carrots, which may contain Lupin",
+    "Made with Carrots, which is unknown for Fish",
+    "Gluten: was may contain, now free",
+    "No longer has: Carrots, Red lentils",
+  ]
+  expect unwrapped(desk.press("4"))
+    .contains("UNSAFE 2 2027-01-08 Lentil soup {differences.join("; ")} UNSAFE 1")
+  expect desk.to_ring() == []
+
+  _ = desk.press("5{to_column(fish)}x{right}x")
+  expect desk.to_ring() == ["Diner A  NO (Lupin), CHECK (Fish)"]
 }
