@@ -9,30 +9,7 @@ import ./names
 import ./substitutes { Swap }
 import ./verdicts { Reasons }
 
-part app_diners, app_forgetting
-
-pub type Page =
-  | menu
-  | recipes
-  | pantry
-  | labels
-  | diners
-  | recipe(Id)
-  | trace(Id)
-  | approved(Id)
-  | suggestions(id: Id, within: Id?)
-  | diner(DinerId)
-  | eaters(Id)
-  | label(number: Size)
-  | calls
-
-// A page, its selected row and its selected allergen.
-pub data Place { page: Page, row: Size = 0, column: Size = 0 }
-
-// A place to come back to. Rows and columns move as the kitchen changes, so this also has what was
-// selected there: the allergen, and a food, an entry or a label's position among all that were
-// printed.
-pub data Bookmark { place: Place, allergen: Text, food: Id?, entry: Entry?, label: Size? }
+part app_cursor, app_undo, app_diners, app_forgetting
 
 // What a name or a phone number that's being typed is for.
 pub type Naming =
@@ -72,11 +49,6 @@ pub type Dialog =
   | forget(before: Date)
   | whole_row
   | help
-
-// Each step keeps a whole kitchen, so the oldest are dropped.
-const undo_steps = 100
-
-pub data UndoStep { before: Frozen<Kitchen>, description: Text, made_at: Bookmark }
 
 pub type App {
   pub readonly kitchen: Frozen<Kitchen>,
@@ -141,87 +113,6 @@ pub fn App.new(take kitchen: Kitchen, take printed: List<Label> = [], given: Mea
   }
 }
 
-// The foods in the page's table, if it has one. A food is listed above its own ingredients or
-// substitutes.
-pub fn App.rows(self) -> List<Id> {
-  match @place.page {
-    :menu => @kitchen.listed(food => food.is_dish())
-    :recipes => @kitchen.listed(food => food.kind is :recipe(_))
-    :pantry => @kitchen.listed(food => food.kind is :product(_))
-    :recipe(id) => {
-      var ids: List<Id> = [id]
-      ids.extend(@kitchen.foods[id].ingredients())
-      ids
-    }
-    :approved(id) => {
-      var ids: List<Id> = [id]
-      for pair in @kitchen.approvals {
-        if pair.original == id { ids.push(pair.substitute) }
-      }
-
-      ids
-    }
-    :labels | :trace(_) | :suggestions(_, _) => []
-    :diners | :diner(_) | :eaters(_) | :label(_) | :calls => []
-  }
-}
-
-pub fn App.allergen(self) -> Str { @kitchen.allergens[@place.column] }
-
-fn App.select(edit self, id: Id) {
-  if @rows().find(id) is some(row) { @place.row = row }
-}
-
-fn App.bookmark(self) -> Bookmark {
-  label: Size? = if @place.page is :labels { @reviews.get(@place.row)?.index } else { none }
-  Bookmark {
-    place: @place,
-    allergen: @allergen(),
-    food: @rows().get(@place.row),
-    entry: @entries().get(@place.row),
-    label,
-  }
-}
-
-// Where what was selected is gone, the cursor keeps its position.
-fn App.return_to(edit self, bookmark: Bookmark) {
-  column = @kitchen.allergens.find(bookmark.allergen)
-    else min(bookmark.place.column, @kitchen.allergens.size - 1)
-  @place = Place { ..bookmark.place, column }
-  if bookmark.food is some(id) { @select(id) }
-  if bookmark.entry is some(entry) { @select_entry(entry) }
-  if @reviews.find_where(review => review.index == bookmark.label) is some(row) { @place.row = row }
-}
-
-pub fn App.move_left(edit self) {
-  if @place.column > 0 { @place.column -= 1 }
-}
-
-pub fn App.move_right(edit self) {
-  if @place.column + 1 < @kitchen.allergens.size { @place.column += 1 }
-}
-
-pub fn App.switch_to(edit self, page: Page) {
-  @trail.clear()
-  @place = Place { page, column: @place.column }
-}
-
-pub fn App.visit(edit self, page: Page) {
-  @trail.push(@bookmark())
-  @place = Place { page, column: @place.column }
-}
-
-pub fn App.go_back(edit self) {
-  if @trail.pop() is some(earlier) { @return_to(earlier) }
-}
-
-// Goes to where this food can be changed: a recipe's own page, or a product's row in the pantry.
-pub fn App.open(edit self, id: Id) {
-  page: Page = if @kitchen.foods[id].kind is :recipe(_) { :recipe(id) } else { :pantry }
-  if page != @place.page { @visit(page) }
-  @select(id)
-}
-
 pub fn App.open_dialog(edit self, take dialog: Dialog) {
   @dialog = dialog
   @typed.clear()
@@ -238,55 +129,6 @@ pub fn App.start_adding(edit self) {
     :recipe(id) => @open_dialog(:pick(:ingredient(id)))
     :approved(id) => @open_dialog(:pick(:substitute(id)))
     else => {}
-  }
-}
-
-// Every change to the kitchen goes through here. Returns false, with the reason as the notice, if
-// the kitchen refuses it. One that alters nothing is a step to undo too, or else undo would take
-// back the key before it.
-fn App.change(edit self, take description: Text, apply: fn(edit Kitchen) fails Refusal) -> Bool {
-  var changed: Kitchen = copy @kitchen
-  apply(edit changed) catch refusal {
-    @notice = refusal.message()
-    return false
-  }
-
-  @notice = description
-  @history.push(UndoStep { before: @kitchen, description, made_at: @bookmark() })
-  if @history.size > undo_steps { _ = @history.remove(0) }
-  @adopt(Frozen.of(changed))
-  true
-}
-
-pub fn App.undo(edit self) {
-  claim if (old @history).last() is some(step) {
-    identical(@kitchen.foods, step.before.foods)
-      and identical(@kitchen.diners, step.before.diners)
-      and @kitchen.allergens == step.before.allergens
-      and @kitchen.approvals == step.before.approvals
-      and @history.size == old @history.size - 1
-  }
-
-  step = @history.pop() else {
-    @notice = "There's nothing to undo."
-    return
-  }
-
-  var restored: Kitchen = copy @kitchen
-  restored.restore(step.before)
-  @adopt(Frozen.of(restored))
-  @notice = "Undone: {step.description}"
-
-  // A mark moves the cursor on, so the rest of a label would be typed one cell out.
-  if step.made_at.place.page == @place.page { @return_to(step.made_at) }
-}
-
-fn Page.is_lost(self, now: Kitchen) -> Bool {
-  match self {
-    :menu | :recipes | :pantry | :labels | :diners | :label(_) | :calls => false
-    :recipe(id) | :trace(id) | :approved(id) | :suggestions(id, _) | :eaters(id) =>
-      not now.foods.has(id)
-    :diner(id) => not now.diners.has(id)
   }
 }
 
@@ -311,18 +153,6 @@ fn App.record(
   (judged, calls) = meals.judge(given, @labels, @kitchen)
   @meals = Frozen.of(judged)
   @calls = Frozen.of(calls)
-}
-
-// A change may reorder the rows and columns, or remove the food or diner that a page is about.
-fn App.adopt(edit self, take changed: Frozen<Kitchen>) {
-  proved require is_sound(changed)
-  claim identical(@kitchen, changed)
-
-  var bookmarks = @trail + [@bookmark()]
-  @record(changed, @labels, @meals)
-  bookmarks.retain(bookmark => not bookmark.place.page.is_lost(@kitchen))
-  @return_to(bookmarks.pop() else panic("the first place is a tab"))
-  @trail = bookmarks
 }
 
 // One f too many in a run of them would wipe out a warning, so that takes a second key.
