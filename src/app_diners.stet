@@ -22,8 +22,6 @@ fn App.meal_entries(self, is_wanted: fn(Serving) -> Bool) -> List<Entry> {
   meals.newest_first(@meals.keys().filter(is_wanted)).map(serving => Entry.meal(serving))
 }
 
-pub fn App.label(self, number: Size) -> read Label { @labels[number - 1] }
-
 fn App.select_entry(edit self, entry: Entry) {
   if @entries().find(entry) is some(row) { @place.row = row }
 }
