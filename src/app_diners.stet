@@ -58,11 +58,6 @@ fn App.record_stance(edit self, id: DinerId, stance: Stance?) {
   }
 }
 
-pub fn App.start_renaming_diner(edit self, id: DinerId) {
-  @open_dialog(:name(:rename_diner(id)))
-  @typed = @diner_name(id)
-}
-
 pub fn App.start_changing_phone(edit self, id: DinerId) {
   @open_dialog(:name(:phone(id)))
   @typed = @kitchen.diners[id].phone
