@@ -21,6 +21,7 @@ pub type Question =
 
 pub type Dialog =
   | name(Naming)
+  | phone(DinerId)
   | pick(Picking)
   | confirm(Question)
   | swap(Swap)

@@ -59,8 +59,16 @@ fn App.record_stance(edit self, id: DinerId, stance: Stance?) {
 }
 
 pub fn App.start_changing_phone(edit self, id: DinerId) {
-  @open_dialog(:name(:phone(id)))
+  @open_dialog(:phone(id))
   @typed = @kitchen.diners[id].phone
+}
+
+pub fn App.submit_phone(edit self, id: DinerId) {
+  phone: Text = unicode.trim(@typed)
+  @dialog = none
+  _ = @change("Changed the phone number of {@diner_name(id)}.", (edit changed) => {
+    changed.set_phone(id, phone)
+  })
 }
 
 // Whether they've been given a meal whose label is still in use.

@@ -12,7 +12,10 @@ import ./verdicts_view
 
 pub fn show(edit state: App, today: Date) {
   match state.dialog {
-    some(:name(naming)) => name_dialog(edit state, naming)
+    some(:name(naming)) => if is_entered(edit state, title_for(naming)) {
+      state.submit_name(naming)
+    }
+    some(:phone(id)) => if is_entered(edit state, "Phone number") { state.submit_phone(id) }
     some(:pick(picking)) => pick_dialog(edit state, picking)
     some(:confirm(question)) => confirm_dialog(edit state, question)
     some(:swap(swap)) => swap_dialog(edit state, swap)
@@ -21,7 +24,9 @@ pub fn show(edit state: App, today: Date) {
     some(:give(serving)) => give_dialog(edit state, serving)
     some(:take_back(serving)) => take_back_dialog(edit state, serving)
     some(:rung(serving)) => rung_dialog(edit state, serving)
-    some(:forget_date) => date_dialog(edit state, today)
+    some(:forget_date) => if is_entered(edit state, "Forget the meals given before") {
+      state.submit_date(today)
+    }
     some(:forget(before)) => forget_dialog(edit state, before)
     some(:help) => help_dialog(edit state)
     some(:whole_row) | none => {}  // A row's box is drawn by its list.
@@ -43,21 +48,24 @@ pub fn is_confirmed(edit state: App) -> Bool {
   is_yes
 }
 
-fn name_dialog(edit state: App, naming: Naming) {
-  title = match naming {
-    :new_product => "New product"
-    :new_dish => "New dish"
-    :new_recipe => "New recipe"
-    :rename(_) | :rename_diner(_) => "Rename"
-    :new_allergen => "New allergen"
-    :new_diner => "New diner"
-    :phone(_) => "Phone number"
-  }
+table title_for(naming: Naming) -> Str {
+  :new_product                   => "New product"
+  :new_dish                      => "New dish"
+  :new_recipe                    => "New recipe"
+  :new_allergen                  => "New allergen"
+  :new_diner                     => "New diner"
+  :rename(_) or :rename_diner(_) => "Rename"
+}
 
-  ui.dialog("name", title, () => {
-    if ui.text_input("name", edit state.typed) { state.submit_name(naming) }
+// A box for one line of text, which it leaves in `typed`. Returns true at Enter.
+fn is_entered(edit state: App, title: Str) -> Bool {
+  var is_done = false
+  ui.dialog("line", title, () => {
+    is_done = ui.text_input("typed", edit state.typed)
     footer(edit state)
   })
+
+  is_done
 }
 
 fn pick_dialog(edit state: App, picking: Picking) {
@@ -68,12 +76,12 @@ fn pick_dialog(edit state: App, picking: Picking) {
   }
 
   ui.dialog("pick", title, () => {
-    is_entered = ui.text_input("filter", edit state.typed, placeholder: "Type part of a name")
+    is_done = ui.text_input("filter", edit state.typed, placeholder: "Type part of a name")
     if ui.has_changed("typed", state.typed) { state.picked = none }
 
     choices = state.choices(picking)
     choice_list(edit state, picking, choices)
-    if is_entered { state.submit_choice(picking, choices) }
+    if is_done { state.submit_choice(picking, choices) }
     footer(edit state)
   })
 }
@@ -172,13 +180,6 @@ fn rung_dialog(edit state: App, serving: Serving) {
   ui.dialog("rung", "Rung?  y yes  n no  PgDn more", width: :percent(90), () => {
     calls_view.call(state, serving)
     if is_confirmed(edit state) { state.mark_rung(serving) }
-  })
-}
-
-fn date_dialog(edit state: App, today: Date) {
-  ui.dialog("date", "Forget the meals given before", () => {
-    if ui.text_input("date", edit state.typed) { state.submit_date(today) }
-    footer(edit state)
   })
 }
 
