@@ -2,7 +2,7 @@
 import time { Date }
 import unicode
 import ./kitchen { DinerId, Id, Kitchen, Mark, Refusal, Stance, is_sound }
-import ./labels { Label, Review, keeps_warnings }
+import ./labels { Label, LabelNumber, Review, keeps_warnings }
 import ./loops
 import ./meals { Calls, Meal, Meals, Serving }
 import ./names
@@ -26,7 +26,7 @@ pub type Dialog =
   | confirm(Question)
   | swap(Swap)
   | print(Id)
-  | withdraw(index: Size)
+  | withdraw(LabelNumber)
   | give(Serving)
   | take_back(Serving)
   | rung(Serving)

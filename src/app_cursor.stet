@@ -13,16 +13,15 @@ pub type Page =
   | suggestions(id: Id, within: Id?)
   | diner(DinerId)
   | eaters(Id)
-  | label(number: Size)
+  | label(LabelNumber)
   | calls
 
 // A page, its selected row and its selected allergen.
 pub data Place { page: Page, row: Size = 0, column: Size = 0 }
 
 // A place to come back to. Rows and columns move as the kitchen changes, so this also has what was
-// selected there: the allergen, and a food, an entry or a label's position among all that were
-// printed.
-pub data Bookmark { place: Place, allergen: Text, food: Id?, entry: Entry?, label: Size? }
+// selected there: the allergen, and a food, an entry or a label.
+pub data Bookmark { place: Place, allergen: Text, food: Id?, entry: Entry?, label: LabelNumber? }
 
 // The foods in the page's table, if it has one. A food is listed above its own ingredients or
 // substitutes.
@@ -56,7 +55,7 @@ fn App.select(edit self, id: Id) {
 }
 
 fn App.bookmark(self) -> Bookmark {
-  label: Size? = if @place.page is :labels { @reviews.get(@place.row)?.index } else { none }
+  label: LabelNumber? = if @place.page is :labels { @reviews.get(@place.row)?.number } else { none }
   Bookmark {
     place: @place,
     allergen: @allergen(),
@@ -73,7 +72,9 @@ fn App.return_to(edit self, bookmark: Bookmark) {
   @place = Place { ..bookmark.place, column }
   if bookmark.food is some(id) { @select(id) }
   if bookmark.entry is some(entry) { @select_entry(entry) }
-  if @reviews.find_where(review => review.index == bookmark.label) is some(row) { @place.row = row }
+  if @reviews.find_where(review => review.number == bookmark.label) is some(row) {
+    @place.row = row
+  }
 }
 
 pub fn App.move_left(edit self) {

@@ -74,15 +74,17 @@ pub fn App.submit_phone(edit self, id: DinerId) {
 // Whether they've been given a meal whose label is still in use.
 spec fn App.is_serving(self, id: DinerId) -> Bool {
   any serving, _ in @meals {
-    serving.diner == id and @labels.get(serving.label - 1) is some(label) and not label.is_withdrawn
+    serving.diner == id
+      and @labels.get(serving.label.position()) is some(label)
+      and not label.is_withdrawn
   }
 }
 
 // The numbers of the labels in use that they've been given, from the lowest.
-fn App.labels_given_to(self, id: DinerId) -> List<Size> {
+fn App.labels_given_to(self, id: DinerId) -> List<LabelNumber> {
   claim result.is_empty() == not @is_serving(id)
 
-  var numbers = List<Size>()
+  var numbers = List<LabelNumber>()
   for serving, _ in @meals {
     if serving.diner == id and not @label(serving.label).is_withdrawn {
       numbers.push_unique(serving.label)
@@ -130,8 +132,8 @@ fn App.why_not_give(self, serving: Serving) -> Text? {
 
 // Records the meal and moves on to the next diner. A CHECK takes a yes, which accepts its reasons.
 pub fn App.give(edit self, serving: Serving, is_confirmed: Bool = false) {
-  require 1 <= serving.label <= @labels.size
-  spec label = (old @labels)[serving.label - 1]
+  require 0 <= serving.label.position() < @labels.size
+  spec label = (old @labels)[serving.label.position()]
   spec is_allowed = not (old @meals).has(serving)
     and not label.is_withdrawn
     and labels.matches(label, old @kitchen)

@@ -35,7 +35,7 @@ fn Errand.keys(self, turn: Size) -> Text {
 // The number of the selected label, or else the id of the selected food, if the page lists any.
 fn Desk.selected(self) -> Int? {
   row = @state.place.row
-  if @state.place.page is :labels { return @state.labels[@state.reviews[row].index].number }
+  if @state.place.page is :labels { return Int(@state.reviews[row].number) }
   @state.rows().get(row).map(id => Int(id))
 }
 

@@ -7,7 +7,7 @@ import ./app { App }
 import ./fixtures { today }
 import ./keyboard { down }
 import ./kitchen { Kitchen }
-import ./labels { Label }
+import ./labels { Label, LabelNumber }
 import ./meals { Meals }
 import ./sample
 import ./storage { Records }
@@ -50,8 +50,8 @@ pub fn Desk.restart(edit self) {
 }
 
 // Returns the keys that select a label on the Labels tab, wherever it's listed.
-pub fn Desk.to_label(self, number: Size) -> Text {
-  row = @state.reviews.find_where(review => review.index + 1 == number) else panic("no such label")
+pub fn Desk.to_label(self, number: LabelNumber) -> Text {
+  row = @state.reviews.find_where(review => review.number == number) else panic("no such label")
   "4{down.repeat(row)}"
 }
 
@@ -76,7 +76,7 @@ pub fn unwrapped(screen: Str) -> Text {
 }
 
 // Opens the label's list, moves to the line that starts with these words, and types the keys.
-pub fn Desk.on_label(edit self, number: Size, words: Str, keys: Str) -> Text {
+pub fn Desk.on_label(edit self, number: LabelNumber, words: Str, keys: Str) -> Text {
   lines = listed(@press("{@to_label(number)}e")).filter(line => not line.starts_with("Not current"))
   row = lines.find_where(line => line.starts_with(words)) else panic("{words} isn't in {lines}")
   @press("{down.repeat(row)}{keys}")

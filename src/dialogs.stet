@@ -5,6 +5,7 @@ import extra/tui { Style }
 import ./app { App, Choice, Naming, Picking, Question }
 import ./calls_view
 import ./kitchen { Id }
+import ./labels { LabelNumber }
 import ./meals { Serving }
 import ./substitutes { Swap }
 import ./substitutes_view
@@ -20,7 +21,7 @@ pub fn show(edit state: App, today: Date) {
     some(:confirm(question)) => confirm_dialog(edit state, question)
     some(:swap(swap)) => swap_dialog(edit state, swap)
     some(:print(dish)) => print_dialog(edit state, dish, today)
-    some(:withdraw(index)) => withdraw_dialog(edit state, index)
+    some(:withdraw(number)) => withdraw_dialog(edit state, number)
     some(:give(serving)) => give_dialog(edit state, serving)
     some(:take_back(serving)) => take_back_dialog(edit state, serving)
     some(:rung(serving)) => rung_dialog(edit state, serving)
@@ -150,13 +151,13 @@ fn print_dialog(edit state: App, dish: Id, today: Date) {
   })
 }
 
-fn withdraw_dialog(edit state: App, index: Size) {
+fn withdraw_dialog(edit state: App, number: LabelNumber) {
   // As with a swap, a long list scrolls the footer out of sight.
-  title = "Withdraw UNSAFE label {state.labels[index].number}?  y yes  n no  PgDn more"
+  title = "Withdraw UNSAFE label {number}?  y yes  n no  PgDn more"
   ui.dialog("withdraw", title, width: :percent(90), () => {
-    ui.text(state.labels[index].name, style: Style { bold: true })
-    ui.text(state.labels[index].differences(state.kitchen).join("\n"))
-    if is_confirmed(edit state) { state.toggle_withdrawn(index, is_confirmed: true) }
+    ui.text(state.label(number).name, style: Style { bold: true })
+    ui.text(state.label(number).differences(state.kitchen).join("\n"))
+    if is_confirmed(edit state) { state.toggle_withdrawn(number, is_confirmed: true) }
   })
 }
 

@@ -2,6 +2,7 @@
 // here.
 import json { Json }
 import unicode
+import ./labels { LabelNumber }
 import ./loops { has_no_loop }
 import ./names
 import ./nesting
@@ -34,10 +35,10 @@ pub type Refusal =
   | already_listed
   | includes_itself
   | used_in(Text)
-  | on_labels(List<Size>)
-  | unsafe_on_labels(List<Size>)
+  | on_labels(List<LabelNumber>)
+  | unsafe_on_labels(List<LabelNumber>)
   | avoided_by(Text)
-  | has_meals(List<Size>)
+  | has_meals(List<LabelNumber>)
   | last_allergen
   | own_substitute
 
@@ -62,7 +63,7 @@ pub fn Refusal.message(self) -> Text {
 
 const max_labels_named = 5
 
-fn labels_are(numbers: [Size]) -> Text {
+fn labels_are(numbers: [LabelNumber]) -> Text {
   if numbers is [number] { return "label {number} is" }
   named = numbers.first_items(max_labels_named).map(number => "{number}")
   more = if numbers.size > named.size { " and {numbers.size - named.size} more" } else { "" }

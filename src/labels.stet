@@ -7,9 +7,18 @@ import ./nesting { Depth, goes_into, is_within }
 
 part proofs/labels
 
+// Labels are numbered from 1 in the order that they were printed, and none is ever removed. The
+// range is a Size's, as in the files of earlier versions.
+pub type LabelNumber = distinct Int where 0 <= it <= 1 << 56
+
+// The number of the label at this position among all that were printed.
+pub fn LabelNumber.at(position: Size) -> LabelNumber { LabelNumber(position + 1) }
+
+pub fn LabelNumber.position(self) -> Int { Int(self) - 1 }
+
 // A label keeps its own copy of all that it says, since paper doesn't change with the kitchen.
 pub data Label {
-  number: Size,
+  number: LabelNumber,
   dish: Id,
   printed_on: Date,
   name: Text,
@@ -154,7 +163,7 @@ pub spec fn misleads(label: Label, kitchen: Kitchen) -> Bool {
     or any allergen in kitchen.allergens { misleads_about(label, kitchen, allergen) }
 }
 
-pub fn print(kitchen: Kitchen, dish: Id, number: Size, today: Date) -> Label {
+pub fn print(kitchen: Kitchen, dish: Id, number: LabelNumber, today: Date) -> Label {
   require kitchen.foods.has(dish)
   claim result.number == number and result.dish == dish and not result.is_withdrawn
   claim matches(result, kitchen) and not misleads(result, kitchen)
@@ -318,8 +327,8 @@ pub fn Label.standing(self, kitchen: Kitchen) -> Standing {
   if is_current { :current } else { :out_of_date }
 }
 
-// A label's position in the list of all that were printed, and how it stands unless it's withdrawn.
-pub data Review { index: Size, standing: Standing? }
+// How a label stands, unless it's withdrawn.
+pub data Review { number: LabelNumber, standing: Standing? }
 
 // Only a withdrawn label goes unjudged.
 pub spec fn is_fair(review: Review, label: Label, kitchen: Kitchen) -> Bool {
@@ -344,11 +353,11 @@ pub spec fn is_review(reviews: [Review], printed: [Label], kitchen: Kitchen) -> 
   opaque
 
   reviews.size == printed.size
-    and (every index in 0..printed.size {
-      any each in reviews { each.index == index }
+    and (every at in 0..printed.size {
+      any each in reviews { each.number.position() == at }
     })
     and (every each in reviews {
-      each.index < printed.size and is_fair(each, printed[each.index], kitchen)
+      printed.get(each.number.position()) is some(judged) and is_fair(each, judged, kitchen)
     })
     and every i in 0..reviews.size {
       every j in i..reviews.size { urgency(reviews[i].standing) <= urgency(reviews[j].standing) }
@@ -360,14 +369,14 @@ pub fn review(printed: [Label], kitchen: Kitchen) -> List<Review> {
   claim is_review(result, printed, kitchen)
 
   var reviews = List<Review>()
-  for index, label in reverse printed {
+  for at, label in reverse printed {
     // The sort only reorders these.
     invariant every each in reviews {
-      each.index < printed.size and is_fair(each, printed[each.index], kitchen)
+      printed.get(each.number.position()) is some(judged) and is_fair(each, judged, kitchen)
     }
 
     reviews.push(Review {
-      index,
+      number: LabelNumber.at(at),
       standing: if label.is_withdrawn { none } else { label.standing(kitchen) },
     })
   }

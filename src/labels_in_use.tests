@@ -4,7 +4,7 @@ import ./desk { Desk, sample_desk }
 import ./fixtures { Slot, today }
 import ./keyboard { clear_box, down, escape, home, key_for, lupin, milk, right, to_cell, to_column }
 import ./kitchen { Mark }
-import ./labels
+import ./labels { LabelNumber }
 import ./sample
 
 test "a dish can't be deleted while it has a label in use, and one that's put back is unsafe" {
@@ -54,8 +54,8 @@ fn Chore.keys(self, turn: Size) -> Text {
   }
 }
 
-fn Desk.unsafe_labels(self) -> Set<Size> {
-  Set.of(@state.reviews.filter(review => review.standing == :unsafe).map(review => review.index))
+fn Desk.unsafe_labels(self) -> Set<LabelNumber> {
+  Set.of(@state.reviews.filter(review => review.standing == :unsafe).map(review => review.number))
 }
 
 test "no deleting or dropping takes UNSAFE off a label, and one with no dish has it" (
@@ -73,9 +73,9 @@ test "no deleting or dropping takes UNSAFE off a label, and one with no dish has
     _ = desk.press(chore.keys(turn))
     if chore is :delete(_, _) | :drop(_) { expect desk.unsafe_labels() == unsafe }
 
-    for index, label in desk.state.labels {
+    for label in desk.state.labels {
       if label.is_withdrawn or desk.state.kitchen.foods.has(label.dish) { continue }
-      expect desk.unsafe_labels().has(index)
+      expect desk.unsafe_labels().has(label.number)
     }
   }
 }
@@ -91,7 +91,7 @@ test "a refusal gives the lowest five labels in use and counts the rest, even at
   )
   first = sample.records(today()).labels[0]
   printed = List.filled_by(1000 + count, index => {
-    labels.Label { ..first, number: index + 1, is_withdrawn: index < 1000 }
+    labels.Label { ..first, number: LabelNumber(index + 1), is_withdrawn: index < 1000 }
   })
 
   var desk = Desk.new(made, each((80, 24), (40, 12)), printed)
@@ -155,7 +155,7 @@ test "an unsafe label only goes by a yes to a question that shows it, and any ot
   var is_asking = false
   for tap in taps {
     if tap is :enter and not is_asking { continue }  // That would open the dish.
-    index = desk.state.reviews[desk.state.place.row].index
+    index = desk.state.reviews[desk.state.place.row].number.position()
     var expected = desk.state.labels.map(label => label.is_withdrawn)
     if is_asking {
       if tap is :yes { expected[index] = true }

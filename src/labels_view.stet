@@ -35,13 +35,13 @@ pub fn page(edit state: App, edit keys: Keys, height: Size) {
   })
 
   review = state.reviews.get(state.place.row) else return
-  dish = state.labels[review.index].dish
-  preview(state.labels[review.index], (height / 2 - 3).clamp(1, 8))
+  dish = state.label(review.number).dish
+  preview(state.label(review.number), (height / 2 - 3).clamp(1, 8))
   if keys.is_typed('w', if review.standing is none { "put back in use" } else { "withdraw" }) {
-    state.toggle_withdrawn(review.index)
+    state.toggle_withdrawn(review.number)
   }
 
-  if keys.is_typed('e', "who can eat") { state.visit(:label(state.labels[review.index].number)) }
+  if keys.is_typed('e', "who can eat") { state.visit(:label(review.number)) }
   if not state.kitchen.foods.has(dish) { return }
   if keys.is_typed('p', "print a new one") { state.open_dialog(:print(dish)) }
   if keys.is_pressed(:enter, "open the dish") { state.open(dish) }
@@ -58,7 +58,7 @@ fn preview(label: Label, max_rows: Size) {
 }
 
 fn entry(state: App, review: Review) {
-  label = state.labels[review.index]
+  label = state.label(review.number)
   ui.styled_text(
     [
       Run {

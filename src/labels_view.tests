@@ -2,7 +2,7 @@
 import ./desk { Desk, sample_desk, tall, unwrapped }
 import ./fixtures { Plan, Slot, id_of, leaves, marks_in, pie_kitchen, symbol_for, today }
 import ./keyboard { down, home, right }
-import ./labels
+import ./labels { LabelNumber }
 import ./sample
 
 test "a change deep in a sauce lists the printed label, until it's withdrawn" {
@@ -76,8 +76,10 @@ test "each label that a reprint would change is listed and counted" (
     now.delete(id_of(now, "P{slot}")) catch :used_in(_) {}
   }
 
-  var printed =
-    List.filled_by(4, slot => labels.print(before, id_of(before, "R{slot}"), slot + 1, today()))
+  var printed = List.filled_by(
+    4,
+    slot => labels.print(before, id_of(before, "R{slot}"), LabelNumber(slot + 1), today()),
+  )
   printed[withdrawn].is_withdrawn = true
   var desk = Desk.new(now, tall, printed)
   lines = desk.press("4").lines()

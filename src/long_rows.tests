@@ -3,7 +3,7 @@ import ./desk { Desk, sample_desk }
 import ./fixtures { id_of, product, today }
 import ./keyboard { clear_box, down, escape, page_down }
 import ./kitchen { Kitchen, Mark }
-import ./labels
+import ./labels { LabelNumber }
 import ./meals { Meal, Serving }
 import ./storage
 import ./verdicts { Reasons }
@@ -88,7 +88,8 @@ test "from 40 by 12 up, each list's selected row can be read to its end" (
   for name in [tin, "Jar", "Box"] { product(edit made, name) }
   fixtures.recipe(edit made, "Pie", [tin, "Jar"], is_on_menu: true)
   for name in [tin, "Box"] { made.approve(id_of(made, "Jar"), id_of(made, name)) }
-  printed = List.filled_by(2, at => labels.print(made, id_of(made, "Pie"), at + 1, today()))
+  printed =
+    List.filled_by(2, at => labels.print(made, id_of(made, "Pie"), LabelNumber(at + 1), today()))
   diner = made.add_diner("Ann")
   serving = Serving { label: 1, diner, given_on: today() }
 

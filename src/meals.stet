@@ -2,15 +2,14 @@
 import time { Date }
 import ./answers { Risk }
 import ./kitchen { DinerId, Kitchen }
-import ./labels { Label }
+import ./labels { Label, LabelNumber }
 import ./names { lists }
 import ./verdicts { Hazards, Reasons }
 
 part proofs/meals
 
-// Stands for one meal, so the same diner, label and day can't be on record twice. A label goes by
-// its number.
-pub data Serving { label: Size, diner: DinerId, given_on: Date }
+// Stands for one meal, so the same diner, label and day can't be on record twice.
+pub data Serving { label: LabelNumber, diner: DinerId, given_on: Date }
 
 // `name` is the last that its diner had, so it outlasts them. `unrung` has each NO that has come up
 // and isn't accepted yet. It's stored because its cause may be gone.
@@ -107,7 +106,7 @@ fn Meal.judge(
   serving: Serving,
   printed: [Label],
   kitchen: Kitchen,
-  edit by_label: Map<Size, Hazards>,
+  edit by_label: Map<LabelNumber, Hazards>,
 ) -> Reasons? {
   proved require are_known(by_label, printed, kitchen)
   claim are_known(by_label, printed, kitchen)
@@ -115,7 +114,7 @@ fn Meal.judge(
   claim follows(old self, self, serving, printed, kitchen)
 
   if not by_label.has(serving.label) {
-    by_label[serving.label] = hazards(printed[serving.label - 1], kitchen)
+    by_label[serving.label] = hazards(printed[serving.label.position()], kitchen)
   }
 
   present = by_label[serving.label].reasons(kitchen, serving.diner)
@@ -135,7 +134,7 @@ pub fn judge(meals: Meals, printed: [Label], kitchen: Kitchen) -> (Meals, Calls)
 
   var judged = Map<Serving, Meal>()
   var calls = Map<Serving, Reasons>()
-  var by_label = Map<Size, Hazards>()
+  var by_label = Map<LabelNumber, Hazards>()
   for serving, earlier in meals {
     invariant every each: Serving {
       judged.has(each) == (meals.has(each) and not _rest.has(each))

@@ -5,6 +5,7 @@ import ./desk { Desk, listed, sample_desk }
 import ./fixtures { Slot, leaves }
 import ./keyboard { clear_box, down, key_for, to_cell, to_column }
 import ./kitchen { DinerId, Id, Mark, Stance }
+import ./labels { Label, LabelNumber }
 import ./meals { Serving }
 
 const products: List<Text> = ["Carrots", "Stock cubes", "Red lentils", "Apples"]
@@ -45,7 +46,7 @@ data Given {
 }
 
 // `printed_with` has each label's products, as they were when it was printed.
-data Book { given: List<Given> = [], printed_with: List<List<Id>> = [] }
+data Book { given: List<Given> = [], printed_with: Map<LabelNumber, List<Id>> = Map() }
 
 fn weight(stance: Stance?, marks: [Mark?]) -> Int {
   if stance == :can_eat or marks.all(mark => mark == :free) { return 0 }
@@ -54,16 +55,15 @@ fn weight(stance: Stance?, marks: [Mark?]) -> Int {
 
 // The present marks of all that's in the label's dish, and of the products that it was printed
 // with.
-fn marks_behind(state: App, index: Size, printed_with: [Id], allergen: Str) -> List<Mark?> {
-  foods = [state.labels[index].dish] + printed_with
+fn marks_behind(state: App, label: Label, printed_with: [Id], allergen: Str) -> List<Mark?> {
+  foods = [label.dish] + printed_with
   foods.flat_map(id => leaves(state.kitchen, id, allergen)).map(leaf => leaf.1)
 }
 
-fn Book.is_unsafe(self, state: App, index: Size) -> Bool {
-  label = state.labels[index]
+fn Book.is_unsafe(self, state: App, label: Label) -> Bool {
   if label.is_withdrawn { return false }
   not state.kitchen.foods.has(label.dish) or state.kitchen.allergens.any(allergen => {
-    marks = marks_behind(state, index, @printed_with[index], allergen)
+    marks = marks_behind(state, label, @printed_with[label.number], allergen)
     match label.answers.get(allergen) {
       some(:contains) => false
       some(:free) => marks.any(mark => mark != :free)
@@ -74,12 +74,12 @@ fn Book.is_unsafe(self, state: App, index: Size) -> Bool {
 }
 
 fn weights(state: App, serving: Serving, printed_with: [Id]) -> Weights {
-  (made, label) = (state.kitchen, state.labels[serving.label - 1])
+  (made, label) = (state.kitchen, state.label(serving.label))
   var found = Map<Text, Int>()
   if label.is_withdrawn { return found }
   for allergen in made.allergens {
     stance = made.diners.get(serving.diner)?.marks.get(allergen)
-    now = marks_behind(state, serving.label - 1, printed_with, allergen)
+    now = marks_behind(state, label, printed_with, allergen)
     said: List<Mark?> = match label.answers.get(allergen) {
       none | some(:free) => []
       some(:unknown) => [none]
@@ -105,7 +105,7 @@ fn Given.is_to_ring(self, state: App) -> Bool {
 fn Book.follow(edit self, state: App) {
   for label in state.labels[@printed_with.size..] {
     inside = leaves(state.kitchen, label.dish, "Milk").map(leaf => leaf.0)
-    @printed_with.push(inside.filter(id => state.kitchen.foods[id].kind is :product(_)))
+    @printed_with[label.number] = inside.filter(id => state.kitchen.foods[id].kind is :product(_))
   }
 
   for edit meal in @given {
@@ -137,17 +137,17 @@ fn column_of(state: App, allergen: Slot) -> Size {
   state.kitchen.allergens.find(allergens[allergen]) else 0
 }
 
-fn Desk.select(edit self, number: Size, entry: Entry) {
+fn Desk.select(edit self, number: LabelNumber, entry: Entry) {
   _ = @press("{@to_label(number)}e")
   _ = @press(down.repeat(@state.entries().find(entry) else panic("it's listed")))
 }
 
-fn Book.give(edit self, edit desk: Desk, index: Size, diner: DinerId, is_yes: Bool) {
-  serving = Serving { label: index + 1, diner, given_on: desk.date }
+fn Book.give(edit self, edit desk: Desk, number: LabelNumber, diner: DinerId, is_yes: Bool) {
+  serving = Serving { label: number, diner, given_on: desk.date }
   accepted = weights(desk.state, serving, [])
   worst = accepted.values().max() else 0
   is_allowed = desk.state.reviews.any(
-    review => review.index == index and review.standing == :current
+    review => review.number == number and review.standing == :current
   )
     and not @given.any(meal => meal.serving == serving)
     and worst < 2
@@ -156,7 +156,7 @@ fn Book.give(edit self, edit desk: Desk, index: Size, diner: DinerId, is_yes: Bo
   expect desk.press("g").contains("Give it?") == (is_allowed and worst == 1)
   _ = desk.press(if is_yes { "y" } else { "n" })
   if is_allowed and (worst == 0 or is_yes) {
-    @given.push(Given { serving, products: @printed_with[index], name: "", accepted })
+    @given.push(Given { serving, products: @printed_with[number], name: "", accepted })
   }
 }
 
@@ -191,8 +191,8 @@ fn Book.apply(edit self, edit desk: Desk, step: Step, turn: Size) {
     :delete(product) => {
       id = product_id(state, product) else panic("it's there")
       var is_needed = state.kitchen.foods.any((_, food) => food.ingredients().has(id))
-      for index, label in state.labels {
-        if not label.is_withdrawn and @printed_with[index].has(id) { is_needed = true }
+      for label in state.labels {
+        if not label.is_withdrawn and @printed_with[label.number].has(id) { is_needed = true }
       }
 
       _ = desk.press("3/{products[product]}\rdy")
@@ -208,7 +208,7 @@ fn Book.apply(edit self, edit desk: Desk, step: Step, turn: Size) {
       id = diners[slot % diners.size]
       _ = desk.press("5{down.repeat(slot % diners.size)}dy")
       expect desk.state.kitchen.diners.has(id) == @given.any(meal => {
-        meal.serving.diner == id and not state.labels[meal.serving.label - 1].is_withdrawn
+        meal.serving.diner == id and not state.label(meal.serving.label).is_withdrawn
       })
 
       ""
@@ -218,7 +218,7 @@ fn Book.apply(edit self, edit desk: Desk, step: Step, turn: Size) {
       if diners.is_empty() { return }
       @give(
         edit desk,
-        state.labels.size - 1 - label % state.labels.size,
+        LabelNumber(state.labels.size - label % state.labels.size),
         diners[diner % diners.size],
         is_yes,
       )
@@ -247,10 +247,10 @@ fn Book.apply(edit self, edit desk: Desk, step: Step, turn: Size) {
       ""
     }
     :toggle_label(slot) => {
-      index = slot % state.labels.size
-      is_held = @given.any(meal => meal.serving.label == index + 1 and meal.is_to_ring(state))
-      _ = desk.press("{desk.to_label(index + 1)}wy")
-      expect (desk.state.labels[index].is_withdrawn == state.labels[index].is_withdrawn) == is_held
+      number = LabelNumber(1 + slot % state.labels.size)
+      is_held = @given.any(meal => meal.serving.label == number and meal.is_to_ring(state))
+      _ = desk.press("{desk.to_label(number)}wy")
+      expect (desk.state.label(number).is_withdrawn == state.label(number).is_withdrawn) == is_held
       ""
     }
     :undo => "u"
@@ -290,7 +290,8 @@ test "the meals, the unsafe labels and the list of who to ring are the model's" 
     book.follow(desk.state)
     expect desk.state.meals.keys() == book.given.map(meal => meal.serving)
     for review in desk.state.reviews {
-      expect (review.standing == :unsafe) == book.is_unsafe(desk.state, review.index)
+      expect (review.standing == :unsafe)
+        == book.is_unsafe(desk.state, desk.state.label(review.number))
     }
 
     calls = book.calls(desk.state)

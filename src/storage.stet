@@ -37,8 +37,8 @@ fn decode(contents: [u8]) -> Records {
 
   var records = json.decode_saved<Records>(contents) catch e { fail Damaged { reason: "{e}" } }
   if records.kitchen.flaw() is some(reason) { fail Damaged { reason } }
-  for index, label in records.labels {
-    if label.number != index + 1
+  for at, label in records.labels {
+    if label.number.position() != at
         or not records.kitchen.has_issued(label.dish)
         or (label.products is some(products)
           and products.any((id, _) => not records.kitchen.has_issued(id))) {
@@ -47,7 +47,7 @@ fn decode(contents: [u8]) -> Records {
   }
 
   for serving, meal in records.meals {
-    if not (1 <= serving.label <= records.labels.size
+    if not (0 <= serving.label.position() < records.labels.size
         and records.kitchen.has_issued_diner(serving.diner)) {
       fail Damaged { reason: "a meal for {meal.name} is out of place" }
     }

@@ -5,6 +5,7 @@ import extra/tui { Run, Style }
 import ./app { App, Entry }
 import ./keys { Keys }
 import ./kitchen { DinerId, Id }
+import ./labels { LabelNumber }
 import ./long_rows
 import ./meals { Serving }
 import ./verdicts { Reasons, Verdict }
@@ -60,7 +61,7 @@ pub fn dish_page(edit state: App, edit keys: Keys, dish: Id) {
   entry_keys(edit state, edit keys, entries)
 }
 
-pub fn label_page(edit state: App, edit keys: Keys, number: Size, today: Date) {
+pub fn label_page(edit state: App, edit keys: Keys, number: LabelNumber, today: Date) {
   entries = state.entries()
   if state.kitchen.diners.is_empty() { ui.text(no_diners) }
 

@@ -37,22 +37,22 @@ spec fn are_hazards(found: Hazards, label: Label, kitchen: Kitchen) -> Bool {
   }
 }
 
-spec fn are_known(by_label: Map<Size, Hazards>, printed: [Label], kitchen: Kitchen) -> Bool {
+spec fn are_known(by_label: Map<LabelNumber, Hazards>, printed: [Label], kitchen: Kitchen) -> Bool {
   opaque
 
   every number, found in by_label {
-    printed.get(number - 1) is some(label) and are_hazards(found, label, kitchen)
+    printed.get(number.position()) is some(label) and are_hazards(found, label, kitchen)
   }
 }
 
 pub spec fn is_no(serving: Serving, printed: [Label], kitchen: Kitchen, allergen: Str) -> Bool {
-  printed.get(serving.label - 1) is some(label)
+  printed.get(serving.label.position()) is some(label)
     and declares(label, kitchen, allergen)
     and kitchen.stance(serving.diner, allergen) == :avoids
 }
 
 pub spec fn is_check(serving: Serving, printed: [Label], kitchen: Kitchen, allergen: Str) -> Bool {
-  printed.get(serving.label - 1) is some(label)
+  printed.get(serving.label.position()) is some(label)
     and could_hold(label, kitchen, allergen)
     and kitchen.stance(serving.diner, allergen) != :can_eat
     and not is_no(serving, printed, kitchen, allergen)
