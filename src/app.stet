@@ -6,6 +6,7 @@ import ./labels { Label, LabelNumber, Review, keeps_warnings }
 import ./loops
 import ./meals { Calls, Meal, Meals, Serving }
 import ./names
+import ./storage
 import ./substitutes { Swap }
 import ./verdicts { Reasons }
 

@@ -29,7 +29,8 @@ pub fn App.print_label(edit self, dish: Id, today: Date) {
 
   label = @next_label(dish, today)
   @dialog = none
-  @notice = "Label {label.number} goes to labels/{label.number}.txt in the kitchen's folder."
+  @notice =
+    "Label {label.number} goes to {storage.label_file(label.number)} in the kitchen's folder."
   var printed: List<Label> = copy @labels
   printed.push(label)
   here = @bookmark()

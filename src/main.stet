@@ -120,7 +120,7 @@ fn write_missing_labels(folder: Path, records: Records, edit known: Known) -> Te
 
   if missing.is_empty() { return "" }
   storage.save(folder, records, missing, edit known)
-  "Wrote the missing {missing.map(label => "labels/{label.number}.txt").join(", ")}."
+  "Wrote the missing {missing.map(label => storage.label_file(label.number)).join(", ")}."
 }
 
 // Two copies on one folder would save over each other's changes.

@@ -4,7 +4,7 @@ import json { Json }
 import sha256 { sha256 }
 import ./home
 import ./kitchen { Kitchen }
-import ./labels { Label }
+import ./labels { Label, LabelNumber }
 import ./meals { Meals }
 
 pub data Records { kitchen: Kitchen, labels: List<Label>, meals: Meals = Map() }
@@ -84,9 +84,14 @@ pub fn unrecorded_labels(folder: Path, on_record: Size) -> List<Text> {
     .map(name => "labels/{name}")
 }
 
-pub fn has_file(folder: Path, label: Label) -> Bool {
-  io.exists("{folder}/labels/{label.number}.txt")
-}
+fn file_name(number: LabelNumber) -> Text { "{number}.txt" }
+
+// Where a label's text goes, in the words that the cook is told.
+pub fn label_file(number: LabelNumber) -> Text { "labels/{file_name(number)}" }
+
+fn label_path(folder: Path, number: LabelNumber) -> Path { "{folder}/labels/{file_name(number)}" }
+
+pub fn has_file(folder: Path, label: Label) -> Bool { io.exists(label_path(folder, label.number)) }
 
 pub fn Records.to_json(self) -> Text { json.pretty(json.encode(self)) + "\n" }
 
@@ -170,5 +175,5 @@ fn write_label(folder: Path, label: Label) {
 
   home.check(folder)
   io.make_folders("{folder}/labels")
-  io.save("{folder}/labels/{label.number}.txt", label.wording())
+  io.save(label_path(folder, label.number), label.wording())
 }
