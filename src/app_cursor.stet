@@ -19,50 +19,53 @@ pub type Page =
 // A page, its selected row and its selected allergen.
 pub data Place { page: Page, row: Size = 0, column: Size = 0 }
 
+// What a row of a page stands for.
+pub type Entry = food(Id) | label(LabelNumber) | diner(DinerId) | meal(Serving)
+
 // A place to come back to. Rows and columns move as the kitchen changes, so this also has what was
-// selected there: the allergen, and a food, an entry or a label.
-pub data Bookmark { place: Place, allergen: Text, food: Id?, entry: Entry?, label: LabelNumber? }
+// selected there.
+pub data Bookmark { place: Place, allergen: Text, entry: Entry? }
 
-// The foods in the page's table, if it has one. A food is listed above its own ingredients or
-// substitutes.
-pub fn App.rows(self) -> List<Id> {
+// The rows of the page. A food is listed above its own ingredients or substitutes. The views of a
+// trace and of suggestions work out their own rows, so there the cursor only keeps its position.
+pub fn App.entries(self) -> List<Entry> {
   match @place.page {
-    :menu => @kitchen.listed(food => food.is_dish())
-    :recipes => @kitchen.listed(food => food.kind is :recipe(_))
-    :pantry => @kitchen.listed(food => food.kind is :product(_))
-    :recipe(id) => {
-      var ids: List<Id> = [id]
-      ids.extend(@kitchen.foods[id].ingredients())
-      ids
-    }
-    :approved(id) => {
-      var ids: List<Id> = [id]
-      for pair in @kitchen.approvals {
-        if pair.original == id { ids.push(pair.substitute) }
-      }
-
-      ids
-    }
-    :labels | :trace(_) | :suggestions(_, _) => []
-    :diners | :diner(_) | :eaters(_) | :label(_) | :calls => []
+    :menu => food_entries(@kitchen.listed(food => food.is_dish()))
+    :recipes => food_entries(@kitchen.listed(food => food.kind is :recipe(_)))
+    :pantry => food_entries(@kitchen.listed(food => food.kind is :product(_)))
+    :recipe(id) => food_entries([id]) + food_entries(@kitchen.foods[id].ingredients())
+    :approved(id) => food_entries([id])
+      + @kitchen.approvals
+        .filter(pair => pair.original == id)
+        .map(pair => Entry.food(pair.substitute))
+    :labels => @reviews.map(review => Entry.label(review.number))
+    :diners => diner_entries(@kitchen.diners_by_name())
+    :diner(diner) => food_entries(@kitchen.listed(food => food.is_dish()))
+      + @meal_entries(serving => serving.diner == diner)
+    :eaters(dish) => diner_entries(verdicts.ranked(@kitchen, dish))
+    :label(number) => diner_entries(verdicts.ranked(@kitchen, @label(number).dish))
+      + @meal_entries(serving => serving.label == number)
+    :calls => meals.by_urgency(@calls).map(serving => Entry.meal(serving))
+    :trace(_) | :suggestions(_, _) => []
   }
+}
+
+fn food_entries(ids: [Id]) -> List<Entry> { ids.map(id => Entry.food(id)) }
+
+fn diner_entries(ids: [DinerId]) -> List<Entry> { ids.map(id => Entry.diner(id)) }
+
+fn App.meal_entries(self, is_wanted: fn(Serving) -> Bool) -> List<Entry> {
+  meals.newest_first(@meals.keys().filter(is_wanted)).map(serving => Entry.meal(serving))
 }
 
 pub fn App.allergen(self) -> Str { @kitchen.allergens[@place.column] }
 
-fn App.select(edit self, id: Id) {
-  if @rows().find(id) is some(row) { @place.row = row }
+fn App.select(edit self, entry: Entry) {
+  if @entries().find(entry) is some(row) { @place.row = row }
 }
 
 fn App.bookmark(self) -> Bookmark {
-  label: LabelNumber? = if @place.page is :labels { @reviews.get(@place.row)?.number } else { none }
-  Bookmark {
-    place: @place,
-    allergen: @allergen(),
-    food: @rows().get(@place.row),
-    entry: @entries().get(@place.row),
-    label,
-  }
+  Bookmark { place: @place, allergen: @allergen(), entry: @entries().get(@place.row) }
 }
 
 // Where what was selected is gone, the cursor keeps its position.
@@ -70,11 +73,7 @@ fn App.return_to(edit self, bookmark: Bookmark) {
   column = @kitchen.allergens.find(bookmark.allergen)
     else min(bookmark.place.column, @kitchen.allergens.size - 1)
   @place = Place { ..bookmark.place, column }
-  if bookmark.food is some(id) { @select(id) }
-  if bookmark.entry is some(entry) { @select_entry(entry) }
-  if @reviews.find_where(review => review.number == bookmark.label) is some(row) {
-    @place.row = row
-  }
+  if bookmark.entry is some(entry) { @select(entry) }
 }
 
 pub fn App.move_left(edit self) {
@@ -103,7 +102,7 @@ pub fn App.go_back(edit self) {
 pub fn App.open(edit self, id: Id) {
   page: Page = if @kitchen.foods[id].kind is :recipe(_) { :recipe(id) } else { :pantry }
   if page != @place.page { @visit(page) }
-  @select(id)
+  @select(:food(id))
 }
 
 fn Page.is_lost(self, now: Kitchen) -> Bool {

@@ -1,31 +1,6 @@
 // What the cook can do to diners and their meals.
 part of app
 
-// A row of one of the pages about diners.
-pub type Entry = diner(DinerId) | dish(Id) | meal(Serving)
-
-// The rows of the page, if it's about diners.
-pub fn App.entries(self) -> List<Entry> {
-  match @place.page {
-    :diners => @kitchen.diners_by_name().map(id => Entry.diner(id))
-    :diner(diner) => @kitchen.listed(food => food.is_dish()).map(id => Entry.dish(id))
-      + @meal_entries(serving => serving.diner == diner)
-    :eaters(dish) => verdicts.ranked(@kitchen, dish).map(id => Entry.diner(id))
-    :label(number) => verdicts.ranked(@kitchen, @label(number).dish).map(id => Entry.diner(id))
-      + @meal_entries(serving => serving.label == number)
-    :calls => meals.by_urgency(@calls).map(serving => Entry.meal(serving))
-    else => []
-  }
-}
-
-fn App.meal_entries(self, is_wanted: fn(Serving) -> Bool) -> List<Entry> {
-  meals.newest_first(@meals.keys().filter(is_wanted)).map(serving => Entry.meal(serving))
-}
-
-fn App.select_entry(edit self, entry: Entry) {
-  if @entries().find(entry) is some(row) { @place.row = row }
-}
-
 pub fn App.diner_name(self, id: DinerId) -> Str { @kitchen.diners[id].name }
 
 // As with a product, one e too many in a run of them would wipe out a warning.

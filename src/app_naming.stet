@@ -45,7 +45,7 @@ pub fn App.submit_name(edit self, naming: Naming) {
 fn App.add_food(edit self, name: Str, add: fn(edit Kitchen) -> Id fails Refusal) -> Bool {
   if not @change("Added {name}.", (edit changed) => _ = add(edit changed)) { return false }
   id = @kitchen.find(name) else panic("it was just named")
-  @select(id)
+  @select(:food(id))
   @place.column = 0
   @open(id)
   true
@@ -59,7 +59,7 @@ fn App.add_allergen(edit self, name: Str) -> Bool {
 
 fn App.add_diner(edit self, name: Str) -> Bool {
   if not @change("Added {name}.", (edit changed) => _ = changed.add_diner(name)) { return false }
-  @select_entry(:diner(@kitchen.diner_named(name) else panic("they were just named")))
+  @select(:diner(@kitchen.diner_named(name) else panic("they were just named")))
   @place.column = 0
   true
 }

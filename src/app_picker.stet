@@ -107,6 +107,6 @@ pub fn App.submit_choice(edit self, picking: Picking, choices: [Choice]) {
   }
 
   @dialog = none
-  if picking is :search { @open(id) } else { @select(id) }
+  if picking is :search { @open(id) } else { @select(:food(id)) }
   if choice is :new_product { @place.column = 0 }
 }

@@ -1,5 +1,6 @@
 // Where the cursor is after a change, an undo or Esc, so that the next key lands where it's meant
 // to.
+import ./app
 import ./desk { Desk, cells, sample_desk }
 import ./fixtures { Slot, id_of, pie_kitchen, product }
 import ./keyboard { clear_box, down, escape, home, key_for, milk, right, to_column }
@@ -32,12 +33,7 @@ fn Errand.keys(self, turn: Size) -> Text {
   }
 }
 
-// The number of the selected label, or else the id of the selected food, if the page lists any.
-fn Desk.selected(self) -> Int? {
-  row = @state.place.row
-  if @state.place.page is :labels { return Int(@state.reviews[row].number) }
-  @state.rows().get(row).map(id => Int(id))
-}
+fn Desk.selected(self) -> app.Entry? { @state.entries().get(@state.place.row) }
 
 test "whatever changes elsewhere, the cursor stays on its food or label, and its allergen" (
   errands: Errands,

@@ -3,7 +3,7 @@ import unicode
 import extra/term_ui as ui
 import extra/tui { Run, Style }
 import ./answers { Answer }
-import ./app { App }
+import ./app { App, Entry }
 import ./columns { Layout, cell_width, layout }
 import ./kitchen { Id }
 import ./nesting
@@ -21,10 +21,11 @@ pub fn cut_middle(name: Str, width: Size) -> Text {
   start + unicode.truncate_start(name, width - tui.display_width(start), ellipsis: "")
 }
 
-pub fn show(edit state: App, rows: [Id]) {
-  frame(edit state, "foods", rows.size, (shown, row, window) => {
-    name = Run { text: title(shown, rows[row], row, window.name_width) }
-    cells(shown, row, window, name, answers.row(shown.kitchen, rows[row]), answer => answer.symbol)
+pub fn show(edit state: App, entries: [Entry]) {
+  frame(edit state, "foods", entries.size, (shown, row, window) => {
+    :food(id) = entries[row] else panic("the table only lists foods")
+    name = Run { text: title(shown, id, row, window.name_width) }
+    cells(shown, row, window, name, answers.row(shown.kitchen, id), answer => answer.symbol)
   })
 }
 

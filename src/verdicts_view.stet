@@ -37,9 +37,9 @@ fn meal_row(state: App, serving: Serving, words: Str) {
 
 pub fn diner_page(edit state: App, edit keys: Keys, diner: DinerId) {
   entries = state.entries()
-  if not entries.any(entry => entry is :dish(_)) { ui.text("There's nothing on the menu.") }
+  if not entries.any(entry => entry is :food(_)) { ui.text("There's nothing on the menu.") }
   long_rows.list(edit state, "dishes", entries.size, (shown, row) => {
-    if entries[row] is :dish(dish) {
+    if entries[row] is :food(dish) {
       verdict_row(shown.kitchen.name(dish), verdicts.reasons(shown.kitchen, diner, dish))
     }
 
@@ -91,9 +91,9 @@ pub fn label_page(edit state: App, edit keys: Keys, number: LabelNumber, today: 
 
 fn entry_keys(edit state: App, edit keys: Keys, entries: [Entry]) {
   match entries.get(state.place.row) {
-    some(:dish(dish)) => if keys.is_pressed(:enter, "open") { state.open(dish) }
+    some(:food(dish)) => if keys.is_pressed(:enter, "open") { state.open(dish) }
     some(:diner(diner)) => if keys.is_pressed(:enter, "open") { state.visit(:diner(diner)) }
     some(:meal(serving)) => if keys.is_typed('d', "take back") { state.take_back(serving) }
-    none => {}
+    some(:label(_)) | none => {}
   }
 }

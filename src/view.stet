@@ -146,12 +146,12 @@ fn tab_bar(edit state: App, width: Size) {
 }
 
 fn table_page(edit state: App, edit keys: Keys, height: Size) {
-  rows = state.rows()
-  grid.show(edit state, rows)
+  entries = state.entries()
+  grid.show(edit state, entries)
   grid.legend(state.kitchen.allergens.size)
   is_tall = height >= min_tall_height
   if is_tall { ui.separator() }
-  if rows.get(state.place.row) is some(id) {
+  if entries.get(state.place.row) is some(:food(id)) {
     trace_view.summary(state, id, has_sources: is_tall)
     food_keys(edit state, edit keys, id)
   } else {
