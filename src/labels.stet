@@ -5,7 +5,7 @@ import ./kitchen { Id, Kitchen }
 import ./names
 import ./nesting { Depth, goes_into, is_within }
 
-part proofs/labels
+part labels_differences, labels_wording, proofs/labels
 
 // Labels are numbered from 1 in the order that they were printed, and none is ever removed. The
 // range is a Size's, as in the files of earlier versions.
@@ -194,25 +194,6 @@ pub fn print(kitchen: Kitchen, dish: Id, number: LabelNumber, today: Date) -> La
   }
 }
 
-// A label that was saved without its products gets those that have its ingredients' names now.
-pub fn fill_in_products(edit printed: [Label], kitchen: Kitchen) {
-  claim every at, label in old printed {
-    printed[at].products is not none and identical(printed[at], Label {
-      ..label,
-      products: label.products else printed[at].products,
-    })
-  }
-
-  // Twins share a name, and a label can't say which of them it had.
-  by_name =
-    kitchen.listed(food => food.kind is :product(_)).group_by(id => names.key(kitchen.name(id)))
-  for edit label in printed {
-    if label.products is not none { continue }
-    ids = label.ingredients.flat_map(name => by_name.get(names.key(name)) else [])
-    label.products = Map.of(ids, id => (id, Text(kitchen.name(id))))
-  }
-}
-
 // The products that the label was printed with and that have left its dish. The others count as
 // part of the dish.
 pub fn Label.departed(self, kitchen: Kitchen) -> List<Id> {
@@ -383,137 +364,4 @@ pub fn review(printed: [Label], kitchen: Kitchen) -> List<Review> {
 
   reviews.sort_by(each => urgency(each.standing))
   reviews
-}
-
-// Names each product that has left the dish and that the label understates, with those allergens.
-fn Label.departed_dangers(self, kitchen: Kitchen) -> List<Text> {
-  some(products) = @products else return []
-  var lines = List<Text>()
-  for id in @departed(kitchen) {
-    understated = kitchen.allergens.filter(allergen => {
-      understates(@says(kitchen, allergen), answer_for(kitchen, [id], allergen))
-    })
-
-    for risk in Risk.all {
-      allergens = understated.filter(allergen => risk_of(kitchen, id, allergen) == risk).join(", ")
-      if allergens.is_empty() { continue }
-      words = if risk is :unknown { "is unknown for" } else { risk.words }
-      lines.push(
-        if kitchen.foods.has(id) {
-          "Made with {kitchen.name(id)}, which {words} {allergens}"
-        } else {
-          "Made with {products[id]}, which was deleted, so {words} {allergens}"
-        }
-      )
-    }
-  }
-
-  lines
-}
-
-// Says each way in which the label differs from its dish, with the dangerous ones first.
-pub fn Label.differences(self, kitchen: Kitchen) -> List<Text> {
-  var urgent = @departed_dangers(kitchen)
-  if not kitchen.foods.has(@dish) {
-    return urgent + ["The dish was deleted, so this can't be checked."]
-  }
-
-  now = answers.row(kitchen, @dish)
-  var others = List<Text>()
-  for at, allergen in kitchen.allergens {
-    if @answers.get(allergen) == now[at] { continue }
-    printed = @says(kitchen, allergen)
-    if printed == now[at] {
-      others.push("{allergen}: listed in another spelling")
-      continue
-    }
-
-    line = "{allergen}: was {printed?.words else "not listed"}, now {now[at].words}"
-    if understates(printed, now[at]) { urgent.push(line) } else { others.push(line) }
-  }
-
-  for allergen, _ in @answers {
-    if kitchen.allergens.has(allergen) or kitchen.allergen_named(allergen) is not none { continue }
-    others.push("{allergen}: no longer tracked")
-  }
-
-  if @name != kitchen.name(@dish) { others.push("Renamed to {kitchen.name(@dish)}") }
-
-  ingredients = ingredient_names(kitchen, @dish)
-  added = ingredients.filter(name => not @ingredients.has(name))
-  removed = @ingredients.filter(name => not ingredients.has(name))
-  if not added.is_empty() { others.push("Now has: {added.join(", ")}") }
-  if not removed.is_empty() { others.push("No longer has: {removed.join(", ")}") }
-  urgent + others
-}
-
-pub table Heading | words: Str {
-  contains        | "CONTAINS"
-  may_contain     | "MAY CONTAIN"
-  unknown         | "UNKNOWN, COULD CONTAIN"
-  free            | "Free of"
-}
-
-table goes_under(heading: Heading, said: Answer) -> Bool {
-  :contains    | :contains                       => true
-  :may_contain | :may_contain or :may_or_unknown => true
-  :unknown     | :unknown or :may_or_unknown     => true
-  :free        | :free                           => true
-  _            | _                               => false
-}
-
-// The allergens that the label lists after this heading.
-pub fn Label.under(self, heading: Heading) -> List<Text> {
-  claim every allergen: Text {
-    result.has(allergen) == (@answers.get(allergen) is some(said) and goes_under(heading, said))
-  }
-
-  @answers.keys().filter(allergen => goes_under(heading, @answers[allergen]))
-}
-
-// A line of the label. One with nothing to list is left out.
-spec fn listing(heading: [u8], items: [Text]) -> [u8] {
-  if items.size == 0 { [] } else { heading + ": " + items.join(", ") + "\n" }
-}
-
-fn line(heading: Str, items: [Text]) -> Text {
-  claim result == listing(heading, items)
-
-  if items.is_empty() { "" } else { "{heading}: {items.join(", ")}\n" }
-}
-
-// The words that go on the meal.
-pub fn Label.wording(self) -> Text {
-  claim result
-    == @name
-      + "\n"
-      + (if @ingredients == [@name] { [] } else { listing("Ingredients", @ingredients) })
-      + listing("CONTAINS", @under(:contains))
-      + listing("MAY CONTAIN", @under(:may_contain))
-      + listing("UNKNOWN, COULD CONTAIN", @under(:unknown))
-      + listing("Free of", @under(:free))
-      + @footer()
-
-  var text = "{@name}\n"
-  if @ingredients != [@name] { text.add(line("Ingredients", @ingredients)) }
-  for heading in Heading.all { text.add(line(heading.words, @under(heading))) }
-  text + @footer()
-}
-
-fn Label.footer(self) -> Text { "Label {@number}, printed {@printed_on}\n" }
-
-// The harm that a label can do: a diner reads "Free of" an allergen that's there or unknown, or
-// finds no warning of one. This covers a new label, and any that's judged current.
-pub proof fn no_diner_is_misled(label: Label, kitchen: Kitchen, allergen: Text) {
-  require matches(label, kitchen)
-
-  spec is_tracked = kitchen.allergens.has(allergen)
-  spec is_certain = carries(kitchen, label.dish, allergen, :contains)
-  claim label.under(:free).has(allergen)
-    == (is_tracked and is_recorded_free(kitchen, label.dish, allergen))
-  claim label.under(:contains).has(allergen) == (is_tracked and is_certain)
-  claim label.under(:may_contain).has(allergen)
-    == (is_tracked and not is_certain and carries(kitchen, label.dish, allergen, :may_contain))
-  claim label.under(:unknown).has(allergen)
-    == (is_tracked and not is_certain and carries(kitchen, label.dish, allergen, :unknown))
 }

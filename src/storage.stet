@@ -6,6 +6,7 @@ import ./home
 import ./kitchen { Kitchen }
 import ./labels { Label, LabelNumber }
 import ./meals { Meals }
+import ./names
 
 pub data Records { kitchen: Kitchen, labels: List<Label>, meals: Meals = Map() }
 pub Records is Json { is_saved = true }
@@ -53,8 +54,27 @@ fn decode(contents: [u8]) -> Records {
     }
   }
 
-  labels.fill_in_products(edit records.labels, records.kitchen)
+  fill_in_products(edit records.labels, records.kitchen)
   records
+}
+
+// A label that was saved without its products gets those that have its ingredients' names now.
+fn fill_in_products(edit printed: [Label], kitchen: Kitchen) {
+  claim every at, label in old printed {
+    printed[at].products is not none and identical(printed[at], Label {
+      ..label,
+      products: label.products else printed[at].products,
+    })
+  }
+
+  // Twins share a name, and a label can't say which of them it had.
+  by_name =
+    kitchen.listed(food => food.kind is :product(_)).group_by(id => names.key(kitchen.name(id)))
+  for edit label in printed {
+    if label.products is not none { continue }
+    ids = label.ingredients.flat_map(name => by_name.get(names.key(name)) else [])
+    label.products = Map.of(ids, id => (id, Text(kitchen.name(id))))
+  }
 }
 
 fn read_records(folder: Path) -> List<u8>? {
