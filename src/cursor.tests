@@ -33,7 +33,12 @@ fn Errand.keys(self, turn: Size) -> Text {
   }
 }
 
-fn Desk.selected(self) -> app.Entry? { @state.entries().get(@state.place.row) }
+// The Labels tab is drawn from the reviews, so that's where its selected label is read.
+fn Desk.selected(self) -> app.Entry? {
+  row = @state.place.row
+  if @state.place.page is :labels { return :label(@state.reviews[row].number) }
+  @state.entries().get(row)
+}
 
 test "whatever changes elsewhere, the cursor stays on its food or label, and its allergen" (
   errands: Errands,
