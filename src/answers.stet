@@ -36,6 +36,16 @@ pub spec fn is_source(food: Food, allergen: Str, risk: Risk) -> Bool {
   }
 }
 
+// Whether the food is a source of the risk, by its present marks. One that's gone is all
+// unknown.
+pub spec fn brings(kitchen: Kitchen, id: Id, allergen: Str, risk: Risk) -> Bool {
+  if kitchen.foods.get(id) is some(food) {
+    is_source(food, allergen, risk)
+  } else {
+    risk is :unknown
+  }
+}
+
 // Whether the food, or anything in it at any depth, is a source of the risk.
 pub spec fn carries(kitchen: Kitchen, id: Id, allergen: Str, risk: Risk) -> Bool {
   any inner, food in kitchen.foods {
@@ -84,11 +94,25 @@ pub fn own_risk(food: Food, allergen: Str) -> Risk? {
   }
 }
 
+pub fn risk_of(kitchen: Kitchen, id: Id, allergen: Str) -> Risk? {
+  claim every risk: Risk { (result == risk) == brings(kitchen, id, allergen, risk) }
+
+  if kitchen.foods.get(id) is some(food) { own_risk(food, allergen) } else { :unknown }
+}
+
 pub fn Risks.has(self, risk: Risk) -> Bool {
   match risk {
     :contains => @contains
     :may_contain => @may_contain
     :unknown => @unknown
+  }
+}
+
+pub fn Risks.union(self, other: Risks) -> Risks {
+  Risks {
+    contains: @contains or other.contains,
+    may_contain: @may_contain or other.may_contain,
+    unknown: @unknown or other.unknown,
   }
 }
 
@@ -102,19 +126,15 @@ pub fn Risks.answer(self) -> Answer {
   if @unknown { :unknown } else { :free }
 }
 
-// `inside` is the food's contents, which a caller finds once for all of the allergens.
-fn risks_among(kitchen: Kitchen, inside: [Id], allergen: Str) -> Risks {
-  proved require every inner in inside { kitchen.foods.has(inner) }
-  claim result.contains
-    == any inner in inside { is_source(kitchen.foods[inner], allergen, :contains) }
-  claim result.may_contain
-    == any inner in inside { is_source(kitchen.foods[inner], allergen, :may_contain) }
-  claim result.unknown
-    == any inner in inside { is_source(kitchen.foods[inner], allergen, :unknown) }
+// The risks that these foods bring themselves. A caller finds them once for all of the allergens.
+pub fn risks_among(kitchen: Kitchen, ids: [Id], allergen: Str) -> Risks {
+  claim result.contains == any id in ids { brings(kitchen, id, allergen, :contains) }
+  claim result.may_contain == any id in ids { brings(kitchen, id, allergen, :may_contain) }
+  claim result.unknown == any id in ids { brings(kitchen, id, allergen, :unknown) }
 
   var found = Risks {}
-  for inner in inside {
-    match own_risk(kitchen.foods[inner], allergen) {
+  for id in ids {
+    match risk_of(kitchen, id, allergen) {
       some(:contains) => found.contains = true
       some(:may_contain) => found.may_contain = true
       some(:unknown) => found.unknown = true

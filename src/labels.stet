@@ -1,6 +1,6 @@
 // Meal labels, and what each says when it's printed.
 import time { Date }
-import ./answers { Answer, Risk, Risks, carries, is_recorded_free, is_right, is_source }
+import ./answers { Answer, Risk, brings, carries, is_recorded_free, is_right }
 import ./kitchen { Id, Kitchen }
 import ./names
 import ./nesting { Depth, goes_into, is_within }

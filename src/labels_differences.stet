@@ -5,13 +5,14 @@ part of labels
 fn Label.departed_dangers(self, kitchen: Kitchen) -> List<Text> {
   some(products) = @products else return []
   var lines = List<Text>()
-  for id in @departed(kitchen) {
+  for id in @makings(kitchen).departed {
     understated = kitchen.allergens.filter(allergen => {
-      understates(@says(kitchen, allergen), answer_for(kitchen, [id], allergen))
+      understates(@says(kitchen, allergen), answers.risks_among(kitchen, [id], allergen).answer())
     })
 
     for risk in Risk.all {
-      allergens = understated.filter(allergen => risk_of(kitchen, id, allergen) == risk).join(", ")
+      allergens =
+        understated.filter(allergen => answers.risk_of(kitchen, id, allergen) == risk).join(", ")
       if allergens.is_empty() { continue }
       words = if risk is :unknown { "is unknown for" } else { risk.words }
       lines.push(

@@ -8,16 +8,6 @@ pub table Standing | words: Str {
   current          | "current"
 }
 
-// Whether the product is a source of the risk, by its present marks. One that's gone is all
-// unknown.
-pub spec fn brings(kitchen: Kitchen, id: Id, allergen: Str, risk: Risk) -> Bool {
-  if kitchen.foods.get(id) is some(food) {
-    is_source(food, allergen, risk)
-  } else {
-    risk is :unknown
-  }
-}
-
 // Whether any product that the label was printed with brings the risk, wherever that product is
 // now.
 pub spec fn products_carry(label: Label, kitchen: Kitchen, allergen: Str, risk: Risk) -> Bool {
@@ -49,43 +39,69 @@ pub spec fn misleads(label: Label, kitchen: Kitchen) -> Bool {
     or any allergen in kitchen.allergens { misleads_about(label, kitchen, allergen) }
 }
 
-// The products that the label was printed with and that have left its dish. The others count as
-// part of the dish.
-pub fn Label.departed(self, kitchen: Kitchen) -> List<Id> {
-  claim every id: Id {
-    result.has(id)
-      == (@was_printed_with(id)
-        and not (kitchen.foods.has(@dish)
-          and kitchen.foods.has(id)
-          and goes_into(kitchen, @dish, id)))
+// The foods that a label answers for. `in_dish` has its dish and all that's in that now, and
+// `departed` the products that it was printed with and that have left.
+pub data Makings { in_dish: List<Id>, departed: List<Id> }
+
+pub spec fn are_makings(found: Makings, label: Label, kitchen: Kitchen) -> Bool {
+  every id: Id {
+    is_in_dish = if kitchen.foods.has(label.dish) {
+      kitchen.foods.has(id) and goes_into(kitchen, label.dish, id)
+    } else {
+      id == label.dish
+    }
+
+    found.in_dish.has(id) == is_in_dish
+      and found.departed.has(id)
+        == (label.was_printed_with(id) and not (kitchen.foods.has(label.dish) and is_in_dish))
   }
-
-  some(products) = @products else return []
-  if not kitchen.foods.has(@dish) { return products.keys() }
-  inside = Set.of(nesting.contents(kitchen, @dish))
-  products.keys().filter(id => not inside.has(id))
 }
 
-fn risk_of(kitchen: Kitchen, id: Id, allergen: Str) -> Risk? {
-  claim every risk: Risk { (result == risk) == brings(kitchen, id, allergen, risk) }
+pub fn Label.makings(self, kitchen: Kitchen) -> Makings {
+  claim are_makings(result, self, kitchen)
 
-  if kitchen.foods.get(id) is some(food) { answers.own_risk(food, allergen) } else { :unknown }
+  products: List<Id> = @products?.keys() else []
+  if not kitchen.foods.has(@dish) { return Makings { in_dish: [@dish], departed: products } }
+  in_dish = nesting.contents(kitchen, @dish)
+  inside = Set.of(in_dish)
+  Makings { in_dish, departed: products.filter(id => not inside.has(id)) }
 }
 
-// The answer that a dish of just these products would have. With none, it's "free".
-pub fn answer_for(kitchen: Kitchen, products: [Id], allergen: Str) -> Answer {
-  spec is_certain = any id in products { brings(kitchen, id, allergen, :contains) }
-  spec is_possible = any id in products { brings(kitchen, id, allergen, :may_contain) }
-  spec has_blank = any id in products { brings(kitchen, id, allergen, :unknown) }
-  claim (result is :contains) == is_certain
-  claim result.is_declared() == (is_certain or is_possible)
-  claim (result is :free) == not (is_certain or is_possible or has_blank)
+// For one allergen, what the label says, its dish's answer now, and the answer for all of its
+// makings, which is what a meal with that label could hold.
+pub data Finding { printed: Answer?, dish: Answer, meal: Answer }
 
-  Risks {
-    contains: products.any(id => risk_of(kitchen, id, allergen) == :contains),
-    may_contain: products.any(id => risk_of(kitchen, id, allergen) == :may_contain),
-    unknown: products.any(id => risk_of(kitchen, id, allergen) == :unknown),
-  }.answer()
+// Whether the dish, or a product that the label was printed with, brings the risk. A dish that's
+// gone is all unknown.
+pub spec fn meal_carries(label: Label, kitchen: Kitchen, allergen: Str, risk: Risk) -> Bool {
+  products_carry(label, kitchen, allergen, risk)
+    or if kitchen.foods.has(label.dish) {
+      carries(kitchen, label.dish, allergen, risk)
+    } else {
+      risk is :unknown
+    }
+}
+
+// A caller finds the makings once for all of the allergens.
+pub fn Label.finding(self, kitchen: Kitchen, makings: Makings, allergen: Str) -> Finding {
+  proved require are_makings(makings, self, kitchen)
+  claim result.printed == @says(kitchen, allergen)
+  claim if kitchen.foods.has(@dish) { is_right(kitchen, @dish, allergen, result.dish) }
+
+  spec is_certain = meal_carries(self, kitchen, allergen, :contains)
+  spec is_possible = meal_carries(self, kitchen, allergen, :may_contain)
+  spec has_blank = meal_carries(self, kitchen, allergen, :unknown)
+  claim (result.meal is :contains) == is_certain
+  claim result.meal.is_declared() == (is_certain or is_possible)
+  claim (result.meal is :free) == not (is_certain or is_possible or has_blank)
+
+  in_dish = answers.risks_among(kitchen, makings.in_dish, allergen)
+  departed = answers.risks_among(kitchen, makings.departed, allergen)
+  Finding {
+    printed: @says(kitchen, allergen),
+    dish: in_dish.answer(),
+    meal: in_dish.union(departed).answer(),
+  }
 }
 
 // Whether someone who avoids the allergen could be misled into eating the meal.
@@ -103,9 +119,8 @@ pub fn Label.is_unsafe_for(self, kitchen: Kitchen, allergen: Str) -> Bool {
   claim result == (kitchen.foods.has(@dish) and misleads_about(self, kitchen, allergen))
 
   if not kitchen.foods.has(@dish) { return false }
-  printed = @says(kitchen, allergen)
-  understates(printed, answers.answer(kitchen, @dish, allergen))
-    or understates(printed, answer_for(kitchen, @departed(kitchen), allergen))
+  found = @finding(kitchen, @makings(kitchen), allergen)
+  understates(found.printed, found.meal)
 }
 
 pub fn Label.standing(self, kitchen: Kitchen) -> Standing {
@@ -142,18 +157,20 @@ pub fn Label.standing(self, kitchen: Kitchen) -> Standing {
 
   if not kitchen.foods.has(@dish) { return :unsafe }
 
-  (now, departed) = (answers.row(kitchen, @dish), @departed(kitchen))
+  makings = @makings(kitchen)
   var is_same = true
   for at, allergen in kitchen.allergens {
     // The first allergen that the label understates would have ended the loop.
     invariant every i in 0..at { not misleads_about(self, kitchen, kitchen.allergens[i]) }
 
-    invariant is_same == every i in 0..at { @answers.get(kitchen.allergens[i]) == now[i] }
+    invariant is_same == every i in 0..at {
+      @answers.get(kitchen.allergens[i]) is some(said)
+        and is_right(kitchen, @dish, kitchen.allergens[i], said)
+    }
 
-    printed = @says(kitchen, allergen)
-    if understates(printed, now[at]) { return :unsafe }
-    if understates(printed, answer_for(kitchen, departed, allergen)) { return :unsafe }
-    if @answers.get(allergen) != now[at] { is_same = false }
+    found = @finding(kitchen, makings, allergen)
+    if understates(found.printed, found.meal) { return :unsafe }
+    if @answers.get(allergen) != found.dish { is_same = false }
   }
 
   is_current = is_same

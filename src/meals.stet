@@ -26,32 +26,18 @@ pub type Calls = Map<Serving, Reasons>
 fn hazards(label: Label, kitchen: Kitchen) -> Hazards {
   claim are_hazards(result, label, kitchen)
 
-  if label.is_withdrawn { return Hazards { not_free: [], declared: [] } }
+  var found = Hazards { not_free: [], declared: [] }
+  if label.is_withdrawn { return found }
 
-  (now, departed) = (verdicts.hazards(kitchen, label.dish), label.departed(kitchen))
-
-  // A product that's still in the dish brings nothing that the dish doesn't.
-  prove every allergen: Text {
-    every risk: Risk {
-      ((kitchen.foods.has(label.dish) and answers.carries(kitchen, label.dish, allergen, risk))
-          or any id in departed { labels.brings(kitchen, id, allergen, risk) })
-        == ((kitchen.foods.has(label.dish) and answers.carries(kitchen, label.dish, allergen, risk))
-          or labels.products_carry(label, kitchen, allergen, risk))
-    }
+  makings = label.makings(kitchen)
+  for allergen in kitchen.allergens {
+    finding = label.finding(kitchen, makings, allergen)
+    said = finding.printed else :free  // A label that doesn't list the allergen adds nothing.
+    if finding.meal is not :free or said is not :free { found.not_free.push(allergen) }
+    if finding.meal.is_declared() or said.is_declared() { found.declared.push(allergen) }
   }
 
-  Hazards {
-    not_free: kitchen.allergens.filter(allergen => {
-      now.not_free.has(allergen)
-        or labels.answer_for(kitchen, departed, allergen) is not :free
-        or (label.says(kitchen, allergen) is some(said) and said is not :free)
-    }),
-    declared: kitchen.allergens.filter(allergen => {
-      now.declared.has(allergen)
-        or labels.answer_for(kitchen, departed, allergen).is_declared()
-        or (label.says(kitchen, allergen) is some(said) and said.is_declared())
-    }),
-  }
+  found
 }
 
 // Keeps each NO among the meal's present reasons, unless it has been accepted as a NO.
