@@ -49,11 +49,10 @@ pub fn page(edit state: App, edit keys: Keys, height: Size) {
 
 // The ingredients go last, so that it's they and not the warnings that are cut if room runs out.
 fn preview(label: Label, max_rows: Size) {
-  wording = label.wording()
-  lines = wording.lines()[1..].sorted_by(line => line.starts_with("Ingredients: "))
+  words = label.allergen_lines() + label.footer() + label.ingredients_line()
   ui.column(height: :at_most(max_rows), () => {
     ui.label(label.name)
-    ui.text(lines.join("\n"))
+    ui.text(words.trim_suffix("\n"))
   })
 }
 

@@ -48,13 +48,21 @@ pub fn Label.wording(self) -> Text {
       + listing("Free of", @under(:free))
       + @footer()
 
-  var text = "{@name}\n"
-  if @ingredients != [@name] { text.add(line("Ingredients", @ingredients)) }
-  for heading in Heading.all { text.add(line(heading.words, @under(heading))) }
-  text + @footer()
+  "{@name}\n" + @ingredients_line() + @allergen_lines() + @footer()
 }
 
-fn Label.footer(self) -> Text { "Label {@number}, printed {@printed_on}\n" }
+// A dish that's empty is listed as its own only ingredient, which isn't worth a line.
+pub fn Label.ingredients_line(self) -> Text {
+  if @ingredients == [@name] { "" } else { line("Ingredients", @ingredients) }
+}
+
+pub fn Label.allergen_lines(self) -> Text {
+  var text = ""
+  for heading in Heading.all { text.add(line(heading.words, @under(heading))) }
+  text
+}
+
+pub fn Label.footer(self) -> Text { "Label {@number}, printed {@printed_on}\n" }
 
 // The harm that a label can do: a diner reads "Free of" an allergen that's there or unknown, or
 // finds no warning of one. This covers a new label, and any that's judged current.
