@@ -6,6 +6,7 @@ import ./app { App }
 import ./grid
 import ./keys { Keys }
 import ./kitchen { DinerId, Stance }
+import ./styles
 import ./verdicts
 
 // It goes before the name of anyone who has no OK dish on the menu.
@@ -57,7 +58,7 @@ fn title(name: Str, is_flagged: Bool, width: Size) -> Run {
   start = if is_flagged { "{flag} " } else { "" }
   Run {
     text: grid.fit(start + grid.cut_middle(name, max(width - start.size, 1)), width),
-    style: if is_flagged { grid.style_of(:contains) } else { Style {} },
+    style: if is_flagged { styles.danger } else { Style {} },
   }
 }
 
@@ -65,11 +66,11 @@ fn legend() {
   stances: List<Stance?> = [:avoids, :can_eat, none]
   var runs = List<Run>()
   for stance in stances {
-    runs.push(Run { text: symbol_of(shown_as(stance)), style: grid.style_of(shown_as(stance)) })
+    runs.push(Run { text: symbol_of(shown_as(stance)), style: styles.of_answer(shown_as(stance)) })
     runs.push(Run { text: " {words_of(stance)} ", style: Style { dim: true } })
   }
 
-  runs.push(Run { text: flag, style: grid.style_of(:contains) })
+  runs.push(Run { text: flag, style: styles.danger })
   runs.push(Run { text: " no OK dish", style: Style { dim: true } })
   ui.styled_text(runs, wraps: false)
 }
@@ -80,7 +81,7 @@ fn summary(state: App, id: DinerId) {
     [
       Run {
         text: "{state.allergen()}: {words_of(stance)}",
-        style: grid.style_of(shown_as(stance)),
+        style: styles.of_answer(shown_as(stance)),
       },
       Run { text: " · {state.diner_name(id)} · {state.kitchen.phone_words(id)}" },
     ],

@@ -1,12 +1,11 @@
-// The table of foods against allergens, and the parts that the diners' table shares with it.
+// What the foods' table and the diners' share: a row for each name, and a column for each allergen.
 import unicode
 import extra/term_ui as ui
 import extra/tui { Run, Style }
 import ./answers { Answer }
-import ./app { App, Entry }
+import ./app { App }
 import ./columns { Layout, cell_width, layout }
-import ./kitchen { Id }
-import ./nesting
+import ./styles
 
 // Cuts or pads the text to exactly this many columns.
 pub fn fit(text: Str, width: Size) -> Text {
@@ -19,14 +18,6 @@ pub fn cut_middle(name: Str, width: Size) -> Text {
   if tui.display_width(name) <= width { return name }
   start = tui.truncate(name, width / 2 + 1)  // This ends in the ellipsis.
   start + unicode.truncate_start(name, width - tui.display_width(start), ellipsis: "")
-}
-
-pub fn show(edit state: App, entries: [Entry]) {
-  frame(edit state, "foods", entries.size, (shown, row, window) => {
-    :food(id) = entries[row] else panic("the table only lists foods")
-    name = Run { text: title(shown, id, row, window.name_width) }
-    cells(shown, row, window, name, answers.row(shown.kitchen, id), answer => answer.symbol)
-  })
 }
 
 // Draws the heading and `count` rows, and moves the cursor among them.
@@ -90,67 +81,17 @@ pub fn cells(
       "{symbol} ".pad_start(cell_width)
     }
 
-    runs.push(Run { text, style: style_of(shown[column]) })
+    runs.push(Run { text, style: styles.of_answer(shown[column]) })
   }
 
   for at, answer in window.out_of_sight(shown) {
     runs.push(Run {
       text: if at == 0 { " {symbol_of(answer)}" } else { symbol_of(answer) },
-      style: style_of(answer),
+      style: styles.of_answer(answer),
     })
   }
 
   ui.styled_text(runs, wraps: false)
-}
-
-// Ingredients and substitutes are indented below their food, and those that are recipes have an
-// arrow. A long name is cut before its tag is.
-fn title(state: App, id: Id, row: Size, width: Size) -> Text {
-  food = state.kitchen.foods[id]
-  is_below = state.place.page is :recipe(_) | :approved(_) and row > 0
-  indent = if not is_below { "" } else if food.kind is :recipe(_) { "▸ " } else { "  " }
-  tag = if not nesting.is_in_pantry(state.kitchen, id) {
-    if food.kind is :product(_) { " (out)" } else { " (short)" }
-  } else if state.place.page is :recipes and food.is_dish() {
-    " (menu)"
-  } else {
-    ""
-  }
-
-  room = max(width - tui.display_width(indent) - tag.size, 1)
-  fit("{indent}{cut_middle(food.name, room)}{tag}", width)
-}
-
-// It stays on one line, and is briefer if that line also has to explain the last column.
-pub fn legend(allergens: Size) {
-  ui.with_size(height: :fit, (width, _) => {
-    is_brief = columns.fitting(width, allergens) < allergens
-    var runs = List<Run>()
-    for answer in Answer.all {
-      words = match answer {
-        :may_or_unknown if is_brief => continue
-        :may_or_unknown => "may contain + unknown"
-        :may_contain if is_brief => "may"
-        else => answer.words
-      }
-
-      runs.push(Run { text: answer.symbol, style: style_of(answer) })
-      runs.push(Run { text: " {words}  ", style: Style { dim: true } })
-    }
-
-    if is_brief {
-      runs.push(Run { text: "+ more ← →", style: Style { bold: true } })
-    }
-
-    ui.styled_text(runs, wraps: false)
-  })
-}
-
-pub table style_of(answer: Answer) -> Style {
-  :contains                   => Style { color: :red, bold: true }
-  :may_contain                => Style { color: :yellow, bold: true }
-  :may_or_unknown or :unknown => Style { color: :magenta, bold: true }
-  :free                       => Style { color: :green }
 }
 
 expect abbreviations(["Peanuts", "Peas", "Pea", "Ox"]) == ["Pea", "Pes", "#3", "Ox"]

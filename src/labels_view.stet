@@ -5,11 +5,12 @@ import ./app { App }
 import ./keys { Keys }
 import ./labels { Label, Review, Standing }
 import ./long_rows
+import ./styles
 
 table style_of(standing: Standing?) -> Style {
-  some(:unsafe)      => Style { color: :red, bold: true }
-  some(:out_of_date) => Style { color: :yellow, bold: true }
-  some(:current)     => Style { color: :green }
+  some(:unsafe)      => styles.danger
+  some(:out_of_date) => styles.caution
+  some(:current)     => styles.safe
   none               => Style { dim: true }
 }
 

@@ -1,13 +1,13 @@
 // Shows suggested substitutes. Their warnings wrap, and are never cut short to fit a line.
 import extra/term_ui as ui
 import extra/tui { Style }
-import ./answers { Answer, Risk }
+import ./answers { Risk }
 import ./app { App }
-import ./grid
 import ./keys { Keys }
 import ./kitchen { Id, Kitchen }
 import ./long_rows
 import ./nesting
+import ./styles
 import ./substitutes { Swap }
 
 pub fn page(edit state: App, edit keys: Keys, id: Id, within: Id?) {
@@ -27,10 +27,10 @@ pub fn page(edit state: App, edit keys: Keys, id: Id, within: Id?) {
   }
 }
 
-table shown_as(risk: Risk) -> Answer {
-  :contains    => :contains
-  :may_contain => :may_contain
-  :unknown     => :unknown
+table style_of(risk: Risk) -> Style {
+  :contains    => styles.danger
+  :may_contain => styles.caution
+  :unknown     => styles.doubt
 }
 
 pub fn suggestion(kitchen: Kitchen, swap: Swap) {
@@ -51,7 +51,7 @@ pub fn suggestion(kitchen: Kitchen, swap: Swap) {
           .filter(each => each.is_new == is_new and each.risk == risk)
           .map(each => each.allergen)
         if names.is_empty() { continue }
-        style = if is_new { grid.style_of(shown_as(risk)) } else { Style {} }
+        style = if is_new { style_of(risk) } else { Style {} }
         ui.text(
           "{if is_new { "NEW" } else { "still" }} {risk.words}: {names.join(", ")}",
           style: style,
@@ -60,9 +60,7 @@ pub fn suggestion(kitchen: Kitchen, swap: Swap) {
     }
 
     cleared = substitutes.cleared(kitchen, swap.original, swap.substitute)
-    if not cleared.is_empty() {
-      ui.text("removes: {cleared.join(", ")}", style: grid.style_of(:free))
-    }
+    if not cleared.is_empty() { ui.text("removes: {cleared.join(", ")}", style: styles.safe) }
   })
 }
 

@@ -3,10 +3,10 @@ import extra/term_ui as ui
 import extra/tui { Run, Style }
 import ./answers { Risk }
 import ./app { App }
-import ./grid
 import ./keys { Keys }
 import ./kitchen { Id }
 import ./long_rows
+import ./styles
 import ./tracing { Step }
 
 // Deeper levels show their depth as a number, so that their names stay on the screen.
@@ -18,7 +18,7 @@ pub fn summary(state: App, id: Id, has_sources: Bool) {
   ui.column(height: :fixed(if has_sources { 4 } else { 1 }), () => {
     ui.styled_text(
       [
-        Run { text: "{allergen}: {answer.words}", style: grid.style_of(answer) },
+        Run { text: "{allergen}: {answer.words}", style: styles.of_answer(answer) },
         Run { text: " · {state.kitchen.name(id)}" },
       ],
       wraps: false,
@@ -77,7 +77,7 @@ fn line(state: App, step: Step) {
     ui.styled_text(
       [
         Run { text: "{food.name}  " },
-        Run { text: answer.words, style: grid.style_of(answer) },
+        Run { text: answer.words, style: styles.of_answer(answer) },
         Run { text: remark, style: Style { dim: true } },
       ],
       width: :fill,

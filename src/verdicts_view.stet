@@ -8,14 +8,15 @@ import ./kitchen { DinerId, Id }
 import ./labels { LabelNumber }
 import ./long_rows
 import ./meals { Serving }
+import ./styles
 import ./verdicts { Reasons, Verdict }
 
 const no_diners = "No diners yet. To add one, press 5 and then a."
 
 pub table style_of(verdict: Verdict) -> Style {
-  :no    => Style { color: :red, bold: true }
-  :check => Style { color: :yellow, bold: true }
-  :ok    => Style { color: :green }
+  :no    => styles.danger
+  :check => styles.caution
+  :ok    => styles.safe
 }
 
 pub fn verdict_row(name: Str, reasons: Reasons, remark: Str = "") {

@@ -6,9 +6,8 @@ import ./app { App, Page }
 import ./calls_view
 import ./dialogs
 import ./diners_view
-import ./grid
+import ./foods_view
 import ./keys { Keys }
-import ./kitchen { Id }
 import ./labels_view
 import ./substitutes_view
 import ./trace_view
@@ -21,10 +20,6 @@ const tabs: List<(Char, Page)> = [
   ('4', :labels),
   ('5', :diners),
 ]
-
-// On a shorter screen the table needs the room, so the selected mark's sources aren't named below
-// it.
-const min_tall_height = 20
 
 // This runs again after every key or timer, so change the state only inside a handler.
 pub fn show(edit state: App, today: Date) {
@@ -59,8 +54,10 @@ fn screen(edit state: App, width: Size, height: Size, today: Date) {
   }
 
   match state.place.page {
-    :menu | :recipes | :pantry | :recipe(_) | :approved(_) =>
-      table_page(edit state, edit keys, height)
+    :menu | :recipes | :pantry | :recipe(_) | :approved(_) => {
+      foods_view.page(edit state, edit keys, height)
+      table_keys(edit state, edit keys)
+    }
     :labels => labels_view.page(edit state, edit keys, height)
     :diners => {
       diners_view.page(edit state, edit keys)
@@ -145,60 +142,11 @@ fn tab_bar(edit state: App, width: Size) {
   ui.label(titles.join(" › "), style: Style { color: :cyan })
 }
 
-fn table_page(edit state: App, edit keys: Keys, height: Size) {
-  entries = state.entries()
-  grid.show(edit state, entries)
-  grid.legend(state.kitchen.allergens.size)
-  is_tall = height >= min_tall_height
-  if is_tall { ui.separator() }
-  if entries.get(state.place.row) is some(:food(id)) {
-    trace_view.summary(state, id, has_sources: is_tall)
-    food_keys(edit state, edit keys, id)
-  } else {
-    ui.text("There's nothing here yet. Press a to add something.")
-  }
-
-  table_keys(edit state, edit keys)
-}
-
 fn table_keys(edit state: App, edit keys: Keys) {
   if keys.is_typed('a', "add") { state.start_adding() }
   is_pantry = state.place.page is :pantry
   if keys.is_typed('A', "add allergen", is_pantry) { state.open_dialog(:name(:new_allergen)) }
   if keys.is_typed('D', "drop allergen", is_pantry) {
     state.open_dialog(:confirm(:remove_allergen))
-  }
-}
-
-// A key that doesn't suit the selected food isn't offered, but still says why it does nothing.
-fn food_keys(edit state: App, edit keys: Keys, id: Id) {
-  is_product = state.kitchen.foods[id].kind is :product(_)
-  if keys.is_typed('c', "contains", is_product) { state.mark(id, :contains) }
-  if keys.is_typed('m', "may", is_product) { state.mark(id, :may_contain) }
-  if keys.is_typed('f', "free", is_product) { state.mark(id, :free) }
-  if keys.is_typed('b', "blank", is_product) { state.mark(id, none) }
-  if keys.is_typed('t', "trace", not is_product) { state.visit(:trace(id)) }
-  if state.place.page is not :approved(_) {
-    if keys.is_typed('s', "suggest") { state.suggest(id) }
-    if keys.is_typed('v', "approved") { state.visit(:approved(id)) }
-  }
-
-  if not is_product and keys.is_typed('p', "print label") { state.open_dialog(:print(id)) }
-  if not is_product and keys.is_typed('e', "who can eat") { state.visit(:eaters(id)) }
-  if keys.is_typed('n', "new delivery", is_product) { state.receive_delivery(id) }
-  if is_product and keys.is_typed('o', "out of/in stock") { state.toggle_stock(id) }
-  if not is_product and keys.is_typed('o', "on/off menu") { state.toggle_menu(id) }
-  if keys.is_typed('r', "rename") { state.start_renaming(id) }
-
-  is_open = state.place.page == :recipe(id) or state.place.page is :pantry
-  if not is_open and keys.is_pressed(:enter, "open") { state.open(id) }
-  match state.place.page {
-    :recipe(recipe) => if id != recipe and keys.is_typed('d', "take out") {
-      state.remove_ingredient(recipe, id)
-    }
-    :approved(original) => if id != original and keys.is_typed('d', "withdraw") {
-      state.withdraw_approval(original, id)
-    }
-    else => if keys.is_typed('d', "delete") { state.open_dialog(:confirm(:delete(id))) }
   }
 }
