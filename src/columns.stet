@@ -1,5 +1,6 @@
 // Chooses which allergens get a column on the screen, and sums up the rest.
 import ./answers { Answer }
+import ./kitchen { Stance }
 
 pub const cell_width = 4
 const min_name_width = 18
@@ -60,6 +61,25 @@ pub fn Layout.out_of_sight(self, row: [Answer]) -> List<Answer> {
   summary
 }
 
-fn Layout.hides(self, row: [Answer], is_wanted: fn(Answer) -> Bool) -> Bool {
+// The same for a diner's row, as each of "avoids" and blank that has no column.
+pub fn Layout.stances_out_of_sight(self, row: [Stance?]) -> List<Stance?> {
+  require @first <= @end <= row.size
+  claim result.size <= 2
+  claim result.is_empty() == (@end - @first == row.size)
+  claim result.has(:avoids)
+    == any at, stance in row { not (@first <= at < @end) and stance == :avoids }
+  claim result.has(none) == any at, stance in row { not (@first <= at < @end) and stance is none }
+  claim if result.has(:can_eat) {
+    every at, stance in row { @first <= at < @end or stance == :can_eat }
+  }
+
+  var summary = List<Stance?>()
+  if @hides(row, stance => stance == :avoids) { summary.push(:avoids) }
+  if @hides(row, stance => stance is none) { summary.push(none) }
+  if summary.is_empty() and @end - @first < row.size { summary.push(:can_eat) }
+  summary
+}
+
+fn Layout.hides<T>(self, row: [T], is_wanted: fn(T) -> Bool) -> Bool {
   row[..@first].any(is_wanted) or row[@end..].any(is_wanted)
 }

@@ -1,7 +1,6 @@
 // The table of diners against allergens.
 import extra/term_ui as ui
 import extra/tui { Run, Style }
-import ./answers { Answer }
 import ./app { App }
 import ./grid
 import ./keys { Keys }
@@ -12,17 +11,10 @@ import ./verdicts
 // It goes before the name of anyone who has no OK dish on the menu.
 const flag = "!"
 
-// A diner's mark is colored, and summed up when it's out of sight, as this answer of a food's is.
-table shown_as(stance: Stance?) -> Answer {
-  some(:avoids)  => :contains
-  some(:can_eat) => :free
-  none           => :unknown
-}
-
-table symbol_of(shown: Answer) -> Str {
-  :contains => "X"
-  :free     => "E"
-  else      => "?"
+table symbol_of(stance: Stance?) -> Run {
+  some(:avoids)  => Run { text: "X", style: styles.danger }
+  some(:can_eat) => Run { text: "E", style: styles.safe }
+  none           => Run { text: "?", style: styles.doubt }
 }
 
 table words_of(stance: Stance?) -> Str {
@@ -36,9 +28,10 @@ pub fn page(edit state: App, edit keys: Keys) {
   unserved = verdicts.unserved(state.kitchen)
   grid.frame(edit state, "diners", ids.size, (shown, row, window) => {
     id = ids[row]
-    marks = shown.kitchen.allergens.map(allergen => shown_as(shown.kitchen.stance(id, allergen)))
+    marks = shown.kitchen.allergens.map(allergen => shown.kitchen.stance(id, allergen))
     name = title(shown.diner_name(id), unserved.has(id), window.name_width)
-    grid.cells(shown, row, window, name, marks, answer => symbol_of(answer))
+    hidden = window.stances_out_of_sight(marks)
+    grid.cells(shown, row, window, name, marks.map(symbol_of), hidden.map(symbol_of))
   })
 
   legend()
@@ -66,7 +59,7 @@ fn legend() {
   stances: List<Stance?> = [:avoids, :can_eat, none]
   var runs = List<Run>()
   for stance in stances {
-    runs.push(Run { text: symbol_of(shown_as(stance)), style: styles.of_answer(shown_as(stance)) })
+    runs.push(symbol_of(stance))
     runs.push(Run { text: " {words_of(stance)} ", style: Style { dim: true } })
   }
 
@@ -79,10 +72,7 @@ fn summary(state: App, id: DinerId) {
   stance = state.kitchen.stance(id, state.allergen())
   ui.styled_text(
     [
-      Run {
-        text: "{state.allergen()}: {words_of(stance)}",
-        style: styles.of_answer(shown_as(stance)),
-      },
+      Run { text: "{state.allergen()}: {words_of(stance)}", style: symbol_of(stance).style },
       Run { text: " · {state.diner_name(id)} · {state.kitchen.phone_words(id)}" },
     ],
     wraps: false,

@@ -66,9 +66,13 @@ fn show_table(edit state: App, entries: [Entry]) {
   grid.frame(edit state, "foods", entries.size, (shown, row, window) => {
     :food(id) = entries[row] else panic("the table only lists foods")
     name = Run { text: title(shown, id, row, window.name_width) }
-    grid.cells(shown, row, window, name, answers.row(shown.kitchen, id), answer => answer.symbol)
+    marks = answers.row(shown.kitchen, id)
+    hidden = window.out_of_sight(marks)
+    grid.cells(shown, row, window, name, marks.map(symbol_of), hidden.map(symbol_of))
   })
 }
+
+fn symbol_of(answer: Answer) -> Run { Run { text: answer.symbol, style: styles.of_answer(answer) } }
 
 // Ingredients and substitutes are indented below their food, and those that are recipes have an
 // arrow. A long name is cut before its tag is.
@@ -101,7 +105,7 @@ fn legend(allergens: Size) {
         else => answer.words
       }
 
-      runs.push(Run { text: answer.symbol, style: styles.of_answer(answer) })
+      runs.push(symbol_of(answer))
       runs.push(Run { text: " {words}  ", style: Style { dim: true } })
     }
 

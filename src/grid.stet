@@ -2,10 +2,8 @@
 import unicode
 import extra/term_ui as ui
 import extra/tui { Run, Style }
-import ./answers { Answer }
 import ./app { App }
 import ./columns { Layout, cell_width, layout }
-import ./styles
 
 // Cuts or pads the text to exactly this many columns.
 pub fn fit(text: Str, width: Size) -> Text {
@@ -63,32 +61,18 @@ fn heading(state: App, window: Layout) {
   ui.styled_text(runs, wraps: false)
 }
 
-pub fn cells(
-  state: App,
-  row: Size,
-  window: Layout,
-  take name: Run,
-  shown: [Answer],
-  symbol_of: fn(Answer) -> Text,
-) {
+// Draws a row. `marks` has a symbol for every allergen, and `summary` those for the last column.
+pub fn cells(state: App, row: Size, window: Layout, take name: Run, marks: [Run], summary: [Run]) {
   var runs: List<Run> = [name]
   for column in window.first..window.end {
-    symbol = symbol_of(shown[column])
+    symbol = marks[column].text
     is_cursor = row == state.place.row and column == state.place.column
-    text = if is_cursor {
-      "[{symbol}]".pad_start(cell_width)
-    } else {
-      "{symbol} ".pad_start(cell_width)
-    }
-
-    runs.push(Run { text, style: styles.of_answer(shown[column]) })
+    text = if is_cursor { "[{symbol}]" } else { "{symbol} " }
+    runs.push(Run { text: text.pad_start(cell_width), style: marks[column].style })
   }
 
-  for at, answer in window.out_of_sight(shown) {
-    runs.push(Run {
-      text: if at == 0 { " {symbol_of(answer)}" } else { symbol_of(answer) },
-      style: styles.of_answer(answer),
-    })
+  for at, mark in summary {
+    runs.push(if at == 0 { Run { text: " {mark.text}", style: mark.style } } else { mark })
   }
 
   ui.styled_text(runs, wraps: false)
