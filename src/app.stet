@@ -19,20 +19,20 @@ pub type Question =
   | remove_allergen
   | call_edible(DinerId)
   | delete_diner(DinerId)
-
-pub type Dialog =
-  | name(Naming)
-  | phone(DinerId)
-  | pick(Picking)
-  | confirm(Question)
   | swap(Swap)
   | print(Id)
   | withdraw(LabelNumber)
   | give(Serving)
   | take_back(Serving)
   | rung(Serving)
-  | forget_date
   | forget(before: Date)
+
+pub type Dialog =
+  | name(Naming)
+  | phone(DinerId)
+  | forget_date
+  | pick(Picking)
+  | question(Question)
   | whole_row
   | help
 
@@ -105,6 +105,8 @@ pub fn App.open_dialog(edit self, take dialog: Dialog) {
   @picked = none
 }
 
+pub fn App.ask(edit self, question: Question) { @open_dialog(:question(question)) }
+
 // Asks for one more of whatever the page lists.
 pub fn App.start_adding(edit self) {
   match @place.page {
@@ -139,20 +141,4 @@ fn App.record(
   (judged, calls) = meals.judge(given, @labels, @kitchen)
   @meals = Frozen.of(judged)
   @calls = Frozen.of(calls)
-}
-
-pub fn App.confirm(edit self, question: Question) {
-  // Tidying the kitchen doesn't change the meals that have gone out.
-  claim if question is :delete(_) | :remove_allergen {
-    keeps_warnings(@labels, old @kitchen, @kitchen)
-  }
-
-  @dialog = none
-  match question {
-    :call_free(id) => @record_mark(id, :free)
-    :delete(id) => @delete(id)
-    :remove_allergen => @remove_allergen()
-    :call_edible(id) => @record_stance(id, :can_eat)
-    :delete_diner(id) => @delete_diner(id)
-  }
 }

@@ -11,13 +11,13 @@ pub fn App.mark_diner(edit self, id: DinerId, stance: Stance?) {
   }
 
   if stance == :can_eat and @kitchen.stance(id, @allergen()) == :avoids {
-    return @open_dialog(:confirm(:call_edible(id)))
+    return @ask(:call_edible(id))
   }
 
   @record_stance(id, stance)
 }
 
-fn App.record_stance(edit self, id: DinerId, stance: Stance?) {
+pub fn App.record_stance(edit self, id: DinerId, stance: Stance?) {
   allergen: Text = @allergen()
   words = match stance {
     some(:avoids) => "avoids"
@@ -70,7 +70,7 @@ fn App.labels_given_to(self, id: DinerId) -> List<LabelNumber> {
   numbers
 }
 
-fn App.delete_diner(edit self, id: DinerId) {
+pub fn App.delete_diner(edit self, id: DinerId) {
   claim if (old self).is_serving(id) {
     identical(@kitchen, old @kitchen)
   } else {
@@ -124,14 +124,13 @@ pub fn App.give(edit self, serving: Serving, is_confirmed: Bool = false) {
 
   claim every other: Serving { other == serving or meals.keeps(old @meals, @meals, other) }
 
-  @dialog = none
   if @why_not_give(serving) is some(refusal) {
     @notice = refusal
     return
   }
 
   accepted = @reasons_against(serving)
-  if accepted.verdict() is :check and not is_confirmed { return @open_dialog(:give(serving)) }
+  if accepted.verdict() is :check and not is_confirmed { return @ask(:give(serving)) }
 
   var given: Meals = copy @meals
   given[serving] = Meal { name: @diner_name(serving.diner), accepted }
@@ -154,9 +153,8 @@ pub fn App.take_back(edit self, serving: Serving, is_confirmed: Bool = false) {
     return
   }
 
-  if not is_confirmed { return @open_dialog(:take_back(serving)) }
+  if not is_confirmed { return @ask(:take_back(serving)) }
 
-  @dialog = none
   @notice = "Took back label {serving.label} from {@meals[serving].name}."
   @record(@kitchen, @labels, Frozen.of(@meals.filter((other, _) => other != serving)))
 }
@@ -174,7 +172,6 @@ pub fn App.mark_rung(edit self, serving: Serving) {
 
   claim every other: Serving { other == serving or meals.keeps(old @meals, @meals, other) }
 
-  @dialog = none
   var given: Meals = copy @meals
   given[serving].accept(@calls[serving])
   spec rung = given[serving]

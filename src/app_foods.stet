@@ -10,12 +10,12 @@ pub fn App.mark(edit self, id: Id, mark: Mark?) {
   }
 
   is_warning = @kitchen.foods[id].mark(@allergen()) is some(:contains | :may_contain)
-  if is_warning and mark == :free { return @open_dialog(:confirm(:call_free(id))) }
+  if is_warning and mark == :free { return @ask(:call_free(id)) }
   @record_mark(id, mark)
 }
 
 // Marks the selected cell and moves on to the next, so that a label can be typed in one run.
-fn App.record_mark(edit self, id: Id, mark: Mark?) {
+pub fn App.record_mark(edit self, id: Id, mark: Mark?) {
   allergen: Text = @allergen()
   words = match mark {
     some(:contains) => "contains"
@@ -47,7 +47,7 @@ pub fn App.receive_delivery(edit self, id: Id) {
   if @change(description, (edit changed) => changed.receive_delivery(id)) { @place.column = 0 }
 }
 
-fn App.delete(edit self, id: Id) {
+pub fn App.delete(edit self, id: Id) {
   claim keeps_warnings(@labels, old @kitchen, @kitchen)
   spec is_needed = (any label in old @labels {
     not label.is_withdrawn and (label.dish == id or label.was_printed_with(id))
@@ -66,7 +66,7 @@ fn App.delete(edit self, id: Id) {
   }
 }
 
-fn App.remove_allergen(edit self) {
+pub fn App.remove_allergen(edit self) {
   require @place.column < @kitchen.allergens.size
   claim keeps_warnings(@labels, old @kitchen, @kitchen)
   spec is_needed = (old @kitchen).allergens.size == 1
@@ -110,7 +110,6 @@ pub fn App.suggest(edit self, id: Id) {
 }
 
 pub fn App.swap(edit self, swap: Swap) {
-  @dialog = none
   _ = @change("Put {swap.words(@kitchen)}.", (edit changed) => {
     // allow(slow-guard): it searches one recipe's ingredients.
     changed.exchange(swap.recipe, swap.original, swap.substitute)

@@ -14,7 +14,11 @@ pub fn App.submit_date(edit self, today: Date) {
   // It asks about the typed date and no other, and just when that would forget something.
   claim if Date.parse(unicode.trim(old @typed)) is some(typed) and typed <= today {
     @dialog
-      == if meals.tally(@meals, typed).forgotten > 0 { some(Dialog.forget(typed)) } else { none }
+      == if meals.tally(@meals, typed).forgotten > 0 {
+        some(Dialog.question(:forget(typed)))
+      } else {
+        none
+      }
   } else {
     identical(@dialog, old @dialog) and @typed == old @typed
   }
@@ -30,7 +34,7 @@ pub fn App.submit_date(edit self, today: Date) {
   }
 
   tally = meals.tally(@meals, before)
-  if tally.forgotten > 0 { return @open_dialog(:forget(before)) }
+  if tally.forgotten > 0 { return @ask(:forget(before)) }
 
   @dialog = none
   @notice = "There's nothing to forget.{tally.kept_words()}"
@@ -67,7 +71,6 @@ pub fn App.forget(edit self, before: Date) {
   }
 
   tally = meals.tally(@meals, before)
-  @dialog = none
   @notice = "Forgot {tally.forgotten.with_noun("meal")}.{tally.kept_words()}"
   @record(@kitchen, @labels, Frozen.of(meals.without_old(@meals, before)))
 

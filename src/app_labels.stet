@@ -28,7 +28,6 @@ pub fn App.print_label(edit self, dish: Id, today: Date) {
     }
 
   label = @next_label(dish, today)
-  @dialog = none
   @notice =
     "Label {label.number} goes to {storage.label_file(label.number)} in the kitchen's folder."
   var printed: List<Label> = copy @labels
@@ -59,10 +58,9 @@ pub fn App.toggle_withdrawn(edit self, number: LabelNumber, is_confirmed: Bool =
   }
 
   if is_withdrawn and not is_confirmed and @label(number).standing(@kitchen) is :unsafe {
-    return @open_dialog(:withdraw(number))
+    return @ask(:withdraw(number))
   }
 
-  @dialog = none
   var printed: List<Label> = copy @labels
   printed[number.position()].is_withdrawn = is_withdrawn
   @record(@kitchen, Frozen.of(printed), @meals)

@@ -22,7 +22,7 @@ pub fn page(edit state: App, edit keys: Keys) {
 
   if entries.get(state.place.row) is some(:meal(serving))
       and keys.is_pressed(:enter, "mark as rung") {
-    state.open_dialog(:rung(serving))
+    state.ask(:rung(serving))
   }
 }
 

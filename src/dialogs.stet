@@ -4,12 +4,12 @@ import extra/term_ui as ui
 import extra/tui { Style }
 import ./app { App, Choice, Naming, Picking, Question }
 import ./calls_view
-import ./kitchen { Id }
-import ./labels { LabelNumber }
-import ./meals { Serving }
-import ./substitutes { Swap }
+import ./labels { keeps_warnings }
+import ./meals
 import ./substitutes_view
 import ./verdicts_view
+
+part dialogs_questions
 
 pub fn show(edit state: App, today: Date) {
   match state.dialog {
@@ -18,17 +18,10 @@ pub fn show(edit state: App, today: Date) {
     }
     some(:phone(id)) => if is_entered(edit state, "Phone number") { state.submit_phone(id) }
     some(:pick(picking)) => pick_dialog(edit state, picking)
-    some(:confirm(question)) => confirm_dialog(edit state, question)
-    some(:swap(swap)) => swap_dialog(edit state, swap)
-    some(:print(dish)) => print_dialog(edit state, dish, today)
-    some(:withdraw(number)) => withdraw_dialog(edit state, number)
-    some(:give(serving)) => give_dialog(edit state, serving)
-    some(:take_back(serving)) => take_back_dialog(edit state, serving)
-    some(:rung(serving)) => rung_dialog(edit state, serving)
+    some(:question(question)) => question_dialog(edit state, question, today)
     some(:forget_date) => if is_entered(edit state, "Forget the meals given before") {
       state.submit_date(today)
     }
-    some(:forget(before)) => forget_dialog(edit state, before)
     some(:help) => help_dialog(edit state)
     some(:whole_row) | none => {}  // A row's box is drawn by its list.
   }
@@ -39,14 +32,6 @@ fn footer(edit state: App) {
   ui.text(state.notice, style: ui.theme().error)
   if ui.is_pressed(:escape, help: "cancel") { state.dialog = none }
   ui.key_help()
-}
-
-// Like `footer`, for a question. Returns true at a yes.
-pub fn is_confirmed(edit state: App) -> Bool {
-  is_yes = ui.is_pressed(:char('y'), help: "yes")
-  if ui.is_pressed(:char('n')) { state.dialog = none }
-  footer(edit state)
-  is_yes
 }
 
 table title_for(naming: Naming) -> Str {
@@ -116,80 +101,6 @@ fn choice_label(state: App, choice: Choice) {
   ui.label(match choice {
     :existing(id) => state.kitchen.name(id)
     :new_product => "+ New product: {state.typed}"
-  })
-}
-
-fn confirm_dialog(edit state: App, question: Question) {
-  text = match question {
-    :call_free(id) => "{state.kitchen.name(id)} has a warning for {state.allergen()}. Does its label now say that it's free?"
-    :delete(id) => "Delete {state.kitchen.name(id)}?"
-    :remove_allergen =>
-      "Stop tracking {state.allergen()}, and erase its marks on every product and diner?"
-    :call_edible(id) => "{state.diner_name(id)} avoids {state.allergen()}. Can they eat it now?"
-    :delete_diner(id) => "Delete {state.diner_name(id)}?"
-  }
-
-  ui.dialog("confirm", "Are you sure?", () => {
-    ui.text(text)
-    if is_confirmed(edit state) { state.confirm(question) }
-  })
-}
-
-fn swap_dialog(edit state: App, swap: Swap) {
-  // With many dishes the footer is scrolled out of sight, so the title has the keys too.
-  ui.dialog("swap", "Make this swap?  y yes  n no  PgDn more", width: :percent(90), () => {
-    substitutes_view.suggestion(state.kitchen, swap)
-    substitutes_view.effects(state.kitchen, swap)
-    if is_confirmed(edit state) { state.swap(swap) }
-  })
-}
-
-fn print_dialog(edit state: App, dish: Id, today: Date) {
-  ui.dialog("print", "Print this label?", width: :percent(90), () => {
-    ui.text(state.next_label(dish, today).wording().trim_end())
-    if is_confirmed(edit state) { state.print_label(dish, today) }
-  })
-}
-
-fn withdraw_dialog(edit state: App, number: LabelNumber) {
-  // As with a swap, a long list scrolls the footer out of sight.
-  title = "Withdraw UNSAFE label {number}?  y yes  n no  PgDn more"
-  ui.dialog("withdraw", title, width: :percent(90), () => {
-    ui.text(state.label(number).name, style: Style { bold: true })
-    ui.text(state.label(number).differences(state.kitchen).join("\n"))
-    if is_confirmed(edit state) { state.toggle_withdrawn(number, is_confirmed: true) }
-  })
-}
-
-fn give_dialog(edit state: App, serving: Serving) {
-  ui.dialog("give", "Give it?  y yes  n no  PgDn more", width: :percent(90), () => {
-    verdicts_view.verdict_row(state.diner_name(serving.diner), state.reasons_against(serving))
-    ui.text(verdicts_view.meal_words(state, serving))
-    if is_confirmed(edit state) { state.give(serving, is_confirmed: true) }
-  })
-}
-
-fn take_back_dialog(edit state: App, serving: Serving) {
-  ui.dialog("take back", "Take back this meal?", () => {
-    ui.text(state.meals[serving].name, style: Style { bold: true })
-    ui.text(verdicts_view.meal_words(state, serving))
-    if is_confirmed(edit state) { state.take_back(serving, is_confirmed: true) }
-  })
-}
-
-fn rung_dialog(edit state: App, serving: Serving) {
-  ui.dialog("rung", "Rung?  y yes  n no  PgDn more", width: :percent(90), () => {
-    calls_view.call(state, serving)
-    if is_confirmed(edit state) { state.mark_rung(serving) }
-  })
-}
-
-fn forget_dialog(edit state: App, before: Date) {
-  tally = meals.tally(state.meals, before)
-  ui.dialog("forget", "Are you sure?", () => {
-    ui.text("Forget {tally.forgotten.with_noun("meal")} given before {before}?{tally.kept_words()}")
-    ui.text("This can't be undone.")
-    if is_confirmed(edit state) { state.forget(before) }
   })
 }
 

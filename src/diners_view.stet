@@ -44,7 +44,7 @@ pub fn page(edit state: App, edit keys: Keys) {
   if keys.is_pressed(:enter, "open") { state.visit(:diner(id)) }
   if keys.is_typed('p', "phone") { state.start_changing_phone(id) }
   if keys.is_typed('r', "rename") { state.start_renaming_diner(id) }
-  if keys.is_typed('d', "delete") { state.open_dialog(:confirm(:delete_diner(id))) }
+  if keys.is_typed('d', "delete") { state.ask(:delete_diner(id)) }
 }
 
 fn title(name: Str, is_flagged: Bool, width: Size) -> Run {

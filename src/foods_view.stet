@@ -42,7 +42,7 @@ fn food_keys(edit state: App, edit keys: Keys, id: Id) {
     if keys.is_typed('v', "approved") { state.visit(:approved(id)) }
   }
 
-  if not is_product and keys.is_typed('p', "print label") { state.open_dialog(:print(id)) }
+  if not is_product and keys.is_typed('p', "print label") { state.ask(:print(id)) }
   if not is_product and keys.is_typed('e', "who can eat") { state.visit(:eaters(id)) }
   if keys.is_typed('n', "new delivery", is_product) { state.receive_delivery(id) }
   if is_product and keys.is_typed('o', "out of/in stock") { state.toggle_stock(id) }
@@ -58,7 +58,7 @@ fn food_keys(edit state: App, edit keys: Keys, id: Id) {
     :approved(original) => if id != original and keys.is_typed('d', "withdraw") {
       state.withdraw_approval(original, id)
     }
-    else => if keys.is_typed('d', "delete") { state.open_dialog(:confirm(:delete(id))) }
+    else => if keys.is_typed('d', "delete") { state.ask(:delete(id)) }
   }
 }
 

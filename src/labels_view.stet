@@ -44,7 +44,7 @@ pub fn page(edit state: App, edit keys: Keys, height: Size) {
 
   if keys.is_typed('e', "who can eat") { state.visit(:label(review.number)) }
   if not state.kitchen.foods.has(dish) { return }
-  if keys.is_typed('p', "print a new one") { state.open_dialog(:print(dish)) }
+  if keys.is_typed('p', "print a new one") { state.ask(:print(dish)) }
   if keys.is_pressed(:enter, "open the dish") { state.open(dish) }
 }
 

@@ -23,7 +23,7 @@ pub fn page(edit state: App, edit keys: Keys, id: Id, within: Id?) {
   })
 
   if swaps.get(state.place.row) is some(swap) and keys.is_pressed(:enter, "review this swap") {
-    state.open_dialog(:swap(swap))
+    state.ask(:swap(swap))
   }
 }
 

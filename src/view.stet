@@ -146,7 +146,5 @@ fn table_keys(edit state: App, edit keys: Keys) {
   if keys.is_typed('a', "add") { state.start_adding() }
   is_pantry = state.place.page is :pantry
   if keys.is_typed('A', "add allergen", is_pantry) { state.open_dialog(:name(:new_allergen)) }
-  if keys.is_typed('D', "drop allergen", is_pantry) {
-    state.open_dialog(:confirm(:remove_allergen))
-  }
+  if keys.is_typed('D', "drop allergen", is_pantry) { state.ask(:remove_allergen) }
 }
