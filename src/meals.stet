@@ -30,7 +30,13 @@ fn hazards(label: Label, kitchen: Kitchen) -> Hazards {
   if label.is_withdrawn { return found }
 
   makings = label.makings(kitchen)
-  for allergen in kitchen.allergens {
+  for at, allergen in kitchen.allergens {
+    invariant every each: Text {
+      is_done = kitchen.allergens[..at].has(each)
+      found.not_free.has(each) == (is_done and could_hold(label, kitchen, each))
+        and found.declared.has(each) == (is_done and declares(label, kitchen, each))
+    }
+
     finding = label.finding(kitchen, makings, allergen)
     said = finding.printed else :free  // A label that doesn't list the allergen adds nothing.
     if finding.meal is not :free or said is not :free { found.not_free.push(allergen) }
