@@ -14,7 +14,12 @@ pub type LabelNumber = distinct Int where 0 <= it <= 1 << 56
 // The number of the label at this position among all that were printed.
 pub fn LabelNumber.at(position: Size) -> LabelNumber { LabelNumber(position + 1) }
 
-pub fn LabelNumber.position(self) -> Int { Int(self) - 1 }
+pub fn LabelNumber.position(self) -> Int {
+  // Other claims find a label by this too, so they wouldn't catch a slip in it.
+  claim Int(self) == result + 1
+
+  Int(self) - 1
+}
 
 // A label keeps its own copy of all that it says, since paper doesn't change with the kitchen.
 pub data Label {
